@@ -1,0 +1,29 @@
+// What the screen shows, and what each key does.
+import extra/term_ui as ui
+import extra/tui { Style }
+import ./app { App }
+import ./calendar
+
+pub fn show(edit state: App) {
+  title_bar(state)
+  ui.spacer()
+  ui.label("[ ] week  q quit")
+  handle_keys(edit state)
+}
+
+fn title_bar(state: App) {
+  monday = calendar.full_day_text(state.monday + 7 * state.week)
+  ui.row(padding: (1, 0), style: Style { reverse: true }, () => {
+    ui.label("Meetings Across Time Zones", style: Style { bold: true }, width: :fill)
+    ui.label("Week of {monday} ({state.week + 1} of {calendar.weeks_shown})")
+  })
+}
+
+fn handle_keys(edit state: App) {
+  if ui.is_pressed(:char(']')) { state.move_week(1) }
+  if ui.is_pressed(:char('[')) { state.move_week(-1) }
+  if ui.is_pressed(:page_down) { state.move_week(4) }
+  if ui.is_pressed(:page_up) { state.move_week(-4) }
+  if ui.is_pressed(:home) { state.week = 0 }
+  if ui.is_pressed(:char('q')) { ui.quit() }
+}

@@ -1,0 +1,46 @@
+// Times and places that several modules' tests use.
+import time
+import tzdata
+import zone
+import ./calendar { Instant }
+import ./zones { Change, Zone }
+
+// The minutes from 1970 to a time such as "2027-03-14 02:30", for an instant or a local time.
+pub fn at(text: Str) -> Int {
+  moment = time.parse("{text.replace(" ", "T")}:00Z") else panic("{text} isn't a time")
+  calendar.instant_of(moment)
+}
+
+pub fn moment_of(instant: Instant) -> Moment { Moment.from_seconds(instant * 60) }
+
+// Between them, these have changes in both hemispheres, at midnight and of half an hour, and
+// offsets on both sides of the date line.
+pub const places = [
+  "America/Los_Angeles",
+  "America/New_York",
+  "America/Santiago",
+  "Europe/London",
+  "Africa/Cairo",
+  "Asia/Kathmandu",
+  "Australia/Sydney",
+  "Australia/Lord_Howe",
+  "Pacific/Kiritimati",
+  "Pacific/Pago_Pago",
+]
+
+// The place's zone in the tz database, which the tests take to be right.
+pub fn reference_zone(place: Str) -> zone.Zone { tzdata.load(place) else panic("no {place}") }
+
+// The place's clock from 2026 to 2028, as a user would enter it.
+pub fn zone_of(place: Str) -> Zone {
+  reference = reference_zone(place)
+  var moment = moment_of(at("2026-01-01 00:00"))
+  var entered = Zone.new(reference.offset_at(moment).seconds / 60)
+  while reference.next_change(moment) is some(next) and time.date(next).year <= 2028 {
+    offset = reference.offset_at(next).seconds / 60
+    expect entered.add_change(Change { at: calendar.instant_of(next), offset })
+    moment = next
+  }
+
+  entered
+}

@@ -3,6 +3,7 @@ import time
 import tzdata
 import zone
 import ./calendar { Instant }
+import ./people { Hours, Person }
 import ./zones { Change, Zone }
 
 // The minutes from 1970 to a time such as "2027-03-14 02:30", for an instant or a local time.
@@ -43,4 +44,10 @@ pub fn zone_of(place: Str) -> Zone {
   }
 
   entered
+}
+
+// Someone who works from nine to five, Monday to Friday.
+pub fn person(name: Str, place: Str) -> Person {
+  hours = Hours { start: 9 * 60, end: 17 * 60, days: copy calendar.Weekday.all[..5] }
+  Person { name, hours, zone: zone_of(place) }
 }

@@ -1,0 +1,40 @@
+import ./helpers { at, person }
+
+test "a meeting may begin as work begins and end as it ends" {
+  ben = person("Ben", "Europe/London")
+  expect ben.minutes_outside(at("2027-01-12 09:00"), 60) == 0
+  expect ben.minutes_outside(at("2027-01-12 16:00"), 60) == 0
+  expect ben.minutes_outside(at("2027-01-12 08:59"), 60) == 1
+  expect ben.minutes_outside(at("2027-01-12 16:30"), 60) == 30
+  expect ben.minutes_outside(at("2027-01-12 08:00"), 600) == 120
+}
+
+test "Friday afternoon in Los Angeles is the weekend in Sydney" {
+  dai = person("Dai", "Australia/Sydney")
+  expect dai.minutes_outside(at("2027-01-14 23:00"), 60) == 0
+  expect dai.minutes_outside(at("2027-01-15 23:00"), 60) == 60
+}
+
+test "a night shift belongs to the day on which it begins" {
+  hours = Hours { start: 22 * 60, end: 6 * 60, days: [:friday] }
+  expect hours.includes(at("2027-01-15 22:00")) and hours.includes(at("2027-01-16 05:59"))
+  expect not hours.includes(at(each("2027-01-15 05:00", "2027-01-16 06:00", "2027-01-16 22:00")))
+}
+
+test "a clock change in the middle of a meeting counts" {
+  var eve = person("Eve", "America/New_York")
+  eve.hours = Hours { start: 3 * 60, end: 11 * 60, days: [:sunday] }
+
+  // It begins at 01:30, and half an hour later it's 03:00.
+  expect eve.minutes_outside(at("2027-03-14 06:30"), 60) == 30
+}
+
+test "the working minutes are those of the shifts" (hours: Hours, minute_of_week: u16) {
+  monday = at("2027-01-04 00:00")
+  local = monday + minute_of_week % (7 * 1440)
+  shift_length = hours.end - hours.start + if hours.end > hours.start { 0 } else { 1440 }
+  expect hours.includes(local) == hours.days.any(day => [-7, 0].any(days_back => {
+    begins = monday + (Int(day) + days_back) * 1440 + hours.start
+    begins <= local < begins + shift_length
+  }))
+}

@@ -6,6 +6,9 @@ pub const minutes_per_day = 1440
 // Days since 1 January 1970.
 pub type Day = Int
 
+// A day from 1970 to 2999, which is as much as the user may enter.
+pub type SupportedDay = Day where 0 <= it < 376_200
+
 // Minutes since 1970 began in UTC. This is the same for everyone.
 pub type Instant = Int
 

@@ -3,6 +3,7 @@ import time
 import tzdata
 import zone
 import ./calendar { Instant }
+import ./meetings { Meeting }
 import ./people { Hours, Person }
 import ./zones { Change, Zone }
 
@@ -50,4 +51,10 @@ pub fn zone_of(place: Str) -> Zone {
 pub fn person(name: Str, place: Str) -> Person {
   hours = Hours { start: 9 * 60, end: 17 * 60, days: copy calendar.Weekday.all[..5] }
   Person { name, hours, zone: zone_of(place) }
+}
+
+// An hour each week, whose home is the first person's zone.
+pub fn weekly(title: Str, first: Str) -> Meeting {
+  (first_day, turn) = (calendar.day_of(at(first)), calendar.clock_time_of(at(first)))
+  Meeting { title, home: 0, first_day, turns: [turn], length: 60 }
 }

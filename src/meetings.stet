@@ -1,0 +1,107 @@
+// A recurring meeting, and when each of its occurrences starts. Occurrences are numbered from 0.
+import ./calendar { Day, Instant, LocalTime, SupportedDay, minutes_per_day }
+import ./people { Length }
+import ./zones { Doubt, Zone }
+
+// Weeks from one occurrence to the next.
+pub type Interval = Int where 1 <= it <= 52
+
+// A time on the home clock, in minutes from the start of an occurrence's scheduled day. One of a
+// meeting's alternating times may be on a nearby day, as when it was typed across the date line.
+pub type Turn = Int where -3 * minutes_per_day <= it < 4 * minutes_per_day
+
+// Occurrences take these in rotation. Most meetings have just one.
+pub type Turns = List<Turn> where it.size > 0
+
+pub type Answer = earlier | later | cancel
+
+// This applies only while the question is exactly the same, so it's asked again if the meeting's
+// time or the clock change is edited.
+pub data Decision { doubt: Doubt, answer: Answer }
+
+// `home` and `absent` hold positions in the plan's list of people.
+pub data Meeting {
+  title: Text,
+  home: Size,
+  first_day: SupportedDay,
+  turns: Turns,
+  length: Length,
+  every_weeks: Interval = 1,
+  absent: List<Size> = [],
+  decisions: List<Decision> = [],
+}
+
+pub type Start = at(Instant) | undecided | canceled
+
+// `doubt` is set if a clock change skips or repeats the home time, even once that's been decided.
+pub data Occurrence { number: Size, start: Start, doubt: Doubt? = none }
+
+pub fn Meeting.includes(self, person: Size) -> Bool { not @absent.has(person) }
+
+pub fn Meeting.scheduled_day(self, number: Size) -> Day { @first_day + number * 7 * @every_weeks }
+
+pub fn Meeting.turn_of(self, number: Size) -> Size { number % @turns.size }
+
+pub fn Meeting.home_time(self, number: Size) -> LocalTime {
+  calendar.midnight_of(@scheduled_day(number)) + @turns[@turn_of(number)]
+}
+
+// The number of the first occurrence that's scheduled on or after `day`.
+pub fn Meeting.first_number_from(self, day: Day) -> Size {
+  claim @scheduled_day(result) >= day
+  claim result == 0 or @scheduled_day(result - 1) < day
+
+  if day <= @first_day { 0 } else { (day - @first_day).ceil_div(7 * @every_weeks) }
+}
+
+// The number of the occurrence in the week that begins on `monday`, if there is one.
+pub fn Meeting.number_in_week(self, monday: Day) -> Size? {
+  number = @first_number_from(monday)
+  if @scheduled_day(number) < monday + 7 { number } else { none }
+}
+
+pub fn Meeting.answer_to(self, doubt: Doubt) -> Answer? {
+  @decisions.first_where(decision => decision.doubt == doubt)?.answer
+}
+
+pub fn Meeting.decide(edit self, doubt: Doubt, answer: Answer) {
+  claim @answer_to(doubt) == answer
+
+  @decisions.retain(decision => decision.doubt != doubt)
+  @decisions.push(Decision { doubt, answer })
+}
+
+pub fn Meeting.occurrence(self, number: Size, home_zone: Zone) -> Occurrence {
+  claim result.number == number
+
+  // Without a doubt, it starts at the one instant at which the home clock shows the meeting's time.
+  claim if result.doubt is none {
+    result.start is :at(start) and every instant: Int {
+      home_zone.shows(@home_time(number), instant) == (instant == start)
+    }
+  }
+
+  // A time that's skipped or repeated stays undecided until the user has answered that question.
+  claim if result.doubt is some(doubt) {
+    home_zone.read(@home_time(number)) == :doubtful(doubt) and match result.start {
+      :undecided => @decisions.all(decision => decision.doubt != doubt)
+      :canceled => @decisions.has(Decision { doubt, answer: :cancel })
+      :at(start) => (start == doubt.earlier
+          and @decisions.has(Decision { doubt, answer: :earlier }))
+        or (start == doubt.later and @decisions.has(Decision { doubt, answer: :later }))
+    }
+  }
+
+  match home_zone.read(@home_time(number)) {
+    :clear(instant) => Occurrence { number, start: :at(instant) }
+    :doubtful(doubt) => Occurrence { number, start: start_for(doubt, @answer_to(doubt)), doubt }
+  }
+}
+
+pub fn start_for(doubt: Doubt, answer: Answer?) -> Start {
+  match answer else return :undecided {
+    :earlier => :at(doubt.earlier)
+    :later => :at(doubt.later)
+    :cancel => :canceled
+  }
+}

@@ -5,6 +5,7 @@ import zone
 import ./calendar { Instant }
 import ./meetings { Meeting }
 import ./people { Hours, Person }
+import ./plans { Plan }
 import ./zones { Change, Zone }
 
 // The minutes from 1970 to a time such as "2027-03-14 02:30", for an instant or a local time.
@@ -57,4 +58,15 @@ pub fn person(name: Str, place: Str) -> Person {
 pub fn weekly(title: Str, first: Str) -> Meeting {
   (first_day, turn) = (calendar.day_of(at(first)), calendar.clock_time_of(at(first)))
   Meeting { title, home: 0, first_day, turns: [turn], length: 60 }
+}
+
+// Four colleagues on four continents.
+pub fn team_with(rows: [Meeting]) -> Plan {
+  var plan = Plan.new()
+  plan.put_person(0, person("Ana", "America/New_York"))
+  plan.put_person(1, person("Ben", "Europe/London"))
+  plan.put_person(2, person("Chitra", "Asia/Kolkata"))
+  plan.put_person(3, person("Dai", "Australia/Sydney"))
+  for row, meeting in rows { plan.put_meeting(row, meeting) }
+  plan
 }

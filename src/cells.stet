@@ -1,0 +1,48 @@
+// What one instant is for each colleague, which is a row of the table.
+import ./calendar { ClockTime, Day, Instant, minutes_per_day }
+import ./people { Length, Person }
+
+// When a clock goes back, it shows some times twice.
+pub table Showing | suffix: Str {
+  only            | ""
+  first           | " 1st"
+  second          | " 2nd"
+}
+
+pub data Cell { day: Day, time: ClockTime, showing: Showing, minutes_outside: Int }
+
+pub fn row_of(colleagues: [Person], start: Instant, length: Length) -> List<Cell> {
+  // Each cell's date and time are what that person's clock shows at the one instant.
+  claim result.size == colleagues.size and every column, cell in result {
+    colleagues[column].zone.shows(cell.day * minutes_per_day + cell.time, start)
+  }
+
+  colleagues.map(person => cell_of(person, start, length))
+}
+
+pub fn cell_of(person: Person, start: Instant, length: Length) -> Cell {
+  claim person.zone.shows(result.day * minutes_per_day + result.time, start)
+
+  // A time that isn't marked can't be mistaken for another instant.
+  claim if result.showing is :only {
+    every other: Int {
+      if person.zone.shows(result.day * minutes_per_day + result.time, other) { other == start }
+    }
+  }
+
+  local = person.zone.local_at(start)
+  showing: Showing = match person.zone.read(local) {
+    :clear(_) => :only
+    :doubtful(doubt) => if start == doubt.earlier { :first } else { :second }
+  }
+
+  Cell {
+    day: calendar.day_of(local),
+    time: calendar.clock_time_of(local),
+    showing,
+    minutes_outside: person.minutes_outside(start, length),
+  }
+}
+
+// As in "09:30" or "01:30 2nd".
+pub fn Cell.time_text(self) -> Text { "{calendar.clock_text(@time)}{@showing.suffix}" }

@@ -1,0 +1,68 @@
+// All that the user has entered: the table's columns and its rows.
+import ./meetings { Meeting, Occurrence }
+import ./people { Person }
+
+pub type Plan { pub readonly people: List<Person> = [], pub readonly meetings: List<Meeting> = [] }
+  claim every meeting in @meetings {
+    meeting.home < @people.size and meeting.absent.all(person => person < @people.size)
+  }
+
+// A colleague can't be removed while a meeting is fixed to their clock.
+pub data StillHome { title: Text }
+
+pub fn Plan.new() -> Plan { Plan {} }
+
+// Replaces the person at `index`, or adds one if that's just past the end.
+pub fn Plan.put_person(edit self, index: Size, take person: Person) {
+  require index <= @people.size
+
+  if index == @people.size { @people.push(person) } else { @people[index] = person }
+}
+
+// Replaces the meeting at `index`, or adds one if that's just past the end.
+pub fn Plan.put_meeting(edit self, index: Size, take meeting: Meeting) {
+  require index <= @meetings.size
+  require meeting.home < @people.size and meeting.absent.all(person => person < @people.size)
+
+  if index == @meetings.size { @meetings.push(meeting) } else { @meetings[index] = meeting }
+}
+
+pub fn Plan.remove_meeting(edit self, index: Size) { _ = @meetings.remove(index) }
+
+pub fn Plan.remove_person(edit self, index: Size) {
+  require index < @people.size
+  claim fails == (old @meetings).any(meeting => meeting.home == index)
+
+  // Every meeting's home is still the same person.
+  claim @meetings.size == (old @meetings).size and every row, meeting in @meetings {
+    @people[meeting.home] == (old @people)[(old @meetings)[row].home]
+  }
+
+  if @meetings.first_where(meeting => meeting.home == index) is some(meeting) {
+    fail StillHome { title: meeting.title }
+  }
+
+  _ = @people.remove(index)
+  @meetings = @meetings.map(meeting => Meeting {
+    ..meeting,
+    home: position_without(meeting.home, index),
+    absent: meeting.absent
+      .filter(person => person != index)
+      .map(person => position_without(person, index)),
+  })
+}
+
+fn position_without(position: Size, removed: Size) -> Size {
+  if position > removed { position - 1 } else { position }
+}
+
+pub fn Plan.toggle_attendance(edit self, row: Size, person: Size) {
+  require person < @people.size
+
+  edit absent = @meetings[row].absent
+  if absent.has(person) { absent.retain(other => other != person) } else { absent.push(person) }
+}
+
+pub fn Plan.occurrence(self, meeting: Meeting, number: Size) -> Occurrence {
+  meeting.occurrence(number, @people[meeting.home].zone)
+}

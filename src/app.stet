@@ -1,16 +1,41 @@
 // The state of the interface, and what the user can do to it. There are no ports here, so the
 // caller says what time it is.
 import ./calendar { Day, Instant, Week }
+import ./meetings { Meeting, Occurrence }
+import ./plans { Plan }
 
 pub data App {
+  plan: Plan,
   // The day on which week 0 begins.
   monday: Day,
+  // The cursor. `row` is a meeting and `column` is a colleague, or 0 if there are none.
   week: Week = 0,
+  row: Size = 0,
+  column: Size = 0,
 }
 
-pub fn App.new(now: Instant) -> App { App { monday: calendar.monday_of(calendar.day_of(now)) } }
+pub fn App.new(take plan: Plan, now: Instant) -> App { App { monday: plan.monday_at(now), plan } }
 
-// Stops at either end of the year.
+// The program may be left open for weeks. The cursor keeps its date as the year moves on.
+pub fn App.set_time(edit self, now: Instant) {
+  monday = @plan.monday_at(now)
+  if @week > 0 { @move_week((@monday - monday) / 7) }
+  @monday = monday
+}
+
+// The cursor stops at either end of the year, and at the edges of the table.
 pub fn App.move_week(edit self, weeks: Int) {
   @week = (@week + weeks).clamp(0, calendar.weeks_shown - 1)
+}
+
+pub fn App.move_cursor(edit self, rows: Int, columns: Int) {
+  @row = (@row + rows).clamp(0, max(@plan.meetings.size - 1, 0))
+  @column = (@column + columns).clamp(0, max(@plan.people.size - 1, 0))
+}
+
+pub fn App.selected_monday(self) -> Day { @monday + 7 * @week }
+
+// A meeting's row shows its occurrence in the selected week, or else its next one.
+pub fn App.shown_occurrence(self, meeting: Meeting) -> Occurrence {
+  @plan.occurrence(meeting, meeting.first_number_from(@selected_monday()))
 }

@@ -8,6 +8,7 @@ import terminal
 import extra/term_ui as ui
 import ./app { App }
 import ./calendar
+import ./plans { Plan }
 import ./view
 
 // Plans recurring meetings across time zones.
@@ -16,11 +17,14 @@ data Options is cli.Cli {}
 // How long the program has to finish after a signal such as SIGTERM.
 const time_to_stop = 5s
 
+fn now() -> calendar.Instant { calendar.instant_of(Clock.now()) }
+
 // Takes over the terminal, runs the view until it ends, and then puts the terminal back.
 fn run_on_screen(edit app: App) -> ui.Ending {
   (ending, received) = terminal.full_screen(time_to_stop, screen => with ScreenIo = screen.io() {
     ui.run(edit app, (edit draft, edit provider) => with ui.View = edit provider {
       view.show(edit draft)
+      if ui.every("calendar", 1m) { draft.set_time(now()) }
     })
   })
 
@@ -31,7 +35,7 @@ fn run_on_screen(edit app: App) -> ui.Ending {
 
 fn main() -> u8 {
   _ = cli.read<Options>("meetings") catch e { return cli.report(e) }
-  var app = App.new(calendar.instant_of(Clock.now()))
+  var app = App.new(Plan.new(), now())
   ending = run_on_screen(edit app) catch e {
     return io.report(1, "meetings: can't use the terminal: {e}")
   }

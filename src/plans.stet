@@ -1,4 +1,5 @@
 // All that the user has entered: the table's columns and its rows.
+import ./calendar { Day, Instant }
 import ./meetings { Meeting, Occurrence }
 import ./people { Person }
 
@@ -65,4 +66,10 @@ pub fn Plan.toggle_attendance(edit self, row: Size, person: Size) {
 
 pub fn Plan.occurrence(self, meeting: Meeting, number: Size) -> Occurrence {
   meeting.occurrence(number, @people[meeting.home].zone)
+}
+
+// The day on which the present week began for the first colleague, who is usually the user.
+pub fn Plan.monday_at(self, now: Instant) -> Day {
+  local = if @people.first() is some(person) { person.zone.local_at(now) } else { now }
+  calendar.monday_of(calendar.day_of(local))
 }

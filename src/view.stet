@@ -3,16 +3,17 @@ import extra/term_ui as ui
 import extra/tui { Style }
 import ./app { App }
 import ./calendar
+import ./grid
 
 pub fn show(edit state: App) {
   title_bar(state)
-  ui.spacer()
-  ui.label("[ ] week  q quit")
+  ui.canvas((edit frame) => grid.draw(edit frame, state))
+  ui.label("←↑↓→ move  [ ] week  q quit")
   handle_keys(edit state)
 }
 
 fn title_bar(state: App) {
-  monday = calendar.full_day_text(state.monday + 7 * state.week)
+  monday = calendar.full_day_text(state.selected_monday())
   ui.row(padding: (1, 0), style: Style { reverse: true }, () => {
     ui.label("Meetings Across Time Zones", style: Style { bold: true }, width: :fill)
     ui.label("Week of {monday} ({state.week + 1} of {calendar.weeks_shown})")
@@ -20,6 +21,10 @@ fn title_bar(state: App) {
 }
 
 fn handle_keys(edit state: App) {
+  if ui.is_pressed(:up) { state.move_cursor(-1, 0) }
+  if ui.is_pressed(:down) { state.move_cursor(1, 0) }
+  if ui.is_pressed(:left) { state.move_cursor(0, -1) }
+  if ui.is_pressed(:right) { state.move_cursor(0, 1) }
   if ui.is_pressed(:char(']')) { state.move_week(1) }
   if ui.is_pressed(:char('[')) { state.move_week(-1) }
   if ui.is_pressed(:page_down) { state.move_week(4) }

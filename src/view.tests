@@ -1,17 +1,72 @@
 // A Session runs the view with no terminal.
+import ./helpers { at, person, team_with, weekly }
+import ./meetings { Meeting }
+import ./plans { Plan }
 
-// Thursday 7 January 2027, at noon in UTC.
-const now = 20_825 * 1440 + 720
+const down = "\x1b[B"
+const right = "\x1b[C"
 
-// Returns the text on the screen after these keys are typed.
-fn screen_after(keys: Str) -> Text {
-  var state = App.new(now), session = ui.Session.new((80, 24))
-  session.send_keys(keys)
-  session.render((edit provider) => with ui.View = edit provider { show(edit state) }).text()
+// The program at noon on Thursday 7 January 2027.
+type Desk { state: App, session: ui.Session }
+
+fn Desk.new(plan: Plan) -> Desk {
+  Desk { state: App.new(plan, at("2027-01-07 12:00")), session: ui.Session.new((80, 24)) }
 }
 
+// Returns the text on the screen after these keys are typed.
+fn Desk.press(edit self, keys: Str) -> Text {
+  @session.send_keys(keys, uses_alt: false)
+  edit state = @state
+  @session.render((edit provider) => with ui.View = edit provider { show(edit state) }).text()
+}
+
+// Whether a line has these words in a row, however widely they're spaced.
+fn shows(screen: Str, words: Str) -> Bool {
+  screen.lines().any(line => line.words().list().join(" ").contains(words))
+}
+
+fn desk_with_sync() -> Desk { Desk(team_with([weekly("Sync", "2027-01-05 11:00")])) }
+
 test "the brackets step through the weeks of the coming year" {
-  expect screen_after("").contains("Week of Mon 4 Jan 2027 (1 of 53)")
-  expect screen_after("[]]][").contains("Week of Mon 18 Jan 2027 (3 of 53)")
-  expect screen_after("]".repeat(60)).contains("Week of Mon 3 Jan 2028 (53 of 53)")
+  var desk = desk_with_sync()
+  expect desk.press("").contains("Week of Mon 4 Jan 2027 (1 of 53)")
+  expect desk.press("[]]][").contains("Week of Mon 18 Jan 2027 (3 of 53)")
+  expect desk.press("]".repeat(60)).contains("Week of Mon 3 Jan 2028 (53 of 53)")
+}
+
+test "a row has each colleague's time and date" {
+  var desk = desk_with_sync()
+  january = desk.press("")
+  expect shows(january, "Sync 11:00 16:00 21:30 60 out 03:00 60 out")
+  expect shows(january, "60 min/week Tue 5 Jan ⌂ Tue 5 Jan Tue 5 Jan Wed 6 Jan")
+  expect shows(desk.press("]".repeat(9)), "UTC-5→-4 UTC+0 UTC+5:30 UTC+11")
+  expect shows(desk.press("]"), "Sync 11:00 15:00 20:30 60 out 02:00 60 out")
+}
+
+test "a meeting that isn't held this week shows its next time" {
+  var desk = Desk(team_with([Meeting { ..weekly("Review", "2027-01-05 09:00"), every_weeks: 2 }]))
+  expect shows(desk.press("]"), "not this week; next: Tue 19 Jan ⌂")
+}
+
+test "nobody is shown a guess at a skipped time" {
+  var desk = Desk(team_with([weekly("Release", "2027-01-10 02:30")]))
+  expect shows(desk.press("]".repeat(9)), "Release 02:30 ? ? ? ?")
+}
+
+test "a table that's larger than the screen follows the cursor" {
+  var plan = team_with(List.filled_by(20, row => weekly("Call {row + 1}", "2027-01-05 09:00")))
+  plan.put_person(4, person("Eve", "Africa/Cairo"))
+  var desk = Desk(plan)
+  expect shows(desk.press(""), "Colleagues 1-4/5 Ana Ben Chitra Dai")
+  screen = desk.press(right.repeat(9) + down.repeat(30))
+  expect shows(screen, "Colleagues 2-5/5 Ben Chitra Dai Eve") and shows(screen, "Call 20 14:00")
+}
+
+test "the year moves on when Monday comes for the first colleague" {
+  var desk = desk_with_sync()
+  _ = desk.press("]]")
+  desk.state.set_time(at("2027-01-11 04:59"))
+  expect desk.press("").contains("Week of Mon 18 Jan 2027 (3 of 53)")
+  desk.state.set_time(at("2027-01-11 05:00"))
+  expect desk.press("").contains("Week of Mon 18 Jan 2027 (2 of 53)")
 }

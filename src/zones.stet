@@ -51,6 +51,13 @@ pub fn Zone.offset_at(self, instant: Instant) -> Offset {
   @offset_after(@changes.partition_point(change => change.at <= instant))
 }
 
+// The offset as `day` begins. It's only for a heading, since a change around midnight may be put on
+// either day.
+pub fn Zone.offset_on(self, day: calendar.Day) -> Offset {
+  midnight = calendar.midnight_of(day)
+  @offset_at(midnight - @offset_at(midnight))
+}
+
 pub fn Zone.local_at(self, instant: Instant) -> LocalTime { instant + @offset_at(instant) }
 
 pub type Oddity = skipped | repeated

@@ -1,0 +1,133 @@
+// Draws the table, with a row for each meeting and a column for each colleague.
+import extra/tui { Frame, Style }
+import ./app { App }
+import ./calendar
+import ./cells { Cell }
+import ./look { margin_width, put_padded }
+import ./meetings { Meeting, Occurrence }
+import ./people { Person }
+import ./zones
+
+const header_height = 4
+const row_height = 2
+const min_column_width = 14
+const max_column_width = 20
+
+// Which colleagues fit on the screen, and where.
+data Columns { visible: look.Visible, width: Size }
+
+fn Columns.left_of(self, column: Size) -> Int { margin_width + (column - @visible.first) * @width }
+
+// What a cell says, on its two lines.
+data CellText { time: Text, date: Text, style: Style }
+
+// The height at which every meeting is shown.
+pub fn full_height(state: App) -> Size {
+  header_height + row_height * max(state.plan.meetings.size, 1)
+}
+
+pub fn draw(edit frame: Frame, state: App) {
+  columns = columns_for(state, frame.columns)
+  draw_header(edit frame, state, columns)
+
+  room = (frame.rows - header_height) / row_height
+  rows = look.visible(state.plan.meetings.size, room, state.row)
+  for row in rows.first..rows.end {
+    draw_row(edit frame, state, columns, row, header_height + (row - rows.first) * row_height)
+  }
+
+  draw_position(edit frame, 0, "Colleagues", columns.visible, state.plan.people.size)
+  draw_position(edit frame, 1, "Meetings", rows, state.plan.meetings.size)
+}
+
+fn columns_for(state: App, screen_width: Size) -> Columns {
+  room = screen_width - margin_width
+  visible = look.visible(state.plan.people.size, room / min_column_width, state.column)
+  width = room / max(visible.end - visible.first, 1)
+  Columns { visible, width: width.clamp(min_column_width, max_column_width) }
+}
+
+// Says which part of a list is on the screen, if it doesn't all fit.
+fn draw_position(edit frame: Frame, top: Int, noun: Str, visible: look.Visible, count: Size) {
+  if visible.end - visible.first == count { return }
+  text = " {noun} {visible.first + 1}-{visible.end}/{count}"
+  put_padded(edit frame, 0, top, margin_width, text, look.muted)
+}
+
+fn draw_header(edit frame: Frame, state: App, columns: Columns) {
+  for column in columns.visible.first..columns.visible.end {
+    (person, left) = (state.plan.people[column], columns.left_of(column) + 1)
+    name_style = Style { bold: true, color: if column == state.column { :cyan } else { :usual } }
+    put_padded(edit frame, left, 0, columns.width - 1, person.name, name_style)
+    offsets = offsets_text(person, state.selected_monday())
+    put_padded(edit frame, left, 1, columns.width - 1, offsets, look.muted)
+    frame.put(left, 2, person.hours.times_text(), look.muted)
+  }
+
+  look.put_rule(edit frame, header_height - 1)
+}
+
+// As in "UTC-5", or "UTC-5→-4" if the clock changes in this week.
+fn offsets_text(person: Person, monday: calendar.Day) -> Text {
+  before = person.zone.offset_on(monday)
+  after = person.zone.offset_on(monday + 7)
+  change = if after == before { "" } else { "→{zones.offset_text(after)}" }
+  "UTC{zones.offset_text(before)}{change}"
+}
+
+fn draw_row(edit frame: Frame, state: App, columns: Columns, row: Size, top: Int) {
+  meeting = state.plan.meetings[row]
+  is_this_week = meeting.number_in_week(state.selected_monday()) is not none
+  title_style = Style { bold: true, color: if row == state.row { :cyan } else { :usual } }
+  put_padded(edit frame, 1, top, margin_width - 2, meeting.title, title_style)
+  note = if is_this_week { pattern_text(meeting) } else { "not this week; next:" }
+  put_padded(edit frame, 1, top + 1, margin_width - 1, note, look.muted)
+
+  texts = cell_texts(state, meeting, state.shown_occurrence(meeting))
+  for column in columns.visible.first..columns.visible.end {
+    (text, left) = (texts[column], columns.left_of(column))
+    is_selected = row == state.row and column == state.column
+    style = Style { ..text.style, reverse: is_selected, dim: text.style.dim or not is_this_week }
+    home_mark = if column == meeting.home { " ⌂" } else { "" }
+    put_padded(edit frame, left, top, columns.width, " {text.time}", style)
+    put_padded(edit frame, left, top + 1, columns.width, " {text.date}{home_mark}", style)
+  }
+}
+
+// As in "60 min/week" or "30 min/2 wk, 3 times".
+fn pattern_text(meeting: Meeting) -> Text {
+  interval = if meeting.every_weeks == 1 { "/week" } else { "/{meeting.every_weeks} wk" }
+  turns = if meeting.turns.size == 1 { "" } else { ", {meeting.turns.size} times" }
+  "{meeting.length} min{interval}{turns}"
+}
+
+// Returns one for each colleague.
+fn cell_texts(state: App, meeting: Meeting, occurrence: Occurrence) -> List<CellText> {
+  colleagues = state.plan.people
+  match occurrence.start {
+    :at(start) => {
+      row = cells.row_of(colleagues, start, meeting.length)
+      List.filled_by(row.size, column => cell_text(row[column], meeting.includes(column)))
+    }
+    :canceled => colleagues.map(_ => CellText { time: "canceled", date: "", style: look.muted })
+    :undecided => {
+      // There's no instant yet, so only the home clock has anything to show.
+      doubt = occurrence.doubt else panic("only a doubt leaves a time undecided")
+      var texts = colleagues.map(_ => CellText { time: "?", date: "", style: look.undecided })
+      texts[meeting.home].time = "{calendar.clock_text(doubt.local)} ?"
+      texts[meeting.home].date = calendar.day_text(calendar.day_of(doubt.local))
+      texts
+    }
+  }
+}
+
+// The words say as much as the colors, for a terminal that has none.
+fn cell_text(cell: Cell, is_attending: Bool) -> CellText {
+  (time, date) = (cell.time_text(), calendar.day_text(cell.day))
+  if not is_attending {
+    return CellText { time: "({time})", date, style: look.muted }
+  }
+
+  if cell.minutes_outside == 0 { return CellText { time, date, style: look.plain } }
+  CellText { time: "{time} {cell.minutes_outside} out", date, style: look.outside }
+}

@@ -1,8 +1,12 @@
 // The state of the interface, and what the user can do to it. There are no ports here, so the
 // caller says what time it is.
 import ./calendar { Day, Instant, Week }
+import ./forms { PersonForm }
 import ./meetings { Meeting, Occurrence }
 import ./plans { Plan }
+
+// What has the keyboard. A form's `index` is just past the end of its list if it adds something.
+pub type Mode = table | person_form(index: Size, form: PersonForm)
 
 pub data App {
   plan: Plan,
@@ -12,6 +16,9 @@ pub data App {
   week: Week = 0,
   row: Size = 0,
   column: Size = 0,
+  mode: Mode = :table,
+  // Why the open form was refused.
+  mistake: Text = "",
 }
 
 pub fn App.new(take plan: Plan, now: Instant) -> App { App { monday: plan.monday_at(now), plan } }
@@ -38,4 +45,26 @@ pub fn App.selected_monday(self) -> Day { @monday + 7 * @week }
 // A meeting's row shows its occurrence in the selected week, or else its next one.
 pub fn App.shown_occurrence(self, meeting: Meeting) -> Occurrence {
   @plan.occurrence(meeting, meeting.first_number_from(@selected_monday()))
+}
+
+pub fn App.close_dialog(edit self) { (@mode, @mistake) = (:table, "") }
+
+// Every edit goes through here.
+fn App.commit(edit self, take plan: Plan) {
+  @plan = plan
+  @close_dialog()
+  @move_cursor(0, 0)
+}
+
+pub fn App.add_person(edit self) { @mode = :person_form(@plan.people.size, PersonForm {}) }
+
+pub fn App.edit_person(edit self) {
+  @mode = :person_form(@column, PersonForm.of(@plan.people.get(@column) else return))
+}
+
+pub fn App.submit_person(edit self, index: Size, form: PersonForm) {
+  var plan = @plan
+  plan.put_person(index, form.read())
+  @column = index
+  @commit(plan)
 }

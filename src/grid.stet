@@ -57,7 +57,7 @@ fn draw_position(edit frame: Frame, top: Int, noun: Str, visible: look.Visible, 
 fn draw_header(edit frame: Frame, state: App, columns: Columns) {
   for column in columns.visible.first..columns.visible.end {
     (person, left) = (state.plan.people[column], columns.left_of(column) + 1)
-    name_style = Style { bold: true, color: if column == state.column { :cyan } else { :usual } }
+    name_style = if column == state.column { look.selected } else { look.strong }
     put_padded(edit frame, left, 0, columns.width - 1, person.name, name_style)
     offsets = offsets_text(person, state.selected_monday())
     put_padded(edit frame, left, 1, columns.width - 1, offsets, look.muted)
@@ -78,7 +78,7 @@ fn offsets_text(person: Person, monday: calendar.Day) -> Text {
 fn draw_row(edit frame: Frame, state: App, columns: Columns, row: Size, top: Int) {
   meeting = state.plan.meetings[row]
   is_this_week = meeting.number_in_week(state.selected_monday()) is not none
-  title_style = Style { bold: true, color: if row == state.row { :cyan } else { :usual } }
+  title_style = if row == state.row { look.selected } else { look.strong }
   put_padded(edit frame, 1, top, margin_width - 2, meeting.title, title_style)
   note = if is_this_week { pattern_text(meeting) } else { "not this week; next:" }
   put_padded(edit frame, 1, top + 1, margin_width - 1, note, look.muted)

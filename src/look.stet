@@ -4,6 +4,8 @@ import extra/tui { Frame, Style }
 pub const plain = Style {}
 pub const strong = Style { bold: true }
 pub const muted = Style { dim: true }
+pub const selected = Style { color: :cyan, bold: true }
+pub const error = Style { color: :red, bold: true }
 pub const outside = Style { color: :yellow }
 pub const undecided = Style { color: :magenta, bold: true }
 
@@ -22,8 +24,8 @@ pub fn put_rule(edit frame: Frame, top: Int) { frame.put(0, top, "─".repeat(fr
 pub data Visible { first: Size, end: Size }
 
 // Chooses as many of `count` items as there's room for, with the selected one near the middle.
-pub fn visible(count: Size, room: Int, selected: Size) -> Visible {
+pub fn visible(count: Size, room: Int, cursor: Size) -> Visible {
   shown = min(count, max(room, 1))
-  first = (selected - shown / 2).clamp(0, count - shown)
+  first = (cursor - shown / 2).clamp(0, count - shown)
   Visible { first, end: first + shown }
 }

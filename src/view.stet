@@ -3,13 +3,15 @@ import extra/term_ui as ui
 import extra/tui { Style }
 import ./app { App }
 import ./calendar
+import ./dialogs
 import ./grid
 
 pub fn show(edit state: App) {
   title_bar(state)
   ui.canvas((edit frame) => grid.draw(edit frame, state))
-  ui.label("←↑↓→ move  [ ] week  q quit")
+  ui.label("←↑↓→ move  [ ] week  c/C add/edit colleague  q quit")
   handle_keys(edit state)
+  dialogs.show(edit state)
 }
 
 fn title_bar(state: App) {
@@ -30,5 +32,7 @@ fn handle_keys(edit state: App) {
   if ui.is_pressed(:page_down) { state.move_week(4) }
   if ui.is_pressed(:page_up) { state.move_week(-4) }
   if ui.is_pressed(:home) { state.week = 0 }
+  if ui.is_pressed(:char('c')) { state.add_person() }
+  if ui.is_pressed(:char('C')) { state.edit_person() }
   if ui.is_pressed(:char('q')) { ui.quit() }
 }

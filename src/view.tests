@@ -5,6 +5,8 @@ import ./plans { Plan }
 
 const down = "\x1b[B"
 const right = "\x1b[C"
+const clear = "\x15"  // Ctrl-U
+const escape = "\x1b"
 
 // The program at noon on Thursday 7 January 2027.
 type Desk { state: App, session: ui.Session }
@@ -69,4 +71,27 @@ test "the year moves on when Monday comes for the first colleague" {
   expect desk.press("").contains("Week of Mon 18 Jan 2027 (3 of 53)")
   desk.state.set_time(at("2027-01-11 05:00"))
   expect desk.press("").contains("Week of Mon 18 Jan 2027 (2 of 53)")
+}
+
+test "a colleague is added with a form" {
+  var desk = desk_with_sync()
+  screen = desk.press("cEve\t{clear}8-16\t\t+2\t2027-04-30 00:00 +3\r")
+  expect shows(screen, "Ben Chitra Dai Eve") and shows(screen, "03:00 60 out 18:00 60 out")
+}
+
+test "a form with a mistake stays open, at the field to mend" {
+  var desk = Desk(Plan.new())
+  expect desk.press("cEve\r").contains("Type an offset from -12 to +14")
+  expect shows(desk.press("+2\r"), "UTC+2")
+}
+
+test "editing the home colleague's offset keeps the meeting's clock time" {
+  var desk = desk_with_sync()
+  expect shows(desk.press("C\t\t\t{clear}-6\t{clear}\r"), "Sync 11:00 17:00")
+}
+
+test "Esc leaves a colleague as they were" {
+  var desk = desk_with_sync()
+  _ = desk.press("Cqx{escape}")
+  expect desk.state == desk_with_sync().state and not desk.session.has_quit()
 }

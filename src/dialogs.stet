@@ -1,0 +1,81 @@
+// The dialogs that open over the table.
+import extra/term_ui as ui
+import ./app { App }
+import ./forms { Field, Mistake, PersonForm }
+import ./look
+
+const dialog_width: ui.Length = :fixed(76)
+const label_width: ui.Length = :fixed(15)
+
+// Draws the dialog that's open, if there is one.
+pub fn show(edit state: App) {
+  match state.mode {
+    :table => {}
+    :person_form(index, form) => person_dialog(edit state, index, form)
+  }
+}
+
+// Draws a dialog that Esc closes.
+fn dialog(edit state: App, title: Str, contents: fn(edit App)) {
+  ui.dialog(title, title, width: dialog_width, () => ui.column(padding: (1, 0), () => {
+    contents(edit state)
+    if ui.is_pressed(:escape) { state.close_dialog() }
+  }))
+}
+
+fn person_dialog(edit state: App, index: Size, take form: PersonForm) {
+  title = if index < state.plan.people.size { "Edit colleague" } else { "New colleague" }
+  dialog(edit state, title, (edit current) => {
+    submissions = [
+      input(:person_name, edit form.name, ""),
+      input(:hours, edit form.hours, "On their own clock. A night shift is 22:00-06:00."),
+      input(:days, edit form.days, ""),
+      input(:offset, edit form.offset, "Such as -8 or +5:30, before the first change below."),
+      input(:changes, edit form.changes, changes_hint, max_rows: 6),
+    ]
+
+    current.mode = :person_form(index, form)
+    if submissions.has(true) {
+      current.submit_person(index, form) catch e { point_out(edit current, e) }
+    }
+
+    form_footer(current)
+  })
+}
+
+const changes_hint = """
+  Date, time on the old clock and new offset, such as
+  2027-03-14 02:00 -4, 2027-11-07 02:00 -5
+  """
+
+// A labeled field with a hint below it. Returns true when Enter is pressed in it.
+fn input(field: Field, edit value: Text, hint: Str, max_rows: Size = 1) -> Bool {
+  var is_submitted = false
+  labeled(
+    field,
+    hint,
+    () => is_submitted = ui.text_input(field.name, edit value, max_rows: max_rows),
+  )
+  is_submitted
+}
+
+fn labeled(field: Field, hint: Str, control: fn()) {
+  style = if ui.has_focus(field.name) { look.selected } else { look.strong }
+  ui.row(() => {
+    ui.label(field.label, style: style, width: label_width)
+    ui.column(width: :fill, () => {
+      control()
+      if not hint.is_empty() { ui.text(hint, style: look.muted) }
+    })
+  })
+}
+
+fn point_out(edit state: App, mistake: Mistake) {
+  state.mistake = mistake.message
+  ui.focus(mistake.field.name)
+}
+
+fn form_footer(state: App) {
+  ui.text(state.mistake, style: look.error)
+  ui.label("Tab next field  Enter save  Esc cancel", style: look.muted)
+}

@@ -1,12 +1,15 @@
 // The state of the interface, and what the user can do to it. There are no ports here, so the
 // caller says what time it is.
 import ./calendar { Day, Instant, Week }
-import ./forms { PersonForm }
+import ./forms { MeetingForm, PersonForm }
 import ./meetings { Meeting, Occurrence }
 import ./plans { Plan }
 
 // What has the keyboard. A form's `index` is just past the end of its list if it adds something.
-pub type Mode = table | person_form(index: Size, form: PersonForm)
+pub type Mode =
+  | table
+  | person_form(index: Size, form: PersonForm)
+  | meeting_form(index: Size, form: MeetingForm)
 
 pub data App {
   plan: Plan,
@@ -66,5 +69,28 @@ pub fn App.submit_person(edit self, index: Size, form: PersonForm) {
   var plan = @plan
   plan.put_person(index, form.read())
   @column = index
+  @commit(plan)
+}
+
+// A meeting needs a home zone, so there has to be a colleague first.
+pub fn App.add_meeting(edit self) {
+  if @plan.people.is_empty() { return @add_person() }
+  @mode = :meeting_form(@plan.meetings.size, MeetingForm.new(@column, @selected_monday()))
+}
+
+pub fn App.edit_meeting(edit self) {
+  @mode = :meeting_form(@row, MeetingForm.of(@plan.meetings.get(@row) else return))
+}
+
+pub fn App.submit_meeting(edit self, index: Size, form: MeetingForm) {
+  meeting = form.read(@plan.meetings.get(index))
+  @row = index
+  @commit_meeting(meeting)
+}
+
+// Puts this meeting in the selected row.
+fn App.commit_meeting(edit self, take meeting: Meeting) {
+  var plan = @plan
+  plan.put_meeting(@row, meeting)
   @commit(plan)
 }

@@ -1,8 +1,12 @@
 // The dialogs that open over the table.
 import extra/term_ui as ui
+import extra/tui { Style }
 import ./app { App }
-import ./forms { Field, Mistake, PersonForm }
+import ./calendar
+import ./entry
+import ./forms { Field, MeetingForm, Mistake, PersonForm }
 import ./look
+import ./people { Person }
 
 const dialog_width: ui.Length = :fixed(76)
 const label_width: ui.Length = :fixed(15)
@@ -12,6 +16,7 @@ pub fn show(edit state: App) {
   match state.mode {
     :table => {}
     :person_form(index, form) => person_dialog(edit state, index, form)
+    :meeting_form(index, form) => meeting_dialog(edit state, index, form)
   }
 }
 
@@ -47,6 +52,43 @@ const changes_hint = """
   Date, time on the old clock and new offset, such as
   2027-03-14 02:00 -4, 2027-11-07 02:00 -5
   """
+
+fn meeting_dialog(edit state: App, index: Size, take form: MeetingForm) {
+  title = if index < state.plan.meetings.size { "Edit meeting" } else { "New meeting" }
+  dialog(edit state, title, (edit current) => {
+    date_hint =
+      entry.date(form.first_date).map(day => calendar.full_day_text(day)) else "YYYY-MM-DD"
+    submissions = [
+      input(:title, edit form.title, ""),
+      home_chooser(edit form.home, current.plan.people),
+      input(:first_date, edit form.first_date, date_hint),
+      input(:times, edit form.times, "On the home clock. To alternate, type 08:00, 17:00."),
+      input(:length, edit form.length, ""),
+      input(:every_weeks, edit form.every_weeks, ""),
+    ]
+
+    current.mode = :meeting_form(index, form)
+    if submissions.has(true) {
+      current.submit_meeting(index, form) catch e { point_out(edit current, e) }
+    }
+
+    form_footer(current)
+  })
+}
+
+// Returns true when Enter is pressed in it.
+fn home_chooser(edit home: Size, colleagues: [Person]) -> Bool {
+  var is_submitted = false
+  hint = "←→ chooses the clock on which the meeting keeps its time."
+  labeled(:home, hint, () => ui.control(Field.home.name, has_focus => {
+    if ui.is_pressed(:left) { home = (home - 1).floor_mod(colleagues.size) }
+    if ui.is_pressed(:right) { home = (home + 1) % colleagues.size }
+    is_submitted = ui.is_pressed(:enter)
+    ui.label("‹ {colleagues[home].name} ›", style: Style { reverse: has_focus }, width: :fit)
+  }))
+
+  is_submitted
+}
 
 // A labeled field with a hint below it. Returns true when Enter is pressed in it.
 fn input(field: Field, edit value: Text, hint: Str, max_rows: Size = 1) -> Bool {

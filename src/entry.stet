@@ -1,6 +1,6 @@
 // Reads the times, days and offsets that people type. Each reader returns none for anything else.
 import time
-import ./calendar { ClockTime, SupportedDay, Weekday, minutes_per_day }
+import ./calendar { ClockTime, Day, LocalTime, SupportedDay, Weekday, minutes_per_day }
 import ./zones { Offset }
 
 // The parts of a list such as "a, b", or none at all if the text is blank.
@@ -45,6 +45,16 @@ pub fn weekday(text: Str) -> Weekday? {
   lower = text.trim().lower_ascii()
   if lower.size < 2 { return none }
   Weekday.all.first_where(day => day.name.starts_with(lower))
+}
+
+// Reads "9:30" as that time on `day`, and "Wed 9:30" as that time on the nearest Wednesday.
+pub fn time_near(day: Day, text: Str) -> LocalTime? {
+  if text.trim().cut(' ') is (word, some(rest)) and weekday(word) is some(named) {
+    days_later = (Int(named) - Int(calendar.weekday_of(day)) + 3).floor_mod(7) - 3
+    return calendar.midnight_of(day + days_later) + try clock_time(rest)
+  }
+
+  calendar.midnight_of(day) + try clock_time(text)
 }
 
 // Reads days such as "Mon-Fri" or "Sun-Tue, Thu". They're returned in order, from Monday.

@@ -11,6 +11,14 @@ test "what isn't a time is refused" {
   expect time_or_day_end("24:00") == 1440 and time_or_day_end("24:01") is none
 }
 
+test "a weekday before a time picks the nearest such day" {
+  thursday = 20_825
+  expect time_near(thursday, "9 pm") == thursday * 1440 + 21 * 60
+  expect time_near(thursday, "Mon 9") == (thursday - 3) * 1440 + 540
+  expect time_near(thursday, "sunday 9 am") == (thursday + 3) * 1440 + 540
+  expect time_near(thursday, each("Mon", "x 9")) is none
+}
+
 test "a range of days may wrap around the weekend" {
   expect weekdays("sun-thursday") == [:monday, :tuesday, :wednesday, :thursday, :sunday]
   expect weekdays("Fri, Mon-Tue, tu") == [:monday, :tuesday, :friday]
@@ -35,5 +43,5 @@ test "what's written reads back" (time: ClockTime, minutes: Offset, days: List<W
 }
 
 test "no text crashes a reader" (text: Text) {
-  _ = (clock_time(text), weekdays(text), offset(text), date(text))
+  _ = (clock_time(text), weekdays(text), offset(text), date(text), time_near(0, text))
 }

@@ -1,8 +1,9 @@
 // The text in the forms, and how it becomes a colleague or a meeting.
 import unicode
-import ./calendar { LocalTime }
+import ./calendar { Day, LocalTime }
 import ./entry
-import ./people { Hours, Person }
+import ./meetings { Interval, Meeting }
+import ./people { Hours, Length, Person }
 import ./zones { Change, Offset, Zone }
 
 pub table Field | label: Str {
@@ -11,6 +12,12 @@ pub table Field | label: Str {
   days          | "Days"
   offset        | "UTC offset"
   changes       | "Clock changes"
+  title         | "Title"
+  home          | "Home zone"
+  first_date    | "First date"
+  times         | "Time"
+  length        | "Minutes"
+  every_weeks   | "Every (weeks)"
 }
 
 // What's wrong with a form, and where.
@@ -98,4 +105,71 @@ fn read_zone(first_offset: Offset, text: Str) -> Zone {
   }
 
   zone
+}
+
+pub data MeetingForm {
+  title: Text = "",
+  home: Size,
+  first_date: Text,
+  times: Text = "",
+  length: Text = "60",
+  every_weeks: Text = "1",
+}
+
+pub fn MeetingForm.new(home: Size, first_day: Day) -> MeetingForm {
+  MeetingForm { home, first_date: "{calendar.date_of(first_day)}" }
+}
+
+pub fn MeetingForm.of(meeting: Meeting) -> MeetingForm {
+  MeetingForm {
+    ..MeetingForm.new(meeting.home, meeting.first_day),
+    title: meeting.title,
+    times: meeting.times_text(),
+    length: "{meeting.length}",
+    every_weeks: "{meeting.every_weeks}",
+  }
+}
+
+// The form doesn't show absences or decisions, so those are kept from the meeting that's `edited`.
+pub fn MeetingForm.read(self, edited: Meeting?) -> Meeting {
+  title = unicode.trim(@title)
+  if title.is_empty() { fail mistake(:title, "Type a title.") }
+
+  first_day = entry.date(@first_date)
+    else fail mistake(:first_date, "Type a date such as 2027-01-12, from 1970 to 2999.")
+  times = read_times(first_day, @times)
+    else fail mistake(:times, "Type a time such as 09:30, or several to alternate.")
+  length =
+    read_length(@length) else fail mistake(:length, "Type a number of minutes, from 1 to 1440.")
+  every_weeks = read_interval(@every_weeks)
+    else fail mistake(:every_weeks, "Type a number of weeks, from 1 to 52.")
+
+  meeting = Meeting {
+    title,
+    home: @home,
+    first_day,
+    turns: [0],
+    length,
+    every_weeks,
+    absent: edited?.absent else [],
+    decisions: edited?.decisions else [],
+  }
+
+  meeting.with_times(times) else fail mistake(:times, out_of_reach)
+}
+
+pub const out_of_reach = "Keep a meeting's times within three days of its first, from 1970 to 2999."
+
+fn read_length(text: Str) -> Length? { Length.of(try text.trim().to_int()) }
+
+fn read_interval(text: Str) -> Interval? { Interval.of(try text.trim().to_int()) }
+
+// Returns at least one time, in minutes from the start of `day`.
+fn read_times(day: Day, text: Str) -> List<Int>? {
+  var times = List<Int>()
+  for item in entry.items(text) {
+    times.push((try entry.time_near(day, item)) - calendar.midnight_of(day))
+  }
+
+  if times.is_empty() { none } else { times }
 }

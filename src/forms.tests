@@ -42,3 +42,39 @@ test "the first and last days can have a change, at any offset" {
   form = with_changes("1970-01-01 00:00 -12, 2999-12-31 24:00 +14")
   expect PersonForm { ..form, offset: "+14" }.read().zone.changes.size == 2
 }
+
+fn with_times(times: Str) -> MeetingForm {
+  MeetingForm { title: "Sync", home: 0, first_date: "2027-01-12", times }
+}
+
+test "several times alternate, and may be on nearby days" {
+  meeting = with_times("9, 5pm, Mon 23:00").read(none)
+  expect meeting.turns == [540, 1020, -60] and meeting.times_text() == "09:00, 17:00, Mon 23:00"
+  expect with_times("Wed 9").read(none).home_time(0) == helpers.at("2027-01-13 09:00")
+}
+
+test "opening a meeting's form and saving it changes nothing" (meeting: Meeting) {
+  before = Meeting { ..meeting, title: "Sync" }.with_times(meeting.turns.map(turn => Int(turn)))
+    else return
+  expect MeetingForm.of(before).read(before) == before
+}
+
+test "a mistake in a meeting is blamed on its field" {
+  good = with_times("9")
+  expect MeetingForm { ..good, title: "" }.read(none) fails Mistake { field: :title, .. }
+  expect MeetingForm { ..good, first_date: "12 Jan" }.read(none) fails Mistake {
+    field: :first_date,
+    ..,
+  }
+
+  expect with_times(each("", "9, x", "Sat 9, Fri 9")).read(none) fails Mistake { field: :times, .. }
+  expect MeetingForm { ..good, length: each("0", "1441") }.read(none) fails Mistake {
+    field: :length,
+    ..,
+  }
+
+  expect MeetingForm { ..good, every_weeks: each("0", "53") }.read(none) fails Mistake {
+    field: :every_weeks,
+    ..,
+  }
+}

@@ -60,6 +60,18 @@ pub fn Meeting.number_in_week(self, monday: Day) -> Size? {
   if @scheduled_day(number) < monday + 7 { number } else { none }
 }
 
+// Returns the meeting with these times, which count from the start of its scheduled days as they
+// are now. Those days then move to wherever the first time falls. Returns none if another time is
+// more than three days from that, or if the first day isn't supported.
+pub fn Meeting.with_times(self, times: [Int]) -> Meeting? {
+  require times.size > 0
+
+  shift = calendar.day_of(times[0])
+  var turns = List<Turn>()
+  for time in times { turns.push(try Turn.of(time - calendar.midnight_of(shift))) }
+  Meeting { ..self, first_day: try SupportedDay.of(@first_day + shift), turns }
+}
+
 pub fn Meeting.answer_to(self, doubt: Doubt) -> Answer? {
   @decisions.first_where(decision => decision.doubt == doubt)?.answer
 }
@@ -104,4 +116,15 @@ pub fn start_for(doubt: Doubt, answer: Answer?) -> Start {
     :later => :at(doubt.later)
     :cancel => :canceled
   }
+}
+
+// As in "09:00", or "09:00, Mon 23:00" if it alternates with a time on another day.
+pub fn Meeting.times_text(self) -> Text {
+  texts = @turns.map(turn => {
+    days = calendar.day_of(turn)
+    weekday = if days == 0 { "" } else { "{calendar.weekday_of(@first_day + days).label} " }
+    "{weekday}{calendar.clock_text(turn)}"
+  })
+
+  texts.join(", ")
 }

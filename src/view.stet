@@ -9,7 +9,7 @@ import ./grid
 pub fn show(edit state: App) {
   title_bar(state)
   ui.canvas((edit frame) => grid.draw(edit frame, state))
-  ui.label("←↑↓→ move  [ ] week  c/C add/edit colleague  q quit")
+  ui.label("←↑↓→ move  [ ] week  c/C add/edit colleague  m/M add/edit meeting  q quit")
   handle_keys(edit state)
   dialogs.show(edit state)
 }
@@ -34,5 +34,7 @@ fn handle_keys(edit state: App) {
   if ui.is_pressed(:home) { state.week = 0 }
   if ui.is_pressed(:char('c')) { state.add_person() }
   if ui.is_pressed(:char('C')) { state.edit_person() }
+  if ui.is_pressed(:char('m')) { state.add_meeting() }
+  if ui.is_pressed(:char('M')) { state.edit_meeting() }
   if ui.is_pressed(:char('q')) { ui.quit() }
 }

@@ -95,3 +95,21 @@ test "Esc leaves a colleague as they were" {
   _ = desk.press("Cqx{escape}")
   expect desk.state == desk_with_sync().state and not desk.session.has_quit()
 }
+
+test "a meeting is added with a form, in the home zone that's chosen there" {
+  var desk = desk_with_sync()
+  screen = desk.press("mDesign\t{right}{right}\t\tTue 14:30\t{clear}45\r")
+  expect shows(screen, "Design 04:00 45 out 09:00 14:30 20:00 45 out")
+  expect shows(screen, "45 min/week Tue 5 Jan Tue 5 Jan Tue 5 Jan ⌂")
+}
+
+test "the arrows move through a field's text without changing the home zone" {
+  var desk = desk_with_sync()
+  _ = desk.press("M{right} up\r")
+  expect desk.state.plan.meetings == [weekly("Sync up", "2027-01-05 11:00")]
+}
+
+test "the first meeting needs a colleague" {
+  var desk = Desk(Plan.new())
+  expect desk.press("MCm").contains("New colleague")
+}

@@ -10,9 +10,15 @@ pub type Mode =
   | table
   | person_form(index: Size, form: PersonForm)
   | meeting_form(index: Size, form: MeetingForm)
+  | removing
+
+// A message that stays until the next key.
+pub data Notice { text: Text, is_warning: Bool }
 
 pub data App {
   plan: Plan,
+  // The plans before each edit, for undo.
+  history: List<Frozen<Plan>> = [],
   // The day on which week 0 begins.
   monday: Day,
   // The cursor. `row` is a meeting and `column` is a colleague, or 0 if there are none.
@@ -22,6 +28,7 @@ pub data App {
   mode: Mode = :table,
   // Why the open form was refused.
   mistake: Text = "",
+  notice: Notice? = none,
 }
 
 pub fn App.new(take plan: Plan, now: Instant) -> App { App { monday: plan.monday_at(now), plan } }
@@ -52,11 +59,26 @@ pub fn App.shown_occurrence(self, meeting: Meeting) -> Occurrence {
 
 pub fn App.close_dialog(edit self) { (@mode, @mistake) = (:table, "") }
 
+fn App.inform(edit self, text: Str) { @notice = Notice { text, is_warning: false } }
+
+fn App.warn(edit self, text: Str) { @notice = Notice { text, is_warning: true } }
+
 // Every edit goes through here.
 fn App.commit(edit self, take plan: Plan) {
+  if plan != @plan { @history.push(Frozen.of(@plan)) }
+  @show_plan(plan)
+}
+
+fn App.show_plan(edit self, take plan: Plan) {
   @plan = plan
   @close_dialog()
   @move_cursor(0, 0)
+}
+
+pub fn App.undo(edit self) {
+  earlier = @history.pop() else return @warn("There's nothing to undo.")
+  @show_plan(earlier.into_owned())
+  @inform("Undone.")
 }
 
 pub fn App.add_person(edit self) { @mode = :person_form(@plan.people.size, PersonForm {}) }
@@ -92,5 +114,39 @@ pub fn App.submit_meeting(edit self, index: Size, form: MeetingForm) {
 fn App.commit_meeting(edit self, take meeting: Meeting) {
   var plan = @plan
   plan.put_meeting(@row, meeting)
+  @commit(plan)
+}
+
+pub fn App.toggle_attendance(edit self) {
+  if @plan.meetings.is_empty() { return }
+  var plan = @plan
+  plan.toggle_attendance(@row, @column)
+  @commit(plan)
+
+  (name, meeting) = (@plan.people[@column].name, @plan.meetings[@row])
+  verb = if meeting.includes(@column) { "attends" } else { "doesn't attend" }
+  @inform("{name} {verb} {meeting.title}.")
+}
+
+pub fn App.start_removing(edit self) {
+  if not @plan.people.is_empty() { @mode = :removing }
+}
+
+pub fn App.remove_meeting(edit self) {
+  var plan = @plan
+  @inform("Removed {plan.meetings[@row].title}. Press u to undo.")
+  plan.remove_meeting(@row)
+  @commit(plan)
+}
+
+pub fn App.remove_person(edit self) {
+  var plan = @plan
+  name = @plan.people[@column].name
+  plan.remove_person(@column) catch e {
+    @close_dialog()
+    return @warn("{name}'s zone is the home of {e.title}. Give that another home first.")
+  }
+
+  @inform("Removed {name}. Press u to undo.")
   @commit(plan)
 }

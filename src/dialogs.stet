@@ -17,6 +17,7 @@ pub fn show(edit state: App) {
     :table => {}
     :person_form(index, form) => person_dialog(edit state, index, form)
     :meeting_form(index, form) => meeting_dialog(edit state, index, form)
+    :removing => removal_dialog(edit state)
   }
 }
 
@@ -26,6 +27,29 @@ fn dialog(edit state: App, title: Str, contents: fn(edit App)) {
     contents(edit state)
     if ui.is_pressed(:escape) { state.close_dialog() }
   }))
+}
+
+// A line of a menu. Returns true when its key is pressed.
+fn choice(key: Char, text: Str) -> Bool {
+  ui.row(gap: 2, () => {
+    ui.label("{key}", style: look.selected, width: :fixed(1))
+    ui.text(text, width: :fill)
+  })
+
+  ui.is_pressed(:char(key))
+}
+
+fn removal_dialog(edit state: App) {
+  meeting = state.plan.meetings.get(state.row)
+  name = state.plan.people[state.column].name
+  dialog(edit state, "Remove", (edit current) => {
+    if meeting is some(selected) and choice('m', "The meeting {selected.title}") {
+      current.remove_meeting()
+    }
+
+    if choice('c', "The colleague {name}") { current.remove_person() }
+    ui.label("Esc keep everything", style: look.muted)
+  })
 }
 
 fn person_dialog(edit state: App, index: Size, take form: PersonForm) {

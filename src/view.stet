@@ -1,15 +1,34 @@
 // What the screen shows, and what each key does.
 import extra/term_ui as ui
-import extra/tui { Style }
+import extra/tui { Run, Style }
 import ./app { App }
 import ./calendar
 import ./dialogs
 import ./grid
+import ./look
+
+const looking_keys = [("←↑↓→", "move"), ("[ ]", "week")]
+
+const editing_keys = [
+  ("c/C", "add/edit colleague"),
+  ("m/M", "meeting"),
+  ("Space", "attend"),
+  ("x", "remove"),
+  ("u", "undo"),
+  ("q", "quit"),
+]
 
 pub fn show(edit state: App) {
+  ui.intercept_keys(_ => {
+    state.notice = none
+    false
+  })
+
   title_bar(state)
   ui.canvas((edit frame) => grid.draw(edit frame, state))
-  ui.label("←↑↓→ move  [ ] week  c/C add/edit colleague  m/M add/edit meeting  q quit")
+  status_line(state)
+  key_line(looking_keys)
+  key_line(editing_keys)
   handle_keys(edit state)
   dialogs.show(edit state)
 }
@@ -20,6 +39,21 @@ fn title_bar(state: App) {
     ui.label("Meetings Across Time Zones", style: Style { bold: true }, width: :fill)
     ui.label("Week of {monday} ({state.week + 1} of {calendar.weeks_shown})")
   })
+}
+
+fn status_line(state: App) {
+  notice = state.notice else return ui.label("")
+  ui.label(" {notice.text}", style: if notice.is_warning { look.error } else { look.strong })
+}
+
+fn key_line(keys: [(Str, Str)]) {
+  var runs = List<Run>()
+  for (key, action) in keys {
+    runs.push(Run { text: " {key}", style: look.strong })
+    runs.push(Run { text: " {action} ", style: look.muted })
+  }
+
+  ui.styled_text(runs, wraps: false)
 }
 
 fn handle_keys(edit state: App) {
@@ -36,5 +70,8 @@ fn handle_keys(edit state: App) {
   if ui.is_pressed(:char('C')) { state.edit_person() }
   if ui.is_pressed(:char('m')) { state.add_meeting() }
   if ui.is_pressed(:char('M')) { state.edit_meeting() }
+  if ui.is_pressed(:char(' ')) { state.toggle_attendance() }
+  if ui.is_pressed(:char('x')) { state.start_removing() }
+  if ui.is_pressed(:char('u')) { state.undo() }
   if ui.is_pressed(:char('q')) { ui.quit() }
 }

@@ -113,3 +113,20 @@ test "the first meeting needs a colleague" {
   var desk = Desk(Plan.new())
   expect desk.press("MCm").contains("New colleague")
 }
+
+test "Space excuses a colleague, whose time is still shown" {
+  var desk = desk_with_sync()
+  screen = desk.press("{right}{right} ")
+  expect shows(screen, "16:00 (21:30) 03:00") and screen.contains("Chitra doesn't attend Sync.")
+  expect not desk.press(right).contains("doesn't attend")
+}
+
+test "removals can be undone, one at a time" {
+  var desk = desk_with_sync()
+  expect desk.press("xc").contains("Ana's zone is the home of Sync")
+  _ = desk.press("xm{right}{right}{right}xcxcxcxc x")
+  expect desk.state.plan == Plan.new() and desk.state.mode is :table
+  expect shows(desk.press("uu"), "Ana Ben") and desk.state.plan.people.size == 2
+  expect desk.press("uuuu").contains("nothing to undo")
+  expect desk.state.plan == desk_with_sync().state.plan
+}

@@ -1,6 +1,7 @@
 // What one instant is for each colleague, which is a row of the table.
 import ./calendar { ClockTime, Day, Instant, minutes_per_day }
 import ./people { Length, Person }
+import ./zones { Zone }
 
 // When a clock goes back, it shows some times twice.
 pub table Showing | suffix: Str {
@@ -31,16 +32,18 @@ pub fn cell_of(person: Person, start: Instant, length: Length) -> Cell {
   }
 
   local = person.zone.local_at(start)
-  showing: Showing = match person.zone.read(local) {
-    :clear(_) => :only
-    :doubtful(doubt) => if start == doubt.earlier { :first } else { :second }
-  }
-
   Cell {
     day: calendar.day_of(local),
     time: calendar.clock_time_of(local),
-    showing,
+    showing: showing_at(person.zone, start),
     minutes_outside: person.minutes_outside(start, length),
+  }
+}
+
+pub fn showing_at(zone: Zone, instant: Instant) -> Showing {
+  match zone.read(zone.local_at(instant)) {
+    :clear(_) => :only
+    :doubtful(doubt) => if instant == doubt.earlier { :first } else { :second }
   }
 }
 

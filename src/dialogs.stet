@@ -40,10 +40,10 @@ fn choice(key: Char, text: Str) -> Bool {
 }
 
 fn removal_dialog(edit state: App) {
-  meeting = state.plan.meetings.get(state.row)
+  title = state.plan.meetings.get(state.row)?.title
   name = state.plan.people[state.column].name
   dialog(edit state, "Remove", (edit current) => {
-    if meeting is some(selected) and choice('m', "The meeting {selected.title}") {
+    if title is some(selected) and choice('m', "The meeting {selected}") {
       current.remove_meeting()
     }
 

@@ -56,6 +56,10 @@ pub fn Meeting.first_number_from(self, day: Day) -> Size {
 
 // The number of the occurrence in the week that begins on `monday`, if there is one.
 pub fn Meeting.number_in_week(self, monday: Day) -> Size? {
+  claim every other: Size {
+    (result == other) == (monday <= @first_day + other * 7 * @every_weeks < monday + 7)
+  }
+
   number = @first_number_from(monday)
   if @scheduled_day(number) < monday + 7 { number } else { none }
 }

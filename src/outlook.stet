@@ -1,0 +1,139 @@
+// How the meetings fall for each colleague in each week of the coming year.
+import ./calendar { Day, Week, weeks_shown }
+import ./cells
+import ./meetings { Meeting, Occurrence }
+import ./people { Person }
+import ./plans { Plan }
+
+// How one week goes for one person, from the least to the most in need of attention. Someone is
+// `pushed` if they have more minutes outside than in the best week at the same home time, which
+// only a clock change can cause.
+pub table Mark | symbol: Str | meaning: Str                   | is_trouble: Bool {
+  free         | " "         | "no meeting"                   | false
+  inside       | "·"         | "in hours"                     | false
+  canceled     | "×"         | "canceled"                     | false
+  outside      | "▄"         | "outside hours"                | false
+  repeated     | "="         | "repeated hour"                | true
+  pushed       | "█"         | "pushed out by a clock change" | true
+  undecided    | "?"         | "to decide"                    | true
+}
+
+// One meeting's year for one person. The lists have an item for each week.
+pub data Strip { minutes: List<Int>, marks: List<Mark> }
+
+// There's an item in `occurrences` for each week, and a strip for each colleague.
+pub data MeetingYear { occurrences: List<Occurrence?>, strips: List<Strip> }
+
+// There's a year for each meeting, and a total of minutes outside hours for each colleague.
+pub data Outlook { years: List<MeetingYear>, totals: List<Int> }
+
+// The minutes that a person spends outside their hours in one week of a meeting.
+pub spec fn weekly_burden(plan: Plan, meeting: Meeting, column: Size, monday: Day) -> Int {
+  if meeting.number_in_week(monday) is some(number)
+      and plan.occurrence(meeting, number).start is :at(start)
+      and not meeting.absent.has(column) {
+    plan.people[column].minutes_outside(start, meeting.length)
+  } else {
+    0
+  }
+}
+
+pub fn Outlook.of(plan: Plan, monday: Day) -> Outlook {
+  claim result.years.size == plan.meetings.size
+    and every row, year in result.years { year == MeetingYear.of(plan, plan.meetings[row], monday) }
+  claim result.totals.size == plan.people.size and every column, total in result.totals {
+    total == result.years.sum(year => year.strips[column].minutes.sum())
+  }
+
+  years = plan.meetings.map(meeting => MeetingYear.of(plan, meeting, monday))
+  totals =
+    List.filled_by(plan.people.size, column => years.sum(year => year.strips[column].minutes.sum()))
+  Outlook { years, totals }
+}
+
+pub fn MeetingYear.of(plan: Plan, meeting: Meeting, monday: Day) -> MeetingYear {
+  claim result.strips.size == plan.people.size and every column, strip in result.strips {
+    strip.minutes.size == weeks_shown and every week, minutes in strip.minutes {
+      minutes == weekly_burden(plan, meeting, column, monday + 7 * week)
+    }
+  }
+
+  occurrences = List.filled_by(weeks_shown, week => {
+    meeting.number_in_week(monday + 7 * week).map(number => plan.occurrence(meeting, number))
+  })
+
+  strips = List.filled_by(plan.people.size, column => {
+    strip_of(plan.people[column], meeting.includes(column), meeting, occurrences)
+  })
+
+  MeetingYear { occurrences, strips }
+}
+
+fn strip_of(
+  person: Person,
+  is_attending: Bool,
+  meeting: Meeting,
+  occurrences: [Occurrence?],
+) -> Strip {
+  // No week with a minute outside working hours looks fine, and no other week is marked as outside.
+  claim result.marks.size == result.minutes.size and every week, mark in result.marks {
+    if result.minutes[week] > 0 {
+      mark is :outside | :pushed | :repeated
+    } else {
+      mark is not :outside | :pushed
+    }
+  }
+
+  minutes = occurrences.map(occurrence => {
+    if is_attending and occurrence is some(held) and held.start is :at(start) {
+      person.minutes_outside(start, meeting.length)
+    } else {
+      0
+    }
+  })
+
+  marks = List.filled_by(occurrences.size, week => {
+    occurrence = occurrences[week] else return Mark.free
+    if not is_attending { return Mark.free }
+    match occurrence.start {
+      :undecided => Mark.undecided
+      :canceled => Mark.canceled
+      :at(start) => mark_for(
+        minutes[week],
+        usual_minutes(meeting, occurrences, minutes, meeting.turn_of(occurrence.number)),
+        is_repeated: occurrence.doubt is none and cells.showing_at(person.zone, start) is not :only,
+      )
+    }
+  })
+
+  Strip { minutes, marks }
+}
+
+fn mark_for(minutes: Int, usual: Int?, is_repeated: Bool) -> Mark {
+  if minutes > 0 and usual is some(fewest) and minutes > fewest { return :pushed }
+  if is_repeated { return :repeated }
+  if minutes > 0 { :outside } else { :inside }
+}
+
+// The fewest minutes outside hours in any week that has this turn. A week whose time had to be
+// decided is left out, or one lucky answer would make all the others look pushed.
+fn usual_minutes(meeting: Meeting, occurrences: [Occurrence?], minutes: [Int], turn: Size) -> Int? {
+  var fewest: Int? = none
+  for week, occurrence in occurrences {
+    if occurrence is some(held) and held.doubt is none and meeting.turn_of(held.number) == turn {
+      fewest = min(fewest else minutes[week], minutes[week])
+    }
+  }
+
+  fewest
+}
+
+// The mark of whoever has the worst of this week. It's undecided even if nobody attends.
+pub fn MeetingYear.worst_mark(self, week: Week) -> Mark {
+  if @occurrences[week]?.start == :undecided { return :undecided }
+  @strips.map(strip => strip.marks[week]).max_by(mark => Int(mark)) else :free
+}
+
+pub fn MeetingYear.weeks_marked(self, mark: Mark) -> List<Week> {
+  List.filled_by(weeks_shown, week => Week(week)).filter(week => @worst_mark(week) == mark)
+}

@@ -1,0 +1,101 @@
+import time
+import zone
+import ./helpers { at, moment_of, person, places, reference_zone, team_with, weekly }
+import ./meetings { Interval }
+
+// 4 January 2027.
+const monday = 20_822
+
+fn strip_text(meeting: Meeting, column: Size) -> Text {
+  year = MeetingYear.of(team_with([]), meeting, monday)
+  year.strips[column].marks.map(mark => mark.symbol).join("")
+}
+
+test "New York changes its clocks before London, which pushes Ben out for three weeks" {
+  meeting = weekly("Early", "2027-01-05 04:00")
+  expect strip_text(meeting, 1) == "·".repeat(10) + "██" + "·".repeat(31) + "█" + "·".repeat(9)
+  expect strip_text(meeting, 0) == "▄".repeat(53)
+}
+
+test "India has no clock changes, and is pushed out by New York's" {
+  meeting = weekly("Early", "2027-01-05 06:00")
+  expect strip_text(meeting, 2) == "█".repeat(10) + "·".repeat(34) + "█".repeat(9)
+}
+
+test "alternating between a good time and a bad one isn't blamed on the clocks" {
+  meeting = Meeting { ..weekly("Sync", "2027-01-05 09:00"), turns: [540, 1200] }
+  expect strip_text(meeting, 0) == "·▄".repeat(26) + "·"
+}
+
+test "a skipped week counts only once it's decided" {
+  var meeting = weekly("Release", "2027-01-10 02:30")
+  before = Outlook.of(team_with([meeting]), monday)
+  expect before.totals[0] == 52 * 60 and before.years[0].weeks_marked(:undecided) == [9]
+
+  meeting.decide(before.years[0].occurrences[9]?.doubt else panic("it's skipped"), :later)
+  after = Outlook.of(team_with([meeting]), monday)
+  expect after.totals[0] == 53 * 60 and after.years[0].weeks_marked(:undecided).is_empty()
+}
+
+test "a week is undecided even if everyone is excused" {
+  meeting = Meeting { ..weekly("Release", "2027-01-10 02:30"), absent: [0, 1, 2, 3] }
+  expect Outlook.of(team_with([meeting]), monday).years[0].weeks_marked(:undecided) == [9]
+}
+
+test "a repeated hour away from home is marked" {
+  meeting = Meeting { ..weekly("Release", "2027-01-10 06:30"), home: 1 }
+  expect strip_text(meeting, 0) == "▄".repeat(43) + "=" + "▄".repeat(9)
+}
+
+type Place = Int where 0 <= it < places.size
+
+data Sample {
+  home: Place,
+  first_week: i8,
+  weekday: calendar.Weekday,
+  time: calendar.ClockTime,
+  length: Int where 1 <= it <= 120,
+  every_weeks: Interval,
+  is_excused: Bool,
+}
+
+// A slow model, which uses the tz database and the library's calendar in place of ours.
+fn expected_total(place: Str, samples: [Sample]) -> Int {
+  clock = reference_zone(place)
+  var total = 0
+  for sample in samples.filter(sample => not sample.is_excused) {
+    home_clock = reference_zone(places[sample.home])
+    for week in Int(sample.first_week)..53 by sample.every_weeks {
+      if week < 0 { continue }
+      wall =
+        moment_of(at("2027-01-04 00:00") + (week * 7 + Int(sample.weekday)) * 1440 + sample.time)
+      local = zone.LocalTime { date: time.date(wall), time: time.time_of_day(wall) }
+      :unique(start) = home_clock.to_moment(local) else continue
+      for minute in 0..sample.length {
+        shown = clock.to_local(start + 1m * minute)
+        if shown.date.weekday() > 5 or not 9 <= shown.time.hour < 17 { total += 1 }
+      }
+    }
+  }
+
+  total
+}
+
+test "the totals agree with the tz database" (one: Sample, other: Sample, guest: Place) {
+  var plan = Plan.new()
+  plan.put_person(0, person("Guest", places[guest]))
+  for row, sample in [one, other] {
+    plan.put_person(row + 1, person("Host", places[sample.home]))
+    plan.put_meeting(row, Meeting {
+      title: "Call",
+      home: row + 1,
+      first_day: monday + 7 * Int(sample.first_week) + Int(sample.weekday),
+      turns: [sample.time],
+      length: sample.length,
+      every_weeks: sample.every_weeks,
+      absent: if sample.is_excused { [0] } else { [] },
+    })
+  }
+
+  expect Outlook.of(plan, monday).totals[0] == expected_total(places[guest], [one, other])
+}

@@ -38,6 +38,10 @@ pub data Occurrence { number: Size, start: Start, doubt: Doubt? = none }
 
 pub fn Meeting.includes(self, person: Size) -> Bool { not @absent.has(person) }
 
+pub fn Meeting.attendees(self, people_count: Size) -> List<Size> {
+  List.filled_by(people_count, person => Size(person)).filter(person => @includes(person))
+}
+
 pub fn Meeting.scheduled_day(self, number: Size) -> Day { @first_day + number * 7 * @every_weeks }
 
 pub fn Meeting.turn_of(self, number: Size) -> Size { number % @turns.size }

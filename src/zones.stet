@@ -67,6 +67,12 @@ pub type Oddity = skipped | repeated
 // would make of it, so a skipped 02:30 gives the instants at which the clock shows 01:30 and 03:30.
 pub data Doubt { local: LocalTime, oddity: Oddity, earlier: Instant, later: Instant }
 
+// As in "02:30 is skipped on Sun 14 Mar 2027".
+pub fn Doubt.text(self) -> Text {
+  date = calendar.full_day_text(calendar.day_of(@local))
+  "{calendar.clock_text(@local)} is {@oddity.name} on {date}"
+}
+
 pub type Reading = clear(Instant) | doubtful(Doubt)
 
 // Finds when the clock shows `local`.

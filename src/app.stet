@@ -3,7 +3,9 @@
 import ./calendar { Day, Instant, Week }
 import ./forms { MeetingForm, PersonForm }
 import ./meetings { Meeting, Occurrence }
+import ./outlook { Outlook }
 import ./plans { Plan }
+import ./troubles
 
 // What has the keyboard. A form's `index` is just past the end of its list if it adds something.
 pub type Mode =
@@ -21,6 +23,8 @@ pub data App {
   history: List<Frozen<Plan>> = [],
   // The day on which week 0 begins.
   monday: Day,
+  // This follows from `plan` and `monday`, and is worked out again whenever they change.
+  outlook: Frozen<Outlook>,
   // The cursor. `row` is a meeting and `column` is a colleague, or 0 if there are none.
   week: Week = 0,
   row: Size = 0,
@@ -31,13 +35,18 @@ pub data App {
   notice: Notice? = none,
 }
 
-pub fn App.new(take plan: Plan, now: Instant) -> App { App { monday: plan.monday_at(now), plan } }
+pub fn App.new(take plan: Plan, now: Instant) -> App {
+  monday = plan.monday_at(now)
+  App { monday, outlook: Frozen.of(Outlook.of(plan, monday)), plan }
+}
 
 // The program may be left open for weeks. The cursor keeps its date as the year moves on.
 pub fn App.set_time(edit self, now: Instant) {
   monday = @plan.monday_at(now)
+  if monday == @monday { return }
   if @week > 0 { @move_week((@monday - monday) / 7) }
   @monday = monday
+  @outlook = Frozen.of(Outlook.of(@plan, monday))
 }
 
 // The cursor stops at either end of the year, and at the edges of the table.
@@ -48,6 +57,17 @@ pub fn App.move_week(edit self, weeks: Int) {
 pub fn App.move_cursor(edit self, rows: Int, columns: Int) {
   @row = (@row + rows).clamp(0, max(@plan.meetings.size - 1, 0))
   @column = (@column + columns).clamp(0, max(@plan.people.size - 1, 0))
+}
+
+// Goes to where the selected meeting's next trouble begins, or round again to its first.
+pub fn App.next_trouble(edit self) {
+  meeting = @plan.meetings.get(@row) else return
+  found = troubles.find(meeting, @outlook.years[@row])
+  next = found.first_where(trouble => (trouble.first, trouble.column) > (@week, @column))
+    else found.first()
+    else return @inform("No clock change troubles {meeting.title} in the coming year.")
+  (@week, @column) = (next.first, next.column)
+  @inform(troubles.describe(next, @plan, meeting, @outlook.years[@row]))
 }
 
 pub fn App.selected_monday(self) -> Day { @monday + 7 * @week }
@@ -71,6 +91,7 @@ fn App.commit(edit self, take plan: Plan) {
 
 fn App.show_plan(edit self, take plan: Plan) {
   @plan = plan
+  @outlook = Frozen.of(Outlook.of(@plan, @monday))
   @close_dialog()
   @move_cursor(0, 0)
 }

@@ -5,10 +5,12 @@ import ./calendar
 import ./cells { Cell }
 import ./look { margin_width, put_padded }
 import ./meetings { Meeting, Occurrence }
+import ./outlook { Mark, MeetingYear }
 import ./people { Person }
 import ./zones
 
 const header_height = 4
+const totals_height = 2
 const row_height = 2
 const min_column_width = 14
 const max_column_width = 20
@@ -21,21 +23,28 @@ fn Columns.left_of(self, column: Size) -> Int { margin_width + (column - @visibl
 // What a cell says, on its two lines.
 data CellText { time: Text, date: Text, style: Style }
 
-// The height at which every meeting is shown.
-pub fn full_height(state: App) -> Size {
-  header_height + row_height * max(state.plan.meetings.size, 1)
+// The height for as many meetings as fit in `room`, or else for one.
+pub fn height_within(room: Int, state: App) -> Size {
+  fitting = min((room - header_height - totals_height) / row_height, state.plan.meetings.size)
+  header_height + row_height * max(fitting, 1) + totals_height
 }
 
 pub fn draw(edit frame: Frame, state: App) {
   columns = columns_for(state, frame.columns)
   draw_header(edit frame, state, columns)
 
-  room = (frame.rows - header_height) / row_height
+  room = (frame.rows - header_height - totals_height) / row_height
   rows = look.visible(state.plan.meetings.size, room, state.row)
   for row in rows.first..rows.end {
     draw_row(edit frame, state, columns, row, header_height + (row - rows.first) * row_height)
   }
 
+  draw_totals(
+    edit frame,
+    state,
+    columns,
+    header_height + max(rows.end - rows.first, 1) * row_height,
+  )
   draw_position(edit frame, 0, "Colleagues", columns.visible, state.plan.people.size)
   draw_position(edit frame, 1, "Meetings", rows, state.plan.meetings.size)
 }
@@ -79,7 +88,9 @@ fn draw_row(edit frame: Frame, state: App, columns: Columns, row: Size, top: Int
   meeting = state.plan.meetings[row]
   is_this_week = meeting.number_in_week(state.selected_monday()) is not none
   title_style = if row == state.row { look.selected } else { look.strong }
-  put_padded(edit frame, 1, top, margin_width - 2, meeting.title, title_style)
+  (badge, badge_style) = badge_for(state.outlook.years[row])
+  put_padded(edit frame, 1, top, margin_width - 2 - badge.size, meeting.title, title_style)
+  frame.put(margin_width - 1 - badge.size, top, badge, badge_style)
   note = if is_this_week { pattern_text(meeting) } else { "not this week; next:" }
   put_padded(edit frame, 1, top + 1, margin_width - 1, note, look.muted)
 
@@ -87,10 +98,44 @@ fn draw_row(edit frame: Frame, state: App, columns: Columns, row: Size, top: Int
   for column in columns.visible.first..columns.visible.end {
     (text, left) = (texts[column], columns.left_of(column))
     is_selected = row == state.row and column == state.column
-    style = Style { ..text.style, reverse: is_selected, dim: text.style.dim or not is_this_week }
+    is_pushed = state.outlook.years[row].strips[column].marks[state.week] is :pushed
+    color = if is_pushed { look.error } else { text.style }
+    style = Style { ..color, reverse: is_selected, dim: text.style.dim or not is_this_week }
     home_mark = if column == meeting.home { " ⌂" } else { "" }
     put_padded(edit frame, left, top, columns.width, " {text.time}", style)
     put_padded(edit frame, left, top + 1, columns.width, " {text.date}{home_mark}", style)
+  }
+}
+
+// Says beside a meeting's title how many of its weeks need a look.
+fn badge_for(year: MeetingYear) -> (Text, Style) {
+  for mark in Mark.all.filter(mark => mark.is_trouble).reversed() {
+    count = year.weeks_marked(mark).size
+    sign = if mark is :pushed { "!" } else { mark.symbol }
+    if count > 0 { return (" {sign}{count} wk", look.style_of(mark)) }
+  }
+
+  ("", look.plain)
+}
+
+// Each total has a bar, and the heaviest fills its column.
+fn draw_totals(edit frame: Frame, state: App, columns: Columns, top: Int) {
+  look.put_rule(edit frame, top)
+  frame.put(1, top + 1, "Minutes outside/year", look.strong)
+  heaviest = state.outlook.totals.max() else return
+  number_width = heaviest.with_commas().size + 1
+  longest_bar = max(columns.width - 2 - number_width, 0)
+  for column in columns.visible.first..columns.visible.end {
+    total = state.outlook.totals[column]
+    frame.put(
+      columns.left_of(column) + 1,
+      top + 1,
+      total.with_commas().pad_end(number_width),
+      look.strong,
+    )
+    if total > 0 {
+      frame.append("■".repeat((total * longest_bar).ceil_div(heaviest)), look.outside)
+    }
   }
 }
 

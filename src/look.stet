@@ -1,5 +1,6 @@
 // Styles and drawing helpers that the parts of the screen share.
 import extra/tui { Frame, Style }
+import ./outlook { Mark }
 
 pub const plain = Style {}
 pub const strong = Style { bold: true }
@@ -8,6 +9,16 @@ pub const selected = Style { color: :cyan, bold: true }
 pub const error = Style { color: :red, bold: true }
 pub const outside = Style { color: :yellow }
 pub const undecided = Style { color: :magenta, bold: true }
+
+pub fn style_of(mark: Mark) -> Style {
+  match mark {
+    :free | :canceled => muted
+    :inside => Style { color: :green }
+    :outside | :repeated => outside
+    :pushed => error
+    :undecided => undecided
+  }
+}
 
 // The meetings' titles take this many columns at the left of the screen.
 pub const margin_width = 22

@@ -6,8 +6,9 @@ import ./calendar
 import ./dialogs
 import ./grid
 import ./look
+import ./year_panel
 
-const looking_keys = [("←↑↓→", "move"), ("[ ]", "week")]
+const looking_keys = [("←↑↓→", "move"), ("[ ]", "week"), ("n", "next trouble")]
 
 const editing_keys = [
   ("c/C", "add/edit colleague"),
@@ -25,7 +26,7 @@ pub fn show(edit state: App) {
   })
 
   title_bar(state)
-  ui.canvas((edit frame) => grid.draw(edit frame, state))
+  ui.with_size((_, rows) => body(state, rows))
   status_line(state)
   key_line(looking_keys)
   key_line(editing_keys)
@@ -39,6 +40,27 @@ fn title_bar(state: App) {
     ui.label("Meetings Across Time Zones", style: Style { bold: true }, width: :fill)
     ui.label("Week of {monday} ({state.week + 1} of {calendar.weeks_shown})")
   })
+}
+
+const welcome = """
+  Press c to add a colleague, with their working hours, UTC offset and clock change dates. Begin with yourself.
+
+  Then press m to add a recurring meeting.
+  """
+
+// The year gets at most half of a screen that's too short for everything.
+fn body(state: App, rows: Size) {
+  if state.plan.people.is_empty() { return ui.column(padding: (2, 1), () => ui.text(welcome)) }
+  year_height = if state.plan.meetings.is_empty() {
+    0
+  } else {
+    min(year_panel.strips_height(state), rows / 2)
+  }
+
+  grid_height = grid.height_within(rows - year_height, state)
+  ui.canvas(height: :fixed(grid_height), (edit frame) => grid.draw(edit frame, state))
+  if state.plan.meetings.is_empty() { return ui.label(" Press m to add a recurring meeting.") }
+  ui.canvas((edit frame) => year_panel.draw(edit frame, state))
 }
 
 fn status_line(state: App) {
@@ -66,6 +88,7 @@ fn handle_keys(edit state: App) {
   if ui.is_pressed(:page_down) { state.move_week(4) }
   if ui.is_pressed(:page_up) { state.move_week(-4) }
   if ui.is_pressed(:home) { state.week = 0 }
+  if ui.is_pressed(:char('n')) { state.next_trouble() }
   if ui.is_pressed(:char('c')) { state.add_person() }
   if ui.is_pressed(:char('C')) { state.edit_person() }
   if ui.is_pressed(:char('m')) { state.add_meeting() }

@@ -52,7 +52,7 @@ test "a meeting that isn't held this week shows its next time" {
 
 test "nobody is shown a guess at a skipped time" {
   var desk = Desk(team_with([weekly("Release", "2027-01-10 02:30")]))
-  expect shows(desk.press("]".repeat(9)), "Release 02:30 ? ? ? ?")
+  expect shows(desk.press("]".repeat(9)), "Release ?1 wk 02:30 ? ? ? ?")
 }
 
 test "a table that's larger than the screen follows the cursor" {
@@ -129,4 +129,32 @@ test "removals can be undone, one at a time" {
   expect shows(desk.press("uu"), "Ana Ben") and desk.state.plan.people.size == 2
   expect desk.press("uuuu").contains("nothing to undo")
   expect desk.state.plan == desk_with_sync().state.plan
+}
+
+fn desk_with_early_call() -> Desk {
+  Desk(team_with([Meeting { ..weekly("Early", "2027-01-05 04:00"), absent: [3] }]))
+}
+
+test "the totals and the troublesome weeks are on the screen" {
+  var desk = desk_with_early_call()
+  screen = desk.press("")
+  expect shows(screen, "Early !3 wk 04:00 60 out 09:00 14:30 (20:00)")
+  expect shows(screen, "Minutes outside/year 3,180 ■■■■■■ 180 ■ 0 0")
+  expect shows(screen, "Ben 180 {"·".repeat(10)}██{"·".repeat(31)}█{"·".repeat(9)}")
+  expect screen.contains("Ben: 60 min outside, 2 times from Tue 16 Mar to Tue 23 Mar")
+}
+
+test "n goes round the troubles" {
+  var desk = desk_with_early_call()
+  expect shows(desk.press("n"), "04:00 60 out 08:00 60 out") and desk.state.column == 1
+  expect desk.press("n").contains("Week of Mon 1 Nov 2027")
+  expect desk.press("n").contains("Week of Mon 15 Mar 2027")
+  expect desk.press(" n").contains("No clock change troubles Early")
+}
+
+test "the screen can be any size" {
+  var desk = desk_with_early_call()
+  desk.session.resize((each(0, 1, 23, 40, 200), each(0, 1, 8, 14, 60)))
+  _ = desk.press("n{right}")
+  _ = desk.press("M")
 }

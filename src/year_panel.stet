@@ -1,0 +1,111 @@
+// Draws the selected meeting's coming year, with a strip of weeks for each person who attends.
+import extra/tui { Frame }
+import ./app { App }
+import ./calendar { Week, weeks_shown }
+import ./look { margin_width, put_padded }
+import ./outlook { Mark }
+import ./troubles
+
+// The title, the months, the pointer to the selected week and the legend.
+const frame_height = 4
+
+// Which weeks fit on the screen, and where.
+data Weeks { visible: look.Visible, width: Size }
+
+fn Weeks.left_of(self, week: Size) -> Int { margin_width + 1 + (week - @visible.first) * @width }
+
+fn attendees(state: App) -> List<Size> {
+  state.plan.meetings[state.row].attendees(state.plan.people.size)
+}
+
+// The height at which there's a strip for everyone. Any more is used to list the troubles.
+pub fn strips_height(state: App) -> Size { frame_height + max(attendees(state).size, 1) }
+
+pub fn draw(edit frame: Frame, state: App) {
+  (meeting, year) = (state.plan.meetings[state.row], state.outlook.years[state.row])
+  home = state.plan.people[meeting.home].name
+  look.put_rule(edit frame, 0)
+  frame.put(1, 0, " {meeting.title}: {meeting.times_text()} on {home}'s clock ", look.strong)
+
+  room = frame.columns - margin_width - 1
+  width = (room / weeks_shown).clamp(1, 3)
+  weeks = Weeks { visible: look.visible(weeks_shown, room / width, state.week), width }
+  draw_months(edit frame, state, weeks)
+
+  below = draw_strips(edit frame, state, weeks)
+  frame.put(weeks.left_of(state.week), below, "▲", look.selected)
+  draw_legend(edit frame, below + 1, year)
+  draw_troubles(edit frame, below + 2, state)
+}
+
+fn draw_months(edit frame: Frame, state: App, weeks: Weeks) {
+  frame.put(1, 1, "Minutes outside", look.muted)
+  var free_from = 0
+  for week in weeks.visible.first..weeks.visible.end {
+    // A week belongs to the month that has most of it.
+    thursday = state.monday + 7 * week + 3
+    if calendar.date_of(thursday).day <= 7 and weeks.left_of(week) >= free_from {
+      frame.put(weeks.left_of(week), 1, calendar.month_text(thursday), look.muted)
+      free_from = weeks.left_of(week) + 4
+    }
+  }
+}
+
+// Returns the row below the last strip.
+fn draw_strips(edit frame: Frame, state: App, weeks: Weeks) -> Int {
+  (year, columns) = (state.outlook.years[state.row], attendees(state))
+  var top = 2, room = frame.rows - frame_height
+
+  // If some people have to be left out, their troubles still show in a strip for everyone.
+  if columns.size > room or columns.is_empty() {
+    frame.put(1, top, "Everyone", look.strong)
+    draw_marks(edit frame, top, weeks, week => year.worst_mark(week))
+    (top, room) = (top + 1, room - 1)
+    if room <= 0 { return top }
+  }
+
+  shown = look.visible(columns.size, room, columns.count(column => column < state.column))
+  for column in columns[shown.first..shown.end] {
+    strip = year.strips[column]
+    name_style = if column == state.column { look.selected } else { look.plain }
+    put_padded(edit frame, 1, top, margin_width - 8, state.plan.people[column].name, name_style)
+    frame.put(margin_width - 7, top, strip.minutes.sum().with_commas().pad_start(7), look.muted)
+    draw_marks(edit frame, top, weeks, week => strip.marks[week])
+    top += 1
+  }
+
+  top
+}
+
+fn draw_marks(edit frame: Frame, top: Int, weeks: Weeks, mark_in: fn(Week) -> Mark) {
+  for week in weeks.visible.first..weeks.visible.end {
+    mark = mark_in(week)
+    is_bar = mark is :outside | :pushed
+    text = if is_bar { mark.symbol.repeat(weeks.width) } else { mark.symbol.pad_end(weeks.width) }
+    frame.put(weeks.left_of(week), top, text, look.style_of(mark))
+  }
+}
+
+// Explains only the marks that are in use.
+fn draw_legend(edit frame: Frame, top: Int, year: outlook.MeetingYear) {
+  frame.put(0, top, "", look.plain)
+  for mark in Mark.all.reversed() {
+    if mark is not :free and year.strips.any(strip => strip.marks.has(mark)) {
+      frame.append(" {mark.symbol}", look.style_of(mark))
+      frame.append(" {mark.meaning} ", look.muted)
+    }
+  }
+}
+
+fn draw_troubles(edit frame: Frame, top: Int, state: App) {
+  (meeting, year) = (state.plan.meetings[state.row], state.outlook.years[state.row])
+  found = troubles.find(meeting, year)
+  next = found.count(trouble => trouble.first < state.week)
+  shown = look.visible(found.size, frame.rows - top, next)
+  for index, trouble in found[shown.first..shown.end] {
+    is_now = trouble.first <= state.week <= trouble.last
+    frame.put(1, top + index, trouble.mark.symbol, look.style_of(trouble.mark))
+    text = troubles.describe(trouble, state.plan, meeting, year)
+    frame.put(3, top + index, text, if is_now { look.strong } else { look.plain })
+  }
+}

@@ -1,0 +1,51 @@
+// Changes a meeting's time or its home zone, from one of its occurrences.
+import ./calendar { Instant, LocalTime }
+import ./meetings { Meeting }
+import ./zones { Zone }
+
+// Sets the home time of this occurrence, and so of the others that take the same turn. If that time
+// is skipped or repeated, any earlier answer about it is forgotten, so that it's asked again.
+// Returns none when `Meeting.with_times` does.
+pub fn with_home_time(meeting: Meeting, number: Size, local: LocalTime) -> Meeting? {
+  claim if result is some(moved) {
+    moved.home_time(number) == local
+      and moved.home == meeting.home
+      and moved.decisions.all(decision => decision.doubt.local != local)
+  }
+
+  claim if result is some(moved) {
+    every other: Size {
+      if meeting.turn_of(other) != meeting.turn_of(number) {
+        moved.home_time(other) == meeting.home_time(other)
+      }
+    }
+  }
+
+  var times = meeting.turns.map(turn => Int(turn))
+  times[meeting.turn_of(number)] = local - calendar.midnight_of(meeting.scheduled_day(number))
+  var moved = try meeting.with_times(times)
+  moved.decisions.retain(decision => decision.doubt.local != local)
+  moved
+}
+
+// Moves this occurrence to `instant`.
+pub fn with_start(meeting: Meeting, number: Size, home_zone: Zone, instant: Instant) -> Meeting? {
+  // It starts exactly then, unless the home clock shows that time twice. Then the user is asked.
+  claim if result is some(moved) {
+    moved.occurrence(number, home_zone).start == :at(instant)
+      or (moved.occurrence(number, home_zone).start is :undecided
+        and moved.occurrence(number, home_zone).doubt is some(doubt)
+        and (doubt.earlier == instant or doubt.later == instant))
+  }
+
+  with_home_time(meeting, number, home_zone.local_at(instant))
+}
+
+// Fixes the meeting to another clock, which shows `local` at the start of this occurrence. Any
+// alternating times keep their distance from it.
+pub fn with_home(meeting: Meeting, number: Size, home: Size, local: LocalTime) -> Meeting? {
+  claim if result is some(moved) { moved.home == home and moved.home_time(number) == local }
+
+  shift = local - meeting.home_time(number)
+  Meeting { ..meeting, home, decisions: [] }.with_times(meeting.turns.map(turn => turn + shift))
+}

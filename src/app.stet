@@ -1,11 +1,16 @@
 // The state of the interface, and what the user can do to it. There are no ports here, so the
 // caller says what time it is.
+part app_times
+
 import ./calendar { Day, Instant, Week }
+import ./entry
 import ./forms { MeetingForm, PersonForm }
-import ./meetings { Meeting, Occurrence }
+import ./meetings { Answer, Meeting, Occurrence }
 import ./outlook { Outlook }
 import ./plans { Plan }
+import ./retiming
 import ./troubles
+import ./zones { Doubt, Zone }
 
 // What has the keyboard. A form's `index` is just past the end of its list if it adds something.
 pub type Mode =
@@ -13,6 +18,12 @@ pub type Mode =
   | person_form(index: Size, form: PersonForm)
   | meeting_form(index: Size, form: MeetingForm)
   | removing
+  // What's been typed in the selected cell.
+  | typing(Text)
+  // The time that was typed is skipped or repeated, on a clock other than the home one.
+  | choosing(Doubt)
+  // This meeting's home time is skipped or repeated. With an answer, it goes in the selected row.
+  | deciding(Meeting, Doubt)
 
 // A message that stays until the next key.
 pub data Notice { text: Text, is_warning: Bool }
@@ -40,10 +51,11 @@ pub fn App.new(take plan: Plan, now: Instant) -> App {
   App { monday, outlook: Frozen.of(Outlook.of(plan, monday)), plan }
 }
 
-// The program may be left open for weeks. The cursor keeps its date as the year moves on.
+// The program may be left open for weeks. The cursor keeps its date as the year moves on, and that
+// waits for any edit to finish, since an edit refers to the selected week.
 pub fn App.set_time(edit self, now: Instant) {
   monday = @plan.monday_at(now)
-  if monday == @monday { return }
+  if monday == @monday or @mode is not :table { return }
   if @week > 0 { @move_week((@monday - monday) / 7) }
   @monday = monday
   @outlook = Frozen.of(Outlook.of(@plan, monday))

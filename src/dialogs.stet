@@ -2,11 +2,14 @@
 import extra/term_ui as ui
 import extra/tui { Style }
 import ./app { App }
-import ./calendar
+import ./calendar { Instant }
+import ./cells
 import ./entry
 import ./forms { Field, MeetingForm, Mistake, PersonForm }
 import ./look
+import ./meetings { Meeting }
 import ./people { Person }
+import ./zones { Doubt }
 
 const dialog_width: ui.Length = :fixed(76)
 const label_width: ui.Length = :fixed(15)
@@ -14,10 +17,12 @@ const label_width: ui.Length = :fixed(15)
 // Draws the dialog that's open, if there is one.
 pub fn show(edit state: App) {
   match state.mode {
-    :table => {}
+    :table | :typing(_) => {}
     :person_form(index, form) => person_dialog(edit state, index, form)
     :meeting_form(index, form) => meeting_dialog(edit state, index, form)
     :removing => removal_dialog(edit state)
+    :choosing(doubt) => choosing_dialog(edit state, doubt)
+    :deciding(meeting, doubt) => deciding_dialog(edit state, meeting, doubt)
   }
 }
 
@@ -50,6 +55,51 @@ fn removal_dialog(edit state: App) {
     if choice('c', "The colleague {name}") { current.remove_person() }
     ui.label("Esc keep everything", style: look.muted)
   })
+}
+
+fn choosing_dialog(edit state: App, doubt: Doubt) {
+  dialog(edit state, "Which time did you mean?", (edit current) => {
+    (colleagues, column) = (current.plan.people, current.column)
+    ui.text("On {colleagues[column].name}'s clock, {doubt.text()}.")
+    earlier = choice('e', option_text("Earlier", doubt.earlier, colleagues, column))
+    later = choice('l', option_text("Later", doubt.later, colleagues, column))
+    ui.label("Esc leave it as it was", style: look.muted)
+    if earlier { current.move_to(doubt.earlier) }
+    if later { current.move_to(doubt.later) }
+  })
+}
+
+fn deciding_dialog(edit state: App, meeting: Meeting, doubt: Doubt) {
+  dialog(edit state, "When is {meeting.title} that week?", (edit current) => {
+    colleagues = current.plan.people
+    ui.text("On {colleagues[meeting.home].name}'s clock, {doubt.text()}.")
+    earlier = choice('e', option_text("Earlier", doubt.earlier, colleagues, meeting.home))
+    later = choice('l', option_text("Later", doubt.later, colleagues, meeting.home))
+    canceled = choice('c', "Cancel it that week")
+    ui.label("Esc leave it as it was", style: look.muted)
+    if earlier { current.decide(meeting, doubt, :earlier) }
+    if later { current.decide(meeting, doubt, :later) }
+    if canceled { current.decide(meeting, doubt, :cancel) }
+  })
+}
+
+// Says what `instant` is on the clock that's in question, and on those of the nearest columns.
+fn option_text(title: Str, instant: Instant, colleagues: [Person], column: Size) -> Text {
+  nearest = look.visible(colleagues.size, 8, column)
+  var others = List<Text>()
+  for other in nearest.first..nearest.end {
+    if other != column {
+      others.push("{colleagues[other].name} {time_for(colleagues[other], instant)}")
+    }
+  }
+
+  offset = zones.offset_text(colleagues[column].zone.offset_at(instant))
+  "{title}: {time_for(colleagues[column], instant)} (UTC{offset})\n{others.join(", ")}"
+}
+
+fn time_for(person: Person, instant: Instant) -> Text {
+  cell = cells.cell_of(person, instant, 1)
+  "{calendar.weekday_of(cell.day).label} {cell.time_text()}"
 }
 
 fn person_dialog(edit state: App, index: Size, take form: PersonForm) {

@@ -104,7 +104,16 @@ fn draw_row(edit frame: Frame, state: App, columns: Columns, row: Size, top: Int
     home_mark = if column == meeting.home { " ⌂" } else { "" }
     put_padded(edit frame, left, top, columns.width, " {text.time}", style)
     put_padded(edit frame, left, top + 1, columns.width, " {text.date}{home_mark}", style)
+    if is_selected and state.mode is :typing(typed) {
+      draw_typing(edit frame, left, top, columns.width, typed)
+    }
   }
+}
+
+fn draw_typing(edit frame: Frame, left: Int, top: Int, width: Size, typed: Str) {
+  end = typed.last_bytes(width - 2)
+  put_padded(edit frame, left, top, width, " {end}", Style { ..look.selected, underline: true })
+  frame.cursor = (left + 1 + tui.display_width(end), top)
 }
 
 // Says beside a meeting's title how many of its weeks need a look.

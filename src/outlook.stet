@@ -137,3 +137,19 @@ pub fn MeetingYear.worst_mark(self, week: Week) -> Mark {
 pub fn MeetingYear.weeks_marked(self, mark: Mark) -> List<Week> {
   List.filled_by(weeks_shown, week => Week(week)).filter(week => @worst_mark(week) == mark)
 }
+
+// The rows and weeks whose home time is skipped or repeated, whether or not that's been decided.
+pub fn Outlook.doubtful_weeks(self) -> List<(Size, Week)> {
+  var found = List<(Size, Week)>()
+  for row, year in @years {
+    for week in 0..weeks_shown {
+      if year.occurrences[week]?.doubt is not none { found.push((row, week)) }
+    }
+  }
+
+  found
+}
+
+pub fn Outlook.undecided_count(self) -> Int {
+  @years.sum(year => year.occurrences.count(occurrence => occurrence?.start == :undecided))
+}

@@ -8,7 +8,13 @@ import ./grid
 import ./look
 import ./year_panel
 
-const looking_keys = [("←↑↓→", "move"), ("[ ]", "week"), ("n", "next trouble")]
+const looking_keys = [
+  ("←↑↓→", "move"),
+  ("[ ]", "week"),
+  ("0-9", "type a time"),
+  ("h", "home zone"),
+  ("n", "next trouble"),
+]
 
 const editing_keys = [
   ("c/C", "add/edit colleague"),
@@ -27,11 +33,22 @@ pub fn show(edit state: App) {
 
   title_bar(state)
   ui.with_size((_, rows) => body(state, rows))
+  alerts(state)
   status_line(state)
-  key_line(looking_keys)
-  key_line(editing_keys)
-  handle_keys(edit state)
-  dialogs.show(edit state)
+  if state.mode is :typing(typed) {
+    key_line([
+      ("9:30", "or"),
+      ("2pm", "on the cell's date"),
+      ("Wed 14:00", "on the nearest Wednesday"),
+    ])
+    key_line([("Enter", "move the meeting"), ("Esc", "cancel")])
+    handle_typing(edit state, typed)
+  } else {
+    key_line(looking_keys)
+    key_line(editing_keys)
+    handle_keys(edit state)
+    dialogs.show(edit state)
+  }
 }
 
 fn title_bar(state: App) {
@@ -63,6 +80,15 @@ fn body(state: App, rows: Size) {
   ui.canvas((edit frame) => year_panel.draw(edit frame, state))
 }
 
+// These stay on the screen until they're dealt with.
+fn alerts(state: App) {
+  undecided = state.outlook.undecided_count()
+  if undecided > 0 {
+    times = undecided.with_noun("meeting time", "meeting times")
+    ui.label(" Clock changes skip or repeat {times}. Press d to decide.", style: look.undecided)
+  }
+}
+
 fn status_line(state: App) {
   notice = state.notice else return ui.label("")
   ui.label(" {notice.text}", style: if notice.is_warning { look.error } else { look.strong })
@@ -78,6 +104,24 @@ fn key_line(keys: [(Str, Str)]) {
   ui.styled_text(runs, wraps: false)
 }
 
+fn handle_typing(edit state: App, take typed: Text) {
+  ui.on_event(event => {
+    match event {
+      :key(:char(char), :plain) => state.start_typing("{typed}{char}")
+      :paste(text) => state.start_typing(typed + text.trim())
+      :key(:backspace, _) => {
+        _ = typed.pop()
+        state.start_typing(typed)
+      }
+      :key(:enter, _) => state.enter_time(typed)
+      :key(:escape, _) => state.close_dialog()
+      else => return false
+    }
+
+    true
+  })
+}
+
 fn handle_keys(edit state: App) {
   if ui.is_pressed(:up) { state.move_cursor(-1, 0) }
   if ui.is_pressed(:down) { state.move_cursor(1, 0) }
@@ -88,6 +132,13 @@ fn handle_keys(edit state: App) {
   if ui.is_pressed(:page_down) { state.move_week(4) }
   if ui.is_pressed(:page_up) { state.move_week(-4) }
   if ui.is_pressed(:home) { state.week = 0 }
+  for digit in "0123456789".chars {
+    if ui.is_pressed(:char(digit)) { state.start_typing("{digit}") }
+  }
+
+  if ui.is_pressed(:enter) { state.start_typing("") }
+  if ui.is_pressed(:char('h')) { state.choose_home() }
+  if ui.is_pressed(:char('d')) { state.open_question() }
   if ui.is_pressed(:char('n')) { state.next_trouble() }
   if ui.is_pressed(:char('c')) { state.add_person() }
   if ui.is_pressed(:char('C')) { state.edit_person() }

@@ -158,3 +158,65 @@ test "the screen can be any size" {
   _ = desk.press("n{right}")
   _ = desk.press("M")
 }
+
+test "a time typed in any cell moves the whole row, and reveals the troublesome weeks" {
+  var desk = desk_with_early_call()
+  expect shows(desk.press("{right}{right}16:45\x7f\x7f3"), "09:00 16:3 (20:00)")
+  screen = desk.press("0\r")
+  expect shows(screen, "Early !19 wk 06:00 60 out 11:00 16:30 30 out (22:00)")
+  expect screen.contains("Now 06:00 on Ana's clock. Clock changes push someone out in 19 weeks.")
+}
+
+test "a typed time keeps its cell's date, and the cursor follows it into another week" {
+  var desk = Desk(team_with([weekly("Sync", "2027-01-04 01:00")]))
+  screen = desk.press("]]{right.repeat(3)}9\r")
+  expect shows(screen, "Sun 17 Jan ⌂ Sun 17 Jan Mon 18 Jan Mon 18 Jan") and desk.state.week == 1
+  expect shows(desk.press("\rwed 9am\r"), "Tue 19 Jan ⌂ Tue 19 Jan Wed 20 Jan Wed 20 Jan")
+}
+
+test "what isn't a time changes nothing" {
+  var desk = desk_with_sync()
+  expect desk.press("25q\r").contains("Type a time such as")
+  _ = desk.press(escape)
+  expect desk.state == desk_with_sync().state and not desk.session.has_quit()
+}
+
+test "h changes whose clock the meeting keeps" {
+  var desk = desk_with_sync()
+  expect shows(desk.press("{right}h"), "Tue 5 Jan Tue 5 Jan ⌂ Tue 5 Jan Wed 6 Jan")
+  expect shows(desk.press("]".repeat(10)), "Sync 12:00 16:00 21:30")
+}
+
+test "a skipped time is raised until it's decided, and the answer can be changed" {
+  var desk = Desk(team_with([weekly("Release", "2027-01-10 02:30")]))
+  expect desk.press("").contains("skip or repeat 1 meeting time. Press d")
+  question = desk.press("d")
+  expect question.contains("On Ana's clock, 02:30 is skipped on Sun 14 Mar 2027.")
+  expect question.contains("Earlier: Sun 01:30 (UTC-5)") and question.contains("Ben Sun 06:30")
+  expect desk.press(escape).contains("Press d")
+
+  decided = desk.press("dl")
+  expect shows(decided, "Release 03:30 60 out 07:30") and not decided.contains("Press d")
+  expect shows(desk.press("]dc"), "Release canceled canceled")
+}
+
+test "a skipped time that's typed at home is asked about, and the other weeks keep it" {
+  var desk = Desk(team_with([weekly("Release", "2027-03-14 12:00")]))
+  expect desk.press("230\r").contains("02:30 is skipped on Sun 14 Mar 2027")
+  expect desk.state.history.is_empty()
+  expect shows(desk.press("e"), "Release 01:30 60 out 06:30")
+  expect shows(desk.press("]"), "Release 02:30 60 out 06:30")
+}
+
+test "a repeated time that's typed away from home is asked about" {
+  var desk = Desk(team_with([weekly("Release", "2027-10-31 08:00")]))
+  expect desk.press("{right}130\r")
+    .contains("On Ben's clock, 01:30 is repeated on Sun 31 Oct 2027.")
+  expect shows(desk.press("l"), "21:30 60 out 01:30 2nd")
+}
+
+test "a clear time that's repeated at home is asked about too" {
+  var desk = Desk(team_with([weekly("Release", "2027-11-07 08:00")]))
+  expect desk.press("{right}630\r").contains("On Ana's clock, 01:30 is repeated on Sun 7 Nov 2027.")
+  expect shows(desk.press("l"), "06:30 60 out")
+}

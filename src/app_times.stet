@@ -1,0 +1,116 @@
+// Typing a time into a cell, and answering the questions that clock changes raise.
+part of app
+
+fn App.selected_meeting(self) -> read Meeting { @plan.meetings[@row] }
+
+fn App.selected_number(self) -> Size { @shown_occurrence(@selected_meeting()).number }
+
+fn App.home_zone(self) -> read Zone { @plan.people[@selected_meeting().home].zone }
+
+pub fn App.start_typing(edit self, text: Str) {
+  if not @plan.meetings.is_empty() { @mode = :typing(text) }
+}
+
+// The date in the selected cell, which a typed time keeps unless it names a weekday.
+fn App.selected_day(self) -> Day {
+  (occurrence, zone) = (@shown_occurrence(@selected_meeting()), @plan.people[@column].zone)
+  if occurrence.start is :at(start) { return calendar.day_of(zone.local_at(start)) }
+
+  doubt = occurrence.doubt else panic("only a doubt leaves a meeting without a start")
+  calendar.day_of(
+    if zone.read(doubt.local) == :doubtful(doubt) {
+      doubt.local
+    } else {
+      zone.local_at(doubt.later)
+    }
+  )
+}
+
+pub fn App.enter_time(edit self, text: Str) {
+  local = entry.time_near(@selected_day(), text)
+    else return @warn("Type a time such as 9:30, 2pm or Wed 14:00, or press Esc.")
+  match @plan.people[@column].zone.read(local) {
+    :clear(instant) => @move_to(instant)
+    // The other weeks get the time as it was typed, and the answer is only for this one.
+    :doubtful(doubt) if @home_zone().read(local) == :doubtful(doubt) => {
+      @retime(retiming.with_home_time(@selected_meeting(), @selected_number(), local))
+    }
+    :doubtful(doubt) => @mode = :choosing(doubt)
+  }
+}
+
+pub fn App.move_to(edit self, instant: Instant) {
+  @retime(retiming.with_start(@selected_meeting(), @selected_number(), @home_zone(), instant))
+}
+
+// Makes the selected colleague's zone the meeting's home, without moving the row that's shown.
+pub fn App.choose_home(edit self) {
+  meeting = @plan.meetings.get(@row) else return
+  if meeting.home == @column { return @inform("{meeting.title} is already on this clock.") }
+  occurrence = @shown_occurrence(meeting)
+  if occurrence.doubt is not none {
+    return @warn("A clock change affects this week's time. Choose the home in another week.")
+  }
+
+  :at(start) = occurrence.start else panic("only a doubt leaves a meeting without a start")
+  @retime(
+    retiming.with_home(
+      meeting,
+      occurrence.number,
+      @column,
+      @plan.people[@column].zone.local_at(start),
+    )
+  )
+}
+
+// Puts `changed` in the selected row, but asks first if that leaves the row's time undecided.
+fn App.retime(edit self, changed: Meeting?) {
+  meeting = changed else {
+    @close_dialog()
+    return @warn(forms.out_of_reach)
+  }
+
+  occurrence = @plan.occurrence(meeting, @selected_number())
+  if occurrence.start is :undecided and occurrence.doubt is some(doubt) {
+    @mode = :deciding(meeting, doubt)
+  } else {
+    @commit_retimed(meeting)
+  }
+}
+
+// The cursor follows the occurrence, which may have crossed from one week into another.
+fn App.commit_retimed(edit self, take meeting: Meeting) {
+  day = meeting.scheduled_day(@selected_number())
+  @move_week((calendar.monday_of(day) - @selected_monday()) / 7)
+  @commit_meeting(meeting)
+
+  pushed = @outlook.years[@row].weeks_marked(:pushed).size
+  home = @plan.people[meeting.home].name
+  outcome = if pushed == 0 {
+    "nobody out"
+  } else {
+    "someone out in {pushed.with_noun("week", "weeks")}"
+  }
+
+  @inform("Now {meeting.times_text()} on {home}'s clock. Clock changes push {outcome}.")
+}
+
+pub fn App.decide(edit self, take meeting: Meeting, doubt: Doubt, answer: Answer) {
+  meeting.decide(doubt, answer)
+  @commit_retimed(meeting)
+}
+
+// Opens a question that's waiting, or else one that was answered, so that the answer can be
+// changed. Either way, the selected row's comes first.
+pub fn App.open_question(edit self) {
+  if @plan.meetings.is_empty() { return }
+  if @shown_occurrence(@selected_meeting()).start is not :undecided {
+    (@row, @week) = @outlook.doubtful_weeks().min_by(((row, week)) => {
+      (@outlook.years[row].worst_mark(week) is not :undecided, (row, week) != (@row, @week))
+    }) else return @inform("No meeting's time is skipped or repeated in the coming year.")
+  }
+
+  meeting = @plan.meetings[@row]
+  @column = meeting.home
+  @mode = :deciding(meeting, @shown_occurrence(meeting).doubt else panic("this week is doubtful"))
+}

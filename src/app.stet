@@ -8,6 +8,7 @@ import ./forms { MeetingForm, PersonForm }
 import ./meetings { Answer, Meeting, Occurrence }
 import ./outlook { Outlook }
 import ./plans { Plan }
+import ./proposals { Proposal }
 import ./retiming
 import ./troubles
 import ./zones { Doubt, Zone }
@@ -24,6 +25,7 @@ pub type Mode =
   | choosing(Doubt)
   // This meeting's home time is skipped or repeated. With an answer, it goes in the selected row.
   | deciding(Meeting, Doubt)
+  | proposing(offers: List<Proposal>, selected: Size)
 
 // A message that stays until the next key.
 pub data Notice { text: Text, is_warning: Bool }
@@ -145,9 +147,7 @@ pub fn App.submit_meeting(edit self, index: Size, form: MeetingForm) {
 
 // Puts this meeting in the selected row.
 fn App.commit_meeting(edit self, take meeting: Meeting) {
-  var plan = @plan
-  plan.put_meeting(@row, meeting)
-  @commit(plan)
+  @commit(@plan.with_meeting(@row, meeting))
 }
 
 pub fn App.toggle_attendance(edit self) {

@@ -1,4 +1,5 @@
-// Typing a time into a cell, and answering the questions that clock changes raise.
+// Changing when a meeting is: typing a time into a cell, answering the questions that clock changes
+// raise, and accepting a proposal.
 part of app
 
 fn App.selected_meeting(self) -> read Meeting { @plan.meetings[@row] }
@@ -114,3 +115,16 @@ pub fn App.open_question(edit self) {
   @column = meeting.home
   @mode = :deciding(meeting, @shown_occurrence(meeting).doubt else panic("this week is doubtful"))
 }
+
+// The first proposal that alternates starts out selected.
+pub fn App.propose(edit self) {
+  meeting = @plan.meetings.get(@row) else return
+  offers = proposals.for_row(@plan, @row, @monday)
+  if offers.is_empty() {
+    return @inform("No half hours on its day would make {meeting.title} any fairer.")
+  }
+
+  @mode = :proposing(offers, offers.find_where(offer => offer.meeting.turns.size > 1) else 0)
+}
+
+pub fn App.accept(edit self, proposal: Proposal) { @commit_retimed(proposal.meeting) }

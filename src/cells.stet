@@ -49,3 +49,6 @@ pub fn showing_at(zone: Zone, instant: Instant) -> Showing {
 
 // As in "09:30" or "01:30 2nd".
 pub fn Cell.time_text(self) -> Text { "{calendar.clock_text(@time)}{@showing.suffix}" }
+
+// As in "Tue 09:30".
+pub fn Cell.weekday_text(self) -> Text { "{calendar.weekday_of(@day).label} {@time_text()}" }

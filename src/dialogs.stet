@@ -9,6 +9,8 @@ import ./forms { Field, MeetingForm, Mistake, PersonForm }
 import ./look
 import ./meetings { Meeting }
 import ./people { Person }
+import ./proposal_panel
+import ./proposals { Proposal }
 import ./zones { Doubt }
 
 const dialog_width: ui.Length = :fixed(76)
@@ -23,6 +25,7 @@ pub fn show(edit state: App) {
     :removing => removal_dialog(edit state)
     :choosing(doubt) => choosing_dialog(edit state, doubt)
     :deciding(meeting, doubt) => deciding_dialog(edit state, meeting, doubt)
+    :proposing(offers, selected) => proposal_dialog(edit state, offers, selected)
   }
 }
 
@@ -98,8 +101,20 @@ fn option_text(title: Str, instant: Instant, colleagues: [Person], column: Size)
 }
 
 fn time_for(person: Person, instant: Instant) -> Text {
-  cell = cells.cell_of(person, instant, 1)
-  "{calendar.weekday_of(cell.day).label} {cell.time_text()}"
+  cells.cell_of(person, instant, 1).weekday_text()
+}
+
+fn proposal_dialog(edit state: App, offers: [Proposal], selected: Size) {
+  dialog(edit state, "Fairer times for {state.plan.meetings[state.row].title}", (edit current) => {
+    ui.label("↑↓ choose  Enter accept  Esc leave it as it is", style: look.muted)
+    proposal_panel.show(current, offers, selected)
+    if ui.is_pressed(:up) { current.mode = :proposing(offers, max(selected - 1, 0)) }
+    if ui.is_pressed(:down) {
+      current.mode = :proposing(offers, min(selected + 1, offers.size - 1))
+    }
+
+    if ui.is_pressed(:enter) { current.accept(offers[selected]) }
+  })
 }
 
 fn person_dialog(edit state: App, index: Size, take form: PersonForm) {

@@ -28,6 +28,11 @@ pub fn Plan.put_meeting(edit self, index: Size, take meeting: Meeting) {
   if index == @meetings.size { @meetings.push(meeting) } else { @meetings[index] = meeting }
 }
 
+pub fn Plan.with_meeting(take self, index: Size, take meeting: Meeting) -> Plan {
+  @put_meeting(index, meeting)
+  self
+}
+
 pub fn Plan.remove_meeting(edit self, index: Size) { _ = @meetings.remove(index) }
 
 pub fn Plan.remove_person(edit self, index: Size) {

@@ -14,6 +14,7 @@ const looking_keys = [
   ("0-9", "type a time"),
   ("h", "home zone"),
   ("n", "next trouble"),
+  ("p", "propose"),
 ]
 
 const editing_keys = [
@@ -139,6 +140,7 @@ fn handle_keys(edit state: App) {
   if ui.is_pressed(:enter) { state.start_typing("") }
   if ui.is_pressed(:char('h')) { state.choose_home() }
   if ui.is_pressed(:char('d')) { state.open_question() }
+  if ui.is_pressed(:char('p')) { state.propose() }
   if ui.is_pressed(:char('n')) { state.next_trouble() }
   if ui.is_pressed(:char('c')) { state.add_person() }
   if ui.is_pressed(:char('C')) { state.edit_person() }

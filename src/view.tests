@@ -1,6 +1,7 @@
 // A Session runs the view with no terminal.
 import ./helpers { at, person, team_with, weekly }
 import ./meetings { Meeting }
+import ./outlook
 import ./plans { Plan }
 
 const down = "\x1b[B"
@@ -219,4 +220,65 @@ test "a clear time that's repeated at home is asked about too" {
   var desk = Desk(team_with([weekly("Release", "2027-11-07 08:00")]))
   expect desk.press("{right}630\r").contains("On Ana's clock, 01:30 is repeated on Sun 7 Nov 2027.")
   expect shows(desk.press("l"), "06:30 60 out")
+}
+
+test "an accepted proposal alternates, and gives the totals that it showed" {
+  var desk = Desk(team_with([Meeting { ..weekly("Pair", "2027-01-05 12:00"), absent: [1, 3] }]))
+  offer = desk.press("p")
+  expect shows(offer, "Now 12:00 3,180 3,180") and shows(offer, "▶ 05:30, 09:00 1,620 3,180")
+  expect shows(offer, "Chitra 3,180 1,560 Tue 16:00, Tue 19:30")
+
+  screen = desk.press("\r")
+  expect shows(screen, "Pair 05:30 60 out") and desk.state.outlook.totals == [1620, 0, 1560, 0]
+  expect shows(desk.press("]"), "Pair 09:00 (14:00) 19:30 60 out")
+  expect desk.press("p").contains("would make Pair any fairer")
+}
+
+// Each is a key or a short run of keys, so that a random list of them gets into every dialog.
+const strokes = [
+  "\x1b[A",
+  down,
+  "\x1b[D",
+  right,
+  "\r",
+  "\t",
+  escape,
+  " ",
+  "]",
+  "[",
+  "\x1b[6~",
+  "230\r",
+  "130\r",
+  "\rsun 1\r",
+  "\rthu 23\r",
+  "9",
+  "c",
+  "C",
+  "cEve\t\t\t+14\r",
+  "m",
+  "M",
+  "mCall\t\t\t9, 21\r",
+  "x",
+  "xm",
+  "xc",
+  "u",
+  "h",
+  "n",
+  "p",
+  "d",
+  "e",
+  "l",
+]
+
+test "whatever is pressed, the year matches the plan, and undo leads back" (choices: List<u8>) {
+  original = team_with([weekly("Release", "2027-01-10 02:30"), weekly("Sync", "2027-01-04 01:00")])
+  var desk = Desk(original)
+  for choice in choices.first_items(30) {
+    _ = desk.press(strokes[choice % strokes.size])
+    expect desk.state.outlook.value == outlook.Outlook.of(desk.state.plan, desk.state.monday)
+  }
+
+  _ = desk.press(escape)
+  _ = desk.press("u".repeat(desk.state.history.size))
+  expect desk.state.plan == original
 }

@@ -1,0 +1,66 @@
+// Proposes times for a meeting that share out the minutes outside working hours.
+import ./calendar { Day }
+import ./meetings { Meeting }
+import ./outlook { Outlook }
+import ./plans { Plan }
+import ./search { Search }
+
+// A rotation longer than this is hard for anyone to remember.
+const max_turns = 3
+
+// `totals` has each colleague's minutes outside their hours, over all meetings, if it's accepted.
+pub data Proposal { meeting: Meeting, totals: List<Int> }
+
+// Returns the best single time, pair and trio, leaving out any that's no fairer than the meeting as
+// it is, or than a simpler proposal.
+pub fn for_row(plan: Plan, row: Size, monday: Day) -> List<Proposal> {
+  claim every proposal in result { keeps_its_promise(plan, row, monday, proposal) }
+
+  (meeting, before) = (plan.meetings[row], Outlook.of(plan, monday))
+  (year, attendees) = (before.years[row], meeting.attendees(plan.people.size))
+  finder = Search.new(
+    meeting,
+    year.occurrences.filter_map(occurrence => occurrence?.number),
+    plan.people[meeting.home].zone,
+    attendees.map(column => plan.people[column]),
+    attendees.map(column => before.totals[column] - year.strips[column].minutes.sum()),
+  )
+
+  var found = List<Proposal>(), to_beat = unfairness(before.totals, attendees)
+  for count in 1..max_turns + 1 {
+    invariant to_beat.0 <= heaviest(before.totals, attendees)
+    invariant every proposal in found { keeps_its_promise(plan, row, monday, proposal) }
+
+    times = finder.best_times(count) else continue
+    proposed = Meeting { ..meeting, turns: times.map(time => meetings.Turn(time)) }
+    totals = Outlook.of((copy plan).with_meeting(row, proposed), monday).totals
+    if unfairness(totals, attendees) < to_beat {
+      to_beat = unfairness(totals, attendees)
+      found.push(Proposal { meeting: proposed, totals })
+    }
+  }
+
+  found
+}
+
+// Only the times change, the totals are the ones that the table will then show, and no attendee
+// ends up with more than the heaviest attendee has now.
+spec fn keeps_its_promise(plan: Plan, row: Size, monday: Day, proposal: Proposal) -> Bool {
+  meeting = plan.meetings[row]
+  attendees = meeting.attendees(plan.people.size)
+  proposal.meeting == Meeting { ..meeting, turns: proposal.meeting.turns }
+    and proposal.totals == Outlook.of(plan.with_meeting(row, proposal.meeting), monday).totals
+    and heaviest(proposal.totals, attendees) <= heaviest(Outlook.of(plan, monday).totals, attendees)
+}
+
+pub fn heaviest(totals: [Int], attendees: [Size]) -> Int {
+  claim every column in attendees { totals[column] <= result }
+  claim attendees.is_empty() or attendees.any(column => totals[column] == result)
+
+  attendees.map(column => totals[column]).max() else 0
+}
+
+// Lower is fairer. If the heaviest totals are equal, the squares favor a light and even spread.
+fn unfairness(totals: [Int], attendees: [Size]) -> (Int, Int) {
+  (heaviest(totals, attendees), attendees.sum(column => totals[column] * totals[column]))
+}

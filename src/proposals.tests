@@ -1,0 +1,68 @@
+import ./helpers { person, places, team_with, weekly }
+
+// 4 January 2027.
+const monday = 20_822
+
+fn offered(plan: Plan) -> List<(Text, List<Int>)> {
+  for_row(plan, 0, monday).map(proposal => (proposal.meeting.times_text(), proposal.totals))
+}
+
+// Ana and Chitra have no working hours in common.
+fn pair_at(first: Str) -> Meeting { Meeting { ..weekly("Pair", first), absent: [1, 3] } }
+
+test "two people with no hours in common take turns, at the least unsociable times" {
+  expect offered(team_with([pair_at("2027-01-05 12:00")]))[0]
+    == ("05:30, 09:00", [1620, 0, 1560, 0])
+}
+
+test "someone who bears the other meetings is spared in this one" {
+  plan = team_with([pair_at("2027-01-05 12:00"), pair_at("2027-01-06 12:00")])
+  expect offered(plan) == [("05:30", [3180, 0, 3180, 0])]
+}
+
+test "a time that suits everyone all year is proposed by itself" {
+  plan = team_with([Meeting { ..weekly("Sync", "2027-01-05 12:00"), absent: [2, 3] }])
+  expect offered(plan) == [("09:00", [0, 0, 0, 0])]
+}
+
+test "there's nothing to propose if nobody is outside their hours, attends or meets this year" {
+  meeting = each(
+    Meeting { ..weekly("Fine", "2027-01-05 10:00"), absent: [2, 3] },
+    Meeting { ..weekly("Empty", "2027-01-05 03:00"), absent: [0, 1, 2, 3] },
+    weekly("Distant", "2999-01-01 03:00"),
+  )
+  expect offered(team_with([meeting])).is_empty()
+}
+
+test "a skipped time isn't proposed, though its undecided week would count for nothing" {
+  // Ana is off on Sundays, so all the clear times are equally bad for her.
+  meeting = Meeting { ..weekly("Release", "2027-01-10 12:00"), absent: [1, 2, 3] }
+  expect offered(team_with([meeting])).is_empty()
+}
+
+type Place = Int where 0 <= it < places.size
+
+test "no pair of half hours is fairer than the best proposal" (
+  guests: [Place; 3],
+  weekday: calendar.Weekday,
+  pairs: [(u8, u8); 20],
+) {
+  var plan = Plan.new()
+  for column, place in guests { plan.put_person(column, person("Guest", places[place])) }
+  meeting = Meeting {
+    ..weekly("Sync", "2027-01-04 12:00"),
+    first_day: monday + Int(weekday),
+    length: 20,
+    every_weeks: 3,
+  }
+
+  plan.put_meeting(0, meeting)
+
+  best = for_row(plan, 0, monday).last()?.totals else Outlook.of(plan, monday).totals
+  for (one, other) in pairs {
+    rival = Meeting { ..meeting, turns: [Int(one) % 48 * 30, Int(other) % 48 * 30] }
+    outcome = Outlook.of(plan.with_meeting(0, rival), monday)
+    expect outcome.undecided_count() > 0
+      or heaviest(best, [0, 1, 2]) <= heaviest(outcome.totals, [0, 1, 2])
+  }
+}

@@ -46,6 +46,7 @@ pub data App {
   // Why the open form was refused.
   mistake: Text = "",
   notice: Notice? = none,
+  save_problem: Text? = none,
 }
 
 pub fn App.new(take plan: Plan, now: Instant) -> App {
@@ -98,7 +99,7 @@ fn App.inform(edit self, text: Str) { @notice = Notice { text, is_warning: false
 fn App.warn(edit self, text: Str) { @notice = Notice { text, is_warning: true } }
 
 // Every edit goes through here.
-fn App.commit(edit self, take plan: Plan) {
+pub fn App.commit(edit self, take plan: Plan) {
   if plan != @plan { @history.push(Frozen.of(@plan)) }
   @show_plan(plan)
 }

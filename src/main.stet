@@ -1,30 +1,38 @@
-// meetings
+// meetings [FILE]
 //
-// Shows recurring meetings in each colleague's local time, until the user quits.
+// Shows recurring meetings in each colleague's local time. The plan is saved in FILE as it changes.
 import cli
 import io
 import screen_io { ScreenIo }
 import terminal
 import extra/term_ui as ui
 import ./app { App }
+import ./autosave { Autosave }
 import ./calendar
-import ./plans { Plan }
+import ./storage
 import ./view
 
-// Plans recurring meetings across time zones.
-data Options is cli.Cli {}
+// Plans recurring meetings across time zones, and keeps them in FILE, or else in meetings.json.
+data Options { file: cli.File? }
+
+Options is cli.Cli { file as "FILE" }
 
 // How long the program has to finish after a signal such as SIGTERM.
 const time_to_stop = 5s
 
+type State { app: App, autosave: Autosave }
+
 fn now() -> calendar.Instant { calendar.instant_of(Clock.now()) }
 
 // Takes over the terminal, runs the view until it ends, and then puts the terminal back.
-fn run_on_screen(edit app: App) -> ui.Ending {
+fn run_on_screen(path: Path, edit state: State) -> ui.Ending {
   (ending, received) = terminal.full_screen(time_to_stop, screen => with ScreenIo = screen.io() {
-    ui.run(edit app, (edit draft, edit provider) => with ui.View = edit provider {
-      view.show(edit draft)
-      if ui.every("calendar", 1m) { draft.set_time(now()) }
+    // Nothing here is clickable, and without the mouse, times can be selected and copied.
+    options = ui.Options { uses_mouse: false, uses_alt: false }
+    ui.run(edit state, options, (edit draft, edit provider) => with ui.View = edit provider {
+      view.show(edit draft.app)
+      draft.autosave.run(path, edit draft.app)
+      if ui.every("calendar", 1m) { draft.app.set_time(now()) }
     })
   })
 
@@ -34,14 +42,25 @@ fn run_on_screen(edit app: App) -> ui.Ending {
 }
 
 fn main() -> u8 {
-  _ = cli.read<Options>("meetings") catch e { return cli.report(e) }
-  var app = App.new(Plan.new(), now())
-  ending = run_on_screen(edit app) catch e {
-    return io.report(1, "meetings: can't use the terminal: {e}")
+  options = cli.read<Options>("meetings") catch e { return cli.report(e) }
+  path: Path = if options.file is some(file) { file.path() } else { "meetings.json" }
+  plan = storage.load(path) catch e { return io.report(1, "meetings: can't read the plan: {e}") }
+
+  var state = State { app: App.new(plan, now()), autosave: Autosave { saved: plan } }
+  ending: ui.Ending? = run_on_screen(path, edit state) catch e {
+    Log.line("meetings: can't use the terminal: {e}")
+    none
+  }
+
+  // The last edit is saved however the screen ended.
+  state.autosave.save(path, state.app.plan) catch e {
+    Console.print(storage.encode(state.app.plan))
+    return io.report(1, "meetings: can't save the plan, so it's printed above: {e}")
   }
 
   match ending {
-    :quit => 0
-    :interrupted => 130  // as a shell reports Ctrl-C
+    some(:quit) => 0
+    some(:interrupted) => 130  // as a shell reports Ctrl-C
+    none => 1
   }
 }

@@ -1,14 +1,33 @@
 // These tests run the real main on a fake terminal. Time is simulated, so waiting takes no time.
 import sockets { FakeSignals }
-import system { FakeEnv, FakeLog, FakeStdin, FakeStdout }
+import system { FakeDisk, FakeEnv, FakeLog, FakeStdin, FakeStdout }
+import tasks
 import unix { FakeTerminal }
+import ./helpers { team_with }
 
 with Env = FakeEnv.new(),
+  Fs, Disk, FileInfo, FileControl = FakeDisk.new(),
   Log = FakeLog.new(),
   Signals = FakeSignals.new(),
   Stdin = FakeStdin { input: [], stays_open: true },
   Stdout, Console = FakeStdout.new(),
   Terminal = FakeTerminal.new()
+
+const add_eve = "cEve\t\t\t+2\r"
+
+fn saved_names() -> List<Text> {
+  storage.load("meetings.json").people.map(person => person.name)
+}
+
+// Runs main while another program saves four colleagues in the same file, at one second.
+fn main_beside_a_rival() -> u8 {
+  (code, _) = tasks.all(main, () => {
+    _ = tasks.sleep(1s)
+    io.save("meetings.json", storage.encode(team_with([])))
+  })
+
+  code
+}
 
 test "q quits, and the terminal is put back" {
   // If the q were lost, the program would rightly keep running.
@@ -25,14 +44,54 @@ test "Ctrl-C isn't a success" {
   expect main() == 130
 }
 
-test "the terminal is put back after SIGTERM" {
+test "after SIGTERM, the terminal is put back and the last edit is saved" {
   run_as_written()  // If the signal were lost, the program would rightly keep running.
+  Stdin.after(990ms, add_eve)
   Signals.after(1s, :term)
   _ = main()
   expect Terminal.mode is :normal and Signals.exit_signal == :term
+  expect saved_names() == ["Eve"]
 }
 
 test "it says so if there's no terminal" {
   Terminal.attached = false
   expect main() == 1 and Log.lines.any(line => line.contains("can't use the terminal"))
+}
+
+test "the plan is there at the next start" {
+  run_as_written()
+  Stdin.after(1s, "{add_eve}q")
+  expect main() == 0
+  Stdin.after(1s, "cFinn\t\t\t-3\rq")
+  expect main() == 0 and saved_names() == ["Eve", "Finn"]
+}
+
+test "a plan that can't be saved says so, and is printed at the end" {
+  run_as_written()
+  Fs.free_bytes = 0
+  Stdin.after(1s, add_eve)
+  Stdin.after(2s, "q")
+  expect main() == 1
+  expect Stdout.out.contains("Not saved") and Stdout.out.contains(`"name": "Eve"`)
+}
+
+test "a file that isn't a plan is left alone" {
+  run_as_written()
+  Fs.files["meetings.json"] = copy each("shopping list", `{"name": "my-app"}`).bytes
+  before = Fs.files["meetings.json"]
+  expect main() == 1 and Fs.files["meetings.json"] == before
+}
+
+test "another program's plan is overwritten only when the user says so" {
+  run_as_written()
+  (keys, code, names) = each(
+    ("q", 1, "Ana Ben Chitra Dai"),
+    ("Rq", 0, "Ana Ben Chitra Dai"),
+    ("Wq", 0, "Eve"),
+    ("Ruq", 0, "Eve"),
+  )
+  Stdin.after(2s, add_eve)
+  Stdin.after(3s, keys)
+  expect main_beside_a_rival() == code and saved_names().join(" ") == names
+  expect Stdout.out.contains("changed elsewhere")
 }

@@ -1,4 +1,5 @@
 // All that the user has entered: the table's columns and its rows.
+import json { Json }
 import ./calendar { Day, Instant }
 import ./meetings { Meeting, Occurrence }
 import ./people { Person }
@@ -7,6 +8,8 @@ pub type Plan { pub readonly people: List<Person> = [], pub readonly meetings: L
   claim every meeting in @meetings {
     meeting.home < @people.size and meeting.absent.all(person => person < @people.size)
   }
+
+pub Plan is Json { is_saved = true }
 
 // A colleague can't be removed while a meeting is fixed to their clock.
 pub data StillHome { title: Text }

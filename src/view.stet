@@ -83,6 +83,7 @@ fn body(state: App, rows: Size) {
 
 // These stay on the screen until they're dealt with.
 fn alerts(state: App) {
+  if state.save_problem is some(problem) { ui.label(" {problem}", style: look.error) }
   undecided = state.outlook.undecided_count()
   if undecided > 0 {
     times = undecided.with_noun("meeting time", "meeting times")

@@ -1,4 +1,5 @@
 // A colleague's clock: its offset from UTC, and the instants at which that changes.
+import json { Json }
 import ./calendar { Instant, LocalTime, minutes_per_day }
 
 // The world's clocks run from 12 hours behind UTC to 14 hours ahead.
@@ -19,9 +20,12 @@ pub data Change { at: ChangeInstant, offset: Offset }
 
 // `first_offset` applies until the first change.
 pub type Zone { pub readonly first_offset: Offset, pub readonly changes: List<Change> = [] }
+  // allow(slow-guard): the changes are typed by hand, two for each year.
   claim every later in 0..@changes.size {
     every earlier in 0..later { @changes[earlier].at + min_change_gap <= @changes[later].at }
   }
+
+pub Zone is Json
 
 pub fn Zone.new(first_offset: Offset) -> Zone { Zone { first_offset } }
 

@@ -1,0 +1,49 @@
+import sim
+import system { FakeDisk }
+import tasks
+import ./helpers { team_with, weekly }
+import ./meetings { Meeting }
+
+with Fs, Disk, FileInfo, FileControl = FakeDisk.new()
+
+fn plan_with(title: Str) -> Plan { team_with([weekly(title, "2027-01-05 09:00")]) }
+
+test "a saved plan reads back" (meeting: Meeting) {
+  plan = team_with([Meeting { ..meeting, home: 3, absent: [0, 2] }])
+  expect decode(encode(plan).bytes) == plan
+}
+
+test "a file that couldn't have been saved is refused" {
+  (good, bad) = each(
+    (`"home": 0`, `"home": 4`),
+    (`"length": 60`, `"length": 0`),
+    (`"first_offset": -300`, `"first_offset": -900`),
+    (`"at": 29549220`, `"at": 39549220`),
+    (`"title"`, `"from_the_future": 1, "title"`),
+  )
+  text = encode(plan_with("Sync"))
+  expect text.contains(good)
+  expect decode(text.replace(good, bad).bytes) fails json.Error { .. }
+}
+
+test "of two copies that save at once, one is told about the other's plan" {
+  save("plan.json", plan_with("Old"), Plan.new())
+  outcomes = tasks.map(["One", "Two"], title => {
+    save("plan.json", plan_with(title), plan_with("Old")) catch ChangedElsewhere(_) { return none }
+    plan_with(title)
+  })
+
+  expect outcomes.filter_map(outcome => outcome) == [load("plan.json")]
+}
+
+test "a crash or a failing disk leaves the old plan or the new one" {
+  (before, after) = (plan_with("Old"), plan_with("New"))
+  save("plan.json", before, Plan.new())
+  is_saved = simulate(() => sim.with_crashes(() => {
+    save("plan.json", after, before) catch _ { return false }
+    true
+  }))
+
+  Disk.restart(Sim.below(9))
+  expect load("plan.json") == after or (not is_saved and load("plan.json") == before)
+}

@@ -89,6 +89,16 @@ fn alerts(state: App) {
     times = undecided.with_noun("meeting time", "meeting times")
     ui.label(" Clock changes skip or repeat {times}. Press d to decide.", style: look.undecided)
   }
+
+  end = calendar.midnight_of(state.monday + 7 * calendar.weeks_shown)
+  lacking = state.plan.people.filter(person => person.zone.runs_out_before(end))
+  if not lacking.is_empty() {
+    names = lacking.map(person => person.name).join(", ")
+    ui.label(
+      " Clock change dates run out within the year (C adds more): {names}",
+      style: look.outside,
+    )
+  }
 }
 
 fn status_line(state: App) {

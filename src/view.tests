@@ -74,6 +74,17 @@ test "the year moves on when Monday comes for the first colleague" {
   expect desk.press("").contains("Week of Mon 18 Jan 2027 (2 of 53)")
 }
 
+test "there's a reminder when the year reaches past the dates that were entered" {
+  // The last changes are in 2028, and New York's are the first to be missed, on 11 March 2029.
+  var desk = desk_with_sync()
+  desk.state.set_time(at("2028-03-01 12:00"))
+  expect not desk.press("").contains("run out")
+  desk.state.set_time(at("2028-03-08 12:00"))
+  expect desk.press("")
+    .lines()
+    .has(" Clock change dates run out within the year (C adds more): Ana")
+}
+
 test "a colleague is added with a form" {
   var desk = desk_with_sync()
   screen = desk.press("cEve\t{clear}8-16\t\t+2\t2027-04-30 00:00 +3\r")

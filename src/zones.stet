@@ -64,6 +64,16 @@ pub fn Zone.offset_on(self, day: calendar.Day) -> Offset {
 
 pub fn Zone.local_at(self, instant: Instant) -> LocalTime { instant + @offset_at(instant) }
 
+// True if the last two changes look like a summer and a winter, and the first of them would come
+// round again before `end`. The user has then probably not entered enough dates.
+pub fn Zone.runs_out_before(self, end: Instant) -> Bool {
+  count = @changes.size
+  if count < 2 or @offset_after(count) != @offset_after(count - 2) { return false }
+
+  // Next year's change is usually 52 or 53 weeks later.
+  @changes[count - 2].at + 52 * 7 * minutes_per_day < end
+}
+
 pub type Oddity = skipped | repeated
 
 // A local time that doesn't name one instant. If it's repeated, the clock shows it at both

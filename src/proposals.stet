@@ -26,15 +26,15 @@ pub fn for_row(plan: Plan, row: Size, monday: Day) -> List<Proposal> {
     attendees.map(column => before.totals[column] - year.strips[column].minutes.sum()),
   )
 
+  limit = heaviest(before.totals, attendees)
   var found = List<Proposal>(), to_beat = unfairness(before.totals, attendees)
   for count in 1..max_turns + 1 {
-    invariant to_beat.0 <= heaviest(before.totals, attendees)
     invariant every proposal in found { keeps_its_promise(plan, row, monday, proposal) }
 
-    times = finder.best_times(count) else continue
+    times = finder.best_times(count, limit) else continue
     proposed = Meeting { ..meeting, turns: times.map(time => meetings.Turn(time)) }
     totals = Outlook.of((copy plan).with_meeting(row, proposed), monday).totals
-    if unfairness(totals, attendees) < to_beat {
+    if heaviest(totals, attendees) <= limit and unfairness(totals, attendees) < to_beat {
       to_beat = unfairness(totals, attendees)
       found.push(Proposal { meeting: proposed, totals })
     }
@@ -60,7 +60,6 @@ pub fn heaviest(totals: [Int], attendees: [Size]) -> Int {
   attendees.map(column => totals[column]).max() else 0
 }
 
-// Lower is fairer. If the heaviest totals are equal, the squares favor a light and even spread.
-fn unfairness(totals: [Int], attendees: [Size]) -> (Int, Int) {
-  (heaviest(totals, attendees), attendees.sum(column => totals[column] * totals[column]))
+fn unfairness(totals: [Int], attendees: [Size]) -> Int {
+  search.unfairness(attendees.map(column => totals[column]))
 }

@@ -20,6 +20,11 @@ test "someone who bears the other meetings is spared in this one" {
   expect offered(plan) == [("05:30", [3180, 0, 3180, 0])]
 }
 
+test "four continents take turns in pairs, and don't all suffer to even out the totals" {
+  offers = offered(team_with([weekly("All hands", "2027-01-05 08:00")]))
+  expect offers.any(((times, totals)) => times.has(',') and totals == [1620, 1620, 1560, 1560])
+}
+
 test "a time that suits everyone all year is proposed by itself" {
   plan = team_with([Meeting { ..weekly("Sync", "2027-01-05 12:00"), absent: [2, 3] }])
   expect offered(plan) == [("09:00", [0, 0, 0, 0])]
@@ -58,11 +63,14 @@ test "no pair of half hours is fairer than the best proposal" (
 
   plan.put_meeting(0, meeting)
 
-  best = for_row(plan, 0, monday).last()?.totals else Outlook.of(plan, monday).totals
+  now = Outlook.of(plan, monday).totals
+  best = for_row(plan, 0, monday).last()?.totals else now
   for (one, other) in pairs {
     rival = Meeting { ..meeting, turns: [Int(one) % 48 * 30, Int(other) % 48 * 30] }
     outcome = Outlook.of(plan.with_meeting(0, rival), monday)
-    expect outcome.undecided_count() > 0
-      or heaviest(best, [0, 1, 2]) <= heaviest(outcome.totals, [0, 1, 2])
+    is_allowed = outcome.undecided_count() == 0
+      and heaviest(outcome.totals, [0, 1, 2]) <= heaviest(now, [0, 1, 2])
+    expect not is_allowed
+      or best.sum(total => total * total) <= outcome.totals.sum(total => total * total)
   }
 }

@@ -7,12 +7,15 @@ import ./zones { Zone }
 const step = 30
 const slot_count = minutes_per_day / step
 
+// Adding up squares rewards both fewer minutes and a more even spread. Going by the heaviest total
+// alone would put three people outside their hours to spare a fourth a few minutes.
+pub fn unfairness(totals: [Int]) -> Int { totals.sum(total => total * total) }
+
 // What a time costs each attendee in minutes outside their hours, and how unsociable those are.
 data Cost { minutes: List<Int>, strain: Int = 0 }
 
-// Lower is better: the heaviest total, then the sum of the totals' squares, which favors an even
-// spread, and then the strain.
-type Score = (Int, Int, Int)
+// The unfairness, and then the strain to break a tie. Lower is better.
+type Score = (Int, Int)
 
 data Choice { times: List<ClockTime>, score: Score }
 
@@ -66,14 +69,15 @@ fn Cost.add(edit self, other: Cost) {
   @strain += other.strain
 }
 
-// The best `count` times to take in rotation, or none if every choice meets a clock change.
-pub fn Search.best_times(self, count: Size) -> List<ClockTime>? {
+// The best `count` times to take in rotation, of those that leave nobody's total above `limit` and
+// that no clock change skips or repeats. Returns none if there are no such times.
+pub fn Search.best_times(self, count: Size, limit: Int) -> List<ClockTime>? {
   require count > 0
 
   turns =
     List.filled_by(count, turn => List.filled_by(slot_count, slot => @turn_cost(slot, turn, count)))
   var best: Choice? = none
-  try_turns(turns, [], Cost { minutes: @other_minutes }, edit best)
+  try_turns(turns, limit, [], Cost { minutes: @other_minutes }, edit best)
   best?.times
 }
 
@@ -88,11 +92,16 @@ fn Search.turn_cost(self, slot: Size, turn: Size, count: Size) -> Cost? {
 }
 
 // Tries every way to give times to the turns that come after those `chosen`.
-fn try_turns(turns: [List<Cost?>], chosen: [ClockTime], so_far: Cost, edit best: Choice?) {
-  heaviest = so_far.minutes.max() else 0
-  score = (heaviest, so_far.minutes.sum(total => total * total), so_far.strain)
-
-  // More turns can only add to each part of a score.
+fn try_turns(
+  turns: [List<Cost?>],
+  limit: Int,
+  chosen: [ClockTime],
+  so_far: Cost,
+  edit best: Choice?,
+) {
+  // More turns can only add to the totals and the score.
+  if so_far.minutes.any(total => total > limit) { return }
+  score = (unfairness(so_far.minutes), so_far.strain)
   if best is some(leader) and score >= leader.score { return }
   if chosen.size == turns.size {
     best = Choice { times: chosen, score }
@@ -102,6 +111,6 @@ fn try_turns(turns: [List<Cost?>], chosen: [ClockTime], so_far: Cost, edit best:
   for slot, cost in turns[chosen.size] {
     var total = copy so_far
     total.add(cost else continue)
-    try_turns(turns, chosen + [slot * step], total, edit best)
+    try_turns(turns, limit, chosen + [slot * step], total, edit best)
   }
 }

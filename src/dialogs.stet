@@ -168,7 +168,7 @@ fn meeting_dialog(edit state: App, index: Size, take form: MeetingForm) {
 // Returns true when Enter is pressed in it.
 fn home_chooser(edit home: Size, colleagues: [Person]) -> Bool {
   var is_submitted = false
-  hint = "←→ chooses the clock on which the meeting keeps its time."
+  hint = "←→ chooses the clock that the meeting keeps to."
   labeled(:home, hint, () => ui.control(Field.home.name, has_focus => {
     if ui.is_pressed(:left) { home = (home - 1).floor_mod(colleagues.size) }
     if ui.is_pressed(:right) { home = (home + 1) % colleagues.size }

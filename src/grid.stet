@@ -121,7 +121,7 @@ fn badge_for(year: MeetingYear) -> (Text, Style) {
   for mark in Mark.all.filter(mark => mark.is_trouble).reversed() {
     count = year.weeks_marked(mark).size
     sign = if mark is :pushed { "!" } else { mark.symbol }
-    if count > 0 { return (" {sign}{count} wk", look.style_of(mark)) }
+    if count > 0 { return (" {sign}{count}", look.style_of(mark)) }
   }
 
   ("", look.plain)

@@ -32,6 +32,7 @@ pub fn Plan.put_meeting(edit self, index: Size, take meeting: Meeting) {
 }
 
 pub fn Plan.with_meeting(take self, index: Size, take meeting: Meeting) -> Plan {
+  // allow(slow-guard): it only goes through the few people who are excused.
   @put_meeting(index, meeting)
   self
 }

@@ -53,7 +53,7 @@ test "a meeting that isn't held this week shows its next time" {
 
 test "nobody is shown a guess at a skipped time" {
   var desk = Desk(team_with([weekly("Release", "2027-01-10 02:30")]))
-  expect shows(desk.press("]".repeat(9)), "Release ?1 wk 02:30 ? ? ? ?")
+  expect shows(desk.press("]".repeat(9)), "Release ?1 02:30 ? ? ? ?")
 }
 
 test "a table that's larger than the screen follows the cursor" {
@@ -150,7 +150,7 @@ fn desk_with_early_call() -> Desk {
 test "the totals and the troublesome weeks are on the screen" {
   var desk = desk_with_early_call()
   screen = desk.press("")
-  expect shows(screen, "Early !3 wk 04:00 60 out 09:00 14:30 (20:00)")
+  expect shows(screen, "Early !3 04:00 60 out 09:00 14:30 (20:00)")
   expect shows(screen, "Minutes outside/year 3,180 ■■■■■■ 180 ■ 0 0")
   expect shows(screen, "Ben 180 {"·".repeat(10)}██{"·".repeat(31)}█{"·".repeat(9)}")
   expect screen.contains("Ben: 60 min outside, 2 times from Tue 16 Mar to Tue 23 Mar")
@@ -175,7 +175,7 @@ test "a time typed in any cell moves the whole row, and reveals the troublesome 
   var desk = desk_with_early_call()
   expect shows(desk.press("{right}{right}16:45\x7f\x7f3"), "09:00 16:3 (20:00)")
   screen = desk.press("0\r")
-  expect shows(screen, "Early !19 wk 06:00 60 out 11:00 16:30 30 out (22:00)")
+  expect shows(screen, "Early !19 06:00 60 out 11:00 16:30 30 out (22:00)")
   expect screen.contains("Now 06:00 on Ana's clock. Clock changes push someone out in 19 weeks.")
 }
 

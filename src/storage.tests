@@ -47,3 +47,9 @@ test "a crash or a failing disk leaves the old plan or the new one" {
   Disk.restart(Sim.below(9))
   expect load("plan.json") == after or (not is_saved and load("plan.json") == before)
 }
+
+const example: [u8] = embed "../examples/team.json"
+
+test "the example that README.md starts with can be read" {
+  expect decode(example)?.people.size == 4
+}

@@ -25,14 +25,37 @@ pub fn Person.is_working(self, instant: Instant) -> Bool {
   @hours.includes(@zone.local_at(instant))
 }
 
-// Each minute is judged by itself, since the clock may change in the middle of a meeting.
+// The minutes from `local` to the next start of work, end of work or midnight.
+fn Hours.steady_minutes(self, local: LocalTime) -> Size {
+  time = calendar.clock_time_of(local)
+  to_start = if time < @start { @start } else { minutes_per_day }
+  to_end = if time < @end { @end } else { minutes_per_day }
+  min(to_start, to_end) - time
+}
+
+// A number of minutes from `instant`, up to `limit`, that are all working ones or all not.
+fn Person.steady_minutes(self, instant: Instant, limit: Size) -> Size {
+  require limit > 0
+  require -(1 << 60) < instant < 1 << 60  // This keeps the claim's arithmetic within an Int.
+  claim 0 < result <= limit
+  claim every minute in 0..result { @is_working(instant + minute) == @is_working(instant) }
+
+  min(@zone.steady_minutes(instant, limit), @hours.steady_minutes(@zone.local_at(instant)))
+}
+
+// Each minute counts by the clock at that minute, which may change in the middle of a meeting.
 pub fn Person.minutes_outside(self, start: Instant, length: Length) -> Int {
   claim result == range_list(0, length).count(minute => not @is_working(start + minute))
   claim 0 <= result <= length
 
-  var outside = 0
-  for minute in 0..length {
-    if not @is_working(start + minute) { outside += 1 }
+  var outside = 0, done = 0
+  while done < length {
+    invariant 0 <= outside <= done <= length
+    invariant outside == range_list(0, done).count(minute => not @is_working(start + minute))
+
+    run = @steady_minutes(start + done, length - done)
+    if not @is_working(start + done) { outside += run }
+    done += run
   }
 
   outside

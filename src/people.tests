@@ -38,3 +38,12 @@ test "the working minutes are those of the shifts" (hours: Hours, minute_of_week
     begins <= local < begins + shift_length
   }))
 }
+
+test "counting in runs agrees with counting each minute" (hours: Hours, lead: u16, length: Length) {
+  eve = Person { ..person("Eve", each("America/New_York", "Australia/Lord_Howe")), hours }
+  for change in eve.zone.changes[..2] {
+    start = change.at - lead % 2000
+    is_working = List.filled_by(length, minute => eve.is_working(start + minute))
+    expect eve.minutes_outside(start, length) == is_working.count(working => not working)
+  }
+}

@@ -55,6 +55,16 @@ pub fn Zone.offset_at(self, instant: Instant) -> Offset {
   @offset_after(@changes.partition_point(change => change.at <= instant))
 }
 
+// How many minutes the offset stays as it is at `instant`, up to `limit`.
+pub fn Zone.steady_minutes(self, instant: Instant, limit: Size) -> Size {
+  require limit > 0
+  claim 0 < result <= limit
+  claim @changes.all(change => not instant < change.at < instant + result)
+
+  next = @changes.get(@changes.partition_point(change => change.at <= instant)) else return limit
+  min(next.at - instant, limit)
+}
+
 // The offset as `day` begins. It's only for a heading, since a change around midnight may be put on
 // either day.
 pub fn Zone.offset_on(self, day: calendar.Day) -> Offset {

@@ -12,3 +12,18 @@
 4. Every minute outside someone's working hours is counted, and no week that has one looks fine.
 5. A proposal never makes the heaviest total heavier, and I get the totals that it promised.
 6. What I've entered is never lost without my being told.
+
+## Other rules
+- The coming year is 53 weeks from this Monday, on the first colleague's clock, so it includes the days of this week that have passed. An occurrence belongs to the week of its scheduled day at home.
+- A home zone is a colleague's clock. They needn't attend, and can't be removed while it's a meeting's home.
+- A typed time keeps the date that its cell shows, and a typed weekday means the nearest such day. It moves the whole series, or only that turn of a meeting that alternates. Alternating times stay within three days of the first.
+- `h` keeps the instant that's shown, while changing the home in the form keeps the clock time.
+- Working hours that end at or before their start run into the next day, and belong to the day on which they begin. All of a day off is outside working hours.
+- A new colleague attends every meeting.
+- Someone is "pushed out" in a week if they have more minutes outside their hours than in the year's best week at the same home time.
+- An answer about a skipped or repeated time is for that one occurrence. It's asked again if the time is typed again, or if the time, the home or the clock change is different. Undecided and canceled weeks add nothing to the totals.
+- A proposal is one, two or three half hours on the meeting's own day at home, none of which is skipped or repeated in the year. It's fairer if it lowers the sum of the squares of the attendees' totals, over all their meetings. One with more times is offered only if it's fairer than the simpler ones.
+- Offsets run from -12 to +14, dates from 1970 to 2999, and meetings from a minute to a day. A clock's changes are at least two days apart, and each has to change the offset.
+- After its last change, a clock keeps that offset. If the last two changes look seasonal and the next would fall in the coming year, a reminder stays on the screen.
+- If a save fails, the screen says so and it's tried again. If another program has changed the file, nothing is overwritten until the user presses `R` to load that or `W` to overwrite it. A plan that's unsaved at exit is printed, and the exit code is 1. A file that isn't a plan is never touched.
+- Undo reaches back to the start of the session.

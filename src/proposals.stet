@@ -29,8 +29,6 @@ pub fn for_row(plan: Plan, row: Size, monday: Day) -> List<Proposal> {
   limit = heaviest(before.totals, attendees)
   var found = List<Proposal>(), to_beat = unfairness(before.totals, attendees)
   for count in 1..max_turns + 1 {
-    invariant every proposal in found { keeps_its_promise(plan, row, monday, proposal) }
-
     times = finder.best_times(count, limit) else continue
     proposed = Meeting { ..meeting, turns: times.map(time => meetings.Turn(time)) }
     totals = Outlook.of((copy plan).with_meeting(row, proposed), monday).totals

@@ -27,6 +27,13 @@ test "alternating between a good time and a bad one isn't blamed on the clocks" 
   expect strip_text(meeting, 0) == "·▄".repeat(26) + "·"
 }
 
+test "a time that's listed twice is compared with all of its own weeks" {
+  // This year ends with 9 and 16 March, and 04:00 is within Ben's hours only on the first of them.
+  meeting = Meeting { ..weekly("Early", "2027-03-09 04:00"), turns: [240, 240] }
+  year = MeetingYear.of(team_with([]), meeting, monday - 7 * 42)
+  expect year.strips[1].marks[51..] == [:inside, :pushed]
+}
+
 test "a skipped week counts only once it's decided" {
   var meeting = weekly("Release", "2027-01-10 02:30")
   before = Outlook.of(team_with([meeting]), monday)

@@ -1,4 +1,6 @@
 // A Session runs the view with no terminal.
+import json
+import ./forms { PersonForm }
 import ./helpers { at, person, team_with, weekly }
 import ./meetings { Meeting }
 import ./outlook
@@ -162,6 +164,86 @@ test "n goes round the troubles" {
   expect desk.press("n").contains("Week of Mon 1 Nov 2027")
   expect desk.press("n").contains("Week of Mon 15 Mar 2027")
   expect desk.press(" n").contains("No clock change troubles Early")
+}
+
+const zoe = PersonForm {
+  name: "Zoë",
+  offset: "-8",
+  changes: "2027-03-14 02:00 -7, 2027-11-07 02:00 -8, 2028-03-12 02:00 -7",
+}
+
+const ben = PersonForm {
+  name: "Ben",
+  offset: "0",
+  changes: "2027-03-28 01:00 +1, 2027-10-31 02:00 0",
+}
+
+// Sync is on Mondays at 09:00 on the first colleague's clock.
+fn monday_sync(colleagues: [PersonForm]) -> Plan {
+  var plan = Plan.new()
+  for column, form in colleagues { plan.put_person(column, form.read()) }
+  plan.put_meeting(0, weekly("Sync", "2027-01-04 09:00"))
+  plan
+}
+
+// A strip with `odd` in the weeks of 15 March, 22 March and 1 November, when Zoë's clock is on
+// summer time and Ben's isn't.
+fn strip_with(odd: Str, ordinary: Str) -> Text {
+  ordinary.repeat(10) + odd.repeat(2) + ordinary.repeat(31) + odd + ordinary.repeat(9)
+}
+
+test "three lucky weeks don't make the other fifty look pushed out" {
+  var desk = Desk(monday_sync([zoe, ben]))
+  screen = desk.press("")
+  expect shows(screen, "Sync 09:00 17:00 60 out")
+  expect shows(screen, "Ben 3,000 {strip_with("·", "▄")}")
+  expect desk.press("n").contains("No clock change troubles Sync")
+  expect desk.press("9\r").contains("Clock changes push nobody out.")
+}
+
+test "one colleague's lucky weeks don't bury those in which another is pushed out" {
+  var desk = Desk(monday_sync([zoe, ben, PersonForm { ..ben, name: "Kai", hours: "17:00-23:00" }]))
+  screen = desk.press("")
+  expect shows(screen, "Sync !3 09:00")
+  expect shows(screen, "Ben 3,000 {strip_with("·", "▄")}")
+  expect shows(screen, "Kai 180 {strip_with("█", "·")}")
+  expect desk.press("n").contains("Week of Mon 15 Mar 2027") and desk.state.column == 2
+}
+
+test "a lucky week at one alternating time doesn't push out that time's other weeks" {
+  var desk = Desk(monday_sync([zoe, ben]))
+  expect shows(desk.press("M\t\t\t{clear}09:00, 08:00\r"), "Sync 09:00 17:00 60 out")
+  expect desk.state.outlook.totals == [1560, 1560]
+}
+
+test "if the year begins in a lucky week, the worse ones are pushed out" {
+  var desk = Desk(monday_sync([zoe, ben]))
+  desk.state.set_time(at("2027-03-15 12:00"))
+  screen = desk.press("")
+  expect shows(screen, "Sync !49 09:00 16:00")
+  expect shows(screen, "Ben 2,940 ··{"█".repeat(31)}·{"█".repeat(18)}·")
+}
+
+test "a lasting clock change pushes someone out, however few weeks come before it" {
+  var desk = Desk(monday_sync([
+    PersonForm { ..zoe, changes: "" },
+    PersonForm { ..ben, hours: "09:00-18:00", changes: "2027-01-31 01:00 +1" },
+  ]))
+  screen = desk.press("")
+  expect shows(screen, "Sync !49 09:00") and shows(screen, "Ben 2,940 ····{"█".repeat(49)}")
+}
+
+const example_plan: [u8] = embed "../examples/team.json"
+
+test "in the example plan, Design review pushes out only Chitra" {
+  var desk = Desk(json.decode_saved<Plan>(example_plan))
+  desk.session.resize((80, 40))
+  screen = desk.press("")
+  expect shows(screen, "All hands !19") and shows(screen, "Pacific handover !34")
+  expect shows(screen, "Design review !11")
+  expect desk.state.outlook.years[2].strips.map(strip => strip.marks.count(mark => mark is :pushed))
+    == [0, 0, 11, 0]
+  expect desk.state.outlook.totals == [5520, 0, 900, 4980]
 }
 
 test "the screen can be any size" {

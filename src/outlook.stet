@@ -38,6 +38,19 @@ pub spec fn weekly_burden(plan: Plan, meeting: Meeting, column: Size, monday: Da
   }
 }
 
+// Whether a week has this home time, and that's neither skipped nor repeated.
+spec fn is_at(time: Int, meeting: Meeting, occurrence: Occurrence?) -> Bool {
+  occurrence is some(held)
+    and held.doubt is none
+    and meeting.turns[held.number % meeting.turns.size] == time
+}
+
+// Whether `minutes` is more than the first of `others`, or more than at least a quarter of them.
+spec fn is_unusual(minutes: Int, others: [Int]) -> Bool {
+  others.size > 0
+    and (minutes > others[0] or 4 * others.count(other => other < minutes) >= others.size)
+}
+
 pub fn Outlook.of(plan: Plan, monday: Day) -> Outlook {
   claim result.years.size == plan.meetings.size
     and every row, year in result.years { year == MeetingYear.of(plan, plan.meetings[row], monday) }
@@ -81,6 +94,19 @@ fn strip_of(
       mark is :outside | :pushed | :repeated
     } else {
       mark is not :outside | :pushed
+    }
+  }
+
+  // A week is pushed exactly when it's unusual for its home time. So one that's worse than the
+  // first always is, and a few lucky weeks later on can't put the blame on the ordinary ones.
+  claim every week, mark in result.marks {
+    if occurrences[week] is some(held) {
+      time = meeting.turns[held.number % meeting.turns.size]
+      peers =
+        range_list(0, occurrences.size).filter(peer => is_at(time, meeting, occurrences[peer]))
+      (mark is :pushed) == is_unusual(result.minutes[week], peers.map(peer => result.minutes[peer]))
+    } else {
+      mark is :free
     }
   }
 

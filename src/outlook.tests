@@ -54,6 +54,30 @@ test "a repeated hour away from home is marked" {
   expect strip_text(meeting, 0) == "▄".repeat(43) + "=" + "▄".repeat(9)
 }
 
+test "between any two places, at any hour, a few lucky weeks push nobody out and worse ones do" {
+  var plan = Plan.new(), lucky_years = 0
+  for column, place in places { plan.put_person(column, person(place, place)) }
+  for home in 0..places.size {
+    for hour in 0..24 {
+      meeting = Meeting { ..weekly("Sync", "2027-01-05 00:00"), home, turns: [hour * 60] }
+      for strip in MeetingYear.of(plan, meeting, monday).strips {
+        first = strip.minutes[0]
+        lucky_weeks = strip.minutes.count(minutes => minutes < first)
+        if 1 <= lucky_weeks <= 6 { lucky_years += 1 }
+        for week, mark in strip.marks {
+          if strip.minutes[week] > first {
+            expect mark is :pushed
+          } else if lucky_weeks <= 6 {
+            expect mark is not :pushed
+          }
+        }
+      }
+    }
+  }
+
+  expect lucky_years > 0
+}
+
 type Place = Int where 0 <= it < places.size
 
 data Sample {

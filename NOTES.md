@@ -12,6 +12,8 @@
 4. Every minute outside someone's working hours is counted, and no week that has one looks fine.
 5. A proposal never makes the heaviest total heavier, and I get the totals that it promised.
 6. What I've entered is never lost without my being told.
+7. A few lucky weeks later in the year never make a meeting's ordinary weeks look pushed out.
+8. A week that's worse for someone than the year's first at the same home time is always shown as pushed out.
 
 ## Other rules
 - The coming year is 53 weeks from this Monday, on the first colleague's clock, so it includes the days of this week that have passed. An occurrence belongs to the week of its scheduled day at home.
@@ -20,7 +22,9 @@
 - `h` keeps the instant that's shown, while changing the home in the form keeps the clock time.
 - Working hours that end at or before their start run into the next day, and belong to the day on which they begin. All of a day off is outside working hours.
 - A new colleague attends every meeting.
-- Someone is "pushed out" in a week if they have more minutes outside their hours than in the year's best week at the same home time.
+- "Pushed out" is worked out for one attendee and one home time, from that time's occurrences in the coming year, leaving out those in which it's skipped or repeated. The first figure is their minutes outside hours at the earliest. The usual figure is a quarter of the way up from the least, rounded up: the 14th of 53, the 7th of 27, the 1st of 4. A week is pushed out if it has more than the lesser of the two, and none is if there's nothing to compare with.
+- A time that's listed twice among a meeting's alternating times is one home time. The same clock time on another weekday is a different one.
+- A week that has minutes outside and isn't pushed out is shown as outside hours, or as `=` if it's in that person's repeated hour.
 - An answer about a skipped or repeated time is for that one occurrence. It's asked again if the time is typed again, or if the time, the home or the clock change is different. Undecided and canceled weeks add nothing to the totals.
 - A proposal is one, two or three half hours on the meeting's own day at home, none of which is skipped or repeated in the year. It's fairer if it lowers the sum of the squares of the attendees' totals, over all their meetings. One with more times is offered only if it's fairer than the simpler ones.
 - Offsets run from -12 to +14, dates from 1970 to 2999, and meetings from a minute to a day. A clock's changes are at least two days apart, and each has to change the offset.

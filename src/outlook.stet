@@ -1,13 +1,13 @@
 // How the meetings fall for each colleague in each week of the coming year.
 import ./calendar { Day, Week, weeks_shown }
 import ./cells
-import ./meetings { Meeting, Occurrence }
+import ./meetings { Meeting, Occurrence, Turn }
 import ./people { Person }
 import ./plans { Plan }
 
 // How one week goes for one person, from the least to the most in need of attention. Someone is
-// `pushed` if they have more minutes outside than in the best week at the same home time, which
-// only a clock change can cause.
+// `pushed` if they have more minutes outside than is ordinary at the same home time, which only a
+// clock change can cause.
 pub table Mark | symbol: Str | meaning: Str                   | is_trouble: Bool {
   free         | " "         | "no meeting"                   | false
   inside       | "·"         | "in hours"                     | false
@@ -118,6 +118,9 @@ fn strip_of(
     }
   })
 
+  ordinary_by_turn =
+    meeting.turns.map(time => ordinary_minutes(minutes_at(time, meeting, occurrences, minutes)))
+
   marks = List.filled_by(occurrences.size, week => {
     occurrence = occurrences[week] else return Mark.free
     if not is_attending { return Mark.free }
@@ -126,7 +129,7 @@ fn strip_of(
       :canceled => Mark.canceled
       :at(start) => mark_for(
         minutes[week],
-        usual_minutes(meeting, occurrences, minutes, meeting.turn_of(occurrence.number)),
+        ordinary_by_turn[meeting.turn_of(occurrence.number)],
         is_repeated: occurrence.doubt is none and cells.showing_at(person.zone, start) is not :only,
       )
     }
@@ -135,23 +138,68 @@ fn strip_of(
   Strip { minutes, marks }
 }
 
-fn mark_for(minutes: Int, usual: Int?, is_repeated: Bool) -> Mark {
-  if minutes > 0 and usual is some(fewest) and minutes > fewest { return :pushed }
+fn mark_for(minutes: Int, ordinary: Int?, is_repeated: Bool) -> Mark {
+  if minutes > 0 and ordinary is some(limit) and minutes > limit { return :pushed }
   if is_repeated { return :repeated }
   if minutes > 0 { :outside } else { :inside }
 }
 
-// The fewest minutes outside hours in any week that has this turn. A week whose time had to be
-// decided is left out, or one lucky answer would make all the others look pushed.
-fn usual_minutes(meeting: Meeting, occurrences: [Occurrence?], minutes: [Int], turn: Size) -> Int? {
-  var fewest: Int? = none
+// The minutes outside hours in each week that has this home time, in whichever turn. A week whose
+// time had to be decided is left out, or one lucky answer could make all the others look pushed.
+fn minutes_at(
+  time: Turn,
+  meeting: Meeting,
+  occurrences: [Occurrence?],
+  minutes: [Int],
+) -> List<Int> {
+  require minutes.size == occurrences.size
+  claim result
+    == range_list(0, occurrences.size)
+      .filter(week => is_at(time, meeting, occurrences[week]))
+      .map(week => minutes[week])
+
+  var found = List<Int>()
   for week, occurrence in occurrences {
-    if occurrence is some(held) and held.doubt is none and meeting.turn_of(held.number) == turn {
-      fewest = min(fewest else minutes[week], minutes[week])
+    invariant found
+      == range_list(0, week)
+        .filter(done => is_at(time, meeting, occurrences[done]))
+        .map(done => minutes[done])
+
+    if occurrence is some(held)
+        and held.doubt is none
+        and meeting.turns[meeting.turn_of(held.number)] == time {
+      found.push(minutes[week])
     }
   }
 
-  fewest
+  found
+}
+
+// The lesser of the first week's minutes and the usual ones, which are a quarter of the way up.
+fn ordinary_minutes(weeks: [Int]) -> Int? {
+  claim every minutes: Int {
+    (result is some(limit) and minutes > limit) == is_unusual(minutes, weeks)
+  }
+
+  first = try weeks.first()
+  sorted = weeks.sorted()
+  rank = weeks.size.ceil_div(4)
+  usual = sorted[rank - 1]
+  prove every minutes: Int {
+    (minutes > usual) == (sorted.count(other => other < minutes) >= rank)
+  } by {
+    count_below(sorted, rank, minutes)
+  }
+
+  min(first, usual)
+}
+
+// A number is above the item at `rank`, counting from 1, when it's above that many items.
+proof fn count_below(sorted: [Int], rank: Int, minutes: Int) {
+  require sorted.is_sorted(), 1 <= rank <= sorted.size
+  claim (minutes > sorted[rank - 1]) == (sorted.count(other => other < minutes) >= rank)
+  prove if minutes > sorted[rank - 1] { sorted[..rank].count(other => other < minutes) == rank }
+  prove if minutes <= sorted[rank - 1] { sorted[rank - 1..].count(other => other < minutes) == 0 }
 }
 
 // The mark of whoever has the worst of this week. It's undecided even if nobody attends.

@@ -2,6 +2,7 @@ import time
 import zone
 import ./helpers { at, moment_of, person, places, reference_zone, team_with, weekly }
 import ./meetings { Interval }
+import ./people
 
 // 4 January 2027.
 const monday = 20_822
@@ -32,6 +33,28 @@ test "a time that's listed twice is compared with all of its own weeks" {
   meeting = Meeting { ..weekly("Early", "2027-03-09 04:00"), turns: [240, 240] }
   year = MeetingYear.of(team_with([]), meeting, monday - 7 * 42)
   expect year.strips[1].marks[51..] == [:inside, :pushed]
+}
+
+test "the usual week is the 14th of 53, the 7th of 27 and the 1st of 4" {
+  (count, rank) = each((53, 14), (27, 7), (4, 1))
+  expect ordinary_minutes(List.filled_by(count, week => count - week)) == rank
+}
+
+test "a week whose time was decided can be pushed out, but isn't compared with" {
+  // The first 02:30 is skipped, so it's at 01:30 or 03:30. Every 52 weeks, that's the only one.
+  (work_ends, every_weeks, answer, marks) = each(
+    (120, 1, meetings.Answer.earlier, "·▄▄"),
+    (180, 1, meetings.Answer.later, "█··"),
+    (180, 52, meetings.Answer.later, "▄  "),
+  )
+
+  hours = people.Hours { start: 0, end: work_ends, days: [:sunday] }
+  var plan = Plan.new()
+  plan.put_person(0, Person { ..person("Ana", "America/New_York"), hours })
+  var meeting = Meeting { ..weekly("Release", "2027-03-14 02:30"), length: 30, every_weeks }
+  meeting.decide(plan.occurrence(meeting, 0).doubt else panic("it's skipped"), answer)
+  strip = MeetingYear.of(plan, meeting, monday).strips[0]
+  expect strip.marks[9..12].map(mark => mark.symbol).join("") == marks
 }
 
 test "a skipped week counts only once it's decided" {

@@ -16,6 +16,21 @@ test "opening a colleague's form and saving it changes nothing" {
   expect PersonForm.of(before).read() == before
 }
 
+fn with_hours(hours: Str) -> PersonForm { PersonForm { name: "Ana", offset: "-5", hours } }
+
+test "hours that can mean only one thing are read, and their form can be saved again" {
+  (typed, shown) = each(
+    ("9-17", "09:00-17:00"),
+    ("9am-5pm", "09:00-17:00"),
+    ("22-6", "22:00-06:00"),
+    ("10pm-6am", "22:00-06:00"),
+    ("09:00-05:00", "09:00-05:00"),
+  )
+
+  saved = with_hours(typed).read()
+  expect saved.hours.times_text() == shown and PersonForm.of(saved).read() == saved
+}
+
 test "a mistake is blamed on its field" {
   good = with_changes("")
   expect PersonForm { ..good, name: " " }.read() fails Mistake { field: :person_name, .. }

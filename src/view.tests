@@ -99,6 +99,15 @@ test "a form with a mistake stays open, at the field to mend" {
   expect shows(desk.press("+2\r"), "UTC+2")
 }
 
+test "hours such as 9-5 are refused, and the form stays open at Hours" {
+  var desk = desk_with_sync()
+  screen = desk.press("cEve\t{clear}{each("9-5", "8:30-5:30", "9am-5", "9-9")}\t\t+2\r")
+  expect desk.state.plan == desk_with_sync().state.plan
+  expect screen.contains("Type 09:00-17:00 or 9am-5pm, or two digits for a shift that ends the")
+  expect screen.contains("morning.") and screen.contains("Esc cancel")
+  expect shows(desk.press("{clear}8-16\r"), "09:00-17:00 08:00-16:00")
+}
+
 test "editing the home colleague's offset keeps the meeting's clock time" {
   var desk = desk_with_sync()
   expect shows(desk.press("C\t\t\t{clear}-6\t{clear}\r"), "Sync 11:00 17:00")

@@ -31,6 +31,60 @@ test "hours that can mean only one thing are read, and their form can be saved a
   expect saved.hours.times_text() == shown and PersonForm.of(saved).read() == saved
 }
 
+// Each way to write a time. If `has_one_digit`, its hour has just one, and there's no am or pm.
+data Spelling { text: Text, has_one_digit: Bool }
+
+fn spellings(hour: Int, minute: Int) -> List<Spelling> {
+  var found = List<Spelling>()
+  var endings = [":", ".", ""].map(separator => "{separator}{minute.zero_pad(2)}")
+  if minute == 0 { endings.push("") }
+  for ending in endings {
+    found.push(Spelling { text: "{hour}{ending}", has_one_digit: hour < 10 })
+    found.push(Spelling { text: "{hour.zero_pad(2)}{ending}", has_one_digit: false })
+    for suffix in if hour < 12 { ["am", " AM"] } else { ["pm", " PM"] } {
+      found.push(Spelling { text: "{(hour + 11) % 12 + 1}{ending}{suffix}", has_one_digit: false })
+    }
+  }
+
+  found
+}
+
+test "hours are read as written, or refused if their end may be in the afternoon" {
+  for start in 0..1440 by 30 {
+    for end in 0..1440 by 30 {
+      for from in spellings(start / 60, start % 60).first_items(3) {
+        for to in spellings(end / 60, end % 60) {
+          form = with_hours("{from.text} - {to.text} ")
+          if start < 13 * 60 and end <= start and to.has_one_digit {
+            expect form.read() fails Mistake { field: :hours, .. }
+          } else {
+            hours = form.read().hours
+            expect hours.start == start and hours.end == end
+          }
+        }
+      }
+    }
+  }
+}
+
+test "a day that ends by 9pm, typed without the pm, is never saved as an overnight one" {
+  (start, end) = (each(1..=12), each(1..=9))
+  hours = with_hours("{start}{each("", ":30", "am")}-{end}{each("", ":30")}").read().hours catch _ {
+    return
+  }
+
+  expect hours.start < hours.end
+}
+
+test "any saved hours can be opened and saved again" (
+  start: calendar.ClockTime,
+  end: calendar.ClockTime,
+) {
+  var before = person("Zoë", "Europe/London")
+  (before.hours.start, before.hours.end) = (start, end)
+  expect PersonForm.of(before).read() == before
+}
+
 test "a mistake is blamed on its field" {
   good = with_changes("")
   expect PersonForm { ..good, name: " " }.read() fails Mistake { field: :person_name, .. }

@@ -40,6 +40,13 @@ pub fn time_or_day_end(text: Str) -> Int? {
 
 pub fn clock_time(text: Str) -> ClockTime? { ClockTime.of(try time_or_day_end(text)) }
 
+// Whether a valid time is like "5", "530" or "5:30", with a one-digit hour and no am or pm.
+pub fn has_bare_hour(text: Str) -> Bool {
+  // The minutes have two digits or none.
+  text.bytes.count(byte => byte.is_digit()) % 2 == 1
+    and not text.bytes.any(byte => byte.is_letter())
+}
+
 // Reads "Wednesday", or at least its first two letters.
 pub fn weekday(text: Str) -> Weekday? {
   lower = text.trim().lower_ascii()

@@ -58,7 +58,7 @@ pub fn PersonForm.read(self) -> Person {
   name = unicode.trim(@name)
   if name.is_empty() { fail mistake(:person_name, "Type a name.") }
 
-  (start, end) = read_hours(@hours) else fail mistake(:hours, "Type hours such as 09:00-17:30.")
+  (start, end) = read_hours(@hours)
   days = entry.weekdays(@days) else fail mistake(:days, "Type days such as Mon-Fri, or Mon, Wed.")
   first_offset = entry.offset(@offset)
     else fail mistake(:offset, "Type an offset from -12 to +14, such as -8 or +5:30.")
@@ -66,9 +66,21 @@ pub fn PersonForm.read(self) -> Person {
   Person { name, hours: Hours { start, end, days }, zone: read_zone(first_offset, @changes) }
 }
 
-fn read_hours(text: Str) -> (calendar.ClockTime, calendar.ClockTime)? {
-  (from, to) = text.cut('-')
-  (try entry.clock_time(from), calendar.clock_time_of(try entry.time_or_day_end(try to)))
+fn read_hours(text: Str) -> (calendar.ClockTime, calendar.ClockTime) {
+  (from, rest) = text.cut('-')
+  to = rest else ""
+  (some(start), some(end)) = (entry.clock_time(from), entry.time_or_day_end(to))
+    else fail mistake(:hours, "Type hours such as 09:00-17:30.")
+
+  // "9-5" may end that afternoon or the next morning, so it isn't guessed.
+  if start < 13 * 60 and end <= start and entry.has_bare_hour(to) {
+    fail mistake(
+      :hours,
+      "Type 09:00-17:00 or 9am-5pm, or two digits for a shift that ends the next morning.",
+    )
+  }
+
+  (start, calendar.clock_time_of(end))
 }
 
 // A clock change as it was typed.

@@ -18,6 +18,11 @@ test "opening a colleague's form and saving it changes nothing" {
 
 fn with_hours(hours: Str) -> PersonForm { PersonForm { name: "Ana", offset: "-5", hours } }
 
+test "hours may end at 24:00" {
+  expect with_hours(each("9-24", "9-24:00", "9-00", "9-12am")).read().hours.times_text()
+    == "09:00-00:00"
+}
+
 test "hours that can mean only one thing are read, and their form can be saved again" {
   (typed, shown) = each(
     ("9-17", "09:00-17:00"),

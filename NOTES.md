@@ -1,9 +1,7 @@
 # Notes
 
 ## Open questions about the spec
-- **Does a colleague's repeated hour need a decision, when the meeting's home time is clear?** We assume not, since the instant is known and there's nothing to choose. Their cell says `1st` or `2nd`. A decision is asked for whenever a skipped or repeated time is typed, or is a meeting's home time.
-- **Which recurrences are needed?** We assume one weekday, every 1 to 52 weeks. A daily stand-up takes a row for each day, and "the first Tuesday of the month" can't be said.
-- **Is a minute at 03:00 a greater burden than one at 17:30?** The spec counts minutes, so the totals treat them alike. Proposals use the hour only to choose among times that are equally fair in minutes.
+- **Should one lucky week count as "a few" for a time that comes round only four times a year or fewer?** Its usual figure is then its best week, so one lucky week makes the others look pushed out, which rule 7 would forbid. We follow the figures below, and take "a few" to mean fewer than a quarter of that time's weeks.
 
 ## Rules that must always hold
 1. Every cell in a row is the same instant, with the right local date.
@@ -17,6 +15,7 @@
 
 ## Other rules
 - The coming year is 53 weeks from this Monday, on the first colleague's clock, so it includes the days of this week that have passed. An occurrence belongs to the week of its scheduled day at home.
+- A meeting recurs on one weekday, every 1 to 52 weeks.
 - A home zone is a colleague's clock. They needn't attend, and can't be removed while it's a meeting's home.
 - A typed time keeps the date that its cell shows, and a typed weekday means the nearest such day. It moves the whole series, or only that turn of a meeting that alternates. Alternating times stay within three days of the first.
 - `h` keeps the instant that's shown, while changing the home in the form keeps the clock time.
@@ -26,7 +25,9 @@
 - "Pushed out" is worked out for one attendee and one home time, from that time's occurrences in the coming year, leaving out those in which it's skipped or repeated. The first figure is their minutes outside hours at the earliest. The usual figure is a quarter of the way up from the least, rounded up: the 14th of 53, the 7th of 27, the 1st of 4. A week is pushed out if it has more than the lesser of the two, and none is if there's nothing to compare with.
 - A time that's listed twice among a meeting's alternating times is one home time. The same clock time on another weekday is a different one.
 - A week that has minutes outside and isn't pushed out is shown as outside hours, or as `=` if it's in that person's repeated hour.
+- A colleague's repeated hour is marked `1st` or `2nd`, and needs no decision when the home time is clear. A decision is asked for whenever a skipped or repeated time is typed, or is a meeting's home time.
 - An answer about a skipped or repeated time is for that one occurrence. It's asked again if the time is typed again, or if the time, the home or the clock change is different. Undecided and canceled weeks add nothing to the totals.
+- Every minute outside hours counts alike in the totals. Proposals use the hour only to choose among times that are equally fair in minutes.
 - A proposal is one, two or three half hours on the meeting's own day at home, none of which is skipped or repeated in the year. It's fairer if it lowers the sum of the squares of the attendees' totals, over all their meetings. One with more times is offered only if it's fairer than the simpler ones.
 - Offsets run from -12 to +14, dates from 1970 to 2999, and meetings from a minute to a day. A clock's changes are at least two days apart, and each has to change the offset.
 - After its last change, a clock keeps that offset. If the last two changes look seasonal and the next would fall in the coming year, a reminder stays on the screen.

@@ -46,8 +46,27 @@ pub fn Meeting.scheduled_day(self, number: Size) -> Day { @first_day + number * 
 
 pub fn Meeting.turn_of(self, number: Size) -> Size { number % @turns.size }
 
+// What the home clock has to show when an occurrence starts. Claims use this, so that they share no
+// helper with the code.
+pub spec fn Meeting.due_time(self, number: Size) -> Int {
+  (@first_day + number * 7 * @every_weeks) * minutes_per_day + @turns[number % @turns.size]
+}
+
 pub fn Meeting.home_time(self, number: Size) -> LocalTime {
+  claim result == @due_time(number)
+
   calendar.midnight_of(@scheduled_day(number)) + @turns[@turn_of(number)]
+}
+
+// The number of the occurrence whose home time is `local`, if there is one.
+pub fn Meeting.number_at(self, local: LocalTime) -> Size? {
+  claim every other: Size { (result == other) == (@due_time(other) == local) }
+
+  // An occurrence is within three days of its scheduled day, so there's just one to try.
+  day = calendar.day_of(local)
+  number = @first_number_from(day - 3)
+  turn = calendar.midnight_of(day - @scheduled_day(number)) + calendar.clock_time_of(local)
+  if turn == @turns[@turn_of(number)] { number } else { none }
 }
 
 // The number of the first occurrence that's scheduled on or after `day`.
@@ -73,6 +92,16 @@ pub fn Meeting.number_in_week(self, monday: Day) -> Size? {
 // more than three days from that, or if the first day isn't supported.
 pub fn Meeting.with_times(self, times: [Int]) -> Meeting? {
   require times.size > 0
+  claim (result is not none)
+    == (0 <= @first_day + calendar.day_of(times[0]) < 376_200
+      and times.all(time => -3 <= calendar.day_of(time) - calendar.day_of(times[0]) <= 3))
+  claim if result is some(moved) {
+    moved == Meeting { ..self, first_day: moved.first_day, turns: moved.turns }
+      and moved.turns.size == times.size
+      and every index, turn in moved.turns {
+        moved.first_day * minutes_per_day + turn == @first_day * minutes_per_day + times[index]
+      }
+  }
 
   shift = calendar.day_of(times[0])
   var turns = List<Turn>()

@@ -3,20 +3,45 @@ import ./calendar { Instant, LocalTime }
 import ./meetings { Meeting }
 import ./zones { Zone }
 
-// Sets the home time of this occurrence, and so of the others that take the same turn. If that time
-// is skipped or repeated, any earlier answer about it is forgotten, so that it's asked again.
+// Sets the home time of this occurrence, and so of the others that take the same turn. Their
+// answers are forgotten, as are any others about the same time, so that each is asked again.
 // Returns none when `Meeting.with_times` does.
 pub fn with_home_time(meeting: Meeting, number: Size, local: LocalTime) -> Meeting? {
   claim if result is some(moved) {
-    moved.home_time(number) == local
-      and moved.home == meeting.home
+    moved.due_time(number) == local
+      and moved == Meeting {
+        ..meeting,
+        first_day: moved.first_day,
+        turns: moved.turns,
+        decisions: moved.decisions,
+      }
       and moved.decisions.all(decision => decision.doubt.local != local)
   }
 
   claim if result is some(moved) {
     every other: Size {
       if meeting.turn_of(other) != meeting.turn_of(number) {
-        moved.home_time(other) == meeting.home_time(other)
+        moved.due_time(other) == meeting.due_time(other)
+      }
+    }
+  }
+
+  // In no week is there an answer about the time that was typed.
+  claim if result is some(moved) {
+    every other: Size {
+      if moved.turns[other % moved.turns.size] == moved.turns[number % moved.turns.size] {
+        moved.decisions.all(decision => decision.doubt.local != moved.due_time(other))
+      }
+    }
+  }
+
+  // The answers about its other times are kept, and none is made up.
+  claim if result is some(moved) {
+    moved.decisions.all(decision => meeting.decisions.has(decision)) and every other: Size {
+      if moved.turns[other % moved.turns.size] != moved.turns[number % moved.turns.size] {
+        every decision in meeting.decisions {
+          if decision.doubt.local == meeting.due_time(other) { moved.decisions.has(decision) }
+        }
       }
     }
   }
@@ -24,7 +49,12 @@ pub fn with_home_time(meeting: Meeting, number: Size, local: LocalTime) -> Meeti
   var times = meeting.turns.map(turn => Int(turn))
   times[meeting.turn_of(number)] = local - calendar.midnight_of(meeting.scheduled_day(number))
   var moved = try meeting.with_times(times)
-  moved.decisions.retain(decision => decision.doubt.local != local)
+  typed = moved.turns[moved.turn_of(number)]
+  moved.decisions = meeting.decisions.filter(decision => {
+    moved.number_at(decision.doubt.local) is some(other)
+      and moved.turns[moved.turn_of(other)] != typed
+  })
+
   moved
 }
 
@@ -44,7 +74,7 @@ pub fn with_start(meeting: Meeting, number: Size, home_zone: Zone, instant: Inst
 // Fixes the meeting to another clock, which shows `local` at the start of this occurrence. Any
 // alternating times keep their distance from it.
 pub fn with_home(meeting: Meeting, number: Size, home: Size, local: LocalTime) -> Meeting? {
-  claim if result is some(moved) { moved.home == home and moved.home_time(number) == local }
+  claim if result is some(moved) { moved.home == home and moved.due_time(number) == local }
 
   shift = local - meeting.home_time(number)
   Meeting { ..meeting, home, decisions: [] }.with_times(meeting.turns.map(turn => turn + shift))

@@ -21,6 +21,24 @@ test "an old answer doesn't send a meeting to the wrong one of two repeated time
   expect moved.occurrence(0, new_york).start is :undecided
 }
 
+test "typing one alternating time forgets the answers about that time alone" {
+  // 14 March is the first occurrence, and 7 November is the 35th, so they take different turns.
+  new_york = zone_of("America/New_York")
+  var meeting = Meeting { ..weekly("Release", "2027-03-14 02:30"), turns: [150, 90, 150] }
+  for number in [0, 34] {
+    meeting.decide(meeting.occurrence(number, new_york).doubt else panic("it's in doubt"), :cancel)
+  }
+
+  (number, typed, starts) = each(
+    (3, "2027-04-04 02:30", [meetings.Start.undecided, :canceled]),
+    (2, "2027-03-28 02:30", [meetings.Start.undecided, :canceled]),
+    (1, "2027-03-21 01:30", [meetings.Start.canceled, :undecided]),
+    (2, "2027-03-28 09:00", [meetings.Start.canceled, :canceled]),
+  )
+  moved = with_home_time(meeting, number, at(typed)) else panic("it can move")
+  expect [0, 34].map(week => moved.occurrence(week, new_york).start) == starts
+}
+
 test "a new home shifts all the alternating times together" {
   meeting = Meeting { ..weekly("Sync", "2027-01-05 09:00"), turns: [540, 1020] }
   expect with_home(meeting, 1, 3, at("2027-01-13 09:00"))

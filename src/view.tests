@@ -303,6 +303,21 @@ test "a skipped time is raised until it's decided, and the answer can be changed
   expect shows(desk.press("]dc"), "Release canceled canceled")
 }
 
+// Release is on Sundays at 02:30 in New York, and has been canceled on 14 March, when that's
+// skipped. The cursor is back in the first week.
+fn desk_with_answer() -> Desk {
+  var desk = Desk(team_with([weekly("Release", "2027-01-10 02:30")]))
+  expect shows(desk.press("dc"), "Release canceled")
+  expect not desk.press("[".repeat(9)).contains("Press d")
+  desk
+}
+
+test "an answer is asked again when its time is typed again in another week" {
+  var desk = desk_with_answer()
+  expect desk.press(each("4:00\r2:30\r", "2:30\r", "{right}7:30\r")).contains("Press d")
+  expect shows(desk.press("]".repeat(9)), "Release ?1 02:30 ? ? ? ?")
+}
+
 test "a skipped time that's typed at home is asked about, and the other weeks keep it" {
   var desk = Desk(team_with([weekly("Release", "2027-03-14 12:00")]))
   expect desk.press("230\r").contains("02:30 is skipped on Sun 14 Mar 2027")

@@ -144,6 +144,16 @@ pub fn MeetingForm.of(meeting: Meeting) -> MeetingForm {
 
 // The form doesn't show absences or decisions, so those are kept from the meeting that's `edited`.
 pub fn MeetingForm.read(self, edited: Meeting?) -> Meeting {
+  // An answer is kept exactly if the edit leaves its question alone.
+  claim if succeeds {
+    every decision: meetings.Decision {
+      result.decisions.has(decision)
+        == (edited is some(before)
+          and before.decisions.has(decision)
+          and meetings.keeps_question(before, result, decision.doubt.local))
+    }
+  }
+
   title = unicode.trim(@title)
   if title.is_empty() { fail mistake(:title, "Type a title.") }
 
@@ -164,10 +174,10 @@ pub fn MeetingForm.read(self, edited: Meeting?) -> Meeting {
     length,
     every_weeks,
     absent: edited?.absent else [],
-    decisions: edited?.decisions else [],
   }
 
-  meeting.with_times(times) else fail mistake(:times, out_of_reach)
+  timed = meeting.with_times(times) else fail mistake(:times, out_of_reach)
+  if edited is some(before) { timed.with_answers_of(before) } else { timed }
 }
 
 pub const out_of_reach = "Keep a meeting's times within three days of its first, from 1970 to 2999."

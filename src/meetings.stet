@@ -15,8 +15,8 @@ pub type Turns = List<Turn> where it.size > 0
 
 pub type Answer = earlier | later | cancel
 
-// This applies only while the question is exactly the same, so it's asked again if the meeting's
-// time or the clock change is edited.
+// This applies only while the question is exactly the same. An edit of the meeting's time, its home
+// or the clock change also forgets it, or it would apply again if they were changed back.
 pub data Decision { doubt: Doubt, answer: Answer }
 
 // `home` and `absent` hold positions in the plan's list of people.
@@ -65,8 +65,9 @@ pub fn Meeting.number_at(self, local: LocalTime) -> Size? {
   // An occurrence is within three days of its scheduled day, so there's just one to try.
   day = calendar.day_of(local)
   number = @first_number_from(day - 3)
-  turn = calendar.midnight_of(day - @scheduled_day(number)) + calendar.clock_time_of(local)
-  if turn == @turns[@turn_of(number)] { number } else { none }
+  turn = @turns[@turn_of(number)]
+  if @scheduled_day(number) + calendar.day_of(turn) != day { return none }
+  if calendar.clock_time_of(turn) == calendar.clock_time_of(local) { number } else { none }
 }
 
 // The number of the first occurrence that's scheduled on or after `day`.
@@ -107,6 +108,32 @@ pub fn Meeting.with_times(self, times: [Int]) -> Meeting? {
   var turns = List<Turn>()
   for time in times { turns.push(try Turn.of(time - calendar.midnight_of(shift))) }
   Meeting { ..self, first_day: try SupportedDay.of(@first_day + shift), turns }
+}
+
+// Whether any occurrence has this home time.
+pub spec fn Meeting.is_due_at(self, local: Int) -> Bool {
+  any number: Size { @due_time(number) == local }
+}
+
+// Whether an edit that turns `before` into `after` leaves the question about `local` alone.
+pub spec fn keeps_question(before: Meeting, after: Meeting, local: Int) -> Bool {
+  after.home == before.home and after.is_due_at(local) == before.is_due_at(local)
+}
+
+// Returns this edited meeting, with the answers from `before` whose questions it leaves alone.
+pub fn Meeting.with_answers_of(self, before: Meeting) -> Meeting {
+  claim result == Meeting { ..self, decisions: result.decisions }
+  claim every decision: Decision {
+    result.decisions.has(decision)
+      == (before.decisions.has(decision) and keeps_question(before, self, decision.doubt.local))
+  }
+
+  decisions = before.decisions.filter(decision => {
+    local = decision.doubt.local
+    @home == before.home and (@number_at(local) is none) == (before.number_at(local) is none)
+  })
+
+  Meeting { ..self, decisions }
 }
 
 pub fn Meeting.answer_to(self, doubt: Doubt) -> Answer? {

@@ -40,3 +40,9 @@ test "a skipped time waits for a decision, which can be changed" {
   meeting.turns = [2 * 60 + 15]
   expect start_in_new_york(meeting, 0) is :undecided
 }
+
+test "an occurrence is found by its home time, and a saved file may ask about any time at all" {
+  meeting = Meeting { ..weekly("Sync", "2027-01-05 09:00"), turns: [540, -60] }
+  expect meeting.number_at(at("2027-01-11 23:00")) == 1
+  expect meeting.number_at(each(at("2027-01-12 09:00"), Int.min_value(), Int.max_value())) is none
+}

@@ -16,11 +16,43 @@ pub data StillHome { title: Text }
 
 pub fn Plan.new() -> Plan { Plan {} }
 
-// Replaces the person at `index`, or adds one if that's just past the end.
+// Replaces the person at `index`, or adds one if that's just past the end. If one of their clock
+// changes is different, the answers about it are forgotten.
 pub fn Plan.put_person(edit self, index: Size, take person: Person) {
   require index <= @people.size
+  claim @people
+    == if index == (old @people).size {
+      old @people + [person]
+    } else {
+      (old @people).with_item_at(index, person)
+    }
 
-  if index == @people.size { @people.push(person) } else { @people[index] = person }
+  // Every meeting keeps its home and its clock time, whatever is done to anyone's clock.
+  claim @meetings.size == (old @meetings).size and every row, meeting in @meetings {
+    meeting == Meeting { ..(old @meetings)[row], decisions: meeting.decisions }
+  }
+
+  // An answer is kept exactly if its home clock still changes in the same way then.
+  claim every row, meeting in @meetings {
+    every decision: meetings.Decision {
+      meeting.decisions.has(decision)
+        == ((old @meetings)[row].decisions.has(decision)
+          and @people[meeting.home].zone.agrees_around(
+            (old @people)[meeting.home].zone,
+            decision.doubt,
+          ))
+    }
+  }
+
+  if index == @people.size { return @people.push(person) }
+  for edit meeting in @meetings {
+    if meeting.home != index { continue }
+    meeting.decisions.retain(
+      decision => person.zone.agrees_around(@people[index].zone, decision.doubt)
+    )
+  }
+
+  @people[index] = person
 }
 
 // Replaces the meeting at `index`, or adds one if that's just past the end.

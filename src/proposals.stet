@@ -30,7 +30,7 @@ pub fn for_row(plan: Plan, row: Size, monday: Day) -> List<Proposal> {
   var found = List<Proposal>(), to_beat = unfairness(before.totals, attendees)
   for count in 1..max_turns + 1 {
     times = finder.best_times(count, limit) else continue
-    proposed = Meeting { ..meeting, turns: times.map(time => meetings.Turn(time)) }
+    proposed = with_turns(meeting, times.map(time => meetings.Turn(time)))
     totals = Outlook.of((copy plan).with_meeting(row, proposed), monday).totals
     if heaviest(totals, attendees) <= limit and unfairness(totals, attendees) < to_beat {
       to_beat = unfairness(totals, attendees)
@@ -41,12 +41,19 @@ pub fn for_row(plan: Plan, row: Size, monday: Day) -> List<Proposal> {
   found
 }
 
-// Only the times change, the totals are the ones that the table will then show, and no attendee
-// ends up with more than the heaviest attendee has now.
+fn with_turns(meeting: Meeting, take turns: meetings.Turns) -> Meeting {
+  Meeting { ..meeting, turns }.with_answers_of(meeting)
+}
+
+// Only the times change, along with any answers about them. The totals are the ones that the table
+// will then show, and no attendee ends up with more than the heaviest attendee has now.
 spec fn keeps_its_promise(plan: Plan, row: Size, monday: Day, proposal: Proposal) -> Bool {
   meeting = plan.meetings[row]
   attendees = meeting.attendees(plan.people.size)
-  proposal.meeting == Meeting { ..meeting, turns: proposal.meeting.turns }
+  proposal.meeting
+      == Meeting { ..meeting, turns: proposal.meeting.turns, decisions: [] }.with_answers_of(
+        meeting
+      )
     and proposal.totals == Outlook.of(plan.with_meeting(row, proposal.meeting), monday).totals
     and heaviest(proposal.totals, attendees) <= heaviest(Outlook.of(plan, monday).totals, attendees)
 }

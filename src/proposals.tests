@@ -45,6 +45,16 @@ test "a skipped time isn't proposed, though its undecided week would count for n
   expect offered(team_with([meeting])).is_empty()
 }
 
+test "a proposal forgets the answers about the time that it replaces" {
+  var meeting = Meeting { ..weekly("Release", "2027-01-10 02:30"), absent: [1, 2, 3] }
+  var plan = team_with([]), ana = plan.people[0]
+  ana.hours.days = [:sunday]
+  plan.put_person(0, ana)
+  meeting.decide(plan.occurrence(meeting, 9).doubt else panic("it's skipped"), :cancel)
+  expect for_row(plan.with_meeting(0, meeting), 0, monday).map(proposal => proposal.meeting)
+    == [Meeting { ..meeting, turns: [9 * 60], decisions: [] }]
+}
+
 type Place = Int where 0 <= it < places.size
 
 test "no pair of half hours is fairer than the best proposal" (

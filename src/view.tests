@@ -7,6 +7,7 @@ import ./outlook
 import ./plans { Plan }
 
 const down = "\x1b[B"
+const left = "\x1b[D"
 const right = "\x1b[C"
 const clear = "\x15"  // Ctrl-U
 const escape = "\x1b"
@@ -318,6 +319,54 @@ test "an answer is asked again when its time is typed again in another week" {
   expect shows(desk.press("]".repeat(9)), "Release ?1 02:30 ? ? ? ?")
 }
 
+test "an answer is asked again when the form changes its time or its home, even back again" {
+  // Eve's clock is the same as Ana's, so her question would be the very same one.
+  var desk = desk_with_answer()
+  desk.state.submit_person(4, PersonForm.of(person("Eve", "America/New_York")))
+  keys = each(
+    "M\t\t\t{clear}4:00\rM\t\t\t{clear}2:30\r",
+    "M\t\t{clear}2027-01-09\rM\t\t{clear}2027-01-10\r",
+    "M\t\t\t\t\t{clear}2\rM\t\t\t\t\t{clear}1\r",
+    "M\t{right}\rM\t{left}\r",
+    "M\t{left}\r",
+  )
+  expect desk.press(keys).contains("skip or repeat 1 meeting time. Press d")
+}
+
+test "an answer is asked again when its clock change is edited, even back again" {
+  var desk = desk_with_answer()
+  ana = PersonForm.of(desk.state.plan.people[0])
+  changes = ana.changes.replace(
+    "2027-03-14 02:00",
+    each("2027-03-14 01:45", "2027-03-14 04:00", "2027-03-13 02:00"),
+  )
+  desk.state.submit_person(0, PersonForm { ..ana, changes })
+  expect not desk.state.outlook.years[0].strips[0].marks.has(:canceled)
+  desk.state.submit_person(0, ana)
+  expect desk.press("").contains("Press d")
+}
+
+test "an answer stays through edits that leave its question alone, and undo brings it back" {
+  var desk = desk_with_answer()
+  keys = each(
+    "M party\t\t\t\t{clear}30\r",
+    "M\t\t{clear}2027-01-03\r",
+    "M\t\t\t{clear}9:00, 2:30\r",
+    "C\t{clear}8-16\t\t\t, 2029-03-11 02:00 -4\r",
+    "{right}C\t\t\t\t{clear}\r",
+    "4:00\ru",
+  )
+  expect not desk.press(keys).contains("Press d") and desk.state.mode is :table
+  expect desk.state.outlook.years[0].weeks_marked(:canceled) == [9]
+}
+
+test "an answer that an earlier version left behind isn't used" {
+  var plan = desk_with_answer().state.plan
+  plan.put_meeting(0, Meeting { ..plan.meetings[0], turns: [4 * 60] })
+  var desk = Desk(plan)
+  expect desk.press(each("2:30\r", "M\t\t\t{clear}2:30\r")).contains("Press d")
+}
+
 test "a skipped time that's typed at home is asked about, and the other weeks keep it" {
   var desk = Desk(team_with([weekly("Release", "2027-03-14 12:00")]))
   expect desk.press("230\r").contains("02:30 is skipped on Sun 14 Mar 2027")
@@ -355,7 +404,7 @@ test "an accepted proposal alternates, and gives the totals that it showed" {
 const strokes = [
   "\x1b[A",
   down,
-  "\x1b[D",
+  left,
   right,
   "\r",
   "\t",

@@ -97,6 +97,22 @@ pub fn Doubt.text(self) -> Text {
   "{calendar.clock_text(@local)} is {@oddity.name} on {date}"
 }
 
+// Whether two clocks start alike and change alike between the two instants of a doubt, which is
+// where the change that caused it is.
+pub fn Zone.agrees_around(self, other: Zone, doubt: Doubt) -> Bool {
+  claim if self == other { result }
+  claim if result and @read(doubt.local) == :doubtful(doubt) {
+    other.read(doubt.local) == :doubtful(doubt)
+  }
+
+  @offset_at(doubt.earlier) == other.offset_at(doubt.earlier)
+    and @changes_around(doubt) == other.changes_around(doubt)
+}
+
+fn Zone.changes_around(self, doubt: Doubt) -> List<Change> {
+  @changes.filter(change => doubt.earlier < change.at <= doubt.later)
+}
+
 pub type Reading = clear(Instant) | doubtful(Doubt)
 
 // Finds when the clock shows `local`.

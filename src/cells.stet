@@ -18,6 +18,8 @@ pub fn row_of(colleagues: [Person], start: Instant, length: Length) -> List<Cell
     colleagues[column].zone.shows(cell.day * minutes_per_day + cell.time, start)
   }
 
+  claim every column, cell in result { cell == cell_of(colleagues[column], start, length) }
+
   colleagues.map(person => cell_of(person, start, length))
 }
 
@@ -30,6 +32,15 @@ pub fn cell_of(person: Person, start: Instant, length: Length) -> Cell {
       if person.zone.shows(result.day * minutes_per_day + result.time, other) { other == start }
     }
   }
+
+  // One that's marked has a twin, which comes after a "1st" and before a "2nd".
+  claim if result.showing is not :only {
+    person.zone.read(result.day * minutes_per_day + result.time) is :doubtful(doubt)
+      and doubt.oddity is :repeated
+      and start == if result.showing is :first { doubt.earlier } else { doubt.later }
+  }
+
+  claim result.minutes_outside == person.minutes_outside(start, length)
 
   local = person.zone.local_at(start)
   Cell {

@@ -30,7 +30,7 @@ pub data Outlook { years: List<MeetingYear>, totals: List<Int> }
 // The minutes that a person spends outside their hours in one week of a meeting.
 pub spec fn weekly_burden(plan: Plan, meeting: Meeting, column: Size, monday: Day) -> Int {
   if meeting.number_in_week(monday) is some(number)
-      and plan.occurrence(meeting, number).start is :at(start)
+      and meeting.occurrence(number, plan.people[meeting.home].zone).start is :at(start)
       and not meeting.absent.has(column) {
     plan.people[column].minutes_outside(start, meeting.length)
   } else {

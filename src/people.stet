@@ -10,9 +10,20 @@ pub data Hours { start: ClockTime, end: ClockTime, days: List<Weekday> }
 
 pub data Person { name: Text, hours: Hours, zone: Zone }
 
+// Whether `local` is in the shift that begins on `day`. Day 4 was a Monday.
+pub spec fn Hours.is_in_shift(self, day: Int, local: Int) -> Bool {
+  last_day = if @start < @end { day } else { day + 1 }
+  @days.any(weekday => Int(weekday) == (day - 4).floor_mod(7))
+    and day * minutes_per_day + @start <= local < last_day * minutes_per_day + @end
+}
+
 // Whether the minute that begins at `local` is a working one.
 pub fn Hours.includes(self, local: LocalTime) -> Bool {
+  claim result == any day: Int { @is_in_shift(day, local) }
+
   (day, time) = (calendar.day_of(local), calendar.clock_time_of(local))
+  prove (@is_in_shift(day, local) or @is_in_shift(day - 1, local))
+    == any other: Int { @is_in_shift(other, local) }
   if @start < @end {
     return @start <= time < @end and @days.has(calendar.weekday_of(day))
   }
@@ -22,6 +33,9 @@ pub fn Hours.includes(self, local: LocalTime) -> Bool {
 }
 
 pub fn Person.is_working(self, instant: Instant) -> Bool {
+  // It goes by the person's own clock.
+  claim result == @hours.includes(instant + @zone.offset_at(instant))
+
   @hours.includes(@zone.local_at(instant))
 }
 
@@ -54,6 +68,15 @@ pub fn Person.minutes_outside(self, start: Instant, length: Length) -> Int {
     invariant outside == range_list(0, done).count(minute => not @is_working(start + minute))
 
     run = @steady_minutes(start + done, length - done)
+
+    // The run is all in hours or all outside them. Saying so keeps the proof quick.
+    prove every minute in done..done + run {
+      @is_working(start + minute) == @is_working(start + done)
+    }
+
+    prove range_list(done, done + run).count(minute => not @is_working(start + minute))
+      == if @is_working(start + done) { 0 } else { run }
+
     if not @is_working(start + done) { outside += run }
     done += run
   }

@@ -106,11 +106,29 @@ pub fn Plan.toggle_attendance(edit self, row: Size, person: Size) {
 }
 
 pub fn Plan.occurrence(self, meeting: Meeting, number: Size) -> Occurrence {
+  // It goes by the clock of the meeting's home, and nobody else's.
+  claim result.number == number
+  claim match @people[meeting.home].zone.read(meeting.home_time(number)) {
+    :clear(instant) => result.doubt is none and result.start == :at(instant)
+    :doubtful(doubt) =>
+      result.doubt == doubt and result.start == meetings.start_for(doubt, meeting.answer_to(doubt))
+  }
+
+  claim if result.doubt is none {
+    result.start is :at(start) and @people[meeting.home].zone.shows(meeting.due_time(number), start)
+  }
+
   meeting.occurrence(number, @people[meeting.home].zone)
 }
 
 // The day on which the present week began for the first colleague, who is usually the user.
 pub fn Plan.monday_at(self, now: Instant) -> Day {
+  // Day 4 was a Monday.
+  claim result.floor_mod(7) == 4
+  claim if @people.first() is some(person) {
+    result * 1440 <= now + person.zone.offset_at(now) < (result + 7) * 1440
+  }
+
   local = if @people.first() is some(person) { person.zone.local_at(now) } else { now }
   calendar.monday_of(calendar.day_of(local))
 }

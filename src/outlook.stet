@@ -18,19 +18,31 @@ pub table Mark | symbol: Str | meaning: Str                   | is_trouble: Bool
   undecided    | "?"         | "to decide"                    | true
 }
 
-// One meeting's year for one person. The lists have an item for each week.
+// One meeting's year for one person.
 pub data Strip { minutes: List<Int>, marks: List<Mark> }
+  where minutes.size == weeks_shown and marks.size == weeks_shown
 
-// There's an item in `occurrences` for each week, and a strip for each colleague.
+// There's a strip for each colleague.
 pub data MeetingYear { occurrences: List<Occurrence?>, strips: List<Strip> }
+  where occurrences.size == weeks_shown
 
 // There's a year for each meeting, and a total of minutes outside hours for each colleague.
 pub data Outlook { years: List<MeetingYear>, totals: List<Int> }
 
+// The meeting's occurrence in the week that begins on `monday`, by its home clock.
+pub spec fn held_in(plan: Plan, meeting: Meeting, monday: Day) -> Occurrence? {
+  number = try meeting.number_in_week(monday)
+  meeting.occurrence(number, plan.people[meeting.home].zone)
+}
+
+spec fn is_undecided(plan: Plan, meeting: Meeting, monday: Day) -> Bool {
+  held_in(plan, meeting, monday) is some(held) and held.start is :undecided
+}
+
 // The minutes that a person spends outside their hours in one week of a meeting.
 pub spec fn weekly_burden(plan: Plan, meeting: Meeting, column: Size, monday: Day) -> Int {
-  if meeting.number_in_week(monday) is some(number)
-      and meeting.occurrence(number, plan.people[meeting.home].zone).start is :at(start)
+  if held_in(plan, meeting, monday) is some(held)
+      and held.start is :at(start)
       and not meeting.absent.has(column) {
     plan.people[column].minutes_outside(start, meeting.length)
   } else {
@@ -51,12 +63,39 @@ spec fn is_unusual(minutes: Int, others: [Int]) -> Bool {
     and (minutes > others[0] or 4 * others.count(other => other < minutes) >= others.size)
 }
 
+// A week is pushed exactly when it's unusual for its home time. So one that's worse than the first
+// always is, and a few lucky weeks later on can't put the blame on the ordinary ones.
+spec fn is_pushed(meeting: Meeting, occurrences: [Occurrence?], minutes: [Int], week: Int) -> Bool {
+  held = occurrences[week] else return false
+  time = meeting.turns[held.number % meeting.turns.size]
+  peers = range_list(0, occurrences.size).filter(peer => is_at(time, meeting, occurrences[peer]))
+  is_unusual(minutes[week], peers.map(peer => minutes[peer]))
+}
+
+// The mark for someone who attends, in a week that doesn't push them out.
+spec fn plain_mark(person: Person, occurrence: Occurrence?, minutes: Int) -> Mark {
+  held = occurrence else return :free
+  match held.start {
+    :undecided => :undecided
+    :canceled => :canceled
+    :at(start)
+      if held.doubt is none and person.zone.read(person.zone.local_at(start)) is :doubtful(_) =>
+        :repeated
+    :at(_) => if minutes > 0 { :outside } else { :inside }
+  }
+}
+
 pub fn Outlook.of(plan: Plan, monday: Day) -> Outlook {
   claim result.years.size == plan.meetings.size
     and every row, year in result.years { year == MeetingYear.of(plan, plan.meetings[row], monday) }
   claim result.totals.size == plan.people.size and every column, total in result.totals {
     total == result.years.sum(year => year.strips[column].minutes.sum())
   }
+
+  // Every week that's waiting for a decision is counted, and no other is.
+  claim result.undecided_count() == result.years.sum(year => {
+    range_list(0, weeks_shown).count(week => year.worst_mark(week) is :undecided)
+  })
 
   years = plan.meetings.map(meeting => MeetingYear.of(plan, meeting, monday))
   totals =
@@ -65,11 +104,49 @@ pub fn Outlook.of(plan: Plan, monday: Day) -> Outlook {
 }
 
 pub fn MeetingYear.of(plan: Plan, meeting: Meeting, monday: Day) -> MeetingYear {
+  claim result.occurrences.size == weeks_shown and every week, occurrence in result.occurrences {
+    occurrence == held_in(plan, meeting, monday + 7 * week)
+  }
+
   claim result.strips.size == plan.people.size and every column, strip in result.strips {
     strip.minutes.size == weeks_shown and every week, minutes in strip.minutes {
       minutes == weekly_burden(plan, meeting, column, monday + 7 * week)
     }
   }
+
+  claim every column, strip in result.strips {
+    strip.marks.size == weeks_shown and every week, mark in strip.marks {
+      mark
+        == if meeting.absent.has(column) {
+          :free
+        } else if is_pushed(meeting, result.occurrences, strip.minutes, week) {
+          :pushed
+        } else {
+          plain_mark(plan.people[column], result.occurrences[week], strip.minutes[week])
+        }
+    }
+  }
+
+  // No week with a minute outside working hours looks fine, in that person's strip or in
+  // everyone's.
+  claim every strip in result.strips {
+    every week in 0..weeks_shown {
+      if strip.minutes[week] > 0 {
+        strip.marks[week] is :outside | :repeated | :pushed
+          and result.worst_mark(week) is :outside | :repeated | :pushed
+      }
+    }
+  }
+
+  // An undecided week is marked, whoever attends. No other mark hides someone who's pushed out.
+  claim every week in 0..weeks_shown {
+    (result.worst_mark(week) is :undecided) == is_undecided(plan, meeting, monday + 7 * week)
+      and (result.worst_mark(week) is :pushed)
+        == result.strips.any(strip => strip.marks[week] is :pushed)
+  }
+
+  claim result.undecided_count()
+    == range_list(0, weeks_shown).count(week => result.worst_mark(week) is :undecided)
 
   occurrences = List.filled_by(weeks_shown, week => {
     meeting.number_in_week(monday + 7 * week).map(number => plan.occurrence(meeting, number))
@@ -88,6 +165,8 @@ fn strip_of(
   meeting: Meeting,
   occurrences: [Occurrence?],
 ) -> Strip {
+  require occurrences.size == weeks_shown
+
   // No week with a minute outside working hours looks fine, and no other week is marked as outside.
   claim result.marks.size == result.minutes.size and every week, mark in result.marks {
     if result.minutes[week] > 0 {
@@ -97,16 +176,15 @@ fn strip_of(
     }
   }
 
-  // A week is pushed exactly when it's unusual for its home time. So one that's worse than the
-  // first always is, and a few lucky weeks later on can't put the blame on the ordinary ones.
   claim every week, mark in result.marks {
-    if occurrences[week] is some(held) {
-      time = meeting.turns[held.number % meeting.turns.size]
-      peers =
-        range_list(0, occurrences.size).filter(peer => is_at(time, meeting, occurrences[peer]))
-      (mark is :pushed) == is_unusual(result.minutes[week], peers.map(peer => result.minutes[peer]))
-    } else {
+    (mark is :pushed) == is_pushed(meeting, occurrences, result.minutes, week)
+  }
+
+  claim every week, mark in result.marks {
+    if not is_attending {
       mark is :free
+    } else {
+      mark is :pushed or mark == plain_mark(person, occurrences[week], result.minutes[week])
     }
   }
 
@@ -204,19 +282,51 @@ proof fn count_below(sorted: [Int], rank: Int, minutes: Int) {
 
 // The mark of whoever has the worst of this week. It's undecided even if nobody attends.
 pub fn MeetingYear.worst_mark(self, week: Week) -> Mark {
+  claim never panics
+  claim if @occurrences[week]?.start == :undecided {
+    result is :undecided
+  } else {
+    @strips.all(strip => Int(strip.marks[week]) <= Int(result))
+      and (result is :free or @strips.any(strip => strip.marks[week] == result))
+  }
+
   if @occurrences[week]?.start == :undecided { return :undecided }
   @strips.map(strip => strip.marks[week]).max_by(mark => Int(mark)) else :free
 }
 
 pub fn MeetingYear.weeks_marked(self, mark: Mark) -> List<Week> {
+  claim every week: Week { result.has(week) == (@worst_mark(week) == mark) }
+  claim result.size == range_list(0, weeks_shown).count(week => @worst_mark(week) == mark)
+
   List.filled_by(weeks_shown, week => Week(week)).filter(week => @worst_mark(week) == mark)
 }
 
 // The rows and weeks whose home time is skipped or repeated, whether or not that's been decided.
 pub fn Outlook.doubtful_weeks(self) -> List<(Size, Week)> {
+  claim every row, year in @years {
+    every week: Week {
+      result.has((row, week)) == (year.occurrences[week]?.doubt is not none)
+    }
+  }
+
   var found = List<(Size, Week)>()
   for row, year in @years {
+    invariant every other: Size {
+      every week: Week {
+        found.has((other, week))
+          == (other < row and @years[other].occurrences[week]?.doubt is not none)
+      }
+    }
+
     for week in 0..weeks_shown {
+      invariant every other: Size {
+        every done: Week {
+          found.has((other, done))
+            == ((other < row or (other == row and done < week))
+              and @years[other].occurrences[done]?.doubt is not none)
+        }
+      }
+
       if year.occurrences[week]?.doubt is not none { found.push((row, week)) }
     }
   }
@@ -224,6 +334,8 @@ pub fn Outlook.doubtful_weeks(self) -> List<(Size, Week)> {
   found
 }
 
-pub fn Outlook.undecided_count(self) -> Int {
-  @years.sum(year => year.occurrences.count(occurrence => occurrence?.start == :undecided))
+fn MeetingYear.undecided_count(self) -> Int {
+  @occurrences.count(occurrence => occurrence?.start == :undecided)
 }
+
+pub fn Outlook.undecided_count(self) -> Int { @years.sum(year => year.undecided_count()) }

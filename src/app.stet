@@ -30,24 +30,25 @@ pub type Mode =
 // A message that stays until the next key.
 pub data Notice { text: Text, is_warning: Bool }
 
-pub data App {
-  plan: Plan,
+pub type App {
+  pub readonly plan: Plan,
   // The plans before each edit, for undo.
-  history: List<Frozen<Plan>> = [],
+  pub readonly history: List<Frozen<Plan>> = [],
   // The day on which week 0 begins.
-  monday: Day,
-  // This follows from `plan` and `monday`, and is worked out again whenever they change.
-  outlook: Frozen<Outlook>,
+  pub readonly monday: Day,
+  pub readonly outlook: Frozen<Outlook>,
   // The cursor. `row` is a meeting and `column` is a colleague, or 0 if there are none.
-  week: Week = 0,
-  row: Size = 0,
-  column: Size = 0,
-  mode: Mode = :table,
+  pub week: Week = 0,
+  pub readonly row: Size = 0,
+  pub readonly column: Size = 0,
+  pub mode: Mode = :table,
   // Why the open form was refused.
-  mistake: Text = "",
-  notice: Notice? = none,
-  save_problem: Text? = none,
+  pub mistake: Text = "",
+  pub notice: Notice? = none,
+  pub save_problem: Text? = none,
 }
+  // The marks and totals are never out of date.
+  claim @outlook.value == Outlook.of(@plan, @monday)
 
 pub fn App.new(take plan: Plan, now: Instant) -> App {
   monday = plan.monday_at(now)
@@ -100,6 +101,10 @@ fn App.warn(edit self, text: Str) { @notice = Notice { text, is_warning: true } 
 
 // Every edit goes through here.
 pub fn App.commit(edit self, take plan: Plan) {
+  claim @plan == old plan
+  claim @history.map(past => past.value)
+    == (old @history).map(past => past.value) + if @plan == old @plan { [] } else { [old @plan] }
+
   if plan != @plan { @history.push(Frozen.of(@plan)) }
   @show_plan(plan)
 }
@@ -112,6 +117,12 @@ fn App.show_plan(edit self, take plan: Plan) {
 }
 
 pub fn App.undo(edit self) {
+  claim if (old @history).last() is some(past) {
+    @plan == past.value and @history == (old @history)[..(old @history).size - 1]
+  } else {
+    @plan == old @plan
+  }
+
   earlier = @history.pop() else return @warn("There's nothing to undo.")
   @show_plan(earlier.into_owned())
   @inform("Undone.")

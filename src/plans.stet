@@ -59,6 +59,13 @@ pub fn Plan.put_person(edit self, index: Size, take person: Person) {
 pub fn Plan.put_meeting(edit self, index: Size, take meeting: Meeting) {
   require index <= @meetings.size
   require meeting.home < @people.size and meeting.absent.all(person => person < @people.size)
+  claim @people == old @people
+  claim @meetings
+    == if index == (old @meetings).size {
+      old @meetings + [meeting]
+    } else {
+      (old @meetings).with_item_at(index, meeting)
+    }
 
   if index == @meetings.size { @meetings.push(meeting) } else { @meetings[index] = meeting }
 }
@@ -69,7 +76,12 @@ pub fn Plan.with_meeting(take self, index: Size, take meeting: Meeting) -> Plan 
   self
 }
 
-pub fn Plan.remove_meeting(edit self, index: Size) { _ = @meetings.remove(index) }
+pub fn Plan.remove_meeting(edit self, index: Size) {
+  require index < @meetings.size
+  claim @people == old @people and @meetings == (old @meetings).without(index)
+
+  _ = @meetings.remove(index)
+}
 
 pub fn Plan.remove_person(edit self, index: Size) {
   require index < @people.size
@@ -78,6 +90,19 @@ pub fn Plan.remove_person(edit self, index: Size) {
   // Every meeting's home is still the same person.
   claim @meetings.size == (old @meetings).size and every row, meeting in @meetings {
     @people[meeting.home] == (old @people)[(old @meetings)[row].home]
+  }
+
+  // Nothing else is lost, and everyone who's left attends the same meetings as before.
+  claim if fails { self == old self } else { @people == (old @people).without(index) }
+  claim if succeeds {
+    every row, meeting in @meetings {
+      before = (old @meetings)[row]
+      meeting == Meeting { ..before, home: meeting.home, absent: meeting.absent }
+        and every person in 0..@people.size {
+          meeting.absent.has(person)
+            == before.absent.has(if person < index { person } else { person + 1 })
+        }
+    }
   }
 
   if @meetings.first_where(meeting => meeting.home == index) is some(meeting) {
@@ -99,7 +124,17 @@ fn position_without(position: Size, removed: Size) -> Size {
 }
 
 pub fn Plan.toggle_attendance(edit self, row: Size, person: Size) {
-  require person < @people.size
+  require person < @people.size, row < @meetings.size
+  claim @people == old @people
+  claim @meetings == (old @meetings).with_item_at(row, Meeting {
+    ..(old @meetings)[row],
+    absent: @meetings[row].absent,
+  })
+
+  claim every other: Size {
+    @meetings[row].absent.has(other)
+      == ((old @meetings)[row].absent.has(other) != (other == person))
+  }
 
   edit absent = @meetings[row].absent
   if absent.has(person) { absent.retain(other => other != person) } else { absent.push(person) }

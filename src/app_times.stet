@@ -8,6 +8,13 @@ fn App.selected_number(self) -> Size { @shown_occurrence(@selected_meeting()).nu
 
 fn App.home_zone(self) -> read Zone { @plan.people[@selected_meeting().home].zone }
 
+// What the open dialog is asking about.
+spec fn App.question(self) -> Doubt? {
+  if @mode is :choosing(doubt) | :deciding(_, doubt) { doubt } else { none }
+}
+
+spec fn App.has_warning(self) -> Bool { @notice is some(notice) and notice.is_warning }
+
 pub fn App.start_typing(edit self, text: Str) {
   if not @plan.meetings.is_empty() { @mode = :typing(text) }
 }
@@ -28,6 +35,20 @@ fn App.selected_day(self) -> Day {
 }
 
 pub fn App.enter_time(edit self, text: Str) {
+  // A time that's skipped or repeated on that colleague's clock is never guessed.
+  claim if entry.time_near((old self).selected_day(), text) is some(local)
+      and (old @plan).people[old @column].zone.read(local) is :doubtful(doubt) {
+    @plan == old @plan and (@question() == doubt or @has_warning())
+  }
+
+  // If the plan changes, their clock shows the typed time when the occurrence starts.
+  claim if @plan != old @plan {
+    entry.time_near((old self).selected_day(), text) is some(local)
+      and @plan.occurrence(@plan.meetings[old @row], (old self).selected_number()).start
+        is :at(start)
+      and @plan.people[old @column].zone.shows(local, start)
+  }
+
   local = entry.time_near(@selected_day(), text)
     else return @warn("Type a time such as 9:30, 2pm or Wed 14:00, or press Esc.")
   match @plan.people[@column].zone.read(local) {
@@ -46,9 +67,23 @@ pub fn App.move_to(edit self, instant: Instant) {
 
 // Makes the selected colleague's zone the meeting's home, without moving the row that's shown.
 pub fn App.choose_home(edit self) {
+  // The occurrence that's shown starts when it did, on the selected colleague's clock. If that
+  // repeats the time, the plan is left alone, and the same instant is one of the choices.
+  claim if (old @plan).meetings.get(old @row) is some(before) {
+    shown = (old self).shown_occurrence(before)
+    after = @plan.meetings[old @row]
+    (after.home == old @column and @plan.occurrence(after, shown.number).start == shown.start)
+      or (@plan == old @plan and match @mode {
+        :deciding(asked, doubt)
+          if asked.home == old @column
+            and (shown.start == :at(doubt.earlier) or shown.start == :at(doubt.later)) => true
+        else => @has_warning()
+      })
+  }
+
   meeting = @plan.meetings.get(@row) else return
-  if meeting.home == @column { return @inform("{meeting.title} is already on this clock.") }
   occurrence = @shown_occurrence(meeting)
+  if meeting.home == @column { return @inform("{meeting.title} is already on this clock.") }
   if occurrence.doubt is not none {
     return @warn("A clock change affects this week's time. Choose the home in another week.")
   }
@@ -127,4 +162,10 @@ pub fn App.propose(edit self) {
   @mode = :proposing(offers, offers.find_where(offer => offer.meeting.turns.size > 1) else 0)
 }
 
-pub fn App.accept(edit self, proposal: Proposal) { @commit_retimed(proposal.meeting) }
+pub fn App.accept(edit self, proposal: Proposal) {
+  // These are the totals that `proposals.for_row` promised.
+  claim @outlook.totals
+    == Outlook.of((old @plan).with_meeting(old @row, proposal.meeting), old @monday).totals
+
+  @commit_retimed(proposal.meeting)
+}

@@ -74,7 +74,19 @@ pub fn with_start(meeting: Meeting, number: Size, home_zone: Zone, instant: Inst
 // Fixes the meeting to another clock, which shows `local` at the start of this occurrence. Any
 // alternating times keep their distance from it.
 pub fn with_home(meeting: Meeting, number: Size, home: Size, local: LocalTime) -> Meeting? {
-  claim if result is some(moved) { moved.home == home and moved.due_time(number) == local }
+  claim if result is some(moved) {
+    moved == Meeting {
+      ..meeting,
+      home,
+      first_day: moved.first_day,
+      turns: moved.turns,
+      decisions: [],
+    }
+      and moved.due_time(number) == local
+      and every other: Size {
+        moved.due_time(other) - local == meeting.due_time(other) - meeting.due_time(number)
+      }
+  }
 
   shift = local - meeting.home_time(number)
   Meeting { ..meeting, home, decisions: [] }.with_times(meeting.turns.map(turn => turn + shift))

@@ -1,7 +1,7 @@
 // A Session runs the view with no terminal.
 import json
 import ./forms { PersonForm }
-import ./helpers { at, person, team_with, weekly }
+import ./helpers { at, person, places, team_with, weekly }
 import ./meetings { Meeting }
 import ./outlook
 import ./plans { Plan }
@@ -291,6 +291,97 @@ test "h changes whose clock the meeting keeps" {
   expect shows(desk.press("]".repeat(10)), "Sync 12:00 16:00 21:30")
 }
 
+fn Desk.shown_start(self) -> meetings.Start {
+  @state.shown_occurrence(@state.plan.meetings[0]).start
+}
+
+type Place = Int where 0 <= it < places.size
+type MiddleWeek = Int where 1 <= it <= 51
+
+// A weekly meeting whose home is the first of two places. The cursor is on the second.
+fn desk_between(pair: [Place; 2], weekday: calendar.Weekday, time: calendar.ClockTime) -> Desk {
+  var plan = Plan.new()
+  for column, place in pair { plan.put_person(column, person("Guest", places[place])) }
+  meeting = weekly("Sync", "2027-01-04 00:00")
+  plan.put_meeting(0, Meeting {
+    ..meeting,
+    first_day: meeting.first_day + Int(weekday),
+    turns: [time],
+  })
+
+  var desk = Desk(plan)
+  _ = desk.press(right)
+  desk
+}
+
+test "h is accepted between any two places, and the row goes on showing the same instant" (
+  pair: [Place; 2],
+  weekday: calendar.Weekday,
+  time: calendar.ClockTime,
+  week: MiddleWeek,
+) {
+  var desk = desk_between(pair, weekday, time)
+  desk.state.week = week
+  :at(start) = desk.shown_start() else return
+  _ = desk.press("h")
+  if desk.state.mode is :deciding(_, doubt) {
+    _ = desk.press(if start == doubt.earlier { "e" } else { "l" })
+  }
+
+  expect desk.state.plan.meetings[0].home == 1 and desk.shown_start() == :at(start)
+}
+
+test "any clear time can be typed in a cell, which then shows it on the same date" (
+  pair: [Place; 2],
+  weekday: calendar.Weekday,
+  times: [calendar.ClockTime; 2],
+  week: MiddleWeek,
+) {
+  var desk = desk_between(pair, weekday, times[0])
+  desk.state.week = week
+  zone = desk.state.plan.people[1].zone
+  :at(before) = desk.shown_start() else return
+  :clear(after) = zone.read(zone.local_at(before) / 1440 * 1440 + times[1]) else return
+  _ = desk.press("{calendar.clock_text(times[1])}\r")
+  if desk.state.mode is :deciding(_, doubt) {
+    _ = desk.press(if after == doubt.earlier { "e" } else { "l" })
+  }
+
+  expect desk.shown_start() == :at(after)
+}
+
+test "h asks which is meant if the new home repeats the time" {
+  var desk = Desk(team_with([weekly("Release", "2027-10-30 21:30")]))
+  expect desk.press("{right}h").contains("On Ben's clock, 01:30 is repeated on Sun 31 Oct 2027.")
+  expect shows(desk.press("l"), "21:30 60 out 01:30 2nd")
+}
+
+test "h is refused in a week whose home time is in doubt, even once that's decided" {
+  var desk = Desk(team_with([weekly("Release", "2027-03-14 02:30")]))
+  expect desk.press("{each("", "dl")}{right}h").contains("Choose the home in another week.")
+  expect desk.state.plan.meetings[0].home == 0
+}
+
+test "if h puts the first occurrence in last week, the row shows the next one" {
+  var desk = Desk(team_with([Meeting { ..weekly("Sync", "2027-01-04 09:00"), home: 3 }]))
+  start = desk.shown_start()
+  expect shows(desk.press("h"), "Sun 10 Jan ⌂ Sun 10 Jan Mon 11 Jan Mon 11 Jan")
+  expect desk.state.plan.occurrence(desk.state.plan.meetings[0], 0).start == start
+}
+
+test "a time that's too far from the others is refused" {
+  meeting = Meeting { ..weekly("Sync", "2027-01-05 09:00"), turns: [540, 3 * 1440 + 540] }
+  var desk = Desk(team_with([meeting]))
+  expect desk.press("\rmon 9\r").contains("within three days of its first")
+  expect desk.state.plan.meetings == [meeting] and desk.state.mode is :table
+}
+
+test "a time can be typed in any cell of an undecided row" {
+  var desk = Desk(team_with([weekly("Release", "2027-03-14 02:30")]))
+  expect shows(desk.press(each("10\r", "{right}14\r")), "Release 10:00 60 out 14:00 60 out")
+  expect desk.state.plan.meetings == [weekly("Release", "2027-03-14 10:00")]
+}
+
 test "a skipped time is raised until it's decided, and the answer can be changed" {
   var desk = Desk(team_with([weekly("Release", "2027-01-10 02:30")]))
   expect desk.press("").contains("skip or repeat 1 meeting time. Press d")
@@ -379,7 +470,8 @@ test "a repeated time that's typed away from home is asked about" {
   var desk = Desk(team_with([weekly("Release", "2027-10-31 08:00")]))
   expect desk.press("{right}130\r")
     .contains("On Ben's clock, 01:30 is repeated on Sun 31 Oct 2027.")
-  expect shows(desk.press("l"), "21:30 60 out 01:30 2nd")
+  (key, row) = each(("e", "20:30 60 out 01:30 1st"), ("l", "21:30 60 out 01:30 2nd"))
+  expect shows(desk.press(key), row)
 }
 
 test "a clear time that's repeated at home is asked about too" {

@@ -39,6 +39,8 @@ pub data Occurrence { number: Size, start: Start, doubt: Doubt? = none }
 pub fn Meeting.includes(self, person: Size) -> Bool { not @absent.has(person) }
 
 pub fn Meeting.attendees(self, people_count: Size) -> List<Size> {
+  claim result == range_list(0, people_count).filter(person => not @absent.has(person))
+
   List.filled_by(people_count, person => Size(person)).filter(person => @includes(person))
 }
 

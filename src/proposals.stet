@@ -16,6 +16,12 @@ pub data Proposal { meeting: Meeting, totals: List<Int> }
 pub fn for_row(plan: Plan, row: Size, monday: Day) -> List<Proposal> {
   claim every proposal in result { keeps_its_promise(plan, row, monday, proposal) }
 
+  // Each is fairer than the one before it, and the first is fairer than the meeting as it is.
+  claim every index, proposal in result {
+    rival = if index == 0 { Outlook.of(plan, monday).totals } else { result[index - 1].totals }
+    is_fairer(plan, row, proposal.totals, rival)
+  }
+
   (meeting, before) = (plan.meetings[row], Outlook.of(plan, monday))
   (year, attendees) = (before.years[row], meeting.attendees(plan.people.size))
   finder = Search.new(
@@ -29,6 +35,9 @@ pub fn for_row(plan: Plan, row: Size, monday: Day) -> List<Proposal> {
   limit = heaviest(before.totals, attendees)
   var found = List<Proposal>(), to_beat = unfairness(before.totals, attendees)
   for count in 1..max_turns + 1 {
+    invariant to_beat
+      == search.squares(attended(plan, row, found.last()?.totals else before.totals))
+
     times = finder.best_times(count, limit) else continue
     proposed = with_turns(meeting, times.map(time => meetings.Turn(time)))
     totals = Outlook.of((copy plan).with_meeting(row, proposed), monday).totals
@@ -56,6 +65,15 @@ spec fn keeps_its_promise(plan: Plan, row: Size, monday: Day, proposal: Proposal
       )
     and proposal.totals == Outlook.of(plan.with_meeting(row, proposal.meeting), monday).totals
     and heaviest(proposal.totals, attendees) <= heaviest(Outlook.of(plan, monday).totals, attendees)
+}
+
+// The totals of those who attend the meeting in this row.
+spec fn attended(plan: Plan, row: Size, totals: [Int]) -> [Int] {
+  plan.meetings[row].attendees(plan.people.size).map(column => totals.get(column) else 0)
+}
+
+spec fn is_fairer(plan: Plan, row: Size, totals: [Int], others: [Int]) -> Bool {
+  search.squares(attended(plan, row, totals)) < search.squares(attended(plan, row, others))
 }
 
 pub fn heaviest(totals: [Int], attendees: [Size]) -> Int {

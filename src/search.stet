@@ -9,7 +9,13 @@ const slot_count = minutes_per_day / step
 
 // Adding up squares rewards both fewer minutes and a more even spread. Going by the heaviest total
 // alone would put three people outside their hours to spare a fourth a few minutes.
-pub fn unfairness(totals: [Int]) -> Int { totals.sum(total => total * total) }
+pub fn unfairness(totals: [Int]) -> Int {
+  claim result == squares(totals)
+
+  totals.sum(total => total * total)
+}
+
+pub spec fn squares(totals: [Int]) -> Int { totals.sum(total => total * total) }
 
 // What a time costs each attendee in minutes outside their hours, and how unsociable those are.
 data Cost { minutes: List<Int>, strain: Int = 0 }

@@ -92,6 +92,10 @@ pub fn Outlook.of(plan: Plan, monday: Day) -> Outlook {
     total == result.years.sum(year => year.strips[column].minutes.sum())
   }
 
+  claim every year in result.years {
+    every column, strip in year.strips { 0 <= strip.minutes.sum() <= result.totals[column] }
+  }
+
   // Every week that's waiting for a decision is counted, and no other is.
   claim result.undecided_count() == result.years.sum(year => {
     range_list(0, weeks_shown).count(week => year.worst_mark(week) is :undecided)
@@ -100,6 +104,14 @@ pub fn Outlook.of(plan: Plan, monday: Day) -> Outlook {
   years = plan.meetings.map(meeting => MeetingYear.of(plan, meeting, monday))
   totals =
     List.filled_by(plan.people.size, column => years.sum(year => year.strips[column].minutes.sum()))
+  prove every year in years {
+    every strip in year.strips { strip.minutes.all(minutes => minutes >= 0) }
+  }
+
+  prove every year in years {
+    every strip in year.strips { strip.minutes.sum() >= 0 }
+  }
+
   Outlook { years, totals }
 }
 
@@ -110,7 +122,7 @@ pub fn MeetingYear.of(plan: Plan, meeting: Meeting, monday: Day) -> MeetingYear 
 
   claim result.strips.size == plan.people.size and every column, strip in result.strips {
     strip.minutes.size == weeks_shown and every week, minutes in strip.minutes {
-      minutes == weekly_burden(plan, meeting, column, monday + 7 * week)
+      minutes >= 0 and minutes == weekly_burden(plan, meeting, column, monday + 7 * week)
     }
   }
 

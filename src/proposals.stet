@@ -26,7 +26,7 @@ pub fn for_row(plan: Plan, row: Size, monday: Day) -> List<Proposal> {
   (year, attendees) = (before.years[row], meeting.attendees(plan.people.size))
   finder = Search.new(
     meeting,
-    year.occurrences.filter_map(occurrence => occurrence?.number),
+    year.occurrences.map(occurrence => occurrence?.number),
     plan.people[meeting.home].zone,
     attendees.map(column => plan.people[column]),
     attendees.map(column => before.totals[column] - year.strips[column].minutes.sum()),

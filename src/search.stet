@@ -1,4 +1,6 @@
 // Finds the fairest times for a meeting to rotate among, by trying every choice of half hours.
+part search_proof
+
 import ./calendar { ClockTime, Instant, minutes_per_day }
 import ./meetings { Meeting }
 import ./people { Person }
@@ -25,21 +27,35 @@ type Score = (Int, Int)
 
 data Choice { times: List<ClockTime>, score: Score }
 
-// `costs[slot][index]` is for that half hour, at occurrence `numbers[index]`. It's none if a clock
-// change skips or repeats that time.
-pub type Search { numbers: List<Size>, costs: List<List<Cost?>>, other_minutes: List<Int> }
+// `costs[slot][week]` is for that half hour, at occurrence `numbers[week]`. It's none if there's no
+// occurrence, or if a clock change skips or repeats that time.
+pub type Search {
+  pub readonly numbers: List<Size?>,
+  costs: List<List<Cost?>>,
+  pub readonly other_minutes: List<Int>,
+}
+  claim @other_minutes.all(minutes => minutes >= 0)
+  claim @costs.size == slot_count and every weeks in @costs {
+    weeks.size == @numbers.size and every cost in weeks {
+      if cost is some(known) {
+        known.minutes.size == @other_minutes.size and known.minutes.all(minutes => minutes >= 0)
+      }
+    }
+  }
 
-// `numbers` are the meeting's occurrences in the coming year, and `other_minutes` are each
-// attendee's total from their other meetings.
+// `numbers` has the meeting's occurrence in each week of the coming year, and `other_minutes` are
+// each attendee's total from their other meetings.
 pub fn Search.new(
   meeting: Meeting,
-  take numbers: List<Size>,
+  take numbers: List<Size?>,
   home_zone: Zone,
   attendees: [Person],
   take other_minutes: List<Int>,
 ) -> Search {
+  proved require other_minutes.size == attendees.size and other_minutes.all(minutes => minutes >= 0)
+
   costs = List.filled_by(slot_count, slot => numbers.map(number => {
-    local = calendar.midnight_of(meeting.scheduled_day(number)) + slot * step
+    local = calendar.midnight_of(meeting.scheduled_day(try number)) + slot * step
     if home_zone.read(local) is :clear(start) {
       cost_at(start, meeting.length, attendees)
     } else {
@@ -51,6 +67,12 @@ pub fn Search.new(
 }
 
 fn cost_at(start: Instant, length: people.Length, attendees: [Person]) -> Cost? {
+  claim result is some(cost)
+    and cost.minutes.size == attendees.size
+    and every index, minutes in cost.minutes {
+      minutes == attendees[index].minutes_outside(start, length) and minutes >= 0
+    }
+
   var cost = Cost { minutes: [] }
   for person in attendees {
     minutes = person.minutes_outside(start, length)
@@ -71,6 +93,10 @@ fn distance_from_midshift(person: Person, instant: Instant) -> Int {
 }
 
 fn Cost.add(edit self, other: Cost) {
+  proved require other.minutes.size == @minutes.size
+  claim @minutes.size == other.minutes.size
+    and every index, minutes in @minutes { minutes == (old @minutes)[index] + other.minutes[index] }
+
   for index, minutes in other.minutes { @minutes[index] += minutes }
   @strain += other.strain
 }
@@ -79,33 +105,75 @@ fn Cost.add(edit self, other: Cost) {
 // that no clock change skips or repeats. Returns none if there are no such times.
 pub fn Search.best_times(self, count: Size, limit: Int) -> List<ClockTime>? {
   require count > 0
+  claim if result is some(times) { times.size == count and @allows(times, limit) }
+  claim every rival: List<ClockTime> {
+    if rival.size == count and @allows(rival, limit) {
+      result is some(times) and @score(times) <= @score(rival)
+    }
+  }
 
   turns =
     List.filled_by(count, turn => List.filled_by(slot_count, slot => @turn_cost(slot, turn, count)))
   var best: Choice? = none
-  try_turns(turns, limit, [], Cost { minutes: @other_minutes }, edit best)
+  @try_turns(turns, limit, [], Cost { minutes: @other_minutes }, edit best)
   best?.times
 }
 
 // The year's cost of giving one of `count` turns to this half hour.
 fn Search.turn_cost(self, slot: Size, turn: Size, count: Size) -> Cost? {
+  require slot < slot_count, count > 0
+  claim @is_turn_cost(result, slot, turn, count)
+
   var total = Cost { minutes: List.filled(@other_minutes.size, 0) }
-  for index, number in @numbers {
-    if number % count == turn { total.add(try @costs[slot][index]) }
+  for week, held in @numbers {
+    invariant every done in 0..week {
+      if @takes(turn, count, done) { @minutes_at(slot * step, done) is not none }
+    }
+
+    invariant total.minutes.size == @other_minutes.size and every person, minutes in total.minutes {
+      minutes == range_list(0, week).sum(done => @share(slot, turn, count, person, done))
+    }
+
+    if held is some(number) and number % count == turn { total.add(try @costs[slot][week]) }
   }
 
   total
 }
 
 // Tries every way to give times to the turns that come after those `chosen`.
-fn try_turns(
+fn Search.try_turns(
+  self,
   turns: [List<Cost?>],
   limit: Int,
   chosen: [ClockTime],
   so_far: Cost,
   edit best: Choice?,
 ) {
+  proved require every turn, slots in turns {
+    slots.size == slot_count
+      and every slot, cost in slots { @is_turn_cost(cost, slot, turn, turns.size) }
+  }
+
+  proved require 0 < turns.size and chosen.size <= turns.size and @is_clear(chosen, turns.size)
+  proved require so_far.minutes == @totals(chosen, turns.size)
+  proved require @is_sound(best, turns.size, limit)
+  claim @is_sound(best, turns.size, limit)
+  claim if old best is some(leader) { beats(best, leader.score.0) }
+  claim every rival: List<ClockTime> {
+    if rival.size == turns.size and chosen.is_prefix_of(rival) and @allows(rival, limit) {
+      beats(best, @score(rival))
+    }
+  }
+
   // More turns can only add to the totals and the score.
+  prove every rival: List<ClockTime> {
+    if rival.size == turns.size and chosen.is_prefix_of(rival) and @allows(rival, limit) {
+      so_far.minutes.all(total => total <= limit) and squares(so_far.minutes) <= @score(rival)
+    }
+  } by {
+    more_turns_only_add(self, chosen, rival, limit)
+  }
+
   if so_far.minutes.any(total => total > limit) { return }
   score = (unfairness(so_far.minutes), so_far.strain)
   if best is some(leader) and score >= leader.score { return }
@@ -115,8 +183,20 @@ fn try_turns(
   }
 
   for slot, cost in turns[chosen.size] {
+    invariant @is_sound(best, turns.size, limit)
+    invariant if old best is some(leader) { beats(best, leader.score.0) }
+    invariant every rival: List<ClockTime> {
+      if rival.size == turns.size
+          and chosen.is_prefix_of(rival)
+          and @allows(rival, limit)
+          and rival[chosen.size] < slot * step {
+        beats(best, @score(rival))
+      }
+    }
+
+    proof one_more_turn(self, chosen, turns.size, slot, cost)
     var total = copy so_far
     total.add(cost else continue)
-    try_turns(turns, limit, chosen + [slot * step], total, edit best)
+    @try_turns(turns, limit, chosen + [slot * step], total, edit best)
   }
 }

@@ -1,7 +1,9 @@
 // Proposes times for a meeting that share out the minutes outside working hours.
-import ./calendar { Day }
-import ./meetings { Meeting }
-import ./outlook { Outlook }
+part proposals_proof
+
+import ./calendar { Day, weeks_shown }
+import ./meetings { Meeting, Turns }
+import ./outlook { MeetingYear, Outlook }
 import ./plans { Plan }
 import ./search { Search }
 
@@ -16,41 +18,98 @@ pub data Proposal { meeting: Meeting, totals: List<Int> }
 pub fn for_row(plan: Plan, row: Size, monday: Day) -> List<Proposal> {
   claim every proposal in result { keeps_its_promise(plan, row, monday, proposal) }
 
+  // No clock change skips or repeats a proposed time in the coming year, and those who don't attend
+  // aren't affected.
+  claim every proposal in result {
+    is_simple(proposal.meeting.turns)
+      and is_clear(Outlook.of(plan.with_meeting(row, proposal.meeting), monday), row)
+      and every column in plan.meetings[row].absent {
+        proposal.totals[column] == Outlook.of(plan, monday).totals[column]
+      }
+  }
+
   // Each is fairer than the one before it, and the first is fairer than the meeting as it is.
   claim every index, proposal in result {
     rival = if index == 0 { Outlook.of(plan, monday).totals } else { result[index - 1].totals }
     is_fairer(plan, row, proposal.totals, rival)
   }
 
-  (meeting, before) = (plan.meetings[row], Outlook.of(plan, monday))
-  (year, attendees) = (before.years[row], meeting.attendees(plan.people.size))
-  finder = Search.new(
-    meeting,
-    year.occurrences.map(occurrence => occurrence?.number),
-    plan.people[meeting.home].zone,
-    attendees.map(column => plan.people[column]),
-    attendees.map(column => before.totals[column] - year.strips[column].minutes.sum()),
-  )
+  // Any other simple times that are clear, and leave nobody above the heaviest total, are no fairer
+  // than the meeting as it is, or than a proposal with as few times. So none is missed.
+  claim every turns: Turns {
+    if Outlook.of(
+      plan.with_meeting(row, Meeting { ..plan.meetings[row], turns }),
+      monday,
+    ) returns rival {
+      now = Outlook.of(plan, monday)
+      totals = attended(plan, row, rival.totals)
+      limit = heaviest(now.totals, plan.meetings[row].attendees(plan.people.size))
+      if is_simple(turns) and is_clear(rival, row) and totals.all(total => total <= limit) {
+        is_matched(plan, row, now, result, turns.size, search.squares(totals))
+      }
+    }
+  }
 
+  (meeting, before) = (plan.meetings[row], Outlook.of(plan, monday))
+  attendees = meeting.attendees(plan.people.size)
+  finder = search_for(plan, meeting, before.years[row], before.totals)
   limit = heaviest(before.totals, attendees)
   var found = List<Proposal>(), to_beat = unfairness(before.totals, attendees)
   for count in 1..max_turns + 1 {
     invariant to_beat
       == search.squares(attended(plan, row, found.last()?.totals else before.totals))
 
+    invariant to_beat <= search.squares(attended(plan, row, before.totals))
+    invariant found.all(proposal => proposal.meeting.turns.size < count)
+    invariant every turns: Turns {
+      if turns.size < count and finder.allows(turns, limit) {
+        is_matched(plan, row, before, found, turns.size, finder.score(turns))
+      }
+    }
+
     times = finder.best_times(count, limit) else continue
     proposed = with_turns(meeting, times.map(time => meetings.Turn(time)))
     totals = Outlook.of((copy plan).with_meeting(row, proposed), monday).totals
+    prove proposed.turns == times
+    proof the_year_agrees(finder, plan, row, monday, proposed)
+    prove attended(plan, row, totals) == finder.totals(times, count)
+    prove heaviest(totals, attendees) <= limit
     if heaviest(totals, attendees) <= limit and unfairness(totals, attendees) < to_beat {
       to_beat = unfairness(totals, attendees)
       found.push(Proposal { meeting: proposed, totals })
     }
   }
 
+  prove every turns: Turns {
+    if is_simple(turns)
+        and Outlook.of(plan.with_meeting(row, Meeting { ..meeting, turns }), monday) returns rival {
+      agrees(finder, turns, plan, row, rival)
+    }
+  } by {
+    the_year_agrees(finder, plan, row, monday, Meeting { ..meeting, turns })
+  }
+
   found
 }
 
-fn with_turns(meeting: Meeting, take turns: meetings.Turns) -> Meeting {
+// `year` and `totals` are as the table has them now.
+fn search_for(plan: Plan, meeting: Meeting, year: MeetingYear, totals: [Int]) -> Search {
+  proved require year.strips.size == plan.people.size
+    and totals.size == plan.people.size
+    and every column, strip in year.strips { strip.minutes.sum() <= totals[column] }
+  claim is_search_for(result, plan, meeting, year, totals)
+
+  attendees = meeting.attendees(plan.people.size)
+  Search.new(
+    meeting,
+    year.occurrences.map(occurrence => occurrence?.number),
+    plan.people[meeting.home].zone,
+    attendees.map(column => plan.people[column]),
+    attendees.map(column => totals[column] - year.strips[column].minutes.sum()),
+  )
+}
+
+fn with_turns(meeting: Meeting, take turns: Turns) -> Meeting {
   Meeting { ..meeting, turns }.with_answers_of(meeting)
 }
 
@@ -65,6 +124,30 @@ spec fn keeps_its_promise(plan: Plan, row: Size, monday: Day, proposal: Proposal
       )
     and proposal.totals == Outlook.of(plan.with_meeting(row, proposal.meeting), monday).totals
     and heaviest(proposal.totals, attendees) <= heaviest(Outlook.of(plan, monday).totals, attendees)
+}
+
+// Whether these are at most three half hours on the meeting's own day.
+spec fn is_simple(turns: [Int]) -> Bool {
+  turns.size <= 3 and turns.all(time => search.is_half_hour(time))
+}
+
+// Whether no clock change skips or repeats this row's home time in any week.
+spec fn is_clear(outlook: Outlook, row: Size) -> Bool {
+  outlook.years[row].occurrences.all(occurrence => occurrence?.doubt is none)
+}
+
+// Whether the meeting as it is, or a proposal with at most `count` times, is as fair as `score`.
+spec fn is_matched(
+  plan: Plan,
+  row: Size,
+  now: Outlook,
+  offers: [Proposal],
+  count: Int,
+  score: Int,
+) -> Bool {
+  search.squares(attended(plan, row, now.totals)) <= score or offers.any(offer => {
+    offer.meeting.turns.size <= count and search.squares(attended(plan, row, offer.totals)) <= score
+  })
 }
 
 // The totals of those who attend the meeting in this row.

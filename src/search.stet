@@ -2,7 +2,7 @@
 part search_proof
 
 import ./calendar { ClockTime, Instant, minutes_per_day }
-import ./meetings { Meeting }
+import ./meetings { Meeting, Turns }
 import ./people { Person }
 import ./zones { Zone }
 
@@ -53,6 +53,8 @@ pub fn Search.new(
   take other_minutes: List<Int>,
 ) -> Search {
   proved require other_minutes.size == attendees.size and other_minutes.all(minutes => minutes >= 0)
+  claim result.numbers == old numbers and result.other_minutes == old other_minutes
+  claim result.has_costs_of(meeting, home_zone, attendees)
 
   costs = List.filled_by(slot_count, slot => numbers.map(number => {
     local = calendar.midnight_of(meeting.scheduled_day(try number)) + slot * step
@@ -106,7 +108,7 @@ fn Cost.add(edit self, other: Cost) {
 pub fn Search.best_times(self, count: Size, limit: Int) -> List<ClockTime>? {
   require count > 0
   claim if result is some(times) { times.size == count and @allows(times, limit) }
-  claim every rival: List<ClockTime> {
+  claim every rival: Turns {
     if rival.size == count and @allows(rival, limit) {
       result is some(times) and @score(times) <= @score(rival)
     }
@@ -159,15 +161,15 @@ fn Search.try_turns(
   proved require @is_sound(best, turns.size, limit)
   claim @is_sound(best, turns.size, limit)
   claim if old best is some(leader) { beats(best, leader.score.0) }
-  claim every rival: List<ClockTime> {
-    if rival.size == turns.size and chosen.is_prefix_of(rival) and @allows(rival, limit) {
+  claim every rival: Turns {
+    if rival.size == turns.size and extends(rival, chosen) and @allows(rival, limit) {
       beats(best, @score(rival))
     }
   }
 
   // More turns can only add to the totals and the score.
-  prove every rival: List<ClockTime> {
-    if rival.size == turns.size and chosen.is_prefix_of(rival) and @allows(rival, limit) {
+  prove every rival: Turns {
+    if rival.size == turns.size and extends(rival, chosen) and @allows(rival, limit) {
       so_far.minutes.all(total => total <= limit) and squares(so_far.minutes) <= @score(rival)
     }
   } by {
@@ -185,9 +187,9 @@ fn Search.try_turns(
   for slot, cost in turns[chosen.size] {
     invariant @is_sound(best, turns.size, limit)
     invariant if old best is some(leader) { beats(best, leader.score.0) }
-    invariant every rival: List<ClockTime> {
+    invariant every rival: Turns {
       if rival.size == turns.size
-          and chosen.is_prefix_of(rival)
+          and extends(rival, chosen)
           and @allows(rival, limit)
           and rival[chosen.size] < slot * step {
         beats(best, @score(rival))

@@ -9,7 +9,31 @@ pub spec fn Search.minutes_at(self, time: Int, week: Int) -> List<Int>? {
   cost?.minutes
 }
 
-pub spec fn is_half_hour(time: Int) -> Bool { 0 <= time < minutes_per_day and time % step == 0 }
+// Whether the table has the right cost for every half hour in every week.
+pub spec fn Search.has_costs_of(
+  self,
+  meeting: Meeting,
+  home_zone: Zone,
+  attendees: [Person],
+) -> Bool {
+  every time: ClockTime {
+    every week, held in @numbers {
+      if is_half_hour(time) and held is some(number) {
+        local = (meeting.first_day + number * 7 * meeting.every_weeks) * minutes_per_day + time
+        local <= Int.max_value() and match home_zone.read(local) {
+          :doubtful(_) => @minutes_at(time, week) is none
+          :clear(start) => @minutes_at(time, week) is some(minutes)
+            and minutes.size == attendees.size
+            and every person, outside in minutes {
+              outside == attendees[person].minutes_outside(start, meeting.length)
+            }
+        }
+      }
+    }
+  }
+}
+
+pub spec fn is_half_hour(time: Int) -> Bool { 0 <= time < minutes_per_day and time % 30 == 0 }
 
 // The meeting's time in this week, if it's held then and its turn has been given one.
 pub spec fn Search.time_in(self, times: [Int], count: Int, week: Int) -> Int? {
@@ -76,6 +100,8 @@ spec fn Search.is_sound(self, best: Choice?, count: Int, limit: Int) -> Bool {
     and @allows(choice.times, limit)
     and choice.score.0 == @score(choice.times)
 }
+
+spec fn extends(times: [Int], chosen: [Int]) -> Bool { chosen.is_prefix_of(times) }
 
 spec fn beats(best: Choice?, score: Int) -> Bool {
   best is some(choice) and choice.score.0 <= score

@@ -5,7 +5,9 @@ import ./helpers { at, person, places, team_with, weekly }
 import ./meetings { Meeting }
 import ./outlook
 import ./plans { Plan }
+import ./proposals
 
+const up = "\x1b[A"
 const down = "\x1b[B"
 const left = "\x1b[D"
 const right = "\x1b[C"
@@ -492,9 +494,19 @@ test "an accepted proposal alternates, and gives the totals that it showed" {
   expect desk.press("p").contains("would make Pair any fairer")
 }
 
+test "the arrows choose a proposal, and Enter accepts the one that's marked" {
+  var desk = Desk(team_with([weekly("All hands", "2027-01-05 03:00")]))
+  offers = proposals.for_row(desk.state.plan, 0, desk.state.monday)
+  (arrow, offer) = each((up, offers[0]), (down, offers[offers.size - 1]))
+  expect offers.size > 1
+  expect shows(desk.press("p{arrow.repeat(3)}"), "▶ {offer.meeting.times_text()}")
+  _ = desk.press("\r")
+  expect desk.state.plan.meetings == [offer.meeting] and desk.state.outlook.totals == offer.totals
+}
+
 // Each is a key or a short run of keys, so that a random list of them gets into every dialog.
 const strokes = [
-  "\x1b[A",
+  up,
   down,
   left,
   right,

@@ -323,13 +323,6 @@ pub fn Outlook.doubtful_weeks(self) -> List<(Size, Week)> {
 
   var found = List<(Size, Week)>()
   for row, year in @years {
-    invariant every other: Size {
-      every week: Week {
-        found.has((other, week))
-          == (other < row and @years[other].occurrences[week]?.doubt is not none)
-      }
-    }
-
     for week in 0..weeks_shown {
       invariant every other: Size {
         every done: Week {

@@ -142,7 +142,6 @@ proof fn the_year_agrees(finder: Search, plan: Plan, row: Size, monday: Day, mov
     }
 
     the_weeks_add_up(finder, moved, plan.people.size, year)
-    prove moved.attendees(plan.people.size) == meeting.attendees(plan.people.size)
     prove every person, column in meeting.attendees(plan.people.size) {
       if is_clear(after, row) {
         after.totals[column] == finder.total(times, times.size, person)

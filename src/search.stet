@@ -128,10 +128,6 @@ fn Search.turn_cost(self, slot: Size, turn: Size, count: Size) -> Cost? {
 
   var total = Cost { minutes: List.filled(@other_minutes.size, 0) }
   for week, held in @numbers {
-    invariant every done in 0..week {
-      if @takes(turn, count, done) { @minutes_at(slot * step, done) is not none }
-    }
-
     invariant total.minutes.size == @other_minutes.size and every person, minutes in total.minutes {
       minutes == range_list(0, week).sum(done => @share(slot, turn, count, person, done))
     }
@@ -185,8 +181,6 @@ fn Search.try_turns(
   }
 
   for slot, cost in turns[chosen.size] {
-    invariant @is_sound(best, turns.size, limit)
-    invariant if old best is some(leader) { beats(best, leader.score.0) }
     invariant every rival: Turns {
       if rival.size == turns.size
           and extends(rival, chosen)

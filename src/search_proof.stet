@@ -115,12 +115,6 @@ proof fn more_turns_only_add(search: Search, chosen: [Int], rival: [Int], limit:
 
   prove every person in 0..search.other_minutes.size {
     0 <= search.total(chosen, rival.size, person) <= search.total(rival, rival.size, person)
-  } by {
-    prove every week in 0..search.numbers.size {
-      0
-        <= search.weekly(chosen, rival.size, person, week)
-        <= search.weekly(rival, rival.size, person, week)
-    }
   }
 
   squares_grow(search.totals(chosen, rival.size), search.totals(rival, rival.size))

@@ -33,5 +33,5 @@
 - A proposal is one, two or three half hours on the meeting's own day at home, none of which is skipped or repeated in the year. It's fairer if it lowers the sum of the squares of the attendees' totals, over all their meetings. One with more times is offered only if it's fairer than the simpler ones.
 - Offsets run from -12 to +14, dates from 1970 to 2999, and meetings from a minute to a day. A clock's changes are at least two days apart, and each has to change the offset.
 - After its last change, a clock keeps that offset. If the last two changes look seasonal and the next would fall in the coming year, a reminder stays on the screen.
-- If a save fails, the screen says so and it's tried again. If another program has changed the file, nothing is overwritten until the user presses `R` to load that or `W` to overwrite it. A plan that's unsaved at exit is printed, and the exit code is 1. A file that isn't a plan is never touched.
+- If a save fails, the screen says so and it's tried again, even if the edit is then undone. If another program has changed the file, nothing is overwritten until the user presses `R` to load that or `W` to overwrite it. A plan that's unsaved at exit is printed, and the exit code is 1. A file that isn't a plan is never touched.
 - Undo reaches back to the start of the session.

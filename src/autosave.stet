@@ -1,4 +1,5 @@
 // Saves the plan shortly after each edit, and says so on the screen for as long as it can't.
+import io
 import extra/term_ui as ui
 import ./app { App }
 import ./plans { Plan }
@@ -9,14 +10,28 @@ const delay = 200ms
 pub data Autosave {
   // What the file held when it was last read or saved.
   saved: Plan,
+  // The plans that have failed to save since. A save can fail after it has replaced the file, so
+  // that may hold any of them.
+  attempted: List<Plan> = [],
   // What another program has put there since.
   rival: Plan? = none,
 }
 
 pub fn Autosave.save(edit self, path: Path, plan: Plan) {
-  if plan == @saved { return }
-  storage.save(path, plan, @saved)
-  @saved = plan
+  // It succeeds without writing only if the plan is the saved one, and no write has failed since.
+  claim if succeeds and (plan != old @saved or not (old @attempted).is_empty()) {
+    storage.save(plan: plan) returned _
+  }
+
+  claim @saved == if succeeds { plan } else { old @saved }
+
+  if plan == @saved and @attempted.is_empty() { return }
+  storage.save(path, plan, @saved, @attempted) catch io.Error(e) {
+    @attempted.push_unique(plan)
+    fail e
+  }
+
+  (@saved, @attempted) = (plan, [])
 }
 
 // Call this from the view.

@@ -4,6 +4,7 @@ import system { FakeDisk, FakeEnv, FakeLog, FakeStdin, FakeStdout }
 import tasks
 import unix { FakeTerminal }
 import ./helpers { team_with }
+import ./plans
 
 with Env = FakeEnv.new(),
   Fs, Disk, FileInfo, FileControl = FakeDisk.new(),
@@ -73,6 +74,59 @@ test "a plan that can't be saved says so, and is printed at the end" {
   Stdin.after(2s, "q")
   expect main() == 1
   expect Stdout.out.contains("Not saved") and Stdout.out.contains(`"name": "Eve"`)
+}
+
+test "a save that failed is tried again, with no key pressed" {
+  run_as_written()
+  Fs.free_bytes = 0
+  Stdin.after(1s, add_eve)
+  Stdin.after(4s, "q")
+  (code, names) = tasks.all(main, () => {
+    _ = tasks.sleep(2s)
+    Fs.free_bytes = 1_000_000
+    _ = tasks.sleep(1s)
+    saved_names()
+  })
+
+  expect Stdout.out.contains("Not saved") and code == 0 and names == ["Eve"]
+}
+
+test "an edit that's undone after its save failed doesn't stay in the file" {
+  run_as_written()
+  storage.save("meetings.json", team_with([]), plans.Plan.new())
+
+  // The file is replaced, and then its folder can't be synced.
+  Fs.syncs_before_failure = 1
+  Stdin.after(1s, "xc")
+  Stdin.after(3s, "uq")
+  (code, _) = tasks.all(main, () => {
+    _ = tasks.sleep(2s)
+    expect saved_names() == ["Ben", "Chitra", "Dai"]
+    _ = tasks.sleep(999ms)
+    Fs.syncs_before_failure = none
+  })
+
+  expect code == 0 and saved_names() == ["Ana", "Ben", "Chitra", "Dai"]
+}
+
+test "a file that stops being a plan is left alone, and the plan is printed" {
+  run_as_written()
+  Stdin.after(2s, add_eve)
+  Stdin.after(3s, "Wq")
+  (code, _) = tasks.all(main, () => {
+    _ = tasks.sleep(1s)
+    io.save("meetings.json", "shopping list")
+  })
+
+  expect code == 1 and io.read_text("meetings.json") == "shopping list"
+  expect Stdout.out.contains("Not saved") and Stdout.out.contains(`"name": "Eve"`)
+}
+
+test "an empty file starts a new plan" {
+  run_as_written()
+  Fs.files["meetings.json"] = []
+  Stdin.after(1s, "{add_eve}q")
+  expect main() == 0 and saved_names() == ["Eve"]
 }
 
 test "a file that isn't a plan is left alone" {

@@ -26,11 +26,15 @@ pub fn load(path: Path) -> Plan {
   decode(bytes) else Plan.new()
 }
 
-// `expected` is the plan that the file held when it was last read or saved.
-pub fn save(path: Path, plan: Plan, expected: Plan) {
+// `expected` is the plan that the file held when it was last read or saved, and `attempted` are
+// those that have failed to save since.
+pub fn save(path: Path, plan: Plan, expected: Plan, attempted: [Plan] = []) {
   io.update(path, wait: patience, contents => {
-    // The file may already hold `plan`, after a save that failed at its last step.
-    if decode(contents) is some(found) and found != expected and found != plan {
+    // The file may already hold one of ours, after a save that failed at its last step.
+    if decode(contents) is some(found)
+        and found != expected
+        and found != plan
+        and not attempted.has(found) {
       fail ChangedElsewhere { found }
     }
 

@@ -460,6 +460,42 @@ test "an answer that an earlier version left behind isn't used" {
   expect desk.press(each("2:30\r", "M\t\t\t{clear}2:30\r")).contains("Press d")
 }
 
+// Edits of a Sunday meeting's time, home and clock changes, and the keys that answer about them.
+const retimings = [
+  "230\r",
+  "130\r",
+  "4\r",
+  "de",
+  "dc",
+  "l",
+  "]",
+  "[".repeat(9),
+  left,
+  right,
+  "h",
+  "u",
+  "p\r",
+  "M\t{right}\r",
+  "M\t{left}\r",
+  "M\t\t\t{clear}2:30\r",
+  "M\t\t\t{clear}1:30, 2:30\r",
+  "M\t\t\t\t\t{clear}3\r",
+  "C\t\t\t{clear}-5\t{clear}\r",
+  "C\t\t\t{clear}-5\t{clear}2027-03-14 02:00 -4, 2027-11-07 02:00 -5\r",
+]
+
+test "whatever is edited, no answer outlives its question, to be used again later" (
+  choices: [u8; 8],
+) {
+  var desk = desk_with_answer()
+  for choice in choices {
+    _ = desk.press(retimings[choice % retimings.size])
+    meeting = desk.state.plan.meetings[0]
+    asked = List.filled_by(120, number => desk.state.plan.occurrence(meeting, number).doubt)
+    expect meeting.decisions.all(decision => asked.has(decision.doubt))
+  }
+}
+
 test "a skipped time that's typed at home is asked about, and the other weeks keep it" {
   var desk = Desk(team_with([weekly("Release", "2027-03-14 12:00")]))
   expect desk.press("230\r").contains("02:30 is skipped on Sun 14 Mar 2027")

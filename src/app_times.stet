@@ -49,6 +49,11 @@ pub fn App.enter_time(edit self, text: Str) {
       and @plan.people[old @column].zone.shows(local, start)
   }
 
+  // Every other week in which the new time is skipped or repeated is asked about again.
+  claim if @plan != old @plan {
+    retiming.has_no_answers(@plan.meetings[old @row], (old self).selected_number())
+  }
+
   local = entry.time_near(@selected_day(), text)
     else return @warn("Type a time such as 9:30, 2pm or Wed 14:00, or press Esc.")
   match @plan.people[@column].zone.read(local) {

@@ -3,6 +3,15 @@ import ./calendar { Instant, LocalTime }
 import ./meetings { Meeting }
 import ./zones { Zone }
 
+// Whether there's no answer about this occurrence's home time, in any week that has that time.
+pub spec fn has_no_answers(meeting: Meeting, number: Size) -> Bool {
+  every other: Size {
+    if meeting.turns[other % meeting.turns.size] == meeting.turns[number % meeting.turns.size] {
+      meeting.decisions.all(decision => decision.doubt.local != meeting.due_time(other))
+    }
+  }
+}
+
 // Sets the home time of this occurrence, and so of the others that take the same turn. Their
 // answers are forgotten, as are any others about the same time, so that each is asked again.
 // Returns none when `Meeting.with_times` does.
@@ -26,14 +35,7 @@ pub fn with_home_time(meeting: Meeting, number: Size, local: LocalTime) -> Meeti
     }
   }
 
-  // In no week is there an answer about the time that was typed.
-  claim if result is some(moved) {
-    every other: Size {
-      if moved.turns[other % moved.turns.size] == moved.turns[number % moved.turns.size] {
-        moved.decisions.all(decision => decision.doubt.local != moved.due_time(other))
-      }
-    }
-  }
+  claim if result is some(moved) { has_no_answers(moved, number) }
 
   // The answers about its other times are kept, and none is made up.
   claim if result is some(moved) {
@@ -60,6 +62,8 @@ pub fn with_home_time(meeting: Meeting, number: Size, local: LocalTime) -> Meeti
 
 // Moves this occurrence to `instant`.
 pub fn with_start(meeting: Meeting, number: Size, home_zone: Zone, instant: Instant) -> Meeting? {
+  claim if result is some(moved) { has_no_answers(moved, number) }
+
   // It starts exactly then, unless the home clock shows that time twice. Then the user is asked.
   claim if result is some(moved) {
     moved.occurrence(number, home_zone).start == :at(instant)

@@ -70,6 +70,8 @@ pub fn for_row(plan: Plan, row: Size, monday: Day) -> List<Proposal> {
     times = finder.best_times(count, limit) else continue
     proposed = with_turns(meeting, times.map(time => meetings.Turn(time)))
     totals = Outlook.of((copy plan).with_meeting(row, proposed), monday).totals
+
+    // The table gives these times the totals that the search did.
     prove proposed.turns == times
     proof the_year_agrees(finder, plan, row, monday, proposed)
     prove attended(plan, row, totals) == finder.totals(times, count)
@@ -80,6 +82,7 @@ pub fn for_row(plan: Plan, row: Size, monday: Day) -> List<Proposal> {
     }
   }
 
+  // It would for any other times too, so the search's best is the table's best.
   prove every turns: Turns {
     if is_simple(turns)
         and Outlook.of(plan.with_meeting(row, Meeting { ..meeting, turns }), monday) returns rival {
@@ -118,10 +121,8 @@ fn with_turns(meeting: Meeting, take turns: Turns) -> Meeting {
 spec fn keeps_its_promise(plan: Plan, row: Size, monday: Day, proposal: Proposal) -> Bool {
   meeting = plan.meetings[row]
   attendees = meeting.attendees(plan.people.size)
-  proposal.meeting
-      == Meeting { ..meeting, turns: proposal.meeting.turns, decisions: [] }.with_answers_of(
-        meeting
-      )
+  retimed = Meeting { ..meeting, turns: proposal.meeting.turns, decisions: [] }
+  proposal.meeting == retimed.with_answers_of(meeting)
     and proposal.totals == Outlook.of(plan.with_meeting(row, proposal.meeting), monday).totals
     and heaviest(proposal.totals, attendees) <= heaviest(Outlook.of(plan, monday).totals, attendees)
 }

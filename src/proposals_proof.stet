@@ -1,6 +1,7 @@
 // Why the search's totals are the ones that the table would show. None of this runs.
 part of proposals
 
+// Whether the search was set up for this meeting, from its present year and totals.
 spec fn is_search_for(
   finder: Search,
   plan: Plan,
@@ -28,6 +29,7 @@ spec fn is_retimed(moved: Meeting, meeting: Meeting) -> Bool {
   moved == Meeting { ..meeting, turns: moved.turns, decisions: moved.decisions }
 }
 
+// A meeting's minutes don't depend on the other meetings.
 proof fn same_minutes(plan: Plan, changed: Plan, meeting: Meeting, monday: Day) {
   require changed.people == plan.people
   claim if MeetingYear.of(plan, meeting, monday) returns before
@@ -38,6 +40,7 @@ proof fn same_minutes(plan: Plan, changed: Plan, meeting: Meeting, monday: Day) 
   }
 }
 
+// Changing one row leaves everyone's minutes from the other rows as they were.
 proof fn only_the_row_differs(plan: Plan, row: Size, monday: Day, moved: Meeting, changed: Plan) {
   require row < plan.meetings.size
   require changed.people == plan.people
@@ -73,6 +76,7 @@ proof fn only_the_row_differs(plan: Plan, row: Size, monday: Day, moved: Meeting
   }
 }
 
+// Whether the search and the moved meeting's year have the same doubt and minutes in this week.
 spec fn week_agrees(
   finder: Search,
   moved: Meeting,
@@ -118,6 +122,7 @@ spec fn agrees(finder: Search, times: [Int], plan: Plan, row: Size, outlook: Out
     }
 }
 
+// This is the lemma that `for_row` uses. The others are its parts.
 proof fn the_year_agrees(finder: Search, plan: Plan, row: Size, monday: Day, moved: Meeting) {
   require row < plan.meetings.size, is_retimed(moved, plan.meetings[row]), is_simple(moved.turns)
   claim if Outlook.of(plan, monday) returns before

@@ -67,6 +67,14 @@ test "the plan is there at the next start" {
   expect main() == 0 and saved_names() == ["Eve", "Finn"]
 }
 
+test "Alt-Enter starts a new line of clock changes, and doesn't throw the form away" {
+  run_as_written()
+  Stdin.after(1s, "cEve\t\t\t+2\t2027-04-30 00:00 +3\x1b\r2027-10-29 00:00 +2\r")
+  Stdin.after(2s, "\x03")
+  _ = main()
+  expect storage.load("meetings.json").people.map(person => person.zone.changes.size) == [2]
+}
+
 test "a plan that can't be saved says so, and is printed at the end" {
   run_as_written()
   Fs.free_bytes = 0

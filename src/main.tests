@@ -75,6 +75,23 @@ test "Alt-Enter starts a new line of clock changes, and doesn't throw the form a
   expect storage.load("meetings.json").people.map(person => person.zone.changes.size) == [2]
 }
 
+test "no key that's pressed with Alt loses what's in a form, or reaches the table behind it" {
+  run_as_written()
+  key = each("abcdefghijklmnopqrstuvwxyz0123456789 .\r\x7f".char_list())
+
+  // It's pressed in the empty list of clock changes, where it has nothing to delete.
+  Stdin.after(1s, "{add_eve}cFinn\t\t\t-3\t\x1b{key}\r")
+  Stdin.after(2s, "\x03")
+  expect main() == 130 and saved_names() == ["Eve", "Finn"]
+}
+
+test "Esc by itself closes a form" {
+  run_as_written()
+  Stdin.after(1s, "cEve\t\t\t+2\x1b")
+  Stdin.after(1200ms, "q")
+  expect main() == 0 and saved_names().is_empty()
+}
+
 test "a plan that can't be saved says so, and is printed at the end" {
   run_as_written()
   Fs.free_bytes = 0

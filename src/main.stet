@@ -28,7 +28,7 @@ fn now() -> calendar.Instant { calendar.instant_of(Clock.now()) }
 fn run_on_screen(path: Path, edit state: State) -> ui.Ending {
   (ending, received) = terminal.full_screen(time_to_stop, screen => with ScreenIo = screen.io() {
     // Nothing here is clickable, and without the mouse, times can be selected and copied.
-    options = ui.Options { uses_mouse: false, uses_alt: false }
+    options = ui.Options { uses_mouse: false }
     ui.run(edit state, options, (edit draft, edit provider) => with ui.View = edit provider {
       view.show(edit draft.app)
       draft.autosave.run(path, edit draft.app)

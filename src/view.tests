@@ -23,7 +23,7 @@ fn Desk.new(plan: Plan) -> Desk {
 
 // Returns the text on the screen after these keys are typed.
 fn Desk.press(edit self, keys: Str) -> Text {
-  @session.send_keys(keys, uses_alt: false)
+  @session.send_keys(keys)
   edit state = @state
   @session.render((edit provider) => with ui.View = edit provider { show(edit state) }).text()
 }

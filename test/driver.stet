@@ -25,12 +25,25 @@ pub fn Program.start() -> Program {
 
 // Types the keys, and waits until the screen shows `text`.
 pub fn Program.press(edit self, keys: Str, text: Str) {
+  @send(keys)
+  while not @screen.frame(0).text().contains(text) { @read_more(text) }
+}
+
+// Presses Esc, and waits until `text` is gone. A key that came sooner would be read as Alt.
+pub fn Program.dismiss(edit self, text: Str) {
+  @send("\x1b")
+  while @screen.frame(0).text().contains(text) { @read_more("{text} to go") }
+}
+
+fn Program.send(self, keys: Str) {
   terminal = Exec.stream(@child, :input) else panic("it has no terminal")
   terminal.add(keys.bytes)
-  while not @screen.frame(0).text().contains(text) {
-    output = tasks.limit_waits(30s, () => terminal.next()) catch _ { none }
-    _ = @screen.push(output else panic("it didn't show {text}, but {@screen.frame(0).text()}"))
-  }
+}
+
+fn Program.read_more(edit self, awaited: Str) {
+  terminal = Exec.stream(@child, :input) else panic("it has no terminal")
+  output = tasks.limit_waits(30s, () => terminal.next()) catch _ { none }
+  _ = @screen.push(output else panic("waited for {awaited}, but saw {@screen.frame(0).text()}"))
 }
 
 pub fn Program.quit(take self) {

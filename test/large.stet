@@ -38,8 +38,10 @@ fn main() {
   var program = Program.start()
   timed(edit program, "typing a time", "12:34\r", "Now 12:34")
   timed(edit program, "proposing", "p", "airer")
-  timed(edit program, "99 rows down", "\x1b" + "\x1b[B".repeat(99), "Call 99:")
+  program.dismiss("airer")
+  timed(edit program, "99 rows down", "\x1b[B".repeat(99), "Call 99:")
   timed(edit program, "proposing for a whole day", "p", "airer")
-  program.press("\x1b]", "(2 of 53)")
+  program.dismiss("airer")
+  program.press("]", "(2 of 53)")
   program.quit()
 }

@@ -397,6 +397,22 @@ test "a skipped time is raised until it's decided, and the answer can be changed
   expect shows(desk.press("]dc"), "Release canceled canceled")
 }
 
+test "d asks about the selected meeting before another" {
+  rows = [weekly("Release", "2027-01-10 02:30"), weekly("Backup", "2027-01-10 01:30")]
+  var desk = Desk(team_with(rows))
+  expect desk.press("{down}d").contains("When is Backup that week?")
+
+  // Once both are answered, it's still the selected meeting's answer that can be changed.
+  _ = desk.press("edl{down}")
+  expect desk.press("d").contains("When is Backup that week?")
+}
+
+test "an answer that's shown can be changed, even if it's beyond the coming year" {
+  var desk = Desk(team_with([weekly("Release", "2028-03-12 02:30")]))
+  expect shows(desk.press("dc"), "Release canceled")
+  expect shows(desk.press("dl"), "Release 03:30")
+}
+
 // Release is on Sundays at 02:30 in New York, and has been canceled on 14 March, when that's
 // skipped. The cursor is back in the first week.
 fn desk_with_answer() -> Desk {

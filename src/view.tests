@@ -413,6 +413,63 @@ test "an answer that's shown can be changed, even if it's beyond the coming year
   expect shows(desk.press("dl"), "Release 03:30")
 }
 
+// In New York, the first of these is skipped in March, and the second is repeated in November.
+const sunday_times = ["02:30", "01:30", "09:00"]
+
+data Sunday {
+  time: Int where 0 <= it < sunday_times.size,
+  every_weeks: Int where 1 <= it <= 3,
+  is_next_year: Bool,
+  is_answered: Bool,
+}
+
+fn plan_of(sundays: [Sunday]) -> Plan {
+  var plan = team_with([])
+  for row, sunday in sundays {
+    date = if sunday.is_next_year { "2028-03-12" } else { "2027-01-10" }
+    first = weekly("Call {row}", "{date} {sunday_times[sunday.time]}")
+    var meeting = Meeting { ..first, every_weeks: sunday.every_weeks }
+    for number in 0..calendar.weeks_shown {
+      if sunday.is_answered and plan.occurrence(meeting, number).doubt is some(doubt) {
+        meeting.decide(doubt, :cancel)
+      }
+    }
+
+    plan.put_meeting(row, meeting)
+  }
+
+  plan
+}
+
+test "d opens a waiting question if there's one, and leaves the cursor's row only if it must" (
+  sundays: [Sunday; 3],
+  week: calendar.Week,
+) {
+  var desk = Desk(plan_of(sundays))
+  selected = each(0..3)
+  desk.state.move_cursor(selected, 0)
+  desk.state.week = week
+  shown = (selected, desk.state.shown_occurrence(desk.state.plan.meetings[selected]))
+
+  var questions = [shown].filter(((_, held)) => held.doubt is not none)
+  for row, year in desk.state.outlook.years {
+    for held in year.occurrences.filter_map(occurrence => occurrence) {
+      if held.doubt is not none { questions.push((row, held)) }
+    }
+  }
+
+  waiting = questions.filter(((_, held)) => held.start is :undecided)
+  wanted = if waiting.is_empty() { questions } else { waiting }
+  _ = desk.press("d")
+  expect (desk.state.mode is :table) == wanted.is_empty()
+  :deciding(meeting, doubt) = desk.state.mode else return
+  opened = (desk.state.row, desk.state.shown_occurrence(meeting))
+  expect meeting == desk.state.plan.meetings[opened.0] and opened.1.doubt == doubt
+  expect wanted.has(opened)
+  if wanted.any(((row, _)) => row == selected) { expect opened.0 == selected }
+  if wanted.has(shown) { expect opened == shown }
+}
+
 // Release is on Sundays at 02:30 in New York, and has been canceled on 14 March, when that's
 // skipped. The cursor is back in the first week.
 fn desk_with_answer() -> Desk {

@@ -28,6 +28,7 @@
 - A week that has minutes outside and isn't pushed out is shown as outside hours, or as `=` if it's in that person's repeated hour. A week whose home time has been decided isn't marked `=`, though its cells still say `1st` or `2nd`.
 - A colleague's repeated hour is marked `1st` or `2nd`, and needs no decision when the home time is clear. A decision is asked for whenever a skipped or repeated time is typed, or is a meeting's home time.
 - An answer about a skipped or repeated time is for that one occurrence. It's asked again if the time is typed again in any cell or week, or if the time, the home or the clock change is edited, even if that's later changed back. Undecided and canceled weeks add nothing to the totals.
+- `d` opens a question that's waiting, so an answer can be changed only when none is. It takes the one that the selected row shows, then that meeting's others, and only then another meeting's.
 - Typing one alternating time keeps the answers about the others. Saving a form keeps the answers whose date, time, home and clock change it leaves as they were, and undo brings back any that were forgotten.
 - Every minute outside hours counts alike in the totals. Proposals use the hour only to choose among times that are equally fair in minutes.
 - A proposal is one, two or three half hours on the meeting's own day at home, none of which is skipped or repeated in the year. It's fairer if it lowers the sum of the squares of the attendees' totals, over all their meetings. One with more times is offered only if it's fairer than the simpler ones.

@@ -129,6 +129,12 @@ test "a meeting is added with a form, in the home zone that's chosen there" {
   expect shows(screen, "45 min/week Tue 5 Jan Tue 5 Jan Tue 5 Jan ⌂")
 }
 
+test "a new meeting on Fridays begins on the Friday after its first date" {
+  var desk = Desk(team_with([]))
+  screen = desk.press("]]mRetro\t\t\tFri 10\t\t{clear}2\r")
+  expect screen.contains("Week of Mon 18 Jan") and shows(screen, "60 min/2 wk Fri 22 Jan ⌂")
+}
+
 test "the arrows move through a field's text without changing the home zone" {
   var desk = desk_with_sync()
   _ = desk.press("M{right} up\r")

@@ -56,6 +56,8 @@ pub fn weekday(text: Str) -> Weekday? {
 
 // Reads "9:30" as that time on `day`, and "Wed 9:30" as that time on the nearest Wednesday.
 pub fn time_near(day: Day, text: Str) -> LocalTime? {
+  claim if result is some(local) { (day - 3) * 1440 <= local < (day + 4) * 1440 }
+
   if text.trim().cut(' ') is (word, some(rest)) and weekday(word) is some(named) {
     days_later = (Int(named) - Int(calendar.weekday_of(day)) + 3).floor_mod(7) - 3
     return calendar.midnight_of(day + days_later) + try clock_time(rest)

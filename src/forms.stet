@@ -144,6 +144,11 @@ pub fn MeetingForm.of(meeting: Meeting) -> MeetingForm {
 
 // The form doesn't show absences or decisions, so those are kept from the meeting that's `edited`.
 pub fn MeetingForm.read(self, edited: Meeting?) -> Meeting {
+  // It begins less than a week after its first date, and never before that.
+  claim if succeeds {
+    entry.date(@first_date) is some(day) and day * 1440 <= result.due_time(0) < (day + 7) * 1440
+  }
+
   // An answer is kept exactly if the edit leaves its question alone.
   claim if succeeds {
     every decision: meetings.Decision {
@@ -188,6 +193,8 @@ fn read_interval(text: Str) -> Interval? { Interval.of(try text.trim().to_int())
 
 // Returns at least one time, in minutes from the start of `day`.
 fn read_times(day: Day, text: Str) -> List<Int>? {
+  claim if result is some(times) { times.all(time => -3 * 1440 <= time < 4 * 1440) }
+
   var times = List<Int>()
   for item in entry.items(text) {
     times.push((try entry.time_near(day, item)) - calendar.midnight_of(day))

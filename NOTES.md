@@ -18,6 +18,7 @@
 - A meeting recurs on one weekday, every 1 to 52 weeks.
 - A home zone is a colleague's clock. They needn't attend, and can't be removed while it's a meeting's home.
 - A typed time keeps the date that its cell shows, and a typed weekday means the nearest such day. It moves the whole series, or only that turn of a meeting that alternates. Alternating times stay within three days of the first.
+- A meeting never begins before its form's first date, so a weekday before the form's first time means the first such day from that date. A time with no weekday is on the first date's weekday.
 - `h` keeps the instant that's shown, while changing the home in the form keeps the clock time. It's refused in a week whose home time is skipped or repeated, and asks if the new home repeats the time.
 - The cursor follows an occurrence that `h` or a typed time puts in another week. If that's outside the coming year, the cursor stops at the year's first or last week, and the row shows that week's occurrence, or else the next.
 - Working hours that end at or before their start run into the next day, and belong to the day on which they begin. All of a day off is outside working hours.

@@ -191,14 +191,16 @@ fn read_length(text: Str) -> Length? { Length.of(try text.trim().to_int()) }
 
 fn read_interval(text: Str) -> Interval? { Interval.of(try text.trim().to_int()) }
 
-// Returns at least one time, in minutes from the start of `day`.
+// Returns at least one time, in minutes from the start of `day`. If a weekday would put the first
+// before that day, they're all a week later.
 fn read_times(day: Day, text: Str) -> List<Int>? {
-  claim if result is some(times) { times.all(time => -3 * 1440 <= time < 4 * 1440) }
+  claim if result is some(times) { times.size > 0 and 0 <= times[0] < 7 * 1440 }
 
   var times = List<Int>()
   for item in entry.items(text) {
     times.push((try entry.time_near(day, item)) - calendar.midnight_of(day))
   }
 
-  if times.is_empty() { none } else { times }
+  first = try times.first()
+  if first < 0 { times.map(time => time + 7 * calendar.minutes_per_day) } else { times }
 }

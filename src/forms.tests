@@ -127,6 +127,13 @@ test "several times alternate, and may be on nearby days" {
   expect with_times("Wed 9").read(none).home_time(0) == helpers.at("2027-01-13 09:00")
 }
 
+test "a weekday before the first time is the first such day from the first date" {
+  day = each(calendar.Weekday.all)
+  meeting = with_times("{day.label} 9").read(none)
+  expect calendar.weekday_of(meeting.first_day) == day and meeting.turns == [540]
+  expect with_times("Mon 9, Sun 23").read(none).home_time(1) == helpers.at("2027-01-24 23:00")
+}
+
 test "opening a meeting's form and saving it changes nothing" (meeting: Meeting) {
   before = Meeting { ..meeting, title: "Sync" }.with_times(meeting.turns.map(turn => Int(turn)))
     else return

@@ -377,6 +377,19 @@ test "if h puts the first occurrence in last week, the row shows the next one" {
   expect desk.state.plan.occurrence(desk.state.plan.meetings[0], 0).start == start
 }
 
+test "it says so if a typed time takes the occurrence out of the weeks that can be shown" {
+  // 9:00 on Monday for Dai is on Sunday for Ana, so his cell goes on to the other alternating time.
+  meeting = Meeting { ..weekly("Sync", "2027-01-04 01:00"), turns: [60, 12 * 60] }
+  var desk = Desk(team_with([meeting]))
+  screen = desk.press("{right.repeat(3)}9\r")
+  expect shows(screen, "22:30 60 out 04:00 60 out")
+  expect screen.contains("That moved it into last week, so the row shows its next occurrence.")
+
+  var late = Desk(team_with([weekly("Sync", "2027-01-10 12:00")]))
+  expect late.press("{"]".repeat(52)}\rmon 9\r")
+    .contains("That moved it past the coming year, so the row shows an earlier occurrence.")
+}
+
 test "a time that's too far from the others is refused" {
   meeting = Meeting { ..weekly("Sync", "2027-01-05 09:00"), turns: [540, 3 * 1440 + 540] }
   var desk = Desk(team_with([meeting]))

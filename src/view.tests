@@ -303,6 +303,16 @@ fn Desk.shown_start(self) -> meetings.Start {
   @state.shown_occurrence(@state.plan.meetings[0]).start
 }
 
+// An occurrence has been moved to `start`. The row shows it, or else it has left the coming year,
+// and there's a warning.
+fn Desk.expect_moved(self, number: Size, start: calendar.Instant) {
+  meeting = @state.plan.meetings[0]
+  is_in_year = 0 <= meeting.scheduled_day(number) - @state.monday < 7 * 53
+  expect @state.plan.occurrence(meeting, number).start == :at(start)
+  expect (@shown_start() == :at(start)) == is_in_year
+  expect (@state.notice?.is_warning == true) != is_in_year
+}
+
 type Place = Int where 0 <= it < places.size
 type MiddleWeek = Int where 1 <= it <= 51
 
@@ -326,9 +336,10 @@ test "h is accepted between any two places, and the row goes on showing the same
   pair: [Place; 2],
   weekday: calendar.Weekday,
   time: calendar.ClockTime,
-  week: MiddleWeek,
+  middle: MiddleWeek,
 ) {
   var desk = desk_between(pair, weekday, time)
+  week = each(0, middle, 52)
   desk.state.week = week
   :at(start) = desk.shown_start() else return
   _ = desk.press("h")
@@ -336,16 +347,18 @@ test "h is accepted between any two places, and the row goes on showing the same
     _ = desk.press(if start == doubt.earlier { "e" } else { "l" })
   }
 
-  expect desk.state.plan.meetings[0].home == 1 and desk.shown_start() == :at(start)
+  expect desk.state.plan.meetings[0].home == 1
+  desk.expect_moved(week, start)
 }
 
 test "any clear time can be typed in a cell, which then shows it on the same date" (
   pair: [Place; 2],
   weekday: calendar.Weekday,
   times: [calendar.ClockTime; 2],
-  week: MiddleWeek,
+  middle: MiddleWeek,
 ) {
   var desk = desk_between(pair, weekday, times[0])
+  week = each(0, middle, 52)
   desk.state.week = week
   zone = desk.state.plan.people[1].zone
   :at(before) = desk.shown_start() else return
@@ -355,7 +368,7 @@ test "any clear time can be typed in a cell, which then shows it on the same dat
     _ = desk.press(if after == doubt.earlier { "e" } else { "l" })
   }
 
-  expect desk.shown_start() == :at(after)
+  desk.expect_moved(week, after)
 }
 
 test "h asks which is meant if the new home repeats the time" {

@@ -20,7 +20,7 @@
 - A typed time keeps the date that its cell shows, and a typed weekday means the nearest such day. It moves the whole series, or only that turn of a meeting that alternates. Alternating times stay within three days of the first.
 - A meeting never begins before its form's first date, so a weekday before the form's first time means the first such day from that date. A time with no weekday is on the first date's weekday.
 - `h` keeps the instant that's shown, while changing the home in the form keeps the clock time. It's refused in a week whose home time is skipped or repeated, and asks if the new home repeats the time.
-- The cursor follows an occurrence that `h` or a typed time puts in another week. If that's outside the coming year, the cursor stops at the year's first or last week, and the row shows that week's occurrence, or else the next.
+- The cursor follows an occurrence that `h` or a typed time puts in another week. If that's outside the coming year, the cursor stops at the year's first or last week, and the row shows that week's occurrence, or else the next. If that's a different one, a warning says so.
 - Working hours that end at or before their start run into the next day, and belong to the day on which they begin. All of a day off is outside working hours.
 - Typed hours are refused if they start before 13:00, their end isn't after their start, and the end's hour has one digit and no am or pm, as in `9-5`. The form stays open at Hours. Hours in a saved plan load as they are.
 - A new colleague attends every meeting.

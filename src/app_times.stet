@@ -119,11 +119,17 @@ fn App.retime(edit self, changed: Meeting?) {
   }
 }
 
-// The cursor follows the occurrence, which may have crossed from one week into another.
+// The cursor follows the occurrence, which may have crossed from one week into another, as far as
+// the ends of the coming year.
 fn App.commit_retimed(edit self, take meeting: Meeting) {
-  day = meeting.scheduled_day(@selected_number())
-  @move_week((calendar.monday_of(day) - @selected_monday()) / 7)
+  number = @selected_number()
+  @move_week((calendar.monday_of(meeting.scheduled_day(number)) - @selected_monday()) / 7)
   @commit_meeting(meeting)
+  if @selected_number() > number {
+    return @warn("That moved it into last week, so the row shows its next occurrence.")
+  } else if @selected_number() < number {
+    return @warn("That moved it past the coming year, so the row shows an earlier occurrence.")
+  }
 
   pushed = @outlook.years[@row].weeks_marked(:pushed).size
   home = @plan.people[meeting.home].name

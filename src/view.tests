@@ -386,7 +386,9 @@ test "h is refused in a week whose home time is in doubt, even once that's decid
 test "if h puts the first occurrence in last week, the row shows the next one" {
   var desk = Desk(team_with([Meeting { ..weekly("Sync", "2027-01-04 09:00"), home: 3 }]))
   start = desk.shown_start()
-  expect shows(desk.press("h"), "Sun 10 Jan ⌂ Sun 10 Jan Mon 11 Jan Mon 11 Jan")
+  screen = desk.press("h")
+  expect shows(screen, "Sun 10 Jan ⌂ Sun 10 Jan Mon 11 Jan Mon 11 Jan")
+  expect screen.contains("That moved it into last week")
   expect desk.state.plan.occurrence(desk.state.plan.meetings[0], 0).start == start
 }
 

@@ -92,6 +92,22 @@ test "Esc by itself closes a form" {
   expect main() == 0 and saved_names().is_empty()
 }
 
+// A test begins at 09:00 UTC on Monday 1 March 2027, when it's still Sunday for Sam.
+const add_sam = "cSam\t\t\t-11\r"
+
+// The first date that a new meeting is given after these keys, which is this week's Monday.
+fn monday_after(keys: Str) -> Text {
+  Stdin.after(1s, keys)
+  Stdin.after(2s, "mSync\t\t\t9\rq")
+  expect main() == 0
+  calendar.day_text(storage.load("meetings.json").meetings[0].first_day)
+}
+
+test "the year goes by the first colleague's clock as soon as they're added" {
+  run_as_written()
+  expect monday_after(add_sam) == "Mon 22 Feb"
+}
+
 test "a plan that can't be saved says so, and is printed at the end" {
   run_as_written()
   Fs.free_bytes = 0

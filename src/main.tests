@@ -108,6 +108,29 @@ test "the year goes by the first colleague's clock as soon as they're added" {
   expect monday_after(add_sam) == "Mon 22 Feb"
 }
 
+test "whichever edit changes the first colleague's clock, the year follows at once" {
+  run_as_written()
+  (keys, monday) = each(
+    ("{add_eve}C\t\t\t\x15-11\r", "Mon 22 Feb"),
+    ("{add_eve}{add_sam}\x1b[Dxc", "Mon 22 Feb"),
+    ("{add_sam}{add_eve}\x1b[Dxc", "Mon 1 Mar"),
+    ("{add_sam}{add_eve}\x1b[Dxcu", "Mon 22 Feb"),
+    ("{add_eve}{add_sam}", "Mon 1 Mar"),
+  )
+  expect monday_after(keys) == monday
+}
+
+test "the year moves on at midnight with no key pressed, or once an open dialog has closed" {
+  run_as_written()
+  (before, after) = each(("", ""), ("x", "\x1b"))
+  Stdin.after(1s, add_sam)
+  Stdin.after(1h, before)
+  Stdin.after(2h + 90s, after)
+  Stdin.after(2h + 91s, "mSync\t\t\t9\rq")
+  expect main() == 0
+  expect calendar.day_text(storage.load("meetings.json").meetings[0].first_day) == "Mon 1 Mar"
+}
+
 test "a plan that can't be saved says so, and is printed at the end" {
   run_as_written()
   Fs.free_bytes = 0

@@ -32,7 +32,10 @@ fn run_on_screen(path: Path, edit state: State) -> ui.Ending {
     ui.run(edit state, options, (edit draft, edit provider) => with ui.View = edit provider {
       view.show(edit draft.app)
       draft.autosave.run(path, edit draft.app)
-      if ui.every("calendar", 1m) { draft.app.set_time(now()) }
+
+      // An edit of the first colleague can change the week too, so this follows every event.
+      _ = ui.every("calendar", 1m)
+      draft.app.set_time(now())
     })
   })
 

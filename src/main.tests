@@ -3,6 +3,7 @@ import sockets { FakeSignals }
 import system { FakeDisk, FakeEnv, FakeLog, FakeStdin, FakeStdout }
 import tasks
 import unix { FakeTerminal }
+import extra/tui
 import ./helpers { team_with }
 import ./plans
 
@@ -106,6 +107,20 @@ fn monday_after(keys: Str) -> Text {
 test "the year goes by the first colleague's clock as soon as they're added" {
   run_as_written()
   expect monday_after(add_sam) == "Mon 22 Feb"
+}
+
+test "the new week is drawn without waiting for another key" {
+  run_as_written()
+  Stdin.after(1s, add_sam)
+  Stdin.after(2s, "q")
+  var screen = tui.Pane.new(80, 24, 0)
+  (_, drawn) = tasks.all(main, () => {
+    _ = tasks.sleep(1100ms)
+    copy Stdout.out
+  })
+
+  _ = screen.push(drawn)
+  expect screen.frame(0).text().contains("Week of Mon 22 Feb 2027")
 }
 
 test "whichever edit changes the first colleague's clock, the year follows at once" {

@@ -56,6 +56,14 @@ test "a meeting that isn't held this week shows its next time" {
   expect shows(desk.press("]"), "not this week; next: Tue 19 Jan ⌂")
 }
 
+test "a cell that has no room for its minutes outside still says that it's out" {
+  meeting = Meeting { ..weekly("Release", "2027-11-07 06:30"), home: 1, length: 120 }
+  var desk = Desk(team_with([meeting]))
+  expect shows(desk.press(""), "01:30 2nd out 06:30 120 out")
+  desk.session.resize((120, 24))
+  expect shows(desk.press(""), "01:30 2nd 120 out 06:30 120 out")
+}
+
 test "nobody is shown a guess at a skipped time" {
   var desk = Desk(team_with([weekly("Release", "2027-01-10 02:30")]))
   expect shows(desk.press("]".repeat(9)), "Release ?1 02:30 ? ? ? ?")

@@ -4,6 +4,7 @@ import ./forms { PersonForm }
 import ./helpers { at, person, places, team_with, weekly }
 import ./meetings { Meeting }
 import ./outlook
+import ./people
 import ./plans { Plan }
 import ./proposals
 
@@ -62,6 +63,22 @@ test "a cell that has no room for its minutes outside still says that it's out" 
   expect shows(desk.press(""), "01:30 2nd out 06:30 120 out")
   desk.session.resize((120, 24))
   expect shows(desk.press(""), "01:30 2nd 120 out 06:30 120 out")
+}
+
+type Width = Int where 40 <= it <= 120
+
+test "a cell's time and its minutes outside are never cut short" (
+  length: people.Length,
+  width: Width,
+) {
+  // It's the weekend for Ana, so every minute is outside her hours.
+  (in_london, time) = each(("05:30", "01:30 1st"), ("06:30", "01:30 2nd"), ("07:30", "02:30"))
+  meeting = Meeting { ..weekly("Release", "2027-11-07 {in_london}"), home: 1, length }
+  var desk = Desk(team_with([meeting]))
+  desk.session.resize((width, 24))
+  row = desk.press("").lines()[5]
+  expect shows(row, "{time} {length} out") or shows(row, "{time} out")
+  expect not row.contains("…")
 }
 
 test "nobody is shown a guess at a skipped time" {

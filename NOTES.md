@@ -27,6 +27,7 @@
 - "Pushed out" is worked out for one attendee and one home time, from that time's occurrences in the coming year, leaving out those in which it's skipped or repeated. The first figure is their minutes outside hours at the earliest. The usual figure is a quarter of the way up from the least, rounded up: the 14th of 53, the 7th of 27, the 1st of 4. A week is pushed out if it has more than the lesser of the two, and none is if there's nothing to compare with.
 - A time that's listed twice among a meeting's alternating times is one home time. The same clock time on another weekday is a different one.
 - A week that has minutes outside and isn't pushed out is shown as outside hours, or as `=` if it's in that person's repeated hour. A week whose home time has been decided isn't marked `=`, though its cells still say `1st` or `2nd`.
+- A cell that has no room for its number of minutes outside says just `out`.
 - A colleague's repeated hour is marked `1st` or `2nd`, and needs no decision when the home time is clear. A decision is asked for whenever a skipped or repeated time is typed, or is a meeting's home time.
 - An answer about a skipped or repeated time is for that one occurrence. It's asked again if the time is typed again in any cell or week, or if the time, the home or the clock change is edited, even if that's later changed back. Undecided and canceled weeks add nothing to the totals.
 - `d` opens a question that's waiting, so an answer can be changed only when none is. It takes the one that the selected row shows, then that meeting's others, and only then another meeting's.

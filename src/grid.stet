@@ -94,7 +94,7 @@ fn draw_row(edit frame: Frame, state: App, columns: Columns, row: Size, top: Int
   note = if is_this_week { pattern_text(meeting) } else { "not this week; next:" }
   put_padded(edit frame, 1, top + 1, margin_width - 1, note, look.muted)
 
-  texts = cell_texts(state, meeting, state.shown_occurrence(meeting))
+  texts = cell_texts(state, meeting, state.shown_occurrence(meeting), columns.width - 1)
   for column in columns.visible.first..columns.visible.end {
     (text, left) = (texts[column], columns.left_of(column))
     is_selected = row == state.row and column == state.column
@@ -155,13 +155,13 @@ fn pattern_text(meeting: Meeting) -> Text {
   "{meeting.length} min{interval}{turns}"
 }
 
-// Returns one for each colleague.
-fn cell_texts(state: App, meeting: Meeting, occurrence: Occurrence) -> List<CellText> {
+// Returns one for each colleague, to fit in `room` columns.
+fn cell_texts(state: App, meeting: Meeting, occurrence: Occurrence, room: Int) -> List<CellText> {
   colleagues = state.plan.people
   match occurrence.start {
     :at(start) => {
       row = cells.row_of(colleagues, start, meeting.length)
-      List.filled_by(row.size, column => cell_text(row[column], meeting.includes(column)))
+      List.filled_by(row.size, column => cell_text(row[column], meeting.includes(column), room))
     }
     :canceled => colleagues.map(_ => CellText { time: "canceled", date: "", style: look.muted })
     :undecided => {
@@ -176,12 +176,19 @@ fn cell_texts(state: App, meeting: Meeting, occurrence: Occurrence) -> List<Cell
 }
 
 // The words say as much as the colors, for a terminal that has none.
-fn cell_text(cell: Cell, is_attending: Bool) -> CellText {
+fn cell_text(cell: Cell, is_attending: Bool, room: Int) -> CellText {
   (time, date) = (cell.time_text(), calendar.day_text(cell.day))
   if not is_attending {
     return CellText { time: "({time})", date, style: look.muted }
   }
 
   if cell.minutes_outside == 0 { return CellText { time, date, style: look.plain } }
-  CellText { time: "{time} {cell.minutes_outside} out", date, style: look.outside }
+
+  // A number that's cut short would read as a smaller one.
+  in_full = "{time} {cell.minutes_outside} out"
+  CellText {
+    time: if in_full.size <= room { in_full } else { "{time} out" },
+    date,
+    style: look.outside,
+  }
 }

@@ -117,6 +117,11 @@ test "the first and last days can have a change, at any offset" {
   expect PersonForm { ..form, offset: "+14" }.read().zone.changes.size == 2
 }
 
+test "a colleague with a change at the last midnight can be edited again" {
+  saved = with_changes("2999-12-31 24:00 -4").read()
+  expect PersonForm.of(saved).read() == saved
+}
+
 fn with_times(times: Str) -> MeetingForm {
   MeetingForm { title: "Sync", home: 0, first_date: "2027-01-12", times }
 }

@@ -122,6 +122,19 @@ test "a colleague with a change at the last midnight can be edited again" {
   expect PersonForm.of(saved).read() == saved
 }
 
+test "any clock change that the form accepts can be opened and saved again" (
+  any_day: calendar.SupportedDay,
+  any_time: calendar.ClockTime,
+  offsets: [Offset; 2],
+) {
+  if offsets[0] == offsets[1] { return }
+  date = each("1970-01-01", "{calendar.date_of(any_day)}", "2999-12-31")
+  time = each("00:00", "{calendar.clock_text(any_time)}", "24:00")
+  form = with_changes("{date} {time} {zones.offset_text(offsets[1])}")
+  saved = PersonForm { ..form, offset: zones.offset_text(offsets[0]) }.read()
+  expect PersonForm.of(saved).read() == saved
+}
+
 fn with_times(times: Str) -> MeetingForm {
   MeetingForm { title: "Sync", home: 0, first_date: "2027-01-12", times }
 }

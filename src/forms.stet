@@ -50,8 +50,14 @@ pub fn PersonForm.of(person: Person) -> PersonForm {
 fn change_text(zone: Zone, index: Size) -> Text {
   change = zone.changes[index]
   local = change.at + zone.offset_after(index)
-  date = calendar.date_of(calendar.day_of(local))
-  "{date} {calendar.clock_text(local)} {zones.offset_text(change.offset)}"
+  (day, offset) = (calendar.day_of(local), zones.offset_text(change.offset))
+
+  // The midnight that ends the last supported day can only be typed as 24:00.
+  if calendar.clock_time_of(local) == 0 and calendar.SupportedDay.of(day) is none {
+    return "{calendar.date_of(day - 1)} 24:00 {offset}"
+  }
+
+  "{calendar.date_of(day)} {calendar.clock_text(local)} {offset}"
 }
 
 pub fn PersonForm.read(self) -> Person {

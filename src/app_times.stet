@@ -54,6 +54,14 @@ pub fn App.enter_time(edit self, text: Str) {
     retiming.has_no_answers(@plan.meetings[old @row], (old self).selected_number())
   }
 
+  // Nothing else is changed.
+  claim if @plan != old @plan {
+    moved = @plan.meetings[old @row]
+    @plan.people == (old @plan).people
+      and @plan.meetings == (old @plan).meetings.with_item_at(old @row, moved)
+      and retiming.moves_only((old @plan).meetings[old @row], moved, (old self).selected_number())
+  }
+
   local = entry.time_near(@selected_day(), text)
     else return @warn("Type a time such as 9:30, 2pm or Wed 14:00, or press Esc.")
   match @plan.people[@column].zone.read(local) {

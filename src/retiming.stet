@@ -12,41 +12,47 @@ pub spec fn has_no_answers(meeting: Meeting, number: Size) -> Bool {
   }
 }
 
+// Whether `moved` differs only in the time of this occurrence's turn. The answers about its other
+// times are kept, and none is made up.
+pub spec fn moves_only(meeting: Meeting, moved: Meeting, number: Size) -> Bool {
+  rest = Meeting {
+    ..meeting,
+    first_day: moved.first_day,
+    turns: moved.turns,
+    decisions: moved.decisions,
+  }
+
+  keeps_times = every other: Size {
+    if other % meeting.turns.size != number % meeting.turns.size {
+      moved.due_time(other) == meeting.due_time(other)
+    }
+  }
+
+  keeps_answers = every other: Size {
+    if moved.turns[other % moved.turns.size] != moved.turns[number % moved.turns.size] {
+      every decision in meeting.decisions {
+        if decision.doubt.local == meeting.due_time(other) { moved.decisions.has(decision) }
+      }
+    }
+  }
+
+  moved == rest
+    and keeps_times
+    and keeps_answers
+    and moved.decisions.all(decision => meeting.decisions.has(decision))
+}
+
 // Sets the home time of this occurrence, and so of the others that take the same turn. Their
 // answers are forgotten, as are any others about the same time, so that each is asked again.
 // Returns none when `Meeting.with_times` does.
 pub fn with_home_time(meeting: Meeting, number: Size, local: LocalTime) -> Meeting? {
   claim if result is some(moved) {
     moved.due_time(number) == local
-      and moved == Meeting {
-        ..meeting,
-        first_day: moved.first_day,
-        turns: moved.turns,
-        decisions: moved.decisions,
-      }
       and moved.decisions.all(decision => decision.doubt.local != local)
   }
 
-  claim if result is some(moved) {
-    every other: Size {
-      if meeting.turn_of(other) != meeting.turn_of(number) {
-        moved.due_time(other) == meeting.due_time(other)
-      }
-    }
-  }
-
   claim if result is some(moved) { has_no_answers(moved, number) }
-
-  // The answers about its other times are kept, and none is made up.
-  claim if result is some(moved) {
-    moved.decisions.all(decision => meeting.decisions.has(decision)) and every other: Size {
-      if moved.turns[other % moved.turns.size] != moved.turns[number % moved.turns.size] {
-        every decision in meeting.decisions {
-          if decision.doubt.local == meeting.due_time(other) { moved.decisions.has(decision) }
-        }
-      }
-    }
-  }
+  claim if result is some(moved) { moves_only(meeting, moved, number) }
 
   var times = meeting.turns.map(turn => Int(turn))
   times[meeting.turn_of(number)] = local - calendar.midnight_of(meeting.scheduled_day(number))
@@ -63,6 +69,7 @@ pub fn with_home_time(meeting: Meeting, number: Size, local: LocalTime) -> Meeti
 // Moves this occurrence to `instant`.
 pub fn with_start(meeting: Meeting, number: Size, home_zone: Zone, instant: Instant) -> Meeting? {
   claim if result is some(moved) { has_no_answers(moved, number) }
+  claim if result is some(moved) { moves_only(meeting, moved, number) }
 
   // It starts exactly then, unless the home clock shows that time twice. Then the user is asked.
   claim if result is some(moved) {

@@ -151,6 +151,14 @@ fn App.commit_retimed(edit self, take meeting: Meeting) {
 }
 
 pub fn App.decide(edit self, take meeting: Meeting, doubt: Doubt, answer: Answer) {
+  // The selected row gets `meeting` with this answer, and nothing else is changed.
+  claim @plan.people == (old @plan).people
+  claim if old @row < (old @plan).meetings.size {
+    answered = @plan.meetings[old @row]
+    @plan.meetings == (old @plan).meetings.with_item_at(old @row, answered)
+      and meetings.adds_answer(old meeting, answered, meetings.Decision { doubt, answer })
+  }
+
   meeting.decide(doubt, answer)
   @commit_retimed(meeting)
 }

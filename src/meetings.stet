@@ -142,8 +142,21 @@ pub fn Meeting.answer_to(self, doubt: Doubt) -> Answer? {
   @decisions.first_where(decision => decision.doubt == doubt)?.answer
 }
 
+// Whether `after` has this answer, and is otherwise the same as `before`.
+pub spec fn adds_answer(before: Meeting, after: Meeting, added: Decision) -> Bool {
+  after == Meeting { ..before, decisions: after.decisions } and every decision: Decision {
+    after.decisions.has(decision)
+      == if decision.doubt == added.doubt {
+        decision == added
+      } else {
+        before.decisions.has(decision)
+      }
+  }
+}
+
 pub fn Meeting.decide(edit self, doubt: Doubt, answer: Answer) {
   claim @answer_to(doubt) == answer
+  claim adds_answer(old self, self, Decision { doubt, answer })
 
   @decisions.retain(decision => decision.doubt != doubt)
   @decisions.push(Decision { doubt, answer })

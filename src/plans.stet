@@ -71,6 +71,14 @@ pub fn Plan.put_meeting(edit self, index: Size, take meeting: Meeting) {
 }
 
 pub fn Plan.with_meeting(take self, index: Size, take meeting: Meeting) -> Plan {
+  claim result.people == old @people
+  claim result.meetings
+    == if index == (old @meetings).size {
+      old @meetings + [meeting]
+    } else {
+      (old @meetings).with_item_at(index, meeting)
+    }
+
   // allow(slow-guard): it only goes through the few people who are excused.
   @put_meeting(index, meeting)
   self

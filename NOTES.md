@@ -2,6 +2,9 @@
 
 ## Open questions about the spec
 - **Should one lucky week count as "a few" for a time that comes round only four times a year or fewer?** Its usual figure is then its best week, so one lucky week makes the others look pushed out, which rule 7 would forbid. We follow the figures below, and take "a few" to mean fewer than a quarter of that time's weeks.
+- **Should a call that's still to come ever count as last week's?** The year begins on the first colleague's Monday, but an occurrence goes by its day at home. So at 09:00 on Monday in Sydney, that day's 12:00 call isn't in the table if its home is Los Angeles, where it's on Sunday. We keep that. The alternative is to begin the year at the Monday of whoever is furthest behind, or to let `[` reach last week.
+- **Should hours such as `1pm-9`, `8pm-12` and `2-6pm` be refused, as `9-5` is?** They're saved as 13:00-09:00, 20:00-12:00 and 02:00-18:00, so a call at 03:00 counts as within hours. We keep that, since all hours but those below were to be read as before. The alternative is to refuse hours that have am or pm on one side only, where the other could be either.
+- **Should a colleague's repeated hour be marked `=` once the home time has been decided?** If Berlin's 02:30 is decided, London's cell says `01:30 2nd`, but the strip, the count and `n` pass over it. We take the answer to have settled that week. The alternative is a `=` that stays.
 
 ## Rules that must always hold
 1. Every cell in a row is the same instant, with the right local date.
@@ -33,7 +36,7 @@
 - `d` opens a question that's waiting, so an answer can be changed only when none is. It takes the one that the selected row shows, then that meeting's others, and only then another meeting's.
 - Typing one alternating time keeps the answers about the others. Saving a form keeps the answers whose date, time, home and clock change it leaves as they were, and undo brings back any that were forgotten.
 - Every minute outside hours counts alike in the totals. Proposals use the hour only to choose among times that are equally fair in minutes.
-- A proposal is one, two or three half hours on the meeting's own day at home, none of which is skipped or repeated in the year. It's fairer if it lowers the sum of the squares of the attendees' totals, over all their meetings. One with more times is offered only if it's fairer than the simpler ones.
+- A proposal is one, two or three half hours on the meeting's own day at home, none of which is skipped or repeated there in the year. It's fairer if it lowers the sum of the squares of the attendees' totals, over all their meetings. One with more times is offered only if it's fairer than the simpler ones.
 - Offsets run from -12 to +14, dates from 1970 to 2999, and meetings from a minute to a day. A clock's changes are at least two days apart, and each has to change the offset.
 - After its last change, a clock keeps that offset. If the last two changes look seasonal and the next would fall in the coming year, a reminder stays on the screen.
 - If a save fails, the screen says so and it's tried again, even if the edit is then undone. If another program has changed the file, nothing is overwritten until the user presses `R` to load that or `W` to overwrite it. A plan that's unsaved at exit is printed, and the exit code is 1. A file that isn't a plan is never touched.

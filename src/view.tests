@@ -221,12 +221,16 @@ const ben = PersonForm {
   changes: "2027-03-28 01:00 +1, 2027-10-31 02:00 0",
 }
 
-// Sync is on Mondays at 09:00 on the first colleague's clock.
-fn monday_sync(colleagues: [PersonForm]) -> Plan {
+fn plan_for(colleagues: [PersonForm], meeting: Meeting) -> Plan {
   var plan = Plan.new()
   for column, form in colleagues { plan.put_person(column, form.read()) }
-  plan.put_meeting(0, weekly("Sync", "2027-01-04 09:00"))
+  plan.put_meeting(0, meeting)
   plan
+}
+
+// Sync is on Mondays at 09:00 on the first colleague's clock.
+fn monday_sync(colleagues: [PersonForm]) -> Plan {
+  plan_for(colleagues, weekly("Sync", "2027-01-04 09:00"))
 }
 
 // A strip with `odd` in the weeks of 15 March, 22 March and 1 November, when Zoë's clock is on
@@ -274,6 +278,50 @@ test "a lasting clock change pushes someone out, however few weeks come before i
   ]))
   screen = desk.press("")
   expect shows(screen, "Sync !49 09:00") and shows(screen, "Ben 2,940 ····{"█".repeat(49)}")
+}
+
+// Review is at 09:00 on Zoë's clock.
+fn desk_with_review(guest: PersonForm, first_date: Str, every_weeks: meetings.Interval) -> Desk {
+  Desk(plan_for([zoe, guest], Meeting { ..weekly("Review", "{first_date} 09:00"), every_weeks }))
+}
+
+// The second colleague's mark in each week that has the meeting, as in "1 Feb ▄, 3 May ·".
+fn Desk.guest_marks(self) -> Text {
+  var dated = List<Text>()
+  for week, mark in @state.outlook.years[0].strips[1].marks {
+    day = @state.monday + 7 * week
+    if mark is not :free {
+      dated.push("{calendar.date_of(day).day} {calendar.month_text(day)} {mark.symbol}")
+    }
+  }
+
+  dated.join(", ")
+}
+
+test "one lucky week doesn't make a quarterly meeting's other weeks look pushed out" {
+  var desk = desk_with_review(ben, "2027-02-01", 13)
+  screen = desk.press("")
+  expect desk.guest_marks() == "1 Feb ▄, 3 May ▄, 2 Aug ▄, 1 Nov ·"
+  expect shows(screen, "Review 09:00 17:00 60 out") and shows(screen, "Ben 180 ▄ ▄ ▄ ·")
+  expect desk.press("n").contains("No clock change troubles Review")
+}
+
+test "one lucky week of two doesn't make the other look pushed out" {
+  var desk = desk_with_review(ben, "2027-05-03", 26)
+  expect desk.guest_marks() == "3 May ▄, 1 Nov ·"
+  expect shows(desk.press(""), "Review 09:00 17:00 60 out")
+}
+
+test "if a quarterly meeting's first week is the lucky one, the others are pushed out" {
+  var desk = desk_with_review(ben, "2027-03-15", 13)
+  expect desk.guest_marks() == "15 Mar ·, 14 Jun █, 13 Sep █, 13 Dec █"
+  expect shows(desk.press(""), "Review !3 09:00 16:00")
+}
+
+test "a quarterly meeting's one bad week is pushed out, even if it's the first" {
+  var desk = desk_with_review(PersonForm { ..ben, changes: "" }, "2027-02-01", 13)
+  expect desk.guest_marks() == "1 Feb █, 3 May ·, 2 Aug ·, 1 Nov ·"
+  expect shows(desk.press(""), "Review !1 09:00 17:00 60 out")
 }
 
 const example_plan: [u8] = embed "../examples/team.json"

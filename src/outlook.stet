@@ -72,6 +72,41 @@ spec fn is_pushed(meeting: Meeting, occurrences: [Occurrence?], minutes: [Int], 
   is_unusual(minutes[week], peers.map(peer => minutes[peer]))
 }
 
+// What `is_pushed` has to mean to someone, whatever figures it goes by. `first` is the year's first
+// week at the home time that `week` has.
+pub proof fn blame_is_fair(
+  meeting: Meeting,
+  occurrences: [Occurrence?],
+  minutes: [Int],
+  time: Int,
+  first: Week,
+  week: Week,
+  lucky: Week,
+) {
+  require occurrences.size == weeks_shown, minutes.size == weeks_shown
+  require occurrences[week] is some(held)
+    and meeting.turns[held.number % meeting.turns.size] == time
+  require is_at(time, meeting, occurrences[first])
+  require every earlier in 0..first { not is_at(time, meeting, occurrences[earlier]) }
+
+  // A week that's worse than the first is always pushed out.
+  claim if minutes[week] > minutes[first] { is_pushed(meeting, occurrences, minutes, week) }
+
+  // If only one later week is better than it, it isn't, however few weeks there are.
+  claim if lucky > first and every other in 0..weeks_shown {
+    if other != lucky and is_at(time, meeting, occurrences[other]) {
+      minutes[other] >= minutes[week]
+    }
+  } {
+    not is_pushed(meeting, occurrences, minutes, week)
+  }
+
+  peers = range_list(0, occurrences.size).filter(peer => is_at(time, meeting, occurrences[peer]))
+  prove range_list(0, occurrences.size)
+    == range_list(0, first) + [first] + range_list(first + 1, occurrences.size)
+  prove peers.size > 0 and peers[0] == first
+}
+
 // The mark for someone who attends, in a week that doesn't push them out.
 spec fn plain_mark(person: Person, occurrence: Occurrence?, minutes: Int) -> Mark {
   held = occurrence else return :free

@@ -3,6 +3,7 @@ import zone
 import ./helpers { at, moment_of, person, places, reference_zone, team_with, weekly }
 import ./meetings { Interval }
 import ./people
+import ./zones { Change, Zone }
 
 // 4 January 2027.
 const monday = 20_822
@@ -99,6 +100,26 @@ test "between any two places, at any hour, a few lucky weeks push nobody out and
   }
 
   expect lucky_years > 0
+}
+
+test "one lucky week after the first pushes nobody out, however seldom the meeting comes round" {
+  // Ben's day ends at 17:00. In one week of the year, his clock is an hour back.
+  hours = people.Hours { start: 9 * 60, end: 17 * 60, days: [:tuesday] }
+  for every_weeks in 1..=52 {
+    for lucky in every_weeks..weeks_shown by every_weeks {
+      var clock = Zone.new(0)
+      expect clock.add_change(Change { at: (monday + 7 * lucky) * 1440, offset: -60 })
+      expect clock.add_change(Change { at: (monday + 7 * lucky + 5) * 1440, offset: 0 })
+      var plan = Plan.new()
+      plan.put_person(0, Person { name: "Ana", hours, zone: Zone.new(0) })
+      plan.put_person(1, Person { name: "Ben", hours, zone: clock })
+      meeting = Meeting { ..weekly("Review", "2027-01-05 17:00"), every_weeks }
+      marks = MeetingYear.of(plan, meeting, monday).strips[1].marks
+      for week in 0..weeks_shown by every_weeks {
+        expect marks[week] == if week == lucky { :inside } else { :outside }
+      }
+    }
+  }
 }
 
 type Place = Int where 0 <= it < places.size

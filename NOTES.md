@@ -1,7 +1,6 @@
 # Notes
 
 ## Open questions about the spec
-- **Should one lucky week count as "a few" for a time that comes round only four times a year or fewer?** Its usual figure is then its best week, so one lucky week makes the others look pushed out, which rule 7 would forbid. We follow the figures below, and take "a few" to mean fewer than a quarter of that time's weeks.
 - **Should a call that's still to come ever count as last week's?** The year begins on the first colleague's Monday, but an occurrence goes by its day at home. So at 09:00 on Monday in Sydney, that day's 12:00 call isn't in the table if its home is Los Angeles, where it's on Sunday. We keep that. The alternative is to begin the year at the Monday of whoever is furthest behind, or to let `[` reach last week.
 - **Should hours such as `1pm-9`, `8pm-12` and `2-6pm` be refused, as `9-5` is?** They're saved as 13:00-09:00, 20:00-12:00 and 02:00-18:00, so a call at 03:00 counts as within hours. We keep that, since all hours but those below were to be read as before. The alternative is to refuse hours that have am or pm on one side only, where the other could be either.
 - **Should a colleague's repeated hour be marked `=` once the home time has been decided?** If Berlin's 02:30 is decided, London's cell says `01:30 2nd`, but the strip, the count and `n` pass over it. We take the answer to have settled that week. The alternative is a `=` that stays.
@@ -13,7 +12,7 @@
 4. Every minute outside someone's working hours is counted, and no week that has one looks fine.
 5. A proposal never makes the heaviest total heavier, and I get the totals that it promised.
 6. What I've entered is never lost without my being told.
-7. A few lucky weeks later in the year never make a meeting's ordinary weeks look pushed out.
+7. A few lucky weeks later in the year never make a meeting's ordinary weeks look pushed out. One lucky week, after the year's first at that home time, always counts as a few, however seldom the meeting comes round.
 8. A week that's worse for someone than the year's first at the same home time is always shown as pushed out.
 
 ## Other rules
@@ -27,7 +26,7 @@
 - Working hours that end at or before their start run into the next day, and belong to the day on which they begin. All of a day off is outside working hours.
 - Typed hours are refused if they start before 13:00, their end isn't after their start, and the end's hour has one digit and no am or pm, as in `9-5`. The form stays open at Hours. Hours in a saved plan load as they are.
 - A new colleague attends every meeting.
-- "Pushed out" is worked out for one attendee and one home time, from that time's occurrences in the coming year, leaving out those in which it's skipped or repeated. The first figure is their minutes outside hours at the earliest. The usual figure is a quarter of the way up from the least, rounded up: the 14th of 53, the 7th of 27, the 1st of 4. A week is pushed out if it has more than the lesser of the two, and none is if there's nothing to compare with.
+- "Pushed out" is worked out for one attendee and one home time, from that time's occurrences in the coming year, leaving out those in which it's skipped or repeated. The first figure is their minutes outside hours at the earliest. The usual figure is a quarter of the way up from the least, rounded up, but never lower than the second smallest where there are two or more: the 1st of 1, the 2nd of 2 to 8, the 3rd of 9, the 7th of 27, the 14th of 53. A week is pushed out if it has more than the lesser of the two, and none is if there's nothing to compare with.
 - A time that's listed twice among a meeting's alternating times is one home time. The same clock time on another weekday is a different one.
 - A week that has minutes outside and isn't pushed out is shown as outside hours, or as `=` if it's in that person's repeated hour. A week whose home time has been decided isn't marked `=`, though its cells still say `1st` or `2nd`.
 - A cell that has no room for its number of minutes outside says just `out`.

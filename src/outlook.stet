@@ -57,10 +57,11 @@ spec fn is_at(time: Int, meeting: Meeting, occurrence: Occurrence?) -> Bool {
     and meeting.turns[held.number % meeting.turns.size] == time
 }
 
-// Whether `minutes` is more than the first of `others`, or more than at least a quarter of them.
+// Whether `minutes` is more than the first of `others`, or more than at least two of them that make
+// up at least a quarter.
 spec fn is_unusual(minutes: Int, others: [Int]) -> Bool {
-  others.size > 0
-    and (minutes > others[0] or 4 * others.count(other => other < minutes) >= others.size)
+  better = others.count(other => other < minutes)
+  others.size > 0 and (minutes > others[0] or (better >= 2 and 4 * better >= others.size))
 }
 
 // A week is pushed exactly when it's unusual for its home time. So one that's worse than the first
@@ -105,6 +106,10 @@ pub proof fn blame_is_fair(
   prove range_list(0, occurrences.size)
     == range_list(0, first) + [first] + range_list(first + 1, occurrences.size)
   prove peers.size > 0 and peers[0] == first
+  prove peers.count(peer => peer == lucky) <= 1
+  prove if peers.all(peer => peer == lucky or minutes[peer] >= minutes[week]) {
+    peers.map(peer => minutes[peer]).count(other => other < minutes[week]) <= 1
+  }
 }
 
 // The mark for someone who attends, in a week that doesn't push them out.
@@ -300,7 +305,8 @@ fn minutes_at(
   found
 }
 
-// The lesser of the first week's minutes and the usual ones, which are a quarter of the way up.
+// The lesser of the first week's minutes and the usual ones. Those are a quarter of the way up, but
+// at least the second smallest if there is one, since the smallest may be a lucky week's.
 fn ordinary_minutes(weeks: [Int]) -> Int? {
   claim every minutes: Int {
     (result is some(limit) and minutes > limit) == is_unusual(minutes, weeks)
@@ -308,7 +314,7 @@ fn ordinary_minutes(weeks: [Int]) -> Int? {
 
   first = try weeks.first()
   sorted = weeks.sorted()
-  rank = weeks.size.ceil_div(4)
+  rank = max(weeks.size.ceil_div(4), min(weeks.size, 2))
   usual = sorted[rank - 1]
   prove every minutes: Int {
     (minutes > usual) == (sorted.count(other => other < minutes) >= rank)

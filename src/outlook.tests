@@ -36,8 +36,8 @@ test "a time that's listed twice is compared with all of its own weeks" {
   expect year.strips[1].marks[51..] == [:inside, :pushed]
 }
 
-test "the usual week is the 14th of 53, the 7th of 27 and the 1st of 4" {
-  (count, rank) = each((53, 14), (27, 7), (4, 1))
+test "the usual week is the 1st of 1, the 2nd of 2 to 8, and a quarter of the way up for more" {
+  (count, rank) = each((1, 1), (2, 2), (3, 2), (4, 2), (5, 2), (8, 2), (9, 3), (27, 7), (53, 14))
   expect ordinary_minutes(List.filled_by(count, week => count - week)) == rank
 }
 

@@ -720,6 +720,111 @@ test "the arrows choose a proposal, and Enter accepts the one that's marked" {
   expect desk.state.plan.meetings == [offer.meeting] and desk.state.outlook.totals == offer.totals
 }
 
+test "each of three proposals gives the times and totals that it showed" {
+  colleagues = [("Ana", "0"), ("Bo", "+8"), ("Cy", "-8")]
+  forms = colleagues.map(((name, offset)) => PersonForm { name, offset })
+  var desk = Desk(plan_for(forms, weekly("Sync", "2027-01-06 12:00")))
+  (arrow, times, totals) = each(
+    (up, "00:30", ["3,180", "1,590", "1,590"]),
+    ("", "00:30, 12:30", ["1,620", "2,370", "2,370"]),
+    (down, "00:30, 12:30, 00:30", ["2,100", "2,130", "2,130"]),
+  )
+
+  offer = desk.press("p{arrow}")
+  expect desk.state.mode is :proposing(offers, _) and offers.size == 3
+  expect shows(offer, "▶ {times} ")
+  expect forms.map(form => dialog_line(offer, form.name)[1]) == totals
+  expect totals_on(desk.press("\r")) == totals
+  expect desk.state.plan.meetings[0].times_text() == times
+}
+
+// The words on each line inside the dialog.
+fn dialog_lines(screen: Str) -> List<List<Str>> {
+  screen.lines().filter_map(line => (try line.split_text("│").get(1)).words().list())
+}
+
+// The rest of the dialog's line that begins with this word.
+fn dialog_line(screen: Str, label: Str) -> List<Str> {
+  line = dialog_lines(screen).first_where(words => words.first() == label) else panic("no {label}")
+  copy line[1..]
+}
+
+// Each colleague's total in the table.
+fn totals_on(screen: Str) -> List<Str> {
+  rest = screen.cut_text("Minutes outside/year").1 else panic("the totals are hidden")
+  rest.lines()[0].words().filter(word => not word.starts_with("■"))
+}
+
+// What a cell in the first row says, as in "Sun 01:30 2nd", in a table of four colleagues.
+fn time_in_cell(screen: Str, column: Size) -> Text {
+  left_edge = look.margin_width + 14 * column
+  [time, date] = screen.lines()[5..7].map(line => {
+    line.pad_end(80).char_list()[left_edge..left_edge + 14].map(char => "{char}").join("")
+  }) else panic("a row has two lines")
+
+  suffix = ["1st", "2nd"].first_where(word => time.contains(word)).map(word => " {word}") else ""
+  "{date.trim()[..3]} {time.trim()[..5]}{suffix}"
+}
+
+const four_names = ["Ana", "Ben", "Chitra", "Dai"]
+
+fn plan_across(four: [Place; 4]) -> Plan {
+  var plan = Plan.new()
+  for column, place in four {
+    plan.put_person(column, person(four_names[column], places[place]))
+  }
+
+  plan
+}
+
+type Column = Int where 0 <= it < 4
+
+// This leaves room in the year for three turns.
+type EarlyWeek = Int where 0 <= it <= 50
+
+test "whichever proposal is marked, Enter gives the times and totals that were on the screen" (
+  four: [Place; 4],
+  home: Column,
+  time: calendar.ClockTime,
+  week: EarlyWeek,
+) {
+  var plan = plan_across(four)
+  plan.put_meeting(0, Meeting { ..weekly("Sync", "2027-01-06 00:00"), home, turns: [time] })
+  plan.put_meeting(1, weekly("Other", "2027-01-07 12:00"))
+  var desk = Desk(plan)
+  desk.state.week = week
+  _ = desk.press("p")
+  :proposing(offers, _) = desk.state.mode else return
+
+  for position in 0..offers.size {
+    offer = desk.press(up.repeat(2) + down.repeat(position))
+    lines = dialog_lines(offer)
+    expect lines.find_where(words => words.first() == "▶") == 3 + position
+
+    // A colleague's line has their total now, their total then, and their time for each turn.
+    promises = four_names.map(name => dialog_line(offer, name))
+    expect totals_on(desk.press("\r")) == promises.map(words => words[1])
+
+    (meeting, totals) = (desk.state.plan.meetings[0], desk.state.outlook.totals)
+    heaviest = totals.max() else panic("there are four")
+    expect dialog_line(offer, "▶").join(" ")
+      == "{meeting.times_text()} {heaviest.with_commas()} {totals.sum().with_commas()}"
+    for later in week..week + meeting.turns.size {
+      desk.state.week = later
+      screen = desk.press("")
+      for column, words in promises {
+        times = words[2..].join(" ")
+        expect times.split_text(", ").get(later % meeting.turns.size)
+          == time_in_cell(screen, column)
+      }
+    }
+
+    desk.state.undo()
+    desk.state.week = week
+    _ = desk.press("p")
+  }
+}
+
 // Each is a key or a short run of keys, so that a random list of them gets into every dialog.
 const strokes = [
   up,

@@ -14,6 +14,7 @@
 6. What I've entered is never lost without my being told.
 7. A few lucky weeks later in the year never make a meeting's ordinary weeks look pushed out. One lucky week, after the year's first at that home time, always counts as a few, however seldom the meeting comes round.
 8. A week that's worse for someone than the year's first at the same home time is always shown as pushed out.
+9. What I choose in a dialog is what I get: the times, and any totals, that it showed for that choice.
 
 ## Other rules
 - The coming year is 53 weeks from this Monday, on the first colleague's clock, so it includes the days of this week that have passed. An occurrence belongs to the week of its scheduled day at home.

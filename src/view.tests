@@ -7,6 +7,7 @@ import ./outlook
 import ./people
 import ./plans { Plan }
 import ./proposals
+import ./zones
 
 const up = "\x1b[A"
 const down = "\x1b[B"
@@ -822,6 +823,112 @@ test "whichever proposal is marked, Enter gives the times and totals that were o
     desk.state.undo()
     desk.state.week = week
     _ = desk.press("p")
+  }
+}
+
+// Each colleague's time beside this key in the dialog, as in "Ben Sun 01:30 2nd", in order of name.
+// The first line says whose clock is in question, and a choice gives that one's time first.
+fn times_offered(screen: Str, key: Str) -> List<Text> {
+  lines = dialog_lines(screen)
+  top = lines.find_where(words => words.first() == key) else panic("{key} isn't offered")
+  own = "{lines[0][1].trim_suffix("'s")} {lines[top][2..lines[top].size - 1].join(" ")}"
+  all = "{own}, {lines[top + 1].join(" ")}"
+  all.split_text(", ").map(item => copy item).sorted()
+}
+
+test "a decision starts the meeting at the times that its choice showed" {
+  var desk = Desk(plan_for([zoe, ben], weekly("Watch", "2027-01-10 02:30")))
+  (key, for_zoe, for_ben, row) = each(
+    ("e", "Earlier: Sun 01:30 (UTC-8)", "Sun 09:30", "Watch 01:30 60 out 09:30 60 out"),
+    ("l", "Later: Sun 03:30 (UTC-7)", "Sun 10:30", "Watch 03:30 60 out 10:30 60 out"),
+  )
+
+  question = desk.press("d")
+  expect question.contains("On Zoë's clock, 02:30 is skipped on Sun 14 Mar 2027.")
+  expect shows(question, "{key} {for_zoe}") and times_offered(question, key).has("Ben {for_ben}")
+  expect shows(question, "c Cancel it that week")
+  expect shows(desk.press(key), row)
+}
+
+test "a choice about a typed time starts the meeting at the times that it showed" {
+  var desk = Desk(plan_for([zoe, ben], weekly("Sync", "2027-01-09 17:00")))
+  (key, for_zoe, for_ben, row) = each(
+    ("e", "Sat 17:30", "Earlier: Sun 01:30 1st (UTC+1)", "17:30 60 out 01:30 1st"),
+    ("l", "Sat 18:30", "Later: Sun 01:30 2nd (UTC+0)", "18:30 60 out 01:30 2nd"),
+  )
+
+  expect desk.press("]".repeat(42)).contains("Week of Mon 25 Oct 2027")
+  question = desk.press("{right}1:30\r")
+  expect shows(question, "{key} {for_ben}") and times_offered(question, key).has("Zoë {for_zoe}")
+  expect shows(desk.press(key), row)
+}
+
+// A time that each of the clock's changes in 2027 skips or repeats.
+fn doubtful_times(zone: zones.Zone, minute: u8) -> List<calendar.LocalTime> {
+  zone.changes
+    .filter(change => at("2027-01-11 00:00") < change.at < at("2028-01-01 00:00"))
+    .map(change => {
+      before = zone.offset_at(change.at - 1)
+      change.at + min(before, change.offset) + Int(minute) % (change.offset - before).abs()
+    })
+}
+
+// Answers the open question with `key`, and expects the row to have the times that were beside it.
+fn Desk.expect_choice_kept(edit self, key: Str) {
+  offered = times_offered(@press(""), key)
+  var screen = @press(key)
+
+  // The home clock may repeat that time as well, and then the same times are offered again.
+  if @state.mode is :deciding(_, _) {
+    again = ["e", "l"].filter(other => times_offered(screen, other) == offered)
+    expect again.size == 1
+    screen = @press(again[0])
+  }
+
+  expect List.filled_by(4, column => "{four_names[column]} {time_in_cell(screen, column)}")
+    == offered
+}
+
+test "a typed time that's also repeated at home gives the times that were chosen" {
+  // Ben is in London, and the home is an hour ahead or on the same clock.
+  var plan = team_with([weekly("Release", "2027-10-31 12:00")])
+  plan.put_person(0, person("Ana", each("Europe/Berlin", "Europe/London")))
+  var desk = Desk(plan)
+  _ = desk.press("{right}1:30\r")
+  desk.expect_choice_kept(each("e", "l"))
+}
+
+test "whichever way a question is answered, the row has the times that were beside that key" (
+  four: [Place; 4],
+  home: Column,
+  column: Column,
+  minute: u8,
+) {
+  var plan = plan_across(four)
+  (key, is_typed) = (each("e", "l"), each(true, false))
+  for local in doubtful_times(plan.people[column].zone, minute) {
+    // A time is typed in a row that has any home, or else it's the meeting's own home time.
+    due = if is_typed {
+      noon = calendar.midnight_of(calendar.day_of(local)) + 12 * 60
+      plan.people[home].zone.local_at(noon - plan.people[column].zone.offset_at(noon))
+    } else {
+      local
+    }
+
+    plan.put_meeting(0, Meeting {
+      title: "Sync",
+      home: if is_typed { home } else { column },
+      first_day: calendar.day_of(due),
+      turns: [calendar.clock_time_of(due)],
+      length: 60,
+      every_weeks: 52,
+    })
+
+    var desk = Desk(plan)
+    _ = desk.press(
+      right.repeat(column) + if is_typed { "{calendar.clock_text(local)}\r" } else { "d" }
+    )
+    desk.expect_choice_kept(key)
   }
 }
 

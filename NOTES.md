@@ -1,9 +1,7 @@
 # Notes
 
 ## Open questions about the spec
-- **Should a call that's still to come ever count as last week's?** The year begins on the first colleague's Monday, but an occurrence goes by its day at home. So at 09:00 on Monday in Sydney, that day's 12:00 call isn't in the table if its home is Los Angeles, where it's on Sunday. We keep that. The alternative is to begin the year at the Monday of whoever is furthest behind, or to let `[` reach last week.
-- **Should hours such as `1pm-9`, `8pm-12` and `2-6pm` be refused, as `9-5` is?** They're saved as 13:00-09:00, 20:00-12:00 and 02:00-18:00, so a call at 03:00 counts as within hours. We keep that, since all hours but those below were to be read as before. The alternative is to refuse hours that have am or pm on one side only, where the other could be either.
-- **Should a colleague's repeated hour be marked `=` once the home time has been decided?** If Berlin's 02:30 is decided, London's cell says `01:30 2nd`, but the strip, the count and `n` pass over it. We take the answer to have settled that week. The alternative is a `=` that stays.
+None.
 
 ## Rules that must always hold
 1. Every cell in a row is the same instant, with the right local date.
@@ -17,7 +15,7 @@
 9. What I choose in a dialog is what I get: the times, and any totals, that it showed for that choice.
 
 ## Other rules
-- The coming year is 53 weeks from this Monday, on the first colleague's clock, so it includes the days of this week that have passed. An occurrence belongs to the week of its scheduled day at home.
+- The coming year is 53 weeks from this Monday, on the first colleague's clock, so it includes the days of this week that have passed. An occurrence belongs to the week of its scheduled day at home, even if it's still to come.
 - A meeting recurs on one weekday, every 1 to 52 weeks.
 - A home zone is a colleague's clock. They needn't attend, and can't be removed while it's a meeting's home.
 - A typed time keeps the date that its cell shows, and a typed weekday means the nearest such day. It moves the whole series, or only that turn of a meeting that alternates. Alternating times stay within three days of the first.
@@ -25,11 +23,11 @@
 - `h` keeps the instant that's shown, while changing the home in the form keeps the clock time. It's refused in a week whose home time is skipped or repeated, and asks if the new home repeats the time.
 - The cursor follows an occurrence that `h` or a typed time puts in another week. If that's outside the coming year, the cursor stops at the year's first or last week, and the row shows that week's occurrence, or else the next. If that's a different one, a warning says so.
 - Working hours that end at or before their start run into the next day, and belong to the day on which they begin. All of a day off is outside working hours.
-- Typed hours are refused if they start before 13:00, their end isn't after their start, and the end's hour has one digit and no am or pm, as in `9-5`. The form stays open at Hours. Hours in a saved plan load as they are.
+- A time without am or pm is on the 24-hour clock, on either side of a range. Typed hours are refused if they start before 13:00, their end isn't after their start, and the end's hour has one digit and no am or pm, as in `9-5`. The form stays open at Hours. Hours in a saved plan load as they are.
 - A new colleague attends every meeting.
 - "Pushed out" is worked out for one attendee and one home time, from that time's occurrences in the coming year, leaving out those in which it's skipped or repeated. The first figure is their minutes outside hours at the earliest. The usual figure is a quarter of the way up from the least, rounded up, but never lower than the second smallest where there are two or more: the 1st of 1, the 2nd of 2 to 8, the 3rd of 9, the 7th of 27, the 14th of 53. A week is pushed out if it has more than the lesser of the two, and none is if there's nothing to compare with.
 - A time that's listed twice among a meeting's alternating times is one home time. The same clock time on another weekday is a different one.
-- A week that has minutes outside and isn't pushed out is shown as outside hours, or as `=` if it's in that person's repeated hour. A week whose home time has been decided isn't marked `=`, though its cells still say `1st` or `2nd`.
+- A week that has minutes outside and isn't pushed out is shown as outside hours, or as `=` if it's in that person's repeated hour. Deciding the home time settles that week, so it isn't marked `=` for anyone, though its cells still say `1st` or `2nd`.
 - A cell that has no room for its number of minutes outside says just `out`.
 - A colleague's repeated hour is marked `1st` or `2nd`, and needs no decision when the home time is clear. A decision is asked for whenever a skipped or repeated time is typed, or is a meeting's home time.
 - An answer about a skipped or repeated time is for that one occurrence. It's asked again if the time is typed again in any cell or week, or if the time, the home or the clock change is edited, even if that's later changed back. Undecided and canceled weeks add nothing to the totals.

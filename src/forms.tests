@@ -23,6 +23,17 @@ test "hours may end at 24:00" {
     == "09:00-00:00"
 }
 
+test "a time without am or pm is on the 24-hour clock, on either side of a range" {
+  (typed, shown) = each(
+    ("2-6pm", "02:00-18:00"),
+    ("1pm-9", "13:00-09:00"),
+    ("8pm-12", "20:00-12:00"),
+    ("2pm-6pm", "14:00-18:00"),
+  )
+
+  expect with_hours(typed).read().hours.times_text() == shown
+}
+
 test "hours that can mean only one thing are read, and their form can be saved again" {
   (typed, shown) = each(
     ("9-17", "09:00-17:00"),

@@ -105,6 +105,18 @@ test "the year moves on when Monday comes for the first colleague" {
   expect desk.press("").contains("Week of Mon 18 Jan 2027 (2 of 53)")
 }
 
+test "a call that's on Sunday at home is last week's once the first colleague's Monday begins" {
+  // It's 09:00 on Monday 11 January in Sydney, three hours before the call.
+  var plan = Plan.new()
+  plan.put_person(0, person("Dai", "Australia/Sydney"))
+  plan.put_person(1, person("Zoë", "America/Los_Angeles"))
+  plan.put_meeting(0, Meeting { ..weekly("Call", "2027-01-10 17:00"), home: 1 })
+  var desk = Desk(plan)
+  expect shows(desk.press(""), "Mon 11 Jan Sun 10 Jan ⌂")
+  desk.state.set_time(at("2027-01-10 22:00"))
+  expect shows(desk.press(""), "Mon 18 Jan Sun 17 Jan ⌂")
+}
+
 test "there's a reminder when the year reaches past the dates that were entered" {
   // The last changes are in 2028, and New York's are the first to be missed, on 11 March 2029.
   var desk = desk_with_sync()
@@ -503,6 +515,14 @@ test "a skipped time is raised until it's decided, and the answer can be changed
   decided = desk.press("dl")
   expect shows(decided, "Release 03:30 60 out 07:30") and not decided.contains("Press d")
   expect shows(desk.press("]dc"), "Release canceled canceled")
+}
+
+test "deciding the home time settles the week, even in a colleague's repeated hour" {
+  var plan = team_with([weekly("Release", "2027-01-10 02:30")])
+  plan.put_person(0, person("Ana", "Europe/Berlin"))
+  var desk = Desk(plan)
+  expect shows(desk.press("dcdl"), "Release 02:30 2nd out 01:30 2nd out")
+  expect desk.press("n").contains("No clock change troubles Release")
 }
 
 test "d asks about the selected meeting before another" {

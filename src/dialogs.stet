@@ -124,6 +124,7 @@ fn person_dialog(edit state: App, index: Size, take form: PersonForm) {
       input(:person_name, edit form.name, ""),
       input(:hours, edit form.hours, "On their own clock. A night shift is 22:00-06:00."),
       input(:days, edit form.days, ""),
+      input(:never_hours, edit form.never_hours, "Any day, such as 23:00-06:00. Blank for none."),
       input(:offset, edit form.offset, "Such as -8 or +5:30, before the first change below."),
       input(:changes, edit form.changes, changes_hint, max_rows: 6),
     ]

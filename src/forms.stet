@@ -3,13 +3,14 @@ import unicode
 import ./calendar { Day, LocalTime }
 import ./entry
 import ./meetings { Interval, Meeting }
-import ./people { Hours, Length, Person }
+import ./people { DailyRange, Hours, Length, Person }
 import ./zones { Change, Offset, Zone }
 
 pub table Field | label: Str {
   person_name   | "Name"
   hours         | "Hours"
   days          | "Days"
+  never_hours   | "Never"
   offset        | "UTC offset"
   changes       | "Clock changes"
   title         | "Title"
@@ -29,6 +30,7 @@ pub data PersonForm {
   name: Text = "",
   hours: Text = "09:00-17:00",
   days: Text = "Mon-Fri",
+  never_hours: Text = "",
   offset: Text = "",
   changes: Text = "",
 }
@@ -38,6 +40,7 @@ pub fn PersonForm.of(person: Person) -> PersonForm {
     name: person.name,
     hours: person.hours.times_text(),
     days: entry.weekdays_text(person.hours.days),
+    never_hours: person.never_hours?.text() else "",
     offset: zones.offset_text(person.zone.first_offset),
     changes: List
       .filled_by(person.zone.changes.size, index => change_text(person.zone, index))
@@ -64,29 +67,47 @@ pub fn PersonForm.read(self) -> Person {
   name = unicode.trim(@name)
   if name.is_empty() { fail mistake(:person_name, "Type a name.") }
 
-  (start, end) = read_hours(@hours)
+  shift = read_range(:hours, @hours)
   days = entry.weekdays(@days) else fail mistake(:days, "Type days such as Mon-Fri, or Mon, Wed.")
+  never_hours = read_never_hours(@never_hours, shift)
   first_offset = entry.offset(@offset)
     else fail mistake(:offset, "Type an offset from -12 to +14, such as -8 or +5:30.")
 
-  Person { name, hours: Hours { start, end, days }, zone: read_zone(first_offset, @changes) }
+  hours = Hours { start: shift.start, end: shift.end, days }
+  Person { name, hours, never_hours, zone: read_zone(first_offset, @changes) }
 }
 
-fn read_hours(text: Str) -> (calendar.ClockTime, calendar.ClockTime) {
+fn read_never_hours(text: Str, shift: DailyRange) -> DailyRange? {
+  if unicode.trim(text).is_empty() { return none }
+  range = read_range(:never_hours, text)
+  if range.overlaps(shift) {
+    fail mistake(:never_hours, "Never can't overlap Hours, which are {shift.text()}.")
+  }
+
+  range
+}
+
+fn read_range(field: Field, text: Str) -> DailyRange {
+  is_never = field is :never_hours
+  example = if is_never { "23:00-06:00" } else { "09:00-17:30" }
   (from, rest) = text.cut('-')
   to = rest else ""
   (some(start), some(end)) = (entry.clock_time(from), entry.time_or_day_end(to))
-    else fail mistake(:hours, "Type hours such as 09:00-17:30.")
+    else fail mistake(field, "Type hours such as {example}.")
 
   // "9-5" may end that afternoon or the next morning, so it isn't guessed.
   if start < 13 * 60 and end <= start and entry.has_bare_hour(to) {
     fail mistake(
-      :hours,
-      "Type 09:00-17:00 or 9am-5pm, or two digits for a shift that ends the next morning.",
+      field,
+      if is_never {
+        "Type 23:00-06:00 or 11pm-6am, since that end could be am or pm."
+      } else {
+        "Type 09:00-17:00 or 9am-5pm, or two digits for a shift that ends the next morning."
+      },
     )
   }
 
-  (start, calendar.clock_time_of(end))
+  DailyRange { start, end: calendar.clock_time_of(end) }
 }
 
 // A clock change as it was typed.

@@ -101,6 +101,49 @@ test "any saved hours can be opened and saved again" (
   expect PersonForm.of(before).read() == before
 }
 
+fn with_never(never_hours: Str) -> PersonForm {
+  PersonForm { name: "Eve", offset: "0", never_hours }
+}
+
+test "Never hours may be blank or touch the working ones, and their form can be saved again" {
+  (typed, shown) = each(
+    ("", ""),
+    (" ", ""),
+    ("17:00-09:00", "17:00-09:00"),
+    ("11pm-6am", "23:00-06:00"),
+    ("22-24", "22:00-00:00"),
+  )
+
+  saved = with_never(typed).read()
+  expect PersonForm.of(saved).never_hours == shown and PersonForm.of(saved).read() == saved
+}
+
+test "Never hours are refused as Hours are, even if they'd leave the working ones alone" {
+  form = PersonForm { ..with_never(each("11-6", "23", "23-25", "24-6", "night")), hours: "7-10" }
+  expect form.read() fails Mistake { field: :never_hours, .. }
+}
+
+test "Never hours are refused exactly if they share a clock minute with the working ones" {
+  ranges = List.filled_by(64, index => DailyRange { start: index / 8 * 180, end: index % 8 * 180 })
+  for shift in ranges {
+    for range in ranges {
+      form = PersonForm { ..with_never(range.text()), hours: shift.text(), days: "Wed" }
+      if hours_in(range).any(hour => hours_in(shift).has(hour)) {
+        expect form.read() fails Mistake { field: :never_hours, .. }
+      } else {
+        expect form.read().never_hours == range
+      }
+    }
+  }
+}
+
+// The hours that a clock shows on its way from the start of a range to its end.
+fn hours_in(range: DailyRange) -> List<Int> {
+  var hours: List<Int> = [range.start / 60]
+  while (hours[0] + hours.size) % 24 != range.end / 60 { hours.push((hours[0] + hours.size) % 24) }
+  hours
+}
+
 test "a mistake is blamed on its field" {
   good = with_changes("")
   expect PersonForm { ..good, name: " " }.read() fails Mistake { field: :person_name, .. }

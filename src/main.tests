@@ -4,6 +4,7 @@ import system { FakeDisk, FakeEnv, FakeLog, FakeStdin, FakeStdout }
 import tasks
 import unix { FakeTerminal }
 import extra/tui
+import ./forms
 import ./helpers { team_with }
 import ./plans
 
@@ -15,7 +16,7 @@ with Env = FakeEnv.new(),
   Stdout, Console = FakeStdout.new(),
   Terminal = FakeTerminal.new()
 
-const add_eve = "cEve\t\t\t+2\r"
+const add_eve = "cEve\t\t\t\t+2\r"
 
 fn saved_names() -> List<Text> {
   storage.load("meetings.json").people.map(person => person.name)
@@ -64,13 +65,23 @@ test "the plan is there at the next start" {
   run_as_written()
   Stdin.after(1s, "{add_eve}q")
   expect main() == 0
-  Stdin.after(1s, "cFinn\t\t\t-3\rq")
+  Stdin.after(1s, "cFinn\t\t\t\t-3\rq")
   expect main() == 0 and saved_names() == ["Eve", "Finn"]
+}
+
+test "Never hours are there at the next start" {
+  run_as_written()
+  Stdin.after(1s, "cEve\t\t\t11pm-6am\t0\rq")
+  expect main() == 0
+  Stdin.after(1s, "C")
+  Stdin.after(2s, "\x03")
+  expect main() == 130 and Stdout.out.contains("Edit colleague")
+  expect forms.PersonForm.of(storage.load("meetings.json").people[0]).never_hours == "23:00-06:00"
 }
 
 test "Alt-Enter starts a new line of clock changes, and doesn't throw the form away" {
   run_as_written()
-  Stdin.after(1s, "cEve\t\t\t+2\t2027-04-30 00:00 +3\x1b\r2027-10-29 00:00 +2\r")
+  Stdin.after(1s, "cEve\t\t\t\t+2\t2027-04-30 00:00 +3\x1b\r2027-10-29 00:00 +2\r")
   Stdin.after(2s, "\x03")
   _ = main()
   expect storage.load("meetings.json").people.map(person => person.zone.changes.size) == [2]
@@ -81,20 +92,20 @@ test "no key that's pressed with Alt loses what's in a form, or reaches the tabl
   key = each("abcdefghijklmnopqrstuvwxyz0123456789 .\r\x7f".char_list())
 
   // It's pressed in the empty list of clock changes, where it has nothing to delete.
-  Stdin.after(1s, "{add_eve}cFinn\t\t\t-3\t\x1b{key}\r")
+  Stdin.after(1s, "{add_eve}cFinn\t\t\t\t-3\t\x1b{key}\r")
   Stdin.after(2s, "\x03")
   expect main() == 130 and saved_names() == ["Eve", "Finn"]
 }
 
 test "Esc by itself closes a form" {
   run_as_written()
-  Stdin.after(1s, "cEve\t\t\t+2\x1b")
+  Stdin.after(1s, "cEve\t\t\t\t+2\x1b")
   Stdin.after(1200ms, "q")
   expect main() == 0 and saved_names().is_empty()
 }
 
 // A test begins at 09:00 UTC on Monday 1 March 2027, when it's still Sunday for Sam.
-const add_sam = "cSam\t\t\t-11\r"
+const add_sam = "cSam\t\t\t\t-11\r"
 
 // The first date that a new meeting is given after these keys, which is this week's Monday.
 fn monday_after(keys: Str) -> Text {
@@ -126,7 +137,7 @@ test "the new week is drawn without waiting for another key" {
 test "whichever edit changes the first colleague's clock, the year follows at once" {
   run_as_written()
   (keys, monday) = each(
-    ("{add_eve}C\t\t\t\x15-11\r", "Mon 22 Feb"),
+    ("{add_eve}C\t\t\t\t\x15-11\r", "Mon 22 Feb"),
     ("{add_eve}{add_sam}\x1b[Dxc", "Mon 22 Feb"),
     ("{add_sam}{add_eve}\x1b[Dxc", "Mon 1 Mar"),
     ("{add_sam}{add_eve}\x1b[Dxcu", "Mon 22 Feb"),

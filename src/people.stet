@@ -1,4 +1,4 @@
-// A colleague, and how much of a meeting falls outside their working hours.
+// A colleague, and how a meeting falls in their working hours and their Never hours.
 import ./calendar { ClockTime, Instant, LocalTime, Weekday, minutes_per_day }
 import ./zones { Zone }
 
@@ -8,7 +8,35 @@ pub type Length = Int where 1 <= it <= minutes_per_day
 // A shift begins at `start` on each of `days`. If `end` isn't after `start`, it's on the next day.
 pub data Hours { start: ClockTime, end: ClockTime, days: List<Weekday> }
 
-pub data Person { name: Text, hours: Hours, zone: Zone }
+// The same times on every day. If `end` isn't after `start`, it's on the next day.
+pub data DailyRange { start: ClockTime, end: ClockTime }
+
+pub data Person { name: Text, hours: Hours, never_hours: DailyRange? = none, zone: Zone }
+
+// Whether the minute that begins at `local` is in the range.
+pub spec fn DailyRange.includes(self, local: Int) -> Bool {
+  time = local.floor_mod(minutes_per_day)
+  if @start < @end { @start <= time < @end } else { time >= @start or time < @end }
+}
+
+fn DailyRange.length(self) -> Length { (@end - @start - 1).floor_mod(minutes_per_day) + 1 }
+
+// Whether any of the `length` minutes from `time` is in the range.
+fn DailyRange.meets(self, time: ClockTime, length: Length) -> Bool {
+  claim result == any minute in 0..length { @includes(time + minute) }
+
+  until_start = (@start - time).floor_mod(minutes_per_day)
+  prove @includes(time + until_start)
+  (time - @start).floor_mod(minutes_per_day) < @length() or until_start < length
+}
+
+// Whether the two have a clock minute in common, which they don't if they only touch.
+pub fn DailyRange.overlaps(self, other: DailyRange) -> Bool {
+  claim result == any time: ClockTime { @includes(time) and other.includes(time) }
+
+  prove @includes(@start) and other.includes(other.start)
+  @meets(other.start, other.length())
+}
 
 // Whether `local` is in the shift that begins on `day`. Day 4 was a Monday.
 pub spec fn Hours.is_in_shift(self, day: Int, local: Int) -> Bool {
@@ -85,6 +113,6 @@ pub fn Person.minutes_outside(self, start: Instant, length: Length) -> Int {
 }
 
 // As in "09:00-17:00".
-pub fn Hours.times_text(self) -> Text {
-  "{calendar.clock_text(@start)}-{calendar.clock_text(@end)}"
-}
+pub fn DailyRange.text(self) -> Text { "{calendar.clock_text(@start)}-{calendar.clock_text(@end)}" }
+
+pub fn Hours.times_text(self) -> Text { DailyRange { start: @start, end: @end }.text() }

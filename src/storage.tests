@@ -53,3 +53,10 @@ const example: [u8] = embed "../examples/team.json"
 test "the example that README.md starts with can be read" {
   expect decode(example)?.people.size == 4
 }
+
+test "a plan that was saved before there were Never hours loads with none" {
+  hours = `{"start": 540, "end": 1020, "days": ["monday"]}`
+  eve = "\{\"name\": \"Eve\", \"hours\": {hours}, \"zone\": {`{"first_offset": 0, "changes": []}`}}"
+  plan = decode("\{\"people\": [{eve}], \"meetings\": []}".bytes) else panic("it isn't empty")
+  expect plan.people.map(person => person.never_hours) == [none]
+}

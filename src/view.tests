@@ -130,7 +130,7 @@ test "there's a reminder when the year reaches past the dates that were entered"
 
 test "a colleague is added with a form" {
   var desk = desk_with_sync()
-  screen = desk.press("cEve\t{clear}8-16\t\t+2\t2027-04-30 00:00 +3\r")
+  screen = desk.press("cEve\t{clear}8-16\t\t\t+2\t2027-04-30 00:00 +3\r")
   expect shows(screen, "Ben Chitra Dai Eve") and shows(screen, "03:00 60 out 18:00 60 out")
 }
 
@@ -142,16 +142,40 @@ test "a form with a mistake stays open, at the field to mend" {
 
 test "hours such as 9-5 are refused, and the form stays open at Hours" {
   var desk = desk_with_sync()
-  screen = desk.press("cEve\t{clear}{each("9-5", "8:30-5:30", "9am-5", "9-9")}\t\t+2\r")
+  screen = desk.press("cEve\t{clear}{each("9-5", "8:30-5:30", "9am-5", "9-9")}\t\t\t+2\r")
   expect desk.state.plan == desk_with_sync().state.plan
   expect screen.contains("Type 09:00-17:00 or 9am-5pm, or two digits for a shift that ends the")
   expect screen.contains("morning.") and screen.contains("Esc cancel")
   expect shows(desk.press("{clear}8-16\r"), "09:00-17:00 08:00-16:00")
 }
 
+test "Never is refused with a reason, and the form stays open there" {
+  (typed, reason) = each(
+    ("22:00-09:30", "Never can't overlap Hours, which are 09:00-17:00."),
+    ("12:00-13:00", "Never can't overlap Hours"),
+    ("00:00-00:00", "Never can't overlap Hours"),
+    ("11-6", "Type 23:00-06:00 or 11pm-6am"),
+  )
+
+  var desk = Desk(Plan.new())
+  screen = desk.press("cEve\t\t\t{typed}\t0\r")
+  expect screen.contains(reason) and screen.contains("Esc cancel")
+  expect desk.state.plan == Plan.new()
+  _ = desk.press("{clear}17:00-09:00\r")
+  expect desk.state.plan.people[0].never_hours?.text() == "17:00-09:00"
+}
+
+test "Hours that reach into Never are refused, until Never is changed or blanked" {
+  var desk = Desk(Plan.new())
+  screen = desk.press("cEve\t\t\t11pm-6am\t0\rC\t{clear}05:00-13:00\r")
+  expect screen.contains("Never can't overlap Hours, which are 05:00-13:00.")
+  expect shows(desk.press("{clear}{each("", "23-5")}\r"), "05:00-13:00")
+    and desk.state.mode is :table
+}
+
 test "editing the home colleague's offset keeps the meeting's clock time" {
   var desk = desk_with_sync()
-  expect shows(desk.press("C\t\t\t{clear}-6\t{clear}\r"), "Sync 11:00 17:00")
+  expect shows(desk.press("C\t\t\t\t{clear}-6\t{clear}\r"), "Sync 11:00 17:00")
 }
 
 test "Esc leaves a colleague as they were" {
@@ -646,8 +670,8 @@ test "an answer stays through edits that leave its question alone, and undo brin
     "M party\t\t\t\t{clear}30\r",
     "M\t\t{clear}2027-01-03\r",
     "M\t\t\t{clear}9:00, 2:30\r",
-    "C\t{clear}8-16\t\t\t, 2029-03-11 02:00 -4\r",
-    "{right}C\t\t\t\t{clear}\r",
+    "C\t{clear}8-16\t\t\t\t, 2029-03-11 02:00 -4\r",
+    "{right}C\t\t\t\t\t{clear}\r",
     "4:00\ru",
   )
   expect not desk.press(keys).contains("Press d") and desk.state.mode is :table
@@ -681,8 +705,8 @@ const retimings = [
   "M\t\t\t{clear}2:30\r",
   "M\t\t\t{clear}1:30, 2:30\r",
   "M\t\t\t\t\t{clear}3\r",
-  "C\t\t\t{clear}-5\t{clear}\r",
-  "C\t\t\t{clear}-5\t{clear}2027-03-14 02:00 -4, 2027-11-07 02:00 -5\r",
+  "C\t\t\t\t{clear}-5\t{clear}\r",
+  "C\t\t\t\t{clear}-5\t{clear}2027-03-14 02:00 -4, 2027-11-07 02:00 -5\r",
 ]
 
 test "whatever is edited, no answer outlives its question, to be used again later" (
@@ -972,7 +996,7 @@ const strokes = [
   "9",
   "c",
   "C",
-  "cEve\t\t\t+14\r",
+  "cEve\t\t\t\t+14\r",
   "m",
   "M",
   "mCall\t\t\t9, 21\r",

@@ -4,7 +4,7 @@ import tzdata
 import zone
 import ./calendar { Instant }
 import ./meetings { Meeting }
-import ./people { Hours, Person }
+import ./people { DailyRange, Hours, Person }
 import ./plans { Plan }
 import ./zones { Change, Zone }
 
@@ -68,5 +68,63 @@ pub fn team_with(rows: [Meeting]) -> Plan {
   plan.put_person(2, person("Chitra", "Asia/Kolkata"))
   plan.put_person(3, person("Dai", "Australia/Sydney"))
   for row, meeting in rows { plan.put_meeting(row, meeting) }
+  plan
+}
+
+// Three colleagues with three meetings, for tests to generate. The meetings are around the turn of
+// the week, when clocks change, so they often clash across it and have times that are in doubt.
+pub data Crowd { guests: [Guest; 3], calls: [Call; 3] }
+
+pub data Guest { place: Int where 0 <= it < places.size, never_hours: Int where 0 <= it < 4 }
+
+pub data Call {
+  home: Int where 0 <= it < 3,
+  first_week: Int where -2 <= it <= 1,
+  is_on_monday: Bool,
+  half_hours: [HalfHour; 2],
+  second_turn: Int where 0 <= it < 6,
+  length: Int where 0 <= it < 5,
+  every_weeks: Int where 1 <= it <= 3,
+  excused: Int where 0 <= it < 6,
+  answer: meetings.Answer?,
+}
+
+pub type HalfHour = Int where 0 <= it < 48
+
+pub fn Crowd.plan(self) -> Plan {
+  var plan = Plan.new()
+  for column, guest in @guests {
+    ranges = [(23, 6), (2, 3), (18, 9)]
+    never_hours = ranges.get(guest.never_hours)
+      .map(((from, to)) => DailyRange { start: from * 60, end: to * 60 })
+    plan.put_person(column, Person { ..person("Guest {column}", places[guest.place]), never_hours })
+  }
+
+  sunday = calendar.day_of(at("2027-01-03 00:00"))
+  for row, call in @calls {
+    var turns: meetings.Turns = [call.half_hours[0] * 30]
+    if [0, -3, 3].get(call.second_turn) is some(days) {
+      turns.push(days * 1440 + call.half_hours[1] * 30)
+    }
+
+    var meeting = Meeting {
+      title: "Call {row}",
+      home: call.home,
+      first_day: sunday + 7 * call.first_week + if call.is_on_monday { 1 } else { 0 },
+      turns,
+      length: [60, 31, 180, 480, 1440][call.length],
+      every_weeks: call.every_weeks,
+      absent: if call.excused < 3 { [call.excused] } else { [] },
+    }
+
+    for number in 0..60 {
+      if call.answer is some(answer) and plan.occurrence(meeting, number).doubt is some(doubt) {
+        meeting.decide(doubt, answer)
+      }
+    }
+
+    plan.put_meeting(row, meeting)
+  }
+
   plan
 }

@@ -1,6 +1,7 @@
 // How the meetings fall for each colleague in each week of the coming year.
 import ./calendar { Day, Week, weeks_shown }
 import ./cells
+import ./conflicts { Conflicts }
 import ./meetings { Meeting, Occurrence, Turn }
 import ./people { Person }
 import ./plans { Plan }
@@ -27,7 +28,8 @@ pub data MeetingYear { occurrences: List<Occurrence?>, strips: List<Strip> }
   where occurrences.size == weeks_shown
 
 // There's a year for each meeting, and a total of minutes outside hours for each colleague.
-pub data Outlook { years: List<MeetingYear>, totals: List<Int> }
+// `conflicts[row][week]` are those of that meeting's occurrence in that week.
+pub data Outlook { years: List<MeetingYear>, totals: List<Int>, conflicts: List<List<Conflicts>> }
 
 // The meeting's occurrence in the week that begins on `monday`, by its home clock.
 pub spec fn held_in(plan: Plan, meeting: Meeting, monday: Day) -> Occurrence? {
@@ -152,7 +154,17 @@ pub fn Outlook.of(plan: Plan, monday: Day) -> Outlook {
     every strip in year.strips { strip.minutes.sum() >= 0 }
   }
 
-  Outlook { years, totals }
+  Outlook {
+    years,
+    totals,
+    conflicts: List.filled_by(years.size, row => conflicts.find(plan, row, years[row].occurrences)),
+  }
+}
+
+pub fn Outlook.conflict_weeks(self, row: Size) -> List<Week> {
+  List
+    .filled_by(weeks_shown, week => Week(week))
+    .filter(week => not @conflicts[row][week].is_empty())
 }
 
 pub fn MeetingYear.of(plan: Plan, meeting: Meeting, monday: Day) -> MeetingYear {

@@ -112,6 +112,19 @@ pub fn Person.minutes_outside(self, start: Instant, length: Length) -> Int {
   outside
 }
 
+// Each minute goes by what the clock shows then, on any day of the week.
+pub fn Person.is_in_never_hours(self, start: Instant, length: Length) -> Bool {
+  range = @never_hours else return false
+  var done = 0
+  while done < length {
+    run = @zone.steady_minutes(start + done, length - done)
+    if range.meets(calendar.clock_time_of(@zone.local_at(start + done)), run) { return true }
+    done += run
+  }
+
+  false
+}
+
 // As in "09:00-17:00".
 pub fn DailyRange.text(self) -> Text { "{calendar.clock_text(@start)}-{calendar.clock_text(@end)}" }
 

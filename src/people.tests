@@ -47,3 +47,14 @@ test "counting in runs agrees with counting each minute" (hours: Hours, lead: u1
     expect eve.minutes_outside(start, length) == is_working.count(working => not working)
   }
 }
+
+test "Never hours go by whatever the clock shows, on a day off too" {
+  never_hours = DailyRange { start: 2 * 60, end: 3 * 60 }
+  eve = Person { ..person("Eve", "America/New_York"), never_hours }
+  expect eve.is_in_never_hours(at(each("2027-03-07 06:01", "2027-03-07 07:59")), 60)
+  expect not eve.is_in_never_hours(at(each("2027-03-07 06:00", "2027-03-07 08:00")), 60)
+
+  // Her clock skips that hour in March, and goes back just as it would begin in November.
+  expect not eve.is_in_never_hours(at(each("2027-03-14 05:00", "2027-11-07 04:00")), 180)
+  expect eve.is_in_never_hours(at("2027-11-07 04:00"), 181)
+}

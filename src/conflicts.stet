@@ -1,0 +1,69 @@
+// Finds what someone can't attend: an occurrence in their Never hours, or in another of their
+// meetings. Where there's a `meeting` beside a `row`, it stands in for the plan's meeting there.
+import ./calendar { Instant }
+import ./meetings { Meeting, Occurrence }
+import ./people { Length }
+import ./plans { Plan }
+
+// Why one person can't attend. A clash is with the meeting in that row.
+pub type Cause = never_hours | clash(Size)
+
+// One occurrence's conflicts: the attendees who are in their Never hours, and the rows of the
+// meetings that need one of its attendees at the same time.
+pub data Conflicts { in_never_hours: List<Size> = [], clashes: List<Size> = [] }
+
+pub fn Conflicts.is_empty(self) -> Bool { @in_never_hours.is_empty() and @clashes.is_empty() }
+
+// Returns the conflicts of each of these occurrences of the meeting in `row`.
+pub fn find(plan: Plan, row: Size, occurrences: [Occurrence?]) -> List<Conflicts> {
+  (meeting, rivals) = (plan.meetings[row], rivals_of(plan, row))
+  occurrences.map(occurrence => {
+    if occurrence is some(held) and held.start is :at(start) {
+      Conflicts.at(plan, meeting, rivals, start)
+    } else {
+      Conflicts {}
+    }
+  })
+}
+
+// The rows of the other meetings that have an attendee in common with this one.
+fn rivals_of(plan: Plan, row: Size) -> List<Size> {
+  attendees = plan.meetings[row].attendees(plan.people.size)
+  List.filled_by(plan.meetings.size, other => Size(other)).filter(other => {
+    other != row and attendees.any(column => plan.meetings[other].includes(column))
+  })
+}
+
+fn Conflicts.at(plan: Plan, meeting: Meeting, rivals: [Size], start: Instant) -> Conflicts {
+  Conflicts {
+    in_never_hours: meeting.attendees(plan.people.size)
+      .filter(column => plan.people[column].is_in_never_hours(start, meeting.length)),
+    clashes: rivals.filter(other => {
+      not numbers_during(plan, plan.meetings[other], start, meeting.length).is_empty()
+    }),
+  }
+}
+
+// The meeting's occurrences that take up any of the `length` minutes from `start`, in any week.
+fn numbers_during(plan: Plan, meeting: Meeting, start: Instant, length: Length) -> List<Size> {
+  // A turn, an offset and a length add up to less than a week, in either direction.
+  day = calendar.day_of(start)
+  var found = List<Size>()
+  for number in meeting.first_number_from(day - 6)..meeting.first_number_from(day + 7) {
+    if plan.occurrence(meeting, number).start is :at(other_start)
+        and other_start < start + length
+        and start < other_start + meeting.length {
+      found.push(number)
+    }
+  }
+
+  found
+}
+
+// Why this colleague can't attend the occurrence of `meeting`, with their Never hours first.
+pub fn Conflicts.causes_for(self, plan: Plan, meeting: Meeting, column: Size) -> List<Cause> {
+  if not meeting.includes(column) { return [] }
+  clashes =
+    @clashes.filter(other => plan.meetings[other].includes(column)).map(other => Cause.clash(other))
+  if @in_never_hours.has(column) { [Cause.never_hours] + clashes } else { clashes }
+}

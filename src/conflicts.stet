@@ -5,6 +5,8 @@ import ./meetings { Meeting, Occurrence }
 import ./people { Length }
 import ./plans { Plan }
 
+pub const symbol = "#"
+
 // Why one person can't attend. A clash is with the meeting in that row.
 pub type Cause = never_hours | clash(Size)
 

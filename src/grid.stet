@@ -3,9 +3,10 @@ import extra/tui { Frame, Style }
 import ./app { App }
 import ./calendar
 import ./cells { Cell }
+import ./conflicts { Cause }
 import ./look { margin_width, put_padded }
-import ./meetings { Meeting, Occurrence }
-import ./outlook { Mark, MeetingYear }
+import ./meetings { Meeting }
+import ./outlook { Mark, Outlook }
 import ./people { Person }
 import ./zones
 
@@ -30,11 +31,11 @@ pub fn height_within(room: Int, state: App) -> Size {
 }
 
 pub fn draw(edit frame: Frame, state: App) {
-  columns = columns_for(state, frame.columns)
-  draw_header(edit frame, state, columns)
-
   room = (frame.rows - header_height - totals_height) / row_height
   rows = look.visible(state.plan.meetings.size, room, state.row)
+  columns = columns_for(state, rows, frame.columns)
+  draw_header(edit frame, state, columns)
+
   for row in rows.first..rows.end {
     draw_row(edit frame, state, columns, row, header_height + (row - rows.first) * row_height)
   }
@@ -49,11 +50,20 @@ pub fn draw(edit frame: Frame, state: App) {
   draw_position(edit frame, 1, "Meetings", rows, state.plan.meetings.size)
 }
 
-fn columns_for(state: App, screen_width: Size) -> Columns {
+fn columns_for(state: App, rows: look.Visible, screen_width: Size) -> Columns {
+  // A cell such as "01:30 2nd never" has nothing that it can leave out, so the columns widen for
+  // it.
+  var needed: Size = min_column_width
+  for row in rows.first..rows.end {
+    for text in cell_texts(state, row, min_column_width - 1) {
+      needed = max(needed, text.time.size + 1)
+    }
+  }
+
   room = screen_width - margin_width
-  visible = look.visible(state.plan.people.size, room / min_column_width, state.column)
+  visible = look.visible(state.plan.people.size, room / needed, state.column)
   width = room / max(visible.end - visible.first, 1)
-  Columns { visible, width: width.clamp(min_column_width, max_column_width) }
+  Columns { visible, width: width.clamp(needed, max_column_width) }
 }
 
 // Says which part of a list is on the screen, if it doesn't all fit.
@@ -88,13 +98,13 @@ fn draw_row(edit frame: Frame, state: App, columns: Columns, row: Size, top: Int
   meeting = state.plan.meetings[row]
   is_this_week = meeting.number_in_week(state.selected_monday()) is not none
   title_style = if row == state.row { look.selected } else { look.strong }
-  (badge, badge_style) = badge_for(state.outlook.years[row])
+  (badge, badge_style) = badge_for(state.outlook, row)
   put_padded(edit frame, 1, top, margin_width - 2 - badge.size, meeting.title, title_style)
   frame.put(margin_width - 1 - badge.size, top, badge, badge_style)
   note = if is_this_week { pattern_text(meeting) } else { "not this week; next:" }
   put_padded(edit frame, 1, top + 1, margin_width - 1, note, look.muted)
 
-  texts = cell_texts(state, meeting, state.shown_occurrence(meeting), columns.width - 1)
+  texts = cell_texts(state, row, columns.width - 1)
   for column in columns.visible.first..columns.visible.end {
     (text, left) = (texts[column], columns.left_of(column))
     is_selected = row == state.row and column == state.column
@@ -117,7 +127,12 @@ fn draw_typing(edit frame: Frame, left: Int, top: Int, width: Size, typed: Str) 
 }
 
 // Says beside a meeting's title how many of its weeks need a look.
-fn badge_for(year: MeetingYear) -> (Text, Style) {
+fn badge_for(outlook: Outlook, row: Size) -> (Text, Style) {
+  (year, conflict_count) = (outlook.years[row], outlook.conflict_weeks(row).size)
+  if conflict_count > 0 and year.weeks_marked(:undecided).is_empty() {
+    return (" {conflicts.symbol}{conflict_count}", look.conflict)
+  }
+
   for mark in Mark.all.filter(mark => mark.is_trouble).reversed() {
     count = year.weeks_marked(mark).size
     sign = if mark is :pushed { "!" } else { mark.symbol }
@@ -156,12 +171,18 @@ fn pattern_text(meeting: Meeting) -> Text {
 }
 
 // Returns one for each colleague, to fit in `room` columns.
-fn cell_texts(state: App, meeting: Meeting, occurrence: Occurrence, room: Int) -> List<CellText> {
-  colleagues = state.plan.people
+fn cell_texts(state: App, row: Size, room: Int) -> List<CellText> {
+  (colleagues, meeting) = (state.plan.people, state.plan.meetings[row])
+  occurrence = state.shown_occurrence(meeting)
   match occurrence.start {
     :at(start) => {
-      row = cells.row_of(colleagues, start, meeting.length)
-      List.filled_by(row.size, column => cell_text(row[column], meeting.includes(column), room))
+      // The occurrence may be past the coming year, where the outlook doesn't reach.
+      found = conflicts.find(state.plan, row, [occurrence])[0]
+      row_cells = cells.row_of(colleagues, start, meeting.length)
+      List.filled_by(row_cells.size, column => {
+        cause = found.causes_for(state.plan, meeting, column).first()
+        cell_text(row_cells[column], meeting.includes(column), cause, room)
+      })
     }
     :canceled => colleagues.map(_ => CellText { time: "canceled", date: "", style: look.muted })
     :undecided => {
@@ -176,10 +197,15 @@ fn cell_texts(state: App, meeting: Meeting, occurrence: Occurrence, room: Int) -
 }
 
 // The words say as much as the colors, for a terminal that has none.
-fn cell_text(cell: Cell, is_attending: Bool, room: Int) -> CellText {
+fn cell_text(cell: Cell, is_attending: Bool, conflict: Cause?, room: Int) -> CellText {
   (time, date) = (cell.time_text(), calendar.day_text(cell.day))
   if not is_attending {
     return CellText { time: "({time})", date, style: look.muted }
+  }
+
+  if conflict is some(cause) {
+    word = if cause is :never_hours { "never" } else { "clash" }
+    return CellText { time: "{time} {word}", date, style: look.conflict }
   }
 
   if cell.minutes_outside == 0 { return CellText { time, date, style: look.plain } }

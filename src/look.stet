@@ -8,6 +8,7 @@ pub const muted = Style { dim: true }
 pub const selected = Style { color: :cyan, bold: true }
 pub const error = Style { color: :red, bold: true }
 pub const outside = Style { color: :yellow }
+pub const conflict = error
 pub const undecided = Style { color: :magenta, bold: true }
 
 pub fn style_of(mark: Mark) -> Style {

@@ -93,7 +93,8 @@ test "a table that's larger than the screen follows the cursor" {
   var desk = Desk(plan)
   expect shows(desk.press(""), "Colleagues 1-4/5 Ana Ben Chitra Dai")
   screen = desk.press(right.repeat(9) + down.repeat(30))
-  expect shows(screen, "Colleagues 2-5/5 Ben Chitra Dai Eve") and shows(screen, "Call 20 14:00")
+  expect shows(screen, "Colleagues 2-5/5 Ben Chitra Dai Eve")
+    and shows(screen, "Call 20 #53 14:00 clash")
 }
 
 test "the year moves on when Monday comes for the first colleague" {
@@ -653,14 +654,14 @@ test "an answer is asked again when the form changes its time or its home, even 
 
 test "an answer is asked again when its clock change is edited, even back again" {
   var desk = desk_with_answer()
-  ana = PersonForm.of(desk.state.plan.people[0])
-  changes = ana.changes.replace(
+  form = PersonForm.of(desk.state.plan.people[0])
+  changes = form.changes.replace(
     "2027-03-14 02:00",
     each("2027-03-14 01:45", "2027-03-14 04:00", "2027-03-13 02:00"),
   )
-  desk.state.submit_person(0, PersonForm { ..ana, changes })
+  desk.state.submit_person(0, PersonForm { ..form, changes })
   expect not desk.state.outlook.years[0].strips[0].marks.has(:canceled)
-  desk.state.submit_person(0, ana)
+  desk.state.submit_person(0, form)
   expect desk.press("").contains("Press d")
 }
 
@@ -976,6 +977,128 @@ test "whichever way a question is answered, the row has the times that were besi
   }
 }
 
+const ana = PersonForm {
+  name: "Ana",
+  offset: "-5",
+  changes: "2027-03-14 02:00 -4, 2027-11-07 02:00 -5, 2028-03-12 02:00 -4",
+}
+
+const dai = PersonForm {
+  name: "Dai",
+  offset: "+11",
+  changes: "2027-04-04 03:00 +10, 2027-10-03 02:00 +11",
+}
+
+const eve = PersonForm { name: "Eve", offset: "0" }
+const fay = PersonForm { name: "Fay", offset: "+7" }
+const bo = PersonForm { name: "Bo", offset: "+8" }
+const cy = PersonForm { name: "Cy", offset: "-8" }
+
+fn desk_for(colleagues: [PersonForm], rows: [Meeting]) -> Desk {
+  var plan = plan_for(colleagues, rows[0])
+  for row, meeting in rows { plan.put_meeting(row, meeting) }
+  Desk(plan)
+}
+
+// The count beside each title on the screen, or "" if there's none.
+fn Desk.counts_after(edit self, keys: Str) -> List<Text> {
+  lines = @press(keys).lines().map(line => copy line)
+  List.filled_by(@state.plan.meetings.size, row => {
+    last = lines[5 + 2 * row][..look.margin_width].words().list().last() else ""
+    if last.bytes[0].is_letter() { "" } else { copy last }
+  })
+}
+
+// These are back to back for Ben, except when Ana's clock is on summer time and his isn't.
+fn desk_with_standup() -> Desk {
+  planning = Meeting { ..weekly("Planning", "2027-01-05 13:00"), home: 1, absent: [0] }
+  desk_for([ana, ben], [weekly("Standup", "2027-01-05 09:00"), planning])
+}
+
+test "a clock change makes two meetings clash, for whoever attends both" {
+  var desk = desk_with_standup()
+  expect desk.counts_after("") == ["#3", "#3"] and desk.state.outlook.totals == [0, 0]
+  expect desk.state.outlook.conflict_weeks(each(0, 1)) == [10, 11, 43]
+  expect shows(desk.press(""), "Standup #3 09:00 14:00")
+
+  screen = desk.press("]".repeat(10))
+  expect shows(screen, "Standup #3 09:00 13:00 clash")
+  expect shows(screen, "Planning #3 (09:00) 13:00 clash")
+  expect desk.counts_after("{right}{down} ") == ["", ""] and not desk.press("").contains("clash")
+  expect desk.counts_after("u") == ["#3", "#3"]
+}
+
+// Dai is given his Never hours in his form.
+fn desk_with_handover() -> Desk {
+  var desk = desk_for([ana, dai], [weekly("Handover", "2027-01-05 15:00")])
+  _ = desk.press("{right}C\t\t\t23:00-06:00\r")
+  desk
+}
+
+test "a clock change puts someone in their Never hours, which changes no total or strip" {
+  var before = desk_for([ana, dai], [weekly("Handover", "2027-01-05 15:00")])
+  var desk = desk_with_handover()
+  expect shows(desk.press("]".repeat(12)), "Handover #26 15:00 06:00 60 out")
+  screen = desk.press("]")
+  expect shows(screen, "Handover #26 15:00 05:00 never") and shows(screen, "⌂ Wed 7 Apr")
+  expect desk.state.outlook.totals == [0, 3180] and before.counts_after("") == [""]
+  expect desk.state.outlook.years == before.state.outlook.years
+}
+
+test "a clash counts whichever week the other occurrence belongs to, even outside the year" {
+  (every_weeks, first, count) = each((1, "2027-01-04", "#53"), (2, "2027-01-11", ""))
+  var desk = desk_for(
+    [cy, bo],
+    [
+      Meeting { ..weekly("Relay", "2027-01-03 17:00"), every_weeks },
+      Meeting { ..weekly("Kickoff", "{first} 09:30"), home: 1, every_weeks },
+    ],
+  )
+
+  expect desk.counts_after("") == [count, count]
+}
+
+test "an undecided or canceled occurrence has no conflict, and a decided one goes by its start" {
+  var desk =
+    desk_for([ana], [weekly("Watch", "2027-01-10 02:30"), weekly("Backup", "2027-01-10 03:30")])
+  expect desk.counts_after("") == ["?1", ""] and desk.counts_after("dl") == ["#1", "#1"]
+  expect desk.counts_after(each("de", "dc")) == ["", ""]
+}
+
+test "the count of weeks to decide comes before conflicts, and that before the others" {
+  sleeper = PersonForm { ..ana, never_hours: "23:00-06:00" }
+  var undecided = desk_for([sleeper], [weekly("Watch", "2027-01-10 02:30")])
+  expect undecided.counts_after("") == ["?1"] and undecided.counts_after("dc") == ["#52"]
+
+  // The first pushes Ben out in three weeks, and the second is once in Ana's repeated hour.
+  var desk = desk_for(
+    [ana, ben],
+    [
+      weekly("Early", "2027-01-05 04:00"),
+      Meeting { ..weekly("Release", "2027-01-10 06:30"), home: 1 },
+    ],
+  )
+
+  expect desk.counts_after("") == ["!3", "=1"]
+  expect desk.counts_after("C\t\t\t23:00-06:00\r") == ["#53", "#53"]
+}
+
+test "a cell says never before clash, for the occurrence that it shows, even past the year" {
+  first = each("2027-01-06 05:00", "2027-02-03 05:00", "2029-01-03 05:00")
+  colleagues = [PersonForm { ..eve, never_hours: "23:00-06:00" }, fay]
+  var desk = desk_for(colleagues, [weekly("One", first), weekly("Two", first)])
+  expect desk.press("").lines().count(line => shows(line, "05:00 never 12:00 clash")) == 2
+}
+
+test "a conflict in a repeated hour is never cut short" (width: Width) {
+  meeting = Meeting { ..weekly("Release", "2027-11-07 06:30"), home: 1 }
+  (never_hours, word) = each(("23:00-06:00", "never"), ("", "clash"))
+  var desk = desk_for([PersonForm { ..ana, never_hours }, ben, eve, fay], [meeting, meeting])
+  desk.session.resize((width, 24))
+  row = desk.press("").lines()[5]
+  expect shows(row, "01:30 2nd {word}") and not row.contains("…")
+}
+
 // Each is a key or a short run of keys, so that a random list of them gets into every dialog.
 const strokes = [
   up,
@@ -997,6 +1120,7 @@ const strokes = [
   "c",
   "C",
   "cEve\t\t\t\t+14\r",
+  "C\t\t\t23-6\r",
   "m",
   "M",
   "mCall\t\t\t9, 21\r",

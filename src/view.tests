@@ -376,7 +376,7 @@ test "in the example plan, Design review pushes out only Chitra" {
 }
 
 test "the screen can be any size" {
-  var desk = desk_with_early_call()
+  var desk = each(desk_with_early_call(), desk_with_standup())
   desk.session.resize((each(0, 1, 23, 40, 200), each(0, 1, 8, 14, 60)))
   _ = desk.press("n{right}")
   _ = desk.press("M")
@@ -1097,6 +1097,34 @@ test "a conflict in a repeated hour is never cut short" (width: Width) {
   desk.session.resize((width, 24))
   row = desk.press("").lines()[5]
   expect shows(row, "01:30 2nd {word}") and not row.contains("…")
+}
+
+// The weeks of the Conflicts strip, on a screen that's 80 columns wide.
+fn conflicts_strip(screen: Str) -> Str? {
+  line = try screen.lines().first_where(line => line.starts_with(" Conflicts "))
+  line[look.margin_width + 1..].trim_end()
+}
+
+test "a meeting has a strip for its conflicts, for as long as it has any" {
+  var desk = desk_with_standup()
+  screen = desk.press("")
+  expect conflicts_strip(screen) == strip_with("#", " ").trim_end()
+  expect shows(screen, "Ana 0 {"·".repeat(53)}") and shows(screen, "Ben 0 {"·".repeat(53)}")
+  expect conflicts_strip(desk.press("{right} ")) is none
+}
+
+test "the strip of conflicts stays when some people's strips don't fit" {
+  var plan = desk_with_standup().state.plan
+  for column in 2..each(8, 40) {
+    plan.put_person(column, eve.read())
+    plan.toggle_attendance(1, column)
+  }
+
+  var desk = Desk(plan)
+  desk.session.resize((80, each(16, 18, 24)))
+  screen = desk.press(each("", right.repeat(39)))
+  expect conflicts_strip(screen) == strip_with("#", " ").trim_end()
+  expect screen.contains("Everyone")
 }
 
 // Each is a key or a short run of keys, so that a random list of them gets into every dialog.

@@ -2,6 +2,7 @@
 import extra/tui { Frame }
 import ./app { App }
 import ./calendar { Week, weeks_shown }
+import ./conflicts
 import ./look { margin_width, put_padded }
 import ./outlook { Mark }
 import ./troubles
@@ -18,8 +19,11 @@ fn attendees(state: App) -> List<Size> {
   state.plan.meetings[state.row].attendees(state.plan.people.size)
 }
 
-// The height at which there's a strip for everyone. Any more is used to list the troubles.
-pub fn strips_height(state: App) -> Size { frame_height + max(attendees(state).size, 1) }
+// The height at which there's room for every strip. Any more is used to list the troubles.
+pub fn strips_height(state: App) -> Size {
+  conflicts_height = if state.outlook.conflict_weeks(state.row).is_empty() { 0 } else { 1 }
+  frame_height + conflicts_height + max(attendees(state).size, 1)
+}
 
 pub fn draw(edit frame: Frame, state: App) {
   (meeting, year) = (state.plan.meetings[state.row], state.outlook.years[state.row])
@@ -56,6 +60,12 @@ fn draw_strips(edit frame: Frame, state: App, weeks: Weeks) -> Int {
   (year, columns) = (state.outlook.years[state.row], attendees(state))
   var top = 2, room = frame.rows - frame_height
 
+  conflict_weeks = state.outlook.conflict_weeks(state.row)
+  if not conflict_weeks.is_empty() {
+    draw_conflicts(edit frame, top, weeks, conflict_weeks)
+    (top, room) = (top + 1, room - 1)
+  }
+
   // If some people have to be left out, their troubles still show in a strip for everyone.
   if columns.size > room or columns.is_empty() {
     frame.put(1, top, "Everyone", look.strong)
@@ -75,6 +85,15 @@ fn draw_strips(edit frame: Frame, state: App, weeks: Weeks) -> Int {
   }
 
   top
+}
+
+fn draw_conflicts(edit frame: Frame, top: Int, weeks: Weeks, conflict_weeks: [Week]) {
+  frame.put(1, top, "Conflicts", look.strong)
+  for week in weeks.visible.first..weeks.visible.end {
+    if conflict_weeks.has(week) {
+      frame.put(weeks.left_of(week), top, conflicts.symbol, look.conflict)
+    }
+  }
 }
 
 fn draw_marks(edit frame: Frame, top: Int, weeks: Weeks, mark_in: fn(Week) -> Mark) {

@@ -10,7 +10,7 @@ import ./outlook { Outlook }
 import ./plans { Plan }
 import ./proposals { Proposal }
 import ./retiming
-import ./troubles
+import ./troubles { Trouble }
 import ./zones { Doubt, Zone }
 
 // What has the keyboard. A form's `index` is just past the end of its list if it adds something.
@@ -41,6 +41,8 @@ pub type App {
   pub week: Week = 0,
   pub readonly row: Size = 0,
   pub readonly column: Size = 0,
+  // The trouble that `n` last went to, since several may begin in one cell.
+  visited: Trouble? = none,
   pub mode: Mode = :table,
   // Why the open form was refused.
   pub mistake: Text = "",
@@ -78,12 +80,17 @@ pub fn App.move_cursor(edit self, rows: Int, columns: Int) {
 // Goes to where the selected meeting's next trouble begins, or round again to its first.
 pub fn App.next_trouble(edit self) {
   meeting = @plan.meetings.get(@row) else return
-  found = troubles.find(meeting, @outlook.years[@row])
-  next = found.first_where(trouble => (trouble.first, trouble.column) > (@week, @column))
+  found = troubles.find(@plan, @outlook, @row)
+  cursor = (@week, @column)
+  here =
+    found.find_where(trouble => trouble == @visited and (trouble.first, trouble.column) == cursor)
+  next_index = here.map(index => index + 1)
+    else found.count(trouble => (trouble.first, trouble.column) <= cursor)
+  next = found.get(next_index)
     else found.first()
     else return @inform("No clock change troubles {meeting.title} in the coming year.")
-  (@week, @column) = (next.first, next.column)
-  @inform(troubles.describe(next, @plan, meeting, @outlook.years[@row]))
+  (@week, @column, @visited) = (next.first, next.column, next)
+  @inform(troubles.describe(next, @plan, @outlook, @row))
 }
 
 pub fn App.selected_monday(self) -> Day { @monday + 7 * @week }

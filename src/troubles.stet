@@ -1,38 +1,50 @@
 // Gathers a meeting's troublesome weeks into stretches, and describes them.
 import ./calendar { Week, weeks_shown }
 import ./cells
-import ./meetings { Meeting }
-import ./outlook { Mark, MeetingYear }
+import ./conflicts { Cause }
+import ./outlook { Mark, Outlook }
 import ./plans { Plan }
 
-// Weeks in which one person has the same trouble, at one of the meeting's alternating times.
-pub data Trouble { column: Size, mark: Mark, first: Week, last: Week, count: Size = 1 }
+pub type Kind = conflict(Cause) | marked(Mark)
 
-// Returns them in the order in which they begin.
-pub fn find(meeting: Meeting, year: MeetingYear) -> List<Trouble> {
+// Weeks in which one person has the same trouble, at one of the meeting's alternating times.
+pub data Trouble { column: Size, kind: Kind, first: Week, last: Week, count: Size = 1 }
+
+// Returns them in order of their first week and then their column, with conflicts first in a tie.
+pub fn find(plan: Plan, outlook: Outlook, row: Size) -> List<Trouble> {
+  (meeting, year) = (plan.meetings[row], outlook.years[row])
   cycle = meeting.every_weeks * meeting.turns.size
   var found = List<Trouble>()
+
+  // Where `found` has the latest stretch for each column, kind and week of the cycle.
+  var latest = Map<(Size, Kind, Int), Size>()
   for week in 0..weeks_shown {
     if year.worst_mark(week) is :undecided {
-      found.push(Trouble { column: meeting.home, mark: :undecided, first: week, last: week })
+      found.push(Trouble {
+        column: meeting.home,
+        kind: :marked(:undecided),
+        first: week,
+        last: week,
+      })
+
       continue
     }
 
     for column, strip in year.strips {
-      mark = strip.marks[week]
-      if not mark.is_trouble { continue }
-      continued = found.find_last_where(trouble => {
-        trouble.column == column
-          and trouble.mark == mark
-          and trouble.last + cycle == week
-          and strip.minutes[trouble.last] == strip.minutes[week]
-      })
-
-      if continued is some(index) {
-        found[index].last = week
-        found[index].count += 1
-      } else {
-        found.push(Trouble { column, mark, first: week, last: week })
+      causes = outlook.conflicts[row][week].causes_for(plan, meeting, column)
+      var kinds = causes.map(cause => Kind.conflict(cause))
+      if strip.marks[week].is_trouble { kinds.push(:marked(strip.marks[week])) }
+      for kind in kinds {
+        key = (column, kind, week % cycle)
+        if latest.get(key) is some(index)
+            and found[index].last + cycle == week
+            and (kind is :conflict(_) or strip.minutes[week - cycle] == strip.minutes[week]) {
+          found[index].last = week
+          found[index].count += 1
+        } else {
+          latest[key] = found.size
+          found.push(Trouble { column, kind, first: week, last: week })
+        }
       }
     }
   }
@@ -42,8 +54,8 @@ pub fn find(meeting: Meeting, year: MeetingYear) -> List<Trouble> {
 
 // As in "Ben: 60 min outside, 2 times from Tue 16 Mar to Tue 23 Mar". The dates are that
 // person's own.
-pub fn describe(trouble: Trouble, plan: Plan, meeting: Meeting, year: MeetingYear) -> Text {
-  person = plan.people[trouble.column]
+pub fn describe(trouble: Trouble, plan: Plan, outlook: Outlook, row: Size) -> Text {
+  (person, year) = (plan.people[trouble.column], outlook.years[row])
   first = year.occurrences[trouble.first] else panic("a troubled week has a meeting")
   last = year.occurrences[trouble.last] else panic("a troubled week has a meeting")
   (:at(first_start), :at(last_start)) = (first.start, last.start) else {
@@ -51,9 +63,9 @@ pub fn describe(trouble: Trouble, plan: Plan, meeting: Meeting, year: MeetingYea
     return "{person.name}: {doubt.text()}"
   }
 
-  cell = cells.cell_of(person, first_start, meeting.length)
+  cell = cells.cell_of(person, first_start, plan.meetings[row].length)
   first_date = calendar.day_text(cell.day)
-  if trouble.mark is :repeated {
+  if trouble.kind is :marked(:repeated) {
     return "{person.name}: {cell.time_text()} on {first_date}, when that hour is repeated"
   }
 
@@ -64,5 +76,11 @@ pub fn describe(trouble: Trouble, plan: Plan, meeting: Meeting, year: MeetingYea
     "{trouble.count} times from {first_date} to {last_date}"
   }
 
-  "{person.name}: {cell.minutes_outside} min outside, {dates}"
+  problem = match trouble.kind {
+    :conflict(:never_hours) => "in Never hours"
+    :conflict(:clash(other)) => "clashes with {plan.meetings[other].title}"
+    :marked(_) => "{cell.minutes_outside} min outside"
+  }
+
+  "{person.name}: {problem}, {dates}"
 }

@@ -1,9 +1,10 @@
-import ./helpers { person, places, team_with, weekly }
+import ./helpers { Crowd, person, places, team_with, weekly }
+import ./meetings { Meeting }
 
-fn described(meeting: Meeting) -> List<Text> {
-  plan = team_with([meeting])
-  year = MeetingYear.of(plan, meeting, 20_822)
-  find(meeting, year).map(trouble => describe(trouble, plan, meeting, year))
+fn described(meeting: Meeting, others: [Meeting] = []) -> List<Text> {
+  plan = team_with([meeting] + others)
+  outlook = Outlook.of(plan, 20_822)
+  find(plan, outlook, 0).map(trouble => describe(trouble, plan, outlook, 0))
 }
 
 test "a run of weeks is one trouble, with the person's own dates" {
@@ -23,6 +24,17 @@ test "skipped and repeated times are troubles" {
     == ["Ana: 02:30 is skipped on Sun 14 Mar 2027"]
   expect described(Meeting { ..weekly("Release", "2027-01-10 06:30"), home: 1 })
     == ["Ana: 01:30 2nd on Sun 7 Nov, when that hour is repeated"]
+}
+
+test "a clash has a stretch for each other meeting, however the minutes outside hours change" {
+  meeting = Meeting { ..weekly("Early", "2027-01-05 04:00"), absent: [0, 2, 3] }
+  expect described(meeting, [meeting, Meeting { ..meeting, every_weeks: 30 }]) == [
+    "Ben: clashes with Early, 53 times from Tue 5 Jan to Tue 4 Jan",
+    "Ben: clashes with Early, on Tue 5 Jan",
+    "Ben: 60 min outside, 2 times from Tue 16 Mar to Tue 23 Mar",
+    "Ben: clashes with Early, on Tue 3 Aug",
+    "Ben: 60 min outside, on Tue 2 Nov",
+  ]
 }
 
 type Place = Int where 0 <= it < places.size
@@ -46,14 +58,17 @@ test "the troubles list each troublesome week once, and no other" (
     every_weeks,
   }
 
-  year = MeetingYear.of(plan, meeting, 20_822)
+  plan.put_meeting(0, meeting)
+  outlook = Outlook.of(plan, 20_822)
+  year = outlook.years[0]
 
   var listed = List<(Int, Int, Int)>(), marked = List<(Int, Int, Int)>()
-  for trouble in find(meeting, year) {
+  for trouble in find(plan, outlook, 0) {
+    :marked(mark) = trouble.kind else panic("there's nothing to conflict with")
     step = every_weeks * turn_count
     expect trouble.last == trouble.first + (trouble.count - 1) * step
     for week in trouble.first..=trouble.last by step {
-      listed.push((week, trouble.column, Int(trouble.mark)))
+      listed.push((week, trouble.column, Int(mark)))
       expect year.strips[trouble.column].minutes[week]
         == year.strips[trouble.column].minutes[trouble.first]
     }
@@ -70,4 +85,33 @@ test "the troubles list each troublesome week once, and no other" (
   }
 
   expect listed.sorted() == marked
+}
+
+test "the troubles list each conflict once, in order, in stretches that can't be joined" (
+  crowd: Crowd,
+) {
+  plan = crowd.plan()
+  (meeting, outlook) = (plan.meetings[0], Outlook.of(plan, 20_822))
+  (found, step) = (find(plan, outlook, 0), meeting.every_weeks * meeting.turns.size)
+  expect found.map(trouble => (trouble.first, trouble.column)).is_sorted()
+
+  var listed = List<(Int, Int, Cause)>()
+  for trouble in found {
+    :conflict(cause) = trouble.kind else continue
+    expect trouble.last == trouble.first + (trouble.count - 1) * step
+    expect not listed.has((trouble.first - step, trouble.column, cause))
+    for week in trouble.first..=trouble.last by step { listed.push((week, trouble.column, cause)) }
+  }
+
+  var count = 0
+  for week, conflicts in outlook.conflicts[0] {
+    for column in 0..plan.people.size {
+      for cause in conflicts.causes_for(plan, meeting, column) {
+        expect listed.has((week, column, cause))
+        count += 1
+      }
+    }
+  }
+
+  expect listed.size == count
 }

@@ -1127,6 +1127,36 @@ test "the strip of conflicts stays when some people's strips don't fit" {
   expect screen.contains("Everyone")
 }
 
+test "clashes are listed in stretches, and n goes round them" {
+  var desk = desk_with_standup()
+  screen = desk.press("")
+  expect screen.contains("# Ben: clashes with Planning, 2 times from Tue 16 Mar to Tue 23 Mar")
+  expect screen.contains("# Ben: clashes with Planning, on Tue 2 Nov")
+  expect desk.press("n").contains("Week of Mon 15 Mar 2027") and desk.state.column == 1
+  expect desk.press("n").contains("Week of Mon 1 Nov 2027")
+  expect desk.press("n").contains("Week of Mon 15 Mar 2027")
+  expect desk.press("{down}n").contains("Ben: clashes with Standup, on Tue 2 Nov")
+}
+
+test "Never hours are listed with the person's own dates" {
+  var desk = desk_with_handover()
+  expect desk.press("").contains("# Dai: in Never hours, 26 times from Wed 7 Apr to Wed 29 Sep")
+}
+
+test "n says each of the troubles that begin in one cell, and then goes on" {
+  early = weekly("Early", "2027-01-05 04:00")
+  other = Meeting { ..weekly("Gym", "2027-01-05 08:00"), home: 1, absent: [0] }
+  var desk = desk_for([ana, PersonForm { ..ben, never_hours: "23:00-08:30" }], [early, other])
+  for _ in 0..2 {
+    for dates in ["2 times from Tue 16 Mar to Tue 23 Mar", "on Tue 2 Nov"] {
+      for problem in ["in Never hours", "clashes with Gym", "60 min outside"] {
+        _ = desk.press("n")
+        expect desk.state.notice?.text == "Ben: {problem}, {dates}"
+      }
+    }
+  }
+}
+
 // Each is a key or a short run of keys, so that a random list of them gets into every dialog.
 const strokes = [
   up,

@@ -117,14 +117,17 @@ fn draw_legend(edit frame: Frame, top: Int, year: outlook.MeetingYear) {
 }
 
 fn draw_troubles(edit frame: Frame, top: Int, state: App) {
-  (meeting, year) = (state.plan.meetings[state.row], state.outlook.years[state.row])
-  found = troubles.find(meeting, year)
+  found = troubles.find(state.plan, state.outlook, state.row)
   next = found.count(trouble => trouble.first < state.week)
   shown = look.visible(found.size, frame.rows - top, next)
   for index, trouble in found[shown.first..shown.end] {
     is_now = trouble.first <= state.week <= trouble.last
-    frame.put(1, top + index, trouble.mark.symbol, look.style_of(trouble.mark))
-    text = troubles.describe(trouble, state.plan, meeting, year)
+    match trouble.kind {
+      :conflict(_) => frame.put(1, top + index, conflicts.symbol, look.conflict)
+      :marked(mark) => frame.put(1, top + index, mark.symbol, look.style_of(mark))
+    }
+
+    text = troubles.describe(trouble, state.plan, state.outlook, state.row)
     frame.put(3, top + index, text, if is_now { look.strong } else { look.plain })
   }
 }

@@ -3,6 +3,7 @@
 part app_times
 
 import ./calendar { Day, Instant, Week }
+import ./conflicts
 import ./entry
 import ./forms { MeetingForm, PersonForm }
 import ./meetings { Answer, Meeting, Occurrence }

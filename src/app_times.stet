@@ -180,11 +180,16 @@ pub fn App.open_question(edit self) {
   @mode = :deciding(meeting, @shown_occurrence(meeting).doubt else panic("this week is doubtful"))
 }
 
+// Whether the selected meeting has no conflict in the coming year, and causes none there.
+pub fn App.has_free_times(self) -> Bool { conflicts.is_free(@plan, @row, @monday) }
+
 // The first proposal that alternates starts out selected.
 pub fn App.propose(edit self) {
   meeting = @plan.meetings.get(@row) else return
   offers = proposals.for_row(@plan, @row, @monday)
-  if offers.is_empty() {
+  if offers.is_empty() and not @has_free_times() {
+    return @warn("No half hours on its day are free for {meeting.title}.")
+  } else if offers.is_empty() {
     return @inform("No half hours on its day would make {meeting.title} any fairer.")
   }
 

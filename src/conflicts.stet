@@ -1,6 +1,6 @@
 // Finds what someone can't attend: an occurrence in their Never hours, or in another of their
 // meetings. Where there's a `meeting` beside a `row`, it stands in for the plan's meeting there.
-import ./calendar { Instant }
+import ./calendar { Day, Instant, weeks_shown }
 import ./meetings { Meeting, Occurrence }
 import ./people { Length }
 import ./plans { Plan }
@@ -68,4 +68,39 @@ pub fn Conflicts.causes_for(self, plan: Plan, meeting: Meeting, column: Size) ->
   clashes =
     @clashes.filter(other => plan.meetings[other].includes(column)).map(other => Cause.clash(other))
   if @in_never_hours.has(column) { [Cause.never_hours] + clashes } else { clashes }
+}
+
+// Whether the meeting in `row` has no conflict in the year from `monday`, and causes none there.
+pub fn is_free(plan: Plan, row: Size, monday: Day) -> Bool {
+  unfree_numbers(plan, row, plan.meetings[row], monday).is_empty()
+}
+
+// The occurrences of `meeting` that have a conflict in the year from `monday`, or cause one there.
+pub fn unfree_numbers(plan: Plan, row: Size, meeting: Meeting, monday: Day) -> List<Size> {
+  // One that's just outside the year can still overlap another meeting's that's inside it.
+  first = meeting.first_number_from(monday - 14)
+  end = meeting.first_number_from(monday + 7 * weeks_shown + 14)
+  rivals = rivals_of(plan, row)
+  var found = List<Size>()
+  for number in first..end {
+    if is_unfree(plan, meeting, rivals, number, monday) { found.push(number) }
+  }
+
+  found
+}
+
+fn is_unfree(plan: Plan, meeting: Meeting, rivals: [Size], number: Size, monday: Day) -> Bool {
+  :at(start) = plan.occurrence(meeting, number).start else return false
+  if is_in_year(meeting, number, monday) {
+    return not Conflicts.at(plan, meeting, rivals, start).is_empty()
+  }
+
+  rivals.any(other => {
+    rival = plan.meetings[other]
+    numbers_during(plan, rival, start, meeting.length).any(held => is_in_year(rival, held, monday))
+  })
+}
+
+fn is_in_year(meeting: Meeting, number: Size, monday: Day) -> Bool {
+  monday <= meeting.scheduled_day(number) < monday + 7 * weeks_shown
 }

@@ -105,7 +105,9 @@ fn time_for(person: Person, instant: Instant) -> Text {
 }
 
 fn proposal_dialog(edit state: App, offers: [Proposal], selected: Size) {
-  dialog(edit state, "Fairer times for {state.plan.meetings[state.row].title}", (edit current) => {
+  quality = if state.has_free_times() { "Fairer" } else { "Free" }
+  title = "{quality} times for {state.plan.meetings[state.row].title}"
+  dialog(edit state, title, (edit current) => {
     ui.label("↑↓ choose  Enter accept  Esc leave it as it is", style: look.muted)
     proposal_panel.show(current, offers, selected)
     if ui.is_pressed(:up) { current.mode = :proposing(offers, max(selected - 1, 0)) }

@@ -2,6 +2,7 @@
 part proposals_proof
 
 import ./calendar { Day, weeks_shown }
+import ./conflicts
 import ./meetings { Meeting, Turns }
 import ./outlook { MeetingYear, Outlook }
 import ./plans { Plan }
@@ -13,8 +14,8 @@ const max_turns = 3
 // `totals` has each colleague's minutes outside their hours, over all meetings, if it's accepted.
 pub data Proposal { meeting: Meeting, totals: List<Int> }
 
-// Returns the best single time, pair and trio, leaving out any that's no fairer than the meeting as
-// it is, or than a simpler proposal.
+// Returns the best free single time, pair and trio, leaving out any that's no fairer than a simpler
+// proposal, or than the meeting as it is if that's free.
 pub fn for_row(plan: Plan, row: Size, monday: Day) -> List<Proposal> {
   claim every proposal in result { keeps_its_promise(plan, row, monday, proposal) }
 
@@ -52,14 +53,16 @@ pub fn for_row(plan: Plan, row: Size, monday: Day) -> List<Proposal> {
 
   (meeting, before) = (plan.meetings[row], Outlook.of(plan, monday))
   attendees = meeting.attendees(plan.people.size)
-  finder = search_for(plan, meeting, before.years[row], before.totals)
+  finder = search_for(plan, row, monday, before.years[row], before.totals)
   limit = heaviest(before.totals, attendees)
-  var found = List<Proposal>(), to_beat = unfairness(before.totals, attendees)
-  for count in 1..max_turns + 1 {
-    invariant to_beat
-      == search.squares(attended(plan, row, found.last()?.totals else before.totals))
+  var found = List<Proposal>()
+  var to_beat: Int? = if conflicts.is_free(plan, row, monday) {
+    unfairness(before.totals, attendees)
+  } else {
+    none
+  }
 
-    invariant to_beat <= search.squares(attended(plan, row, before.totals))
+  for count in 1..max_turns + 1 {
     invariant found.all(proposal => proposal.meeting.turns.size < count)
     invariant every turns: Turns {
       if turns.size < count and finder.allows(turns, limit) {
@@ -76,7 +79,8 @@ pub fn for_row(plan: Plan, row: Size, monday: Day) -> List<Proposal> {
     proof the_year_agrees(finder, plan, row, monday, proposed)
     prove attended(plan, row, totals) == finder.totals(times, count)
     prove heaviest(totals, attendees) <= limit
-    if heaviest(totals, attendees) <= limit and unfairness(totals, attendees) < to_beat {
+    is_better = if to_beat is some(score) { unfairness(totals, attendees) < score } else { true }
+    if heaviest(totals, attendees) <= limit and is_better {
       to_beat = unfairness(totals, attendees)
       found.push(Proposal { meeting: proposed, totals })
     }
@@ -96,12 +100,13 @@ pub fn for_row(plan: Plan, row: Size, monday: Day) -> List<Proposal> {
 }
 
 // `year` and `totals` are as the table has them now.
-fn search_for(plan: Plan, meeting: Meeting, year: MeetingYear, totals: [Int]) -> Search {
+fn search_for(plan: Plan, row: Size, monday: Day, year: MeetingYear, totals: [Int]) -> Search {
   proved require year.strips.size == plan.people.size
     and totals.size == plan.people.size
     and every column, strip in year.strips { strip.minutes.sum() <= totals[column] }
-  claim is_search_for(result, plan, meeting, year, totals)
+  claim is_search_for(result, plan, plan.meetings[row], year, totals)
 
+  meeting = plan.meetings[row]
   attendees = meeting.attendees(plan.people.size)
   Search.new(
     meeting,
@@ -109,6 +114,9 @@ fn search_for(plan: Plan, meeting: Meeting, year: MeetingYear, totals: [Int]) ->
     plan.people[meeting.home].zone,
     attendees.map(column => plan.people[column]),
     attendees.map(column => totals[column] - year.strips[column].minutes.sum()),
+    List.filled_by(search.slot_count, slot => {
+      conflicts.unfree_numbers(plan, row, with_turns(meeting, [slot * search.step]), monday)
+    }),
   )
 }
 

@@ -55,6 +55,30 @@ test "a proposal forgets the answers about the time that it replaces" {
     == [Meeting { ..meeting, turns: [9 * 60], decisions: [] }]
 }
 
+test "a time isn't free if an occurrence just outside the year clashes with one inside it" {
+  // One Sunday's call runs into a Monday's, and that's the only time they meet near the year.
+  (sunday, next_day, row) = each(("2027-01-03", "2027-01-04", 0), ("2028-01-09", "2028-01-10", 1))
+
+  plan = team_with([
+    Meeting { ..weekly("Late", "{sunday} 12:00"), length: 780, every_weeks: 50, absent: [1, 2, 3] },
+    Meeting { ..weekly("Early", "{next_day} 00:00"), absent: [1, 2, 3], every_weeks: 52 },
+  ])
+
+  expect Outlook.of(plan, monday).conflict_weeks(row).is_empty()
+  expect Outlook.of(plan, monday).conflict_weeks(1 - row).size == 1
+  expect not conflicts.is_free(plan, row, monday)
+
+  // Late is fairest at 23:30, but can have that only for the turn that's inside the year.
+  offers = for_row(plan, row, monday)
+  expect offers.map(offer => offer.meeting.times_text()).join(" or ")
+    == ["06:30 or 00:00, 23:30", "01:00"][row]
+  for offer in offers {
+    expect Outlook.of(plan.with_meeting(row, offer.meeting), monday)
+      .conflict_weeks(1 - row)
+      .is_empty()
+  }
+}
+
 type Place = Int where 0 <= it < places.size
 
 test "no pair of half hours is fairer than the best proposal" (

@@ -6,8 +6,8 @@ import ./meetings { Meeting, Turns }
 import ./people { Person }
 import ./zones { Zone }
 
-const step = 30
-const slot_count = minutes_per_day / step
+pub const step = 30
+pub const slot_count = minutes_per_day / step
 
 // Adding up squares rewards both fewer minutes and a more even spread. Going by the heaviest total
 // alone would put three people outside their hours to spare a fourth a few minutes.
@@ -28,12 +28,15 @@ type Score = (Int, Int)
 data Choice { times: List<ClockTime>, score: Score }
 
 // `costs[slot][week]` is for that half hour, at occurrence `numbers[week]`. It's none if there's no
-// occurrence, or if a clock change skips or repeats that time.
+// occurrence, or if a clock change skips or repeats that time. `unfree[slot]` has the occurrences
+// that would have or cause a conflict at that half hour.
 pub type Search {
   pub readonly numbers: List<Size?>,
   costs: List<List<Cost?>>,
   pub readonly other_minutes: List<Int>,
+  pub readonly unfree: List<List<Size>>,
 }
+  claim @unfree.size == slot_count
   claim @other_minutes.all(minutes => minutes >= 0)
   claim @costs.size == slot_count and every weeks in @costs {
     weeks.size == @numbers.size and every cost in weeks {
@@ -51,9 +54,12 @@ pub fn Search.new(
   home_zone: Zone,
   attendees: [Person],
   take other_minutes: List<Int>,
+  take unfree: List<List<Size>>,
 ) -> Search {
+  proved require unfree.size == slot_count
   proved require other_minutes.size == attendees.size and other_minutes.all(minutes => minutes >= 0)
   claim result.numbers == old numbers and result.other_minutes == old other_minutes
+  claim result.unfree == old unfree
   claim result.has_costs_of(meeting, home_zone, attendees)
 
   costs = List.filled_by(slot_count, slot => numbers.map(number => {
@@ -65,7 +71,7 @@ pub fn Search.new(
     }
   }))
 
-  Search { numbers, costs, other_minutes }
+  Search { numbers, costs, other_minutes, unfree }
 }
 
 fn cost_at(start: Instant, length: people.Length, attendees: [Person]) -> Cost? {
@@ -103,8 +109,8 @@ fn Cost.add(edit self, other: Cost) {
   @strain += other.strain
 }
 
-// The best `count` times to take in rotation, of those that leave nobody's total above `limit` and
-// that no clock change skips or repeats. Returns none if there are no such times.
+// The best `count` times to take in rotation, of the free ones that leave nobody's total above
+// `limit` and that no clock change skips or repeats. Returns none if there are no such times.
 pub fn Search.best_times(self, count: Size, limit: Int) -> List<ClockTime>? {
   require count > 0
   claim if result is some(times) { times.size == count and @allows(times, limit) }
@@ -121,11 +127,12 @@ pub fn Search.best_times(self, count: Size, limit: Int) -> List<ClockTime>? {
   best?.times
 }
 
-// The year's cost of giving one of `count` turns to this half hour.
+// The year's cost of giving one of `count` turns to this half hour, if it can be given.
 fn Search.turn_cost(self, slot: Size, turn: Size, count: Size) -> Cost? {
   require slot < slot_count, count > 0
   claim @is_turn_cost(result, slot, turn, count)
 
+  if @unfree[slot].any(number => number % count == turn) { return none }
   var total = Cost { minutes: List.filled(@other_minutes.size, 0) }
   for week, held in @numbers {
     invariant total.minutes.size == @other_minutes.size and every person, minutes in total.minutes {

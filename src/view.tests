@@ -1157,6 +1157,69 @@ test "n says each of the troubles that begin in one cell, and then goes on" {
   }
 }
 
+// Each proposal's times and heaviest total, as the open dialog lists them.
+fn listed_offers(screen: Str) -> List<(List<Str>, Str)> {
+  lines = dialog_lines(screen)
+  now = lines.find_where(words => words.first() == "Now") else panic("there's no dialog")
+  var offers = List<(List<Str>, Str)>()
+  for words in lines[now + 1..] {
+    times = words.filter(word => word.has(':')).map(word => word.trim_suffix(","))
+    if times.is_empty() { break }
+    offers.push((times, words[words.size - 2]))
+  }
+
+  offers
+}
+
+// How many times each proposal has, and its heaviest total.
+fn offer_sizes(screen: Str) -> List<(Int, Str)> {
+  listed_offers(screen).map(((times, heaviest)) => (Int(times.size), heaviest))
+}
+
+test "a proposal that ends a clash needn't be any fairer" {
+  var desk = desk_with_standup()
+  offer = desk.press("p")
+  expect offer.contains("Free times for Standup") and offer_sizes(offer) == [(1, "0")]
+  expect desk.counts_after("\r") == ["", ""] and desk.state.outlook.totals == [0, 0]
+}
+
+fn desk_around_the_world(never_hours: Str) -> Desk {
+  colleagues = [eve, bo, cy].map(form => PersonForm { ..form, never_hours })
+  desk_for(colleagues, [weekly("Sync", "2027-01-06 12:00")])
+}
+
+test "proposals keep out of everyone's Never hours" {
+  var desk = desk_around_the_world("23:00-06:00")
+  expect shows(desk.press(""), "Sync #53 12:00 20:00 60 out 04:00 never")
+  offer = desk.press("p")
+  expect offer.contains("Free times for Sync") and not offer.contains("raises")
+  expect offer_sizes(offer) == [(1, "3,180"), (2, "3,180"), (3, "2,160")]
+  expect listed_offers(offer)
+    .all(((times, _)) => times.all(time => time is "06:00" | "14:00" | "22:00"))
+  expect desk.counts_after("{each(up, "", down)}\r") == [""]
+}
+
+test "p says so if no half hours are free, and changes nothing" {
+  var desk = desk_around_the_world("17:00-09:00")
+  expect desk.press("p").contains("No half hours on its day are free for Sync.")
+  expect desk.state.mode is :table and desk.state.history.is_empty()
+}
+
+// The cursor is in Eve's cell for Design.
+fn desk_with_design() -> Desk {
+  rows = [weekly("Budget", "2027-01-06 09:00"), weekly("Design", "2027-01-06 12:00")]
+  var desk = desk_for([eve, fay], rows)
+  expect desk.counts_after(down) == ["", ""]
+  desk
+}
+
+test "a fairer time isn't proposed on top of another meeting" {
+  var desk = desk_with_design()
+  offer = desk.press("p")
+  expect offer.contains("Fairer times for Design") and offer_sizes(offer) == [(2, "1,620")]
+  expect desk.counts_after("\r") == ["", ""] and desk.state.outlook.totals.sorted() == [1560, 1620]
+}
+
 // Each is a key or a short run of keys, so that a random list of them gets into every dialog.
 const strokes = [
   up,

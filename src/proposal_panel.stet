@@ -12,6 +12,12 @@ pub fn show(state: App, offers: [Proposal], selected: Size) {
   attendees = meeting.attendees(state.plan.people.size)
   home = state.plan.people[meeting.home].name
 
+  // If one proposal does, they all do.
+  if proposals.heaviest(offers[selected].totals, attendees)
+      > proposals.heaviest(state.outlook.totals, attendees) {
+    ui.label("Every free choice raises the heaviest total.", style: look.error)
+  }
+
   summary_line("", "On {home}'s clock", "Heaviest", "Everyone", look.muted)
   summary(meeting, state.outlook.totals, attendees, "Now", look.plain)
   for index, offer in offers {

@@ -51,10 +51,19 @@ pub fn for_row(plan: Plan, row: Size, monday: Day) -> List<Proposal> {
     }
   }
 
+  attendees = plan.meetings[row].attendees(plan.people.size)
+  found = within_limit(plan, row, monday, heaviest(Outlook.of(plan, monday).totals, attendees))
+  if not found.is_empty() or conflicts.is_free(plan, row, monday) { return found }
+
+  // Nothing else would end the conflict.
+  within_limit(plan, row, monday, Int.max_value())
+}
+
+// The proposals that leave no attendee's total above `limit`.
+fn within_limit(plan: Plan, row: Size, monday: Day, limit: Int) -> List<Proposal> {
   (meeting, before) = (plan.meetings[row], Outlook.of(plan, monday))
   attendees = meeting.attendees(plan.people.size)
   finder = search_for(plan, row, monday, before.years[row], before.totals)
-  limit = heaviest(before.totals, attendees)
   var found = List<Proposal>()
   var to_beat: Int? = if conflicts.is_free(plan, row, monday) {
     unfairness(before.totals, attendees)

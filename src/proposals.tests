@@ -1,4 +1,4 @@
-import ./helpers { person, places, team_with, weekly }
+import ./helpers { Crowd, HalfHour, person, places, team_with, weekly }
 
 // 4 January 2027.
 const monday = 20_822
@@ -106,5 +106,52 @@ test "no pair of half hours is fairer than the best proposal" (
       and heaviest(outcome.totals, [0, 1, 2]) <= heaviest(now, [0, 1, 2])
     expect not is_allowed
       or best.sum(total => total * total) <= outcome.totals.sum(total => total * total)
+  }
+}
+
+// Whether the table shows no conflict for the first meeting, and none with it.
+fn looks_free(outlook: Outlook) -> Bool {
+  outlook.conflict_weeks(0).is_empty()
+    and outlook.conflicts.all(weeks => weeks.all(week => not week.clashes.has(0)))
+}
+
+test "proposals are free, keep the limit if they can, and miss no single time or drawn choice" (
+  crowd: Crowd,
+  drawn: [[HalfHour; 3]; 10],
+) {
+  plan = crowd.plan()
+  (meeting, now) = (plan.meetings[0], Outlook.of(plan, monday))
+  attendees = meeting.attendees(plan.people.size)
+  (offers, limit) = (for_row(plan, 0, monday), heaviest(now.totals, attendees))
+  is_raised = offers.any(offer => heaviest(offer.totals, attendees) > limit)
+  expect conflicts.is_free(plan, 0, monday) == looks_free(now)
+  expect not (is_raised and looks_free(now))
+
+  // The number of times and the unfairness of each choice that the user has.
+  var choices = List<(Int, Int)>()
+  if looks_free(now) { choices.push((0, unfairness(now.totals, attendees))) }
+  for offer in offers {
+    after = Outlook.of(plan.with_meeting(0, offer.meeting), monday)
+    expect looks_free(after) and after.totals == offer.totals
+    score = unfairness(offer.totals, attendees)
+    expect choices.all(((count, other)) => count < offer.meeting.turns.size and other > score)
+    choices.push((offer.meeting.turns.size, score))
+  }
+
+  singles = List.filled_by(48, slot => copy [HalfHour(slot)][..])
+  for slots in singles + drawn.flat_map(trio => [copy trio[..2], copy trio[..]]) {
+    rival = with_turns(meeting, slots.map(slot => meetings.Turn(slot * 30)))
+    after = Outlook.of(plan.with_meeting(0, rival), monday)
+    if not looks_free(after) or after.years[0].occurrences.any(held => held?.doubt is not none) {
+      continue
+    }
+
+    expect looks_free(now) or not offers.is_empty()
+    keeps_limit = heaviest(after.totals, attendees) <= limit
+    expect not (keeps_limit and is_raised)
+    if keeps_limit or is_raised {
+      score = unfairness(after.totals, attendees)
+      expect choices.any(((count, other)) => count <= slots.size and other <= score)
+    }
   }
 }

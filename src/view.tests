@@ -828,6 +828,8 @@ type Column = Int where 0 <= it < 4
 // This leaves room in the year for three turns.
 type EarlyWeek = Int where 0 <= it <= 50
 
+const raises_heaviest = "Every free choice raises the heaviest total."
+
 test "whichever proposal is marked, Enter gives the times and totals that were on the screen" (
   four: [Place; 4],
   home: Column,
@@ -841,11 +843,13 @@ test "whichever proposal is marked, Enter gives the times and totals that were o
   desk.state.week = week
   _ = desk.press("p")
   :proposing(offers, _) = desk.state.mode else return
+  heaviest_before = desk.state.outlook.totals.max() else panic("there are four")
 
   for position in 0..offers.size {
     offer = desk.press(up.repeat(2) + down.repeat(position))
     lines = dialog_lines(offer)
-    expect lines.find_where(words => words.first() == "▶") == 3 + position
+    warnings = offer.count(raises_heaviest)
+    expect lines.find_where(words => words.first() == "▶") == 3 + warnings + position
 
     // A colleague's line has their total now, their total then, and their time for each turn.
     promises = four_names.map(name => dialog_line(offer, name))
@@ -853,6 +857,7 @@ test "whichever proposal is marked, Enter gives the times and totals that were o
 
     (meeting, totals) = (desk.state.plan.meetings[0], desk.state.outlook.totals)
     heaviest = totals.max() else panic("there are four")
+    expect (warnings == 1) == (heaviest > heaviest_before)
     expect dialog_line(offer, "▶").join(" ")
       == "{meeting.times_text()} {heaviest.with_commas()} {totals.sum().with_commas()}"
     for later in week..week + meeting.turns.size {
@@ -1192,7 +1197,7 @@ test "proposals keep out of everyone's Never hours" {
   var desk = desk_around_the_world("23:00-06:00")
   expect shows(desk.press(""), "Sync #53 12:00 20:00 60 out 04:00 never")
   offer = desk.press("p")
-  expect offer.contains("Free times for Sync") and not offer.contains("raises")
+  expect offer.contains("Free times for Sync") and not offer.contains(raises_heaviest)
   expect offer_sizes(offer) == [(1, "3,180"), (2, "3,180"), (3, "2,160")]
   expect listed_offers(offer)
     .all(((times, _)) => times.all(time => time is "06:00" | "14:00" | "22:00"))
@@ -1218,6 +1223,24 @@ test "a fairer time isn't proposed on top of another meeting" {
   offer = desk.press("p")
   expect offer.contains("Fairer times for Design") and offer_sizes(offer) == [(2, "1,620")]
   expect desk.counts_after("\r") == ["", ""] and desk.state.outlook.totals.sorted() == [1560, 1620]
+}
+
+test "the heaviest total is raised if nothing else would end a clash, and the dialog says so" {
+  var desk = desk_with_design()
+  expect desk.counts_after("9:00\r") == ["#53", "#53"] and desk.state.outlook.totals == [0, 0]
+  offer = desk.press("p{each(up, down)}")
+  expect offer.contains("Free times for Design") and offer.contains(raises_heaviest)
+  expect offer_sizes(offer) == [(1, "3,180"), (2, "1,620")]
+  expect totals_on(desk.press("\r")) == ["Eve", "Fay"].map(name => dialog_line(offer, name)[1])
+  expect desk.counts_after("") == ["", ""]
+}
+
+test "the warning about the heaviest total is on the screen, however many attend" {
+  var plan = desk_with_design().state.plan
+  for column in 2..40 { plan.put_person(column, eve.read()) }
+  var desk = Desk(plan)
+  desk.session.resize((80, each(12, 24)))
+  expect desk.press("{down}9:00\rp").contains(raises_heaviest)
 }
 
 // Each is a key or a short run of keys, so that a random list of them gets into every dialog.

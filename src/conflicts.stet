@@ -4,6 +4,7 @@ import ./calendar { Day, Instant, weeks_shown }
 import ./meetings { Meeting, Occurrence }
 import ./people { Length }
 import ./plans { Plan }
+import ./zones
 
 pub const symbol = "#"
 
@@ -48,11 +49,17 @@ fn Conflicts.at(plan: Plan, meeting: Meeting, rivals: [Size], start: Instant) ->
 
 // The meeting's occurrences that take up any of the `length` minutes from `start`, in any week.
 fn numbers_during(plan: Plan, meeting: Meeting, start: Instant, length: Length) -> List<Size> {
-  // A turn, an offset and a length add up to less than a week, in either direction.
-  day = calendar.day_of(start)
+  // Reading the home clock is slow, so that's done only for a home time that's near enough.
+  earliest = start - meeting.length + zones.min_offset
+  latest = start + length + zones.max_offset
+
+  // A home time is within three days of its scheduled day.
+  first = meeting.first_number_from(calendar.day_of(earliest) - 3)
+  end = meeting.first_number_from(calendar.day_of(latest) + 4)
   var found = List<Size>()
-  for number in meeting.first_number_from(day - 6)..meeting.first_number_from(day + 7) {
-    if plan.occurrence(meeting, number).start is :at(other_start)
+  for number in first..end {
+    if earliest < meeting.home_time(number) < latest
+        and plan.occurrence(meeting, number).start is :at(other_start)
         and other_start < start + length
         and start < other_start + meeting.length {
       found.push(number)

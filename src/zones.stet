@@ -3,8 +3,8 @@ import json { Json }
 import ./calendar { Instant, LocalTime, minutes_per_day }
 
 // The world's clocks run from 12 hours behind UTC to 14 hours ahead.
-const min_offset = -12 * 60
-const max_offset = 14 * 60
+pub const min_offset = -12 * 60
+pub const max_offset = 14 * 60
 
 // Minutes ahead of UTC.
 pub type Offset = Int where min_offset <= it <= max_offset

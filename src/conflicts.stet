@@ -1,5 +1,7 @@
 // Finds what someone can't attend: an occurrence in their Never hours, or in another of their
 // meetings. Where there's a `meeting` beside a `row`, it stands in for the plan's meeting there.
+part conflicts_proof
+
 import ./calendar { Day, Instant, weeks_shown }
 import ./meetings { Meeting, Occurrence }
 import ./people { Length }
@@ -19,10 +21,17 @@ pub fn Conflicts.is_empty(self) -> Bool { @in_never_hours.is_empty() and @clashe
 
 // Returns the conflicts of each of these occurrences of the meeting in `row`.
 pub fn find(plan: Plan, row: Size, occurrences: [Occurrence?]) -> List<Conflicts> {
-  (meeting, rivals) = (plan.meetings[row], rivals_of(plan, row))
+  claim result.size == occurrences.size and every index, found in result {
+    found.are_those_of(plan, row, plan.meetings[row], occurrences[index])
+  }
+
+  meeting = plan.meetings[row]
+  rivals = rivals_of(plan, row, meeting)
   occurrences.map(occurrence => {
     if occurrence is some(held) and held.start is :at(start) {
-      Conflicts.at(plan, meeting, rivals, start)
+      found = Conflicts.at(plan, meeting, rivals, start)
+      proof empty_means_none(found, plan, row, meeting, start)
+      found
     } else {
       Conflicts {}
     }
@@ -30,14 +39,25 @@ pub fn find(plan: Plan, row: Size, occurrences: [Occurrence?]) -> List<Conflicts
 }
 
 // The rows of the other meetings that have an attendee in common with this one.
-fn rivals_of(plan: Plan, row: Size) -> List<Size> {
-  attendees = plan.meetings[row].attendees(plan.people.size)
+fn rivals_of(plan: Plan, row: Size, meeting: Meeting) -> List<Size> {
+  claim are_rivals(result, plan, row, meeting)
+
+  attendees = meeting.attendees(plan.people.size)
   List.filled_by(plan.meetings.size, other => Size(other)).filter(other => {
     other != row and attendees.any(column => plan.meetings[other].includes(column))
   })
 }
 
 fn Conflicts.at(plan: Plan, meeting: Meeting, rivals: [Size], start: Instant) -> Conflicts {
+  claim every column: Size {
+    result.in_never_hours.has(column) == meets_never_hours(plan, meeting, start, column)
+  }
+
+  claim every other: Size {
+    result.clashes.has(other)
+      == (rivals.has(other) and is_on_during(plan, other, start, meeting.length))
+  }
+
   Conflicts {
     in_never_hours: meeting.attendees(plan.people.size)
       .filter(column => plan.people[column].is_in_never_hours(start, meeting.length)),
@@ -49,6 +69,13 @@ fn Conflicts.at(plan: Plan, meeting: Meeting, rivals: [Size], start: Instant) ->
 
 // The meeting's occurrences that take up any of the `length` minutes from `start`, in any week.
 fn numbers_during(plan: Plan, meeting: Meeting, start: Instant, length: Length) -> List<Size> {
+  require -(1 << 60) < start < 1 << 60  // This keeps the claim's arithmetic within an Int.
+  claim every number: Size {
+    result.has(number) == takes_up(plan, meeting, number, start, length)
+  }
+
+  claim result.is_empty() != any number: Size { takes_up(plan, meeting, number, start, length) }
+
   // Reading the home clock is slow, so that's done only for a home time that's near enough.
   earliest = start - meeting.length + zones.min_offset
   latest = start + length + zones.max_offset
@@ -58,6 +85,10 @@ fn numbers_during(plan: Plan, meeting: Meeting, start: Instant, length: Length) 
   end = meeting.first_number_from(calendar.day_of(latest) + 4)
   var found = List<Size>()
   for number in first..end {
+    invariant every done: Size {
+      found.has(done) == (done < number and takes_up(plan, meeting, done, start, length))
+    }
+
     if earliest < meeting.home_time(number) < latest
         and plan.occurrence(meeting, number).start is :at(other_start)
         and other_start < start + length
@@ -71,6 +102,14 @@ fn numbers_during(plan: Plan, meeting: Meeting, start: Instant, length: Length) 
 
 // Why this colleague can't attend the occurrence of `meeting`, with their Never hours first.
 pub fn Conflicts.causes_for(self, plan: Plan, meeting: Meeting, column: Size) -> List<Cause> {
+  claim every cause: Cause {
+    result.has(cause)
+      == (not meeting.absent.has(column) and match cause {
+        :never_hours => @in_never_hours.has(column)
+        :clash(other) => @clashes.has(other) and not plan.meetings[other].absent.has(column)
+      })
+  }
+
   if not meeting.includes(column) { return [] }
   clashes =
     @clashes.filter(other => plan.meetings[other].includes(column)).map(other => Cause.clash(other))
@@ -87,7 +126,7 @@ pub fn unfree_numbers(plan: Plan, row: Size, meeting: Meeting, monday: Day) -> L
   // One that's just outside the year can still overlap another meeting's that's inside it.
   first = meeting.first_number_from(monday - 14)
   end = meeting.first_number_from(monday + 7 * weeks_shown + 14)
-  rivals = rivals_of(plan, row)
+  rivals = rivals_of(plan, row, meeting)
   var found = List<Size>()
   for number in first..end {
     if is_unfree(plan, meeting, rivals, number, monday) { found.push(number) }

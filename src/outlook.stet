@@ -143,6 +143,14 @@ pub fn Outlook.of(plan: Plan, monday: Day) -> Outlook {
     range_list(0, weeks_shown).count(week => year.worst_mark(week) is :undecided)
   })
 
+  // A week has a conflict exactly when someone who attends is double-booked or in their Never
+  // hours.
+  claim result.conflicts.size == plan.meetings.size and every row, weeks in result.conflicts {
+    weeks.size == weeks_shown and every week, found in weeks {
+      found.are_those_of(plan, row, plan.meetings[row], result.years[row].occurrences[week])
+    }
+  }
+
   years = plan.meetings.map(meeting => MeetingYear.of(plan, meeting, monday))
   totals =
     List.filled_by(plan.people.size, column => years.sum(year => year.strips[column].minutes.sum()))
@@ -162,6 +170,10 @@ pub fn Outlook.of(plan: Plan, monday: Day) -> Outlook {
 }
 
 pub fn Outlook.conflict_weeks(self, row: Size) -> List<Week> {
+  claim every week: Week { result.has(week) != @conflicts[row][week].is_empty() }
+  claim result.size
+    == range_list(0, weeks_shown).count(week => not @conflicts[row][week].is_empty())
+
   List
     .filled_by(weeks_shown, week => Week(week))
     .filter(week => not @conflicts[row][week].is_empty())

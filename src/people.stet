@@ -112,12 +112,40 @@ pub fn Person.minutes_outside(self, start: Instant, length: Length) -> Int {
   outside
 }
 
-// Each minute goes by what the clock shows then, on any day of the week.
+// Whether their clock shows a time in their Never hours at `instant`, on any day of the week.
+spec fn Person.is_never_minute(self, instant: Int) -> Bool {
+  @never_hours is some(range)
+    and Int.min_value() <= instant <= Int.max_value()
+    and range.includes(instant + @zone.offset_at(instant))
+}
+
+pub spec fn Person.has_never_minute(self, start: Int, length: Int) -> Bool {
+  any instant in start..start + length { @is_never_minute(instant) }
+}
+
 pub fn Person.is_in_never_hours(self, start: Instant, length: Length) -> Bool {
+  require -(1 << 60) < start < 1 << 60  // This keeps the claim's arithmetic within an Int.
+  claim result == @has_never_minute(start, length)
+
   range = @never_hours else return false
   var done = 0
   while done < length {
+    invariant 0 <= done <= length and not @has_never_minute(start, done)
+
     run = @zone.steady_minutes(start + done, length - done)
+    spec time = calendar.clock_time_of(@zone.local_at(start + done))
+    prove every minute in 0..run {
+      @zone.offset_at(start + done + minute) == @zone.offset_at(start + done)
+    }
+
+    prove every minute in 0..run {
+      @is_never_minute(start + done + minute) == range.includes(time + minute)
+    }
+
+    prove every instant in start + done..start + done + run {
+      @is_never_minute(instant) == range.includes(time + (instant - start - done))
+    }
+
     if range.meets(calendar.clock_time_of(@zone.local_at(start + done)), run) { return true }
     done += run
   }

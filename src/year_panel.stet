@@ -90,7 +90,7 @@ fn draw_strips(edit frame: Frame, state: App, weeks: Weeks) -> Int {
 fn draw_conflicts(edit frame: Frame, top: Int, weeks: Weeks, conflict_weeks: [Week]) {
   frame.put(1, top, "Conflicts", look.strong)
   for week in weeks.visible.first..weeks.visible.end {
-    if conflict_weeks.has(week) {
+    if conflict_weeks.has(Week(week)) {
       frame.put(weeks.left_of(week), top, conflicts.symbol, look.conflict)
     }
   }

@@ -1,0 +1,105 @@
+// What a conflict is, for the claims. None of this runs.
+part of conflicts
+
+// When an occurrence starts, unless it's undecided or canceled. Those that are billions of years
+// away are left out too, which keeps the arithmetic within an Int.
+pub spec fn start_of(plan: Plan, meeting: Meeting, number: Size) -> Instant? {
+  claim if result is some(start) {
+    zones.min_offset <= meeting.due_time(number) - start <= zones.max_offset
+  }
+
+  home = try plan.people.get(meeting.home)
+  due = meeting.due_time(number)
+  if due > 1 << 62 { return none }
+  match home.zone.read(due) {
+    :clear(start) => start
+    :doubtful(doubt) => if meetings.start_for(doubt, meeting.answer_to(doubt)) is :at(start) {
+      start
+    } else {
+      none
+    }
+  }
+}
+
+// Whether an occurrence takes up any of the `length` minutes from `start`.
+pub spec fn takes_up(plan: Plan, meeting: Meeting, number: Size, start: Int, length: Int) -> Bool {
+  start_of(plan, meeting, number) is some(begins)
+    and max(begins, start) < min(begins + meeting.length, start + length)
+}
+
+spec fn is_on_during(plan: Plan, row: Size, start: Int, length: Int) -> Bool {
+  row < plan.meetings.size
+    and any number: Size { takes_up(plan, plan.meetings[row], number, start, length) }
+}
+
+// Whether `other` is another row, whose meeting has an attendee in common with this one.
+pub spec fn is_rival(plan: Plan, row: Size, meeting: Meeting, other: Size) -> Bool {
+  other != row and other < plan.meetings.size and any column in 0..plan.people.size {
+    not meeting.absent.has(column) and not plan.meetings[other].absent.has(column)
+  }
+}
+
+spec fn are_rivals(rivals: [Size], plan: Plan, row: Size, meeting: Meeting) -> Bool {
+  every other: Size { rivals.has(other) == is_rival(plan, row, meeting, other) }
+}
+
+// Whether, from `start`, someone who attends the meeting is needed in the one in row `other` too.
+pub spec fn clashes_with(plan: Plan, row: Size, meeting: Meeting, start: Int, other: Size) -> Bool {
+  is_rival(plan, row, meeting, other) and is_on_during(plan, other, start, meeting.length)
+}
+
+// Whether this colleague attends the meeting, and from `start` has a minute in their Never hours.
+pub spec fn meets_never_hours(plan: Plan, meeting: Meeting, start: Int, column: Size) -> Bool {
+  column < plan.people.size
+    and not meeting.absent.has(column)
+    and plan.people[column].has_never_minute(start, meeting.length)
+}
+
+// Whether these are all the conflicts that the meeting has from `start`, and nothing else.
+pub spec fn Conflicts.are_those_at(
+  self,
+  plan: Plan,
+  row: Size,
+  meeting: Meeting,
+  start: Int,
+) -> Bool {
+  (every column: Size {
+    @in_never_hours.has(column) == meets_never_hours(plan, meeting, start, column)
+  })
+    and every other: Size {
+      @clashes.has(other) == clashes_with(plan, row, meeting, start, other)
+    }
+}
+
+// Whether someone who attends from `start` is in their Never hours or double-booked.
+pub spec fn is_conflict(plan: Plan, row: Size, meeting: Meeting, start: Int) -> Bool {
+  (any column: Size { meets_never_hours(plan, meeting, start, column) })
+    or any other: Size { clashes_with(plan, row, meeting, start, other) }
+}
+
+// Whether these are the conflicts of that occurrence, or none if it doesn't start.
+pub spec fn Conflicts.are_those_of(
+  self,
+  plan: Plan,
+  row: Size,
+  meeting: Meeting,
+  occurrence: Occurrence?,
+) -> Bool {
+  if occurrence is some(held) and held.start is :at(start) {
+    @are_those_at(plan, row, meeting, start)
+      and @is_empty() != is_conflict(plan, row, meeting, start)
+  } else {
+    @is_empty()
+  }
+}
+
+proof fn empty_means_none(found: Conflicts, plan: Plan, row: Size, meeting: Meeting, start: Int) {
+  require found.are_those_at(plan, row, meeting, start)
+  claim found.is_empty() != is_conflict(plan, row, meeting, start)
+
+  if found.in_never_hours.first() is some(column) {
+    prove meets_never_hours(plan, meeting, start, column)
+  }
+
+  if found.clashes.first() is some(other) { prove clashes_with(plan, row, meeting, start, other) }
+}

@@ -118,33 +118,75 @@ pub fn Conflicts.causes_for(self, plan: Plan, meeting: Meeting, column: Size) ->
 
 // Whether the meeting in `row` has no conflict in the year from `monday`, and causes none there.
 pub fn is_free(plan: Plan, row: Size, monday: Day) -> Bool {
+  claim result == are_free(plan, row, plan.meetings[row], monday)
+
   unfree_numbers(plan, row, plan.meetings[row], monday).is_empty()
 }
 
 // The occurrences of `meeting` that have a conflict in the year from `monday`, or cause one there.
 pub fn unfree_numbers(plan: Plan, row: Size, meeting: Meeting, monday: Day) -> List<Size> {
+  claim every number: Size {
+    result.has(number) == spoils(plan, row, meeting, number, monday)
+  }
+
+  claim result.is_empty() == are_free(plan, row, meeting, monday)
+
   // One that's just outside the year can still overlap another meeting's that's inside it.
   first = meeting.first_number_from(monday - 14)
   end = meeting.first_number_from(monday + 7 * weeks_shown + 14)
   rivals = rivals_of(plan, row, meeting)
+  prove every number: Size {
+    if spoils(plan, row, meeting, number, monday) { first <= number < end }
+  } by {
+    far_ones_spoil_nothing(plan, row, meeting, number, monday)
+  }
+
   var found = List<Size>()
   for number in first..end {
-    if is_unfree(plan, meeting, rivals, number, monday) { found.push(number) }
+    invariant every done: Size {
+      found.has(done) == (done < number and spoils(plan, row, meeting, done, monday))
+    }
+
+    if is_unfree(plan, row, meeting, rivals, number, monday) { found.push(number) }
   }
 
   found
 }
 
-fn is_unfree(plan: Plan, meeting: Meeting, rivals: [Size], number: Size, monday: Day) -> Bool {
+fn is_unfree(
+  plan: Plan,
+  row: Size,
+  meeting: Meeting,
+  rivals: [Size],
+  number: Size,
+  monday: Day,
+) -> Bool {
+  proved require are_rivals(rivals, plan, row, meeting)
+  claim result == spoils(plan, row, meeting, number, monday)
+
   :at(start) = plan.occurrence(meeting, number).start else return false
   if is_in_year(meeting, number, monday) {
-    return not Conflicts.at(plan, meeting, rivals, start).is_empty()
+    found = Conflicts.at(plan, meeting, rivals, start)
+    proof empty_means_none(found, plan, row, meeting, start)
+    return not found.is_empty()
   }
 
-  rivals.any(other => {
-    rival = plan.meetings[other]
-    numbers_during(plan, rival, start, meeting.length).any(held => is_in_year(rival, held, monday))
-  })
+  rivals.any(other => is_on_in_year(plan, plan.meetings[other], start, meeting.length, monday))
+}
+
+// Whether an occurrence that belongs to the year takes up any of the `length` minutes from `start`.
+fn is_on_in_year(
+  plan: Plan,
+  meeting: Meeting,
+  start: Instant,
+  length: Length,
+  monday: Day,
+) -> Bool {
+  claim result == any number: Size {
+    belongs_to_year(meeting, number, monday) and takes_up(plan, meeting, number, start, length)
+  }
+
+  numbers_during(plan, meeting, start, length).any(number => is_in_year(meeting, number, monday))
 }
 
 fn is_in_year(meeting: Meeting, number: Size, monday: Day) -> Bool {

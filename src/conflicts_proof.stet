@@ -93,6 +93,11 @@ pub spec fn Conflicts.are_those_of(
   }
 }
 
+pub spec fn Conflicts.are_among(self, others: Conflicts) -> Bool {
+  @in_never_hours.all(column => others.in_never_hours.has(column))
+    and @clashes.all(row => others.clashes.has(row))
+}
+
 proof fn empty_means_none(found: Conflicts, plan: Plan, row: Size, meeting: Meeting, start: Int) {
   require found.are_those_at(plan, row, meeting, start)
   claim found.is_empty() != is_conflict(plan, row, meeting, start)
@@ -102,4 +107,129 @@ proof fn empty_means_none(found: Conflicts, plan: Plan, row: Size, meeting: Meet
   }
 
   if found.clashes.first() is some(other) { prove clashes_with(plan, row, meeting, start, other) }
+}
+
+pub spec fn belongs_to_year(meeting: Meeting, number: Size, monday: Day) -> Bool {
+  monday <= meeting.first_day + number * 7 * meeting.every_weeks < monday + 7 * weeks_shown
+}
+
+// Whether, from `start`, the meeting gives the one in row `other` a clash in the year.
+spec fn disturbs(
+  plan: Plan,
+  row: Size,
+  meeting: Meeting,
+  start: Int,
+  other: Size,
+  monday: Day,
+) -> Bool {
+  is_rival(plan, row, meeting, other) and any number: Size {
+    belongs_to_year(plan.meetings[other], number, monday)
+      and takes_up(plan, plan.meetings[other], number, start, meeting.length)
+  }
+}
+
+// Whether this occurrence has a conflict in the year, or causes one there.
+pub spec fn spoils(plan: Plan, row: Size, meeting: Meeting, number: Size, monday: Day) -> Bool {
+  start = start_of(plan, meeting, number) else return false
+  (belongs_to_year(meeting, number, monday) and is_conflict(plan, row, meeting, start))
+    or any other: Size { disturbs(plan, row, meeting, start, other, monday) }
+}
+
+pub spec fn are_free(plan: Plan, row: Size, meeting: Meeting, monday: Day) -> Bool {
+  every number: Size { not spoils(plan, row, meeting, number, monday) }
+}
+
+proof fn far_ones_spoil_nothing(
+  plan: Plan,
+  row: Size,
+  meeting: Meeting,
+  number: Size,
+  monday: Day,
+) {
+  claim if spoils(plan, row, meeting, number, monday) {
+    monday - 14
+      <= meeting.first_day + number * 7 * meeting.every_weeks
+      < monday + 7 * weeks_shown + 14
+  }
+}
+
+// Only an occurrence's start matters, and not the times of the others.
+pub proof fn same_start_spoils_alike(
+  plan: Plan,
+  row: Size,
+  one: Meeting,
+  other: Meeting,
+  number: Size,
+  monday: Day,
+) {
+  require one == Meeting { ..other, turns: one.turns, decisions: one.decisions }
+  require start_of(plan, one, number) == start_of(plan, other, number)
+  claim spoils(plan, row, one, number, monday) == spoils(plan, row, other, number, monday)
+}
+
+// With free times in `row`, one of its occurrences in the year has no conflict.
+pub proof fn the_row_has_none(
+  plan: Plan,
+  changed: Plan,
+  row: Size,
+  moved: Meeting,
+  monday: Day,
+  number: Size,
+  start: Int,
+) {
+  require row < plan.meetings.size,
+    changed.people == plan.people,
+    changed.meetings == plan.meetings.with_item_at(row, moved)
+  require are_free(plan, row, moved, monday), belongs_to_year(moved, number, monday)
+  require start_of(plan, moved, number) == start
+  claim not is_conflict(changed, row, moved, start)
+
+  prove not spoils(plan, row, moved, number, monday)
+  prove every column: Size {
+    meets_never_hours(changed, moved, start, column)
+      == meets_never_hours(plan, moved, start, column)
+  }
+
+  prove every other: Size {
+    clashes_with(changed, row, moved, start, other) == clashes_with(plan, row, moved, start, other)
+  }
+}
+
+// An occurrence of another row in the year doesn't clash with them, and has no other new clash.
+pub proof fn others_gain_none(
+  plan: Plan,
+  changed: Plan,
+  row: Size,
+  moved: Meeting,
+  monday: Day,
+  other: Size,
+  number: Size,
+  start: Int,
+) {
+  require row < plan.meetings.size,
+    changed.people == plan.people,
+    changed.meetings == plan.meetings.with_item_at(row, moved)
+  require other != row, other < plan.meetings.size
+  require are_free(plan, row, moved, monday), belongs_to_year(plan.meetings[other], number, monday)
+  require start_of(plan, plan.meetings[other], number) == start
+  claim not clashes_with(changed, other, plan.meetings[other], start, row)
+  claim every third: Size {
+    if third != row {
+      clashes_with(changed, other, plan.meetings[other], start, third)
+        == clashes_with(plan, other, plan.meetings[other], start, third)
+    }
+  }
+
+  prove every held: Size {
+    if is_rival(changed, other, plan.meetings[other], row) {
+      not takes_up(changed, moved, held, start, plan.meetings[other].length)
+    }
+  } by {
+    prove not spoils(plan, row, moved, held, monday)
+    prove is_rival(plan, row, moved, other)
+    prove if start_of(plan, moved, held) is some(begins) {
+      not disturbs(plan, row, moved, begins, other, monday)
+        and not takes_up(plan, plan.meetings[other], number, begins, moved.length)
+    }
+  }
 }

@@ -130,6 +130,11 @@ pub fn Meeting.with_answers_of(self, before: Meeting) -> Meeting {
       == (before.decisions.has(decision) and keeps_question(before, self, decision.doubt.local))
   }
 
+  claim every doubt: Doubt {
+    result.answer_to(doubt)
+      == if keeps_question(before, self, doubt.local) { before.answer_to(doubt) } else { none }
+  }
+
   decisions = before.decisions.filter(decision => {
     local = decision.doubt.local
     @home == before.home and (@number_at(local) is none) == (before.number_at(local) is none)

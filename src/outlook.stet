@@ -151,7 +151,8 @@ pub fn Outlook.of(plan: Plan, monday: Day) -> Outlook {
     }
   }
 
-  years = plan.meetings.map(meeting => MeetingYear.of(plan, meeting, monday))
+  years =
+    List.filled_by(plan.meetings.size, row => MeetingYear.of(plan, plan.meetings[row], monday))
   totals =
     List.filled_by(plan.people.size, column => years.sum(year => year.strips[column].minutes.sum()))
   prove every year in years {

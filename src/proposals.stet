@@ -7,6 +7,7 @@ import ./meetings { Meeting, Turns }
 import ./outlook { MeetingYear, Outlook }
 import ./plans { Plan }
 import ./search { Search }
+import ./zones
 
 // A rotation longer than this is hard for anyone to remember.
 const max_turns = 3
@@ -17,36 +18,43 @@ pub data Proposal { meeting: Meeting, totals: List<Int> }
 // Returns the best free single time, pair and trio, leaving out any that's no fairer than a simpler
 // proposal, or than the meeting as it is if that's free.
 pub fn for_row(plan: Plan, row: Size, monday: Day) -> List<Proposal> {
+  require monday < 1 << 40  // This keeps the claims' arithmetic within an Int.
   claim every proposal in result { keeps_its_promise(plan, row, monday, proposal) }
+  claim grows_fairer(plan, row, monday, result)
 
-  // No clock change skips or repeats a proposed time in the coming year, and those who don't attend
-  // aren't affected.
+  // Accepting one leaves the meeting with no conflict, and gives no other meeting a new one.
   claim every proposal in result {
-    is_simple(proposal.meeting.turns)
-      and is_clear(Outlook.of(plan.with_meeting(row, proposal.meeting), monday), row)
-      and every column in plan.meetings[row].absent {
-        proposal.totals[column] == Outlook.of(plan, monday).totals[column]
-      }
+    if plan.with_meeting(row, proposal.meeting) returns changed
+        and Outlook.of(changed, monday) returns after {
+      only_ends_conflicts(Outlook.of(plan, monday), after, row)
+    }
+  } by {
+    prove keeps_its_promise(plan, row, monday, proposal)
+    free_times_only_end_conflicts(plan, row, monday, proposal.meeting)
   }
 
-  // Each is fairer than the one before it, and the first is fairer than the meeting as it is.
-  claim every index, proposal in result {
-    rival = if index == 0 { Outlook.of(plan, monday).totals } else { result[index - 1].totals }
-    is_fairer(plan, row, proposal.totals, rival)
+  // Nobody ends up above the heaviest total if the present times are free.
+  claim if has_free_times(plan, row, monday) {
+    result.all(
+      proposal => keeps_limit(plan, row, proposal.totals, present_limit(plan, row, monday))
+    )
   }
 
-  // Any other simple times that are clear, and leave nobody above the heaviest total, are no fairer
-  // than the meeting as it is, or than a proposal with as few times. So none is missed.
+  // Nor do they if any other choice keeps that limit, and then none of those is missed. If there's
+  // a conflict and no proposal keeps the limit, no choice at all is missed.
   claim every turns: Turns {
-    if Outlook.of(
-      plan.with_meeting(row, Meeting { ..plan.meetings[row], turns }),
-      monday,
-    ) returns rival {
-      now = Outlook.of(plan, monday)
-      totals = attended(plan, row, rival.totals)
-      limit = heaviest(now.totals, plan.meetings[row].attendees(plan.people.size))
-      if is_simple(turns) and is_clear(rival, row) and totals.all(total => total <= limit) {
-        is_matched(plan, row, now, result, turns.size, search.squares(totals))
+    if with_turns(plan.meetings[row], turns) returns moved
+        and Outlook.of(plan.with_meeting(row, moved), monday) returns rival
+        and is_choice(plan, row, monday, moved, rival) {
+      limit = present_limit(plan, row, monday)
+      score = search.squares(attended(plan, row, rival.totals))
+      if keeps_limit(plan, row, rival.totals, limit) {
+        result.all(proposal => keeps_limit(plan, row, proposal.totals, limit))
+          and is_matched(plan, row, monday, result, turns.size, score)
+      } else {
+        has_free_times(plan, row, monday)
+          or result.any(proposal => keeps_limit(plan, row, proposal.totals, limit))
+          or is_matched(plan, row, monday, result, turns.size, score)
       }
     }
   }
@@ -61,6 +69,25 @@ pub fn for_row(plan: Plan, row: Size, monday: Day) -> List<Proposal> {
 
 // The proposals that leave no attendee's total above `limit`.
 fn within_limit(plan: Plan, row: Size, monday: Day, limit: Int) -> List<Proposal> {
+  claim every proposal in result { keeps_its_promise(plan, row, monday, proposal) }
+  claim every proposal in result { keeps_limit(plan, row, proposal.totals, limit) }
+  claim grows_fairer(plan, row, monday, result)
+  claim every turns: Turns {
+    if with_turns(plan.meetings[row], turns) returns moved
+        and Outlook.of(plan.with_meeting(row, moved), monday) returns rival
+        and is_choice(plan, row, monday, moved, rival)
+        and keeps_limit(plan, row, rival.totals, limit) {
+      is_matched(
+        plan,
+        row,
+        monday,
+        result,
+        turns.size,
+        search.squares(attended(plan, row, rival.totals)),
+      )
+    }
+  }
+
   (meeting, before) = (plan.meetings[row], Outlook.of(plan, monday))
   attendees = meeting.attendees(plan.people.size)
   finder = search_for(plan, row, monday, before.years[row], before.totals)
@@ -72,10 +99,17 @@ fn within_limit(plan: Plan, row: Size, monday: Day, limit: Int) -> List<Proposal
   }
 
   for count in 1..max_turns + 1 {
+    invariant (to_beat is none) == (found.is_empty() and not has_free_times(plan, row, monday))
+    invariant if to_beat is some(score) {
+      score == search.squares(attended(plan, row, found.last()?.totals else before.totals))
+    }
+
+    invariant every proposal in found { keeps_its_promise(plan, row, monday, proposal) }
+    invariant grows_fairer(plan, row, monday, found)
     invariant found.all(proposal => proposal.meeting.turns.size < count)
     invariant every turns: Turns {
       if turns.size < count and finder.allows(turns, limit) {
-        is_matched(plan, row, before, found, turns.size, finder.score(turns))
+        is_matched(plan, row, monday, found, turns.size, finder.score(turns))
       }
     }
 
@@ -86,10 +120,10 @@ fn within_limit(plan: Plan, row: Size, monday: Day, limit: Int) -> List<Proposal
     // The table gives these times the totals that the search did.
     prove proposed.turns == times
     proof the_year_agrees(finder, plan, row, monday, proposed)
+    proof freedom_agrees(finder, plan, row, monday, proposed.turns)
     prove attended(plan, row, totals) == finder.totals(times, count)
-    prove heaviest(totals, attendees) <= limit
     is_better = if to_beat is some(score) { unfairness(totals, attendees) < score } else { true }
-    if heaviest(totals, attendees) <= limit and is_better {
+    if is_better {
       to_beat = unfairness(totals, attendees)
       found.push(Proposal { meeting: proposed, totals })
     }
@@ -98,11 +132,14 @@ fn within_limit(plan: Plan, row: Size, monday: Day, limit: Int) -> List<Proposal
   // It would for any other times too, so the search's best is the table's best.
   prove every turns: Turns {
     if is_simple(turns)
-        and Outlook.of(plan.with_meeting(row, Meeting { ..meeting, turns }), monday) returns rival {
+        and with_turns(meeting, turns) returns moved
+        and Outlook.of(plan.with_meeting(row, moved), monday) returns rival {
       agrees(finder, turns, plan, row, rival)
+        and finder.is_free(turns, turns.size) == conflicts.are_free(plan, row, moved, monday)
     }
   } by {
-    the_year_agrees(finder, plan, row, monday, Meeting { ..meeting, turns })
+    the_year_agrees(finder, plan, row, monday, with_turns(meeting, turns))
+    freedom_agrees(finder, plan, row, monday, turns)
   }
 
   found
@@ -114,6 +151,7 @@ fn search_for(plan: Plan, row: Size, monday: Day, year: MeetingYear, totals: [In
     and totals.size == plan.people.size
     and every column, strip in year.strips { strip.minutes.sum() <= totals[column] }
   claim is_search_for(result, plan, plan.meetings[row], year, totals)
+  claim knows_conflicts(result, plan, row, monday)
 
   meeting = plan.meetings[row]
   attendees = meeting.attendees(plan.people.size)
@@ -133,15 +171,58 @@ fn with_turns(meeting: Meeting, take turns: Turns) -> Meeting {
   Meeting { ..meeting, turns }.with_answers_of(meeting)
 }
 
-// Only the times change, along with any answers about them. The totals are the ones that the table
-// will then show, and no attendee ends up with more than the heaviest attendee has now.
+// Only the times change, along with any answers about them, and they're a choice that's allowed.
+// The totals are the ones that the table will then show, and those who don't attend aren't
+// affected.
 spec fn keeps_its_promise(plan: Plan, row: Size, monday: Day, proposal: Proposal) -> Bool {
   meeting = plan.meetings[row]
-  attendees = meeting.attendees(plan.people.size)
   retimed = Meeting { ..meeting, turns: proposal.meeting.turns, decisions: [] }
+  after = Outlook.of(plan.with_meeting(row, proposal.meeting), monday)
   proposal.meeting == retimed.with_answers_of(meeting)
-    and proposal.totals == Outlook.of(plan.with_meeting(row, proposal.meeting), monday).totals
-    and heaviest(proposal.totals, attendees) <= heaviest(Outlook.of(plan, monday).totals, attendees)
+    and is_choice(plan, row, monday, proposal.meeting, after)
+    and proposal.totals == after.totals
+    and every column in meeting.absent {
+      proposal.totals[column] == Outlook.of(plan, monday).totals[column]
+    }
+}
+
+// Each is fairer than the one before it, and the first is fairer than the present times if those
+// are free.
+spec fn grows_fairer(plan: Plan, row: Size, monday: Day, offers: [Proposal]) -> Bool {
+  every index, offer in offers {
+    if index > 0 {
+      is_fairer(plan, row, offer.totals, offers[index - 1].totals)
+    } else {
+      not has_free_times(plan, row, monday)
+        or is_fairer(plan, row, offer.totals, Outlook.of(plan, monday).totals)
+    }
+  }
+}
+
+// Whether this row is left with no conflict, and every other conflict was there before.
+spec fn only_ends_conflicts(before: Outlook, after: Outlook, row: Size) -> Bool {
+  after.conflicts[row].all(found => found.is_empty()) and every other, weeks in after.conflicts {
+    every week, found in weeks {
+      found.are_among(before.conflicts[other][week]) and not found.clashes.has(row)
+    }
+  }
+}
+
+spec fn has_free_times(plan: Plan, row: Size, monday: Day) -> Bool {
+  conflicts.are_free(plan, row, plan.meetings[row], monday)
+}
+
+// Whether `moved` has times that are simple, clear and free. `outlook` is the table with them.
+spec fn is_choice(plan: Plan, row: Size, monday: Day, moved: Meeting, outlook: Outlook) -> Bool {
+  is_simple(moved.turns) and is_clear(outlook, row) and conflicts.are_free(plan, row, moved, monday)
+}
+
+spec fn present_limit(plan: Plan, row: Size, monday: Day) -> Int {
+  heaviest(Outlook.of(plan, monday).totals, plan.meetings[row].attendees(plan.people.size))
+}
+
+spec fn keeps_limit(plan: Plan, row: Size, totals: [Int], limit: Int) -> Bool {
+  attended(plan, row, totals).all(total => total <= limit)
 }
 
 // Whether these are at most three half hours on the meeting's own day.
@@ -154,16 +235,18 @@ spec fn is_clear(outlook: Outlook, row: Size) -> Bool {
   outlook.years[row].occurrences.all(occurrence => occurrence?.doubt is none)
 }
 
-// Whether the meeting as it is, or a proposal with at most `count` times, is as fair as `score`.
+// Whether present times that are free, or a proposal with at most `count` times, are as fair as
+// `score`.
 spec fn is_matched(
   plan: Plan,
   row: Size,
-  now: Outlook,
+  monday: Day,
   offers: [Proposal],
   count: Int,
   score: Int,
 ) -> Bool {
-  search.squares(attended(plan, row, now.totals)) <= score or offers.any(offer => {
+  now = search.squares(attended(plan, row, Outlook.of(plan, monday).totals))
+  (has_free_times(plan, row, monday) and now <= score) or offers.any(offer => {
     offer.meeting.turns.size <= count and search.squares(attended(plan, row, offer.totals)) <= score
   })
 }

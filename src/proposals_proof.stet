@@ -1,4 +1,4 @@
-// Why the search's totals are the ones that the table would show. None of this runs.
+// Why the search's totals and conflicts are the ones that the table would show. None of this runs.
 part of proposals
 
 // Whether the search was set up for this meeting, from its present year and totals.
@@ -182,6 +182,164 @@ proof fn the_absent_have_none(plan: Plan, meeting: Meeting, monday: Day) {
   claim if MeetingYear.of(plan, meeting, monday) returns year {
     every column, strip in year.strips {
       if meeting.absent.has(column) { strip.minutes.sum() == 0 }
+    }
+  }
+}
+
+// Whether the search has, for each half hour, the occurrences that wouldn't be free then.
+spec fn knows_conflicts(finder: Search, plan: Plan, row: Size, monday: Day) -> Bool {
+  every slot in 0..search.slot_count {
+    with_turns(plan.meetings[row], [slot * search.step]) returns _ and every number: Size {
+      finder.unfree[slot].has(number) == conflicts.spoils(
+        plan,
+        row,
+        with_turns(plan.meetings[row], [slot * search.step]),
+        number,
+        monday,
+      )
+    }
+  }
+}
+
+// An occurrence starts when it would if its turn's time were the meeting's only one.
+proof fn the_turn_is_enough(
+  plan: Plan,
+  meeting: Meeting,
+  turns: Turns,
+  time: meetings.Turn,
+  number: Size,
+) {
+  require turns[number % turns.size] == time
+  claim if with_turns(meeting, turns) returns moved and with_turns(meeting, [time]) returns single {
+    conflicts.start_of(plan, moved, number) == conflicts.start_of(plan, single, number)
+  }
+
+  if with_turns(meeting, turns) returns moved and with_turns(meeting, [time]) returns single {
+    prove moved.due_time(number) == single.due_time(number)
+    prove Meeting { ..meeting, turns }.due_time(number) == moved.due_time(number)
+    prove Meeting { ..meeting, turns: [time] }.due_time(number) == moved.due_time(number)
+    prove every doubt: zones.Doubt {
+      if doubt.local == moved.due_time(number) { moved.answer_to(doubt) == single.answer_to(doubt) }
+    }
+  }
+}
+
+// The search calls simple times free exactly when they are.
+proof fn freedom_agrees(finder: Search, plan: Plan, row: Size, monday: Day, turns: Turns) {
+  require row < plan.meetings.size, is_simple(turns), knows_conflicts(finder, plan, row, monday)
+  claim if with_turns(plan.meetings[row], turns) returns moved {
+    finder.is_free(turns, turns.size) == conflicts.are_free(plan, row, moved, monday)
+  }
+
+  if with_turns(plan.meetings[row], turns) returns moved {
+    prove every number: Size {
+      finder.unfree[turns[number % turns.size] / search.step].has(number)
+        == conflicts.spoils(plan, row, moved, number, monday)
+    } by {
+      spec time = turns[number % turns.size]
+      spec slot = time / search.step
+      prove 0 <= slot < search.slot_count and slot * search.step == time
+      prove with_turns(plan.meetings[row], [slot * search.step]) returns _
+      the_turn_is_enough(plan, plan.meetings[row], turns, slot * search.step, number)
+      conflicts.same_start_spoils_alike(
+        plan,
+        row,
+        moved,
+        with_turns(plan.meetings[row], [slot * search.step]),
+        number,
+        monday,
+      )
+    }
+
+    search.free_by_number(finder, turns)
+  }
+}
+
+proof fn a_week_starts_alike(
+  plan: Plan,
+  changed: Plan,
+  meeting: Meeting,
+  monday: Day,
+  week: Size,
+  held: meetings.Occurrence,
+  start: Int,
+) {
+  require changed.people == plan.people,
+    meeting.home < plan.people.size,
+    week < weeks_shown,
+    monday < 1 << 40
+  require outlook.held_in(changed, meeting, monday + 7 * week) == held,
+    held.start is :at(begins) and begins == start
+  claim outlook.held_in(plan, meeting, monday + 7 * week) == held
+  claim conflicts.belongs_to_year(meeting, held.number, monday)
+  claim conflicts.start_of(plan, meeting, held.number) == start
+}
+
+proof fn one_week_gains_none(
+  plan: Plan,
+  changed: Plan,
+  row: Size,
+  monday: Day,
+  moved: Meeting,
+  other: Size,
+  week: Size,
+) {
+  require row < plan.meetings.size, other < plan.meetings.size, week < weeks_shown, monday < 1 << 40
+  require changed.people == plan.people, changed.meetings == plan.meetings.with_item_at(row, moved)
+  require conflicts.are_free(plan, row, moved, monday)
+  claim if Outlook.of(plan, monday) returns before and Outlook.of(changed, monday) returns after {
+    found = after.conflicts[other][week]
+    (other != row or found.is_empty())
+      and found.are_among(before.conflicts[other][week])
+      and not found.clashes.has(row)
+  }
+
+  if Outlook.of(plan, monday) returns before and Outlook.of(changed, monday) returns after {
+    spec (meeting, occurrence) = (changed.meetings[other], after.years[other].occurrences[week])
+    prove occurrence == outlook.held_in(changed, meeting, monday + 7 * week)
+    prove after.conflicts[other][week].are_those_of(changed, other, meeting, occurrence)
+    if occurrence is some(held) and held.start is :at(start) {
+      a_week_starts_alike(plan, changed, meeting, monday, week, held, start)
+      if other == row {
+        conflicts.the_row_has_none(plan, changed, row, moved, monday, held.number, start)
+      } else {
+        prove before.years[other] == MeetingYear.of(plan, meeting, monday)
+        prove before.years[other].occurrences[week]
+          == outlook.held_in(plan, meeting, monday + 7 * week)
+        prove before.years[other].occurrences[week] == occurrence
+        prove after.conflicts[other][week].are_those_at(changed, other, meeting, start)
+        prove every column: Size {
+          conflicts.meets_never_hours(changed, meeting, start, column)
+            == conflicts.meets_never_hours(plan, meeting, start, column)
+        }
+
+        prove before.conflicts[other][week].are_those_at(plan, other, meeting, start)
+        conflicts.others_gain_none(plan, changed, row, moved, monday, other, held.number, start)
+      }
+    }
+  }
+}
+
+proof fn free_times_only_end_conflicts(plan: Plan, row: Size, monday: Day, moved: Meeting) {
+  require row < plan.meetings.size, monday < 1 << 40, conflicts.are_free(plan, row, moved, monday)
+  claim if Outlook.of(plan, monday) returns before
+      and plan.with_meeting(row, moved) returns changed
+      and Outlook.of(changed, monday) returns after {
+    only_ends_conflicts(before, after, row)
+  }
+
+  if Outlook.of(plan, monday) returns before
+      and plan.with_meeting(row, moved) returns changed
+      and Outlook.of(changed, monday) returns after {
+    prove every other in 0..plan.meetings.size {
+      every week in 0..weeks_shown {
+        found = after.conflicts[other][week]
+        (other != row or found.is_empty())
+          and found.are_among(before.conflicts[other][week])
+          and not found.clashes.has(row)
+      }
+    } by {
+      one_week_gains_none(plan, changed, row, monday, moved, other, week)
     }
   }
 }

@@ -160,6 +160,7 @@ fn Search.try_turns(
   }
 
   proved require 0 < turns.size and chosen.size <= turns.size and @is_clear(chosen, turns.size)
+  proved require @is_free(chosen, turns.size)
   proved require so_far.minutes == @totals(chosen, turns.size)
   proved require @is_sound(best, turns.size, limit)
   claim @is_sound(best, turns.size, limit)

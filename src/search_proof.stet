@@ -48,6 +48,15 @@ pub spec fn Search.is_clear(self, times: [Int], count: Int) -> Bool {
   }
 }
 
+// Whether none of this turn's occurrences would have or cause a conflict at this half hour.
+spec fn Search.can_take(self, slot: Int, turn: Int, count: Int) -> Bool {
+  @unfree.get(slot) is some(numbers) and count > 0 and numbers.all(number => number % count != turn)
+}
+
+pub spec fn Search.is_free(self, times: [Int], count: Int) -> Bool {
+  every turn, time in times { @can_take(time / step, turn, count) }
+}
+
 pub spec fn Search.weekly(self, times: [Int], count: Int, person: Int, week: Int) -> Int {
   time = @time_in(times, count, week) else return 0
   minutes = @minutes_at(time, week) else return 0
@@ -64,7 +73,9 @@ pub spec fn Search.totals(self, times: [Int], count: Int) -> [Int] {
 }
 
 pub spec fn Search.allows(self, times: [Int], limit: Int) -> Bool {
-  @is_clear(times, times.size) and @totals(times, times.size).all(total => total <= limit)
+  @is_clear(times, times.size)
+    and @is_free(times, times.size)
+    and @totals(times, times.size).all(total => total <= limit)
 }
 
 pub spec fn Search.score(self, times: [Int]) -> Int { squares(@totals(times, times.size)) }
@@ -83,9 +94,10 @@ spec fn Search.share(self, slot: Int, turn: Int, count: Int, person: Int, week: 
 }
 
 spec fn Search.is_turn_cost(self, cost: Cost?, slot: Int, turn: Int, count: Int) -> Bool {
-  (cost is not none) == (every week in 0..@numbers.size {
-    if @takes(turn, count, week) { @minutes_at(slot * step, week) is not none }
-  })
+  (cost is not none)
+      == (@can_take(slot, turn, count) and every week in 0..@numbers.size {
+        if @takes(turn, count, week) { @minutes_at(slot * step, week) is not none }
+      })
     and if cost is some(known) {
       known.minutes.size == @other_minutes.size and every person, minutes in known.minutes {
         minutes == range_list(0, @numbers.size).sum(week => @share(slot, turn, count, person, week))
@@ -127,12 +139,14 @@ proof fn squares_grow(low: [Int], high: [Int]) {
   if low.size > 0 { squares_grow(low[..low.size - 1], high[..low.size - 1]) }
 }
 
-// Giving the next turn a half hour adds just that turn's cost, and one without a cost isn't clear.
+// Giving the next turn a half hour adds just that turn's cost, and one without a cost isn't both
+// clear and free.
 proof fn one_more_turn(search: Search, chosen: [Int], count: Int, slot: Int, cost: Cost?) {
   require chosen.size < count, 0 <= slot < slot_count, search.is_clear(chosen, count)
-  require search.is_turn_cost(cost, slot, chosen.size, count)
+  require search.is_free(chosen, count), search.is_turn_cost(cost, slot, chosen.size, count)
   claim if cost is some(known) {
     search.is_clear(chosen + [slot * step], count)
+      and search.is_free(chosen + [slot * step], count)
       and every person in 0..search.other_minutes.size {
         search.total(chosen + [slot * step], count, person)
           == search.total(chosen, count, person) + known.minutes[person]
@@ -140,7 +154,10 @@ proof fn one_more_turn(search: Search, chosen: [Int], count: Int, slot: Int, cos
   }
 
   claim every rival: List<Int> {
-    if rival.size == count and rival[chosen.size] == slot * step and search.is_clear(rival, count) {
+    if rival.size == count
+        and rival[chosen.size] == slot * step
+        and search.is_clear(rival, count)
+        and search.is_free(rival, count) {
       cost is not none
     }
   }
@@ -151,5 +168,13 @@ proof fn one_more_turn(search: Search, chosen: [Int], count: Int, slot: Int, cos
         == search.weekly(chosen, count, person, week)
           + search.share(slot, chosen.size, count, person, week)
     }
+  }
+}
+
+// Times are free exactly when no occurrence is listed against the time that it takes.
+pub proof fn free_by_number(search: Search, times: Turns) {
+  require times.all(time => is_half_hour(time))
+  claim search.is_free(times, times.size) == every number: Size {
+    not search.unfree[times[number % times.size] / step].has(number)
   }
 }

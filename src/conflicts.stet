@@ -135,12 +135,6 @@ pub fn unfree_numbers(plan: Plan, row: Size, meeting: Meeting, monday: Day) -> L
   first = meeting.first_number_from(monday - 14)
   end = meeting.first_number_from(monday + 7 * weeks_shown + 14)
   rivals = rivals_of(plan, row, meeting)
-  prove every number: Size {
-    if spoils(plan, row, meeting, number, monday) { first <= number < end }
-  } by {
-    far_ones_spoil_nothing(plan, row, meeting, number, monday)
-  }
-
   var found = List<Size>()
   for number in first..end {
     invariant every done: Size {

@@ -101,12 +101,6 @@ pub spec fn Conflicts.are_among(self, others: Conflicts) -> Bool {
 proof fn empty_means_none(found: Conflicts, plan: Plan, row: Size, meeting: Meeting, start: Int) {
   require found.are_those_at(plan, row, meeting, start)
   claim found.is_empty() != is_conflict(plan, row, meeting, start)
-
-  if found.in_never_hours.first() is some(column) {
-    prove meets_never_hours(plan, meeting, start, column)
-  }
-
-  if found.clashes.first() is some(other) { prove clashes_with(plan, row, meeting, start, other) }
 }
 
 pub spec fn belongs_to_year(meeting: Meeting, number: Size, monday: Day) -> Bool {
@@ -137,20 +131,6 @@ pub spec fn spoils(plan: Plan, row: Size, meeting: Meeting, number: Size, monday
 
 pub spec fn are_free(plan: Plan, row: Size, meeting: Meeting, monday: Day) -> Bool {
   every number: Size { not spoils(plan, row, meeting, number, monday) }
-}
-
-proof fn far_ones_spoil_nothing(
-  plan: Plan,
-  row: Size,
-  meeting: Meeting,
-  number: Size,
-  monday: Day,
-) {
-  claim if spoils(plan, row, meeting, number, monday) {
-    monday - 14
-      <= meeting.first_day + number * 7 * meeting.every_weeks
-      < monday + 7 * weeks_shown + 14
-  }
 }
 
 // Only an occurrence's start matters, and not the times of the others.
@@ -185,14 +165,6 @@ pub proof fn the_row_has_none(
   claim not is_conflict(changed, row, moved, start)
 
   prove not spoils(plan, row, moved, number, monday)
-  prove every column: Size {
-    meets_never_hours(changed, moved, start, column)
-      == meets_never_hours(plan, moved, start, column)
-  }
-
-  prove every other: Size {
-    clashes_with(changed, row, moved, start, other) == clashes_with(plan, row, moved, start, other)
-  }
 }
 
 // An occurrence of another row in the year doesn't clash with them, and has no other new clash.
@@ -226,10 +198,5 @@ pub proof fn others_gain_none(
     }
   } by {
     prove not spoils(plan, row, moved, held, monday)
-    prove is_rival(plan, row, moved, other)
-    prove if start_of(plan, moved, held) is some(begins) {
-      not disturbs(plan, row, moved, begins, other, monday)
-        and not takes_up(plan, plan.meetings[other], number, begins, moved.length)
-    }
   }
 }

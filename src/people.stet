@@ -34,7 +34,6 @@ fn DailyRange.meets(self, time: ClockTime, length: Length) -> Bool {
 pub fn DailyRange.overlaps(self, other: DailyRange) -> Bool {
   claim result == any time: ClockTime { @includes(time) and other.includes(time) }
 
-  prove @includes(@start) and other.includes(other.start)
   @meets(other.start, other.length())
 }
 
@@ -140,10 +139,6 @@ pub fn Person.is_in_never_hours(self, start: Instant, length: Length) -> Bool {
 
     prove every minute in 0..run {
       @is_never_minute(start + done + minute) == range.includes(time + minute)
-    }
-
-    prove every instant in start + done..start + done + run {
-      @is_never_minute(instant) == range.includes(time + (instant - start - done))
     }
 
     if range.meets(calendar.clock_time_of(@zone.local_at(start + done)), run) { return true }

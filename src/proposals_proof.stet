@@ -71,7 +71,6 @@ proof fn only_the_row_differs(plan: Plan, row: Size, monday: Day, moved: Meeting
       spec now = after.years.map(year => year.strips[column].minutes.sum())
       prove now == was.with_item_at(row, now[row])
       prove before.totals[column] == was.sum()
-      prove after.totals[column] == now.sum()
     }
   }
 }
@@ -215,7 +214,6 @@ proof fn the_turn_is_enough(
   }
 
   if with_turns(meeting, turns) returns moved and with_turns(meeting, [time]) returns single {
-    prove moved.due_time(number) == single.due_time(number)
     prove Meeting { ..meeting, turns }.due_time(number) == moved.due_time(number)
     prove Meeting { ..meeting, turns: [time] }.due_time(number) == moved.due_time(number)
     prove every doubt: zones.Doubt {
@@ -238,8 +236,6 @@ proof fn freedom_agrees(finder: Search, plan: Plan, row: Size, monday: Day, turn
     } by {
       spec time = turns[number % turns.size]
       spec slot = time / search.step
-      prove 0 <= slot < search.slot_count and slot * search.step == time
-      prove with_turns(plan.meetings[row], [slot * search.step]) returns _
       the_turn_is_enough(plan, plan.meetings[row], turns, slot * search.step, number)
       conflicts.same_start_spoils_alike(
         plan,
@@ -255,6 +251,7 @@ proof fn freedom_agrees(finder: Search, plan: Plan, row: Size, monday: Day, turn
   }
 }
 
+// A week's occurrence in the table is one of the year's, and doesn't depend on the other meetings.
 proof fn a_week_starts_alike(
   plan: Plan,
   changed: Plan,
@@ -296,8 +293,6 @@ proof fn one_week_gains_none(
 
   if Outlook.of(plan, monday) returns before and Outlook.of(changed, monday) returns after {
     spec (meeting, occurrence) = (changed.meetings[other], after.years[other].occurrences[week])
-    prove occurrence == outlook.held_in(changed, meeting, monday + 7 * week)
-    prove after.conflicts[other][week].are_those_of(changed, other, meeting, occurrence)
     if occurrence is some(held) and held.start is :at(start) {
       a_week_starts_alike(plan, changed, meeting, monday, week, held, start)
       if other == row {
@@ -306,7 +301,6 @@ proof fn one_week_gains_none(
         prove before.years[other] == MeetingYear.of(plan, meeting, monday)
         prove before.years[other].occurrences[week]
           == outlook.held_in(plan, meeting, monday + 7 * week)
-        prove before.years[other].occurrences[week] == occurrence
         prove after.conflicts[other][week].are_those_at(changed, other, meeting, start)
         prove every column: Size {
           conflicts.meets_never_hours(changed, meeting, start, column)
@@ -320,6 +314,7 @@ proof fn one_week_gains_none(
   }
 }
 
+// Free times do in the table what they're meant to. The two lemmas above are its parts.
 proof fn free_times_only_end_conflicts(plan: Plan, row: Size, monday: Day, moved: Meeting) {
   require row < plan.meetings.size, monday < 1 << 40, conflicts.are_free(plan, row, moved, monday)
   claim if Outlook.of(plan, monday) returns before

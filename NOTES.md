@@ -1,7 +1,7 @@
 # Notes
 
 ## Open questions about the spec
-None.
+- Should a meeting clash with itself? With alternating times three days either side of the first, one occurrence can run into the next. A clash is defined as being with another meeting, so for now that isn't marked.
 
 ## Rules that must always hold
 1. Every cell in a row is the same instant, with the right local date.
@@ -28,7 +28,7 @@ None.
 - A time without am or pm is on the 24-hour clock, on either side of a range. Typed hours are refused if they start before 13:00, their end isn't after their start, and the end's hour has one digit and no am or pm, as in `9-5`. The form stays open at Hours. Hours in a saved plan load as they are.
 - Never hours are one range on a colleague's own clock, on every day, or blank for none. They're typed and refused as Hours are, and also refused if they share a clock minute with Hours, whatever the days. The form stays open at Never, even if it was Hours that changed. Those in a saved plan load as they are.
 - A new colleague attends every meeting.
-- An occurrence has a conflict for an attendee if any of its minutes is in their Never hours, or in another meeting that they attend, whichever week that one belongs to. Undecided and canceled occurrences neither have nor cause conflicts. A meeting whose alternating times overlap each other doesn't clash with itself.
+- An occurrence has a conflict for an attendee if any of its minutes is in their Never hours, or in another meeting that they attend, whichever week that one belongs to. Undecided and canceled occurrences neither have nor cause conflicts.
 - A conflict refuses no edit, and changes no total, no person's strip and nothing about who's pushed out.
 - A cell says `never` or `clash` for the occurrence that it shows, even if that's in a later week or past the coming year. If the word doesn't fit after `1st` or `2nd`, the columns widen while that row is on the screen.
 - The troubles have a line for each person and cause, and each other meeting is a cause of its own. If several begin in one cell, `n` stays there and says each in turn: Never hours, then clashes, then the clock change's.

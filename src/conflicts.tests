@@ -26,6 +26,11 @@ test "a meeting clashes with nothing before its first date" {
   expect weeks_by_row(rows) == [[52], [52]]
 }
 
+test "an occurrence that's called off neither has nor causes a clash" {
+  one = Meeting { ..weekly("One", "2027-01-05 09:00"), every_weeks: 26, called_off: [1] }
+  expect weeks_by_row([one, weekly("Two", "2027-01-05 09:00")]) == [[0, 52], [0, 52]]
+}
+
 test "a meeting whose alternating times overlap doesn't clash with itself" {
   meeting = Meeting { ..weekly("Long", "2027-01-05 00:00"), turns: [0, 5759, -4320] }
   expect weeks_by_row([meeting]) == [[]]
@@ -47,7 +52,8 @@ fn expected_causes(plan: Plan, row: Size, start: Instant, column: Size) -> List<
 
   for other, rival in plan.meetings {
     if other != row and not rival.absent.has(column) and any number in 0..60 {
-      plan.occurrence(rival, number).start is :at(begins)
+      not rival.called_off.has(number)
+        and plan.occurrence(rival, number).start is :at(begins)
         and max(begins, start) < min(begins + rival.length, start + meeting.length)
     } {
       causes.push(:clash(other))
@@ -63,7 +69,9 @@ test "every week has the conflicts that a slow model finds, and no others" (crow
   for row, meeting in plan.meetings {
     for week, occurrence in outlook.years[row].occurrences {
       expected = List.filled_by(plan.people.size, column => {
-        if occurrence is some(held) and held.start is :at(start) {
+        if occurrence is some(held)
+            and not meeting.called_off.has(held.number)
+            and held.start is :at(start) {
           expected_causes(plan, row, start, column)
         } else {
           List<Cause>()

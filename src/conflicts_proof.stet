@@ -10,7 +10,7 @@ pub spec fn start_of(plan: Plan, meeting: Meeting, number: Size) -> Instant? {
 
   home = try plan.people.get(meeting.home)
   due = meeting.due_time(number)
-  if due > 1 << 62 { return none }
+  if due > 1 << 62 or meeting.called_off.has(number) { return none }
   match home.zone.read(due) {
     :clear(start) => start
     :doubtful(doubt) => if meetings.start_for(doubt, meeting.answer_to(doubt)) is :at(start) {

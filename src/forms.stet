@@ -169,7 +169,8 @@ pub fn MeetingForm.of(meeting: Meeting) -> MeetingForm {
   }
 }
 
-// The form doesn't show absences or decisions, so those are kept from the meeting that's `edited`.
+// The form doesn't show absences, decisions or the occurrences that are called off, so those are
+// kept from the meeting that's `edited`.
 pub fn MeetingForm.read(self, edited: Meeting?) -> Meeting {
   // It begins less than a week after its first date, and never before that.
   claim if succeeds {
@@ -206,6 +207,7 @@ pub fn MeetingForm.read(self, edited: Meeting?) -> Meeting {
     length,
     every_weeks,
     absent: edited?.absent else [],
+    called_off: edited?.called_off else [],
   }
 
   timed = meeting.with_times(times) else fail mistake(:times, out_of_reach)

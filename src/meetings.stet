@@ -29,11 +29,15 @@ pub data Meeting {
   every_weeks: Interval = 1,
   absent: List<Size> = [],
   decisions: List<Decision> = [],
+  // The occurrences that were canceled by themselves, and not by an answer. These are numbers and
+  // not dates, so that they follow the meeting to any other time or home.
+  called_off: List<Size> = [],
 }
 
 pub type Start = at(Instant) | undecided | canceled
 
-// `doubt` is set if a clock change skips or repeats the home time, even once that's been decided.
+// `doubt` is set if a clock change skips or repeats the home time, even once that's been decided,
+// or if the occurrence is called off.
 pub data Occurrence { number: Size, start: Start, doubt: Doubt? = none }
 
 pub fn Meeting.includes(self, person: Size) -> Bool { not @absent.has(person) }
@@ -167,18 +171,22 @@ pub fn Meeting.decide(edit self, doubt: Doubt, answer: Answer) {
   @decisions.push(Decision { doubt, answer })
 }
 
+pub fn Meeting.is_called_off(self, number: Size) -> Bool { @called_off.has(number) }
+
 pub fn Meeting.occurrence(self, number: Size, home_zone: Zone) -> Occurrence {
   claim result.number == number
+  claim if @called_off.has(number) { result.start is :canceled }
+  claim (result.doubt is none) == (home_zone.read(@home_time(number)) is :clear(_))
 
   // Without a doubt, it starts at the one instant at which the home clock shows the meeting's time.
-  claim if result.doubt is none {
+  claim if result.doubt is none and not @called_off.has(number) {
     result.start is :at(start) and every instant: Int {
       home_zone.shows(@home_time(number), instant) == (instant == start)
     }
   }
 
   // A time that's skipped or repeated stays undecided until the user has answered that question.
-  claim if result.doubt is some(doubt) {
+  claim if result.doubt is some(doubt) and not @called_off.has(number) {
     home_zone.read(@home_time(number)) == :doubtful(doubt) and match result.start {
       :undecided => @decisions.all(decision => decision.doubt != doubt)
       :canceled => @decisions.has(Decision { doubt, answer: :cancel })
@@ -188,10 +196,12 @@ pub fn Meeting.occurrence(self, number: Size, home_zone: Zone) -> Occurrence {
     }
   }
 
-  match home_zone.read(@home_time(number)) {
+  planned = match home_zone.read(@home_time(number)) {
     :clear(instant) => Occurrence { number, start: :at(instant) }
     :doubtful(doubt) => Occurrence { number, start: start_for(doubt, @answer_to(doubt)), doubt }
   }
+
+  if @is_called_off(number) { Occurrence { ..planned, start: :canceled } } else { planned }
 }
 
 pub fn start_for(doubt: Doubt, answer: Answer?) -> Start {

@@ -46,3 +46,13 @@ test "an occurrence is found by its home time, and a saved file may ask about an
   expect meeting.number_at(at("2027-01-11 23:00")) == 1
   expect meeting.number_at(each(at("2027-01-12 09:00"), Int.min_value(), Int.max_value())) is none
 }
+
+test "an occurrence that's called off uses up its turn, and waits for no decision" {
+  meeting = Meeting { ..weekly("Sync", "2027-03-07 09:00"), turns: [540, 150], called_off: [1] }
+  expect List.filled_by(4, number => start_in_new_york(meeting, number)) == [
+    :at(at("2027-03-07 14:00")),
+    :canceled,
+    :at(at("2027-03-21 13:00")),
+    :at(at("2027-03-28 06:30")),
+  ]
+}

@@ -52,10 +52,11 @@ pub spec fn weekly_burden(plan: Plan, meeting: Meeting, column: Size, monday: Da
   }
 }
 
-// Whether a week has this home time, and that's neither skipped nor repeated.
+// Whether a week is held at this home time, and that's neither skipped nor repeated.
 spec fn is_at(time: Int, meeting: Meeting, occurrence: Occurrence?) -> Bool {
   occurrence is some(held)
     and held.doubt is none
+    and held.start is not :canceled
     and meeting.turns[held.number % meeting.turns.size] == time
 }
 
@@ -301,6 +302,7 @@ fn mark_for(minutes: Int, ordinary: Int?, is_repeated: Bool) -> Mark {
 
 // The minutes outside hours in each week that has this home time, in whichever turn. A week whose
 // time had to be decided is left out, or one lucky answer could make all the others look pushed.
+// So is a canceled week, which costs nothing whatever the clocks do.
 fn minutes_at(
   time: Turn,
   meeting: Meeting,
@@ -322,6 +324,7 @@ fn minutes_at(
 
     if occurrence is some(held)
         and held.doubt is none
+        and held.start is not :canceled
         and meeting.turns[meeting.turn_of(held.number)] == time {
       found.push(minutes[week])
     }

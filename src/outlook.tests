@@ -58,6 +58,18 @@ test "a week whose time was decided can be pushed out, but isn't compared with" 
   expect strip.marks[9..12].map(mark => mark.symbol).join("") == marks
 }
 
+test "canceled weeks aren't compared with, so they don't make the others look pushed out" {
+  (first, count) = each((0, 1), (5, 20), (1, 52), (0, 53))
+  called_off = List.filled_by(count, index => Size(first + index))
+  expect strip_text(Meeting { ..weekly("Early", "2027-01-05 04:00"), called_off }, 0)
+    == "▄".repeat(first) + "×".repeat(count) + "▄".repeat(53 - first - count)
+}
+
+test "someone is still pushed out in the weeks that aren't canceled" {
+  meeting = Meeting { ..weekly("Early", "2027-01-05 04:00"), called_off: [0, 10] }
+  expect strip_text(meeting, 1) == "×{"·".repeat(9)}×█{"·".repeat(31)}█{"·".repeat(9)}"
+}
+
 test "a skipped week counts only once it's decided" {
   var meeting = weekly("Release", "2027-01-10 02:30")
   before = Outlook.of(team_with([meeting]), monday)
@@ -132,6 +144,7 @@ data Sample {
   length: Int where 1 <= it <= 120,
   every_weeks: Interval,
   is_excused: Bool,
+  called_off: List<Week>,
 }
 
 // A slow model, which uses the tz database and the library's calendar in place of ours.
@@ -141,7 +154,9 @@ fn expected_total(place: Str, samples: [Sample]) -> Int {
   for sample in samples.filter(sample => not sample.is_excused) {
     home_clock = reference_zone(places[sample.home])
     for week in Int(sample.first_week)..53 by sample.every_weeks {
-      if week < 0 { continue }
+      is_canceled =
+        sample.called_off.any(count => week == Int(sample.first_week) + count * sample.every_weeks)
+      if week < 0 or is_canceled { continue }
       wall =
         moment_of(at("2027-01-04 00:00") + (week * 7 + Int(sample.weekday)) * 1440 + sample.time)
       local = zone.LocalTime { date: time.date(wall), time: time.time_of_day(wall) }
@@ -169,6 +184,7 @@ test "the totals agree with the tz database" (one: Sample, other: Sample, guest:
       length: sample.length,
       every_weeks: sample.every_weeks,
       absent: if sample.is_excused { [0] } else { [] },
+      called_off: sample.called_off.map(number => Size(number)),
     })
   }
 

@@ -60,3 +60,9 @@ test "a plan that was saved before there were Never hours loads with none" {
   plan = decode("\{\"people\": [{eve}], \"meetings\": []}".bytes) else panic("it isn't empty")
   expect plan.people.map(person => person.never_hours) == [none]
 }
+
+test "a plan that was saved before weeks could be called off loads with none" {
+  expect not example.contains("called_off")
+  plan = decode(example) else panic("it isn't empty")
+  expect plan.meetings.map(meeting => meeting.called_off.size) == [0, 0, 0, 0]
+}

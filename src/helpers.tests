@@ -87,6 +87,7 @@ pub data Call {
   every_weeks: Int where 1 <= it <= 3,
   excused: Int where 0 <= it < 6,
   answer: meetings.Answer?,
+  called_off: List<calendar.Week>,
 }
 
 pub type HalfHour = Int where 0 <= it < 48
@@ -123,6 +124,7 @@ pub fn Crowd.plan(self) -> Plan {
       }
     }
 
+    meeting.called_off = call.called_off.map(number => Size(number))
     plan.put_meeting(row, meeting)
   }
 

@@ -67,12 +67,13 @@ fn person_line(name: Str, now: Str, then: Str, times: Str, style: Style) {
   })
 }
 
-// The person's own times for the meeting's next turns, from the selected week on.
+// The person's own times for the meeting's next turns that are held, from the selected week on.
 fn local_times(state: App, meeting: Meeting, column: Size) -> Text {
   first = meeting.first_number_from(state.selected_monday())
   texts = List.filled_by(meeting.turns.size, turn => {
     // They're listed in the same order as the home times.
-    number = first + (turn - first).floor_mod(meeting.turns.size)
+    var number: Size = first + (turn - first).floor_mod(meeting.turns.size)
+    while meeting.is_called_off(number) { number += meeting.turns.size }
     :at(start) = state.plan.occurrence(meeting, number).start else return "?"
     cells.cell_of(state.plan.people[column], start, meeting.length).weekday_text()
   })

@@ -1,4 +1,5 @@
 import ./helpers { Crowd, HalfHour, person, places, team_with, weekly }
+import ./people
 
 // 4 January 2027.
 const monday = 20_822
@@ -43,6 +44,33 @@ test "a skipped time isn't proposed, though its undecided week would count for n
   // Ana is off on Sundays, so all the clear times are equally bad for her.
   meeting = Meeting { ..weekly("Release", "2027-01-10 12:00"), absent: [1, 2, 3] }
   expect offered(team_with([meeting])).is_empty()
+}
+
+test "a skipped time isn't proposed, even if that week is called off" {
+  // Ana works from 02:30 to 03:30 on Sundays, and nothing else keeps her in hours.
+  var plan = team_with([]), ana = plan.people[0]
+  ana.hours = people.Hours { start: 150, end: 210, days: [:sunday] }
+  plan.put_person(0, ana)
+  meeting = Meeting { ..weekly("Release", "2027-01-10 12:00"), absent: [1, 2, 3], called_off: [9] }
+  offers = for_row(plan.with_meeting(0, meeting), 0, monday)
+  expect offers[0].meeting.turns == [180] and offers[0].totals[0] == 52 * 30
+}
+
+test "weeks that are called off cost nothing in choosing the times, and stay called off" {
+  // Only the weeks that take the first of two turns are left, so it takes three to share them out.
+  called_off = List.filled_by(26, index => Size(2 * index + 1))
+  offers = for_row(team_with([Meeting { ..pair_at("2027-01-05 12:00"), called_off }]), 0, monday)
+  expect offers.map(offer => (offer.meeting.turns.size, offer.totals.max())) == [(3, 18 * 60)]
+  expect offers.all(offer => offer.meeting.called_off == called_off)
+}
+
+test "a time is free if the only weeks in which it would clash are called off" {
+  rare = Meeting { ..weekly("Retreat", "2027-01-12 00:00"), length: 1440, every_weeks: 52 }
+  sync = Meeting { ..weekly("Sync", "2027-01-05 12:00"), absent: [2, 3] }
+  expect offered(team_with([sync, rare])).is_empty()
+  rows =
+    each([Meeting { ..sync, called_off: [1] }, rare], [sync, Meeting { ..rare, called_off: [0] }])
+  expect offered(team_with(rows)).map(((times, _)) => times) == ["09:00"]
 }
 
 test "a proposal forgets the answers about the time that it replaces" {

@@ -62,12 +62,13 @@ pub fn Search.new(
   claim result.unfree == old unfree
   claim result.has_costs_of(meeting, home_zone, attendees)
 
-  costs = List.filled_by(slot_count, slot => numbers.map(number => {
-    local = calendar.midnight_of(meeting.scheduled_day(try number)) + slot * step
-    if home_zone.read(local) is :clear(start) {
-      cost_at(start, meeting.length, attendees)
-    } else {
-      none
+  costs = List.filled_by(slot_count, slot => numbers.map(held => {
+    number = try held
+    local = calendar.midnight_of(meeting.scheduled_day(number)) + slot * step
+    match home_zone.read(local) {
+      :doubtful(_) => none
+      :clear(_) if meeting.is_called_off(number) => Cost { minutes: List.filled(attendees.size, 0) }
+      :clear(start) => cost_at(start, meeting.length, attendees)
     }
   }))
 

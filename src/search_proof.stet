@@ -25,7 +25,12 @@ pub spec fn Search.has_costs_of(
           :clear(start) => @minutes_at(time, week) is some(minutes)
             and minutes.size == attendees.size
             and every person, outside in minutes {
-              outside == attendees[person].minutes_outside(start, meeting.length)
+              outside
+                == if meeting.called_off.has(number) {
+                  0
+                } else {
+                  attendees[person].minutes_outside(start, meeting.length)
+                }
             }
         }
       }

@@ -756,6 +756,16 @@ test "an accepted proposal alternates, and gives the totals that it showed" {
   expect desk.press("p").contains("would make Pair any fairer")
 }
 
+test "a proposal passes over canceled weeks to give its local times" {
+  meeting = Meeting { ..weekly("Pair", "2027-01-05 12:00"), absent: [1, 3], called_off: [0, 1, 2] }
+  var desk = Desk(team_with([meeting]))
+  offer = desk.press("p")
+  expect shows(offer, "▶ 05:30, 09:00 1,500 3,000")
+  expect shows(offer, "Chitra 3,000 1,500 Tue 16:00, Tue 19:30")
+  expect shows(desk.press("\r"), "Pair canceled")
+  expect desk.state.outlook.totals == [1500, 0, 1500, 0]
+}
+
 test "the arrows choose a proposal, and Enter accepts the one that's marked" {
   var desk = Desk(team_with([weekly("All hands", "2027-01-05 03:00")]))
   offers = proposals.for_row(desk.state.plan, 0, desk.state.monday)

@@ -1,5 +1,5 @@
 // Changing when a meeting is: typing a time into a cell, answering the questions that clock changes
-// raise, and accepting a proposal.
+// raise, canceling one occurrence, and accepting a proposal.
 part of app
 
 fn App.selected_meeting(self) -> read Meeting { @plan.meetings[@row] }
@@ -15,8 +15,14 @@ spec fn App.question(self) -> Doubt? {
 
 spec fn App.has_warning(self) -> Bool { @notice is some(notice) and notice.is_warning }
 
+fn App.shows_called_off(self) -> Bool { @selected_meeting().is_called_off(@selected_number()) }
+
+const bring_it_back = "Press o to bring it back first."
+
 pub fn App.start_typing(edit self, text: Str) {
-  if not @plan.meetings.is_empty() { @mode = :typing(text) }
+  if @plan.meetings.is_empty() { return }
+  if @shows_called_off() { return @warn(bring_it_back) }
+  @mode = :typing(text)
 }
 
 // The date in the selected cell, which a typed time keeps unless it names a weekday.
@@ -62,6 +68,7 @@ pub fn App.enter_time(edit self, text: Str) {
       and retiming.moves_only((old @plan).meetings[old @row], moved, (old self).selected_number())
   }
 
+  if @shows_called_off() { return @warn(bring_it_back) }
   local = entry.time_near(@selected_day(), text)
     else return @warn("Type a time such as 9:30, 2pm or Wed 14:00, or press Esc.")
   match @plan.people[@column].zone.read(local) {
@@ -95,6 +102,7 @@ pub fn App.choose_home(edit self) {
   }
 
   meeting = @plan.meetings.get(@row) else return
+  if @shows_called_off() { return @warn(bring_it_back) }
   occurrence = @shown_occurrence(meeting)
   if meeting.home == @column { return @inform("{meeting.title} is already on this clock.") }
   if occurrence.doubt is not none {
@@ -178,6 +186,23 @@ pub fn App.open_question(edit self) {
   meeting = @plan.meetings[@row]
   @column = meeting.home
   @mode = :deciding(meeting, @shown_occurrence(meeting).doubt else panic("this week is doubtful"))
+}
+
+// Cancels the occurrence that the selected row shows, or brings it back. If its home time is
+// skipped or repeated, canceling is one of the answers to that question.
+pub fn App.toggle_canceled(edit self) {
+  var meeting = @plan.meetings.get(@row) else return
+  shown = @shown_occurrence(meeting)
+  is_back = meeting.is_called_off(shown.number)
+  if not is_back and shown.doubt is some(doubt) {
+    @mode = :deciding(meeting, doubt)
+    return
+  }
+
+  (title, date) = (meeting.title, calendar.day_text(meeting.home_day(shown.number)))
+  @inform(if is_back { "{title} is back on {date}." } else { "Canceled {title} on {date}." })
+  meeting.toggle_called_off(shown.number)
+  @commit_meeting(meeting)
 }
 
 // Whether the selected meeting has no conflict in the coming year, and causes none there.

@@ -239,3 +239,14 @@ test "another program's plan is overwritten only when the user says so" {
   expect main_beside_a_rival() == code and saved_names().join(" ") == names
   expect Stdout.out.contains("changed elsewhere")
 }
+
+test "a canceled week is there at the next start" {
+  run_as_written()
+  Stdin.after(1s, "{add_eve}mSync\t\t\t9\r]oq")
+  expect main() == 0
+  Stdin.after(1s, "]")
+  Stdin.after(2s, "o")
+  Stdin.after(3s, "q")
+  expect storage.load("meetings.json").meetings[0].called_off == [1]
+  expect main() == 0 and storage.load("meetings.json").meetings[0].called_off.is_empty()
+}

@@ -64,6 +64,9 @@ pub fn Meeting.home_time(self, number: Size) -> LocalTime {
   calendar.midnight_of(@scheduled_day(number)) + @turns[@turn_of(number)]
 }
 
+// An occurrence's date at home, which for an alternating time may not be its scheduled day.
+pub fn Meeting.home_day(self, number: Size) -> Day { calendar.day_of(@home_time(number)) }
+
 // The number of the occurrence whose home time is `local`, if there is one.
 pub fn Meeting.number_at(self, local: LocalTime) -> Size? {
   claim every other: Size { (result == other) == (@due_time(other) == local) }
@@ -172,6 +175,15 @@ pub fn Meeting.decide(edit self, doubt: Doubt, answer: Answer) {
 }
 
 pub fn Meeting.is_called_off(self, number: Size) -> Bool { @called_off.has(number) }
+
+// Calls this occurrence off, or brings it back.
+pub fn Meeting.toggle_called_off(edit self, number: Size) {
+  if @is_called_off(number) {
+    @called_off.retain(other => other != number)
+  } else {
+    @called_off.push(number)
+  }
+}
 
 pub fn Meeting.occurrence(self, number: Size, home_zone: Zone) -> Occurrence {
   claim result.number == number

@@ -11,10 +11,11 @@ import ./year_panel
 const looking_keys = [
   ("←↑↓→", "move"),
   ("[ ]", "week"),
-  ("0-9", "type a time"),
+  ("0-9", "time"),
   ("h", "home zone"),
   ("n", "next trouble"),
   ("p", "propose"),
+  ("o", "cancel"),
 ]
 
 const editing_keys = [
@@ -151,6 +152,7 @@ fn handle_keys(edit state: App) {
   if ui.is_pressed(:enter) { state.start_typing("") }
   if ui.is_pressed(:char('h')) { state.choose_home() }
   if ui.is_pressed(:char('d')) { state.open_question() }
+  if ui.is_pressed(:char('o')) { state.toggle_canceled() }
   if ui.is_pressed(:char('p')) { state.propose() }
   if ui.is_pressed(:char('n')) { state.next_trouble() }
   if ui.is_pressed(:char('c')) { state.add_person() }

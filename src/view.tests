@@ -1253,6 +1253,137 @@ test "the warning about the heaviest total is on the screen, however many attend
   expect desk.press("{down}9:00\rp").contains(raises_heaviest)
 }
 
+const home_key = "\x1b[H"
+
+// The keys that go to this week of the coming year, counting from 0.
+fn to_week(week: Size) -> Text { home_key + "]".repeat(week) }
+
+fn Desk.canceled_weeks(self) -> List<calendar.Week> {
+  @state.outlook.years[@state.row].weeks_marked(:canceled)
+}
+
+test "the key lines show every key at 80 columns" {
+  var desk = desk_with_sync()
+  expect desk.press("").lines().last_items(2).map(line => line.trim()) == [
+    "←↑↓→ move  [ ] week  0-9 time  h home zone  n next trouble  p propose  o cancel",
+    "c/C add/edit colleague  m/M meeting  Space attend  x remove  u undo  q quit",
+  ]
+}
+
+test "o does nothing if there are no meetings" {
+  var desk = Desk(each(Plan.new(), team_with([])))
+  before = desk.state
+  _ = desk.press("o")
+  expect desk.state == before
+}
+
+test "o cancels the weeks that clash and brings them back, and u undoes either" {
+  var desk = desk_with_standup()
+  screen = desk.press("no")
+  expect screen.contains("Canceled Standup on Tue 16 Mar.")
+  expect shows(screen, "Standup #2 canceled canceled")
+  expect screen.lines()[7].words().list() == ["Planning", "#2", "(09:00)", "13:00"]
+  expect shows(screen, "Ben 0 {"·".repeat(10)}×{"·".repeat(42)}")
+
+  expect desk.counts_after("]o{to_week(43)}o") == ["", ""]
+  expect desk.press("{to_week(11)}o").contains("Standup is back on Tue 23 Mar.")
+  expect desk.counts_after("") == ["#1", "#1"] and desk.counts_after("u") == ["", ""]
+  expect desk.counts_after("uuu") == ["#3", "#3"]
+}
+
+test "a canceled week leaves the count and the total, and splits its stretch of troubles" {
+  var desk = desk_with_handover()
+  expect desk.press("{to_week(25)}o").contains("Canceled Handover on Tue 29 Jun.")
+
+  var restarted = Desk(json.decode_saved<Plan>(json.encode(desk.state.plan)))
+  screen = each(desk.press(""), restarted.press(""))
+  expect shows(screen, "Handover #25") and totals_on(screen) == ["0", "3,120"]
+  expect screen.contains("Dai: in Never hours, 12 times from Wed 7 Apr to Wed 23 Jun")
+  expect screen.contains("Dai: in Never hours, 13 times from Wed 7 Jul to Wed 29 Sep")
+}
+
+test "a canceled week uses up its turn" {
+  var desk =
+    desk_for([eve, fay], [Meeting { ..weekly("Design", "2027-01-06 08:00"), turns: [480, 600] }])
+  expect totals_on(desk.press("")) == ["1,620", "1,560"]
+  expect totals_on(desk.press("]]o")) == ["1,560", "1,560"]
+  expect shows(desk.press("]"), "Design 10:00") and shows(desk.press("]"), "Design 08:00")
+}
+
+test "o gives an alternating time's own date" {
+  meeting = Meeting { ..weekly("Design", "2027-01-04 08:00"), turns: [480, -60] }
+  var desk = desk_for([eve, fay], [meeting])
+  expect desk.press("]{right}o").contains("Canceled Design on Sun 10 Jan.")
+}
+
+// Only Bo attends, and the cursor is in his cell on 24 January, which is canceled.
+fn desk_with_relay() -> Desk {
+  var desk = desk_for([cy, bo], [Meeting { ..weekly("Relay", "2027-01-10 17:00"), absent: [0] }])
+  expect desk.press("{right}]]o").contains("Canceled Relay on Sun 24 Jan.")
+  expect desk.canceled_weeks() == [2]
+  desk
+}
+
+test "a digit, Enter or h on a canceled week says to bring it back first" {
+  var desk = desk_with_relay()
+  before = desk.state.plan
+  expect desk.press(each("", left) + each("1", "\r", "h"))
+    .contains("Press o to bring it back first.")
+  expect desk.state.plan == before and desk.state.mode is :table
+  expect desk.press("o").contains("Relay is back on Sun 24 Jan.")
+}
+
+test "a week stays canceled when another home and time give it another date" {
+  var desk = desk_with_relay()
+  _ = desk.press("{home_key}h10:00\r")
+  expect desk.canceled_weeks() == [3]
+  screen = desk.press("{to_week(3)}o")
+  expect screen.contains("Relay is back on Mon 25 Jan.") and shows(screen, "Relay (18:00) 10:00")
+}
+
+test "a week stays canceled through a proposal, a new home in the form, and edits of colleagues" {
+  var desk = desk_with_relay()
+  before = desk.state.plan
+  _ = desk.press(
+    each(
+      "{left} p\r",
+      "M\t{right}\r",
+      "{left}C\t\t\t\t{clear}+14\r",
+      "cEve\t\t\t\t0\r",
+      "{left} {right}xc",
+    )
+  )
+
+  expect desk.state.plan != before and desk.state.mode is :table and desk.canceled_weeks() == [2]
+}
+
+test "o cancels the next occurrence if that's what the row shows" {
+  var desk = desk_for([eve], [Meeting { ..weekly("Retro", "2027-01-06 10:00"), every_weeks: 2 }])
+  screen = desk.press("]o")
+  expect screen.contains("Canceled Retro on Wed 20 Jan.") and shows(screen, "Retro canceled")
+  expect desk.canceled_weeks() == [2] and desk.state.week == 1
+}
+
+test "o opens the question about a skipped time, whether or not that's been answered" {
+  var desk = desk_for([ana], [weekly("Watch", "2027-01-10 02:30")])
+  expect desk.press("{to_week(9)}o").contains("When is Watch that week?")
+  expect desk.counts_after(escape) == ["?1"]
+  expect shows(desk.press("oc"), "Watch canceled")
+  expect desk.press("o").contains("When is Watch that week?")
+  expect shows(desk.press("l"), "Watch 03:30")
+}
+
+test "o opens its own week's question, even while another is waiting" {
+  rows = [weekly("Watch", "2027-01-10 02:30"), weekly("Backup", "2027-01-10 01:30")]
+  var desk = desk_for([ana], rows)
+  expect desk.press("dco").contains("When is Watch that week?")
+}
+
+test "a time can still be typed in a week that an answer canceled" {
+  var desk = desk_with_answer()
+  expect shows(desk.press("{to_week(9)}10\r"), "Release 10:00")
+}
+
 // Each is a key or a short run of keys, so that a random list of them gets into every dialog.
 const strokes = [
   up,
@@ -1284,6 +1415,7 @@ const strokes = [
   "u",
   "h",
   "n",
+  "o",
   "p",
   "d",
   "e",

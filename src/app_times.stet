@@ -173,12 +173,20 @@ pub fn App.decide(edit self, take meeting: Meeting, doubt: Doubt, answer: Answer
 
 // Opens a question that's waiting, or else one that was answered, so that the answer can be
 // changed. Either way, the one that the selected row shows comes first, and then that row's others.
+// An occurrence that's called off has no question, since it would stay canceled whatever was
+// chosen.
 pub fn App.open_question(edit self) {
   if @plan.meetings.is_empty() { return }
   shown = @shown_occurrence(@selected_meeting())
-  can_change = shown.doubt is not none and @outlook.undecided_count() == 0
+  can_change =
+    shown.doubt is not none and not @shows_called_off() and @outlook.undecided_count() == 0
   if shown.start is not :undecided and not can_change {
-    (@row, @week) = @outlook.doubtful_weeks().min_by(((row, week)) => {
+    questions = @outlook.doubtful_weeks().filter(((row, week)) => {
+      @outlook.years[row].occurrences[week] is some(held)
+        and not @plan.meetings[row].is_called_off(held.number)
+    })
+
+    (@row, @week) = questions.min_by(((row, week)) => {
       (@outlook.years[row].worst_mark(week) is not :undecided, row != @row)
     }) else return @inform("No meeting's time is skipped or repeated in the coming year.")
   }

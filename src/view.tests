@@ -574,6 +574,7 @@ data Sunday {
   every_weeks: Int where 1 <= it <= 3,
   is_next_year: Bool,
   is_answered: Bool,
+  is_called_off: Bool,
 }
 
 fn plan_of(sundays: [Sunday]) -> Plan {
@@ -585,6 +586,8 @@ fn plan_of(sundays: [Sunday]) -> Plan {
     for number in 0..calendar.weeks_shown {
       if sunday.is_answered and plan.occurrence(meeting, number).doubt is some(doubt) {
         meeting.decide(doubt, :cancel)
+      } else if sunday.is_called_off and plan.occurrence(meeting, number).doubt is not none {
+        meeting.toggle_called_off(number)
       }
     }
 
@@ -611,6 +614,7 @@ test "d opens a waiting question if there's one, and leaves the cursor's row onl
     }
   }
 
+  questions.retain(((row, held)) => not desk.state.plan.meetings[row].called_off.has(held.number))
   waiting = questions.filter(((_, held)) => held.start is :undecided)
   wanted = if waiting.is_empty() { questions } else { waiting }
   _ = desk.press("d")
@@ -1377,6 +1381,17 @@ test "o opens its own week's question, even while another is waiting" {
   rows = [weekly("Watch", "2027-01-10 02:30"), weekly("Backup", "2027-01-10 01:30")]
   var desk = desk_for([ana], rows)
   expect desk.press("dco").contains("When is Watch that week?")
+}
+
+test "a canceled week whose time becomes a skipped one asks nothing until it's brought back" {
+  var desk = desk_for([ana], [weekly("Watch", "2027-01-10 12:00")])
+  screen = desk.press("{to_week(9)}o{home_key}2:30\r{each("", to_week(9))}d")
+  expect desk.state.mode is :table and not screen.contains("Press d")
+  expect desk.canceled_weeks() == [9]
+
+  back = desk.press("{to_week(9)}o")
+  expect back.contains("Watch is back on Sun 14 Mar.") and shows(back, "Watch ?1 02:30 ?")
+  expect desk.press("d").contains("When is Watch that week?")
 }
 
 test "a time can still be typed in a week that an answer canceled" {

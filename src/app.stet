@@ -161,6 +161,10 @@ pub fn App.edit_meeting(edit self) {
 
 pub fn App.submit_meeting(edit self, index: Size, form: MeetingForm) {
   meeting = form.read(@plan.meetings.get(index))
+  if @plan.meetings.get(index) is some(before) and meeting.called_off != before.called_off {
+    @warn("Its canceled weeks are back.")
+  }
+
   @row = index
   @commit_meeting(meeting)
 }

@@ -207,11 +207,18 @@ pub fn MeetingForm.read(self, edited: Meeting?) -> Meeting {
     length,
     every_weeks,
     absent: edited?.absent else [],
-    called_off: edited?.called_off else [],
+    called_off: [],
   }
 
-  timed = meeting.with_times(times) else fail mistake(:times, out_of_reach)
-  if edited is some(before) { timed.with_answers_of(before) } else { timed }
+  var timed = meeting.with_times(times) else fail mistake(:times, out_of_reach)
+  before = edited else return timed
+
+  // From another date or at another interval, the same numbers would be other weeks.
+  if timed.home_day(0) == before.home_day(0) and every_weeks == before.every_weeks {
+    timed.called_off = before.called_off
+  }
+
+  timed.with_answers_of(before)
 }
 
 pub const out_of_reach = "Keep a meeting's times within three days of its first, from 1970 to 2999."

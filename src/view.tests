@@ -1361,6 +1361,63 @@ test "a week stays canceled through a proposal, a new home in the form, and edit
   expect desk.state.plan != before and desk.state.mode is :table and desk.canceled_weeks() == [2]
 }
 
+const weeks_are_back = "Its canceled weeks are back."
+
+fn desk_with_weekly_review() -> Desk { desk_for([eve], [weekly("Review", "2027-01-06 10:00")]) }
+
+// 3 February and 29 December.
+const cancel_two = "{to_week(4)}o{to_week(51)}o"
+
+test "canceled weeks stay if the form leaves the day that it begins on and the interval" {
+  var desk = desk_with_weekly_review()
+  expect desk.press(cancel_two).contains("Canceled Review on Wed 29 Dec.")
+  screen = desk.press(
+    each(
+      "M two\t\t\t{clear}11:00\t{clear}30\r",
+      "M\t\t\t{clear}11:00, Thu 9:00\r",
+      "M\t\t{clear}2027-01-04\t{clear}Wed 11:00\r",
+    )
+  )
+
+  expect desk.state.plan.meetings[0].turns[0] == 11 * 60
+  expect desk.canceled_weeks() == [4, 51] and not screen.contains(weeks_are_back)
+}
+
+test "another first day or interval brings the canceled weeks back, with a warning if there are any" {
+  keys = each(
+    "M\t\t\t\t\t{clear}2\r",
+    "M\t\t{clear}2027-01-07\r",
+    "M\t\t{clear}2027-01-13\r",
+    "M\t\t\t{clear}Thu 10:00\r",
+  )
+  var desk = desk_with_weekly_review()
+  expect not desk.press(keys).contains(weeks_are_back)
+
+  expect desk.press("u{cancel_two}{keys}").contains(weeks_are_back)
+    and desk.state.notice?.is_warning == true
+  expect desk.canceled_weeks().is_empty() and desk.state.plan.meetings[0].called_off.is_empty()
+  expect shows(desk.press("u"), "60 min/week") and desk.canceled_weeks() == [4, 51]
+}
+
+test "a form that's refused brings nothing back" {
+  var desk = desk_with_weekly_review()
+  screen = desk.press("{cancel_two}M\t\t{clear}2027-01-07\t\t\t{clear}0\r")
+  expect screen.contains("Type a number of weeks") and not screen.contains(weeks_are_back)
+  expect desk.canceled_weeks() == [4, 51]
+}
+
+test "whatever else is edited, a canceled week stays canceled, or there's a warning" (
+  choices: [u8; 8],
+) {
+  var desk = desk_for([ana, dai], [weekly("Release", "2027-01-10 12:00")])
+  _ = desk.press("{to_week(9)}o{each("", "[")}")
+  edits = retimings.filter(keys => keys != "u")
+  for choice in choices {
+    if desk.press(edits[choice % edits.size]).contains(weeks_are_back) { return }
+    expect desk.state.plan.occurrence(desk.state.plan.meetings[0], 9).start is :canceled
+  }
+}
+
 test "o cancels the next occurrence if that's what the row shows" {
   var desk = desk_for([eve], [Meeting { ..weekly("Retro", "2027-01-06 10:00"), every_weeks: 2 }])
   screen = desk.press("]o")

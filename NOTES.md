@@ -32,7 +32,7 @@
 - A new colleague attends every meeting.
 - `o` cancels the occurrence that the selected row shows, or brings it back, and gives its date at home. It still uses up its turn. It stays the same one of the series, counting from the first, whatever time, home or date it's given.
 - Saving a meeting's form brings back all that `o` canceled if the first occurrence is then on another date at home, whether First date or a weekday in Time put it there, or if the interval is another. The warning is given only if there were any, and those in the past count.
-- Typing a time or pressing `h` is refused on an occurrence that `o` canceled. On one that an answer canceled, they work as in any week whose home time is skipped or repeated.
+- Typing a time or pressing `h` is refused on an occurrence that `o` canceled. A time is refused at its first key, and so is each key that carries it on, such as the `p` of `2pm`, up to Enter or Esc. Any other key works as usual. On an occurrence that an answer canceled, they work as in any week whose home time is skipped or repeated.
 - If the home time is skipped or repeated, `o` opens that question, even while others are waiting. But an occurrence that `o` canceled before it had such a time asks nothing, and `d` passes over it, until it's brought back.
 - An occurrence has a conflict for an attendee if any of its minutes is in their Never hours, or in another meeting that they attend, whichever week that one belongs to. Undecided and canceled occurrences neither have nor cause conflicts, and a meeting never clashes with itself.
 - A conflict refuses no edit, and changes no total, no person's strip and nothing about who's pushed out.

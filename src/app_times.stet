@@ -21,8 +21,13 @@ const bring_it_back = "Press o to bring it back first."
 
 pub fn App.start_typing(edit self, text: Str) {
   if @plan.meetings.is_empty() { return }
-  if @shows_called_off() { return @warn(bring_it_back) }
-  @mode = :typing(text)
+  if not @shows_called_off() {
+    @mode = :typing(text)
+    return
+  }
+
+  @refused_time = text
+  @warn(bring_it_back)
 }
 
 // The date in the selected cell, which a typed time keeps unless it names a weekday.

@@ -4,6 +4,7 @@ import extra/tui { Run, Style }
 import ./app { App }
 import ./calendar
 import ./dialogs
+import ./entry
 import ./grid
 import ./look
 import ./year_panel
@@ -28,9 +29,9 @@ const editing_keys = [
 ]
 
 pub fn show(edit state: App) {
-  ui.intercept_keys(_ => {
+  ui.intercept_keys(event => {
     state.notice = none
-    false
+    refuses_rest_of_time(edit state, event)
   })
 
   title_bar(state)
@@ -44,7 +45,8 @@ pub fn show(edit state: App) {
       ("Wed 14:00", "on the nearest Wednesday"),
     ])
     key_line([("Enter", "move the meeting"), ("Esc", "cancel")])
-    handle_typing(edit state, typed)
+    so_far = copy typed
+    ui.on_event(event => handle_typing(edit state, so_far, event))
   } else {
     key_line(looking_keys)
     key_line(editing_keys)
@@ -117,22 +119,29 @@ fn key_line(keys: [(Str, Str)]) {
   ui.styled_text(runs, wraps: false)
 }
 
-fn handle_typing(edit state: App, take typed: Text) {
-  ui.on_event(event => {
-    match event {
-      :key(:char(char), :plain) => state.start_typing("{typed}{char}")
-      :paste(text) => state.start_typing(typed + text.trim())
-      :key(:backspace, _) => {
-        _ = typed.pop()
-        state.start_typing(typed)
-      }
-      :key(:enter, _) => state.enter_time(typed)
-      :key(:escape, _) => state.close_dialog()
-      else => return false
+// Returns false if the event has nothing to do with typing a time.
+fn handle_typing(edit state: App, take typed: Text, event: tui.Event) -> Bool {
+  match event {
+    :key(:char(char), :plain) => state.start_typing("{typed}{char}")
+    :paste(text) => state.start_typing(typed + text.trim())
+    :key(:backspace, _) => {
+      _ = typed.pop()
+      state.start_typing(typed)
     }
+    :key(:enter, _) => state.enter_time(typed)
+    :key(:escape, _) => state.close_dialog()
+    else => return false
+  }
 
-    true
-  })
+  true
+}
+
+// A time on a canceled week is refused at its first key. So are the others, or the rest of `2pm`
+// and Enter would accept a proposal. A key that can't be part of it, such as `o`, works as usual.
+fn refuses_rest_of_time(edit state: App, event: tui.Event) -> Bool {
+  typed = state.refused_time.take() else return false
+  if event is :key(:char(char), :plain) and not entry.begins_time("{typed}{char}") { return false }
+  handle_typing(edit state, typed, event)
 }
 
 fn handle_keys(edit state: App) {

@@ -1337,6 +1337,34 @@ test "a digit, Enter or h on a canceled week says to bring it back first" {
   expect desk.press("o").contains("Relay is back on Sun 24 Jan.")
 }
 
+test "no key of a time that's typed on a canceled week is taken for a command" {
+  var desk = desk_with_relay()
+  _ = desk.press("{left} ")
+  plan = desk.state.plan
+  time =
+    each("10:00", "2pm", "9 AM", "14:00pm", "23\x7fpm", "\rMon 9", "\rmonday 2 pm", "\rThu 14:00")
+  for key in "{time}\r".chars {
+    expect desk.press("{key}").contains("Press o to bring it back first.")
+    expect desk.state.plan == plan and desk.state.mode is :table
+  }
+}
+
+test "a key that can't be part of the refused time works as usual" {
+  var refused = desk_with_relay(), plain = desk_with_relay()
+  (start, key) = each(
+    ("9", "o"),
+    ("\r", "o"),
+    ("9", "u"),
+    ("\r", "p"),
+    ("9", "M"),
+    ("9", "]"),
+    ("9\r", "m"),
+    ("9{escape}", "p"),
+  )
+  _ = refused.press(start)
+  expect refused.press(key) == plain.press(key) and refused.state == plain.state
+}
+
 test "a week stays canceled when another home and time give it another date" {
   var desk = desk_with_relay()
   _ = desk.press("{home_key}h10:00\r")

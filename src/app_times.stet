@@ -46,8 +46,11 @@ fn App.selected_day(self) -> Day {
 }
 
 pub fn App.enter_time(edit self, text: Str) {
+  claim if (old self).shows_called_off() { @plan == old @plan and @has_warning() }
+
   // A time that's skipped or repeated on that colleague's clock is never guessed.
-  claim if entry.time_near((old self).selected_day(), text) is some(local)
+  claim if not (old self).shows_called_off()
+      and entry.time_near((old self).selected_day(), text) is some(local)
       and (old @plan).people[old @column].zone.read(local) is :doubtful(doubt) {
     @plan == old @plan and (@question() == doubt or @has_warning())
   }

@@ -152,12 +152,17 @@ pub fn Plan.occurrence(self, meeting: Meeting, number: Size) -> Occurrence {
   // It goes by the clock of the meeting's home, and nobody else's.
   claim result.number == number
   claim match @people[meeting.home].zone.read(meeting.home_time(number)) {
-    :clear(instant) => result.doubt is none and result.start == :at(instant)
-    :doubtful(doubt) =>
-      result.doubt == doubt and result.start == meetings.start_for(doubt, meeting.answer_to(doubt))
+    :clear(_) => result.doubt is none
+    :doubtful(doubt) => result.doubt == doubt
   }
 
-  claim if result.doubt is none {
+  claim match @people[meeting.home].zone.read(meeting.home_time(number)) {
+    _ if meeting.called_off.has(number) => result.start is :canceled
+    :clear(instant) => result.start == :at(instant)
+    :doubtful(doubt) => result.start == meetings.start_for(doubt, meeting.answer_to(doubt))
+  }
+
+  claim if result.doubt is none and not meeting.called_off.has(number) {
     result.start is :at(start) and @people[meeting.home].zone.shows(meeting.due_time(number), start)
   }
 

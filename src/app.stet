@@ -162,6 +162,9 @@ pub fn App.edit_meeting(edit self) {
 }
 
 pub fn App.submit_meeting(edit self, index: Size, form: MeetingForm) {
+  // No canceled week of any meeting comes back without a warning.
+  claim @has_warning() or keeps_called_off(old @plan, @plan)
+
   meeting = form.read(@plan.meetings.get(index))
   if @plan.meetings.get(index) is some(before) and meeting.called_off != before.called_off {
     @warn("Its canceled weeks are back.")

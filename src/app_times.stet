@@ -15,6 +15,13 @@ spec fn App.question(self) -> Doubt? {
 
 spec fn App.has_warning(self) -> Bool { @notice is some(notice) and notice.is_warning }
 
+// Whether each meeting of `before` has the same occurrences called off in `after`.
+spec fn keeps_called_off(before: Plan, after: Plan) -> Bool {
+  every row, meeting in before.meetings {
+    after.meetings.get(row)?.called_off == meeting.called_off
+  }
+}
+
 fn App.shows_called_off(self) -> Bool { @selected_meeting().is_called_off(@selected_number()) }
 
 const bring_it_back = "Press o to bring it back first."
@@ -90,6 +97,8 @@ pub fn App.enter_time(edit self, text: Str) {
 }
 
 pub fn App.move_to(edit self, instant: Instant) {
+  claim keeps_called_off(old @plan, @plan)
+
   @retime(retiming.with_start(@selected_meeting(), @selected_number(), @home_zone(), instant))
 }
 
@@ -107,6 +116,11 @@ pub fn App.choose_home(edit self) {
             and (shown.start == :at(doubt.earlier) or shown.start == :at(doubt.later)) => true
         else => @has_warning()
       })
+  }
+
+  claim keeps_called_off(old @plan, @plan)
+  claim if old @row < (old @plan).meetings.size and (old self).shows_called_off() {
+    @plan == old @plan and @has_warning()
   }
 
   meeting = @plan.meetings.get(@row) else return
@@ -207,6 +221,22 @@ pub fn App.open_question(edit self) {
 // Cancels the occurrence that the selected row shows, or brings it back. If its home time is
 // skipped or repeated, canceling is one of the answers to that question.
 pub fn App.toggle_canceled(edit self) {
+  // It either opens that question, or changes that occurrence and nothing else.
+  claim if (old @plan).meetings.get(old @row) is some(before) {
+    number = (old self).selected_number()
+    reading = (old @plan).people[before.home].zone.read(before.home_time(number))
+    if reading is :doubtful(doubt) and not before.called_off.has(number) {
+      @plan == old @plan and @mode == :deciding(before, doubt)
+    } else {
+      after = @plan.meetings[old @row]
+      @plan.people == (old @plan).people
+        and @plan.meetings == (old @plan).meetings.with_item_at(old @row, after)
+        and meetings.toggles_only(before, after, number)
+    }
+  } else {
+    @plan == old @plan
+  }
+
   var meeting = @plan.meetings.get(@row) else return
   shown = @shown_occurrence(meeting)
   is_back = meeting.is_called_off(shown.number)

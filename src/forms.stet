@@ -187,6 +187,17 @@ pub fn MeetingForm.read(self, edited: Meeting?) -> Meeting {
     }
   }
 
+  // What's called off stays so, unless it now begins on another date or has another interval.
+  claim if succeeds {
+    if edited is some(before)
+        and result.due_time(0).floor_div(1440) == before.due_time(0).floor_div(1440)
+        and result.every_weeks == before.every_weeks {
+      result.called_off == before.called_off
+    } else {
+      result.called_off.is_empty()
+    }
+  }
+
   title = unicode.trim(@title)
   if title.is_empty() { fail mistake(:title, "Type a title.") }
 

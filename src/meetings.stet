@@ -176,8 +176,17 @@ pub fn Meeting.decide(edit self, doubt: Doubt, answer: Answer) {
 
 pub fn Meeting.is_called_off(self, number: Size) -> Bool { @called_off.has(number) }
 
+// Whether `after` differs from `before` in just this: that occurrence is called off, or is back.
+pub spec fn toggles_only(before: Meeting, after: Meeting, number: Size) -> Bool {
+  after == Meeting { ..before, called_off: after.called_off } and every other: Size {
+    after.called_off.has(other) == (before.called_off.has(other) != (other == number))
+  }
+}
+
 // Calls this occurrence off, or brings it back.
 pub fn Meeting.toggle_called_off(edit self, number: Size) {
+  claim toggles_only(old self, self, number)
+
   if @is_called_off(number) {
     @called_off.retain(other => other != number)
   } else {

@@ -171,6 +171,35 @@ pub fn Outlook.of(plan: Plan, monday: Day) -> Outlook {
   }
 }
 
+// What canceling a week has to mean in the table, whether that was by itself or by an answer.
+pub proof fn canceled_is_harmless(plan: Plan, monday: Day, row: Size, week: Week, number: Size) {
+  require row < plan.meetings.size, monday < 1 << 40
+  require is_canceled(plan, plan.meetings[row], number)
+
+  // In its own week, it's marked, costs nobody a minute and has no conflict.
+  claim if Outlook.of(plan, monday) returns outlook
+      and plan.meetings[row].number_in_week(monday + 7 * week) == number {
+    outlook.conflicts[row][week].is_empty() and every column, strip in outlook.years[row].strips {
+      strip.minutes[week] == 0
+        and (strip.marks[week] is :canceled or plan.meetings[row].absent.has(column))
+    }
+  }
+
+  // It takes up no minute, which is what a clash with it would need.
+  claim every start: Int {
+    every length: Int {
+      not conflicts.takes_up(plan, plan.meetings[row], number, start, length)
+    }
+  }
+}
+
+spec fn is_canceled(plan: Plan, meeting: Meeting, number: Size) -> Bool {
+  meeting.called_off.has(number)
+    or (meeting.due_time(number) <= Int.max_value()
+      and plan.people[meeting.home].zone.read(meeting.due_time(number)) is :doubtful(doubt)
+      and meeting.answer_to(doubt) == :cancel)
+}
+
 pub fn Outlook.conflict_weeks(self, row: Size) -> List<Week> {
   claim every week: Week { result.has(week) != @conflicts[row][week].is_empty() }
   claim result.size

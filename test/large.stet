@@ -21,7 +21,10 @@ fn person(index: Int, never_hours: Str) -> Text {
 
 fn meeting_at(index: Int, home: Int, weekday: Int, time: Int, length: Int) -> Text {
   when = "\"first_day\": {20_458 + weekday}, \"turns\": [{time}], \"length\": {length}"
-  "\{\"title\": \"Call {index}\", \"home\": {home}, {when}}"
+
+  // Most of 2026 was canceled, so there's a long list to look through for every later week.
+  called_off = "\"called_off\": [{List.filled_by(50, number => "{number}").join(", ")}]"
+  "\{\"title\": \"Call {index}\", \"home\": {home}, {when}, {called_off}}"
 }
 
 // Many of these clash, but they leave free times on the first one's day. The last has Saturday to
@@ -63,6 +66,7 @@ fn with_piled_meetings() {
   var program = start_with(piled_meeting, `{"start": 1380, "end": 360}`)
   timed(edit program, "excusing someone when everything clashes", " ", "doesn't attend")
   timed(edit program, "going to a clash", "n", "Person 1: ")
+  timed(edit program, "canceling a week", "o", "Canceled Call 0")
   timed(edit program, "finding that no time is free", "p", "No half hours on its day are free")
   program.quit()
 }

@@ -109,6 +109,7 @@ pub proof fn blame_is_fair(
   prove range_list(0, occurrences.size)
     == range_list(0, first) + [first] + range_list(first + 1, occurrences.size)
   prove peers.size > 0 and peers[0] == first
+  prove range_list(0, occurrences.size).count(peer => peer == lucky) <= 1
   prove peers.count(peer => peer == lucky) <= 1
   prove if peers.all(peer => peer == lucky or minutes[peer] >= minutes[week]) {
     peers.map(peer => minutes[peer]).count(other => other < minutes[week]) <= 1

@@ -192,6 +192,7 @@ pub proof fn others_gain_none(
     }
   }
 
+  // An occurrence of `moved` that overlapped this one would cause a conflict in the year.
   prove every held: Size {
     if is_rival(changed, other, plan.meetings[other], row) {
       not takes_up(changed, moved, held, start, plan.meetings[other].length)

@@ -298,6 +298,7 @@ proof fn one_week_gains_none(
       if other == row {
         conflicts.the_row_has_none(plan, changed, row, moved, monday, held.number, start)
       } else {
+        // The other meeting had this same occurrence before.
         prove before.years[other] == MeetingYear.of(plan, meeting, monday)
         prove before.years[other].occurrences[week]
           == outlook.held_in(plan, meeting, monday + 7 * week)

@@ -1484,6 +1484,41 @@ test "a time can still be typed in a week that an answer canceled" {
   expect shows(desk.press("{to_week(9)}10\r"), "Release 10:00")
 }
 
+// Sync is on Ana's clock, and Ben attends. The cursor is in his cell.
+fn desk_for_two(first: Str) -> Desk {
+  var desk = desk_for([ana, ben], [weekly("Sync", first)])
+  _ = desk.press(right)
+  desk
+}
+
+test "a time that begins with a weekday needs no Enter first, unless that's Monday" {
+  var desk = desk_for_two("2027-01-05 10:00")
+  screen = desk.press("cChitra\t\t\t\t+5:30\r{left}Tue 14:00\r")
+  expect shows(screen, "Ana Ben Chitra") and shows(screen, "Sync 09:00 14:00 19:30")
+  expect desk.state.plan.meetings == [weekly("Sync", "2027-01-05 09:00")]
+
+  moved = desk.press("wed 16:00\r")
+  expect shows(moved, "Sync 11:00 16:00") and shows(moved, "60 min/week Wed 6 Jan ⌂")
+  plan = desk.state.plan
+  _ = desk.press("s{escape}")
+  expect desk.state.plan == plan and desk.state.mode is :table
+  expect desk.press("M").contains("Edit meeting")
+}
+
+test "whatever is typed on a canceled week, Enter says to bring it back, and Esc says nothing" {
+  var desk = desk_for_two("2027-01-05 10:00")
+  _ = desk.press("o")
+  plan = desk.state.plan
+  for keys in ["\rWed  14:00", "\r 9:30", "\rnoon", "Weds 14:00", "2pm", "\r"] {
+    expect desk.press("{keys}\r").contains("Press o to bring it back first.")
+    expect desk.state.plan == plan and desk.state.mode is :table
+  }
+
+  expect not desk.press("Tue{escape}").contains("Press o") and desk.state.plan == plan
+  expect desk.press("o").contains("Sync is back on Tue 5 Jan.")
+  expect desk.state.plan.meetings == [weekly("Sync", "2027-01-05 10:00")]
+}
+
 // Each is a key or a short run of keys, so that a random list of them gets into every dialog.
 const strokes = [
   up,

@@ -1519,6 +1519,32 @@ test "whatever is typed on a canceled week, Enter says to bring it back, and Esc
   expect desk.state.plan.meetings == [weekly("Sync", "2027-01-05 10:00")]
 }
 
+// Enter, and each key that a time can begin with, apart from Monday's.
+fn first_keys() -> List<Text> {
+  initials = calendar.Weekday.all[1..].map(day => copy day.label[..1])
+  digits = List.filled_by(10, digit => "{digit}")
+  Set.of(initials + initials.map(key => key.lower_ascii()) + digits + ["\r"]).keys()
+}
+
+type Printable = u8 where ' ' <= it <= '~'
+
+test "from a time's first key to Enter or Esc, no key is a command, in any kind of week" (
+  later_keys: List<Printable>,
+) {
+  // The row is ordinary, canceled by o, undecided, canceled by an answer, or in a later week.
+  var ready = desk_for([ana, ben], [weekly("Watch", "2027-03-07 02:30")])
+  _ = ready.press("{right}  {to_week(8)}{each("", "o", "]", "dc", "[")}")
+  typed = later_keys.map(key => "{Char(key)}").join("")
+  for first in first_keys() {
+    var desk = Desk { state: ready.state, session: ui.Session.new((80, 24)) }
+    _ = desk.press("{first}{typed}{up}{left}{home_key}\t")
+    expect desk.state.mode == :typing(first.trim() + typed) and not desk.session.has_quit()
+    _ = desk.press(escape)
+    ready.state.notice = none
+    expect desk.state == ready.state
+  }
+}
+
 // Each is a key or a short run of keys, so that a random list of them gets into every dialog.
 const strokes = [
   up,

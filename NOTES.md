@@ -17,11 +17,13 @@
 11. A week is marked as a conflict exactly when someone who attends is double-booked or in their Never hours.
 12. A canceled occurrence costs nobody a minute, and neither has nor causes a conflict.
 13. What I cancel with `o` stays canceled until I bring it back, or I'm told that it's back.
+14. From a time's first key to Enter or Esc, nothing that I type is taken for a command.
 
 ## Other rules
 - The coming year is 53 weeks from this Monday, on the first colleague's clock, so it includes the days of this week that have passed. An occurrence belongs to the week of its scheduled day at home, even if it's still to come.
 - A meeting recurs on one weekday, every 1 to 52 weeks.
 - A home zone is a colleague's clock. They needn't attend, and can't be removed while it's a meeting's home.
+- With no meetings there's no cell to type in, so no key begins a time.
 - A typed time keeps the date that its cell shows, and a typed weekday means the nearest such day. It moves the whole series, or only that turn of a meeting that alternates. Alternating times stay within three days of the first.
 - A meeting never begins before its form's first date, so a weekday before the form's first time means the first such day from that date. A time with no weekday is on the first date's weekday.
 - `h` keeps the instant that's shown, while changing the home in the form keeps the clock time. It's refused in a week whose home time is skipped or repeated, and asks if the new home repeats the time.
@@ -32,7 +34,7 @@
 - A new colleague attends every meeting.
 - `o` cancels the occurrence that the selected row shows, or brings it back, and gives its date at home. It still uses up its turn. It stays the same one of the series, counting from the first, whatever time, home or date it's given.
 - Saving a meeting's form brings back all that `o` canceled if the first occurrence is then on another date at home, whether First date or a weekday in Time put it there, or if the interval is another. The warning is given only if there were any, and those in the past count.
-- Typing a time or pressing `h` is refused on an occurrence that `o` canceled. A time is refused at its first key, and so is each key that carries it on, such as the `p` of `2pm`, up to Enter or Esc. Any other key works as usual. On an occurrence that an answer canceled, they work as in any week whose home time is skipped or repeated.
+- Typing a time or pressing `h` is refused on an occurrence that `o` canceled. Typing opens there as in any week. Enter then closes it with a warning, whatever was typed, and Esc just closes it. On an occurrence that an answer canceled, they work as in any week whose home time is skipped or repeated.
 - If the home time is skipped or repeated, `o` opens that question, even while others are waiting. But an occurrence that `o` canceled before it had such a time asks nothing, and `d` passes over it, until it's brought back.
 - An occurrence has a conflict for an attendee if any of its minutes is in their Never hours, or in another meeting that they attend, whichever week that one belongs to. Undecided and canceled occurrences neither have nor cause conflicts, and a meeting never clashes with itself.
 - A conflict refuses no edit, and changes no total, no person's strip and nothing about who's pushed out.

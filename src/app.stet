@@ -45,8 +45,6 @@ pub type App {
   // The trouble that `n` last went to, since several may begin in one cell.
   visited: Trouble? = none,
   pub mode: Mode = :table,
-  // The start of a time that was refused, whose other keys may still be on their way.
-  pub refused_time: Text? = none,
   // Why the open form was refused.
   pub mistake: Text = "",
   pub notice: Notice? = none,
@@ -66,7 +64,7 @@ pub fn App.set_time(edit self, now: Instant) {
   monday = @plan.monday_at(now)
   if monday == @monday or @mode is not :table { return }
   if @week > 0 { @move_week((@monday - monday) / 7) }
-  (@monday, @refused_time) = (monday, none)
+  @monday = monday
   @outlook = Frozen.of(Outlook.of(@plan, monday))
 }
 

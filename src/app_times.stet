@@ -26,15 +26,9 @@ fn App.shows_called_off(self) -> Bool { @selected_meeting().is_called_off(@selec
 
 const bring_it_back = "Press o to bring it back first."
 
+// This opens on a canceled week too, so that the time's other keys aren't taken for commands.
 pub fn App.start_typing(edit self, text: Str) {
-  if @plan.meetings.is_empty() { return }
-  if not @shows_called_off() {
-    @mode = :typing(text)
-    return
-  }
-
-  @refused_time = text
-  @warn(bring_it_back)
+  if not @plan.meetings.is_empty() { @mode = :typing(text) }
 }
 
 // The date in the selected cell, which a typed time keeps unless it names a weekday.
@@ -53,7 +47,9 @@ fn App.selected_day(self) -> Day {
 }
 
 pub fn App.enter_time(edit self, text: Str) {
-  claim if (old self).shows_called_off() { @plan == old @plan and @has_warning() }
+  claim if (old self).shows_called_off() {
+    @plan == old @plan and @has_warning() and @mode is :table
+  }
 
   // A time that's skipped or repeated on that colleague's clock is never guessed.
   claim if not (old self).shows_called_off()
@@ -83,7 +79,11 @@ pub fn App.enter_time(edit self, text: Str) {
       and retiming.moves_only((old @plan).meetings[old @row], moved, (old self).selected_number())
   }
 
-  if @shows_called_off() { return @warn(bring_it_back) }
+  if @shows_called_off() {
+    @close_dialog()
+    return @warn(bring_it_back)
+  }
+
   local = entry.time_near(@selected_day(), text)
     else return @warn("Type a time such as 9:30, 2pm or Wed 14:00, or press Esc.")
   match @plan.people[@column].zone.read(local) {

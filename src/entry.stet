@@ -66,22 +66,6 @@ pub fn time_near(day: Day, text: Str) -> LocalTime? {
   calendar.midnight_of(day) + try clock_time(text)
 }
 
-// Whether this looks like the start of what `time_near` reads, whatever its numbers are.
-pub fn begins_time(text: Str) -> Bool {
-  lower = text.lower_ascii()
-  if Weekday.all.any(day => day.name.starts_with(lower)) { return true }
-
-  clock = if lower.cut(' ') is (word, some(rest)) and weekday(word) is not none {
-    rest
-  } else {
-    lower[..]
-  }
-
-  suffix = clock.trim_chars(ascii_set("0123456789:. "))
-  clock.is_empty()
-    or (clock.bytes[0].is_digit() and ("am".starts_with(suffix) or "pm".starts_with(suffix)))
-}
-
 // Reads days such as "Mon-Fri" or "Sun-Tue, Thu". They're returned in order, from Monday.
 pub fn weekdays(text: Str) -> List<Weekday>? {
   var chosen = List<Weekday>()

@@ -19,12 +19,6 @@ test "a weekday before a time picks the nearest such day" {
   expect time_near(thursday, each("Mon", "x 9")) is none
 }
 
-test "every start of a time is known for one, and a command after it isn't" {
-  time = each("9:30", "2 PM", "9.30am", "Mon 9", "wednesday 2pm")
-  for size in 0..=time.size { expect begins_time(time[..size]) }
-  expect not begins_time(each("o", "p", " ", "9o", "9m", "9pp", "Mon p", "9é"))
-}
-
 test "a range of days may wrap around the weekend" {
   expect weekdays("sun-thursday") == [:monday, :tuesday, :wednesday, :thursday, :sunday]
   expect weekdays("Fri, Mon-Tue, tu") == [:monday, :tuesday, :friday]
@@ -50,5 +44,4 @@ test "what's written reads back" (time: ClockTime, minutes: Offset, days: List<W
 
 test "no text crashes a reader" (text: Text) {
   _ = (clock_time(text), weekdays(text), offset(text), date(text), time_near(0, text))
-  _ = begins_time(text)
 }

@@ -30,8 +30,9 @@ fn run_on_screen(path: Path, edit state: State) -> ui.Ending {
     // Nothing here is clickable, and without the mouse, times can be selected and copied.
     options = ui.Options { uses_mouse: false }
     ui.run(edit state, options, (edit draft, edit provider) => with ui.View = edit provider {
-      view.show(edit draft.app)
+      // Autosave goes first, so that W doesn't begin a time while it's offered for overwriting.
       draft.autosave.run(path, edit draft.app)
+      view.show(edit draft.app)
 
       // An edit of the first colleague can change the week too, so this follows every event.
       _ = ui.every("calendar", 1m)

@@ -240,6 +240,22 @@ test "another program's plan is overwritten only when the user says so" {
   expect Stdout.out.contains("changed elsewhere")
 }
 
+test "W overwrites only while that's offered, and never from inside a time" {
+  run_as_written()
+  (keys, code, times) = each(
+    ("wed 10\rq", 1, ""),
+    ("\rWed 10\rq", 1, ""),
+    ("Wq", 0, "Mon 1 Mar 09:00"),
+    ("WWed 10\rq", 0, "Wed 3 Mar 10:00"),
+  )
+
+  Stdin.after(2s, "{add_eve}mSync\t\t\t9\r")
+  Stdin.after(3s, keys)
+  expect main_beside_a_rival() == code
+  saved = storage.load("meetings.json").meetings
+  expect saved.map(row => "{calendar.day_text(row.first_day)} {row.times_text()}").join("") == times
+}
+
 test "a canceled week is there at the next start" {
   run_as_written()
   Stdin.after(1s, "{add_eve}mSync\t\t\t9\r]oq")

@@ -4,7 +4,6 @@ import extra/tui { Run, Style }
 import ./app { App }
 import ./calendar
 import ./dialogs
-import ./entry
 import ./grid
 import ./look
 import ./year_panel
@@ -29,9 +28,9 @@ const editing_keys = [
 ]
 
 pub fn show(edit state: App) {
-  ui.intercept_keys(event => {
+  ui.intercept_keys(_ => {
     state.notice = none
-    refuses_rest_of_time(edit state, event)
+    false
   })
 
   title_bar(state)
@@ -136,13 +135,8 @@ fn handle_typing(edit state: App, take typed: Text, event: tui.Event) -> Bool {
   true
 }
 
-// A time on a canceled week is refused at its first key. So are the others, or the rest of `2pm`
-// and Enter would accept a proposal. A key that can't be part of it, such as `o`, works as usual.
-fn refuses_rest_of_time(edit state: App, event: tui.Event) -> Bool {
-  typed = state.refused_time.take() else return false
-  if event is :key(:char(char), :plain) and not entry.begins_time("{typed}{char}") { return false }
-  handle_typing(edit state, typed, event)
-}
+// The digits and the weekdays' initials, apart from Monday's, which opens the meeting's form.
+const first_keys_of_time = "0123456789TtWwFfSs"
 
 fn handle_keys(edit state: App) {
   if ui.is_pressed(:up) { state.move_cursor(-1, 0) }
@@ -154,8 +148,8 @@ fn handle_keys(edit state: App) {
   if ui.is_pressed(:page_down) { state.move_week(4) }
   if ui.is_pressed(:page_up) { state.move_week(-4) }
   if ui.is_pressed(:home) { state.week = 0 }
-  for digit in "0123456789".chars {
-    if ui.is_pressed(:char(digit)) { state.start_typing("{digit}") }
+  for key in first_keys_of_time.chars {
+    if ui.is_pressed(:char(key)) { state.start_typing("{key}") }
   }
 
   if ui.is_pressed(:enter) { state.start_typing("") }

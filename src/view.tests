@@ -1328,10 +1328,10 @@ fn desk_with_relay() -> Desk {
   desk
 }
 
-test "a digit, Enter or h on a canceled week says to bring it back first" {
+test "a time or h on a canceled week says to bring it back first" {
   var desk = desk_with_relay()
   before = desk.state.plan
-  expect desk.press(each("", left) + each("1", "\r", "h"))
+  expect desk.press(each("", left) + each("1\r", "\r\r", "h"))
     .contains("Press o to bring it back first.")
   expect desk.state.plan == before and desk.state.mode is :table
   expect desk.press("o").contains("Relay is back on Sun 24 Jan.")
@@ -1343,25 +1343,19 @@ test "no key of a time that's typed on a canceled week is taken for a command" {
   plan = desk.state.plan
   time =
     each("10:00", "2pm", "9 AM", "14:00pm", "23\x7fpm", "\rMon 9", "\rmonday 2 pm", "\rThu 14:00")
-  for key in "{time}\r".chars {
-    expect desk.press("{key}").contains("Press o to bring it back first.")
-    expect desk.state.plan == plan and desk.state.mode is :table
+  for key in time.chars {
+    _ = desk.press("{key}")
+    expect desk.state.plan == plan and desk.state.mode is :typing(_)
   }
+
+  expect desk.press("\r").contains("Press o to bring it back first.")
+  expect desk.state.plan == plan and desk.state.mode is :table
 }
 
-test "a key that can't be part of the refused time works as usual" {
+test "once Enter or Esc has closed a time on a canceled week, keys work as usual" {
   var refused = desk_with_relay(), plain = desk_with_relay()
-  (start, key) = each(
-    ("9", "o"),
-    ("\r", "o"),
-    ("9", "u"),
-    ("\r", "p"),
-    ("9", "M"),
-    ("9", "]"),
-    ("9\r", "m"),
-    ("9{escape}", "p"),
-  )
-  _ = refused.press(start)
+  _ = refused.press(each("9", "\r") + each("\r", escape))
+  key = each("o", "u", "p", "M", "m", "]")
   expect refused.press(key) == plain.press(key) and refused.state == plain.state
 }
 
@@ -1378,7 +1372,7 @@ test "a week stays canceled through a proposal, a new home in the form, and edit
   before = desk.state.plan
   _ = desk.press(
     each(
-      "{left} p\r",
+      "{left} {home_key}12\rp\r",
       "M\t{right}\r",
       "{left}C\t\t\t\t{clear}+14\r",
       "cEve\t\t\t\t0\r",

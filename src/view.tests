@@ -1539,6 +1539,24 @@ test "from a time's first key to Enter or Esc, no key is a command, in any kind 
   }
 }
 
+test "canceling the year's first week raises no alarm" {
+  var sync = desk_for_two("2027-03-09 12:00")
+  expect sync.counts_after("") == [""] and totals_on(sync.press("")) == ["0", "2,460"]
+  expect sync.counts_after("o") == [""]
+  expect shows(sync.press(""), "Ben 2,400 ×··▄▄")
+
+  var board =
+    desk_for([ana, ben], [Meeting { ..weekly("Board", "2027-02-09 12:00"), every_weeks: 5 }])
+  expect board.counts_after("o") == [""] and totals_on(board.press("")) == ["0", "480"]
+}
+
+test "canceling the good weeks doesn't hide that the others are pushed out" {
+  var desk = desk_for_two("2027-03-16 12:00")
+  expect desk.counts_after("") == ["!40"]
+  expect desk.counts_after("{to_week(10)}o]o") == ["!40"]
+  expect desk.counts_after("]o") == ["!39"]
+}
+
 // Each is a key or a short run of keys, so that a random list of them gets into every dialog.
 const strokes = [
   up,

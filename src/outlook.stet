@@ -194,6 +194,25 @@ pub proof fn canceled_is_harmless(plan: Plan, monday: Day, row: Size, week: Week
   }
 }
 
+// Canceling a week with `o`, or bringing it back, changes nobody's mark in any other week.
+pub proof fn canceling_changes_no_other_mark(
+  plan: Plan,
+  before: Meeting,
+  after: Meeting,
+  number: Size,
+  monday: Day,
+  column: Size,
+  week: Week,
+) {
+  require column < plan.people.size, monday < 1 << 40
+  require meetings.toggles_only(before, after, number)
+  claim if MeetingYear.of(plan, before, monday) returns year
+      and MeetingYear.of(plan, after, monday) returns changed
+      and before.number_in_week(monday + 7 * week) != number {
+    changed.strips[column].marks[week] == year.strips[column].marks[week]
+  }
+}
+
 spec fn is_canceled(plan: Plan, meeting: Meeting, number: Size) -> Bool {
   meeting.called_off.has(number)
     or (meeting.due_time(number) <= Int.max_value()

@@ -190,3 +190,31 @@ test "the totals agree with the tz database" (one: Sample, other: Sample, guest:
 
   expect Outlook.of(plan, monday).totals[0] == expected_total(places[guest], [one, other])
 }
+
+test "canceling a week or bringing it back changes nobody's mark in any other" (
+  sample: Sample,
+  first_week: Week,
+  later: Week,
+) {
+  var plan = Plan.new()
+  for column, place in places { plan.put_person(column, person(place, place)) }
+  before = Meeting {
+    title: "Call",
+    home: sample.home,
+    first_day: monday + 7 * first_week + Int(sample.weekday),
+    turns: [sample.time],
+    length: sample.length,
+    every_weeks: each(1, sample.every_weeks),
+    called_off: sample.called_off.map(number => Size(number)),
+  }
+
+  number = each(0, later)
+  var after = copy before
+  after.toggle_called_off(number)
+  (year, changed) = (MeetingYear.of(plan, before, monday), MeetingYear.of(plan, after, monday))
+  for week, occurrence in year.occurrences {
+    if occurrence?.number == number { continue }
+    expect changed.strips.map(strip => strip.marks[week])
+      == year.strips.map(strip => strip.marks[week])
+  }
+}

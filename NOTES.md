@@ -1,7 +1,7 @@
 # Notes
 
 ## Open questions about the spec
-- Should a week that `o` canceled still count in deciding who's pushed out? For now it's left out, as a week that an answer canceled is. So canceling the year's first week makes the next one the first, which can change the marks of the others.
+None.
 
 ## Rules that must always hold
 1. Every cell in a row is the same instant, with the right local date.
@@ -18,6 +18,7 @@
 12. A canceled occurrence costs nobody a minute, and neither has nor causes a conflict.
 13. What I cancel with `o` stays canceled until I bring it back, or I'm told that it's back.
 14. From a time's first key to Enter or Esc, nothing that I type is taken for a command.
+15. `o` never changes which other weeks are pushed out.
 
 ## Other rules
 - The coming year is 53 weeks from this Monday, on the first colleague's clock, so it includes the days of this week that have passed. An occurrence belongs to the week of its scheduled day at home, even if it's still to come.
@@ -40,7 +41,7 @@
 - A conflict refuses no edit, and changes no total, no person's strip and nothing about who's pushed out.
 - A cell says `never` or `clash` for the occurrence that it shows, even if that's in a later week or past the coming year. If the word doesn't fit after `1st` or `2nd`, the columns widen while that row is on the screen.
 - The troubles have a line for each person and cause, and each other meeting is a cause of its own. If several begin in one cell, `n` stays there and says each in turn: Never hours, then clashes, then the clock change's.
-- "Pushed out" is worked out for one attendee and one home time, from that time's occurrences in the coming year, leaving out those that are canceled and those in which it's skipped or repeated. The first figure is their minutes outside hours at the earliest. The usual figure is a quarter of the way up from the least, rounded up, but never lower than the second smallest where there are two or more: the 1st of 1, the 2nd of 2 to 8, the 3rd of 9, the 7th of 27, the 14th of 53. A week is pushed out if it has more than the lesser of the two, and none is if there's nothing to compare with.
+- "Pushed out" is worked out for one attendee and one home time, from that time's occurrences in the coming year, leaving out those in which it's skipped or repeated. One that `o` canceled counts at the minutes that it would have had, though it's never pushed out itself. The first figure is their minutes outside hours at the earliest. The usual figure is a quarter of the way up from the least, rounded up, but never lower than the second smallest where there are two or more: the 1st of 1, the 2nd of 2 to 8, the 3rd of 9, the 7th of 27, the 14th of 53. A week is pushed out if it has more than the lesser of the two, and none is if there's nothing to compare with.
 - A time that's listed twice among a meeting's alternating times is one home time. The same clock time on another weekday is a different one.
 - A week that has minutes outside and isn't pushed out is shown as outside hours, or as `=` if it's in that person's repeated hour. Deciding the home time settles that week, so it isn't marked `=` for anyone, though its cells still say `1st` or `2nd`.
 - A cell that has no room for its number of minutes outside says just `out`.

@@ -52,11 +52,10 @@ pub spec fn weekly_burden(plan: Plan, meeting: Meeting, column: Size, monday: Da
   }
 }
 
-// Whether a week is held at this home time, and that's neither skipped nor repeated.
+// Whether a week has this home time, and that's neither skipped nor repeated.
 spec fn is_at(time: Int, meeting: Meeting, occurrence: Occurrence?) -> Bool {
   occurrence is some(held)
     and held.doubt is none
-    and held.start is not :canceled
     and meeting.turns[held.number % meeting.turns.size] == time
 }
 
@@ -74,6 +73,19 @@ spec fn is_pushed(meeting: Meeting, occurrences: [Occurrence?], minutes: [Int], 
   time = meeting.turns[held.number % meeting.turns.size]
   peers = range_list(0, occurrences.size).filter(peer => is_at(time, meeting, occurrences[peer]))
   is_unusual(minutes[week], peers.map(peer => minutes[peer]))
+}
+
+// Someone is pushed out in a week that isn't canceled, if they would be with no week called off.
+spec fn is_pushed_out(plan: Plan, meeting: Meeting, column: Size, monday: Day, week: Int) -> Bool {
+  planned = Meeting { ..meeting, called_off: [] }
+  weeks = range_list(0, weeks_shown)
+  held_in(plan, meeting, monday + 7 * week)?.start != :canceled
+    and is_pushed(
+      planned,
+      weeks.map(other => held_in(plan, planned, monday + 7 * other)),
+      weeks.map(other => weekly_burden(plan, planned, column, monday + 7 * other)),
+      week,
+    )
 }
 
 // What `is_pushed` has to mean to someone, whatever figures it goes by. `first` is the year's first
@@ -246,7 +258,7 @@ pub fn MeetingYear.of(plan: Plan, meeting: Meeting, monday: Day) -> MeetingYear 
       mark
         == if meeting.absent.has(column) {
           :free
-        } else if is_pushed(meeting, result.occurrences, strip.minutes, week) {
+        } else if is_pushed_out(plan, meeting, column, monday, week) {
           :pushed
         } else {
           plain_mark(plan.people[column], result.occurrences[week], strip.minutes[week])
@@ -275,15 +287,34 @@ pub fn MeetingYear.of(plan: Plan, meeting: Meeting, monday: Day) -> MeetingYear 
   claim result.undecided_count()
     == range_list(0, weeks_shown).count(week => result.worst_mark(week) is :undecided)
 
-  occurrences = List.filled_by(weeks_shown, week => {
-    meeting.number_in_week(monday + 7 * week).map(number => plan.occurrence(meeting, number))
-  })
-
+  // Weeks are compared as if none were called off, so that canceling one can't change the others.
+  planned = Meeting { ..meeting, called_off: [] }
+  planned_occurrences = occurrences_of(plan, planned, monday)
+  occurrences = occurrences_of(plan, meeting, monday)
   strips = List.filled_by(plan.people.size, column => {
-    strip_of(plan.people[column], meeting.includes(column), meeting, occurrences)
+    strip_of(plan.people[column], meeting.includes(column), planned, planned_occurrences)
+      .with_cancellations(occurrences)
   })
 
   MeetingYear { occurrences, strips }
+}
+
+fn occurrences_of(plan: Plan, meeting: Meeting, monday: Day) -> List<Occurrence?> {
+  List.filled_by(weeks_shown, week => {
+    meeting.number_in_week(monday + 7 * week).map(number => plan.occurrence(meeting, number))
+  })
+}
+
+// A canceled week costs nothing, and is marked for those who would have attended.
+fn Strip.with_cancellations(take self, occurrences: [Occurrence?]) -> Strip {
+  for week in 0..weeks_shown {
+    if occurrences[week]?.start == :canceled and @marks[week] is not :free {
+      @minutes[week] = 0
+      @marks[week] = :canceled
+    }
+  }
+
+  self
 }
 
 fn strip_of(
@@ -351,7 +382,6 @@ fn mark_for(minutes: Int, ordinary: Int?, is_repeated: Bool) -> Mark {
 
 // The minutes outside hours in each week that has this home time, in whichever turn. A week whose
 // time had to be decided is left out, or one lucky answer could make all the others look pushed.
-// So is a canceled week, which costs nothing whatever the clocks do.
 fn minutes_at(
   time: Turn,
   meeting: Meeting,
@@ -373,7 +403,6 @@ fn minutes_at(
 
     if occurrence is some(held)
         and held.doubt is none
-        and held.start is not :canceled
         and meeting.turns[meeting.turn_of(held.number)] == time {
       found.push(minutes[week])
     }

@@ -58,7 +58,7 @@ test "a week whose time was decided can be pushed out, but isn't compared with" 
   expect strip.marks[9..12].map(mark => mark.symbol).join("") == marks
 }
 
-test "canceled weeks aren't compared with, so they don't make the others look pushed out" {
+test "canceled weeks cost nothing, and yet don't make the others look pushed out" {
   (first, count) = each((0, 1), (5, 20), (1, 52), (0, 53))
   called_off = List.filled_by(count, index => Size(first + index))
   expect strip_text(Meeting { ..weekly("Early", "2027-01-05 04:00"), called_off }, 0)

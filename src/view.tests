@@ -1557,6 +1557,33 @@ test "canceling the good weeks doesn't hide that the others are pushed out" {
   expect desk.counts_after("]o") == ["!39"]
 }
 
+// Rota is entered with its form, on Ana's clock.
+fn desk_with_rota(first_date: Str, times: Str, every_weeks: Int) -> Desk {
+  var plan = Plan.new()
+  for column, form in [ana, ben] { plan.put_person(column, form.read()) }
+  var desk = Desk(plan)
+  _ = desk.press("mRota\t\t{clear}{first_date}\t{times}\t\t{clear}{every_weeks}\r")
+  desk
+}
+
+test "a row shows a time that falls after the weekend in both weeks, and o cancels that one" {
+  var desk = desk_with_rota("2027-01-08", "17:00, Mon 09:00", 2)
+  expect shows(desk.press("]"), "not this week; next: Mon 25 Jan")
+  expect shows(desk.press("]"), "held next week: Mon 25 Jan")
+  expect shows(desk.press("]"), "60 min/2 wk, 2 times Mon 25 Jan")
+
+  screen = desk.press("o")
+  expect screen.contains("Canceled Rota on Mon 25 Jan.") and totals_on(screen) == ["840", "840"]
+  expect desk.canceled_weeks() == [2] and shows(desk.press("]"), "Rota 17:00")
+}
+
+test "a row says so if its time falls before the weekend" {
+  var desk = desk_with_rota("2027-01-04", "09:00, Fri 09:00", 1)
+  expect shows(desk.press("]"), "held last week: Fri 8 Jan")
+  expect shows(desk.press("M\t\t\t\t\t{clear}2\r"), "60 min/2 wk, 2 times Fri 15 Jan")
+  expect shows(desk.press("]"), "held last week: Fri 15 Jan")
+}
+
 // Each is a key or a short run of keys, so that a random list of them gets into every dialog.
 const strokes = [
   up,

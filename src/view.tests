@@ -1584,6 +1584,49 @@ test "a row says so if its time falls before the weekend" {
   expect shows(desk.press("]"), "held last week: Fri 15 Jan")
 }
 
+// A meeting whose other times are up to three days from its first.
+data Rota {
+  first_day: Int where -14 <= it < 21,
+  shifts: [Shift; 2],
+  turn_count: Int where 1 <= it <= 3,
+  every_weeks: Int where 1 <= it <= 3,
+}
+
+type Shift = Int where -3 <= it <= 3
+
+test "in any week, a row shows the right occurrence, is true about when it's held, and o takes it" (
+  rota: Rota,
+) {
+  days = [0, rota.shifts[0], rota.shifts[1]]
+  var meeting = Meeting { ..weekly("Rota", "2027-01-04 00:00"), every_weeks: rota.every_weeks }
+  monday = meeting.first_day
+  meeting.first_day += rota.first_day
+  meeting.turns = days[..rota.turn_count].map(day => meetings.Turn(day * 1440 + 600))
+  var desk = desk_for([eve], [meeting])
+
+  // These count from Monday 4 January.
+  listed = List.filled_by(60, number => rota.first_day + 7 * rota.every_weeks * number)
+  held = List.filled_by(60, number => listed[number] + days[number % rota.turn_count])
+  for week in [0, 1, 2, 3, 4, 5, 52] {
+    in_list = listed.find_where(day => day.floor_div(7) == week)
+    in_week = held.find_where(day => day.floor_div(7) == week)
+    number =
+      in_list else in_week else held.find_where(day => day >= 7 * week) else panic("it recurs")
+    note = if in_list is none and in_week is none {
+      "not this week; next:"
+    } else {
+      ["held last week:", "60 min/", "held next week:"][held[number].floor_div(7) - week + 1]
+    }
+
+    desk.state.week = week
+    line = desk.press("").lines()[6]
+    date = calendar.day_text(monday + held[number])
+    expect line.starts_with(" {note}") and line.contains(date)
+    expect desk.press("o").contains("Canceled Rota on {date}.")
+    desk.state.undo()
+  }
+}
+
 // Each is a key or a short run of keys, so that a random list of them gets into every dialog.
 const strokes = [
   up,

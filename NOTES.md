@@ -19,16 +19,17 @@ None.
 13. What I cancel with `o` stays canceled until I bring it back, or I'm told that it's back.
 14. From a time's first key to Enter or Esc, nothing that I type is taken for a command.
 15. `o` never changes which other weeks are pushed out.
+16. A row never says "not this week" in a week in which its meeting has a date at home.
 
 ## Other rules
-- The coming year is 53 weeks from this Monday, on the first colleague's clock, so it includes the days of this week that have passed. An occurrence belongs to the week of its scheduled day at home, even if it's still to come.
+- The coming year is 53 weeks from this Monday, on the first colleague's clock, so it includes the days of this week that have passed. An occurrence is listed in the week in which it would fall at the meeting's first time, at home, even if it's still to come.
 - A meeting recurs on one weekday, every 1 to 52 weeks.
 - A home zone is a colleague's clock. They needn't attend, and can't be removed while it's a meeting's home.
 - With no meetings there's no cell to type in, so no key begins a time.
 - A typed time keeps the date that its cell shows, and a typed weekday means the nearest such day. It moves the whole series, or only that turn of a meeting that alternates. Alternating times stay within three days of the first.
 - A meeting never begins before its form's first date, so a weekday before the form's first time means the first such day from that date. A time with no weekday is on the first date's weekday.
 - `h` keeps the instant that's shown, while changing the home in the form keeps the clock time. It's refused in a week whose home time is skipped or repeated, and asks if the new home repeats the time.
-- The cursor follows an occurrence that `h` or a typed time puts in another week. If that's outside the coming year, the cursor stops at the year's first or last week, and the row shows that week's occurrence, or else the next. If that's a different one, a warning says so.
+- The cursor follows an occurrence that `h` or a typed time puts in another week. It stays put if the row still shows it as held or listed in the selected week, and otherwise goes to the week in which it's listed. If that's outside the coming year, the cursor stops at the year's first or last week. If the row shows a different occurrence there, a warning says so.
 - Working hours that end at or before their start run into the next day, and belong to the day on which they begin. All of a day off is outside working hours.
 - A time without am or pm is on the 24-hour clock, on either side of a range. Typed hours are refused if they start before 13:00, their end isn't after their start, and the end's hour has one digit and no am or pm, as in `9-5`. The form stays open at Hours. Hours in a saved plan load as they are.
 - Never hours are one range on a colleague's own clock, on every day, or blank for none. They're typed and refused as Hours are, and also refused if they share a clock minute with Hours, whatever the days. The form stays open at Never, even if it was Hours that changed. Those in a saved plan load as they are.
@@ -51,7 +52,7 @@ None.
 - Typing one alternating time keeps the answers about the others. Saving a form keeps the answers whose date, time, home and clock change it leaves as they were, and undo brings back any that were forgotten.
 - Every minute outside hours counts alike in the totals. Proposals use the hour only to choose among times that are equally fair in minutes.
 - A proposal is one, two or three half hours on the meeting's own day at home, none of which is skipped or repeated there in the year, even in a canceled week. It's fairer if it lowers the sum of the squares of the attendees' totals, over all their meetings. One with more times is offered only if it's fairer than the simpler ones.
-- A proposal's local times are those of each turn's next occurrence that isn't canceled, from the selected week on.
+- A proposal's local times are those of each turn's next occurrence that isn't canceled, from the one that the row shows on.
 - Only free times are proposed. With those, the meeting has no conflict in the 53 weeks and causes none there, even by an occurrence just before or after them. If the present times aren't free, the first proposal is the fairest of those with the fewest times, and needn't be fairer than they are.
 - No proposal takes an attendee above the heaviest attendee's present total, unless the present times aren't free and no free choice keeps that limit. The dialog then says so, above the proposals.
 - Offsets run from -12 to +14, dates from 1970 to 2999, and meetings from a minute to a day. A clock's changes are at least two days apart, and each has to change the offset.

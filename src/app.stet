@@ -96,9 +96,9 @@ pub fn App.next_trouble(edit self) {
 
 pub fn App.selected_monday(self) -> Day { @monday + 7 * @week }
 
-// A meeting's row shows its occurrence in the selected week, or else its next one.
+// What a meeting's row shows, and so what its keys act on.
 pub fn App.shown_occurrence(self, meeting: Meeting) -> Occurrence {
-  @plan.occurrence(meeting, meeting.first_number_from(@selected_monday()))
+  @plan.occurrence(meeting, meeting.number_shown(@selected_monday()))
 }
 
 pub fn App.close_dialog(edit self) { (@mode, @mistake) = (:table, "") }

@@ -160,8 +160,11 @@ fn App.retime(edit self, changed: Meeting?) {
 // The cursor follows the occurrence, which may have crossed from one week into another, as far as
 // the ends of the coming year.
 fn App.commit_retimed(edit self, take meeting: Meeting) {
-  number = @selected_number()
-  @move_week((calendar.monday_of(meeting.scheduled_day(number)) - @selected_monday()) / 7)
+  (number, monday) = (@selected_number(), @selected_monday())
+  if meeting.number_shown(monday) != number or meeting.timing_in(monday) is :later {
+    @move_week((calendar.monday_of(meeting.scheduled_day(number)) - monday) / 7)
+  }
+
   @commit_meeting(meeting)
   if @selected_number() > number {
     return @warn("That moved it into last week, so the row shows its next occurrence.")

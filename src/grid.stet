@@ -5,7 +5,7 @@ import ./calendar
 import ./cells { Cell }
 import ./conflicts { Cause }
 import ./look { margin_width, put_padded }
-import ./meetings { Meeting }
+import ./meetings { Meeting, Timing }
 import ./outlook { Mark, Outlook }
 import ./people { Person }
 import ./zones
@@ -95,22 +95,24 @@ fn offsets_text(person: Person, monday: calendar.Day) -> Text {
 }
 
 fn draw_row(edit frame: Frame, state: App, columns: Columns, row: Size, top: Int) {
-  meeting = state.plan.meetings[row]
-  is_this_week = meeting.number_in_week(state.selected_monday()) is not none
+  (meeting, year) = (state.plan.meetings[row], state.outlook.years[row])
+  timing = meeting.timing_in(state.selected_monday())
   title_style = if row == state.row { look.selected } else { look.strong }
   (badge, badge_style) = badge_for(state.outlook, row)
   put_padded(edit frame, 1, top, margin_width - 2 - badge.size, meeting.title, title_style)
   frame.put(margin_width - 1 - badge.size, top, badge, badge_style)
-  note = if is_this_week { pattern_text(meeting) } else { "not this week; next:" }
-  put_padded(edit frame, 1, top + 1, margin_width - 1, note, look.muted)
+  put_padded(edit frame, 1, top + 1, margin_width - 1, note_text(meeting, timing), look.muted)
 
+  listed_week = year.occurrences.find(state.shown_occurrence(meeting))
   texts = cell_texts(state, row, columns.width - 1)
   for column in columns.visible.first..columns.visible.end {
     (text, left) = (texts[column], columns.left_of(column))
     is_selected = row == state.row and column == state.column
-    is_pushed = state.outlook.years[row].strips[column].marks[state.week] is :pushed
+    is_pushed = timing is not :later
+      and listed_week is some(week)
+      and year.strips[column].marks[week] is :pushed
     color = if is_pushed { look.error } else { text.style }
-    style = Style { ..color, reverse: is_selected, dim: text.style.dim or not is_this_week }
+    style = Style { ..color, reverse: is_selected, dim: text.style.dim or timing is :later }
     home_mark = if column == meeting.home { " ⌂" } else { "" }
     put_padded(edit frame, left, top, columns.width, " {text.time}", style)
     put_padded(edit frame, left, top + 1, columns.width, " {text.date}{home_mark}", style)
@@ -160,6 +162,16 @@ fn draw_totals(edit frame: Frame, state: App, columns: Columns, top: Int) {
     if total > 0 {
       frame.append("■".repeat((total * longest_bar).ceil_div(heaviest)), look.outside)
     }
+  }
+}
+
+// The line under a meeting's title, which leads up to the dates in its cells.
+fn note_text(meeting: Meeting, timing: Timing) -> Text {
+  match timing {
+    :last_week => "held last week:"
+    :this_week => pattern_text(meeting)
+    :next_week => "held next week:"
+    :later => "not this week; next:"
   }
 }
 

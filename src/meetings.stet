@@ -87,7 +87,8 @@ pub fn Meeting.first_number_from(self, day: Day) -> Size {
   if day <= @first_day { 0 } else { (day - @first_day).ceil_div(7 * @every_weeks) }
 }
 
-// The number of the occurrence in the week that begins on `monday`, if there is one.
+// The number of the occurrence that's listed in the week from `monday`, if there is one. That goes
+// by its scheduled day, so its date at home may be in the week before or after.
 pub fn Meeting.number_in_week(self, monday: Day) -> Size? {
   claim every other: Size {
     (result == other) == (monday <= @first_day + other * 7 * @every_weeks < monday + 7)
@@ -95,6 +96,49 @@ pub fn Meeting.number_in_week(self, monday: Day) -> Size? {
 
   number = @first_number_from(monday)
   if @scheduled_day(number) < monday + 7 { number } else { none }
+}
+
+// How many weeks an occurrence's date at home is after the week from `monday`.
+spec fn Meeting.weeks_after(self, monday: Day, number: Size) -> Int {
+  (@due_time(number) - monday * minutes_per_day).floor_div(7 * minutes_per_day)
+}
+
+// The occurrence that the meeting's row shows in the week from `monday`.
+pub fn Meeting.number_shown(self, monday: Day) -> Size {
+  // It's the one that's listed in that week, or else the first that's held in it or after it.
+  claim if @number_in_week(monday) is some(listed) {
+    result == listed
+  } else {
+    @weeks_after(monday, result) >= 0 and every other: Size {
+      if other < result { @weeks_after(monday, other) < 0 }
+    }
+  }
+
+  next = @first_number_from(monday)
+  if @number_in_week(monday) is none and next > 0 and @home_day(next - 1) >= monday {
+    next - 1
+  } else {
+    next
+  }
+}
+
+// When the occurrence that a row shows is held. It's `later` if it isn't listed in the row's week,
+// and isn't held in it either.
+pub type Timing = last_week | this_week | next_week | later
+
+pub fn Meeting.timing_in(self, monday: Day) -> Timing {
+  claim match result {
+    :last_week => @weeks_after(monday, @number_shown(monday)) == -1
+    :this_week => @weeks_after(monday, @number_shown(monday)) == 0
+    :next_week => @weeks_after(monday, @number_shown(monday)) == 1
+    // A week in which the meeting has a date at home is never passed off as an empty one.
+    :later => every other: Size { @weeks_after(monday, other) != 0 }
+  }
+
+  day = @home_day(@number_shown(monday))
+  if monday <= day < monday + 7 { return :this_week }
+  if @number_in_week(monday) is none { return :later }
+  if day < monday { :last_week } else { :next_week }
 }
 
 // Returns the meeting with these times, which count from the start of its scheduled days as they

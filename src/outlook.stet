@@ -31,7 +31,7 @@ pub data MeetingYear { occurrences: List<Occurrence?>, strips: List<Strip> }
 // `conflicts[row][week]` are those of that meeting's occurrence in that week.
 pub data Outlook { years: List<MeetingYear>, totals: List<Int>, conflicts: List<List<Conflicts>> }
 
-// The meeting's occurrence in the week that begins on `monday`, by its home clock.
+// The meeting's occurrence that's listed in the week that begins on `monday`.
 pub spec fn held_in(plan: Plan, meeting: Meeting, monday: Day) -> Occurrence? {
   number = try meeting.number_in_week(monday)
   meeting.occurrence(number, plan.people[meeting.home].zone)

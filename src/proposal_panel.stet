@@ -67,9 +67,9 @@ fn person_line(name: Str, now: Str, then: Str, times: Str, style: Style) {
   })
 }
 
-// The person's own times for the meeting's next turns that are held, from the selected week on.
+// The person's own times for the meeting's next turns that are held, from the one that's shown on.
 fn local_times(state: App, meeting: Meeting, column: Size) -> Text {
-  first = meeting.first_number_from(state.selected_monday())
+  first = state.shown_occurrence(state.plan.meetings[state.row]).number
   texts = List.filled_by(meeting.turns.size, turn => {
     // They're listed in the same order as the home times.
     var number: Size = first + (turn - first).floor_mod(meeting.turns.size)

@@ -1584,6 +1584,39 @@ test "a row says so if its time falls before the weekend" {
   expect shows(desk.press("]"), "held last week: Fri 15 Jan")
 }
 
+test "a typed time and h act on a call that's listed in another week, and the cursor stays" {
+  // The call on Monday 4 January is listed before the coming year.
+  (first_date, week, date) = each(("2027-01-08", 3, "Mon 25 Jan"), ("2026-12-18", 0, "Mon 4 Jan"))
+  var desk = desk_with_rota(first_date, "17:00, Mon 09:00", 2)
+  screen = desk.press("{to_week(week)}10\r{each("", "{right}h")}")
+  expect shows(screen, "10:00 15:00") and shows(screen, "60 min/2 wk, 2 times {date}")
+  expect desk.state.week == week and screen.contains(" Now ")
+}
+
+test "the cursor follows a call that's typed back across the weekend" {
+  var desk = desk_with_rota("2027-01-08", "17:00, Mon 09:00", 2)
+  screen = desk.press("{to_week(3)}Fri 10\r")
+  expect screen.contains("Week of Mon 18 Jan") and shows(screen, "2 times Fri 22 Jan")
+}
+
+test "a cell that's pushed out is red where its call is listed, and where it's held" {
+  var desk = desk_with_rota("2027-02-26", "17:00, Mon 12:00", 2)
+  expect shows(desk.press(to_week(each(13, 14))), "Mon 12 Apr ⌂")
+  edit state = desk.state
+  frame = desk.session.render((edit provider) => with ui.View = edit provider { show(edit state) })
+  expect frame.runs()[5].any(run => run.text.contains("17:00 60 out") and run.style == look.error)
+}
+
+test "a proposal's local times begin with the call that's shown, wherever that's listed" {
+  // The call on 29 March moves to the 26th. Ben is four hours ahead then, and five at the next.
+  var desk = desk_with_rota("2027-03-12", "17:00, Mon 09:00", 2)
+  promised = dialog_line(desk.press("{to_week(12)}p"), "Ben")[2..].join(" ")
+  screen = desk.press("\r")
+  expect promised == "Fri 13:00"
+    and shows(screen, "Rota 09:00 13:00")
+    and shows(screen, "Fri 26 Mar ⌂")
+}
+
 // A meeting whose other times are up to three days from its first.
 data Rota {
   first_day: Int where -14 <= it < 21,

@@ -1660,6 +1660,38 @@ test "in any week, a row shows the right occurrence, is true about when it's hel
   }
 }
 
+// Standup clashes with another meeting in three weeks, for the second colleague.
+fn desk_with_clash(name: Str, title: Str) -> Desk {
+  other = Meeting { ..weekly(title, "2027-01-05 13:00"), home: 1, absent: [0] }
+  desk_for([ana, PersonForm { ..ben, name }], [weekly("Standup", "2027-01-05 09:00"), other])
+}
+
+fn listed_clashes(screen: Str) -> List<Str> {
+  screen.lines().filter_map(line => line.strip_prefix(" # "))
+}
+
+fn status_text(screen: Str) -> Str { screen.lines().last_items(3)[0].trim() }
+
+test "a long name and title make room for a trouble's dates, in the list and after n" {
+  var desk = desk_with_clash("Benjamin Okafor", "Quarterly platform planning")
+  (clash, dates) = (
+    "Benjamin Okafor: clashes with Quarterly platform planning",
+    "2 times from Tue 16 Mar to Tue 23 Mar",
+  )
+
+  screen = desk.press("n")
+  for line in [listed_clashes(screen)[0], status_text(screen)] {
+    expect line.ends_with(dates) and line.contains("…")
+  }
+
+  expect listed_clashes(screen)[1] == "{clash}, on Tue 2 Nov"
+
+  desk.session.resize((120, 24))
+  wide = desk.press("")
+  expect listed_clashes(wide) == ["{clash}, {dates}", "{clash}, on Tue 2 Nov"]
+  expect status_text(wide) == "{clash}, {dates}"
+}
+
 // Each is a key or a short run of keys, so that a random list of them gets into every dialog.
 const strokes = [
   up,

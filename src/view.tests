@@ -1692,6 +1692,69 @@ test "a long name and title make room for a trouble's dates, in the list and aft
   expect status_text(wide) == "{clash}, {dates}"
 }
 
+// Returns each kind of trouble, in the list and after n. They're all for someone with this name.
+fn troubles_at(columns: Size, name: Str, title: Str) -> List<Text> {
+  var desk = desk_for(
+    [ana, PersonForm { ..ben, name, never_hours: "23:00-08:30" }],
+    [
+      weekly("Early", "2027-01-05 04:00"),
+      Meeting { ..weekly("Watch", "2027-03-28 01:30"), home: 1, every_weeks: 52 },
+      Meeting { ..weekly("Release", "2027-10-30 21:30"), every_weeks: 52 },
+      Meeting { ..weekly(title, "2027-01-05 08:00"), home: 1, absent: [0] },
+    ],
+  )
+
+  desk.session.resize((columns, 40))
+  var found = List<Text>()
+  for _ in 0..3 {
+    screen = desk.press("n")
+    lines = screen.lines()
+    pointer = lines.find_where(line => line.contains("▲")) else panic("the year is hidden")
+    for line in lines[pointer + 2..] {
+      if line.is_empty() { break }
+      found.push(line.trim().cut(' ').1 else panic("a trouble follows its mark"))
+    }
+
+    found.push(status_text(screen))
+    _ = desk.press(down)
+  }
+
+  found
+}
+
+fn is_shortened(shown: Str, whole: Str) -> Bool {
+  shown.strip_suffix("…") is some(start) and start != "" and whole.starts_with(start)
+}
+
+type NameSize = Int where 1 <= it <= 90
+type Columns = Int where 30 <= it <= 160
+
+test "whatever the names and the width, no trouble is cut unseen, or loses a figure at 80 columns" (
+  sizes: [NameSize; 2],
+  any_columns: Columns,
+) {
+  (letter, columns) = (each("x", "語", "e\u{301}"), each(79, 80, any_columns))
+  (name, title) = ("N{letter.repeat(sizes[0])}", "T{letter.repeat(sizes[1])}")
+  (patterns, lines) = (troubles_at(200, "Ben", "Gym"), troubles_at(columns, name, title))
+  expect lines.size == patterns.size
+  for index, line in lines {
+    pattern = patterns[index]
+    whole = pattern.replace("Ben", name).replace("Gym", title)
+    if columns < 80 or line == whole {
+      expect line == whole or is_shortened(line, whole)
+    } else {
+      shown_name = line.cut(':').0
+      shown_title = line.cut_text("clashes with ").1?.cut(',').0 else title[..]
+      expect line == pattern.replace("Ben", shown_name).replace("Gym", shown_title)
+      expect shown_name == name or is_shortened(shown_name, name)
+      expect shown_title == title or is_shortened(shown_title, title)
+    }
+
+    // The list's marks take three columns.
+    if tui.display_width(whole) <= columns - 3 { expect line == whole }
+  }
+}
+
 // Each is a key or a short run of keys, so that a random list of them gets into every dialog.
 const strokes = [
   up,

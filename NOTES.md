@@ -42,6 +42,7 @@ None.
 - A conflict refuses no edit, and changes no total, no person's strip and nothing about who's pushed out.
 - A cell says `never` or `clash` for the occurrence that it shows, even if that's in a later week or past the coming year. If the word doesn't fit after `1st` or `2nd`, the columns widen while that row is on the screen.
 - The troubles have a line for each person and cause, and each other meeting is a cause of its own. If several begin in one cell, `n` stays there and says each in turn: Never hours, then clashes, then the clock change's.
+- To fit a trouble on the screen, the longer of its name and title is shortened first, and then both alike.
 - "Pushed out" is worked out for one attendee and one home time, from that time's occurrences in the coming year, leaving out those in which it's skipped or repeated. One that `o` canceled counts at the minutes that it would have had, though it's never pushed out itself. The first figure is their minutes outside hours at the earliest. The usual figure is a quarter of the way up from the least, rounded up, but never lower than the second smallest where there are two or more: the 1st of 1, the 2nd of 2 to 8, the 3rd of 9, the 7th of 27, the 14th of 53. A week is pushed out if it has more than the lesser of the two, and none is if there's nothing to compare with.
 - A time that's listed twice among a meeting's alternating times is one home time. The same clock time on another weekday is a different one.
 - A week that has minutes outside and isn't pushed out is shown as outside hours, or as `=` if it's in that person's repeated hour. Deciding the home time settles that week, so it isn't marked `=` for anyone, though its cells still say `1st` or `2nd`.

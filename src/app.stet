@@ -29,7 +29,7 @@ pub type Mode =
   | proposing(offers: List<Proposal>, selected: Size)
 
 // A message that stays until the next key.
-pub data Notice { text: Text, is_warning: Bool }
+pub type Notice = news(Text) | warning(Text) | trouble(troubles.Description)
 
 pub type App {
   pub readonly plan: Plan,
@@ -91,7 +91,7 @@ pub fn App.next_trouble(edit self) {
     else found.first()
     else return @inform("No clock change troubles {meeting.title} in the coming year.")
   (@week, @column, @visited) = (next.first, next.column, next)
-  @inform(troubles.describe(next, @plan, @outlook, @row))
+  @notice = :trouble(troubles.describe(next, @plan, @outlook, @row))
 }
 
 pub fn App.selected_monday(self) -> Day { @monday + 7 * @week }
@@ -103,9 +103,9 @@ pub fn App.shown_occurrence(self, meeting: Meeting) -> Occurrence {
 
 pub fn App.close_dialog(edit self) { (@mode, @mistake) = (:table, "") }
 
-fn App.inform(edit self, text: Str) { @notice = Notice { text, is_warning: false } }
+fn App.inform(edit self, text: Str) { @notice = :news(text) }
 
-fn App.warn(edit self, text: Str) { @notice = Notice { text, is_warning: true } }
+fn App.warn(edit self, text: Str) { @notice = :warning(text) }
 
 // Every edit goes through here.
 pub fn App.commit(edit self, take plan: Plan) {

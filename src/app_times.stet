@@ -13,7 +13,7 @@ spec fn App.question(self) -> Doubt? {
   if @mode is :choosing(doubt) | :deciding(_, doubt) { doubt } else { none }
 }
 
-spec fn App.has_warning(self) -> Bool { @notice is some(notice) and notice.is_warning }
+spec fn App.has_warning(self) -> Bool { @notice is some(:warning(_)) }
 
 // Whether each meeting of `before` has the same occurrences called off in `after`.
 spec fn keeps_called_off(before: Plan, after: Plan) -> Bool {

@@ -1,6 +1,7 @@
 // Styles and drawing helpers that the parts of the screen share.
 import extra/tui { Frame, Style }
 import ./outlook { Mark }
+import ./troubles { Description }
 
 pub const plain = Style {}
 pub const strong = Style { bold: true }
@@ -28,6 +29,34 @@ pub const margin_width = 22
 pub fn put_padded(edit frame: Frame, left: Int, top: Int, width: Size, text: Str, style: Style) {
   frame.put(left, top, " ".repeat(width), style)
   frame.put(left, top, tui.truncate(text, width), style)
+}
+
+// On a screen this wide, a trouble's figures and dates are always whole.
+const full_width = 80
+
+// Draws a trouble, which has the rest of the screen's line.
+pub fn put_trouble(edit frame: Frame, left: Size, top: Int, trouble: Description, style: Style) {
+  room = max(frame.columns - left, 0)
+  text = if frame.columns < full_width {
+    tui.truncate(trouble.text(), room)
+  } else {
+    shortened(trouble, room)
+  }
+
+  frame.put(left, top, text, style)
+}
+
+// Cuts the name and the title to the greatest width at which it all fits, so the longer goes first.
+fn shortened(trouble: Description, room: Size) -> Text {
+  longest = max(tui.display_width(trouble.name), tui.display_width(trouble.title))
+  var text = trouble.text(), width = min(longest, room)
+  while tui.display_width(text) > room {
+    width -= 1
+    (name, title) = (tui.truncate(trouble.name, width), tui.truncate(trouble.title, width))
+    text = Description { ..trouble, name, title }.text()
+  }
+
+  text
 }
 
 pub fn put_rule(edit frame: Frame, top: Int) { frame.put(0, top, "─".repeat(frame.columns), muted) }

@@ -52,21 +52,27 @@ pub fn find(plan: Plan, outlook: Outlook, row: Size) -> List<Trouble> {
   found
 }
 
+// A trouble in words. Only `name` and `title` can be long, and only a clash has a title.
+pub data Description { name: Text, problem: Text, title: Text = "", dates: Text = "" }
+
+pub fn Description.text(self) -> Text { "{@name}: {@problem}{@title}{@dates}" }
+
 // As in "Ben: 60 min outside, 2 times from Tue 16 Mar to Tue 23 Mar". The dates are that
 // person's own.
-pub fn describe(trouble: Trouble, plan: Plan, outlook: Outlook, row: Size) -> Text {
+pub fn describe(trouble: Trouble, plan: Plan, outlook: Outlook, row: Size) -> Description {
   (person, year) = (plan.people[trouble.column], outlook.years[row])
   first = year.occurrences[trouble.first] else panic("a troubled week has a meeting")
   last = year.occurrences[trouble.last] else panic("a troubled week has a meeting")
   (:at(first_start), :at(last_start)) = (first.start, last.start) else {
     doubt = first.doubt else panic("only a doubt leaves a time undecided")
-    return "{person.name}: {doubt.text()}"
+    return Description { name: person.name, problem: doubt.text() }
   }
 
   cell = cells.cell_of(person, first_start, plan.meetings[row].length)
   first_date = calendar.day_text(cell.day)
   if trouble.kind is :marked(:repeated) {
-    return "{person.name}: {cell.time_text()} on {first_date}, when that hour is repeated"
+    problem = "{cell.time_text()} on {first_date}, when that hour is repeated"
+    return Description { name: person.name, problem }
   }
 
   last_date = calendar.day_text(calendar.day_of(person.zone.local_at(last_start)))
@@ -76,11 +82,11 @@ pub fn describe(trouble: Trouble, plan: Plan, outlook: Outlook, row: Size) -> Te
     "{trouble.count} times from {first_date} to {last_date}"
   }
 
-  problem = match trouble.kind {
-    :conflict(:never_hours) => "in Never hours"
-    :conflict(:clash(other)) => "clashes with {plan.meetings[other].title}"
-    :marked(_) => "{cell.minutes_outside} min outside"
+  (problem, title): (Text, Text) = match trouble.kind {
+    :conflict(:never_hours) => ("in Never hours", "")
+    :conflict(:clash(other)) => ("clashes with ", plan.meetings[other].title)
+    :marked(_) => ("{cell.minutes_outside} min outside", "")
   }
 
-  "{person.name}: {problem}, {dates}"
+  Description { name: person.name, problem, title, dates: ", {dates}" }
 }

@@ -4,7 +4,7 @@ import ./meetings { Meeting }
 fn described(meeting: Meeting, others: [Meeting] = []) -> List<Text> {
   plan = team_with([meeting] + others)
   outlook = Outlook.of(plan, 20_822)
-  find(plan, outlook, 0).map(trouble => describe(trouble, plan, outlook, 0))
+  find(plan, outlook, 0).map(trouble => describe(trouble, plan, outlook, 0).text())
 }
 
 test "a run of weeks is one trouble, with the person's own dates" {

@@ -104,8 +104,13 @@ fn alerts(state: App) {
 }
 
 fn status_line(state: App) {
-  notice = state.notice else return ui.label("")
-  ui.label(" {notice.text}", style: if notice.is_warning { look.error } else { look.strong })
+  match state.notice else return ui.label("") {
+    :news(text) => ui.label(" {text}", style: look.strong)
+    :warning(text) => ui.label(" {text}", style: look.error)
+    :trouble(words) => ui.canvas(height: :fixed(1), (edit frame) => {
+      look.put_trouble(edit frame, 1, 0, words, look.strong)
+    })
+  }
 }
 
 fn key_line(keys: [(Str, Str)]) {

@@ -421,7 +421,7 @@ fn Desk.expect_moved(self, number: Size, start: calendar.Instant) {
   is_in_year = 0 <= meeting.scheduled_day(number) - @state.monday < 7 * 53
   expect @state.plan.occurrence(meeting, number).start == :at(start)
   expect (@shown_start() == :at(start)) == is_in_year
-  expect (@state.notice?.is_warning == true) != is_in_year
+  expect (@state.notice is some(:warning(_))) != is_in_year
 }
 
 type Place = Int where 0 <= it < places.size
@@ -1169,8 +1169,7 @@ test "n says each of the troubles that begin in one cell, and then goes on" {
   for _ in 0..2 {
     for dates in ["2 times from Tue 16 Mar to Tue 23 Mar", "on Tue 2 Nov"] {
       for problem in ["in Never hours", "clashes with Gym", "60 min outside"] {
-        _ = desk.press("n")
-        expect desk.state.notice?.text == "Ben: {problem}, {dates}"
+        expect status_text(desk.press("n")) == "Ben: {problem}, {dates}"
       }
     }
   }
@@ -1416,7 +1415,7 @@ test "another first day or interval brings the canceled weeks back, with a warni
   expect not desk.press(keys).contains(weeks_are_back)
 
   expect desk.press("u{cancel_two}{keys}").contains(weeks_are_back)
-    and desk.state.notice?.is_warning == true
+    and desk.state.notice is some(:warning(_))
   expect desk.canceled_weeks().is_empty() and desk.state.plan.meetings[0].called_off.is_empty()
   expect shows(desk.press("u"), "60 min/week") and desk.canceled_weeks() == [4, 51]
 }
@@ -1690,6 +1689,12 @@ test "a long name and title make room for a trouble's dates, in the list and aft
   wide = desk.press("")
   expect listed_clashes(wide) == ["{clash}, {dates}", "{clash}, on Tue 2 Nov"]
   expect status_text(wide) == "{clash}, {dates}"
+}
+
+test "the year's heading ends in an ellipsis if it's cut" {
+  (size, ending) = each((56, ": 10:00 on Ana's clock"), (73, ": 10…"))
+  var desk = desk_for([ana], [weekly("x".repeat(size), "2027-01-05 10:00")])
+  expect desk.press("").lines().has("─ {"x".repeat(size)}{ending}")
 }
 
 // Returns each kind of trouble, in the list and after n. They're all for someone with this name.

@@ -29,7 +29,8 @@ pub fn draw(edit frame: Frame, state: App) {
   (meeting, year) = (state.plan.meetings[state.row], state.outlook.years[state.row])
   home = state.plan.people[meeting.home].name
   look.put_rule(edit frame, 0)
-  frame.put(1, 0, " {meeting.title}: {meeting.times_text()} on {home}'s clock ", look.strong)
+  heading = "{meeting.title}: {meeting.times_text()} on {home}'s clock"
+  frame.put(1, 0, " {tui.truncate(heading, max(frame.columns - 2, 0))} ", look.strong)
 
   room = frame.columns - margin_width - 1
   width = (room / weeks_shown).clamp(1, 3)
@@ -127,7 +128,13 @@ fn draw_troubles(edit frame: Frame, top: Int, state: App) {
       :marked(mark) => frame.put(1, top + index, mark.symbol, look.style_of(mark))
     }
 
-    text = troubles.describe(trouble, state.plan, state.outlook, state.row)
-    frame.put(3, top + index, text, if is_now { look.strong } else { look.plain })
+    words = troubles.describe(trouble, state.plan, state.outlook, state.row)
+    look.put_trouble(
+      edit frame,
+      3,
+      top + index,
+      words,
+      if is_now { look.strong } else { look.plain },
+    )
   }
 }

@@ -1760,6 +1760,19 @@ test "whatever the names and the width, no trouble is cut unseen, or loses a fig
   }
 }
 
+test "a new meeting can alternate between Thursday and Friday, or any other two days" {
+  (times, days) = each(
+    ("Thu 17:00, Fri 09:00", [7, 15, 21, 29]),
+    ("Fri 09:00, Thu 17:00", [8, 14, 22, 28]),
+    ("Tue 09:00, Fri 17:00", [5, 15, 19, 29]),
+    ("Tue 09:00, Sat 09:00", [5, 9, 19, 23]),
+  )
+
+  var desk = desk_with_rota("2027-01-04", times, 1)
+  expect desk.state.mode is :table
+  for week, day in days { expect shows(desk.press(to_week(week)), " {day} Jan ⌂") }
+}
+
 // Each is a key or a short run of keys, so that a random list of them gets into every dialog.
 const strokes = [
   up,

@@ -243,6 +243,11 @@ fn read_interval(text: Str) -> Interval? { Interval.of(try text.trim().to_int())
 fn read_times(day: Day, text: Str) -> List<Int>? {
   claim if result is some(times) { times.size > 0 and 0 <= times[0] < 7 * 1440 }
 
+  // No mix of weekdays is too far apart for a meeting.
+  claim if result is some(times) {
+    times.all(time => -3 <= time.floor_div(1440) - times[0].floor_div(1440) <= 3)
+  }
+
   var times = List<Int>()
   for item in entry.items(text) {
     times.push((try entry.time_near(day, item)) - calendar.midnight_of(day))

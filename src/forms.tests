@@ -206,6 +206,27 @@ test "a weekday before the first time is the first such day from the first date"
   expect with_times("Mon 9, Sun 23").read(none).home_time(1) == helpers.at("2027-01-24 23:00")
 }
 
+test "any mix of weekdays is accepted, and each time is on the nearest such day to the first" {
+  // A time with no weekday is on the first date's.
+  prefixes = calendar.Weekday.all.map(day => "{day.label} ") + [""]
+  first_date = helpers.at("2027-01-04 00:00") / 1440 + each(0..7)
+  for choice in 0..8 * 8 * 8 {
+    picks = [choice % 8, choice / 8 % 8, choice / 64]
+    times = "{prefixes[picks[0]]}12:00, {prefixes[picks[1]]}00:00, {prefixes[picks[2]]}23:59"
+    form = MeetingForm { ..with_times(times), first_date: "{calendar.date_of(first_date)}" }
+    meeting = form.read(none)
+    begins = meeting.home_day(0)
+    expect first_date <= begins < first_date + 7
+    for number, pick in picks {
+      day = meeting.home_day(number)
+      expect calendar.weekday_of(day)
+        == (calendar.Weekday.all.get(pick) else calendar.weekday_of(first_date))
+      expect (day - (begins + 7 * number)).abs() <= 3
+      expect meeting.home_time(number) % 1440 == [720, 0, 1439][number]
+    }
+  }
+}
+
 test "opening a meeting's form and saving it changes nothing" (meeting: Meeting) {
   before = Meeting { ..meeting, title: "Sync" }.with_times(meeting.turns.map(turn => Int(turn)))
     else return

@@ -27,7 +27,7 @@ None.
 - A home zone is a colleague's clock. They needn't attend, and can't be removed while it's a meeting's home.
 - With no meetings there's no cell to type in, so no key begins a time.
 - A typed time keeps the date that its cell shows, and a typed weekday means the nearest such day. It moves the whole series, or only that turn of a meeting that alternates. Alternating times stay within three days of the first.
-- A meeting never begins before its form's first date, so a weekday before the form's first time means the first such day from that date. A time with no weekday is on the first date's weekday.
+- A meeting never begins before its form's first date, so a weekday before the form's first time means the first such day from that date. Each other time is on the nearest such weekday to the first, so no mix is refused. A time with no weekday is on the first date's weekday.
 - `h` keeps the instant that's shown, while changing the home in the form keeps the clock time. It's refused in a week whose home time is skipped or repeated, and asks if the new home repeats the time.
 - The cursor follows an occurrence that `h` or a typed time puts in another week. It stays put if the row still shows it as held or listed in the selected week, and otherwise goes to the week in which it's listed. If that's outside the coming year, the cursor stops at the year's first or last week. If the row shows a different occurrence there, a warning says so.
 - Working hours that end at or before their start run into the next day, and belong to the day on which they begin. All of a day off is outside working hours.

@@ -47,6 +47,13 @@ pub fn weekday_of(day: Day) -> Weekday { Weekday.all[(day + 3).floor_mod(7)] }
 
 pub fn monday_of(day: Day) -> Day { day - Int(weekday_of(day)) }
 
+// The day with this weekday that's within three days of `day`.
+pub fn nearest(day: Day, weekday: Weekday) -> Day {
+  claim day - 3 <= result <= day + 3 and weekday_of(result) == weekday
+
+  day + (Int(weekday) - Int(weekday_of(day)) + 3).floor_mod(7) - 3
+}
+
 pub fn date_of(day: Day) -> time.Date { time.Date.from_day_number(day) }
 
 // As in "Mar".

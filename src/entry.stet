@@ -59,8 +59,7 @@ pub fn time_near(day: Day, text: Str) -> LocalTime? {
   claim if result is some(local) { (day - 3) * 1440 <= local < (day + 4) * 1440 }
 
   if text.trim().cut(' ') is (word, some(rest)) and weekday(word) is some(named) {
-    days_later = (Int(named) - Int(calendar.weekday_of(day)) + 3).floor_mod(7) - 3
-    return calendar.midnight_of(day + days_later) + try clock_time(rest)
+    return calendar.midnight_of(calendar.nearest(day, named)) + try clock_time(rest)
   }
 
   calendar.midnight_of(day) + try clock_time(text)

@@ -238,8 +238,8 @@ fn read_length(text: Str) -> Length? { Length.of(try text.trim().to_int()) }
 
 fn read_interval(text: Str) -> Interval? { Interval.of(try text.trim().to_int()) }
 
-// Returns at least one time, in minutes from the start of `day`. If a weekday would put the first
-// before that day, they're all a week later.
+// Returns at least one time, in minutes from the start of `day`. The first is on the first day from
+// then that has its weekday, and each of the others on the nearest to that one.
 fn read_times(day: Day, text: Str) -> List<Int>? {
   claim if result is some(times) { times.size > 0 and 0 <= times[0] < 7 * 1440 }
 
@@ -248,11 +248,12 @@ fn read_times(day: Day, text: Str) -> List<Int>? {
     times.all(time => -3 <= time.floor_div(1440) - times[0].floor_div(1440) <= 3)
   }
 
-  var times = List<Int>()
-  for item in entry.items(text) {
-    times.push((try entry.time_near(day, item)) - calendar.midnight_of(day))
-  }
+  var typed = List<LocalTime>()
+  for item in entry.items(text) { typed.push(try entry.time_near(day, item)) }
 
-  first = try times.first()
-  if first < 0 { times.map(time => time + 7 * calendar.minutes_per_day) } else { times }
+  first_day = calendar.nearest(day + 3, calendar.weekday_of(calendar.day_of(try typed.first())))
+  typed.map(local => {
+    own_day = calendar.nearest(first_day, calendar.weekday_of(calendar.day_of(local)))
+    calendar.midnight_of(own_day - day) + calendar.clock_time_of(local)
+  })
 }

@@ -241,7 +241,9 @@ test "a mistake in a meeting is blamed on its field" {
     ..,
   }
 
-  expect with_times(each("", "9, x", "Sat 9, Fri 9")).read(none) fails Mistake { field: :times, .. }
+  expect with_times(each("", "9, x")).read(none) fails Mistake { field: :times, .. }
+  too_late = MeetingForm { ..with_times("Wed 9"), first_date: "2999-12-31" }
+  expect too_late.read(none) fails Mistake { field: :times, .. }
   expect MeetingForm { ..good, length: each("0", "1441") }.read(none) fails Mistake {
     field: :length,
     ..,

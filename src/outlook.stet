@@ -75,19 +75,6 @@ spec fn is_pushed(meeting: Meeting, occurrences: [Occurrence?], minutes: [Int], 
   is_unusual(minutes[week], peers.map(peer => minutes[peer]))
 }
 
-// Someone is pushed out in a week that isn't canceled, if they would be with no week called off.
-spec fn is_pushed_out(plan: Plan, meeting: Meeting, column: Size, monday: Day, week: Int) -> Bool {
-  planned = Meeting { ..meeting, called_off: [] }
-  weeks = range_list(0, weeks_shown)
-  held_in(plan, meeting, monday + 7 * week)?.start != :canceled
-    and is_pushed(
-      planned,
-      weeks.map(other => held_in(plan, planned, monday + 7 * other)),
-      weeks.map(other => weekly_burden(plan, planned, column, monday + 7 * other)),
-      week,
-    )
-}
-
 // What `is_pushed` has to mean to someone, whatever figures it goes by. `first` is the year's first
 // week at the home time that `week` has.
 pub proof fn blame_is_fair(
@@ -223,6 +210,8 @@ pub proof fn canceling_changes_no_other_mark(
       and before.number_in_week(monday + 7 * week) != number {
     changed.strips[column].marks[week] == year.strips[column].marks[week]
   }
+
+  prove Meeting { ..after, called_off: [] } == Meeting { ..before, called_off: [] }
 }
 
 spec fn is_canceled(plan: Plan, meeting: Meeting, number: Size) -> Bool {
@@ -253,12 +242,17 @@ pub fn MeetingYear.of(plan: Plan, meeting: Meeting, monday: Day) -> MeetingYear 
     }
   }
 
+  // A week that's called off is compared at the minutes that it would have had.
   claim every column, strip in result.strips {
+    restored = Meeting { ..meeting, called_off: [] }
+    planned = MeetingYear.as_planned(plan, restored, monday)
     strip.marks.size == weeks_shown and every week, mark in strip.marks {
       mark
         == if meeting.absent.has(column) {
           :free
-        } else if is_pushed_out(plan, meeting, column, monday, week) {
+        } else if result.occurrences[week]?.start == :canceled {
+          :canceled
+        } else if is_pushed(restored, planned.occurrences, planned.strips[column].minutes, week) {
           :pushed
         } else {
           plain_mark(plan.people[column], result.occurrences[week], strip.minutes[week])
@@ -288,33 +282,66 @@ pub fn MeetingYear.of(plan: Plan, meeting: Meeting, monday: Day) -> MeetingYear 
     == range_list(0, weeks_shown).count(week => result.worst_mark(week) is :undecided)
 
   // Weeks are compared as if none were called off, so that canceling one can't change the others.
-  planned = Meeting { ..meeting, called_off: [] }
-  planned_occurrences = occurrences_of(plan, planned, monday)
+  planned = MeetingYear.as_planned(plan, Meeting { ..meeting, called_off: [] }, monday)
+  occurrences = occurrences_of(plan, meeting, monday)
+  strips = planned.strips.map(strip => strip.with_cancellations(occurrences))
+  MeetingYear { occurrences, strips }
+}
+
+// The year of a meeting that has nothing called off.
+fn MeetingYear.as_planned(plan: Plan, meeting: Meeting, monday: Day) -> MeetingYear {
+  require meeting.called_off.is_empty()
+  claim every week, occurrence in result.occurrences {
+    occurrence == held_in(plan, meeting, monday + 7 * week)
+  }
+
+  claim result.strips.size == plan.people.size and every column, strip in result.strips {
+    every week, minutes in strip.minutes {
+      minutes >= 0 and minutes == weekly_burden(plan, meeting, column, monday + 7 * week)
+    }
+  }
+
   occurrences = occurrences_of(plan, meeting, monday)
   strips = List.filled_by(plan.people.size, column => {
-    strip_of(plan.people[column], meeting.includes(column), planned, planned_occurrences)
-      .with_cancellations(occurrences)
+    strip_of(plan.people[column], meeting.includes(column), meeting, occurrences)
   })
 
   MeetingYear { occurrences, strips }
 }
 
 fn occurrences_of(plan: Plan, meeting: Meeting, monday: Day) -> List<Occurrence?> {
+  claim result.size == weeks_shown
+    and every week, occurrence in result { occurrence == held_in(plan, meeting, monday + 7 * week) }
+
   List.filled_by(weeks_shown, week => {
     meeting.number_in_week(monday + 7 * week).map(number => plan.occurrence(meeting, number))
   })
 }
 
 // A canceled week costs nothing, and is marked for those who would have attended.
-fn Strip.with_cancellations(take self, occurrences: [Occurrence?]) -> Strip {
-  for week in 0..weeks_shown {
-    if occurrences[week]?.start == :canceled and @marks[week] is not :free {
-      @minutes[week] = 0
-      @marks[week] = :canceled
+fn Strip.with_cancellations(self, occurrences: [Occurrence?]) -> Strip {
+  require occurrences.size == weeks_shown
+  claim every week in 0..weeks_shown {
+    if occurrences[week]?.start == :canceled {
+      result.minutes[week] == 0
+        and result.marks[week] == if @marks[week] is :free { :free } else { :canceled }
+    } else {
+      result.minutes[week] == @minutes[week] and result.marks[week] == @marks[week]
     }
   }
 
-  self
+  Strip {
+    minutes: List.filled_by(weeks_shown, week => {
+      if occurrences[week]?.start == :canceled { 0 } else { @minutes[week] }
+    }),
+    marks: List.filled_by(weeks_shown, week => {
+      if occurrences[week]?.start == :canceled and @marks[week] is not :free {
+        Mark.canceled
+      } else {
+        @marks[week]
+      }
+    }),
+  }
 }
 
 fn strip_of(

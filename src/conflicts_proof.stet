@@ -198,6 +198,7 @@ pub proof fn others_gain_none(
       not takes_up(changed, moved, held, start, plan.meetings[other].length)
     }
   } by {
+    // Its times are free, so none of its occurrences does that.
     prove not spoils(plan, row, moved, held, monday)
   }
 }

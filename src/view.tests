@@ -1521,8 +1521,11 @@ fn first_keys() -> List<Text> {
 
 type Printable = u8 where ' ' <= it <= '~'
 
+// Each key draws a frame, so this stops at about three times what a cell can show.
+type LaterKeys = List<Printable> where it.size <= 60
+
 test "from a time's first key to Enter or Esc, no key is a command, in any kind of week" (
-  later_keys: List<Printable>,
+  later_keys: LaterKeys,
 ) {
   // The row is ordinary, canceled by o, undecided, canceled by an answer, or in a later week.
   var ready = desk_for([ana, ben], [weekly("Watch", "2027-03-07 02:30")])

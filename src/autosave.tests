@@ -1,10 +1,8 @@
 import sim
 import system { FakeDisk }
-import ./helpers { team_with, weekly }
+import ./helpers { plan_with }
 
 with Fs, Disk, FileInfo, FileControl = FakeDisk.new()
-
-fn plan_with(title: Str) -> Plan { team_with([weekly(title, "2027-01-05 09:00")]) }
 
 fn started_with(plan: Plan) -> Autosave {
   storage.save("plan.json", plan, Plan.new())

@@ -1,11 +1,8 @@
-import ./helpers { Crowd, at, team_with, weekly }
+import ./helpers { Crowd, at, team_with, this_monday, weekly }
 import ./outlook { Outlook }
 
-// 4 January 2027.
-const monday = 20_822
-
 fn weeks_by_row(rows: [Meeting]) -> List<List<calendar.Week>> {
-  outlook = Outlook.of(team_with(rows), monday)
+  outlook = Outlook.of(team_with(rows), this_monday)
   List.filled_by(rows.size, row => outlook.conflict_weeks(row))
 }
 
@@ -65,7 +62,7 @@ fn expected_causes(plan: Plan, row: Size, start: Instant, column: Size) -> List<
 
 test "every week has the conflicts that a slow model finds, and no others" (crowd: Crowd) {
   plan = crowd.plan()
-  outlook = Outlook.of(plan, monday)
+  outlook = Outlook.of(plan, this_monday)
   for row, meeting in plan.meetings {
     for week, occurrence in outlook.years[row].occurrences {
       expected = List.filled_by(plan.people.size, column => {

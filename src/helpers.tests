@@ -1,8 +1,8 @@
-// Times and places that several modules' tests use.
+// Times, places and plans that several modules' tests use.
 import time
 import tzdata
 import zone
-import ./calendar { Instant }
+import ./calendar { Day, Instant }
 import ./meetings { Meeting }
 import ./people { DailyRange, Hours, Person }
 import ./plans { Plan }
@@ -13,6 +13,9 @@ pub fn at(text: Str) -> Int {
   moment = time.parse("{text.replace(" ", "T")}:00Z") else panic("{text} isn't a time")
   calendar.instant_of(moment)
 }
+
+// Monday 4 January 2027, on which the coming year begins in most tests.
+pub const this_monday: Day = calendar.day_of(at("2027-01-04 00:00"))
 
 pub fn moment_of(instant: Instant) -> Moment { Moment.from_seconds(instant * 60) }
 
@@ -30,6 +33,8 @@ pub const places = [
   "Pacific/Kiritimati",
   "Pacific/Pago_Pago",
 ]
+
+pub type Place = Int where 0 <= it < places.size
 
 // The place's zone in the tz database, which the tests take to be right.
 pub fn reference_zone(place: Str) -> zone.Zone { tzdata.load(place) else panic("no {place}") }
@@ -60,22 +65,40 @@ pub fn weekly(title: Str, first: Str) -> Meeting {
   Meeting { title, home: 0, first_day, turns: [turn], length: 60 }
 }
 
-// Four colleagues on four continents.
-pub fn team_with(rows: [Meeting]) -> Plan {
+pub const four_names = ["Ana", "Ben", "Chitra", "Dai"]
+
+// A colleague in each of up to four places.
+pub fn colleagues_in(chosen: [Place]) -> List<Person> {
+  List.filled_by(chosen.size, column => person(four_names[column], places[chosen[column]]))
+}
+
+pub fn plan_of(colleagues: [Person], rows: [Meeting] = []) -> Plan {
   var plan = Plan.new()
-  plan.put_person(0, person("Ana", "America/New_York"))
-  plan.put_person(1, person("Ben", "Europe/London"))
-  plan.put_person(2, person("Chitra", "Asia/Kolkata"))
-  plan.put_person(3, person("Dai", "Australia/Sydney"))
+  for column, colleague in colleagues { plan.put_person(column, colleague) }
   for row, meeting in rows { plan.put_meeting(row, meeting) }
   plan
 }
+
+// Four colleagues on four continents.
+pub fn team_with(rows: [Meeting]) -> Plan {
+  team = [
+    person("Ana", "America/New_York"),
+    person("Ben", "Europe/London"),
+    person("Chitra", "Asia/Kolkata"),
+    person("Dai", "Australia/Sydney"),
+  ]
+
+  plan_of(team, rows)
+}
+
+// The team with one meeting, for tests that only have to tell plans apart.
+pub fn plan_with(title: Str) -> Plan { team_with([weekly(title, "2027-01-05 09:00")]) }
 
 // Three colleagues with three meetings, for tests to generate. The meetings are around the turn of
 // the week, when clocks change, so they often clash across it and have times that are in doubt.
 pub data Crowd { guests: [Guest; 3], calls: [Call; 3] }
 
-pub data Guest { place: Int where 0 <= it < places.size, never_hours: Int where 0 <= it < 4 }
+pub data Guest { place: Place, never_hours: Int where 0 <= it < 4 }
 
 pub data Call {
   home: Int where 0 <= it < 3,

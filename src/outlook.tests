@@ -1,15 +1,14 @@
 import time
 import zone
-import ./helpers { at, moment_of, person, places, reference_zone, team_with, weekly }
+import ./helpers {
+  Place, at, moment_of, person, places, plan_of, reference_zone, team_with, this_monday, weekly,
+}
 import ./meetings { Interval }
 import ./people
 import ./zones { Change, Zone }
 
-// 4 January 2027.
-const monday = 20_822
-
 fn strip_text(meeting: Meeting, column: Size) -> Text {
-  year = MeetingYear.of(team_with([]), meeting, monday)
+  year = MeetingYear.of(team_with([]), meeting, this_monday)
   year.strips[column].marks.map(mark => mark.symbol).join("")
 }
 
@@ -32,7 +31,7 @@ test "alternating between a good time and a bad one isn't blamed on the clocks" 
 test "a time that's listed twice is compared with all of its own weeks" {
   // This year ends with 9 and 16 March, and 04:00 is within Ben's hours only on the first of them.
   meeting = Meeting { ..weekly("Early", "2027-03-09 04:00"), turns: [240, 240] }
-  year = MeetingYear.of(team_with([]), meeting, monday - 7 * 42)
+  year = MeetingYear.of(team_with([]), meeting, this_monday - 7 * 42)
   expect year.strips[1].marks[51..] == [:inside, :pushed]
 }
 
@@ -50,11 +49,10 @@ test "a week whose time was decided can be pushed out, but isn't compared with" 
   )
 
   hours = people.Hours { start: 0, end: work_ends, days: [:sunday] }
-  var plan = Plan.new()
-  plan.put_person(0, Person { ..person("Ana", "America/New_York"), hours })
+  plan = plan_of([Person { ..person("Ana", "America/New_York"), hours }])
   var meeting = Meeting { ..weekly("Release", "2027-03-14 02:30"), length: 30, every_weeks }
   meeting.decide(plan.occurrence(meeting, 0).doubt else panic("it's skipped"), answer)
-  strip = MeetingYear.of(plan, meeting, monday).strips[0]
+  strip = MeetingYear.of(plan, meeting, this_monday).strips[0]
   expect strip.marks[9..12].map(mark => mark.symbol).join("") == marks
 }
 
@@ -72,17 +70,17 @@ test "someone is still pushed out in the weeks that aren't canceled" {
 
 test "a skipped week counts only once it's decided" {
   var meeting = weekly("Release", "2027-01-10 02:30")
-  before = Outlook.of(team_with([meeting]), monday)
+  before = Outlook.of(team_with([meeting]), this_monday)
   expect before.totals[0] == 52 * 60 and before.years[0].weeks_marked(:undecided) == [9]
 
   meeting.decide(before.years[0].occurrences[9]?.doubt else panic("it's skipped"), :later)
-  after = Outlook.of(team_with([meeting]), monday)
+  after = Outlook.of(team_with([meeting]), this_monday)
   expect after.totals[0] == 53 * 60 and after.years[0].weeks_marked(:undecided).is_empty()
 }
 
 test "a week is undecided even if everyone is excused" {
   meeting = Meeting { ..weekly("Release", "2027-01-10 02:30"), absent: [0, 1, 2, 3] }
-  expect Outlook.of(team_with([meeting]), monday).years[0].weeks_marked(:undecided) == [9]
+  expect Outlook.of(team_with([meeting]), this_monday).years[0].weeks_marked(:undecided) == [9]
 }
 
 test "a repeated hour away from home is marked" {
@@ -91,12 +89,12 @@ test "a repeated hour away from home is marked" {
 }
 
 test "between any two places, at any hour, a few lucky weeks push nobody out and worse ones do" {
-  var plan = Plan.new(), lucky_years = 0
-  for column, place in places { plan.put_person(column, person(place, place)) }
+  plan = plan_of(places.map(place => person(place, place)))
+  var lucky_years = 0
   for home in 0..places.size {
     for hour in 0..24 {
       meeting = Meeting { ..weekly("Sync", "2027-01-05 00:00"), home, turns: [hour * 60] }
-      for strip in MeetingYear.of(plan, meeting, monday).strips {
+      for strip in MeetingYear.of(plan, meeting, this_monday).strips {
         first = strip.minutes[0]
         lucky_weeks = strip.minutes.count(minutes => minutes < first)
         if 1 <= lucky_weeks <= 6 { lucky_years += 1 }
@@ -120,21 +118,21 @@ test "one lucky week after the first pushes nobody out, however seldom the meeti
   for every_weeks in 1..=52 {
     for lucky in every_weeks..weeks_shown by every_weeks {
       var clock = Zone.new(0)
-      expect clock.add_change(Change { at: (monday + 7 * lucky) * 1440, offset: -60 })
-      expect clock.add_change(Change { at: (monday + 7 * lucky + 5) * 1440, offset: 0 })
-      var plan = Plan.new()
-      plan.put_person(0, Person { name: "Ana", hours, zone: Zone.new(0) })
-      plan.put_person(1, Person { name: "Ben", hours, zone: clock })
+      expect clock.add_change(Change { at: (this_monday + 7 * lucky) * 1440, offset: -60 })
+      expect clock.add_change(Change { at: (this_monday + 7 * lucky + 5) * 1440, offset: 0 })
+      plan = plan_of([
+        Person { name: "Ana", hours, zone: Zone.new(0) },
+        Person { name: "Ben", hours, zone: clock },
+      ])
+
       meeting = Meeting { ..weekly("Review", "2027-01-05 17:00"), every_weeks }
-      marks = MeetingYear.of(plan, meeting, monday).strips[1].marks
+      marks = MeetingYear.of(plan, meeting, this_monday).strips[1].marks
       for week in 0..weeks_shown by every_weeks {
         expect marks[week] == if week == lucky { :inside } else { :outside }
       }
     }
   }
 }
-
-type Place = Int where 0 <= it < places.size
 
 data Sample {
   home: Place,
@@ -179,7 +177,7 @@ test "the totals agree with the tz database" (one: Sample, other: Sample, guest:
     plan.put_meeting(row, Meeting {
       title: "Call",
       home: row + 1,
-      first_day: monday + 7 * Int(sample.first_week) + Int(sample.weekday),
+      first_day: this_monday + 7 * Int(sample.first_week) + Int(sample.weekday),
       turns: [sample.time],
       length: sample.length,
       every_weeks: sample.every_weeks,
@@ -188,7 +186,7 @@ test "the totals agree with the tz database" (one: Sample, other: Sample, guest:
     })
   }
 
-  expect Outlook.of(plan, monday).totals[0] == expected_total(places[guest], [one, other])
+  expect Outlook.of(plan, this_monday).totals[0] == expected_total(places[guest], [one, other])
 }
 
 test "canceling a week or bringing it back changes nobody's mark in any other" (
@@ -196,12 +194,11 @@ test "canceling a week or bringing it back changes nobody's mark in any other" (
   first_week: Week,
   later: Week,
 ) {
-  var plan = Plan.new()
-  for column, place in places { plan.put_person(column, person(place, place)) }
+  plan = plan_of(places.map(place => person(place, place)))
   before = Meeting {
     title: "Call",
     home: sample.home,
-    first_day: monday + 7 * first_week + Int(sample.weekday),
+    first_day: this_monday + 7 * first_week + Int(sample.weekday),
     turns: [sample.time],
     length: sample.length,
     every_weeks: each(1, sample.every_weeks),
@@ -211,7 +208,8 @@ test "canceling a week or bringing it back changes nobody's mark in any other" (
   number = each(0, later)
   var after = copy before
   after.toggle_called_off(number)
-  (year, changed) = (MeetingYear.of(plan, before, monday), MeetingYear.of(plan, after, monday))
+  (year, changed) =
+    (MeetingYear.of(plan, before, this_monday), MeetingYear.of(plan, after, this_monday))
   for week, occurrence in year.occurrences {
     if occurrence?.number == number { continue }
     expect changed.strips.map(strip => strip.marks[week])

@@ -1,11 +1,8 @@
-import ./helpers { Crowd, HalfHour, person, places, team_with, weekly }
+import ./helpers { Crowd, HalfHour, Place, colleagues_in, plan_of, team_with, this_monday, weekly }
 import ./people
 
-// 4 January 2027.
-const monday = 20_822
-
 fn offered(plan: Plan) -> List<(Text, List<Int>)> {
-  for_row(plan, 0, monday).map(proposal => (proposal.meeting.times_text(), proposal.totals))
+  for_row(plan, 0, this_monday).map(proposal => (proposal.meeting.times_text(), proposal.totals))
 }
 
 // Ana and Chitra have no working hours in common.
@@ -52,14 +49,15 @@ test "a skipped time isn't proposed, even if that week is called off" {
   ana.hours = people.Hours { start: 150, end: 210, days: [:sunday] }
   plan.put_person(0, ana)
   meeting = Meeting { ..weekly("Release", "2027-01-10 12:00"), absent: [1, 2, 3], called_off: [9] }
-  offers = for_row(plan.with_meeting(0, meeting), 0, monday)
+  offers = for_row(plan.with_meeting(0, meeting), 0, this_monday)
   expect offers[0].meeting.turns == [180] and offers[0].totals[0] == 52 * 30
 }
 
 test "weeks that are called off cost nothing in choosing the times, and stay called off" {
   // Only the weeks that take the first of two turns are left, so it takes three to share them out.
   called_off = List.filled_by(26, index => Size(2 * index + 1))
-  offers = for_row(team_with([Meeting { ..pair_at("2027-01-05 12:00"), called_off }]), 0, monday)
+  offers =
+    for_row(team_with([Meeting { ..pair_at("2027-01-05 12:00"), called_off }]), 0, this_monday)
   expect offers.map(offer => (offer.meeting.turns.size, offer.totals.max())) == [(3, 18 * 60)]
   expect offers.all(offer => offer.meeting.called_off == called_off)
 }
@@ -79,7 +77,7 @@ test "a proposal forgets the answers about the time that it replaces" {
   ana.hours.days = [:sunday]
   plan.put_person(0, ana)
   meeting.decide(plan.occurrence(meeting, 9).doubt else panic("it's skipped"), :cancel)
-  expect for_row(plan.with_meeting(0, meeting), 0, monday).map(proposal => proposal.meeting)
+  expect for_row(plan.with_meeting(0, meeting), 0, this_monday).map(proposal => proposal.meeting)
     == [Meeting { ..meeting, turns: [9 * 60], decisions: [] }]
 }
 
@@ -92,44 +90,39 @@ test "a time isn't free if an occurrence just outside the year clashes with one 
     Meeting { ..weekly("Early", "{next_day} 00:00"), absent: [1, 2, 3], every_weeks: 52 },
   ])
 
-  expect Outlook.of(plan, monday).conflict_weeks(row).is_empty()
-  expect Outlook.of(plan, monday).conflict_weeks(1 - row).size == 1
-  expect not conflicts.is_free(plan, row, monday)
+  expect Outlook.of(plan, this_monday).conflict_weeks(row).is_empty()
+  expect Outlook.of(plan, this_monday).conflict_weeks(1 - row).size == 1
+  expect not conflicts.is_free(plan, row, this_monday)
 
   // Late is fairest at 23:30, but can have that only for the turn that's inside the year.
-  offers = for_row(plan, row, monday)
+  offers = for_row(plan, row, this_monday)
   expect offers.map(offer => offer.meeting.times_text()).join(" or ")
     == ["06:30 or 00:00, 23:30", "01:00"][row]
   for offer in offers {
-    expect Outlook.of(plan.with_meeting(row, offer.meeting), monday)
+    expect Outlook.of(plan.with_meeting(row, offer.meeting), this_monday)
       .conflict_weeks(1 - row)
       .is_empty()
   }
 }
-
-type Place = Int where 0 <= it < places.size
 
 test "no pair of half hours is fairer than the best proposal" (
   guests: [Place; 3],
   weekday: calendar.Weekday,
   pairs: [(u8, u8); 20],
 ) {
-  var plan = Plan.new()
-  for column, place in guests { plan.put_person(column, person("Guest", places[place])) }
   meeting = Meeting {
     ..weekly("Sync", "2027-01-04 12:00"),
-    first_day: monday + Int(weekday),
+    first_day: this_monday + Int(weekday),
     length: 20,
     every_weeks: 3,
   }
 
-  plan.put_meeting(0, meeting)
-
-  now = Outlook.of(plan, monday).totals
-  best = for_row(plan, 0, monday).last()?.totals else now
+  plan = plan_of(colleagues_in(guests), [meeting])
+  now = Outlook.of(plan, this_monday).totals
+  best = for_row(plan, 0, this_monday).last()?.totals else now
   for (one, other) in pairs {
     rival = Meeting { ..meeting, turns: [Int(one) % 48 * 30, Int(other) % 48 * 30] }
-    outcome = Outlook.of(plan.with_meeting(0, rival), monday)
+    outcome = Outlook.of(plan.with_meeting(0, rival), this_monday)
     is_allowed = outcome.undecided_count() == 0
       and heaviest(outcome.totals, [0, 1, 2]) <= heaviest(now, [0, 1, 2])
     expect not is_allowed
@@ -148,18 +141,18 @@ test "proposals are free, keep the limit if they can, and miss no single time or
   drawn: [[HalfHour; 3]; 10],
 ) {
   plan = crowd.plan()
-  (meeting, now) = (plan.meetings[0], Outlook.of(plan, monday))
+  (meeting, now) = (plan.meetings[0], Outlook.of(plan, this_monday))
   attendees = meeting.attendees(plan.people.size)
-  (offers, limit) = (for_row(plan, 0, monday), heaviest(now.totals, attendees))
+  (offers, limit) = (for_row(plan, 0, this_monday), heaviest(now.totals, attendees))
   is_raised = offers.any(offer => heaviest(offer.totals, attendees) > limit)
-  expect conflicts.is_free(plan, 0, monday) == looks_free(now)
+  expect conflicts.is_free(plan, 0, this_monday) == looks_free(now)
   expect not (is_raised and looks_free(now))
 
   // The number of times and the unfairness of each choice that the user has.
   var choices = List<(Int, Int)>()
   if looks_free(now) { choices.push((0, unfairness(now.totals, attendees))) }
   for offer in offers {
-    after = Outlook.of(plan.with_meeting(0, offer.meeting), monday)
+    after = Outlook.of(plan.with_meeting(0, offer.meeting), this_monday)
     expect looks_free(after) and after.totals == offer.totals
     score = unfairness(offer.totals, attendees)
     expect choices.all(((count, other)) => count < offer.meeting.turns.size and other > score)
@@ -169,7 +162,7 @@ test "proposals are free, keep the limit if they can, and miss no single time or
   singles = List.filled_by(48, slot => copy [HalfHour(slot)][..])
   for slots in singles + drawn.flat_map(trio => [copy trio[..2], copy trio[..]]) {
     rival = with_turns(meeting, slots.map(slot => meetings.Turn(slot * 30)))
-    after = Outlook.of(plan.with_meeting(0, rival), monday)
+    after = Outlook.of(plan.with_meeting(0, rival), this_monday)
     if not looks_free(after) or after.years[0].occurrences.any(held => held?.doubt is not none) {
       continue
     }

@@ -1,12 +1,10 @@
 import sim
 import system { FakeDisk }
 import tasks
-import ./helpers { team_with, weekly }
+import ./helpers { plan_with, team_with }
 import ./meetings { Meeting }
 
 with Fs, Disk, FileInfo, FileControl = FakeDisk.new()
-
-fn plan_with(title: Str) -> Plan { team_with([weekly(title, "2027-01-05 09:00")]) }
 
 test "a saved plan reads back" (meeting: Meeting) {
   plan = team_with([Meeting { ..meeting, home: 3, absent: [0, 2] }])

@@ -1,9 +1,9 @@
-import ./helpers { Crowd, person, places, team_with, weekly }
+import ./helpers { Crowd, Place, colleagues_in, plan_of, team_with, this_monday, weekly }
 import ./meetings { Meeting }
 
 fn described(meeting: Meeting, others: [Meeting] = []) -> List<Text> {
   plan = team_with([meeting] + others)
-  outlook = Outlook.of(plan, 20_822)
+  outlook = Outlook.of(plan, this_monday)
   find(plan, outlook, 0).map(trouble => describe(trouble, plan, outlook, 0).text())
 }
 
@@ -37,8 +37,6 @@ test "a clash has a stretch for each other meeting, however the minutes outside 
   ]
 }
 
-type Place = Int where 0 <= it < places.size
-
 // From late the evening before until noon, which includes the hours at which clocks change.
 type Hour = Int where -3 <= it <= 12
 type Few = Int where 1 <= it <= 3
@@ -49,8 +47,6 @@ test "the troubles list each troublesome week once, and no other" (
   turn_count: Few,
   every_weeks: Few,
 ) {
-  var plan = Plan.new()
-  for column, place in guests { plan.put_person(column, person("Guest", places[place])) }
   turns = hours[..turn_count].map(hour => meetings.Turn(hour * 60))
   meeting = Meeting {
     ..weekly("Sync", each("2027-01-10 00:00", "2027-01-06 00:00")),
@@ -58,8 +54,8 @@ test "the troubles list each troublesome week once, and no other" (
     every_weeks,
   }
 
-  plan.put_meeting(0, meeting)
-  outlook = Outlook.of(plan, 20_822)
+  plan = plan_of(colleagues_in(guests), [meeting])
+  outlook = Outlook.of(plan, this_monday)
   year = outlook.years[0]
 
   var listed = List<(Int, Int, Int)>(), marked = List<(Int, Int, Int)>()
@@ -91,7 +87,7 @@ test "the troubles list each conflict once, in order, in stretches that can't be
   crowd: Crowd,
 ) {
   plan = crowd.plan()
-  (meeting, outlook) = (plan.meetings[0], Outlook.of(plan, 20_822))
+  (meeting, outlook) = (plan.meetings[0], Outlook.of(plan, this_monday))
   (found, step) = (find(plan, outlook, 0), meeting.every_weeks * meeting.turns.size)
   expect found.map(trouble => (trouble.first, trouble.column)).is_sorted()
 

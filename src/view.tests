@@ -1,7 +1,9 @@
 // A Session runs the view with no terminal.
 import json
 import ./forms { PersonForm }
-import ./helpers { at, person, places, team_with, weekly }
+import ./helpers {
+  Place, at, colleagues_in, four_names, person, plan_of, team_with, this_monday, weekly,
+}
 import ./meetings { Meeting }
 import ./outlook
 import ./people
@@ -108,11 +110,8 @@ test "the year moves on when Monday comes for the first colleague" {
 
 test "a call that's on Sunday at home is last week's once the first colleague's Monday begins" {
   // It's 09:00 on Monday 11 January in Sydney, three hours before the call.
-  var plan = Plan.new()
-  plan.put_person(0, person("Dai", "Australia/Sydney"))
-  plan.put_person(1, person("Zoë", "America/Los_Angeles"))
-  plan.put_meeting(0, Meeting { ..weekly("Call", "2027-01-10 17:00"), home: 1 })
-  var desk = Desk(plan)
+  colleagues = [person("Dai", "Australia/Sydney"), person("Zoë", "America/Los_Angeles")]
+  var desk = Desk(plan_of(colleagues, [Meeting { ..weekly("Call", "2027-01-10 17:00"), home: 1 }]))
   expect shows(desk.press(""), "Mon 11 Jan Sun 10 Jan ⌂")
   desk.state.set_time(at("2027-01-10 22:00"))
   expect shows(desk.press(""), "Mon 18 Jan Sun 17 Jan ⌂")
@@ -259,16 +258,9 @@ const ben = PersonForm {
   changes: "2027-03-28 01:00 +1, 2027-10-31 02:00 0",
 }
 
-fn plan_for(colleagues: [PersonForm], meeting: Meeting) -> Plan {
-  var plan = Plan.new()
-  for column, form in colleagues { plan.put_person(column, form.read()) }
-  plan.put_meeting(0, meeting)
-  plan
-}
-
 // Sync is on Mondays at 09:00 on the first colleague's clock.
-fn monday_sync(colleagues: [PersonForm]) -> Plan {
-  plan_for(colleagues, weekly("Sync", "2027-01-04 09:00"))
+fn desk_with_monday_sync(colleagues: [PersonForm]) -> Desk {
+  desk_for(colleagues, [weekly("Sync", "2027-01-04 09:00")])
 }
 
 // A strip with `odd` in the weeks of 15 March, 22 March and 1 November, when Zoë's clock is on
@@ -278,7 +270,7 @@ fn strip_with(odd: Str, ordinary: Str) -> Text {
 }
 
 test "three lucky weeks don't make the other fifty look pushed out" {
-  var desk = Desk(monday_sync([zoe, ben]))
+  var desk = desk_with_monday_sync([zoe, ben])
   screen = desk.press("")
   expect shows(screen, "Sync 09:00 17:00 60 out")
   expect shows(screen, "Ben 3,000 {strip_with("·", "▄")}")
@@ -287,7 +279,8 @@ test "three lucky weeks don't make the other fifty look pushed out" {
 }
 
 test "one colleague's lucky weeks don't bury those in which another is pushed out" {
-  var desk = Desk(monday_sync([zoe, ben, PersonForm { ..ben, name: "Kai", hours: "17:00-23:00" }]))
+  var desk =
+    desk_with_monday_sync([zoe, ben, PersonForm { ..ben, name: "Kai", hours: "17:00-23:00" }])
   screen = desk.press("")
   expect shows(screen, "Sync !3 09:00")
   expect shows(screen, "Ben 3,000 {strip_with("·", "▄")}")
@@ -296,13 +289,13 @@ test "one colleague's lucky weeks don't bury those in which another is pushed ou
 }
 
 test "a lucky week at one alternating time doesn't push out that time's other weeks" {
-  var desk = Desk(monday_sync([zoe, ben]))
+  var desk = desk_with_monday_sync([zoe, ben])
   expect shows(desk.press("M\t\t\t{clear}09:00, 08:00\r"), "Sync 09:00 17:00 60 out")
   expect desk.state.outlook.totals == [1560, 1560]
 }
 
 test "if the year begins in a lucky week, the worse ones are pushed out" {
-  var desk = Desk(monday_sync([zoe, ben]))
+  var desk = desk_with_monday_sync([zoe, ben])
   desk.state.set_time(at("2027-03-15 12:00"))
   screen = desk.press("")
   expect shows(screen, "Sync !49 09:00 16:00")
@@ -310,17 +303,17 @@ test "if the year begins in a lucky week, the worse ones are pushed out" {
 }
 
 test "a lasting clock change pushes someone out, however few weeks come before it" {
-  var desk = Desk(monday_sync([
+  var desk = desk_with_monday_sync([
     PersonForm { ..zoe, changes: "" },
     PersonForm { ..ben, hours: "09:00-18:00", changes: "2027-01-31 01:00 +1" },
-  ]))
+  ])
   screen = desk.press("")
   expect shows(screen, "Sync !49 09:00") and shows(screen, "Ben 2,940 ····{"█".repeat(49)}")
 }
 
 // Review is at 09:00 on Zoë's clock.
 fn desk_with_review(guest: PersonForm, first_date: Str, every_weeks: meetings.Interval) -> Desk {
-  Desk(plan_for([zoe, guest], Meeting { ..weekly("Review", "{first_date} 09:00"), every_weeks }))
+  desk_for([zoe, guest], [Meeting { ..weekly("Review", "{first_date} 09:00"), every_weeks }])
 }
 
 // The second colleague's mark in each week that has the meeting, as in "1 Feb ▄, 3 May ·".
@@ -424,21 +417,13 @@ fn Desk.expect_moved(self, number: Size, start: calendar.Instant) {
   expect (@state.notice is some(:warning(_))) != is_in_year
 }
 
-type Place = Int where 0 <= it < places.size
 type MiddleWeek = Int where 1 <= it <= 51
 
 // A weekly meeting whose home is the first of two places. The cursor is on the second.
 fn desk_between(pair: [Place; 2], weekday: calendar.Weekday, time: calendar.ClockTime) -> Desk {
-  var plan = Plan.new()
-  for column, place in pair { plan.put_person(column, person("Guest", places[place])) }
-  meeting = weekly("Sync", "2027-01-04 00:00")
-  plan.put_meeting(0, Meeting {
-    ..meeting,
-    first_day: meeting.first_day + Int(weekday),
-    turns: [time],
-  })
-
-  var desk = Desk(plan)
+  first_day = this_monday + Int(weekday)
+  meeting = Meeting { ..weekly("Sync", "2027-01-04 00:00"), first_day, turns: [time] }
+  var desk = Desk(plan_of(colleagues_in(pair), [meeting]))
   _ = desk.press(right)
   desk
 }
@@ -577,7 +562,7 @@ data Sunday {
   is_called_off: Bool,
 }
 
-fn plan_of(sundays: [Sunday]) -> Plan {
+fn plan_on_sundays(sundays: [Sunday]) -> Plan {
   var plan = team_with([])
   for row, sunday in sundays {
     date = if sunday.is_next_year { "2028-03-12" } else { "2027-01-10" }
@@ -601,7 +586,7 @@ test "d opens a waiting question if there's one, and leaves the cursor's row onl
   sundays: [Sunday; 3],
   week: calendar.Week,
 ) {
-  var desk = Desk(plan_of(sundays))
+  var desk = Desk(plan_on_sundays(sundays))
   selected = each(0..3)
   desk.state.move_cursor(selected, 0)
   desk.state.week = week
@@ -783,7 +768,7 @@ test "the arrows choose a proposal, and Enter accepts the one that's marked" {
 test "each of three proposals gives the times and totals that it showed" {
   colleagues = [("Ana", "0"), ("Bo", "+8"), ("Cy", "-8")]
   forms = colleagues.map(((name, offset)) => PersonForm { name, offset })
-  var desk = Desk(plan_for(forms, weekly("Sync", "2027-01-06 12:00")))
+  var desk = desk_for(forms, [weekly("Sync", "2027-01-06 12:00")])
   (arrow, times, totals) = each(
     (up, "00:30", ["3,180", "1,590", "1,590"]),
     ("", "00:30, 12:30", ["1,620", "2,370", "2,370"]),
@@ -826,17 +811,6 @@ fn time_in_cell(screen: Str, column: Size) -> Text {
   "{date.trim()[..3]} {time.trim()[..5]}{suffix}"
 }
 
-const four_names = ["Ana", "Ben", "Chitra", "Dai"]
-
-fn plan_across(four: [Place; 4]) -> Plan {
-  var plan = Plan.new()
-  for column, place in four {
-    plan.put_person(column, person(four_names[column], places[place]))
-  }
-
-  plan
-}
-
 type Column = Int where 0 <= it < 4
 
 // This leaves room in the year for three turns.
@@ -850,10 +824,8 @@ test "whichever proposal is marked, Enter gives the times and totals that were o
   time: calendar.ClockTime,
   week: EarlyWeek,
 ) {
-  var plan = plan_across(four)
-  plan.put_meeting(0, Meeting { ..weekly("Sync", "2027-01-06 00:00"), home, turns: [time] })
-  plan.put_meeting(1, weekly("Other", "2027-01-07 12:00"))
-  var desk = Desk(plan)
+  sync = Meeting { ..weekly("Sync", "2027-01-06 00:00"), home, turns: [time] }
+  var desk = Desk(plan_of(colleagues_in(four), [sync, weekly("Other", "2027-01-07 12:00")]))
   desk.state.week = week
   _ = desk.press("p")
   :proposing(offers, _) = desk.state.mode else return
@@ -901,7 +873,7 @@ fn times_offered(screen: Str, key: Str) -> List<Text> {
 }
 
 test "a decision starts the meeting at the times that its choice showed" {
-  var desk = Desk(plan_for([zoe, ben], weekly("Watch", "2027-01-10 02:30")))
+  var desk = desk_for([zoe, ben], [weekly("Watch", "2027-01-10 02:30")])
   (key, for_zoe, for_ben, row) = each(
     ("e", "Earlier: Sun 01:30 (UTC-8)", "Sun 09:30", "Watch 01:30 60 out 09:30 60 out"),
     ("l", "Later: Sun 03:30 (UTC-7)", "Sun 10:30", "Watch 03:30 60 out 10:30 60 out"),
@@ -915,7 +887,7 @@ test "a decision starts the meeting at the times that its choice showed" {
 }
 
 test "a choice about a typed time starts the meeting at the times that it showed" {
-  var desk = Desk(plan_for([zoe, ben], weekly("Sync", "2027-01-09 17:00")))
+  var desk = desk_for([zoe, ben], [weekly("Sync", "2027-01-09 17:00")])
   (key, for_zoe, for_ben, row) = each(
     ("e", "Sat 17:30", "Earlier: Sun 01:30 1st (UTC+1)", "17:30 60 out 01:30 1st"),
     ("l", "Sat 18:30", "Later: Sun 01:30 2nd (UTC+0)", "18:30 60 out 01:30 2nd"),
@@ -968,7 +940,7 @@ test "whichever way a question is answered, the row has the times that were besi
   column: Column,
   minute: u8,
 ) {
-  var plan = plan_across(four)
+  var plan = plan_of(colleagues_in(four))
   (key, is_typed) = (each("e", "l"), each(true, false))
   for local in doubtful_times(plan.people[column].zone, minute) {
     // A time is typed in a row that has any home, or else it's the meeting's own home time.
@@ -1014,9 +986,7 @@ const bo = PersonForm { name: "Bo", offset: "+8" }
 const cy = PersonForm { name: "Cy", offset: "-8" }
 
 fn desk_for(colleagues: [PersonForm], rows: [Meeting]) -> Desk {
-  var plan = plan_for(colleagues, rows[0])
-  for row, meeting in rows { plan.put_meeting(row, meeting) }
-  Desk(plan)
+  Desk(plan_of(colleagues.map(form => form.read()), rows))
 }
 
 // The count beside each title on the screen, or "" if there's none.
@@ -1028,10 +998,11 @@ fn Desk.counts_after(edit self, keys: Str) -> List<Text> {
   })
 }
 
-// These are back to back for Ben, except when Ana's clock is on summer time and his isn't.
-fn desk_with_standup() -> Desk {
-  planning = Meeting { ..weekly("Planning", "2027-01-05 13:00"), home: 1, absent: [0] }
-  desk_for([ana, ben], [weekly("Standup", "2027-01-05 09:00"), planning])
+// Standup and the other meeting are back to back for Ben, except when Ana's clock is on summer time
+// and his isn't. He and that meeting can be given other names.
+fn desk_with_standup(name: Str = "Ben", title: Str = "Planning") -> Desk {
+  other = Meeting { ..weekly(title, "2027-01-05 13:00"), home: 1, absent: [0] }
+  desk_for([ana, PersonForm { ..ben, name }], [weekly("Standup", "2027-01-05 09:00"), other])
 }
 
 test "a clock change makes two meetings clash, for whoever attends both" {
@@ -1561,9 +1532,7 @@ test "canceling the good weeks doesn't hide that the others are pushed out" {
 
 // Rota is entered with its form, on Ana's clock.
 fn desk_with_rota(first_date: Str, times: Str, every_weeks: Int) -> Desk {
-  var plan = Plan.new()
-  for column, form in [ana, ben] { plan.put_person(column, form.read()) }
-  var desk = Desk(plan)
+  var desk = desk_for([ana, ben], [])
   _ = desk.press("mRota\t\t{clear}{first_date}\t{times}\t\t{clear}{every_weeks}\r")
   desk
 }
@@ -1662,12 +1631,6 @@ test "in any week, a row shows the right occurrence, is true about when it's hel
   }
 }
 
-// Standup clashes with another meeting in three weeks, for the second colleague.
-fn desk_with_clash(name: Str, title: Str) -> Desk {
-  other = Meeting { ..weekly(title, "2027-01-05 13:00"), home: 1, absent: [0] }
-  desk_for([ana, PersonForm { ..ben, name }], [weekly("Standup", "2027-01-05 09:00"), other])
-}
-
 fn listed_clashes(screen: Str) -> List<Str> {
   screen.lines().filter_map(line => line.strip_prefix(" # "))
 }
@@ -1675,7 +1638,7 @@ fn listed_clashes(screen: Str) -> List<Str> {
 fn status_text(screen: Str) -> Str { screen.lines().last_items(3)[0].trim() }
 
 test "a long name and title make room for a trouble's dates, in the list and after n" {
-  var desk = desk_with_clash("Benjamin Okafor", "Quarterly platform planning")
+  var desk = desk_with_standup("Benjamin Okafor", "Quarterly platform planning")
   (clash, dates) = (
     "Benjamin Okafor: clashes with Quarterly platform planning",
     "2 times from Tue 16 Mar to Tue 23 Mar",

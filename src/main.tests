@@ -7,6 +7,7 @@ import extra/tui
 import ./forms
 import ./helpers { team_with }
 import ./plans
+import /test/keys { clear, escape, left, meeting_form, person_form }
 
 with Env = FakeEnv.new(),
   Fs, Disk, FileInfo, FileControl = FakeDisk.new(),
@@ -16,7 +17,7 @@ with Env = FakeEnv.new(),
   Stdout, Console = FakeStdout.new(),
   Terminal = FakeTerminal.new()
 
-const add_eve = "cEve\t\t\t\t+2\r"
+const add_eve = person_form("c", name: "Eve", offset: "+2")
 
 fn saved_names() -> List<Text> {
   storage.load("meetings.json").people.map(person => person.name)
@@ -65,13 +66,13 @@ test "the plan is there at the next start" {
   run_as_written()
   Stdin.after(1s, "{add_eve}q")
   expect main() == 0
-  Stdin.after(1s, "cFinn\t\t\t\t-3\rq")
+  Stdin.after(1s, person_form("c", name: "Finn", offset: "-3") + "q")
   expect main() == 0 and saved_names() == ["Eve", "Finn"]
 }
 
 test "Never hours are there at the next start" {
   run_as_written()
-  Stdin.after(1s, "cEve\t\t\t11pm-6am\t0\rq")
+  Stdin.after(1s, person_form("c", name: "Eve", never_hours: "11pm-6am", offset: "0") + "q")
   expect main() == 0
   Stdin.after(1s, "C")
   Stdin.after(2s, "\x03")
@@ -81,7 +82,8 @@ test "Never hours are there at the next start" {
 
 test "Alt-Enter starts a new line of clock changes, and doesn't throw the form away" {
   run_as_written()
-  Stdin.after(1s, "cEve\t\t\t\t+2\t2027-04-30 00:00 +3\x1b\r2027-10-29 00:00 +2\r")
+  changes = "2027-04-30 00:00 +3\x1b\r2027-10-29 00:00 +2"
+  Stdin.after(1s, person_form("c", name: "Eve", offset: "+2", changes: changes))
   Stdin.after(2s, "\x03")
   _ = main()
   expect storage.load("meetings.json").people.map(person => person.zone.changes.size) == [2]
@@ -92,25 +94,25 @@ test "no key that's pressed with Alt loses what's in a form, or reaches the tabl
   key = each("abcdefghijklmnopqrstuvwxyz0123456789 .\r\x7f".char_list())
 
   // It's pressed in the empty list of clock changes, where it has nothing to delete.
-  Stdin.after(1s, "{add_eve}cFinn\t\t\t\t-3\t\x1b{key}\r")
+  Stdin.after(1s, add_eve + person_form("c", name: "Finn", offset: "-3", changes: "\x1b{key}"))
   Stdin.after(2s, "\x03")
   expect main() == 130 and saved_names() == ["Eve", "Finn"]
 }
 
 test "Esc by itself closes a form" {
   run_as_written()
-  Stdin.after(1s, "cEve\t\t\t\t+2\x1b")
+  Stdin.after(1s, add_eve.trim_suffix("\r") + escape)
   Stdin.after(1200ms, "q")
   expect main() == 0 and saved_names().is_empty()
 }
 
 // A test begins at 09:00 UTC on Monday 1 March 2027, when it's still Sunday for Sam.
-const add_sam = "cSam\t\t\t\t-11\r"
+const add_sam = person_form("c", name: "Sam", offset: "-11")
 
 // The first date that a new meeting is given after these keys, which is this week's Monday.
 fn monday_after(keys: Str) -> Text {
   Stdin.after(1s, keys)
-  Stdin.after(2s, "mSync\t\t\t9\rq")
+  Stdin.after(2s, meeting_form("m", title: "Sync", times: "9") + "q")
   expect main() == 0
   calendar.day_text(storage.load("meetings.json").meetings[0].first_day)
 }
@@ -137,10 +139,10 @@ test "the new week is drawn without waiting for another key" {
 test "whichever edit changes the first colleague's clock, the year follows at once" {
   run_as_written()
   (keys, monday) = each(
-    ("{add_eve}C\t\t\t\t\x15-11\r", "Mon 22 Feb"),
-    ("{add_eve}{add_sam}\x1b[Dxc", "Mon 22 Feb"),
-    ("{add_sam}{add_eve}\x1b[Dxc", "Mon 1 Mar"),
-    ("{add_sam}{add_eve}\x1b[Dxcu", "Mon 22 Feb"),
+    (add_eve + person_form("C", offset: "{clear}-11"), "Mon 22 Feb"),
+    ("{add_eve}{add_sam}{left}xc", "Mon 22 Feb"),
+    ("{add_sam}{add_eve}{left}xc", "Mon 1 Mar"),
+    ("{add_sam}{add_eve}{left}xcu", "Mon 22 Feb"),
     ("{add_eve}{add_sam}", "Mon 1 Mar"),
   )
   expect monday_after(keys) == monday
@@ -152,7 +154,7 @@ test "the year moves on at midnight with no key pressed, or once an open dialog 
   Stdin.after(1s, add_sam)
   Stdin.after(1h, before)
   Stdin.after(2h + 90s, after)
-  Stdin.after(2h + 91s, "mSync\t\t\t9\rq")
+  Stdin.after(2h + 91s, meeting_form("m", title: "Sync", times: "9") + "q")
   expect main() == 0
   expect calendar.day_text(storage.load("meetings.json").meetings[0].first_day) == "Mon 1 Mar"
 }
@@ -249,7 +251,7 @@ test "W overwrites only while that's offered, and never from inside a time" {
     ("WWed 10\rq", 0, "Wed 3 Mar 10:00"),
   )
 
-  Stdin.after(2s, "{add_eve}mSync\t\t\t9\r")
+  Stdin.after(2s, add_eve + meeting_form("m", title: "Sync", times: "9"))
   Stdin.after(3s, keys)
   expect main_beside_a_rival() == code
   saved = storage.load("meetings.json").meetings
@@ -258,7 +260,7 @@ test "W overwrites only while that's offered, and never from inside a time" {
 
 test "a canceled week is there at the next start" {
   run_as_written()
-  Stdin.after(1s, "{add_eve}mSync\t\t\t9\r]oq")
+  Stdin.after(1s, add_eve + meeting_form("m", title: "Sync", times: "9") + "]oq")
   expect main() == 0
   Stdin.after(1s, "]")
   Stdin.after(2s, "o")

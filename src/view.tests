@@ -10,13 +10,9 @@ import ./people
 import ./plans { Plan }
 import ./proposals
 import ./zones
-
-const up = "\x1b[A"
-const down = "\x1b[B"
-const left = "\x1b[D"
-const right = "\x1b[C"
-const clear = "\x15"  // Ctrl-U
-const escape = "\x1b"
+import /test/keys {
+  clear, down, escape, home_key, left, meeting_form, page_down, person_form, right, to_week, up,
+}
 
 // The program at noon on Thursday 7 January 2027.
 type Desk { state: App, session: ui.Session }
@@ -130,7 +126,15 @@ test "there's a reminder when the year reaches past the dates that were entered"
 
 test "a colleague is added with a form" {
   var desk = desk_with_sync()
-  screen = desk.press("cEve\t{clear}8-16\t\t\t+2\t2027-04-30 00:00 +3\r")
+  screen = desk.press(
+    person_form(
+      "c",
+      name: "Eve",
+      hours: "{clear}8-16",
+      offset: "+2",
+      changes: "2027-04-30 00:00 +3",
+    )
+  )
   expect shows(screen, "Ben Chitra Dai Eve") and shows(screen, "03:00 60 out 18:00 60 out")
 }
 
@@ -142,7 +146,8 @@ test "a form with a mistake stays open, at the field to mend" {
 
 test "hours such as 9-5 are refused, and the form stays open at Hours" {
   var desk = desk_with_sync()
-  screen = desk.press("cEve\t{clear}{each("9-5", "8:30-5:30", "9am-5", "9-9")}\t\t\t+2\r")
+  typed = each("9-5", "8:30-5:30", "9am-5", "9-9")
+  screen = desk.press(person_form("c", name: "Eve", hours: "{clear}{typed}", offset: "+2"))
   expect desk.state.plan == desk_with_sync().state.plan
   expect screen.contains("Type 09:00-17:00 or 9am-5pm, or two digits for a shift that ends the")
   expect screen.contains("morning.") and screen.contains("Esc cancel")
@@ -158,7 +163,7 @@ test "Never is refused with a reason, and the form stays open there" {
   )
 
   var desk = Desk(Plan.new())
-  screen = desk.press("cEve\t\t\t{typed}\t0\r")
+  screen = desk.press(person_form("c", name: "Eve", never_hours: typed, offset: "0"))
   expect screen.contains(reason) and screen.contains("Esc cancel")
   expect desk.state.plan == Plan.new()
   _ = desk.press("{clear}17:00-09:00\r")
@@ -167,7 +172,10 @@ test "Never is refused with a reason, and the form stays open there" {
 
 test "Hours that reach into Never are refused, until Never is changed or blanked" {
   var desk = Desk(Plan.new())
-  screen = desk.press("cEve\t\t\t11pm-6am\t0\rC\t{clear}05:00-13:00\r")
+  screen = desk.press(
+    person_form("c", name: "Eve", never_hours: "11pm-6am", offset: "0")
+      + person_form("C", hours: "{clear}05:00-13:00")
+  )
   expect screen.contains("Never can't overlap Hours, which are 05:00-13:00.")
   expect shows(desk.press("{clear}{each("", "23-5")}\r"), "05:00-13:00")
     and desk.state.mode is :table
@@ -175,7 +183,8 @@ test "Hours that reach into Never are refused, until Never is changed or blanked
 
 test "editing the home colleague's offset keeps the meeting's clock time" {
   var desk = desk_with_sync()
-  expect shows(desk.press("C\t\t\t\t{clear}-6\t{clear}\r"), "Sync 11:00 17:00")
+  screen = desk.press(person_form("C", offset: "{clear}-6", changes: clear))
+  expect shows(screen, "Sync 11:00 17:00")
 }
 
 test "Esc leaves a colleague as they were" {
@@ -186,14 +195,23 @@ test "Esc leaves a colleague as they were" {
 
 test "a meeting is added with a form, in the home zone that's chosen there" {
   var desk = desk_with_sync()
-  screen = desk.press("mDesign\t{right}{right}\t\tTue 14:30\t{clear}45\r")
+  screen = desk.press(
+    meeting_form(
+      "m",
+      title: "Design",
+      home: "{right}{right}",
+      times: "Tue 14:30",
+      length: "{clear}45",
+    )
+  )
   expect shows(screen, "Design 04:00 45 out 09:00 14:30 20:00 45 out")
   expect shows(screen, "45 min/week Tue 5 Jan Tue 5 Jan Tue 5 Jan ⌂")
 }
 
 test "a new meeting on Fridays begins on the Friday after its first date" {
   var desk = Desk(team_with([]))
-  screen = desk.press("]]mRetro\t\t\tFri 10\t\t{clear}2\r")
+  screen =
+    desk.press("]]" + meeting_form("m", title: "Retro", times: "Fri 10", every_weeks: "{clear}2"))
   expect screen.contains("Week of Mon 18 Jan") and shows(screen, "60 min/2 wk Fri 22 Jan ⌂")
 }
 
@@ -290,7 +308,8 @@ test "one colleague's lucky weeks don't bury those in which another is pushed ou
 
 test "a lucky week at one alternating time doesn't push out that time's other weeks" {
   var desk = desk_with_monday_sync([zoe, ben])
-  expect shows(desk.press("M\t\t\t{clear}09:00, 08:00\r"), "Sync 09:00 17:00 60 out")
+  screen = desk.press(meeting_form("M", times: "{clear}09:00, 08:00"))
+  expect shows(screen, "Sync 09:00 17:00 60 out")
   expect desk.state.outlook.totals == [1560, 1560]
 }
 
@@ -632,11 +651,12 @@ test "an answer is asked again when the form changes its time or its home, even 
   var desk = desk_with_answer()
   desk.state.submit_person(4, PersonForm.of(person("Eve", "America/New_York")))
   keys = each(
-    "M\t\t\t{clear}4:00\rM\t\t\t{clear}2:30\r",
-    "M\t\t{clear}2027-01-09\rM\t\t{clear}2027-01-10\r",
-    "M\t\t\t\t\t{clear}2\rM\t\t\t\t\t{clear}1\r",
-    "M\t{right}\rM\t{left}\r",
-    "M\t{left}\r",
+    meeting_form("M", times: "{clear}4:00") + meeting_form("M", times: "{clear}2:30"),
+    meeting_form("M", first_date: "{clear}2027-01-09")
+      + meeting_form("M", first_date: "{clear}2027-01-10"),
+    meeting_form("M", every_weeks: "{clear}2") + meeting_form("M", every_weeks: "{clear}1"),
+    meeting_form("M", home: right) + meeting_form("M", home: left),
+    meeting_form("M", home: left),
   )
   expect desk.press(keys).contains("skip or repeat 1 meeting time. Press d")
 }
@@ -657,11 +677,11 @@ test "an answer is asked again when its clock change is edited, even back again"
 test "an answer stays through edits that leave its question alone, and undo brings it back" {
   var desk = desk_with_answer()
   keys = each(
-    "M party\t\t\t\t{clear}30\r",
-    "M\t\t{clear}2027-01-03\r",
-    "M\t\t\t{clear}9:00, 2:30\r",
-    "C\t{clear}8-16\t\t\t\t, 2029-03-11 02:00 -4\r",
-    "{right}C\t\t\t\t\t{clear}\r",
+    meeting_form("M", title: " party", length: "{clear}30"),
+    meeting_form("M", first_date: "{clear}2027-01-03"),
+    meeting_form("M", times: "{clear}9:00, 2:30"),
+    person_form("C", hours: "{clear}8-16", changes: ", 2029-03-11 02:00 -4"),
+    right + person_form("C", changes: clear),
     "4:00\ru",
   )
   expect not desk.press(keys).contains("Press d") and desk.state.mode is :table
@@ -672,11 +692,11 @@ test "an answer that an earlier version left behind isn't used" {
   var plan = desk_with_answer().state.plan
   plan.put_meeting(0, Meeting { ..plan.meetings[0], turns: [4 * 60] })
   var desk = Desk(plan)
-  expect desk.press(each("2:30\r", "M\t\t\t{clear}2:30\r")).contains("Press d")
+  expect desk.press(each("2:30\r", meeting_form("M", times: "{clear}2:30"))).contains("Press d")
 }
 
 // Edits of a Sunday meeting's time, home and clock changes, and the keys that answer about them.
-const retimings = [
+const retimings: List<Text> = [
   "230\r",
   "130\r",
   "4\r",
@@ -690,13 +710,13 @@ const retimings = [
   "h",
   "u",
   "p\r",
-  "M\t{right}\r",
-  "M\t{left}\r",
-  "M\t\t\t{clear}2:30\r",
-  "M\t\t\t{clear}1:30, 2:30\r",
-  "M\t\t\t\t\t{clear}3\r",
-  "C\t\t\t\t{clear}-5\t{clear}\r",
-  "C\t\t\t\t{clear}-5\t{clear}2027-03-14 02:00 -4, 2027-11-07 02:00 -5\r",
+  meeting_form("M", home: right),
+  meeting_form("M", home: left),
+  meeting_form("M", times: "{clear}2:30"),
+  meeting_form("M", times: "{clear}1:30, 2:30"),
+  meeting_form("M", every_weeks: "{clear}3"),
+  person_form("C", offset: "{clear}-5", changes: clear),
+  person_form("C", offset: "{clear}-5", changes: "{clear}2027-03-14 02:00 -4, 2027-11-07 02:00 -5"),
 ]
 
 test "whatever is edited, no answer outlives its question, to be used again later" (
@@ -1021,7 +1041,7 @@ test "a clock change makes two meetings clash, for whoever attends both" {
 // Dai is given his Never hours in his form.
 fn desk_with_handover() -> Desk {
   var desk = desk_for([ana, dai], [weekly("Handover", "2027-01-05 15:00")])
-  _ = desk.press("{right}C\t\t\t23:00-06:00\r")
+  _ = desk.press(right + person_form("C", never_hours: "23:00-06:00"))
   desk
 }
 
@@ -1070,7 +1090,7 @@ test "the count of weeks to decide comes before conflicts, and that before the o
   )
 
   expect desk.counts_after("") == ["!3", "=1"]
-  expect desk.counts_after("C\t\t\t23:00-06:00\r") == ["#53", "#53"]
+  expect desk.counts_after(person_form("C", never_hours: "23:00-06:00")) == ["#53", "#53"]
 }
 
 test "a cell says never before clash, for the occurrence that it shows, even past the year" {
@@ -1227,11 +1247,6 @@ test "the warning about the heaviest total is on the screen, however many attend
   expect desk.press("{down}9:00\rp").contains(raises_heaviest)
 }
 
-const home_key = "\x1b[H"
-
-// The keys that go to this week of the coming year, counting from 0.
-fn to_week(week: Size) -> Text { home_key + "]".repeat(week) }
-
 fn Desk.canceled_weeks(self) -> List<calendar.Week> {
   @state.outlook.years[@state.row].weeks_marked(:canceled)
 }
@@ -1343,9 +1358,9 @@ test "a week stays canceled through a proposal, a new home in the form, and edit
   _ = desk.press(
     each(
       "{left} {home_key}12\rp\r",
-      "M\t{right}\r",
-      "{left}C\t\t\t\t{clear}+14\r",
-      "cEve\t\t\t\t0\r",
+      meeting_form("M", home: right),
+      left + person_form("C", offset: "{clear}+14"),
+      person_form("c", name: "Eve", offset: "0"),
       "{left} {right}xc",
     )
   )
@@ -1365,9 +1380,9 @@ test "canceled weeks stay if the form leaves the day that it begins on and the i
   expect desk.press(cancel_two).contains("Canceled Review on Wed 29 Dec.")
   screen = desk.press(
     each(
-      "M two\t\t\t{clear}11:00\t{clear}30\r",
-      "M\t\t\t{clear}11:00, Thu 9:00\r",
-      "M\t\t{clear}2027-01-04\t{clear}Wed 11:00\r",
+      meeting_form("M", title: " two", times: "{clear}11:00", length: "{clear}30"),
+      meeting_form("M", times: "{clear}11:00, Thu 9:00"),
+      meeting_form("M", first_date: "{clear}2027-01-04", times: "{clear}Wed 11:00"),
     )
   )
 
@@ -1377,10 +1392,10 @@ test "canceled weeks stay if the form leaves the day that it begins on and the i
 
 test "another first day or interval brings the canceled weeks back, with a warning if there are any" {
   keys = each(
-    "M\t\t\t\t\t{clear}2\r",
-    "M\t\t{clear}2027-01-07\r",
-    "M\t\t{clear}2027-01-13\r",
-    "M\t\t\t{clear}Thu 10:00\r",
+    meeting_form("M", every_weeks: "{clear}2"),
+    meeting_form("M", first_date: "{clear}2027-01-07"),
+    meeting_form("M", first_date: "{clear}2027-01-13"),
+    meeting_form("M", times: "{clear}Thu 10:00"),
   )
   var desk = desk_with_weekly_review()
   expect not desk.press(keys).contains(weeks_are_back)
@@ -1393,7 +1408,9 @@ test "another first day or interval brings the canceled weeks back, with a warni
 
 test "a form that's refused brings nothing back" {
   var desk = desk_with_weekly_review()
-  screen = desk.press("{cancel_two}M\t\t{clear}2027-01-07\t\t\t{clear}0\r")
+  screen = desk.press(
+    cancel_two + meeting_form("M", first_date: "{clear}2027-01-07", every_weeks: "{clear}0")
+  )
   expect screen.contains("Type a number of weeks") and not screen.contains(weeks_are_back)
   expect desk.canceled_weeks() == [4, 51]
 }
@@ -1457,7 +1474,7 @@ fn desk_for_two(first: Str) -> Desk {
 
 test "a time that begins with a weekday needs no Enter first, unless that's Monday" {
   var desk = desk_for_two("2027-01-05 10:00")
-  screen = desk.press("cChitra\t\t\t\t+5:30\r{left}Tue 14:00\r")
+  screen = desk.press(person_form("c", name: "Chitra", offset: "+5:30") + "{left}Tue 14:00\r")
   expect shows(screen, "Ana Ben Chitra") and shows(screen, "Sync 09:00 14:00 19:30")
   expect desk.state.plan.meetings == [weekly("Sync", "2027-01-05 09:00")]
 
@@ -1533,7 +1550,15 @@ test "canceling the good weeks doesn't hide that the others are pushed out" {
 // Rota is entered with its form, on Ana's clock.
 fn desk_with_rota(first_date: Str, times: Str, every_weeks: Int) -> Desk {
   var desk = desk_for([ana, ben], [])
-  _ = desk.press("mRota\t\t{clear}{first_date}\t{times}\t\t{clear}{every_weeks}\r")
+  _ = desk.press(
+    meeting_form(
+      "m",
+      title: "Rota",
+      first_date: "{clear}{first_date}",
+      times: times,
+      every_weeks: "{clear}{every_weeks}",
+    )
+  )
   desk
 }
 
@@ -1551,7 +1576,8 @@ test "a row shows a time that falls after the weekend in both weeks, and o cance
 test "a row says so if its time falls before the weekend" {
   var desk = desk_with_rota("2027-01-04", "09:00, Fri 09:00", 1)
   expect shows(desk.press("]"), "held last week: Fri 8 Jan")
-  expect shows(desk.press("M\t\t\t\t\t{clear}2\r"), "60 min/2 wk, 2 times Fri 15 Jan")
+  screen = desk.press(meeting_form("M", every_weeks: "{clear}2"))
+  expect shows(screen, "60 min/2 wk, 2 times Fri 15 Jan")
   expect shows(desk.press("]"), "held last week: Fri 15 Jan")
 }
 
@@ -1740,7 +1766,7 @@ test "a new meeting can alternate between Thursday and Friday, or any other two 
 }
 
 // Each is a key or a short run of keys, so that a random list of them gets into every dialog.
-const strokes = [
+const strokes: List<Text> = [
   up,
   down,
   left,
@@ -1751,7 +1777,7 @@ const strokes = [
   " ",
   "]",
   "[",
-  "\x1b[6~",
+  page_down,
   "230\r",
   "130\r",
   "\rsun 1\r",
@@ -1759,11 +1785,11 @@ const strokes = [
   "9",
   "c",
   "C",
-  "cEve\t\t\t\t+14\r",
-  "C\t\t\t23-6\r",
+  person_form("c", name: "Eve", offset: "+14"),
+  person_form("C", never_hours: "23-6"),
   "m",
   "M",
-  "mCall\t\t\t9, 21\r",
+  meeting_form("m", title: "Call", times: "9, 21"),
   "x",
   "xm",
   "xc",

@@ -2,6 +2,7 @@
 // takes.
 import io
 import ./driver { Program }
+import ./keys { down }
 
 const people_count = 40
 const meeting_count = 100
@@ -55,7 +56,7 @@ fn with_spread_meetings() {
   timed(edit program, "typing a time", "12:34\r", "Now 12:34")
   timed(edit program, "proposing", "p", "Free times")
   program.dismiss("Free times")
-  timed(edit program, "99 rows down", "\x1b[B".repeat(99), "Call 99:")
+  timed(edit program, "99 rows down", down.repeat(99), "Call 99:")
   timed(edit program, "proposing for a whole day", "p", "airer")
   program.dismiss("airer")
   program.press("]", "(2 of 53)")

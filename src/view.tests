@@ -1,39 +1,23 @@
 // A Session runs the view with no terminal.
 import json
 import ./forms { PersonForm }
-import ./helpers {
-  Place, at, colleagues_in, four_names, person, plan_of, team_with, this_monday, weekly,
-}
+import ./helpers { Place, at, colleagues_in, four_names, person, plan_of, team_with, weekly }
 import ./meetings { Meeting }
 import ./outlook
 import ./people
 import ./plans { Plan }
 import ./proposals
 import ./zones
+import ./screen/desks { Desk, desk_for }
+import ./screen/reading { dialog_line, dialog_lines, shows, status_text, time_in_cell, totals_on }
+import ./screen/samples {
+  Column, MiddleWeek, ana, ben, bo, cy, dai, desk_between, desk_for_two, desk_with_answer,
+  desk_with_early_call, desk_with_handover, desk_with_relay, desk_with_rota, desk_with_standup,
+  desk_with_sync, eve, fay, retimings, strip_with, zoe,
+}
 import /test/keys {
   clear, down, escape, home_key, left, meeting_form, page_down, person_form, right, to_week, up,
 }
-
-// The program at noon on Thursday 7 January 2027.
-type Desk { state: App, session: ui.Session }
-
-fn Desk.new(plan: Plan) -> Desk {
-  Desk { state: App.new(plan, at("2027-01-07 12:00")), session: ui.Session.new((80, 24)) }
-}
-
-// Returns the text on the screen after these keys are typed.
-fn Desk.press(edit self, keys: Str) -> Text {
-  @session.send_keys(keys)
-  edit state = @state
-  @session.render((edit provider) => with ui.View = edit provider { show(edit state) }).text()
-}
-
-// Whether a line has these words in a row, however widely they're spaced.
-fn shows(screen: Str, words: Str) -> Bool {
-  screen.lines().any(line => line.words().list().join(" ").contains(words))
-}
-
-fn desk_with_sync() -> Desk { Desk(team_with([weekly("Sync", "2027-01-05 11:00")])) }
 
 test "the brackets step through the weeks of the coming year" {
   var desk = desk_with_sync()
@@ -243,10 +227,6 @@ test "removals can be undone, one at a time" {
   expect desk.state.plan == desk_with_sync().state.plan
 }
 
-fn desk_with_early_call() -> Desk {
-  Desk(team_with([Meeting { ..weekly("Early", "2027-01-05 04:00"), absent: [3] }]))
-}
-
 test "the totals and the troublesome weeks are on the screen" {
   var desk = desk_with_early_call()
   screen = desk.press("")
@@ -264,27 +244,9 @@ test "n goes round the troubles" {
   expect desk.press(" n").contains("No clock change troubles Early")
 }
 
-const zoe = PersonForm {
-  name: "Zoë",
-  offset: "-8",
-  changes: "2027-03-14 02:00 -7, 2027-11-07 02:00 -8, 2028-03-12 02:00 -7",
-}
-
-const ben = PersonForm {
-  name: "Ben",
-  offset: "0",
-  changes: "2027-03-28 01:00 +1, 2027-10-31 02:00 0",
-}
-
 // Sync is on Mondays at 09:00 on the first colleague's clock.
 fn desk_with_monday_sync(colleagues: [PersonForm]) -> Desk {
   desk_for(colleagues, [weekly("Sync", "2027-01-04 09:00")])
-}
-
-// A strip with `odd` in the weeks of 15 March, 22 March and 1 November, when Zoë's clock is on
-// summer time and Ben's isn't.
-fn strip_with(odd: Str, ordinary: Str) -> Text {
-  ordinary.repeat(10) + odd.repeat(2) + ordinary.repeat(31) + odd + ordinary.repeat(9)
 }
 
 test "three lucky weeks don't make the other fifty look pushed out" {
@@ -420,31 +382,6 @@ test "h changes whose clock the meeting keeps" {
   var desk = desk_with_sync()
   expect shows(desk.press("{right}h"), "Tue 5 Jan Tue 5 Jan ⌂ Tue 5 Jan Wed 6 Jan")
   expect shows(desk.press("]".repeat(10)), "Sync 12:00 16:00 21:30")
-}
-
-fn Desk.shown_start(self) -> meetings.Start {
-  @state.shown_occurrence(@state.plan.meetings[0]).start
-}
-
-// An occurrence has been moved to `start`. The row shows it, or else it has left the coming year,
-// and there's a warning.
-fn Desk.expect_moved(self, number: Size, start: calendar.Instant) {
-  meeting = @state.plan.meetings[0]
-  is_in_year = 0 <= meeting.scheduled_day(number) - @state.monday < 7 * 53
-  expect @state.plan.occurrence(meeting, number).start == :at(start)
-  expect (@shown_start() == :at(start)) == is_in_year
-  expect (@state.notice is some(:warning(_))) != is_in_year
-}
-
-type MiddleWeek = Int where 1 <= it <= 51
-
-// A weekly meeting whose home is the first of two places. The cursor is on the second.
-fn desk_between(pair: [Place; 2], weekday: calendar.Weekday, time: calendar.ClockTime) -> Desk {
-  first_day = this_monday + Int(weekday)
-  meeting = Meeting { ..weekly("Sync", "2027-01-04 00:00"), first_day, turns: [time] }
-  var desk = Desk(plan_of(colleagues_in(pair), [meeting]))
-  _ = desk.press(right)
-  desk
 }
 
 test "h is accepted between any two places, and the row goes on showing the same instant" (
@@ -631,15 +568,6 @@ test "d opens a waiting question if there's one, and leaves the cursor's row onl
   if wanted.has(shown) { expect opened == shown }
 }
 
-// Release is on Sundays at 02:30 in New York, and has been canceled on 14 March, when that's
-// skipped. The cursor is back in the first week.
-fn desk_with_answer() -> Desk {
-  var desk = Desk(team_with([weekly("Release", "2027-01-10 02:30")]))
-  expect shows(desk.press("dc"), "Release canceled")
-  expect not desk.press("[".repeat(9)).contains("Press d")
-  desk
-}
-
 test "an answer is asked again when its time is typed again in another week" {
   var desk = desk_with_answer()
   expect desk.press(each("4:00\r2:30\r", "2:30\r", "{right}7:30\r")).contains("Press d")
@@ -694,30 +622,6 @@ test "an answer that an earlier version left behind isn't used" {
   var desk = Desk(plan)
   expect desk.press(each("2:30\r", meeting_form("M", times: "{clear}2:30"))).contains("Press d")
 }
-
-// Edits of a Sunday meeting's time, home and clock changes, and the keys that answer about them.
-const retimings: List<Text> = [
-  "230\r",
-  "130\r",
-  "4\r",
-  "de",
-  "dc",
-  "l",
-  "]",
-  "[".repeat(9),
-  left,
-  right,
-  "h",
-  "u",
-  "p\r",
-  meeting_form("M", home: right),
-  meeting_form("M", home: left),
-  meeting_form("M", times: "{clear}2:30"),
-  meeting_form("M", times: "{clear}1:30, 2:30"),
-  meeting_form("M", every_weeks: "{clear}3"),
-  person_form("C", offset: "{clear}-5", changes: clear),
-  person_form("C", offset: "{clear}-5", changes: "{clear}2027-03-14 02:00 -4, 2027-11-07 02:00 -5"),
-]
 
 test "whatever is edited, no answer outlives its question, to be used again later" (
   choices: [u8; 8],
@@ -802,36 +706,6 @@ test "each of three proposals gives the times and totals that it showed" {
   expect totals_on(desk.press("\r")) == totals
   expect desk.state.plan.meetings[0].times_text() == times
 }
-
-// The words on each line inside the dialog.
-fn dialog_lines(screen: Str) -> List<List<Str>> {
-  screen.lines().filter_map(line => (try line.split_text("│").get(1)).words().list())
-}
-
-// The rest of the dialog's line that begins with this word.
-fn dialog_line(screen: Str, label: Str) -> List<Str> {
-  line = dialog_lines(screen).first_where(words => words.first() == label) else panic("no {label}")
-  copy line[1..]
-}
-
-// Each colleague's total in the table.
-fn totals_on(screen: Str) -> List<Str> {
-  rest = screen.cut_text("Minutes outside/year").1 else panic("the totals are hidden")
-  rest.lines()[0].words().filter(word => not word.starts_with("■"))
-}
-
-// What a cell in the first row says, as in "Sun 01:30 2nd", in a table of four colleagues.
-fn time_in_cell(screen: Str, column: Size) -> Text {
-  left_edge = look.margin_width + 14 * column
-  [time, date] = screen.lines()[5..7].map(line => {
-    line.pad_end(80).char_list()[left_edge..left_edge + 14].map(char => "{char}").join("")
-  }) else panic("a row has two lines")
-
-  suffix = ["1st", "2nd"].first_where(word => time.contains(word)).map(word => " {word}") else ""
-  "{date.trim()[..3]} {time.trim()[..5]}{suffix}"
-}
-
-type Column = Int where 0 <= it < 4
 
 // This leaves room in the year for three turns.
 type EarlyWeek = Int where 0 <= it <= 50
@@ -988,43 +862,6 @@ test "whichever way a question is answered, the row has the times that were besi
   }
 }
 
-const ana = PersonForm {
-  name: "Ana",
-  offset: "-5",
-  changes: "2027-03-14 02:00 -4, 2027-11-07 02:00 -5, 2028-03-12 02:00 -4",
-}
-
-const dai = PersonForm {
-  name: "Dai",
-  offset: "+11",
-  changes: "2027-04-04 03:00 +10, 2027-10-03 02:00 +11",
-}
-
-const eve = PersonForm { name: "Eve", offset: "0" }
-const fay = PersonForm { name: "Fay", offset: "+7" }
-const bo = PersonForm { name: "Bo", offset: "+8" }
-const cy = PersonForm { name: "Cy", offset: "-8" }
-
-fn desk_for(colleagues: [PersonForm], rows: [Meeting]) -> Desk {
-  Desk(plan_of(colleagues.map(form => form.read()), rows))
-}
-
-// The count beside each title on the screen, or "" if there's none.
-fn Desk.counts_after(edit self, keys: Str) -> List<Text> {
-  lines = @press(keys).lines().map(line => copy line)
-  List.filled_by(@state.plan.meetings.size, row => {
-    last = lines[5 + 2 * row][..look.margin_width].words().list().last() else ""
-    if last.bytes[0].is_letter() { "" } else { copy last }
-  })
-}
-
-// Standup and the other meeting are back to back for Ben, except when Ana's clock is on summer time
-// and his isn't. He and that meeting can be given other names.
-fn desk_with_standup(name: Str = "Ben", title: Str = "Planning") -> Desk {
-  other = Meeting { ..weekly(title, "2027-01-05 13:00"), home: 1, absent: [0] }
-  desk_for([ana, PersonForm { ..ben, name }], [weekly("Standup", "2027-01-05 09:00"), other])
-}
-
 test "a clock change makes two meetings clash, for whoever attends both" {
   var desk = desk_with_standup()
   expect desk.counts_after("") == ["#3", "#3"] and desk.state.outlook.totals == [0, 0]
@@ -1036,13 +873,6 @@ test "a clock change makes two meetings clash, for whoever attends both" {
   expect shows(screen, "Planning #3 (09:00) 13:00 clash")
   expect desk.counts_after("{right}{down} ") == ["", ""] and not desk.press("").contains("clash")
   expect desk.counts_after("u") == ["#3", "#3"]
-}
-
-// Dai is given his Never hours in his form.
-fn desk_with_handover() -> Desk {
-  var desk = desk_for([ana, dai], [weekly("Handover", "2027-01-05 15:00")])
-  _ = desk.press(right + person_form("C", never_hours: "23:00-06:00"))
-  desk
 }
 
 test "a clock change puts someone in their Never hours, which changes no total or strip" {
@@ -1247,10 +1077,6 @@ test "the warning about the heaviest total is on the screen, however many attend
   expect desk.press("{down}9:00\rp").contains(raises_heaviest)
 }
 
-fn Desk.canceled_weeks(self) -> List<calendar.Week> {
-  @state.outlook.years[@state.row].weeks_marked(:canceled)
-}
-
 test "the key lines show every key at 80 columns" {
   var desk = desk_with_sync()
   expect desk.press("").lines().last_items(2).map(line => line.trim()) == [
@@ -1303,14 +1129,6 @@ test "o gives an alternating time's own date" {
   meeting = Meeting { ..weekly("Design", "2027-01-04 08:00"), turns: [480, -60] }
   var desk = desk_for([eve, fay], [meeting])
   expect desk.press("]{right}o").contains("Canceled Design on Sun 10 Jan.")
-}
-
-// Only Bo attends, and the cursor is in his cell on 24 January, which is canceled.
-fn desk_with_relay() -> Desk {
-  var desk = desk_for([cy, bo], [Meeting { ..weekly("Relay", "2027-01-10 17:00"), absent: [0] }])
-  expect desk.press("{right}]]o").contains("Canceled Relay on Sun 24 Jan.")
-  expect desk.canceled_weeks() == [2]
-  desk
 }
 
 test "a time or h on a canceled week says to bring it back first" {
@@ -1465,13 +1283,6 @@ test "a time can still be typed in a week that an answer canceled" {
   expect shows(desk.press("{to_week(9)}10\r"), "Release 10:00")
 }
 
-// Sync is on Ana's clock, and Ben attends. The cursor is in his cell.
-fn desk_for_two(first: Str) -> Desk {
-  var desk = desk_for([ana, ben], [weekly("Sync", first)])
-  _ = desk.press(right)
-  desk
-}
-
 test "a time that begins with a weekday needs no Enter first, unless that's Monday" {
   var desk = desk_for_two("2027-01-05 10:00")
   screen = desk.press(person_form("c", name: "Chitra", offset: "+5:30") + "{left}Tue 14:00\r")
@@ -1545,21 +1356,6 @@ test "canceling the good weeks doesn't hide that the others are pushed out" {
   expect desk.counts_after("") == ["!40"]
   expect desk.counts_after("{to_week(10)}o]o") == ["!40"]
   expect desk.counts_after("]o") == ["!39"]
-}
-
-// Rota is entered with its form, on Ana's clock.
-fn desk_with_rota(first_date: Str, times: Str, every_weeks: Int) -> Desk {
-  var desk = desk_for([ana, ben], [])
-  _ = desk.press(
-    meeting_form(
-      "m",
-      title: "Rota",
-      first_date: "{clear}{first_date}",
-      times: times,
-      every_weeks: "{clear}{every_weeks}",
-    )
-  )
-  desk
 }
 
 test "a row shows a time that falls after the weekend in both weeks, and o cancels that one" {
@@ -1661,8 +1457,6 @@ fn listed_clashes(screen: Str) -> List<Str> {
   screen.lines().filter_map(line => line.strip_prefix(" # "))
 }
 
-fn status_text(screen: Str) -> Str { screen.lines().last_items(3)[0].trim() }
-
 test "a long name and title make room for a trouble's dates, in the list and after n" {
   var desk = desk_with_standup("Benjamin Okafor", "Quarterly platform planning")
   (clash, dates) = (
@@ -1724,6 +1518,7 @@ fn is_shortened(shown: Str, whole: Str) -> Bool {
 }
 
 type NameSize = Int where 1 <= it <= 90
+
 type Columns = Int where 30 <= it <= 160
 
 test "whatever the names and the width, no trouble is cut unseen, or loses a figure at 80 columns" (

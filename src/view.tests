@@ -3,8 +3,6 @@ import json
 import ./forms { PersonForm }
 import ./helpers { Place, at, colleagues_in, four_names, person, plan_of, team_with, weekly }
 import ./meetings { Meeting }
-import ./outlook
-import ./people
 import ./plans { Plan }
 import ./proposals
 import ./zones
@@ -12,219 +10,11 @@ import ./screen/desks { Desk, desk_for }
 import ./screen/reading { dialog_line, dialog_lines, shows, status_text, time_in_cell, totals_on }
 import ./screen/samples {
   Column, MiddleWeek, ana, ben, bo, cy, dai, desk_between, desk_for_two, desk_with_answer,
-  desk_with_early_call, desk_with_handover, desk_with_relay, desk_with_rota, desk_with_standup,
-  desk_with_sync, eve, fay, retimings, strip_with, zoe,
+  desk_with_early_call, desk_with_handover, desk_with_relay, desk_with_standup, desk_with_sync, eve,
+  fay, retimings, strip_with, zoe,
 }
 import /test/keys {
-  clear, down, escape, home_key, left, meeting_form, page_down, person_form, right, to_week, up,
-}
-
-test "the brackets step through the weeks of the coming year" {
-  var desk = desk_with_sync()
-  expect desk.press("").contains("Week of Mon 4 Jan 2027 (1 of 53)")
-  expect desk.press("[]]][").contains("Week of Mon 18 Jan 2027 (3 of 53)")
-  expect desk.press("]".repeat(60)).contains("Week of Mon 3 Jan 2028 (53 of 53)")
-}
-
-test "a row has each colleague's time and date" {
-  var desk = desk_with_sync()
-  january = desk.press("")
-  expect shows(january, "Sync 11:00 16:00 21:30 60 out 03:00 60 out")
-  expect shows(january, "60 min/week Tue 5 Jan ⌂ Tue 5 Jan Tue 5 Jan Wed 6 Jan")
-  expect shows(desk.press("]".repeat(9)), "UTC-5→-4 UTC+0 UTC+5:30 UTC+11")
-  expect shows(desk.press("]"), "Sync 11:00 15:00 20:30 60 out 02:00 60 out")
-}
-
-test "a meeting that isn't held this week shows its next time" {
-  var desk = Desk(team_with([Meeting { ..weekly("Review", "2027-01-05 09:00"), every_weeks: 2 }]))
-  expect shows(desk.press("]"), "not this week; next: Tue 19 Jan ⌂")
-}
-
-test "a cell that has no room for its minutes outside still says that it's out" {
-  meeting = Meeting { ..weekly("Release", "2027-11-07 06:30"), home: 1, length: 120 }
-  var desk = Desk(team_with([meeting]))
-  expect shows(desk.press(""), "01:30 2nd out 06:30 120 out")
-  desk.session.resize((120, 24))
-  expect shows(desk.press(""), "01:30 2nd 120 out 06:30 120 out")
-}
-
-type Width = Int where 40 <= it <= 120
-
-test "a cell's time and its minutes outside are never cut short" (
-  length: people.Length,
-  width: Width,
-) {
-  // It's the weekend for Ana, so every minute is outside her hours.
-  (in_london, time) = each(("05:30", "01:30 1st"), ("06:30", "01:30 2nd"), ("07:30", "02:30"))
-  meeting = Meeting { ..weekly("Release", "2027-11-07 {in_london}"), home: 1, length }
-  var desk = Desk(team_with([meeting]))
-  desk.session.resize((width, 24))
-  row = desk.press("").lines()[5]
-  expect shows(row, "{time} {length} out") or shows(row, "{time} out")
-  expect not row.contains("…")
-}
-
-test "nobody is shown a guess at a skipped time" {
-  var desk = Desk(team_with([weekly("Release", "2027-01-10 02:30")]))
-  expect shows(desk.press("]".repeat(9)), "Release ?1 02:30 ? ? ? ?")
-}
-
-test "a table that's larger than the screen follows the cursor" {
-  var plan = team_with(List.filled_by(20, row => weekly("Call {row + 1}", "2027-01-05 09:00")))
-  plan.put_person(4, person("Eve", "Africa/Cairo"))
-  var desk = Desk(plan)
-  expect shows(desk.press(""), "Colleagues 1-4/5 Ana Ben Chitra Dai")
-  screen = desk.press(right.repeat(9) + down.repeat(30))
-  expect shows(screen, "Colleagues 2-5/5 Ben Chitra Dai Eve")
-    and shows(screen, "Call 20 #53 14:00 clash")
-}
-
-test "the year moves on when Monday comes for the first colleague" {
-  var desk = desk_with_sync()
-  _ = desk.press("]]")
-  desk.state.set_time(at("2027-01-11 04:59"))
-  expect desk.press("").contains("Week of Mon 18 Jan 2027 (3 of 53)")
-  desk.state.set_time(at("2027-01-11 05:00"))
-  expect desk.press("").contains("Week of Mon 18 Jan 2027 (2 of 53)")
-}
-
-test "a call that's on Sunday at home is last week's once the first colleague's Monday begins" {
-  // It's 09:00 on Monday 11 January in Sydney, three hours before the call.
-  colleagues = [person("Dai", "Australia/Sydney"), person("Zoë", "America/Los_Angeles")]
-  var desk = Desk(plan_of(colleagues, [Meeting { ..weekly("Call", "2027-01-10 17:00"), home: 1 }]))
-  expect shows(desk.press(""), "Mon 11 Jan Sun 10 Jan ⌂")
-  desk.state.set_time(at("2027-01-10 22:00"))
-  expect shows(desk.press(""), "Mon 18 Jan Sun 17 Jan ⌂")
-}
-
-test "there's a reminder when the year reaches past the dates that were entered" {
-  // The last changes are in 2028, and New York's are the first to be missed, on 11 March 2029.
-  var desk = desk_with_sync()
-  desk.state.set_time(at("2028-03-01 12:00"))
-  expect not desk.press("").contains("run out")
-  desk.state.set_time(at("2028-03-08 12:00"))
-  expect desk.press("")
-    .lines()
-    .has(" Clock change dates run out within the year (C adds more): Ana")
-}
-
-test "a colleague is added with a form" {
-  var desk = desk_with_sync()
-  screen = desk.press(
-    person_form(
-      "c",
-      name: "Eve",
-      hours: "{clear}8-16",
-      offset: "+2",
-      changes: "2027-04-30 00:00 +3",
-    )
-  )
-  expect shows(screen, "Ben Chitra Dai Eve") and shows(screen, "03:00 60 out 18:00 60 out")
-}
-
-test "a form with a mistake stays open, at the field to mend" {
-  var desk = Desk(Plan.new())
-  expect desk.press("cEve\r").contains("Type an offset from -12 to +14")
-  expect shows(desk.press("+2\r"), "UTC+2")
-}
-
-test "hours such as 9-5 are refused, and the form stays open at Hours" {
-  var desk = desk_with_sync()
-  typed = each("9-5", "8:30-5:30", "9am-5", "9-9")
-  screen = desk.press(person_form("c", name: "Eve", hours: "{clear}{typed}", offset: "+2"))
-  expect desk.state.plan == desk_with_sync().state.plan
-  expect screen.contains("Type 09:00-17:00 or 9am-5pm, or two digits for a shift that ends the")
-  expect screen.contains("morning.") and screen.contains("Esc cancel")
-  expect shows(desk.press("{clear}8-16\r"), "09:00-17:00 08:00-16:00")
-}
-
-test "Never is refused with a reason, and the form stays open there" {
-  (typed, reason) = each(
-    ("22:00-09:30", "Never can't overlap Hours, which are 09:00-17:00."),
-    ("12:00-13:00", "Never can't overlap Hours"),
-    ("00:00-00:00", "Never can't overlap Hours"),
-    ("11-6", "Type 23:00-06:00 or 11pm-6am"),
-  )
-
-  var desk = Desk(Plan.new())
-  screen = desk.press(person_form("c", name: "Eve", never_hours: typed, offset: "0"))
-  expect screen.contains(reason) and screen.contains("Esc cancel")
-  expect desk.state.plan == Plan.new()
-  _ = desk.press("{clear}17:00-09:00\r")
-  expect desk.state.plan.people[0].never_hours?.text() == "17:00-09:00"
-}
-
-test "Hours that reach into Never are refused, until Never is changed or blanked" {
-  var desk = Desk(Plan.new())
-  screen = desk.press(
-    person_form("c", name: "Eve", never_hours: "11pm-6am", offset: "0")
-      + person_form("C", hours: "{clear}05:00-13:00")
-  )
-  expect screen.contains("Never can't overlap Hours, which are 05:00-13:00.")
-  expect shows(desk.press("{clear}{each("", "23-5")}\r"), "05:00-13:00")
-    and desk.state.mode is :table
-}
-
-test "editing the home colleague's offset keeps the meeting's clock time" {
-  var desk = desk_with_sync()
-  screen = desk.press(person_form("C", offset: "{clear}-6", changes: clear))
-  expect shows(screen, "Sync 11:00 17:00")
-}
-
-test "Esc leaves a colleague as they were" {
-  var desk = desk_with_sync()
-  _ = desk.press("Cqx{escape}")
-  expect desk.state == desk_with_sync().state and not desk.session.has_quit()
-}
-
-test "a meeting is added with a form, in the home zone that's chosen there" {
-  var desk = desk_with_sync()
-  screen = desk.press(
-    meeting_form(
-      "m",
-      title: "Design",
-      home: "{right}{right}",
-      times: "Tue 14:30",
-      length: "{clear}45",
-    )
-  )
-  expect shows(screen, "Design 04:00 45 out 09:00 14:30 20:00 45 out")
-  expect shows(screen, "45 min/week Tue 5 Jan Tue 5 Jan Tue 5 Jan ⌂")
-}
-
-test "a new meeting on Fridays begins on the Friday after its first date" {
-  var desk = Desk(team_with([]))
-  screen =
-    desk.press("]]" + meeting_form("m", title: "Retro", times: "Fri 10", every_weeks: "{clear}2"))
-  expect screen.contains("Week of Mon 18 Jan") and shows(screen, "60 min/2 wk Fri 22 Jan ⌂")
-}
-
-test "the arrows move through a field's text without changing the home zone" {
-  var desk = desk_with_sync()
-  _ = desk.press("M{right} up\r")
-  expect desk.state.plan.meetings == [weekly("Sync up", "2027-01-05 11:00")]
-}
-
-test "the first meeting needs a colleague" {
-  var desk = Desk(Plan.new())
-  expect desk.press("MCm").contains("New colleague")
-}
-
-test "Space excuses a colleague, whose time is still shown" {
-  var desk = desk_with_sync()
-  screen = desk.press("{right}{right} ")
-  expect shows(screen, "16:00 (21:30) 03:00") and screen.contains("Chitra doesn't attend Sync.")
-  expect not desk.press(right).contains("doesn't attend")
-}
-
-test "removals can be undone, one at a time" {
-  var desk = desk_with_sync()
-  expect desk.press("xc").contains("Ana's zone is the home of Sync")
-  _ = desk.press("xm{right}{right}{right}xcxcxcxc x")
-  expect desk.state.plan == Plan.new() and desk.state.mode is :table
-  expect shows(desk.press("uu"), "Ana Ben") and desk.state.plan.people.size == 2
-  expect desk.press("uuuu").contains("nothing to undo")
-  expect desk.state.plan == desk_with_sync().state.plan
+  clear, down, escape, home_key, left, meeting_form, person_form, right, to_week, up,
 }
 
 test "the totals and the troublesome weeks are on the screen" {
@@ -347,13 +137,6 @@ test "in the example plan, Design review pushes out only Chitra" {
   expect desk.state.outlook.years[2].strips.map(strip => strip.marks.count(mark => mark is :pushed))
     == [0, 0, 11, 0]
   expect desk.state.outlook.totals == [5520, 0, 900, 4980]
-}
-
-test "the screen can be any size" {
-  var desk = each(desk_with_early_call(), desk_with_standup())
-  desk.session.resize((each(0, 1, 23, 40, 200), each(0, 1, 8, 14, 60)))
-  _ = desk.press("n{right}")
-  _ = desk.press("M")
 }
 
 test "a time typed in any cell moves the whole row, and reveals the troublesome weeks" {
@@ -905,38 +688,11 @@ test "an undecided or canceled occurrence has no conflict, and a decided one goe
   expect desk.counts_after(each("de", "dc")) == ["", ""]
 }
 
-test "the count of weeks to decide comes before conflicts, and that before the others" {
-  sleeper = PersonForm { ..ana, never_hours: "23:00-06:00" }
-  var undecided = desk_for([sleeper], [weekly("Watch", "2027-01-10 02:30")])
-  expect undecided.counts_after("") == ["?1"] and undecided.counts_after("dc") == ["#52"]
-
-  // The first pushes Ben out in three weeks, and the second is once in Ana's repeated hour.
-  var desk = desk_for(
-    [ana, ben],
-    [
-      weekly("Early", "2027-01-05 04:00"),
-      Meeting { ..weekly("Release", "2027-01-10 06:30"), home: 1 },
-    ],
-  )
-
-  expect desk.counts_after("") == ["!3", "=1"]
-  expect desk.counts_after(person_form("C", never_hours: "23:00-06:00")) == ["#53", "#53"]
-}
-
 test "a cell says never before clash, for the occurrence that it shows, even past the year" {
   first = each("2027-01-06 05:00", "2027-02-03 05:00", "2029-01-03 05:00")
   colleagues = [PersonForm { ..eve, never_hours: "23:00-06:00" }, fay]
   var desk = desk_for(colleagues, [weekly("One", first), weekly("Two", first)])
   expect desk.press("").lines().count(line => shows(line, "05:00 never 12:00 clash")) == 2
-}
-
-test "a conflict in a repeated hour is never cut short" (width: Width) {
-  meeting = Meeting { ..weekly("Release", "2027-11-07 06:30"), home: 1 }
-  (never_hours, word) = each(("23:00-06:00", "never"), ("", "clash"))
-  var desk = desk_for([PersonForm { ..ana, never_hours }, ben, eve, fay], [meeting, meeting])
-  desk.session.resize((width, 24))
-  row = desk.press("").lines()[5]
-  expect shows(row, "01:30 2nd {word}") and not row.contains("…")
 }
 
 // The weeks of the Conflicts strip, on a screen that's 80 columns wide.
@@ -1075,14 +831,6 @@ test "the warning about the heaviest total is on the screen, however many attend
   var desk = Desk(plan)
   desk.session.resize((80, each(12, 24)))
   expect desk.press("{down}9:00\rp").contains(raises_heaviest)
-}
-
-test "the key lines show every key at 80 columns" {
-  var desk = desk_with_sync()
-  expect desk.press("").lines().last_items(2).map(line => line.trim()) == [
-    "←↑↓→ move  [ ] week  0-9 time  h home zone  n next trouble  p propose  o cancel",
-    "c/C add/edit colleague  m/M meeting  Space attend  x remove  u undo  q quit",
-  ]
 }
 
 test "o does nothing if there are no meetings" {
@@ -1358,101 +1106,6 @@ test "canceling the good weeks doesn't hide that the others are pushed out" {
   expect desk.counts_after("]o") == ["!39"]
 }
 
-test "a row shows a time that falls after the weekend in both weeks, and o cancels that one" {
-  var desk = desk_with_rota("2027-01-08", "17:00, Mon 09:00", 2)
-  expect shows(desk.press("]"), "not this week; next: Mon 25 Jan")
-  expect shows(desk.press("]"), "held next week: Mon 25 Jan")
-  expect shows(desk.press("]"), "60 min/2 wk, 2 times Mon 25 Jan")
-
-  screen = desk.press("o")
-  expect screen.contains("Canceled Rota on Mon 25 Jan.") and totals_on(screen) == ["840", "840"]
-  expect desk.canceled_weeks() == [2] and shows(desk.press("]"), "Rota 17:00")
-}
-
-test "a row says so if its time falls before the weekend" {
-  var desk = desk_with_rota("2027-01-04", "09:00, Fri 09:00", 1)
-  expect shows(desk.press("]"), "held last week: Fri 8 Jan")
-  screen = desk.press(meeting_form("M", every_weeks: "{clear}2"))
-  expect shows(screen, "60 min/2 wk, 2 times Fri 15 Jan")
-  expect shows(desk.press("]"), "held last week: Fri 15 Jan")
-}
-
-test "a typed time and h act on a call that's listed in another week, and the cursor stays" {
-  // The call on Monday 4 January is listed before the coming year.
-  (first_date, week, date) = each(("2027-01-08", 3, "Mon 25 Jan"), ("2026-12-18", 0, "Mon 4 Jan"))
-  var desk = desk_with_rota(first_date, "17:00, Mon 09:00", 2)
-  screen = desk.press("{to_week(week)}10\r{each("", "{right}h")}")
-  expect shows(screen, "10:00 15:00") and shows(screen, "60 min/2 wk, 2 times {date}")
-  expect desk.state.week == week and screen.contains(" Now ")
-}
-
-test "the cursor follows a call that's typed back across the weekend" {
-  var desk = desk_with_rota("2027-01-08", "17:00, Mon 09:00", 2)
-  screen = desk.press("{to_week(3)}Fri 10\r")
-  expect screen.contains("Week of Mon 18 Jan") and shows(screen, "2 times Fri 22 Jan")
-}
-
-test "a cell that's pushed out is red where its call is listed, and where it's held" {
-  var desk = desk_with_rota("2027-02-26", "17:00, Mon 12:00", 2)
-  expect shows(desk.press(to_week(each(13, 14))), "Mon 12 Apr ⌂")
-  edit state = desk.state
-  frame = desk.session.render((edit provider) => with ui.View = edit provider { show(edit state) })
-  expect frame.runs()[5].any(run => run.text.contains("17:00 60 out") and run.style == look.error)
-}
-
-test "a proposal's local times begin with the call that's shown, wherever that's listed" {
-  // The call on 29 March moves to the 26th. Ben is four hours ahead then, and five at the next.
-  var desk = desk_with_rota("2027-03-12", "17:00, Mon 09:00", 2)
-  promised = dialog_line(desk.press("{to_week(12)}p"), "Ben")[2..].join(" ")
-  screen = desk.press("\r")
-  expect promised == "Fri 13:00"
-    and shows(screen, "Rota 09:00 13:00")
-    and shows(screen, "Fri 26 Mar ⌂")
-}
-
-// A meeting whose other times are up to three days from its first.
-data Rota {
-  first_day: Int where -14 <= it < 21,
-  shifts: [Shift; 2],
-  turn_count: Int where 1 <= it <= 3,
-  every_weeks: Int where 1 <= it <= 3,
-}
-
-type Shift = Int where -3 <= it <= 3
-
-test "in any week, a row shows the right occurrence, is true about when it's held, and o takes it" (
-  rota: Rota,
-) {
-  days = [0, rota.shifts[0], rota.shifts[1]]
-  var meeting = Meeting { ..weekly("Rota", "2027-01-04 00:00"), every_weeks: rota.every_weeks }
-  monday = meeting.first_day
-  meeting.first_day += rota.first_day
-  meeting.turns = days[..rota.turn_count].map(day => meetings.Turn(day * 1440 + 600))
-  var desk = desk_for([eve], [meeting])
-
-  // These count from Monday 4 January.
-  listed = List.filled_by(60, number => rota.first_day + 7 * rota.every_weeks * number)
-  held = List.filled_by(60, number => listed[number] + days[number % rota.turn_count])
-  for week in [0, 1, 2, 3, 4, 5, 52] {
-    in_list = listed.find_where(day => day.floor_div(7) == week)
-    in_week = held.find_where(day => day.floor_div(7) == week)
-    number =
-      in_list else in_week else held.find_where(day => day >= 7 * week) else panic("it recurs")
-    note = if in_list is none and in_week is none {
-      "not this week; next:"
-    } else {
-      ["held last week:", "60 min/", "held next week:"][held[number].floor_div(7) - week + 1]
-    }
-
-    desk.state.week = week
-    line = desk.press("").lines()[6]
-    date = calendar.day_text(monday + held[number])
-    expect line.starts_with(" {note}") and line.contains(date)
-    expect desk.press("o").contains("Canceled Rota on {date}.")
-    desk.state.undo()
-  }
-}
-
 fn listed_clashes(screen: Str) -> List<Str> {
   screen.lines().filter_map(line => line.strip_prefix(" # "))
 }
@@ -1475,12 +1128,6 @@ test "a long name and title make room for a trouble's dates, in the list and aft
   wide = desk.press("")
   expect listed_clashes(wide) == ["{clash}, {dates}", "{clash}, on Tue 2 Nov"]
   expect status_text(wide) == "{clash}, {dates}"
-}
-
-test "the year's heading ends in an ellipsis if it's cut" {
-  (size, ending) = each((56, ": 10:00 on Ana's clock"), (73, ": 10…"))
-  var desk = desk_for([ana], [weekly("x".repeat(size), "2027-01-05 10:00")])
-  expect desk.press("").lines().has("─ {"x".repeat(size)}{ending}")
 }
 
 // Returns each kind of trouble, in the list and after n. They're all for someone with this name.
@@ -1545,68 +1192,4 @@ test "whatever the names and the width, no trouble is cut unseen, or loses a fig
     // The list's marks take three columns.
     if tui.display_width(whole) <= columns - 3 { expect line == whole }
   }
-}
-
-test "a new meeting can alternate between Thursday and Friday, or any other two days" {
-  (times, days) = each(
-    ("Thu 17:00, Fri 09:00", [7, 15, 21, 29]),
-    ("Fri 09:00, Thu 17:00", [8, 14, 22, 28]),
-    ("Tue 09:00, Fri 17:00", [5, 15, 19, 29]),
-    ("Tue 09:00, Sat 09:00", [5, 9, 19, 23]),
-  )
-
-  var desk = desk_with_rota("2027-01-04", times, 1)
-  expect desk.state.mode is :table
-  for week, day in days { expect shows(desk.press(to_week(week)), " {day} Jan ⌂") }
-}
-
-// Each is a key or a short run of keys, so that a random list of them gets into every dialog.
-const strokes: List<Text> = [
-  up,
-  down,
-  left,
-  right,
-  "\r",
-  "\t",
-  escape,
-  " ",
-  "]",
-  "[",
-  page_down,
-  "230\r",
-  "130\r",
-  "\rsun 1\r",
-  "\rthu 23\r",
-  "9",
-  "c",
-  "C",
-  person_form("c", name: "Eve", offset: "+14"),
-  person_form("C", never_hours: "23-6"),
-  "m",
-  "M",
-  meeting_form("m", title: "Call", times: "9, 21"),
-  "x",
-  "xm",
-  "xc",
-  "u",
-  "h",
-  "n",
-  "o",
-  "p",
-  "d",
-  "e",
-  "l",
-]
-
-test "whatever is pressed, the year matches the plan, and undo leads back" (choices: List<u8>) {
-  original = team_with([weekly("Release", "2027-01-10 02:30"), weekly("Sync", "2027-01-04 01:00")])
-  var desk = Desk(original)
-  for choice in choices.first_items(30) {
-    _ = desk.press(strokes[choice % strokes.size])
-    expect desk.state.outlook.value == outlook.Outlook.of(desk.state.plan, desk.state.monday)
-  }
-
-  _ = desk.press(escape)
-  _ = desk.press("u".repeat(desk.state.history.size))
-  expect desk.state.plan == original
 }

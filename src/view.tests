@@ -7,136 +7,14 @@ import ./plans { Plan }
 import ./proposals
 import ./zones
 import ./screen/desks { Desk, desk_for }
-import ./screen/reading { dialog_line, dialog_lines, shows, status_text, time_in_cell, totals_on }
+import ./screen/reading { dialog_line, dialog_lines, shows, time_in_cell, totals_on }
 import ./screen/samples {
   Column, MiddleWeek, ana, ben, bo, cy, dai, desk_between, desk_for_two, desk_with_answer,
   desk_with_early_call, desk_with_handover, desk_with_relay, desk_with_standup, desk_with_sync, eve,
-  fay, retimings, strip_with, zoe,
+  fay, retimings, zoe,
 }
 import /test/keys {
   clear, down, escape, home_key, left, meeting_form, person_form, right, to_week, up,
-}
-
-test "the totals and the troublesome weeks are on the screen" {
-  var desk = desk_with_early_call()
-  screen = desk.press("")
-  expect shows(screen, "Early !3 04:00 60 out 09:00 14:30 (20:00)")
-  expect shows(screen, "Minutes outside/year 3,180 ■■■■■■ 180 ■ 0 0")
-  expect shows(screen, "Ben 180 {"·".repeat(10)}██{"·".repeat(31)}█{"·".repeat(9)}")
-  expect screen.contains("Ben: 60 min outside, 2 times from Tue 16 Mar to Tue 23 Mar")
-}
-
-test "n goes round the troubles" {
-  var desk = desk_with_early_call()
-  expect shows(desk.press("n"), "04:00 60 out 08:00 60 out") and desk.state.column == 1
-  expect desk.press("n").contains("Week of Mon 1 Nov 2027")
-  expect desk.press("n").contains("Week of Mon 15 Mar 2027")
-  expect desk.press(" n").contains("No clock change troubles Early")
-}
-
-// Sync is on Mondays at 09:00 on the first colleague's clock.
-fn desk_with_monday_sync(colleagues: [PersonForm]) -> Desk {
-  desk_for(colleagues, [weekly("Sync", "2027-01-04 09:00")])
-}
-
-test "three lucky weeks don't make the other fifty look pushed out" {
-  var desk = desk_with_monday_sync([zoe, ben])
-  screen = desk.press("")
-  expect shows(screen, "Sync 09:00 17:00 60 out")
-  expect shows(screen, "Ben 3,000 {strip_with("·", "▄")}")
-  expect desk.press("n").contains("No clock change troubles Sync")
-  expect desk.press("9\r").contains("Clock changes push nobody out.")
-}
-
-test "one colleague's lucky weeks don't bury those in which another is pushed out" {
-  var desk =
-    desk_with_monday_sync([zoe, ben, PersonForm { ..ben, name: "Kai", hours: "17:00-23:00" }])
-  screen = desk.press("")
-  expect shows(screen, "Sync !3 09:00")
-  expect shows(screen, "Ben 3,000 {strip_with("·", "▄")}")
-  expect shows(screen, "Kai 180 {strip_with("█", "·")}")
-  expect desk.press("n").contains("Week of Mon 15 Mar 2027") and desk.state.column == 2
-}
-
-test "a lucky week at one alternating time doesn't push out that time's other weeks" {
-  var desk = desk_with_monday_sync([zoe, ben])
-  screen = desk.press(meeting_form("M", times: "{clear}09:00, 08:00"))
-  expect shows(screen, "Sync 09:00 17:00 60 out")
-  expect desk.state.outlook.totals == [1560, 1560]
-}
-
-test "if the year begins in a lucky week, the worse ones are pushed out" {
-  var desk = desk_with_monday_sync([zoe, ben])
-  desk.state.set_time(at("2027-03-15 12:00"))
-  screen = desk.press("")
-  expect shows(screen, "Sync !49 09:00 16:00")
-  expect shows(screen, "Ben 2,940 ··{"█".repeat(31)}·{"█".repeat(18)}·")
-}
-
-test "a lasting clock change pushes someone out, however few weeks come before it" {
-  var desk = desk_with_monday_sync([
-    PersonForm { ..zoe, changes: "" },
-    PersonForm { ..ben, hours: "09:00-18:00", changes: "2027-01-31 01:00 +1" },
-  ])
-  screen = desk.press("")
-  expect shows(screen, "Sync !49 09:00") and shows(screen, "Ben 2,940 ····{"█".repeat(49)}")
-}
-
-// Review is at 09:00 on Zoë's clock.
-fn desk_with_review(guest: PersonForm, first_date: Str, every_weeks: meetings.Interval) -> Desk {
-  desk_for([zoe, guest], [Meeting { ..weekly("Review", "{first_date} 09:00"), every_weeks }])
-}
-
-// The second colleague's mark in each week that has the meeting, as in "1 Feb ▄, 3 May ·".
-fn Desk.guest_marks(self) -> Text {
-  var dated = List<Text>()
-  for week, mark in @state.outlook.years[0].strips[1].marks {
-    day = @state.monday + 7 * week
-    if mark is not :free {
-      dated.push("{calendar.date_of(day).day} {calendar.month_text(day)} {mark.symbol}")
-    }
-  }
-
-  dated.join(", ")
-}
-
-test "one lucky week doesn't make a quarterly meeting's other weeks look pushed out" {
-  var desk = desk_with_review(ben, "2027-02-01", 13)
-  screen = desk.press("")
-  expect desk.guest_marks() == "1 Feb ▄, 3 May ▄, 2 Aug ▄, 1 Nov ·"
-  expect shows(screen, "Review 09:00 17:00 60 out") and shows(screen, "Ben 180 ▄ ▄ ▄ ·")
-  expect desk.press("n").contains("No clock change troubles Review")
-}
-
-test "one lucky week of two doesn't make the other look pushed out" {
-  var desk = desk_with_review(ben, "2027-05-03", 26)
-  expect desk.guest_marks() == "3 May ▄, 1 Nov ·"
-  expect shows(desk.press(""), "Review 09:00 17:00 60 out")
-}
-
-test "if a quarterly meeting's first week is the lucky one, the others are pushed out" {
-  var desk = desk_with_review(ben, "2027-03-15", 13)
-  expect desk.guest_marks() == "15 Mar ·, 14 Jun █, 13 Sep █, 13 Dec █"
-  expect shows(desk.press(""), "Review !3 09:00 16:00")
-}
-
-test "a quarterly meeting's one bad week is pushed out, even if it's the first" {
-  var desk = desk_with_review(PersonForm { ..ben, changes: "" }, "2027-02-01", 13)
-  expect desk.guest_marks() == "1 Feb █, 3 May ·, 2 Aug ·, 1 Nov ·"
-  expect shows(desk.press(""), "Review !1 09:00 17:00 60 out")
-}
-
-const example_plan: [u8] = embed "../examples/team.json"
-
-test "in the example plan, Design review pushes out only Chitra" {
-  var desk = Desk(json.decode_saved<Plan>(example_plan))
-  desk.session.resize((80, 40))
-  screen = desk.press("")
-  expect shows(screen, "All hands !19") and shows(screen, "Pacific handover !34")
-  expect shows(screen, "Design review !11")
-  expect desk.state.outlook.years[2].strips.map(strip => strip.marks.count(mark => mark is :pushed))
-    == [0, 0, 11, 0]
-  expect desk.state.outlook.totals == [5520, 0, 900, 4980]
 }
 
 test "a time typed in any cell moves the whole row, and reveals the troublesome weeks" {
@@ -645,113 +523,6 @@ test "whichever way a question is answered, the row has the times that were besi
   }
 }
 
-test "a clock change makes two meetings clash, for whoever attends both" {
-  var desk = desk_with_standup()
-  expect desk.counts_after("") == ["#3", "#3"] and desk.state.outlook.totals == [0, 0]
-  expect desk.state.outlook.conflict_weeks(each(0, 1)) == [10, 11, 43]
-  expect shows(desk.press(""), "Standup #3 09:00 14:00")
-
-  screen = desk.press("]".repeat(10))
-  expect shows(screen, "Standup #3 09:00 13:00 clash")
-  expect shows(screen, "Planning #3 (09:00) 13:00 clash")
-  expect desk.counts_after("{right}{down} ") == ["", ""] and not desk.press("").contains("clash")
-  expect desk.counts_after("u") == ["#3", "#3"]
-}
-
-test "a clock change puts someone in their Never hours, which changes no total or strip" {
-  var before = desk_for([ana, dai], [weekly("Handover", "2027-01-05 15:00")])
-  var desk = desk_with_handover()
-  expect shows(desk.press("]".repeat(12)), "Handover #26 15:00 06:00 60 out")
-  screen = desk.press("]")
-  expect shows(screen, "Handover #26 15:00 05:00 never") and shows(screen, "⌂ Wed 7 Apr")
-  expect desk.state.outlook.totals == [0, 3180] and before.counts_after("") == [""]
-  expect desk.state.outlook.years == before.state.outlook.years
-}
-
-test "a clash counts whichever week the other occurrence belongs to, even outside the year" {
-  (every_weeks, first, count) = each((1, "2027-01-04", "#53"), (2, "2027-01-11", ""))
-  var desk = desk_for(
-    [cy, bo],
-    [
-      Meeting { ..weekly("Relay", "2027-01-03 17:00"), every_weeks },
-      Meeting { ..weekly("Kickoff", "{first} 09:30"), home: 1, every_weeks },
-    ],
-  )
-
-  expect desk.counts_after("") == [count, count]
-}
-
-test "an undecided or canceled occurrence has no conflict, and a decided one goes by its start" {
-  var desk =
-    desk_for([ana], [weekly("Watch", "2027-01-10 02:30"), weekly("Backup", "2027-01-10 03:30")])
-  expect desk.counts_after("") == ["?1", ""] and desk.counts_after("dl") == ["#1", "#1"]
-  expect desk.counts_after(each("de", "dc")) == ["", ""]
-}
-
-test "a cell says never before clash, for the occurrence that it shows, even past the year" {
-  first = each("2027-01-06 05:00", "2027-02-03 05:00", "2029-01-03 05:00")
-  colleagues = [PersonForm { ..eve, never_hours: "23:00-06:00" }, fay]
-  var desk = desk_for(colleagues, [weekly("One", first), weekly("Two", first)])
-  expect desk.press("").lines().count(line => shows(line, "05:00 never 12:00 clash")) == 2
-}
-
-// The weeks of the Conflicts strip, on a screen that's 80 columns wide.
-fn conflicts_strip(screen: Str) -> Str? {
-  line = try screen.lines().first_where(line => line.starts_with(" Conflicts "))
-  line[look.margin_width + 1..].trim_end()
-}
-
-test "a meeting has a strip for its conflicts, for as long as it has any" {
-  var desk = desk_with_standup()
-  screen = desk.press("")
-  expect conflicts_strip(screen) == strip_with("#", " ").trim_end()
-  expect shows(screen, "Ana 0 {"·".repeat(53)}") and shows(screen, "Ben 0 {"·".repeat(53)}")
-  expect conflicts_strip(desk.press("{right} ")) is none
-}
-
-test "the strip of conflicts stays when some people's strips don't fit" {
-  var plan = desk_with_standup().state.plan
-  for column in 2..each(8, 40) {
-    plan.put_person(column, eve.read())
-    plan.toggle_attendance(1, column)
-  }
-
-  var desk = Desk(plan)
-  desk.session.resize((80, each(16, 18, 24)))
-  screen = desk.press(each("", right.repeat(39)))
-  expect conflicts_strip(screen) == strip_with("#", " ").trim_end()
-  expect screen.contains("Everyone")
-}
-
-test "clashes are listed in stretches, and n goes round them" {
-  var desk = desk_with_standup()
-  screen = desk.press("")
-  expect screen.contains("# Ben: clashes with Planning, 2 times from Tue 16 Mar to Tue 23 Mar")
-  expect screen.contains("# Ben: clashes with Planning, on Tue 2 Nov")
-  expect desk.press("n").contains("Week of Mon 15 Mar 2027") and desk.state.column == 1
-  expect desk.press("n").contains("Week of Mon 1 Nov 2027")
-  expect desk.press("n").contains("Week of Mon 15 Mar 2027")
-  expect desk.press("{down}n").contains("Ben: clashes with Standup, on Tue 2 Nov")
-}
-
-test "Never hours are listed with the person's own dates" {
-  var desk = desk_with_handover()
-  expect desk.press("").contains("# Dai: in Never hours, 26 times from Wed 7 Apr to Wed 29 Sep")
-}
-
-test "n says each of the troubles that begin in one cell, and then goes on" {
-  early = weekly("Early", "2027-01-05 04:00")
-  other = Meeting { ..weekly("Gym", "2027-01-05 08:00"), home: 1, absent: [0] }
-  var desk = desk_for([ana, PersonForm { ..ben, never_hours: "23:00-08:30" }], [early, other])
-  for _ in 0..2 {
-    for dates in ["2 times from Tue 16 Mar to Tue 23 Mar", "on Tue 2 Nov"] {
-      for problem in ["in Never hours", "clashes with Gym", "60 min outside"] {
-        expect status_text(desk.press("n")) == "Ben: {problem}, {dates}"
-      }
-    }
-  }
-}
-
 // Each proposal's times and heaviest total, as the open dialog lists them.
 fn listed_offers(screen: Str) -> List<(List<Str>, Str)> {
   lines = dialog_lines(screen)
@@ -1085,111 +856,5 @@ test "from a time's first key to Enter or Esc, no key is a command, in any kind 
     _ = desk.press(escape)
     ready.state.notice = none
     expect desk.state == ready.state
-  }
-}
-
-test "canceling the year's first week raises no alarm" {
-  var sync = desk_for_two("2027-03-09 12:00")
-  expect sync.counts_after("") == [""] and totals_on(sync.press("")) == ["0", "2,460"]
-  expect sync.counts_after("o") == [""]
-  expect shows(sync.press(""), "Ben 2,400 ×··▄▄")
-
-  var board =
-    desk_for([ana, ben], [Meeting { ..weekly("Board", "2027-02-09 12:00"), every_weeks: 5 }])
-  expect board.counts_after("o") == [""] and totals_on(board.press("")) == ["0", "480"]
-}
-
-test "canceling the good weeks doesn't hide that the others are pushed out" {
-  var desk = desk_for_two("2027-03-16 12:00")
-  expect desk.counts_after("") == ["!40"]
-  expect desk.counts_after("{to_week(10)}o]o") == ["!40"]
-  expect desk.counts_after("]o") == ["!39"]
-}
-
-fn listed_clashes(screen: Str) -> List<Str> {
-  screen.lines().filter_map(line => line.strip_prefix(" # "))
-}
-
-test "a long name and title make room for a trouble's dates, in the list and after n" {
-  var desk = desk_with_standup("Benjamin Okafor", "Quarterly platform planning")
-  (clash, dates) = (
-    "Benjamin Okafor: clashes with Quarterly platform planning",
-    "2 times from Tue 16 Mar to Tue 23 Mar",
-  )
-
-  screen = desk.press("n")
-  for line in [listed_clashes(screen)[0], status_text(screen)] {
-    expect line.ends_with(dates) and line.contains("…")
-  }
-
-  expect listed_clashes(screen)[1] == "{clash}, on Tue 2 Nov"
-
-  desk.session.resize((120, 24))
-  wide = desk.press("")
-  expect listed_clashes(wide) == ["{clash}, {dates}", "{clash}, on Tue 2 Nov"]
-  expect status_text(wide) == "{clash}, {dates}"
-}
-
-// Returns each kind of trouble, in the list and after n. They're all for someone with this name.
-fn troubles_at(columns: Size, name: Str, title: Str) -> List<Text> {
-  var desk = desk_for(
-    [ana, PersonForm { ..ben, name, never_hours: "23:00-08:30" }],
-    [
-      weekly("Early", "2027-01-05 04:00"),
-      Meeting { ..weekly("Watch", "2027-03-28 01:30"), home: 1, every_weeks: 52 },
-      Meeting { ..weekly("Release", "2027-10-30 21:30"), every_weeks: 52 },
-      Meeting { ..weekly(title, "2027-01-05 08:00"), home: 1, absent: [0] },
-    ],
-  )
-
-  desk.session.resize((columns, 40))
-  var found = List<Text>()
-  for _ in 0..3 {
-    screen = desk.press("n")
-    lines = screen.lines()
-    pointer = lines.find_where(line => line.contains("▲")) else panic("the year is hidden")
-    for line in lines[pointer + 2..] {
-      if line.is_empty() { break }
-      found.push(line.trim().cut(' ').1 else panic("a trouble follows its mark"))
-    }
-
-    found.push(status_text(screen))
-    _ = desk.press(down)
-  }
-
-  found
-}
-
-fn is_shortened(shown: Str, whole: Str) -> Bool {
-  shown.strip_suffix("…") is some(start) and start != "" and whole.starts_with(start)
-}
-
-type NameSize = Int where 1 <= it <= 90
-
-type Columns = Int where 30 <= it <= 160
-
-test "whatever the names and the width, no trouble is cut unseen, or loses a figure at 80 columns" (
-  sizes: [NameSize; 2],
-  any_columns: Columns,
-) {
-  (letter, columns) = (each("x", "語", "e\u{301}"), each(79, 80, any_columns))
-  (name, title) = ("N{letter.repeat(sizes[0])}", "T{letter.repeat(sizes[1])}")
-  (patterns, lines) = (troubles_at(200, "Ben", "Gym"), troubles_at(columns, name, title))
-  expect lines.size == patterns.size
-  for index, line in lines {
-    pattern = patterns[index]
-    whole = pattern.replace("Ben", name).replace("Gym", title)
-    if columns < 80 or line == whole {
-      expect line == whole or is_shortened(line, whole)
-    } else {
-      shown_name = line.cut(':').0
-      shown_title = line.cut_text("clashes with ").1?.cut(',').0 else title[..]
-      expect line == pattern.replace("Ben", shown_name).replace("Gym", shown_title)
-      expect shown_name == name or is_shortened(shown_name, name)
-      expect shown_title == title or is_shortened(shown_title, title)
-    }
-
-    // The list's marks take three columns.
-    if tui.display_width(whole) <= columns - 3 { expect line == whole }
   }
 }

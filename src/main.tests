@@ -33,6 +33,20 @@ fn main_beside_a_rival() -> u8 {
   code
 }
 
+// Runs main, which has to succeed, and returns what was on the screen after this long.
+fn screen_after(wait: Duration) -> Text {
+  Stdout.out.clear()
+  (code, drawn) = tasks.all(main, () => {
+    _ = tasks.sleep(wait)
+    copy Stdout.out
+  })
+
+  expect code == 0
+  var screen = tui.Pane.new(80, 24, 0)
+  _ = screen.push(drawn)
+  screen.frame(0).text()
+}
+
 test "q quits, and the terminal is put back" {
   // If the q were lost, the program would rightly keep running.
   run_as_written()
@@ -68,6 +82,18 @@ test "the plan is there at the next start" {
   expect main() == 0
   Stdin.after(1s, person_form("c", name: "Finn", offset: "-3") + "q")
   expect main() == 0 and saved_names() == ["Eve", "Finn"]
+}
+
+test "a plan is kept in the file that's named, and not in meetings.json" {
+  run_as_written()
+  Env.arguments = ["team.json"]
+  Stdin.after(1s, "{add_eve}q")
+  expect screen_after(500ms).contains("Press c to add a colleague")
+  expect Fs.files.has("team.json") and not Fs.files.has("meetings.json")
+
+  Stdin.after(1s, "q")
+  screen = screen_after(500ms)
+  expect screen.contains("Eve") and screen.contains("UTC+2")
 }
 
 test "Never hours are there at the next start" {
@@ -126,14 +152,7 @@ test "the new week is drawn without waiting for another key" {
   run_as_written()
   Stdin.after(1s, add_sam)
   Stdin.after(2s, "q")
-  var screen = tui.Pane.new(80, 24, 0)
-  (_, drawn) = tasks.all(main, () => {
-    _ = tasks.sleep(1100ms)
-    copy Stdout.out
-  })
-
-  _ = screen.push(drawn)
-  expect screen.frame(0).text().contains("Week of Mon 22 Feb 2027")
+  expect screen_after(1100ms).contains("Week of Mon 22 Feb 2027")
 }
 
 test "whichever edit changes the first colleague's clock, the year follows at once" {

@@ -5,11 +5,15 @@ pub const down = "\x1b[B"
 pub const left = "\x1b[D"
 pub const right = "\x1b[C"
 pub const home_key = "\x1b[H"
+pub const page_up = "\x1b[5~"
 pub const page_down = "\x1b[6~"
 pub const escape = "\x1b"
 
 // Ctrl-U, which empties a form's field.
 pub const clear = "\x15"
+
+// What a terminal sends when this text is pasted.
+pub fn paste(text: Str) -> Text { "\x1b[200~{text}\x1b[201~" }
 
 // Goes to this week of the coming year, counting from 0.
 pub fn to_week(week: Size) -> Text { home_key + "]".repeat(week) }

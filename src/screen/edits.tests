@@ -3,8 +3,8 @@ import ../helpers { team_with, weekly }
 import ../outlook
 import ../plans { Plan }
 import ./desks { Desk }
-import ./reading { shows }
-import ./samples { desk_with_sync }
+import ./reading { shows, status_text }
+import ./samples { desk_for_two, desk_with_sync }
 import /test/keys { down, escape, left, meeting_form, page_down, person_form, right, up }
 
 // Each is a key or a short run of keys, so that a random list of them gets into every dialog.
@@ -60,6 +60,31 @@ test "removals can be undone, one at a time" {
   expect shows(desk.press("uu"), "Ana Ben") and desk.state.plan.people.size == 2
   expect desk.press("uuuu").contains("nothing to undo")
   expect desk.state.plan == desk_with_sync().state.plan
+}
+
+test "h at home and d with no question say so, and neither is an edit" {
+  var desk = desk_for_two("2027-01-05 10:00")
+  expect status_text(desk.press("{left}h")) == "Sync is already on this clock."
+  expect status_text(desk.press("d"))
+    == "No meeting's time is skipped or repeated in the coming year."
+  expect status_text(desk.press("u")) == "There's nothing to undo."
+}
+
+test "Space, x and u each say what they did, and Esc removes nothing" {
+  var desk = desk_for_two("2027-01-05 10:00")
+  plan = desk.state.plan
+  expect status_text(desk.press("  ")) == "Ben attends Sync."
+
+  offer = desk.press("x")
+  expect offer.contains("The meeting Sync") and offer.contains("The colleague Ben")
+  _ = desk.press(escape)
+  expect desk.state.plan == plan and desk.state.mode is :table
+
+  expect status_text(desk.press("xc")) == "Removed Ben. Press u to undo."
+  expect status_text(desk.press("u")) == "Undone."
+  screen = desk.press("xm")
+  expect screen.contains("Removed Sync. Press u to undo.")
+  expect screen.contains("Press m to add a recurring meeting.")
 }
 
 test "whatever is pressed, the year matches the plan, and undo leads back" (choices: List<u8>) {

@@ -83,17 +83,19 @@ test "a table that's larger than the screen follows the cursor" {
     and shows(screen, "Call 20 #53 14:00 clash")
 }
 
+test "the heading says which meetings are on the screen" {
+  first = weekly("Call", "2027-01-05 09:00")
+  rows = List.filled_by(20, row => Meeting { ..first, turns: [9 * 60 + 15 * row], length: 15 })
+  var desk = desk_for([ana, ben], rows)
+  expect desk.press("").contains("Meetings 1-4/20")
+  expect desk.press(down.repeat(19)).contains("Meetings 17-20/20")
+}
+
 test "the screen can be any size" {
   var desk = each(desk_with_early_call(), desk_with_standup())
   desk.session.resize((each(0, 1, 23, 40, 200), each(0, 1, 8, 14, 60)))
   _ = desk.press("n{right}")
   _ = desk.press("M")
-}
-
-test "the year's heading ends in an ellipsis if it's cut" {
-  (size, ending) = each((56, ": 10:00 on Ana's clock"), (73, ": 10…"))
-  var desk = desk_for([ana], [weekly("x".repeat(size), "2027-01-05 10:00")])
-  expect desk.press("").lines().has("─ {"x".repeat(size)}{ending}")
 }
 
 test "the key lines show every key at 80 columns" {

@@ -9,7 +9,7 @@ import ./samples {
   MiddleWeek, ana, ben, desk_between, desk_for_two, desk_with_answer, desk_with_early_call,
   desk_with_relay, desk_with_sync,
 }
-import /test/keys { escape, home_key, left, person_form, right, to_week, up }
+import /test/keys { escape, home_key, left, paste, person_form, right, to_week, up }
 
 // Enter, and each key that a time can begin with, apart from Monday's.
 fn first_keys() -> List<Text> {
@@ -94,6 +94,18 @@ test "a time can be typed in any cell of an undecided row" {
 test "a time can still be typed in a week that an answer canceled" {
   var desk = desk_with_answer()
   expect shows(desk.press("{to_week(9)}10\r"), "Release 10:00")
+}
+
+test "a paste goes only into typing that's open, and its line break isn't Enter" {
+  var desk = desk_for_two("2027-01-05 10:00")
+  before = desk.state
+  _ = desk.press(paste("Tue 14:00"))
+  expect desk.state == before
+
+  expect shows(desk.press("\r" + paste(" Wed 14:00\n")), "Sync 10:00 Wed 14:00")
+  expect desk.state.mode == :typing("Wed 14:00") and desk.state.plan == before.plan
+  _ = desk.press("\r")
+  expect desk.state.plan.meetings == [weekly("Sync", "2027-01-06 09:00")]
 }
 
 test "a time that begins with a weekday needs no Enter first, unless that's Monday" {

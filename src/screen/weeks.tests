@@ -3,13 +3,23 @@ import ../helpers { at, person, plan_of, weekly }
 import ../meetings { Meeting }
 import ./desks { Desk }
 import ./reading { shows }
-import ./samples { desk_with_sync }
+import ./samples { desk_for_two, desk_with_sync }
+import /test/keys { home_key, page_down, page_up }
 
 test "the brackets step through the weeks of the coming year" {
   var desk = desk_with_sync()
   expect desk.press("").contains("Week of Mon 4 Jan 2027 (1 of 53)")
   expect desk.press("[]]][").contains("Week of Mon 18 Jan 2027 (3 of 53)")
   expect desk.press("]".repeat(60)).contains("Week of Mon 3 Jan 2028 (53 of 53)")
+}
+
+test "Page Up and Page Down go four weeks, and stop at the ends of the year" {
+  var desk = desk_for_two("2027-01-05 10:00")
+  expect desk.press(page_down.repeat(2)).contains("Week of Mon 1 Mar 2027 (9 of 53)")
+  expect desk.press(page_up).contains("Week of Mon 1 Feb 2027 (5 of 53)")
+  expect desk.press(page_down.repeat(14)).contains("(53 of 53)")
+  expect desk.press(page_up).contains("Week of Mon 6 Dec 2027 (49 of 53)")
+  expect desk.press(home_key + page_up).contains("(1 of 53)")
 }
 
 test "the year moves on when Monday comes for the first colleague" {

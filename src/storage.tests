@@ -52,6 +52,11 @@ test "the example that README.md starts with can be read" {
   expect decode(example)?.people.size == 4
 }
 
+test "working hours are saved as a start, an end and days, side by side" {
+  text = encode(team_with([])).words().list().join("")
+  expect text.contains(`"hours":{"start":540,"end":1020,"days":["monday",`)
+}
+
 test "a plan that was saved before there were Never hours loads with none" {
   hours = `{"start": 540, "end": 1020, "days": ["monday"]}`
   eve = "\{\"name\": \"Eve\", \"hours\": {hours}, \"zone\": {`{"first_offset": 0, "changes": []}`}}"

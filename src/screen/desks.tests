@@ -1,5 +1,6 @@
 // Runs the view with no terminal, for the tests in this folder.
 import extra/term_ui as ui
+import extra/tui
 import ../app { App }
 import ../calendar
 import ../forms { PersonForm }
@@ -20,12 +21,15 @@ pub fn desk_for(colleagues: [PersonForm], rows: [Meeting]) -> Desk {
   Desk(plan_of(colleagues.map(form => form.read()), rows))
 }
 
-// Returns the text on the screen after these keys are typed.
-pub fn Desk.press(edit self, keys: Str) -> Text {
+// Returns the screen, with its colors, after these keys are typed.
+pub fn Desk.frame_after(edit self, keys: Str) -> tui.Frame {
   @session.send_keys(keys)
   edit state = @state
-  @session.render((edit provider) => with ui.View = edit provider { view.show(edit state) }).text()
+  @session.render((edit provider) => with ui.View = edit provider { view.show(edit state) })
 }
+
+// The same for just its text.
+pub fn Desk.press(edit self, keys: Str) -> Text { @frame_after(keys).text() }
 
 pub fn Desk.shown_start(self) -> meetings.Start {
   @state.shown_occurrence(@state.plan.meetings[0]).start

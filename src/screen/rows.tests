@@ -1,10 +1,8 @@
 // Which occurrence a row shows, when it's held in one week and listed in another or not at all.
-import extra/term_ui as ui
 import ../calendar
 import ../helpers { team_with, weekly }
 import ../look
 import ../meetings { Meeting }
-import ../view
 import ./desks { Desk, desk_for }
 import ./reading { dialog_line, shows, totals_on }
 import ./samples { desk_with_rota, eve }
@@ -62,9 +60,7 @@ test "the cursor follows a call that's typed back across the weekend" {
 test "a cell that's pushed out is red where its call is listed, and where it's held" {
   var desk = desk_with_rota("2027-02-26", "17:00, Mon 12:00", 2)
   expect shows(desk.press(to_week(each(13, 14))), "Mon 12 Apr ⌂")
-  edit state = desk.state
-  frame =
-    desk.session.render((edit provider) => with ui.View = edit provider { view.show(edit state) })
+  frame = desk.frame_after("")
   expect frame.runs()[5].any(run => run.text.contains("17:00 60 out") and run.style == look.error)
 }
 

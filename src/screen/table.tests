@@ -1,12 +1,14 @@
 // What the table's cells and counts say, and how the screen fits its terminal.
+import extra/tui { Style }
 import ../forms { PersonForm }
 import ../helpers { person, team_with, weekly }
+import ../look
 import ../meetings { Meeting }
 import ../people
 import ./desks { Desk, desk_for }
 import ./reading { shows }
 import ./samples { ana, ben, desk_with_early_call, desk_with_standup, desk_with_sync, eve, fay }
-import /test/keys { down, person_form, right }
+import /test/keys { down, left, person_form, right, to_week }
 
 type Width = Int where 40 <= it <= 120
 
@@ -17,6 +19,23 @@ test "a row has each colleague's time and date" {
   expect shows(january, "60 min/week Tue 5 Jan ⌂ Tue 5 Jan Tue 5 Jan Wed 6 Jan")
   expect shows(desk.press("]".repeat(9)), "UTC-5→-4 UTC+0 UTC+5:30 UTC+11")
   expect shows(desk.press("]"), "Sync 11:00 15:00 20:30 60 out 02:00 60 out")
+}
+
+test "a cell is red if it's pushed out or in conflict, and yellow if it's just outside hours" {
+  // Ben is pushed out on 16 March, but a row that shows that call early is dim, and not red.
+  early = Meeting { ..weekly("Early", "2027-01-05 04:00"), every_weeks: 2 }
+  var desk = desk_for([ana, ben], [early])
+  (keys, text, style) = each(
+    ("", "09:00", look.plain),
+    ("", "04:00 60 out", Style { ..look.outside, reverse: true }),
+    (to_week(9), "08:00 60 out", Style { ..look.outside, dim: true }),
+    (to_week(10), "08:00 60 out", look.error),
+    (to_week(10) + "o", "canceled", look.muted),
+    (to_week(10) + "{right} {left}", "(08:00)", look.muted),
+    (person_form("C", never_hours: "23:00-06:00") + right, "04:00 never", look.conflict),
+  )
+
+  expect desk.frame_after(keys).runs()[5].any(run => run.text.contains(text) and run.style == style)
 }
 
 test "a cell that has no room for its minutes outside still says that it's out" {

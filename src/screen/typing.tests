@@ -1,6 +1,7 @@
 // Typing a time in a cell, and that none of its keys is taken for a command.
 import extra/term_ui as ui
 import ../calendar
+import ../forms { PersonForm }
 import ../helpers { Place, team_with, weekly }
 import ../meetings { Meeting }
 import ./desks { Desk, desk_for }
@@ -89,6 +90,14 @@ test "a time can be typed in any cell of an undecided row" {
   var desk = Desk(team_with([weekly("Release", "2027-03-14 02:30")]))
   expect shows(desk.press(each("10\r", "{right}14\r")), "Release 10:00 60 out 14:00 60 out")
   expect desk.state.plan.meetings == [weekly("Release", "2027-03-14 10:00")]
+}
+
+test "in a row with no start, a typed time is on the date that the later choice would give" {
+  // Ana's skipped 02:30 would be 23:30 on Saturday for Cy, or else 00:30 on Sunday.
+  colleagues = [ana, PersonForm { name: "Cy", offset: "-7" }]
+  var desk = desk_for(colleagues, [weekly("Watch", "2027-03-14 02:30")])
+  _ = desk.press("{each("", "dc")}{right}10\r")
+  expect desk.state.plan.meetings == [weekly("Watch", "2027-03-14 13:00")]
 }
 
 test "a time can still be typed in a week that an answer canceled" {

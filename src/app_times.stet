@@ -162,7 +162,7 @@ fn App.retime(edit self, changed: Meeting?) {
 fn App.commit_retimed(edit self, take meeting: Meeting) {
   (number, monday) = (@selected_number(), @selected_monday())
   if meeting.number_shown(monday) != number or meeting.timing_in(monday) is :later {
-    @move_week((calendar.monday_of(meeting.scheduled_day(number)) - monday) / 7)
+    @move_week((calendar.monday_of(meeting.listed_day(number)) - monday) / 7)
   }
 
   @commit_meeting(meeting)
@@ -207,8 +207,8 @@ pub fn App.open_question(edit self) {
     shown.doubt is not none and not @shows_called_off() and @outlook.undecided_count() == 0
   if shown.start is not :undecided and not can_change {
     questions = @outlook.doubtful_weeks().filter(((row, week)) => {
-      @outlook.years[row].occurrences[week] is some(held)
-        and not @plan.meetings[row].is_called_off(held.number)
+      @outlook.years[row].occurrences[week] is some(listed)
+        and not @plan.meetings[row].is_called_off(listed.number)
     })
 
     (@row, @week) = questions.min_by(((row, week)) => {

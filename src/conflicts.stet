@@ -28,7 +28,7 @@ pub fn find(plan: Plan, row: Size, occurrences: [Occurrence?]) -> List<Conflicts
   meeting = plan.meetings[row]
   rivals = rivals_of(plan, row, meeting)
   occurrences.map(occurrence => {
-    if occurrence is some(held) and held.start is :at(start) {
+    if occurrence?.start is some(:at(start)) {
       found = Conflicts.at(plan, meeting, rivals, start)
       proof empty_means_none(found, plan, row, meeting, start)
       found
@@ -80,7 +80,7 @@ fn numbers_during(plan: Plan, meeting: Meeting, start: Instant, length: Length) 
   earliest = start - meeting.length + zones.min_offset
   latest = start + length + zones.max_offset
 
-  // A home time is within three days of its scheduled day.
+  // A home time is within three days of its listed day.
   first = meeting.first_number_from(calendar.day_of(earliest) - 3)
   end = meeting.first_number_from(calendar.day_of(latest) + 4)
   var found = List<Size>()
@@ -168,7 +168,8 @@ fn is_unfree(
   rivals.any(other => is_on_in_year(plan, plan.meetings[other], start, meeting.length, monday))
 }
 
-// Whether an occurrence that belongs to the year takes up any of the `length` minutes from `start`.
+// Whether an occurrence that's listed in the year takes up any of the `length` minutes from
+// `start`.
 fn is_on_in_year(
   plan: Plan,
   meeting: Meeting,
@@ -177,12 +178,12 @@ fn is_on_in_year(
   monday: Day,
 ) -> Bool {
   claim result == any number: Size {
-    belongs_to_year(meeting, number, monday) and takes_up(plan, meeting, number, start, length)
+    is_listed_in_year(meeting, number, monday) and takes_up(plan, meeting, number, start, length)
   }
 
   numbers_during(plan, meeting, start, length).any(number => is_in_year(meeting, number, monday))
 }
 
 fn is_in_year(meeting: Meeting, number: Size, monday: Day) -> Bool {
-  monday <= meeting.scheduled_day(number) < monday + 7 * weeks_shown
+  monday <= meeting.listed_day(number) < monday + 7 * weeks_shown
 }

@@ -66,9 +66,9 @@ test "every week has the conflicts that a slow model finds, and no others" (crow
   for row, meeting in plan.meetings {
     for week, occurrence in outlook.years[row].occurrences {
       expected = List.filled_by(plan.people.size, column => {
-        if occurrence is some(held)
-            and not meeting.called_off.has(held.number)
-            and held.start is :at(start) {
+        if occurrence is some(listed)
+            and not meeting.called_off.has(listed.number)
+            and listed.start is :at(start) {
           expected_causes(plan, row, start, column)
         } else {
           List<Cause>()

@@ -85,7 +85,7 @@ pub spec fn Conflicts.are_those_of(
   meeting: Meeting,
   occurrence: Occurrence?,
 ) -> Bool {
-  if occurrence is some(held) and held.start is :at(start) {
+  if occurrence?.start is some(:at(start)) {
     @are_those_at(plan, row, meeting, start)
       and @is_empty() != is_conflict(plan, row, meeting, start)
   } else {
@@ -103,7 +103,7 @@ proof fn empty_means_none(found: Conflicts, plan: Plan, row: Size, meeting: Meet
   claim found.is_empty() != is_conflict(plan, row, meeting, start)
 }
 
-pub spec fn belongs_to_year(meeting: Meeting, number: Size, monday: Day) -> Bool {
+pub spec fn is_listed_in_year(meeting: Meeting, number: Size, monday: Day) -> Bool {
   monday <= meeting.first_day + number * 7 * meeting.every_weeks < monday + 7 * weeks_shown
 }
 
@@ -117,7 +117,7 @@ spec fn disturbs(
   monday: Day,
 ) -> Bool {
   is_rival(plan, row, meeting, other) and any number: Size {
-    belongs_to_year(plan.meetings[other], number, monday)
+    is_listed_in_year(plan.meetings[other], number, monday)
       and takes_up(plan, plan.meetings[other], number, start, meeting.length)
   }
 }
@@ -125,7 +125,7 @@ spec fn disturbs(
 // Whether this occurrence has a conflict in the year, or causes one there.
 pub spec fn spoils(plan: Plan, row: Size, meeting: Meeting, number: Size, monday: Day) -> Bool {
   start = start_of(plan, meeting, number) else return false
-  (belongs_to_year(meeting, number, monday) and is_conflict(plan, row, meeting, start))
+  (is_listed_in_year(meeting, number, monday) and is_conflict(plan, row, meeting, start))
     or any other: Size { disturbs(plan, row, meeting, start, other, monday) }
 }
 
@@ -160,7 +160,7 @@ pub proof fn the_row_has_none(
   require row < plan.meetings.size,
     changed.people == plan.people,
     changed.meetings == plan.meetings.with_item_at(row, moved)
-  require are_free(plan, row, moved, monday), belongs_to_year(moved, number, monday)
+  require are_free(plan, row, moved, monday), is_listed_in_year(moved, number, monday)
   require start_of(plan, moved, number) == start
   claim not is_conflict(changed, row, moved, start)
 
@@ -182,7 +182,8 @@ pub proof fn others_gain_none(
     changed.people == plan.people,
     changed.meetings == plan.meetings.with_item_at(row, moved)
   require other != row, other < plan.meetings.size
-  require are_free(plan, row, moved, monday), belongs_to_year(plan.meetings[other], number, monday)
+  require are_free(plan, row, moved, monday),
+    is_listed_in_year(plan.meetings[other], number, monday)
   require start_of(plan, plan.meetings[other], number) == start
   claim not clashes_with(changed, other, plan.meetings[other], start, row)
   claim every third: Size {
@@ -193,12 +194,12 @@ pub proof fn others_gain_none(
   }
 
   // An occurrence of `moved` that overlapped this one would cause a conflict in the year.
-  prove every held: Size {
+  prove every own: Size {
     if is_rival(changed, other, plan.meetings[other], row) {
-      not takes_up(changed, moved, held, start, plan.meetings[other].length)
+      not takes_up(changed, moved, own, start, plan.meetings[other].length)
     }
   } by {
     // Its times are free, so none of its occurrences does that.
-    prove not spoils(plan, row, moved, held, monday)
+    prove not spoils(plan, row, moved, own, monday)
   }
 }

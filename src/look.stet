@@ -14,7 +14,7 @@ pub const undecided = Style { color: :magenta, bold: true }
 
 pub fn style_of(mark: Mark) -> Style {
   match mark {
-    :free | :canceled => muted
+    :no_meeting | :canceled => muted
     :inside => Style { color: :green }
     :outside | :repeated => outside
     :pushed => error

@@ -6,7 +6,7 @@ import ./zones { Doubt, Zone }
 // Weeks from one occurrence to the next.
 pub type Interval = Int where 1 <= it <= 52
 
-// A time on the home clock, in minutes from the start of an occurrence's scheduled day. One of a
+// A time on the home clock, in minutes from the start of an occurrence's listed day. One of a
 // meeting's alternating times may be on a nearby day, as when it was typed across the date line.
 pub type Turn = Int where -3 * minutes_per_day <= it < 4 * minutes_per_day
 
@@ -36,8 +36,8 @@ pub data Meeting {
 
 pub type Start = at(Instant) | undecided | canceled
 
-// `doubt` is set if a clock change skips or repeats the home time, even once that's been decided,
-// or if the occurrence is called off.
+// `doubt` is set exactly if a clock change skips or repeats the home time. It stays set once that's
+// been decided, or the occurrence has been called off.
 pub data Occurrence { number: Size, start: Start, doubt: Doubt? = none }
 
 pub fn Meeting.includes(self, person: Size) -> Bool { not @absent.has(person) }
@@ -48,7 +48,9 @@ pub fn Meeting.attendees(self, people_count: Size) -> List<Size> {
   List.filled_by(people_count, person => Size(person)).filter(person => @includes(person))
 }
 
-pub fn Meeting.scheduled_day(self, number: Size) -> Day { @first_day + number * 7 * @every_weeks }
+// The date that an occurrence would have at the meeting's first time. It's listed in that day's
+// week, and the strips, counts and totals go by that.
+pub fn Meeting.listed_day(self, number: Size) -> Day { @first_day + number * 7 * @every_weeks }
 
 pub fn Meeting.turn_of(self, number: Size) -> Size { number % @turns.size }
 
@@ -61,41 +63,42 @@ pub spec fn Meeting.due_time(self, number: Size) -> Int {
 pub fn Meeting.home_time(self, number: Size) -> LocalTime {
   claim result == @due_time(number)
 
-  calendar.midnight_of(@scheduled_day(number)) + @turns[@turn_of(number)]
+  calendar.midnight_of(@listed_day(number)) + @turns[@turn_of(number)]
 }
 
-// An occurrence's date at home, which for an alternating time may not be its scheduled day.
+// The date at home on which an occurrence is held, which for an alternating time may not be its
+// listed day.
 pub fn Meeting.home_day(self, number: Size) -> Day { calendar.day_of(@home_time(number)) }
 
 // The number of the occurrence whose home time is `local`, if there is one.
 pub fn Meeting.number_at(self, local: LocalTime) -> Size? {
   claim every other: Size { (result == other) == (@due_time(other) == local) }
 
-  // An occurrence is within three days of its scheduled day, so there's just one to try.
+  // An occurrence is within three days of its listed day, so there's just one to try.
   day = calendar.day_of(local)
   number = @first_number_from(day - 3)
   turn = @turns[@turn_of(number)]
-  if @scheduled_day(number) + calendar.day_of(turn) != day { return none }
+  if @listed_day(number) + calendar.day_of(turn) != day { return none }
   if calendar.clock_time_of(turn) == calendar.clock_time_of(local) { number } else { none }
 }
 
-// The number of the first occurrence that's scheduled on or after `day`.
+// The number of the first occurrence whose listed day is on or after `day`.
 pub fn Meeting.first_number_from(self, day: Day) -> Size {
-  claim @scheduled_day(result) >= day
-  claim result == 0 or @scheduled_day(result - 1) < day
+  claim @listed_day(result) >= day
+  claim result == 0 or @listed_day(result - 1) < day
 
   if day <= @first_day { 0 } else { (day - @first_day).ceil_div(7 * @every_weeks) }
 }
 
 // The number of the occurrence that's listed in the week from `monday`, if there is one. That goes
-// by its scheduled day, so its date at home may be in the week before or after.
+// by its listed day, so its date at home may be in the week before or after.
 pub fn Meeting.number_in_week(self, monday: Day) -> Size? {
   claim every other: Size {
     (result == other) == (monday <= @first_day + other * 7 * @every_weeks < monday + 7)
   }
 
   number = @first_number_from(monday)
-  if @scheduled_day(number) < monday + 7 { number } else { none }
+  if @listed_day(number) < monday + 7 { number } else { none }
 }
 
 // How many weeks an occurrence's date at home is after the week from `monday`.
@@ -141,7 +144,7 @@ pub fn Meeting.timing_in(self, monday: Day) -> Timing {
   if day < monday { :last_week } else { :next_week }
 }
 
-// Returns the meeting with these times, which count from the start of its scheduled days as they
+// Returns the meeting with these times, which count from the start of its listed days as they
 // are now. Those days then move to wherever the first time falls. Returns none if another time is
 // more than three days from that, or if the first day isn't supported.
 pub fn Meeting.with_times(self, times: [Int]) -> Meeting? {

@@ -8,9 +8,9 @@ import ./plans { Plan }
 
 // How one week goes for one person, from the least to the most in need of attention. Someone is
 // `pushed` if they have more minutes outside than is ordinary at the same home time, which only a
-// clock change can cause.
+// clock change can cause. Someone who's excused has `no_meeting` in every week.
 pub table Mark | symbol: Str | meaning: Str                   | is_trouble: Bool {
-  free         | " "         | "no meeting"                   | false
+  no_meeting   | " "         | "no meeting"                   | false
   inside       | "·"         | "in hours"                     | false
   canceled     | "×"         | "canceled"                     | false
   outside      | "▄"         | "outside hours"                | false
@@ -32,19 +32,19 @@ pub data MeetingYear { occurrences: List<Occurrence?>, strips: List<Strip> }
 pub data Outlook { years: List<MeetingYear>, totals: List<Int>, conflicts: List<List<Conflicts>> }
 
 // The meeting's occurrence that's listed in the week that begins on `monday`.
-pub spec fn held_in(plan: Plan, meeting: Meeting, monday: Day) -> Occurrence? {
+pub spec fn listed_in(plan: Plan, meeting: Meeting, monday: Day) -> Occurrence? {
   number = try meeting.number_in_week(monday)
   meeting.occurrence(number, plan.people[meeting.home].zone)
 }
 
 spec fn is_undecided(plan: Plan, meeting: Meeting, monday: Day) -> Bool {
-  held_in(plan, meeting, monday) is some(held) and held.start is :undecided
+  listed_in(plan, meeting, monday) is some(listed) and listed.start is :undecided
 }
 
 // The minutes that a person spends outside their hours in one week of a meeting.
 pub spec fn weekly_burden(plan: Plan, meeting: Meeting, column: Size, monday: Day) -> Int {
-  if held_in(plan, meeting, monday) is some(held)
-      and held.start is :at(start)
+  if listed_in(plan, meeting, monday) is some(listed)
+      and listed.start is :at(start)
       and not meeting.absent.has(column) {
     plan.people[column].minutes_outside(start, meeting.length)
   } else {
@@ -54,9 +54,9 @@ pub spec fn weekly_burden(plan: Plan, meeting: Meeting, column: Size, monday: Da
 
 // Whether a week has this home time, and that's neither skipped nor repeated.
 spec fn is_at(time: Int, meeting: Meeting, occurrence: Occurrence?) -> Bool {
-  occurrence is some(held)
-    and held.doubt is none
-    and meeting.turns[held.number % meeting.turns.size] == time
+  occurrence is some(listed)
+    and listed.doubt is none
+    and meeting.turns[listed.number % meeting.turns.size] == time
 }
 
 // Whether `minutes` is more than the first of `others`, or more than at least two of them that make
@@ -69,8 +69,8 @@ spec fn is_unusual(minutes: Int, others: [Int]) -> Bool {
 // A week is pushed exactly when it's unusual for its home time. So one that's worse than the first
 // always is, and a few lucky weeks later on can't put the blame on the ordinary ones.
 spec fn is_pushed(meeting: Meeting, occurrences: [Occurrence?], minutes: [Int], week: Int) -> Bool {
-  held = occurrences[week] else return false
-  time = meeting.turns[held.number % meeting.turns.size]
+  listed = occurrences[week] else return false
+  time = meeting.turns[listed.number % meeting.turns.size]
   peers = range_list(0, occurrences.size).filter(peer => is_at(time, meeting, occurrences[peer]))
   is_unusual(minutes[week], peers.map(peer => minutes[peer]))
 }
@@ -87,8 +87,8 @@ pub proof fn blame_is_fair(
   lucky: Week,
 ) {
   require occurrences.size == weeks_shown, minutes.size == weeks_shown
-  require occurrences[week] is some(held)
-    and meeting.turns[held.number % meeting.turns.size] == time
+  require occurrences[week] is some(listed)
+    and meeting.turns[listed.number % meeting.turns.size] == time
   require is_at(time, meeting, occurrences[first])
   require every earlier in 0..first { not is_at(time, meeting, occurrences[earlier]) }
 
@@ -117,12 +117,12 @@ pub proof fn blame_is_fair(
 
 // The mark for someone who attends, in a week that doesn't push them out.
 spec fn plain_mark(person: Person, occurrence: Occurrence?, minutes: Int) -> Mark {
-  held = occurrence else return :free
-  match held.start {
+  listed = occurrence else return :no_meeting
+  match listed.start {
     :undecided => :undecided
     :canceled => :canceled
     :at(start)
-      if held.doubt is none and person.zone.read(person.zone.local_at(start)) is :doubtful(_) =>
+      if listed.doubt is none and person.zone.read(person.zone.local_at(start)) is :doubtful(_) =>
         :repeated
     :at(_) => if minutes > 0 { :outside } else { :inside }
   }
@@ -233,7 +233,7 @@ pub fn Outlook.conflict_weeks(self, row: Size) -> List<Week> {
 
 pub fn MeetingYear.of(plan: Plan, meeting: Meeting, monday: Day) -> MeetingYear {
   claim result.occurrences.size == weeks_shown and every week, occurrence in result.occurrences {
-    occurrence == held_in(plan, meeting, monday + 7 * week)
+    occurrence == listed_in(plan, meeting, monday + 7 * week)
   }
 
   claim result.strips.size == plan.people.size and every column, strip in result.strips {
@@ -249,7 +249,7 @@ pub fn MeetingYear.of(plan: Plan, meeting: Meeting, monday: Day) -> MeetingYear 
     strip.marks.size == weeks_shown and every week, mark in strip.marks {
       mark
         == if meeting.absent.has(column) {
-          :free
+          :no_meeting
         } else if result.occurrences[week]?.start == :canceled {
           :canceled
         } else if is_pushed(restored, planned.occurrences, planned.strips[column].minutes, week) {
@@ -292,7 +292,7 @@ pub fn MeetingYear.of(plan: Plan, meeting: Meeting, monday: Day) -> MeetingYear 
 fn MeetingYear.as_planned(plan: Plan, meeting: Meeting, monday: Day) -> MeetingYear {
   require meeting.called_off.is_empty()
   claim every week, occurrence in result.occurrences {
-    occurrence == held_in(plan, meeting, monday + 7 * week)
+    occurrence == listed_in(plan, meeting, monday + 7 * week)
   }
 
   claim result.strips.size == plan.people.size and every column, strip in result.strips {
@@ -310,8 +310,9 @@ fn MeetingYear.as_planned(plan: Plan, meeting: Meeting, monday: Day) -> MeetingY
 }
 
 fn occurrences_of(plan: Plan, meeting: Meeting, monday: Day) -> List<Occurrence?> {
-  claim result.size == weeks_shown
-    and every week, occurrence in result { occurrence == held_in(plan, meeting, monday + 7 * week) }
+  claim result.size == weeks_shown and every week, occurrence in result {
+    occurrence == listed_in(plan, meeting, monday + 7 * week)
+  }
 
   List.filled_by(weeks_shown, week => {
     meeting.number_in_week(monday + 7 * week).map(number => plan.occurrence(meeting, number))
@@ -324,7 +325,7 @@ fn Strip.with_cancellations(self, occurrences: [Occurrence?]) -> Strip {
   claim every week in 0..weeks_shown {
     if occurrences[week]?.start == :canceled {
       result.minutes[week] == 0
-        and result.marks[week] == if @marks[week] is :free { :free } else { :canceled }
+        and result.marks[week] == if @marks[week] is :no_meeting { :no_meeting } else { :canceled }
     } else {
       result.minutes[week] == @minutes[week] and result.marks[week] == @marks[week]
     }
@@ -335,7 +336,7 @@ fn Strip.with_cancellations(self, occurrences: [Occurrence?]) -> Strip {
       if occurrences[week]?.start == :canceled { 0 } else { @minutes[week] }
     }),
     marks: List.filled_by(weeks_shown, week => {
-      if occurrences[week]?.start == :canceled and @marks[week] is not :free {
+      if occurrences[week]?.start == :canceled and @marks[week] is not :no_meeting {
         Mark.canceled
       } else {
         @marks[week]
@@ -367,14 +368,14 @@ fn strip_of(
 
   claim every week, mark in result.marks {
     if not is_attending {
-      mark is :free
+      mark is :no_meeting
     } else {
       mark is :pushed or mark == plain_mark(person, occurrences[week], result.minutes[week])
     }
   }
 
   minutes = occurrences.map(occurrence => {
-    if is_attending and occurrence is some(held) and held.start is :at(start) {
+    if is_attending and occurrence is some(listed) and listed.start is :at(start) {
       person.minutes_outside(start, meeting.length)
     } else {
       0
@@ -385,8 +386,8 @@ fn strip_of(
     meeting.turns.map(time => ordinary_minutes(minutes_at(time, meeting, occurrences, minutes)))
 
   marks = List.filled_by(occurrences.size, week => {
-    occurrence = occurrences[week] else return Mark.free
-    if not is_attending { return Mark.free }
+    occurrence = occurrences[week] else return Mark.no_meeting
+    if not is_attending { return Mark.no_meeting }
     match occurrence.start {
       :undecided => Mark.undecided
       :canceled => Mark.canceled
@@ -428,9 +429,9 @@ fn minutes_at(
         .filter(done => is_at(time, meeting, occurrences[done]))
         .map(done => minutes[done])
 
-    if occurrence is some(held)
-        and held.doubt is none
-        and meeting.turns[meeting.turn_of(held.number)] == time {
+    if occurrence is some(listed)
+        and listed.doubt is none
+        and meeting.turns[meeting.turn_of(listed.number)] == time {
       found.push(minutes[week])
     }
   }
@@ -473,11 +474,11 @@ pub fn MeetingYear.worst_mark(self, week: Week) -> Mark {
     result is :undecided
   } else {
     @strips.all(strip => Int(strip.marks[week]) <= Int(result))
-      and (result is :free or @strips.any(strip => strip.marks[week] == result))
+      and (result is :no_meeting or @strips.any(strip => strip.marks[week] == result))
   }
 
   if @occurrences[week]?.start == :undecided { return :undecided }
-  @strips.map(strip => strip.marks[week]).max_by(mark => Int(mark)) else :free
+  @strips.map(strip => strip.marks[week]).max_by(mark => Int(mark)) else :no_meeting
 }
 
 pub fn MeetingYear.weeks_marked(self, mark: Mark) -> List<Week> {

@@ -67,7 +67,8 @@ fn person_line(name: Str, now: Str, then: Str, times: Str, style: Style) {
   })
 }
 
-// The person's own times for the meeting's next turns that are held, from the one that's shown on.
+// The person's own times for the meeting's next turns that aren't called off, from the one that's
+// shown on.
 fn local_times(state: App, meeting: Meeting, column: Size) -> Text {
   first = state.shown_occurrence(state.plan.meetings[state.row]).number
   texts = List.filled_by(meeting.turns.size, turn => {

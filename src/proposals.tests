@@ -163,7 +163,8 @@ test "proposals are free, keep the limit if they can, and miss no single time or
   for slots in singles + drawn.flat_map(trio => [copy trio[..2], copy trio[..]]) {
     rival = with_turns(meeting, slots.map(slot => meetings.Turn(slot * 30)))
     after = Outlook.of(plan.with_meeting(0, rival), this_monday)
-    if not looks_free(after) or after.years[0].occurrences.any(held => held?.doubt is not none) {
+    if not looks_free(after)
+        or after.years[0].occurrences.any(listed => listed?.doubt is not none) {
       continue
     }
 

@@ -121,7 +121,7 @@ spec fn agrees(finder: Search, times: [Int], plan: Plan, row: Size, outlook: Out
     }
 }
 
-// This is the lemma that `for_row` uses. The others are its parts.
+// This is the lemma that `within_limit` uses. The others are its parts.
 proof fn the_year_agrees(finder: Search, plan: Plan, row: Size, monday: Day, moved: Meeting) {
   require row < plan.meetings.size, is_retimed(moved, plan.meetings[row]), is_simple(moved.turns)
   claim if Outlook.of(plan, monday) returns before
@@ -258,18 +258,18 @@ proof fn a_week_starts_alike(
   meeting: Meeting,
   monday: Day,
   week: Size,
-  held: meetings.Occurrence,
+  listed: meetings.Occurrence,
   start: Int,
 ) {
   require changed.people == plan.people,
     meeting.home < plan.people.size,
     week < weeks_shown,
     monday < 1 << 40
-  require outlook.held_in(changed, meeting, monday + 7 * week) == held,
-    held.start is :at(begins) and begins == start
-  claim outlook.held_in(plan, meeting, monday + 7 * week) == held
-  claim conflicts.belongs_to_year(meeting, held.number, monday)
-  claim conflicts.start_of(plan, meeting, held.number) == start
+  require outlook.listed_in(changed, meeting, monday + 7 * week) == listed,
+    listed.start is :at(begins) and begins == start
+  claim outlook.listed_in(plan, meeting, monday + 7 * week) == listed
+  claim conflicts.is_listed_in_year(meeting, listed.number, monday)
+  claim conflicts.start_of(plan, meeting, listed.number) == start
 }
 
 proof fn one_week_gains_none(
@@ -293,15 +293,15 @@ proof fn one_week_gains_none(
 
   if Outlook.of(plan, monday) returns before and Outlook.of(changed, monday) returns after {
     spec (meeting, occurrence) = (changed.meetings[other], after.years[other].occurrences[week])
-    if occurrence is some(held) and held.start is :at(start) {
-      a_week_starts_alike(plan, changed, meeting, monday, week, held, start)
+    if occurrence is some(listed) and listed.start is :at(start) {
+      a_week_starts_alike(plan, changed, meeting, monday, week, listed, start)
       if other == row {
-        conflicts.the_row_has_none(plan, changed, row, moved, monday, held.number, start)
+        conflicts.the_row_has_none(plan, changed, row, moved, monday, listed.number, start)
       } else {
         // The other meeting had this same occurrence before.
         prove before.years[other] == MeetingYear.of(plan, meeting, monday)
         prove before.years[other].occurrences[week]
-          == outlook.held_in(plan, meeting, monday + 7 * week)
+          == outlook.listed_in(plan, meeting, monday + 7 * week)
         prove after.conflicts[other][week].are_those_at(changed, other, meeting, start)
         prove every column: Size {
           conflicts.meets_never_hours(changed, meeting, start, column)
@@ -309,7 +309,7 @@ proof fn one_week_gains_none(
         }
 
         prove before.conflicts[other][week].are_those_at(plan, other, meeting, start)
-        conflicts.others_gain_none(plan, changed, row, moved, monday, other, held.number, start)
+        conflicts.others_gain_none(plan, changed, row, moved, monday, other, listed.number, start)
       }
     }
   }

@@ -55,7 +55,7 @@ pub fn with_home_time(meeting: Meeting, number: Size, local: LocalTime) -> Meeti
   claim if result is some(moved) { moves_only(meeting, moved, number) }
 
   var times = meeting.turns.map(turn => Int(turn))
-  times[meeting.turn_of(number)] = local - calendar.midnight_of(meeting.scheduled_day(number))
+  times[meeting.turn_of(number)] = local - calendar.midnight_of(meeting.listed_day(number))
   var moved = try meeting.with_times(times)
   typed = moved.turns[moved.turn_of(number)]
   moved.decisions = meeting.decisions.filter(decision => {

@@ -62,9 +62,9 @@ pub fn Search.new(
   claim result.unfree == old unfree
   claim result.has_costs_of(meeting, home_zone, attendees)
 
-  costs = List.filled_by(slot_count, slot => numbers.map(held => {
-    number = try held
-    local = calendar.midnight_of(meeting.scheduled_day(number)) + slot * step
+  costs = List.filled_by(slot_count, slot => numbers.map(listed => {
+    number = try listed
+    local = calendar.midnight_of(meeting.listed_day(number)) + slot * step
     match home_zone.read(local) {
       :doubtful(_) => none
       :clear(_) if meeting.is_called_off(number) => Cost { minutes: List.filled(attendees.size, 0) }
@@ -135,12 +135,12 @@ fn Search.turn_cost(self, slot: Size, turn: Size, count: Size) -> Cost? {
 
   if @unfree[slot].any(number => number % count == turn) { return none }
   var total = Cost { minutes: List.filled(@other_minutes.size, 0) }
-  for week, held in @numbers {
+  for week, listed in @numbers {
     invariant total.minutes.size == @other_minutes.size and every person, minutes in total.minutes {
       minutes == range_list(0, week).sum(done => @share(slot, turn, count, person, done))
     }
 
-    if held is some(number) and number % count == turn { total.add(try @costs[slot][week]) }
+    if listed is some(number) and number % count == turn { total.add(try @costs[slot][week]) }
   }
 
   total

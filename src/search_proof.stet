@@ -17,8 +17,8 @@ pub spec fn Search.has_costs_of(
   attendees: [Person],
 ) -> Bool {
   every time: ClockTime {
-    every week, held in @numbers {
-      if is_half_hour(time) and held is some(number) {
+    every week, listed in @numbers {
+      if is_half_hour(time) and listed is some(number) {
         local = (meeting.first_day + number * 7 * meeting.every_weeks) * minutes_per_day + time
         local <= Int.max_value() and match home_zone.read(local) {
           :doubtful(_) => @minutes_at(time, week) is none
@@ -40,7 +40,7 @@ pub spec fn Search.has_costs_of(
 
 pub spec fn is_half_hour(time: Int) -> Bool { 0 <= time < minutes_per_day and time % 30 == 0 }
 
-// The meeting's time in this week, if it's held then and its turn has been given one.
+// The meeting's time in this week, if one is listed then and its turn has been given one.
 pub spec fn Search.time_in(self, times: [Int], count: Int, week: Int) -> Int? {
   number = try (try @numbers.get(week))
   if count > 0 { times.get(number % count) } else { none }

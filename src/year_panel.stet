@@ -45,13 +45,13 @@ pub fn draw(edit frame: Frame, state: App) {
 
 fn draw_months(edit frame: Frame, state: App, weeks: Weeks) {
   frame.put(1, 1, "Minutes outside", look.muted)
-  var free_from = 0
+  var next_left = 0
   for week in weeks.visible.first..weeks.visible.end {
     // A week belongs to the month that has most of it.
     thursday = state.monday + 7 * week + 3
-    if calendar.date_of(thursday).day <= 7 and weeks.left_of(week) >= free_from {
+    if calendar.date_of(thursday).day <= 7 and weeks.left_of(week) >= next_left {
       frame.put(weeks.left_of(week), 1, calendar.month_text(thursday), look.muted)
-      free_from = weeks.left_of(week) + 4
+      next_left = weeks.left_of(week) + 4
     }
   }
 }
@@ -110,7 +110,7 @@ fn draw_marks(edit frame: Frame, top: Int, weeks: Weeks, mark_in: fn(Week) -> Ma
 fn draw_legend(edit frame: Frame, top: Int, year: outlook.MeetingYear) {
   frame.put(0, top, "", look.plain)
   for mark in Mark.all.reversed() {
-    if mark is not :free and year.strips.any(strip => strip.marks.has(mark)) {
+    if mark is not :no_meeting and year.strips.any(strip => strip.marks.has(mark)) {
       frame.append(" {mark.symbol}", look.style_of(mark))
       frame.append(" {mark.meaning} ", look.muted)
     }

@@ -37,7 +37,7 @@ test "a clock change puts someone in their Never hours, which changes no total o
   expect desk.state.outlook.years == before.state.outlook.years
 }
 
-test "a clash counts whichever week the other occurrence belongs to, even outside the year" {
+test "a clash counts whichever week the other occurrence is listed in, even outside the year" {
   (every_weeks, first, count) = each((1, "2027-01-04", "#53"), (2, "2027-01-11", ""))
   var desk = desk_for(
     [cy, bo],

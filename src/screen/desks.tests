@@ -39,7 +39,7 @@ pub fn Desk.shown_start(self) -> meetings.Start {
 // and there's a warning.
 pub fn Desk.expect_moved(self, number: Size, start: calendar.Instant) {
   meeting = @state.plan.meetings[0]
-  is_in_year = 0 <= meeting.scheduled_day(number) - @state.monday < 7 * 53
+  is_in_year = 0 <= meeting.listed_day(number) - @state.monday < 7 * 53
   expect @state.plan.occurrence(meeting, number).start == :at(start)
   expect (@shown_start() == :at(start)) == is_in_year
   expect (@state.notice is some(:warning(_))) != is_in_year

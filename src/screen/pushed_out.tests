@@ -25,7 +25,7 @@ fn Desk.guest_marks(self) -> Text {
   var dated = List<Text>()
   for week, mark in @state.outlook.years[0].strips[1].marks {
     day = @state.monday + 7 * week
-    if mark is not :free {
+    if mark is not :no_meeting {
       dated.push("{calendar.date_of(day).day} {calendar.month_text(day)} {mark.symbol}")
     }
   }

@@ -123,15 +123,15 @@ test "d opens a waiting question if there's one, and leaves the cursor's row onl
   desk.state.week = week
   shown = (selected, desk.state.shown_occurrence(desk.state.plan.meetings[selected]))
 
-  var questions = [shown].filter(((_, held)) => held.doubt is not none)
+  var questions = [shown].filter(((_, asked)) => asked.doubt is not none)
   for row, year in desk.state.outlook.years {
-    for held in year.occurrences.filter_map(occurrence => occurrence) {
-      if held.doubt is not none { questions.push((row, held)) }
+    for listed in year.occurrences.filter_map(occurrence => occurrence) {
+      if listed.doubt is not none { questions.push((row, listed)) }
     }
   }
 
-  questions.retain(((row, held)) => not desk.state.plan.meetings[row].called_off.has(held.number))
-  waiting = questions.filter(((_, held)) => held.start is :undecided)
+  questions.retain(((row, asked)) => not desk.state.plan.meetings[row].called_off.has(asked.number))
+  waiting = questions.filter(((_, asked)) => asked.start is :undecided)
   wanted = if waiting.is_empty() { questions } else { waiting }
   _ = desk.press("d")
   expect (desk.state.mode is :table) == wanted.is_empty()

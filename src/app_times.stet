@@ -34,16 +34,15 @@ pub fn App.start_typing(edit self, text: Str) {
 // The date in the selected cell, which a typed time keeps unless it names a weekday.
 fn App.selected_day(self) -> Day {
   (occurrence, zone) = (@shown_occurrence(@selected_meeting()), @plan.people[@column].zone)
-  if occurrence.start is :at(start) { return calendar.day_of(zone.local_at(start)) }
+  local = match (occurrence.start(), occurrence.reading) {
+    (:at(start), _) | (_, :clear(start)) => zone.local_at(start)
+    (_, :doubtful(doubt)) if zone.read(doubt.local) == :doubtful(doubt) => doubt.local
+    // There's no start to go by, but the two choices are on one date unless this colleague's
+    // midnight is between them. Either would do then. The later is the one that's after the change.
+    (_, :doubtful(doubt)) => zone.local_at(doubt.later)
+  }
 
-  doubt = occurrence.doubt else panic("only a doubt leaves a meeting without a start")
-  calendar.day_of(
-    if zone.read(doubt.local) == :doubtful(doubt) {
-      doubt.local
-    } else {
-      zone.local_at(doubt.later)
-    }
-  )
+  calendar.day_of(local)
 }
 
 pub fn App.enter_time(edit self, text: Str) {
@@ -61,7 +60,7 @@ pub fn App.enter_time(edit self, text: Str) {
   // If the plan changes, their clock shows the typed time when the occurrence starts.
   claim if @plan != old @plan {
     entry.time_near((old self).selected_day(), text) is some(local)
-      and @plan.occurrence(@plan.meetings[old @row], (old self).selected_number()).start
+      and @plan.occurrence(@plan.meetings[old @row], (old self).selected_number()).start()
         is :at(start)
       and @plan.people[old @column].zone.shows(local, start)
   }
@@ -109,11 +108,11 @@ pub fn App.choose_home(edit self) {
   claim if (old @plan).meetings.get(old @row) is some(before) {
     shown = (old self).shown_occurrence(before)
     after = @plan.meetings[old @row]
-    (after.home == old @column and @plan.occurrence(after, shown.number).start == shown.start)
+    (after.home == old @column and @plan.occurrence(after, shown.number).start() == shown.start())
       or (@plan == old @plan and match @mode {
         :deciding(asked, doubt)
           if asked.home == old @column
-            and (shown.start == :at(doubt.earlier) or shown.start == :at(doubt.later)) => true
+            and (shown.start() == :at(doubt.earlier) or shown.start() == :at(doubt.later)) => true
         else => @has_warning()
       })
   }
@@ -127,11 +126,8 @@ pub fn App.choose_home(edit self) {
   if @shows_called_off() { return @warn(bring_it_back) }
   occurrence = @shown_occurrence(meeting)
   if meeting.home == @column { return @inform("{meeting.title} is already on this clock.") }
-  if occurrence.doubt is not none {
-    return @warn("A clock change affects this week's time. Choose the home in another week.")
-  }
-
-  :at(start) = occurrence.start else panic("only a doubt leaves a meeting without a start")
+  :clear(start) = occurrence.reading
+    else return @warn("A clock change affects this week's time. Choose the home in another week.")
   @retime(
     retiming.with_home(
       meeting,
@@ -149,8 +145,7 @@ fn App.retime(edit self, changed: Meeting?) {
     return @warn(forms.out_of_reach)
   }
 
-  occurrence = @plan.occurrence(meeting, @selected_number())
-  if occurrence.start is :undecided and occurrence.doubt is some(doubt) {
+  if @plan.occurrence(meeting, @selected_number()).start() is :undecided(doubt) {
     @mode = :deciding(meeting, doubt)
   } else {
     @commit_retimed(meeting)
@@ -204,8 +199,8 @@ pub fn App.open_question(edit self) {
   if @plan.meetings.is_empty() { return }
   shown = @shown_occurrence(@selected_meeting())
   can_change =
-    shown.doubt is not none and not @shows_called_off() and @outlook.undecided_count() == 0
-  if shown.start is not :undecided and not can_change {
+    shown.doubt() is not none and not @shows_called_off() and @outlook.undecided_count() == 0
+  if shown.start() is not :undecided(_) and not can_change {
     questions = @outlook.doubtful_weeks().filter(((row, week)) => {
       @outlook.years[row].occurrences[week] is some(listed)
         and not @plan.meetings[row].is_called_off(listed.number)
@@ -218,7 +213,7 @@ pub fn App.open_question(edit self) {
 
   meeting = @plan.meetings[@row]
   @column = meeting.home
-  @mode = :deciding(meeting, @shown_occurrence(meeting).doubt else panic("this week is doubtful"))
+  @mode = :deciding(meeting, @shown_occurrence(meeting).doubt() else panic("this week is doubtful"))
 }
 
 // Cancels the occurrence that the selected row shows, or brings it back. If its home time is
@@ -243,7 +238,7 @@ pub fn App.toggle_canceled(edit self) {
   var meeting = @plan.meetings.get(@row) else return
   shown = @shown_occurrence(meeting)
   is_back = meeting.is_called_off(shown.number)
-  if not is_back and shown.doubt is some(doubt) {
+  if not is_back and shown.doubt() is some(doubt) {
     @mode = :deciding(meeting, doubt)
     return
   }

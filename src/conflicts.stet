@@ -28,7 +28,7 @@ pub fn find(plan: Plan, row: Size, occurrences: [Occurrence?]) -> List<Conflicts
   meeting = plan.meetings[row]
   rivals = rivals_of(plan, row, meeting)
   occurrences.map(occurrence => {
-    if occurrence?.start is some(:at(start)) {
+    if occurrence?.start() is some(:at(start)) {
       found = Conflicts.at(plan, meeting, rivals, start)
       proof empty_means_none(found, plan, row, meeting, start)
       found
@@ -90,7 +90,7 @@ fn numbers_during(plan: Plan, meeting: Meeting, start: Instant, length: Length) 
     }
 
     if earliest < meeting.home_time(number) < latest
-        and plan.occurrence(meeting, number).start is :at(other_start)
+        and plan.occurrence(meeting, number).start() is :at(other_start)
         and other_start < start + length
         and start < other_start + meeting.length {
       found.push(number)
@@ -158,7 +158,7 @@ fn is_unfree(
   proved require are_rivals(rivals, plan, row, meeting)
   claim result == spoils(plan, row, meeting, number, monday)
 
-  :at(start) = plan.occurrence(meeting, number).start else return false
+  :at(start) = plan.occurrence(meeting, number).start() else return false
   if is_in_year(meeting, number, monday) {
     found = Conflicts.at(plan, meeting, rivals, start)
     proof empty_means_none(found, plan, row, meeting, start)

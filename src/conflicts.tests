@@ -50,7 +50,7 @@ fn expected_causes(plan: Plan, row: Size, start: Instant, column: Size) -> List<
   for other, rival in plan.meetings {
     if other != row and not rival.absent.has(column) and any number in 0..60 {
       not rival.called_off.has(number)
-        and plan.occurrence(rival, number).start is :at(begins)
+        and plan.occurrence(rival, number).start() is :at(begins)
         and max(begins, start) < min(begins + rival.length, start + meeting.length)
     } {
       causes.push(:clash(other))
@@ -68,7 +68,7 @@ test "every week has the conflicts that a slow model finds, and no others" (crow
       expected = List.filled_by(plan.people.size, column => {
         if occurrence is some(listed)
             and not meeting.called_off.has(listed.number)
-            and listed.start is :at(start) {
+            and listed.start() is :at(start) {
           expected_causes(plan, row, start, column)
         } else {
           List<Cause>()

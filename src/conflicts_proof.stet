@@ -85,7 +85,7 @@ pub spec fn Conflicts.are_those_of(
   meeting: Meeting,
   occurrence: Occurrence?,
 ) -> Bool {
-  if occurrence?.start is some(:at(start)) {
+  if occurrence?.start() is some(:at(start)) {
     @are_those_at(plan, row, meeting, start)
       and @is_empty() != is_conflict(plan, row, meeting, start)
   } else {

@@ -186,7 +186,7 @@ fn pattern_text(meeting: Meeting) -> Text {
 fn cell_texts(state: App, row: Size, room: Int) -> List<CellText> {
   (colleagues, meeting) = (state.plan.people, state.plan.meetings[row])
   occurrence = state.shown_occurrence(meeting)
-  match occurrence.start {
+  match occurrence.start() {
     :at(start) => {
       // The occurrence may be past the coming year, where the outlook doesn't reach.
       found = conflicts.find(state.plan, row, [occurrence])[0]
@@ -197,9 +197,8 @@ fn cell_texts(state: App, row: Size, room: Int) -> List<CellText> {
       })
     }
     :canceled => colleagues.map(_ => CellText { time: "canceled", date: "", style: look.muted })
-    :undecided => {
+    :undecided(doubt) => {
       // There's no instant yet, so only the home clock has anything to show.
-      doubt = occurrence.doubt else panic("only a doubt leaves a time undecided")
       var texts = colleagues.map(_ => CellText { time: "?", date: "", style: look.undecided })
       texts[meeting.home].time = "{calendar.clock_text(doubt.local)} ?"
       texts[meeting.home].date = calendar.day_text(calendar.day_of(doubt.local))

@@ -142,7 +142,7 @@ pub fn Crowd.plan(self) -> Plan {
     }
 
     for number in 0..60 {
-      if call.answer is some(answer) and plan.occurrence(meeting, number).doubt is some(doubt) {
+      if call.answer is some(answer) and plan.occurrence(meeting, number).doubt() is some(doubt) {
         meeting.decide(doubt, answer)
       }
     }

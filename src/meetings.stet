@@ -1,7 +1,7 @@
 // A recurring meeting, and when each of its occurrences starts. Occurrences are numbered from 0.
 import ./calendar { Day, Instant, LocalTime, SupportedDay, minutes_per_day }
 import ./people { Length }
-import ./zones { Doubt, Zone }
+import ./zones { Doubt, Reading, Zone }
 
 // Weeks from one occurrence to the next.
 pub type Interval = Int where 1 <= it <= 52
@@ -34,11 +34,29 @@ pub data Meeting {
   called_off: List<Size> = [],
 }
 
-pub type Start = at(Instant) | undecided | canceled
+pub type Start = at(Instant) | undecided(Doubt) | canceled
 
-// `doubt` is set exactly if a clock change skips or repeats the home time. It stays set once that's
-// been decided, or the occurrence has been called off.
-pub data Occurrence { number: Size, start: Start, doubt: Doubt? = none }
+// `reading` is what the home clock makes of its home time. If that's skipped or repeated, `answer`
+// is the one that the user gave, if any.
+pub data Occurrence { number: Size, reading: Reading, answer: Answer?, is_called_off: Bool }
+
+// When it would start if it weren't called off.
+pub fn Occurrence.planned_start(self) -> Start {
+  match @reading {
+    :clear(instant) => :at(instant)
+    :doubtful(doubt) => start_for(doubt, @answer)
+  }
+}
+
+pub fn Occurrence.start(self) -> Start {
+  if @is_called_off { :canceled } else { @planned_start() }
+}
+
+// There's one exactly if a clock change skips or repeats the home time, even once that's been
+// decided or the occurrence has been called off.
+pub fn Occurrence.doubt(self) -> Doubt? {
+  if @reading is :doubtful(doubt) { doubt } else { none }
+}
 
 pub fn Meeting.includes(self, person: Size) -> Bool { not @absent.has(person) }
 
@@ -243,20 +261,20 @@ pub fn Meeting.toggle_called_off(edit self, number: Size) {
 
 pub fn Meeting.occurrence(self, number: Size, home_zone: Zone) -> Occurrence {
   claim result.number == number
-  claim if @called_off.has(number) { result.start is :canceled }
-  claim (result.doubt is none) == (home_zone.read(@home_time(number)) is :clear(_))
+  claim if @called_off.has(number) { result.start() is :canceled }
+  claim (result.doubt() is none) == (home_zone.read(@home_time(number)) is :clear(_))
 
   // Without a doubt, it starts at the one instant at which the home clock shows the meeting's time.
-  claim if result.doubt is none and not @called_off.has(number) {
-    result.start is :at(start) and every instant: Int {
+  claim if result.doubt() is none and not @called_off.has(number) {
+    result.start() is :at(start) and every instant: Int {
       home_zone.shows(@home_time(number), instant) == (instant == start)
     }
   }
 
   // A time that's skipped or repeated stays undecided until the user has answered that question.
-  claim if result.doubt is some(doubt) and not @called_off.has(number) {
-    home_zone.read(@home_time(number)) == :doubtful(doubt) and match result.start {
-      :undecided => @decisions.all(decision => decision.doubt != doubt)
+  claim if result.doubt() is some(doubt) and not @called_off.has(number) {
+    home_zone.read(@home_time(number)) == :doubtful(doubt) and match result.start() {
+      :undecided(asked) => asked == doubt and @decisions.all(decision => decision.doubt != doubt)
       :canceled => @decisions.has(Decision { doubt, answer: :cancel })
       :at(start) => (start == doubt.earlier
           and @decisions.has(Decision { doubt, answer: :earlier }))
@@ -264,16 +282,13 @@ pub fn Meeting.occurrence(self, number: Size, home_zone: Zone) -> Occurrence {
     }
   }
 
-  planned = match home_zone.read(@home_time(number)) {
-    :clear(instant) => Occurrence { number, start: :at(instant) }
-    :doubtful(doubt) => Occurrence { number, start: start_for(doubt, @answer_to(doubt)), doubt }
-  }
-
-  if @is_called_off(number) { Occurrence { ..planned, start: :canceled } } else { planned }
+  reading = home_zone.read(@home_time(number))
+  answer = if reading is :doubtful(doubt) { @answer_to(doubt) } else { none }
+  Occurrence { number, reading, answer, is_called_off: @is_called_off(number) }
 }
 
 pub fn start_for(doubt: Doubt, answer: Answer?) -> Start {
-  match answer else return :undecided {
+  match answer else return :undecided(doubt) {
     :earlier => :at(doubt.earlier)
     :later => :at(doubt.later)
     :cancel => :canceled

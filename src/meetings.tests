@@ -1,7 +1,7 @@
 import ./helpers { at, weekly, zone_of }
 
 fn start_in_new_york(meeting: Meeting, number: Size) -> Start {
-  meeting.occurrence(number, zone_of("America/New_York")).start
+  meeting.occurrence(number, zone_of("America/New_York")).start()
 }
 
 test "a meeting keeps its home time when the home clock changes" {
@@ -25,8 +25,8 @@ test "a meeting every other week has none before its first day, or in between" {
 
 test "a skipped time waits for a decision, which can be changed" {
   var meeting = weekly("Release", "2027-03-14 02:30")
-  expect start_in_new_york(meeting, 0) is :undecided
-  doubt = meeting.occurrence(0, zone_of("America/New_York")).doubt else panic("it's skipped")
+  expect start_in_new_york(meeting, 0) is :undecided(_)
+  doubt = meeting.occurrence(0, zone_of("America/New_York")).doubt() else panic("it's skipped")
 
   meeting.decide(doubt, :later)
   expect start_in_new_york(meeting, 0) == :at(at("2027-03-14 07:30"))
@@ -36,9 +36,9 @@ test "a skipped time waits for a decision, which can be changed" {
   expect start_in_new_york(meeting, 0) is :canceled
 
   // The answer doesn't cover next year, or another time on the same night.
-  expect start_in_new_york(meeting, 52) is :undecided
+  expect start_in_new_york(meeting, 52) is :undecided(_)
   meeting.turns = [2 * 60 + 15]
-  expect start_in_new_york(meeting, 0) is :undecided
+  expect start_in_new_york(meeting, 0) is :undecided(_)
 }
 
 test "an occurrence is found by its home time, and a saved file may ask about any time at all" {

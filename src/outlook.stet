@@ -38,13 +38,13 @@ pub spec fn listed_in(plan: Plan, meeting: Meeting, monday: Day) -> Occurrence? 
 }
 
 spec fn is_undecided(plan: Plan, meeting: Meeting, monday: Day) -> Bool {
-  listed_in(plan, meeting, monday) is some(listed) and listed.start is :undecided
+  listed_in(plan, meeting, monday) is some(listed) and listed.start() is :undecided(_)
 }
 
 // The minutes that a person spends outside their hours in one week of a meeting.
 pub spec fn weekly_burden(plan: Plan, meeting: Meeting, column: Size, monday: Day) -> Int {
   if listed_in(plan, meeting, monday) is some(listed)
-      and listed.start is :at(start)
+      and listed.start() is :at(start)
       and not meeting.absent.has(column) {
     plan.people[column].minutes_outside(start, meeting.length)
   } else {
@@ -55,7 +55,7 @@ pub spec fn weekly_burden(plan: Plan, meeting: Meeting, column: Size, monday: Da
 // Whether a week has this home time, and that's neither skipped nor repeated.
 spec fn is_at(time: Int, meeting: Meeting, occurrence: Occurrence?) -> Bool {
   occurrence is some(listed)
-    and listed.doubt is none
+    and listed.doubt() is none
     and meeting.turns[listed.number % meeting.turns.size] == time
 }
 
@@ -118,11 +118,11 @@ pub proof fn blame_is_fair(
 // The mark for someone who attends, in a week that doesn't push them out.
 spec fn plain_mark(person: Person, occurrence: Occurrence?, minutes: Int) -> Mark {
   listed = occurrence else return :no_meeting
-  match listed.start {
-    :undecided => :undecided
+  match listed.start() {
+    :undecided(_) => :undecided
     :canceled => :canceled
     :at(start)
-      if listed.doubt is none and person.zone.read(person.zone.local_at(start)) is :doubtful(_) =>
+      if listed.doubt() is none and person.zone.read(person.zone.local_at(start)) is :doubtful(_) =>
         :repeated
     :at(_) => if minutes > 0 { :outside } else { :inside }
   }
@@ -250,7 +250,7 @@ pub fn MeetingYear.of(plan: Plan, meeting: Meeting, monday: Day) -> MeetingYear 
       mark
         == if meeting.absent.has(column) {
           :no_meeting
-        } else if result.occurrences[week]?.start == :canceled {
+        } else if result.occurrences[week]?.start() == :canceled {
           :canceled
         } else if is_pushed(restored, planned.occurrences, planned.strips[column].minutes, week) {
           :pushed
@@ -323,7 +323,7 @@ fn occurrences_of(plan: Plan, meeting: Meeting, monday: Day) -> List<Occurrence?
 fn Strip.with_cancellations(self, occurrences: [Occurrence?]) -> Strip {
   require occurrences.size == weeks_shown
   claim every week in 0..weeks_shown {
-    if occurrences[week]?.start == :canceled {
+    if occurrences[week]?.start() == :canceled {
       result.minutes[week] == 0
         and result.marks[week] == if @marks[week] is :no_meeting { :no_meeting } else { :canceled }
     } else {
@@ -333,10 +333,10 @@ fn Strip.with_cancellations(self, occurrences: [Occurrence?]) -> Strip {
 
   Strip {
     minutes: List.filled_by(weeks_shown, week => {
-      if occurrences[week]?.start == :canceled { 0 } else { @minutes[week] }
+      if occurrences[week]?.start() == :canceled { 0 } else { @minutes[week] }
     }),
     marks: List.filled_by(weeks_shown, week => {
-      if occurrences[week]?.start == :canceled and @marks[week] is not :no_meeting {
+      if occurrences[week]?.start() == :canceled and @marks[week] is not :no_meeting {
         Mark.canceled
       } else {
         @marks[week]
@@ -375,7 +375,7 @@ fn strip_of(
   }
 
   minutes = occurrences.map(occurrence => {
-    if is_attending and occurrence is some(listed) and listed.start is :at(start) {
+    if is_attending and occurrence is some(listed) and listed.start() is :at(start) {
       person.minutes_outside(start, meeting.length)
     } else {
       0
@@ -388,13 +388,14 @@ fn strip_of(
   marks = List.filled_by(occurrences.size, week => {
     occurrence = occurrences[week] else return Mark.no_meeting
     if not is_attending { return Mark.no_meeting }
-    match occurrence.start {
-      :undecided => Mark.undecided
+    match occurrence.start() {
+      :undecided(_) => Mark.undecided
       :canceled => Mark.canceled
       :at(start) => mark_for(
         minutes[week],
         ordinary_by_turn[meeting.turn_of(occurrence.number)],
-        is_repeated: occurrence.doubt is none and cells.showing_at(person.zone, start) is not :only,
+        is_repeated: occurrence.doubt() is none
+          and cells.showing_at(person.zone, start) is not :only,
       )
     }
   })
@@ -430,7 +431,7 @@ fn minutes_at(
         .map(done => minutes[done])
 
     if occurrence is some(listed)
-        and listed.doubt is none
+        and listed.doubt() is none
         and meeting.turns[meeting.turn_of(listed.number)] == time {
       found.push(minutes[week])
     }
@@ -470,14 +471,14 @@ proof fn count_below(sorted: [Int], rank: Int, minutes: Int) {
 // The mark of whoever has the worst of this week. It's undecided even if nobody attends.
 pub fn MeetingYear.worst_mark(self, week: Week) -> Mark {
   claim never panics
-  claim if @occurrences[week]?.start == :undecided {
+  claim if @occurrences[week]?.start() is some(:undecided(_)) {
     result is :undecided
   } else {
     @strips.all(strip => Int(strip.marks[week]) <= Int(result))
       and (result is :no_meeting or @strips.any(strip => strip.marks[week] == result))
   }
 
-  if @occurrences[week]?.start == :undecided { return :undecided }
+  if @occurrences[week]?.start() is some(:undecided(_)) { return :undecided }
   @strips.map(strip => strip.marks[week]).max_by(mark => Int(mark)) else :no_meeting
 }
 
@@ -492,7 +493,7 @@ pub fn MeetingYear.weeks_marked(self, mark: Mark) -> List<Week> {
 pub fn Outlook.doubtful_weeks(self) -> List<(Size, Week)> {
   claim every row, year in @years {
     every week: Week {
-      result.has((row, week)) == (year.occurrences[week]?.doubt is not none)
+      result.has((row, week)) == (year.occurrences[week]?.doubt() is not none)
     }
   }
 
@@ -503,11 +504,11 @@ pub fn Outlook.doubtful_weeks(self) -> List<(Size, Week)> {
         every done: Week {
           found.has((other, done))
             == ((other < row or (other == row and done < week))
-              and @years[other].occurrences[done]?.doubt is not none)
+              and @years[other].occurrences[done]?.doubt() is not none)
         }
       }
 
-      if year.occurrences[week]?.doubt is not none { found.push((row, week)) }
+      if year.occurrences[week]?.doubt() is not none { found.push((row, week)) }
     }
   }
 
@@ -515,7 +516,7 @@ pub fn Outlook.doubtful_weeks(self) -> List<(Size, Week)> {
 }
 
 fn MeetingYear.undecided_count(self) -> Int {
-  @occurrences.count(occurrence => occurrence?.start == :undecided)
+  @occurrences.count(occurrence => occurrence?.start() is some(:undecided(_)))
 }
 
 pub fn Outlook.undecided_count(self) -> Int { @years.sum(year => year.undecided_count()) }

@@ -51,7 +51,7 @@ test "a week whose time was decided can be pushed out, but isn't compared with" 
   hours = people.Hours { start: 0, end: work_ends, days: [:sunday] }
   plan = plan_of([Person { ..person("Ana", "America/New_York"), hours }])
   var meeting = Meeting { ..weekly("Release", "2027-03-14 02:30"), length: 30, every_weeks }
-  meeting.decide(plan.occurrence(meeting, 0).doubt else panic("it's skipped"), answer)
+  meeting.decide(plan.occurrence(meeting, 0).doubt() else panic("it's skipped"), answer)
   strip = MeetingYear.of(plan, meeting, this_monday).strips[0]
   expect strip.marks[9..12].map(mark => mark.symbol).join("") == marks
 }
@@ -73,7 +73,7 @@ test "a skipped week counts only once it's decided" {
   before = Outlook.of(team_with([meeting]), this_monday)
   expect before.totals[0] == 52 * 60 and before.years[0].weeks_marked(:undecided) == [9]
 
-  meeting.decide(before.years[0].occurrences[9]?.doubt else panic("it's skipped"), :later)
+  meeting.decide(before.years[0].occurrences[9]?.doubt() else panic("it's skipped"), :later)
   after = Outlook.of(team_with([meeting]), this_monday)
   expect after.totals[0] == 53 * 60 and after.years[0].weeks_marked(:undecided).is_empty()
 }

@@ -152,18 +152,19 @@ pub fn Plan.occurrence(self, meeting: Meeting, number: Size) -> Occurrence {
   // It goes by the clock of the meeting's home, and nobody else's.
   claim result.number == number
   claim match @people[meeting.home].zone.read(meeting.home_time(number)) {
-    :clear(_) => result.doubt is none
-    :doubtful(doubt) => result.doubt == doubt
+    :clear(_) => result.doubt() is none
+    :doubtful(doubt) => result.doubt() == doubt
   }
 
   claim match @people[meeting.home].zone.read(meeting.home_time(number)) {
-    _ if meeting.called_off.has(number) => result.start is :canceled
-    :clear(instant) => result.start == :at(instant)
-    :doubtful(doubt) => result.start == meetings.start_for(doubt, meeting.answer_to(doubt))
+    _ if meeting.called_off.has(number) => result.start() is :canceled
+    :clear(instant) => result.start() == :at(instant)
+    :doubtful(doubt) => result.start() == meetings.start_for(doubt, meeting.answer_to(doubt))
   }
 
-  claim if result.doubt is none and not meeting.called_off.has(number) {
-    result.start is :at(start) and @people[meeting.home].zone.shows(meeting.due_time(number), start)
+  claim if result.doubt() is none and not meeting.called_off.has(number) {
+    result.start() is :at(start)
+      and @people[meeting.home].zone.shows(meeting.due_time(number), start)
   }
 
   meeting.occurrence(number, @people[meeting.home].zone)

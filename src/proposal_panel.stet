@@ -75,7 +75,7 @@ fn local_times(state: App, meeting: Meeting, column: Size) -> Text {
     // They're listed in the same order as the home times.
     var number: Size = first + (turn - first).floor_mod(meeting.turns.size)
     while meeting.is_called_off(number) { number += meeting.turns.size }
-    :at(start) = state.plan.occurrence(meeting, number).start else return "?"
+    :at(start) = state.plan.occurrence(meeting, number).start() else return "?"
     cells.cell_of(state.plan.people[column], start, meeting.length).weekday_text()
   })
 

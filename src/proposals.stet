@@ -232,7 +232,7 @@ spec fn is_simple(turns: [Int]) -> Bool {
 
 // Whether no clock change skips or repeats this row's home time in any week.
 spec fn is_clear(outlook: Outlook, row: Size) -> Bool {
-  outlook.years[row].occurrences.all(occurrence => occurrence?.doubt is none)
+  outlook.years[row].occurrences.all(occurrence => occurrence?.doubt() is none)
 }
 
 // Whether present times that are free, or a proposal with at most `count` times, are as fair as

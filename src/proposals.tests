@@ -76,7 +76,7 @@ test "a proposal forgets the answers about the time that it replaces" {
   var plan = team_with([]), ana = plan.people[0]
   ana.hours.days = [:sunday]
   plan.put_person(0, ana)
-  meeting.decide(plan.occurrence(meeting, 9).doubt else panic("it's skipped"), :cancel)
+  meeting.decide(plan.occurrence(meeting, 9).doubt() else panic("it's skipped"), :cancel)
   expect for_row(plan.with_meeting(0, meeting), 0, this_monday).map(proposal => proposal.meeting)
     == [Meeting { ..meeting, turns: [9 * 60], decisions: [] }]
 }
@@ -164,7 +164,7 @@ test "proposals are free, keep the limit if they can, and miss no single time or
     rival = with_turns(meeting, slots.map(slot => meetings.Turn(slot * 30)))
     after = Outlook.of(plan.with_meeting(0, rival), this_monday)
     if not looks_free(after)
-        or after.years[0].occurrences.any(listed => listed?.doubt is not none) {
+        or after.years[0].occurrences.any(listed => listed?.doubt() is not none) {
       continue
     }
 

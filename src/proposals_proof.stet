@@ -86,12 +86,13 @@ spec fn week_agrees(
   times = moved.turns
   if finder.time_in(times, times.size, week) is some(time)
       and finder.minutes_at(time, week) is none {
-    return year.occurrences[week]?.doubt is not none
+    return year.occurrences[week]?.doubt() is not none
   }
 
-  year.occurrences[week]?.doubt is none and every person, column in moved.attendees(people_count) {
-    year.strips[column].minutes[week] == finder.weekly(times, times.size, person, week)
-  }
+  year.occurrences[week]?.doubt() is none
+    and every person, column in moved.attendees(people_count) {
+      year.strips[column].minutes[week] == finder.weekly(times, times.size, person, week)
+    }
 }
 
 proof fn the_week_agrees(
@@ -162,7 +163,7 @@ proof fn the_weeks_add_up(finder: Search, moved: Meeting, people_count: Size, ye
     finder.numbers.size == weeks_shown,
     is_simple(moved.turns)
   require every week in 0..weeks_shown { week_agrees(finder, moved, people_count, year, week) }
-  claim year.occurrences.all(occurrence => occurrence?.doubt is none)
+  claim year.occurrences.all(occurrence => occurrence?.doubt() is none)
     == finder.is_clear(moved.turns, moved.turns.size)
   claim every person, column in moved.attendees(people_count) {
     if finder.is_clear(moved.turns, moved.turns.size) {
@@ -266,7 +267,7 @@ proof fn a_week_starts_alike(
     week < weeks_shown,
     monday < 1 << 40
   require outlook.listed_in(changed, meeting, monday + 7 * week) == listed,
-    listed.start is :at(begins) and begins == start
+    listed.start() is :at(begins) and begins == start
   claim outlook.listed_in(plan, meeting, monday + 7 * week) == listed
   claim conflicts.is_listed_in_year(meeting, listed.number, monday)
   claim conflicts.start_of(plan, meeting, listed.number) == start
@@ -293,7 +294,7 @@ proof fn one_week_gains_none(
 
   if Outlook.of(plan, monday) returns before and Outlook.of(changed, monday) returns after {
     spec (meeting, occurrence) = (changed.meetings[other], after.years[other].occurrences[week])
-    if occurrence is some(listed) and listed.start is :at(start) {
+    if occurrence is some(listed) and listed.start() is :at(start) {
       a_week_starts_alike(plan, changed, meeting, monday, week, listed, start)
       if other == row {
         conflicts.the_row_has_none(plan, changed, row, moved, monday, listed.number, start)

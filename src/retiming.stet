@@ -73,9 +73,8 @@ pub fn with_start(meeting: Meeting, number: Size, home_zone: Zone, instant: Inst
 
   // It starts exactly then, unless the home clock shows that time twice. Then the user is asked.
   claim if result is some(moved) and not meeting.called_off.has(number) {
-    moved.occurrence(number, home_zone).start == :at(instant)
-      or (moved.occurrence(number, home_zone).start is :undecided
-        and moved.occurrence(number, home_zone).doubt is some(doubt)
+    moved.occurrence(number, home_zone).start() == :at(instant)
+      or (moved.occurrence(number, home_zone).start() is :undecided(doubt)
         and (doubt.earlier == instant or doubt.later == instant))
   }
 

@@ -16,27 +16,30 @@ test "only the selected one of the alternating times moves" {
 test "an old answer doesn't send a meeting to the wrong one of two repeated times" {
   new_york = zone_of("America/New_York")
   var meeting = weekly("Release", "2027-11-07 01:30")
-  meeting.decide(meeting.occurrence(0, new_york).doubt else panic("it's repeated"), :earlier)
+  meeting.decide(meeting.occurrence(0, new_york).doubt() else panic("it's repeated"), :earlier)
   moved = with_start(meeting, 0, new_york, at("2027-11-07 06:30")) else panic("it can move")
-  expect moved.occurrence(0, new_york).start is :undecided
+  expect moved.occurrence(0, new_york).start() is :undecided(_)
 }
 
 test "typing one alternating time forgets the answers about that time alone" {
   // 14 March is the first occurrence, and 7 November is the 35th, so they take different turns.
   new_york = zone_of("America/New_York")
   var meeting = Meeting { ..weekly("Release", "2027-03-14 02:30"), turns: [150, 90, 150] }
-  for number in [0, 34] {
-    meeting.decide(meeting.occurrence(number, new_york).doubt else panic("it's in doubt"), :cancel)
+  (march, november) =
+    (meeting.occurrence(0, new_york).start(), meeting.occurrence(34, new_york).start())
+  for start in [march, november] {
+    :undecided(doubt) = start else panic("it's in doubt")
+    meeting.decide(doubt, :cancel)
   }
 
   (number, typed, starts) = each(
-    (3, "2027-04-04 02:30", [meetings.Start.undecided, :canceled]),
-    (2, "2027-03-28 02:30", [meetings.Start.undecided, :canceled]),
-    (1, "2027-03-21 01:30", [meetings.Start.canceled, :undecided]),
+    (3, "2027-04-04 02:30", [march, :canceled]),
+    (2, "2027-03-28 02:30", [march, :canceled]),
+    (1, "2027-03-21 01:30", [meetings.Start.canceled, november]),
     (2, "2027-03-28 09:00", [meetings.Start.canceled, :canceled]),
   )
   moved = with_home_time(meeting, number, at(typed)) else panic("it can move")
-  expect [0, 34].map(week => moved.occurrence(week, new_york).start) == starts
+  expect [0, 34].map(week => moved.occurrence(week, new_york).start()) == starts
 }
 
 test "a new home shifts all the alternating times together" {

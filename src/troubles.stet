@@ -61,13 +61,14 @@ pub fn Description.text(self) -> Text { "{@name}: {@problem}{@title}{@dates}" }
 // person's own.
 pub fn describe(trouble: Trouble, plan: Plan, outlook: Outlook, row: Size) -> Description {
   (person, year) = (plan.people[trouble.column], outlook.years[row])
-  first = year.occurrences[trouble.first] else panic("a troubled week has a meeting")
-  last = year.occurrences[trouble.last] else panic("a troubled week has a meeting")
-  (:at(first_start), :at(last_start)) = (first.start, last.start) else {
-    doubt = first.doubt else panic("only a doubt leaves a time undecided")
+  (first, last) =
+    (year.occurrences[trouble.first]?.start(), year.occurrences[trouble.last]?.start())
+  if first is some(:undecided(doubt)) {
     return Description { name: person.name, problem: doubt.text() }
   }
 
+  (some(:at(first_start)), some(:at(last_start))) =
+    (first, last) else panic("a week that's empty or canceled has no trouble")
   cell = cells.cell_of(person, first_start, plan.meetings[row].length)
   first_date = calendar.day_text(cell.day)
   if trouble.kind is :marked(:repeated) {

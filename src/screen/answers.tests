@@ -69,7 +69,7 @@ test "whatever is edited, no answer outlives its question, to be used again late
   for choice in choices {
     _ = desk.press(retimings[choice % retimings.size])
     meeting = desk.state.plan.meetings[0]
-    asked = List.filled_by(120, number => desk.state.plan.occurrence(meeting, number).doubt)
+    asked = List.filled_by(120, number => desk.state.plan.occurrence(meeting, number).doubt())
     expect meeting.decisions.all(decision => asked.has(decision.doubt))
   }
 }

@@ -168,6 +168,6 @@ test "whatever else is edited, a canceled week stays canceled, or there's a warn
   edits = retimings.filter(keys => keys != "u")
   for choice in choices {
     if desk.press(edits[choice % edits.size]).contains(weeks_are_back) { return }
-    expect desk.state.plan.occurrence(desk.state.plan.meetings[0], 9).start is :canceled
+    expect desk.state.plan.occurrence(desk.state.plan.meetings[0], 9).start() is :canceled
   }
 }

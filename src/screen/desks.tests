@@ -32,7 +32,7 @@ pub fn Desk.frame_after(edit self, keys: Str) -> tui.Frame {
 pub fn Desk.press(edit self, keys: Str) -> Text { @frame_after(keys).text() }
 
 pub fn Desk.shown_start(self) -> meetings.Start {
-  @state.shown_occurrence(@state.plan.meetings[0]).start
+  @state.shown_occurrence(@state.plan.meetings[0]).start()
 }
 
 // An occurrence has been moved to `start`. The row shows it, or else it has left the coming year,
@@ -40,7 +40,7 @@ pub fn Desk.shown_start(self) -> meetings.Start {
 pub fn Desk.expect_moved(self, number: Size, start: calendar.Instant) {
   meeting = @state.plan.meetings[0]
   is_in_year = 0 <= meeting.listed_day(number) - @state.monday < 7 * 53
-  expect @state.plan.occurrence(meeting, number).start == :at(start)
+  expect @state.plan.occurrence(meeting, number).start() == :at(start)
   expect (@shown_start() == :at(start)) == is_in_year
   expect (@state.notice is some(:warning(_))) != is_in_year
 }

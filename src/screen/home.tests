@@ -50,5 +50,5 @@ test "if h puts the first occurrence in last week, the row shows the next one" {
   screen = desk.press("h")
   expect shows(screen, "Sun 10 Jan ⌂ Sun 10 Jan Mon 11 Jan Mon 11 Jan")
   expect screen.contains("That moved it into last week")
-  expect desk.state.plan.occurrence(desk.state.plan.meetings[0], 0).start == start
+  expect desk.state.plan.occurrence(desk.state.plan.meetings[0], 0).start() == start
 }

@@ -27,9 +27,9 @@ fn plan_on_sundays(sundays: [Sunday]) -> Plan {
     first = weekly("Call {row}", "{date} {sunday_times[sunday.time]}")
     var meeting = Meeting { ..first, every_weeks: sunday.every_weeks }
     for number in 0..calendar.weeks_shown {
-      if sunday.is_answered and plan.occurrence(meeting, number).doubt is some(doubt) {
+      if sunday.is_answered and plan.occurrence(meeting, number).doubt() is some(doubt) {
         meeting.decide(doubt, :cancel)
-      } else if sunday.is_called_off and plan.occurrence(meeting, number).doubt is not none {
+      } else if sunday.is_called_off and plan.occurrence(meeting, number).doubt() is not none {
         meeting.toggle_called_off(number)
       }
     }
@@ -123,21 +123,21 @@ test "d opens a waiting question if there's one, and leaves the cursor's row onl
   desk.state.week = week
   shown = (selected, desk.state.shown_occurrence(desk.state.plan.meetings[selected]))
 
-  var questions = [shown].filter(((_, asked)) => asked.doubt is not none)
+  var questions = [shown].filter(((_, asked)) => asked.doubt() is not none)
   for row, year in desk.state.outlook.years {
     for listed in year.occurrences.filter_map(occurrence => occurrence) {
-      if listed.doubt is not none { questions.push((row, listed)) }
+      if listed.doubt() is not none { questions.push((row, listed)) }
     }
   }
 
   questions.retain(((row, asked)) => not desk.state.plan.meetings[row].called_off.has(asked.number))
-  waiting = questions.filter(((_, asked)) => asked.start is :undecided)
+  waiting = questions.filter(((_, asked)) => asked.start() is :undecided(_))
   wanted = if waiting.is_empty() { questions } else { waiting }
   _ = desk.press("d")
   expect (desk.state.mode is :table) == wanted.is_empty()
   :deciding(meeting, doubt) = desk.state.mode else return
   opened = (desk.state.row, desk.state.shown_occurrence(meeting))
-  expect meeting == desk.state.plan.meetings[opened.0] and opened.1.doubt == doubt
+  expect meeting == desk.state.plan.meetings[opened.0] and opened.1.doubt() == doubt
   expect wanted.has(opened)
   if wanted.any(((row, _)) => row == selected) { expect opened.0 == selected }
   if wanted.has(shown) { expect opened == shown }

@@ -115,6 +115,35 @@ pub proof fn blame_is_fair(
   }
 }
 
+// The rule looks at each occurrence's home time, and not at whether it's called off.
+proof fn only_home_times_matter(
+  before: Meeting,
+  after: Meeting,
+  listed: [Occurrence?],
+  relisted: [Occurrence?],
+  minutes: [Int],
+  week: Week,
+) {
+  require after.turns == before.turns
+  require listed.size == weeks_shown, relisted.size == weeks_shown, minutes.size == weeks_shown
+  require every other in 0..weeks_shown {
+    relisted[other]?.number == listed[other]?.number
+      and relisted[other]?.reading == listed[other]?.reading
+  }
+
+  claim is_pushed(after, relisted, minutes, week) == is_pushed(before, listed, minutes, week)
+
+  if listed[week] is some(occurrence) {
+    spec time = before.turns[occurrence.number % before.turns.size]
+    prove every peer in 0..weeks_shown {
+      is_at(time, after, relisted[peer]) == is_at(time, before, listed[peer])
+    }
+
+    prove range_list(0, weeks_shown).filter(peer => is_at(time, after, relisted[peer]))
+      == range_list(0, weeks_shown).filter(peer => is_at(time, before, listed[peer]))
+  }
+}
+
 // The mark for someone who attends, in a week that doesn't push them out.
 spec fn plain_mark(person: Person, occurrence: Occurrence?, minutes: Int) -> Mark {
   listed = occurrence else return :no_meeting
@@ -211,7 +240,13 @@ pub proof fn canceling_changes_no_other_mark(
     changed.strips[column].marks[week] == year.strips[column].marks[week]
   }
 
-  prove Meeting { ..after, called_off: [] } == Meeting { ..before, called_off: [] }
+  if MeetingYear.of(plan, before, monday) returns year
+      and MeetingYear.of(plan, after, monday) returns changed
+      and planned_minutes(plan.people[column], before, year.occurrences) returns planned
+      and planned_minutes(plan.people[column], after, changed.occurrences) returns replanned {
+    prove replanned == planned
+    only_home_times_matter(before, after, year.occurrences, changed.occurrences, planned, week)
+  }
 }
 
 spec fn is_canceled(plan: Plan, meeting: Meeting, number: Size) -> Bool {
@@ -243,16 +278,23 @@ pub fn MeetingYear.of(plan: Plan, meeting: Meeting, monday: Day) -> MeetingYear 
   }
 
   // A week that's called off is compared at the minutes that it would have had.
-  claim every column, strip in result.strips {
+  claim every column, person in plan.people {
     restored = Meeting { ..meeting, called_off: [] }
-    planned = MeetingYear.as_planned(plan, restored, monday)
+    every week, minutes in planned_minutes(person, meeting, result.occurrences) {
+      meeting.absent.has(column)
+        or minutes == weekly_burden(plan, restored, column, monday + 7 * week)
+    }
+  }
+
+  claim every column, strip in result.strips {
+    planned = planned_minutes(plan.people[column], meeting, result.occurrences)
     strip.marks.size == weeks_shown and every week, mark in strip.marks {
       mark
         == if meeting.absent.has(column) {
           :no_meeting
         } else if result.occurrences[week]?.start() == :canceled {
           :canceled
-        } else if is_pushed(restored, planned.occurrences, planned.strips[column].minutes, week) {
+        } else if is_pushed(meeting, result.occurrences, planned, week) {
           :pushed
         } else {
           plain_mark(plan.people[column], result.occurrences[week], strip.minutes[week])
@@ -281,80 +323,31 @@ pub fn MeetingYear.of(plan: Plan, meeting: Meeting, monday: Day) -> MeetingYear 
   claim result.undecided_count()
     == range_list(0, weeks_shown).count(week => result.worst_mark(week) is :undecided)
 
-  // Weeks are compared as if none were called off, so that canceling one can't change the others.
-  planned = MeetingYear.as_planned(plan, Meeting { ..meeting, called_off: [] }, monday)
-  occurrences = occurrences_of(plan, meeting, monday)
-  strips = planned.strips.map(strip => strip.with_cancellations(occurrences))
-  MeetingYear { occurrences, strips }
-}
-
-// The year of a meeting that has nothing called off.
-fn MeetingYear.as_planned(plan: Plan, meeting: Meeting, monday: Day) -> MeetingYear {
-  require meeting.called_off.is_empty()
-  claim every week, occurrence in result.occurrences {
-    occurrence == listed_in(plan, meeting, monday + 7 * week)
-  }
-
-  claim result.strips.size == plan.people.size and every column, strip in result.strips {
-    every week, minutes in strip.minutes {
-      minutes >= 0 and minutes == weekly_burden(plan, meeting, column, monday + 7 * week)
-    }
-  }
-
-  occurrences = occurrences_of(plan, meeting, monday)
-  strips = List.filled_by(plan.people.size, column => {
-    strip_of(plan.people[column], meeting.includes(column), meeting, occurrences)
-  })
-
-  MeetingYear { occurrences, strips }
-}
-
-fn occurrences_of(plan: Plan, meeting: Meeting, monday: Day) -> List<Occurrence?> {
-  claim result.size == weeks_shown and every week, occurrence in result {
-    occurrence == listed_in(plan, meeting, monday + 7 * week)
-  }
-
-  List.filled_by(weeks_shown, week => {
+  occurrences = List.filled_by(weeks_shown, week => {
     meeting.number_in_week(monday + 7 * week).map(number => plan.occurrence(meeting, number))
   })
-}
 
-// A canceled week costs nothing, and is marked for those who would have attended.
-fn Strip.with_cancellations(self, occurrences: [Occurrence?]) -> Strip {
-  require occurrences.size == weeks_shown
-  claim every week in 0..weeks_shown {
-    if occurrences[week]?.start() == :canceled {
-      result.minutes[week] == 0
-        and result.marks[week] == if @marks[week] is :no_meeting { :no_meeting } else { :canceled }
+  strips = List.filled_by(plan.people.size, column => {
+    if meeting.includes(column) {
+      Strip.of(plan.people[column], meeting, occurrences)
     } else {
-      result.minutes[week] == @minutes[week] and result.marks[week] == @marks[week]
+      Strip.excused()
     }
-  }
+  })
 
-  Strip {
-    minutes: List.filled_by(weeks_shown, week => {
-      if occurrences[week]?.start() == :canceled { 0 } else { @minutes[week] }
-    }),
-    marks: List.filled_by(weeks_shown, week => {
-      if occurrences[week]?.start() == :canceled and @marks[week] is not :no_meeting {
-        Mark.canceled
-      } else {
-        @marks[week]
-      }
-    }),
-  }
+  MeetingYear { occurrences, strips }
 }
 
-fn strip_of(
-  person: Person,
-  is_attending: Bool,
-  meeting: Meeting,
-  occurrences: [Occurrence?],
-) -> Strip {
+fn Strip.excused() -> Strip {
+  Strip { minutes: List.filled(weeks_shown, 0), marks: List.filled(weeks_shown, Mark.no_meeting) }
+}
+
+// The strip of someone who attends.
+fn Strip.of(person: Person, meeting: Meeting, occurrences: [Occurrence?]) -> Strip {
   require occurrences.size == weeks_shown
 
   // No week with a minute outside working hours looks fine, and no other week is marked as outside.
-  claim result.marks.size == result.minutes.size and every week, mark in result.marks {
+  claim every week, mark in result.marks {
     if result.minutes[week] > 0 {
       mark is :outside | :pushed | :repeated
     } else {
@@ -363,50 +356,64 @@ fn strip_of(
   }
 
   claim every week, mark in result.marks {
-    (mark is :pushed) == is_pushed(meeting, occurrences, result.minutes, week)
+    (mark is :pushed)
+      == (occurrences[week]?.start() != :canceled
+        and is_pushed(meeting, occurrences, planned_minutes(person, meeting, occurrences), week))
   }
 
   claim every week, mark in result.marks {
-    if not is_attending {
-      mark is :no_meeting
-    } else {
-      mark is :pushed or mark == plain_mark(person, occurrences[week], result.minutes[week])
-    }
+    mark is :pushed or mark == plain_mark(person, occurrences[week], result.minutes[week])
   }
 
-  minutes = occurrences.map(occurrence => {
-    if is_attending and occurrence is some(listed) and listed.start() is :at(start) {
+  // Weeks are compared as if none were called off, so that canceling one can't change the others.
+  planned = planned_minutes(person, meeting, occurrences)
+  pushed = pushed_weeks(meeting, occurrences, planned)
+  Strip {
+    minutes: List.filled_by(weeks_shown, week => {
+      if occurrences[week]?.is_called_off == true { 0 } else { planned[week] }
+    }),
+    marks: List.filled_by(weeks_shown, week => {
+      mark_for(person, occurrences[week], planned[week], is_pushed_out: pushed[week])
+    }),
+  }
+}
+
+// The person's minutes outside their hours in each week, even if it's called off.
+fn planned_minutes(person: Person, meeting: Meeting, occurrences: [Occurrence?]) -> List<Int> {
+  occurrences.map(occurrence => {
+    if occurrence?.planned_start() is some(:at(start)) {
       person.minutes_outside(start, meeting.length)
     } else {
       0
     }
   })
+}
+
+fn mark_for(person: Person, occurrence: Occurrence?, minutes: Int, is_pushed_out: Bool) -> Mark {
+  listed = occurrence else return :no_meeting
+  match listed.start() {
+    :undecided(_) => :undecided
+    :canceled => :canceled
+    :at(_) if is_pushed_out => :pushed
+    :at(start) if listed.doubt() is none and cells.showing_at(person.zone, start) is not :only =>
+      :repeated
+    :at(_) => if minutes > 0 { :outside } else { :inside }
+  }
+}
+
+// Whether each week has more minutes outside hours than is ordinary at its home time.
+fn pushed_weeks(meeting: Meeting, occurrences: [Occurrence?], minutes: [Int]) -> List<Bool> {
+  require minutes.size == occurrences.size
+  claim result.size == occurrences.size
+    and every week, found in result { found == is_pushed(meeting, occurrences, minutes, week) }
 
   ordinary_by_turn =
     meeting.turns.map(time => ordinary_minutes(minutes_at(time, meeting, occurrences, minutes)))
-
-  marks = List.filled_by(occurrences.size, week => {
-    occurrence = occurrences[week] else return Mark.no_meeting
-    if not is_attending { return Mark.no_meeting }
-    match occurrence.start() {
-      :undecided(_) => Mark.undecided
-      :canceled => Mark.canceled
-      :at(start) => mark_for(
-        minutes[week],
-        ordinary_by_turn[meeting.turn_of(occurrence.number)],
-        is_repeated: occurrence.doubt() is none
-          and cells.showing_at(person.zone, start) is not :only,
-      )
-    }
+  List.filled_by(occurrences.size, week => {
+    occurrences[week] is some(listed)
+      and ordinary_by_turn[meeting.turn_of(listed.number)] is some(ordinary)
+      and minutes[week] > ordinary
   })
-
-  Strip { minutes, marks }
-}
-
-fn mark_for(minutes: Int, ordinary: Int?, is_repeated: Bool) -> Mark {
-  if minutes > 0 and ordinary is some(limit) and minutes > limit { return :pushed }
-  if is_repeated { return :repeated }
-  if minutes > 0 { :outside } else { :inside }
 }
 
 // The minutes outside hours in each week that has this home time, in whichever turn. A week whose

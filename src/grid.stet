@@ -6,8 +6,9 @@ import ./cells { Cell }
 import ./conflicts { Cause }
 import ./look { margin_width, put_padded }
 import ./meetings { Meeting, Timing }
-import ./outlook { Mark, Outlook }
+import ./outlook { Outlook }
 import ./people { Person }
+import ./strips { Mark }
 import ./zones
 
 const header_height = 4

@@ -1,6 +1,6 @@
 // Styles and drawing helpers that the parts of the screen share.
 import extra/tui { Frame, Style }
-import ./outlook { Mark }
+import ./strips { Mark }
 import ./troubles { Description }
 
 pub const plain = Style {}

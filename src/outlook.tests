@@ -4,7 +4,7 @@ import ./helpers {
   Place, at, moment_of, person, places, plan_of, reference_zone, team_with, this_monday, weekly,
 }
 import ./meetings { Interval }
-import ./people
+import ./people { Person }
 import ./zones { Change, Zone }
 
 fn strip_text(meeting: Meeting, column: Size) -> Text {
@@ -33,11 +33,6 @@ test "a time that's listed twice is compared with all of its own weeks" {
   meeting = Meeting { ..weekly("Early", "2027-03-09 04:00"), turns: [240, 240] }
   year = MeetingYear.of(team_with([]), meeting, this_monday - 7 * 42)
   expect year.strips[1].marks[51..] == [:inside, :pushed]
-}
-
-test "the usual week is the 1st of 1, the 2nd of 2 to 8, and a quarter of the way up for more" {
-  (count, rank) = each((1, 1), (2, 2), (3, 2), (4, 2), (5, 2), (8, 2), (9, 3), (27, 7), (53, 14))
-  expect ordinary_minutes(List.filled_by(count, week => count - week)) == rank
 }
 
 test "a week whose time was decided can be pushed out, but isn't compared with" {

@@ -2,8 +2,9 @@
 import ./calendar { Week, weeks_shown }
 import ./cells
 import ./conflicts { Cause }
-import ./outlook { Mark, Outlook }
+import ./outlook { Outlook }
 import ./plans { Plan }
+import ./strips { Mark }
 
 pub type Kind = conflict(Cause) | marked(Mark)
 

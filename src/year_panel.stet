@@ -4,7 +4,8 @@ import ./app { App }
 import ./calendar { Week, weeks_shown }
 import ./conflicts
 import ./look { margin_width, put_padded }
-import ./outlook { Mark }
+import ./outlook
+import ./strips { Mark }
 import ./troubles
 
 // The title, the months, the pointer to the selected week and the legend.

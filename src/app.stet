@@ -7,7 +7,7 @@ import ./conflicts
 import ./entry
 import ./forms { MeetingForm, PersonForm }
 import ./meetings { Answer, Meeting, Occurrence }
-import ./outlook { Outlook }
+import ./outlook { Outlook, Question }
 import ./plans { Plan }
 import ./proposals { Proposal }
 import ./retiming

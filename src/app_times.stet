@@ -193,27 +193,20 @@ pub fn App.decide(edit self, take meeting: Meeting, doubt: Doubt, answer: Answer
 
 // Opens a question that's waiting, or else one that was answered, so that the answer can be
 // changed. Either way, the one that the selected row shows comes first, and then that row's others.
-// An occurrence that's called off has no question, since it would stay canceled whatever was
-// chosen.
 pub fn App.open_question(edit self) {
   if @plan.meetings.is_empty() { return }
-  shown = @shown_occurrence(@selected_meeting())
-  can_change =
-    shown.doubt() is not none and not @shows_called_off() and @outlook.undecided_count() == 0
-  if shown.start() is not :undecided(_) and not can_change {
-    questions = @outlook.doubtful_weeks().filter(((row, week)) => {
-      @outlook.years[row].occurrences[week] is some(listed)
-        and not @plan.meetings[row].is_called_off(listed.number)
-    })
+  var questions = @outlook.questions()
 
-    (@row, @week) = questions.min_by(((row, week)) => {
-      (@outlook.years[row].worst_mark(week) is not :undecided, row != @row)
-    }) else return @inform("No meeting's time is skipped or repeated in the coming year.")
+  // The row's own goes first, to win a tie. It may be listed outside the year.
+  if Question.of(@row, @week, @shown_occurrence(@selected_meeting())) is some(own) {
+    questions.insert(0, own)
   }
 
-  meeting = @plan.meetings[@row]
-  @column = meeting.home
-  @mode = :deciding(meeting, @shown_occurrence(meeting).doubt() else panic("this week is doubtful"))
+  next = questions.min_by(question => (question.is_answered, question.row != @row))
+    else return @inform("No meeting's time is skipped or repeated in the coming year.")
+  meeting = @plan.meetings[next.row]
+  (@row, @week, @column) = (next.row, next.week, meeting.home)
+  @mode = :deciding(meeting, next.doubt)
 }
 
 // Cancels the occurrence that the selected row shows, or brings it back. If its home time is
@@ -237,14 +230,15 @@ pub fn App.toggle_canceled(edit self) {
 
   var meeting = @plan.meetings.get(@row) else return
   shown = @shown_occurrence(meeting)
-  is_back = meeting.is_called_off(shown.number)
-  if not is_back and shown.doubt() is some(doubt) {
+  if shown.question() is some(doubt) {
     @mode = :deciding(meeting, doubt)
     return
   }
 
   (title, date) = (meeting.title, calendar.day_text(meeting.home_day(shown.number)))
-  @inform(if is_back { "{title} is back on {date}." } else { "Canceled {title} on {date}." })
+  @inform(
+    if shown.is_called_off { "{title} is back on {date}." } else { "Canceled {title} on {date}." }
+  )
   meeting.toggle_called_off(shown.number)
   @commit_meeting(meeting)
 }

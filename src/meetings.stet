@@ -58,6 +58,12 @@ pub fn Occurrence.doubt(self) -> Doubt? {
   if @reading is :doubtful(doubt) { doubt } else { none }
 }
 
+// What the user can be asked about it. One that's called off asks nothing, since it would stay
+// canceled whatever was chosen.
+pub fn Occurrence.question(self) -> Doubt? {
+  if @is_called_off { none } else { @doubt() }
+}
+
 pub fn Meeting.includes(self, person: Size) -> Bool { not @absent.has(person) }
 
 pub fn Meeting.attendees(self, people_count: Size) -> List<Size> {

@@ -7,6 +7,7 @@ import ./meetings { Meeting, Occurrence }
 import ./plans { Plan }
 import ./pushed_out { is_pushed }
 import ./strips { Mark, Strip, plain_mark, planned_minutes }
+import ./zones { Doubt }
 
 // There's a strip for each colleague.
 pub data MeetingYear { occurrences: List<Occurrence?>, strips: List<Strip> }

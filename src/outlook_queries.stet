@@ -22,26 +22,35 @@ pub fn MeetingYear.weeks_marked(self, mark: Mark) -> List<Week> {
   List.filled_by(weeks_shown, week => Week(week)).filter(week => @worst_mark(week) == mark)
 }
 
-// The rows and weeks whose home time is skipped or repeated, whether or not that's been decided.
-pub fn Outlook.doubtful_weeks(self) -> List<(Size, Week)> {
-  claim every row, year in @years {
-    every week: Week {
-      result.has((row, week)) == (year.occurrences[week]?.doubt() is not none)
-    }
+// A question that an occurrence asks, and the row and week in which it's shown.
+pub data Question { row: Size, week: Week, doubt: Doubt, is_answered: Bool }
+
+pub fn Question.of(row: Size, week: Week, occurrence: Occurrence?) -> Question? {
+  shown = try occurrence
+  Question { row, week, doubt: try shown.question(), is_answered: shown.answer is not none }
+}
+
+// The year's questions by row and then by week, whether or not they've been answered.
+pub fn Outlook.questions(self) -> List<Question> {
+  claim every question: Question {
+    result.has(question)
+      == (question.row < @years.size
+        and @years[question.row].occurrences[question.week] is some(listed)
+        and listed.doubt() == question.doubt
+        and not listed.is_called_off
+        and question.is_answered == (listed.start() is not :undecided(_)))
   }
 
-  var found = List<(Size, Week)>()
+  var found = List<Question>()
   for row, year in @years {
     for week in 0..weeks_shown {
-      invariant every other: Size {
-        every done: Week {
-          found.has((other, done))
-            == ((other < row or (other == row and done < week))
-              and @years[other].occurrences[done]?.doubt() is not none)
-        }
+      invariant every done: Question {
+        found.has(done)
+          == ((done.row < row or (done.row == row and done.week < week))
+            and Question.of(done.row, done.week, @years[done.row].occurrences[done.week]) == done)
       }
 
-      if year.occurrences[week]?.doubt() is not none { found.push((row, week)) }
+      if Question.of(row, week, year.occurrences[week]) is some(question) { found.push(question) }
     }
   }
 

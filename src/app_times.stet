@@ -152,21 +152,38 @@ fn App.retime(edit self, changed: Meeting?) {
   }
 }
 
-// The cursor follows the occurrence, which may have crossed from one week into another, as far as
-// the ends of the coming year.
+// Puts a meeting with new times in the selected row, and says what came of that.
 fn App.commit_retimed(edit self, take meeting: Meeting) {
-  (number, monday) = (@selected_number(), @selected_monday())
+  number = @selected_number()
+  @follow(meeting, number)
+  @commit_meeting(meeting)
+  @notice = @retiming_notice(number)
+}
+
+// The cursor follows an occurrence that has crossed from one week into another, as far as the ends
+// of the coming year.
+fn App.follow(edit self, meeting: Meeting, number: Size) {
+  monday = @selected_monday()
   if meeting.number_shown(monday) != number or meeting.timing_in(monday) is :later {
     @move_week((calendar.monday_of(meeting.listed_day(number)) - monday) / 7)
   }
+}
 
-  @commit_meeting(meeting)
-  if @selected_number() > number {
-    return @warn("That moved it into last week, so the row shows its next occurrence.")
-  } else if @selected_number() < number {
-    return @warn("That moved it past the coming year, so the row shows an earlier occurrence.")
+// It's a warning if the selected row no longer shows the occurrence that was `moved`.
+fn App.retiming_notice(self, moved: Size) -> Notice {
+  shown = @selected_number()
+  if shown > moved {
+    :warning("That moved it into last week, so the row shows its next occurrence.")
+  } else if shown < moved {
+    :warning("That moved it past the coming year, so the row shows an earlier occurrence.")
+  } else {
+    :news(@times_summary())
   }
+}
 
+// As in "Now 06:00 on Ana's clock. Clock changes push someone out in 19 weeks."
+fn App.times_summary(self) -> Text {
+  meeting = @selected_meeting()
   pushed = @outlook.years[@row].weeks_marked(:pushed).size
   home = @plan.people[meeting.home].name
   outcome = if pushed == 0 {
@@ -175,7 +192,7 @@ fn App.commit_retimed(edit self, take meeting: Meeting) {
     "someone out in {pushed.with_noun("week", "weeks")}"
   }
 
-  @inform("Now {meeting.times_text()} on {home}'s clock. Clock changes push {outcome}.")
+  "Now {meeting.times_text()} on {home}'s clock. Clock changes push {outcome}."
 }
 
 pub fn App.decide(edit self, take meeting: Meeting, doubt: Doubt, answer: Answer) {

@@ -1,7 +1,7 @@
 // Draws the table, with a row for each meeting and a column for each colleague.
 import extra/tui { Frame, Style }
 import ./app { App }
-import ./calendar
+import ./calendar { Week }
 import ./cells { Cell }
 import ./conflicts { Cause }
 import ./look { margin_width, put_padded }
@@ -129,17 +129,28 @@ fn draw_typing(edit frame: Frame, left: Int, top: Int, width: Size, typed: Str) 
   frame.cursor = (left + 1 + tui.display_width(end), top)
 }
 
-// Says beside a meeting's title how many of its weeks need a look.
-fn badge_for(outlook: Outlook, row: Size) -> (Text, Style) {
-  (year, conflict_count) = (outlook.years[row], outlook.conflict_weeks(row).size)
-  if conflict_count > 0 and year.weeks_marked(:undecided).is_empty() {
-    return (" {conflicts.symbol}{conflict_count}", look.conflict)
-  }
+// The counts that can go beside a meeting's title, from the most urgent to the least.
+table Badge | sign: Str             | style: Style {
+  undecided | Mark.undecided.symbol | look.style_of(:undecided)
+  conflict  | conflicts.symbol      | look.conflict
+  pushed    | "!"                   | look.style_of(:pushed)
+  repeated  | Mark.repeated.symbol  | look.style_of(:repeated)
+}
 
-  for mark in Mark.all.filter(mark => mark.is_trouble).reversed() {
-    count = year.weeks_marked(mark).size
-    sign = if mark is :pushed { "!" } else { mark.symbol }
-    if count > 0 { return (" {sign}{count}", look.style_of(mark)) }
+fn Badge.weeks(self, outlook: Outlook, row: Size) -> List<Week> {
+  match self {
+    :undecided => outlook.years[row].weeks_marked(:undecided)
+    :conflict => outlook.conflict_weeks(row)
+    :pushed => outlook.years[row].weeks_marked(:pushed)
+    :repeated => outlook.years[row].weeks_marked(:repeated)
+  }
+}
+
+// Only the first badge that has any weeks is shown.
+fn badge_for(outlook: Outlook, row: Size) -> (Text, Style) {
+  for badge in Badge.all {
+    count = badge.weeks(outlook, row).size
+    if count > 0 { return (" {badge.sign}{count}", badge.style) }
   }
 
   ("", look.plain)

@@ -22,7 +22,7 @@ data Columns { visible: look.Visible, width: Size }
 
 fn Columns.left_of(self, column: Size) -> Int { margin_width + (column - @visible.first) * @width }
 
-// What a cell says, on its two lines.
+// What a cell says on its two lines, and how that looks when the cursor is elsewhere.
 data CellText { time: Text, date: Text, style: Style }
 
 // The height for as many meetings as fit in `room`, or else for one.
@@ -38,7 +38,12 @@ pub fn draw(edit frame: Frame, state: App) {
   draw_header(edit frame, state, columns)
 
   for row in rows.first..rows.end {
-    draw_row(edit frame, state, columns, row, header_height + (row - rows.first) * row_height)
+    top = header_height + (row - rows.first) * row_height
+    draw_margin(edit frame, state, row, top)
+    draw_cells(edit frame, state, columns, row, top)
+    if row == state.row and state.mode is :typing(typed) {
+      draw_typing(edit frame, columns.left_of(state.column), top, columns.width, typed)
+    }
   }
 
   draw_totals(
@@ -95,31 +100,25 @@ fn offsets_text(person: Person, monday: calendar.Day) -> Text {
   "UTC{zones.offset_text(before)}{change}"
 }
 
-fn draw_row(edit frame: Frame, state: App, columns: Columns, row: Size, top: Int) {
-  (meeting, year) = (state.plan.meetings[row], state.outlook.years[row])
-  timing = meeting.timing_in(state.selected_monday())
+// The title and its count, with a note below them.
+fn draw_margin(edit frame: Frame, state: App, row: Size, top: Int) {
+  meeting = state.plan.meetings[row]
   title_style = if row == state.row { look.selected } else { look.strong }
   (badge, badge_style) = badge_for(state.outlook, row)
   put_padded(edit frame, 1, top, margin_width - 2 - badge.size, meeting.title, title_style)
   frame.put(margin_width - 1 - badge.size, top, badge, badge_style)
-  put_padded(edit frame, 1, top + 1, margin_width - 1, note_text(meeting, timing), look.muted)
+  note = note_text(meeting, meeting.timing_in(state.selected_monday()))
+  put_padded(edit frame, 1, top + 1, margin_width - 1, note, look.muted)
+}
 
-  listed_week = year.occurrences.find(state.shown_occurrence(meeting))
+fn draw_cells(edit frame: Frame, state: App, columns: Columns, row: Size, top: Int) {
   texts = cell_texts(state, row, columns.width - 1)
   for column in columns.visible.first..columns.visible.end {
     (text, left) = (texts[column], columns.left_of(column))
-    is_selected = row == state.row and column == state.column
-    is_pushed = timing is not :later
-      and listed_week is some(week)
-      and year.strips[column].marks[week] is :pushed
-    color = if is_pushed { look.error } else { text.style }
-    style = Style { ..color, reverse: is_selected, dim: text.style.dim or timing is :later }
-    home_mark = if column == meeting.home { " ⌂" } else { "" }
+    style = Style { ..text.style, reverse: row == state.row and column == state.column }
+    home_mark = if column == state.plan.meetings[row].home { " ⌂" } else { "" }
     put_padded(edit frame, left, top, columns.width, " {text.time}", style)
     put_padded(edit frame, left, top + 1, columns.width, " {text.date}{home_mark}", style)
-    if is_selected and state.mode is :typing(typed) {
-      draw_typing(edit frame, left, top, columns.width, typed)
-    }
   }
 }
 
@@ -194,33 +193,52 @@ fn pattern_text(meeting: Meeting) -> Text {
   "{meeting.length} min{interval}{turns}"
 }
 
-// Returns one for each colleague, to fit in `room` columns.
+// Returns one for each colleague, to fit in `room` columns. They're dim if the row has no meeting
+// this week, and is showing its next.
 fn cell_texts(state: App, row: Size, room: Int) -> List<CellText> {
   (colleagues, meeting) = (state.plan.people, state.plan.meetings[row])
   occurrence = state.shown_occurrence(meeting)
-  match occurrence.start() {
+  is_later = meeting.timing_in(state.selected_monday()) is :later
+  var texts = match occurrence.start() {
     :at(start) => {
       // The occurrence may be past the coming year, where the outlook doesn't reach.
       found = conflicts.find(state.plan, row, [occurrence])[0]
+      year = state.outlook.years[row]
+      marked_week = if is_later { none } else { year.occurrences.find(occurrence) }
       row_cells = cells.row_of(colleagues, start, meeting.length)
       List.filled_by(row_cells.size, column => {
         cause = found.causes_for(state.plan, meeting, column).first()
-        cell_text(row_cells[column], meeting.includes(column), cause, room)
+        is_pushed = marked_week is some(week) and year.strips[column].marks[week] is :pushed
+        cell_text(row_cells[column], meeting.includes(column), cause, is_pushed, room)
       })
     }
     :canceled => colleagues.map(_ => CellText { time: "canceled", date: "", style: look.muted })
-    :undecided(doubt) => {
-      // There's no instant yet, so only the home clock has anything to show.
-      var texts = colleagues.map(_ => CellText { time: "?", date: "", style: look.undecided })
-      texts[meeting.home].time = "{calendar.clock_text(doubt.local)} ?"
-      texts[meeting.home].date = calendar.day_text(calendar.day_of(doubt.local))
-      texts
-    }
+    :undecided(doubt) => undecided_texts(colleagues.size, meeting.home, doubt)
   }
+
+  if is_later {
+    for edit text in texts { text.style.dim = true }
+  }
+
+  texts
+}
+
+// There's no instant yet, so only the home clock has anything to show.
+fn undecided_texts(count: Size, home: Size, doubt: zones.Doubt) -> List<CellText> {
+  var texts = List.filled(count, CellText { time: "?", date: "", style: look.undecided })
+  texts[home].time = "{calendar.clock_text(doubt.local)} ?"
+  texts[home].date = calendar.day_text(calendar.day_of(doubt.local))
+  texts
 }
 
 // The words say as much as the colors, for a terminal that has none.
-fn cell_text(cell: Cell, is_attending: Bool, conflict: Cause?, room: Int) -> CellText {
+fn cell_text(
+  cell: Cell,
+  is_attending: Bool,
+  conflict: Cause?,
+  is_pushed: Bool,
+  room: Int,
+) -> CellText {
   (time, date) = (cell.time_text(), calendar.day_text(cell.day))
   if not is_attending {
     return CellText { time: "({time})", date, style: look.muted }
@@ -238,6 +256,6 @@ fn cell_text(cell: Cell, is_attending: Bool, conflict: Cause?, room: Int) -> Cel
   CellText {
     time: if in_full.size <= room { in_full } else { "{time} out" },
     date,
-    style: look.outside,
+    style: look.style_of(if is_pushed { :pushed } else { :outside }),
   }
 }

@@ -38,7 +38,7 @@ pub data PersonForm {
 pub fn PersonForm.of(person: Person) -> PersonForm {
   PersonForm {
     name: person.name,
-    hours: person.hours.times_text(),
+    hours: person.hours.shift.text(),
     days: entry.weekdays_text(person.hours.days),
     never_hours: person.never_hours?.text() else "",
     offset: zones.offset_text(person.zone.first_offset),
@@ -73,8 +73,12 @@ pub fn PersonForm.read(self) -> Person {
   first_offset = entry.offset(@offset)
     else fail mistake(:offset, "Type an offset from -12 to +14, such as -8 or +5:30.")
 
-  hours = Hours { start: shift.start, end: shift.end, days }
-  Person { name, hours, never_hours, zone: read_zone(first_offset, @changes) }
+  Person {
+    name,
+    hours: Hours { shift, days },
+    never_hours,
+    zone: read_zone(first_offset, @changes),
+  }
 }
 
 fn read_never_hours(text: Str, shift: DailyRange) -> DailyRange? {

@@ -19,7 +19,7 @@ test "opening a colleague's form and saving it changes nothing" {
 fn with_hours(hours: Str) -> PersonForm { PersonForm { name: "Ana", offset: "-5", hours } }
 
 test "hours may end at 24:00" {
-  expect with_hours(each("9-24", "9-24:00", "9-00", "9-12am")).read().hours.times_text()
+  expect with_hours(each("9-24", "9-24:00", "9-00", "9-12am")).read().hours.shift.text()
     == "09:00-00:00"
 }
 
@@ -31,7 +31,7 @@ test "a time without am or pm is on the 24-hour clock, on either side of a range
     ("2pm-6pm", "14:00-18:00"),
   )
 
-  expect with_hours(typed).read().hours.times_text() == shown
+  expect with_hours(typed).read().hours.shift.text() == shown
 }
 
 test "hours that can mean only one thing are read, and their form can be saved again" {
@@ -44,7 +44,7 @@ test "hours that can mean only one thing are read, and their form can be saved a
   )
 
   saved = with_hours(typed).read()
-  expect saved.hours.times_text() == shown and PersonForm.of(saved).read() == saved
+  expect saved.hours.shift.text() == shown and PersonForm.of(saved).read() == saved
 }
 
 // Each way to write a time. If `has_one_digit`, its hour has just one, and there's no am or pm.
@@ -74,8 +74,7 @@ test "hours are read as written, or refused if their end may be in the afternoon
           if start < 13 * 60 and end <= start and to.has_one_digit {
             expect form.read() fails Mistake { field: :hours, .. }
           } else {
-            hours = form.read().hours
-            expect hours.start == start and hours.end == end
+            expect form.read().hours.shift == DailyRange { start, end }
           }
         }
       }
@@ -89,7 +88,7 @@ test "a day that ends by 9pm, typed without the pm, is never saved as an overnig
     return
   }
 
-  expect hours.start < hours.end
+  expect hours.shift.start < hours.shift.end
 }
 
 test "any saved hours can be opened and saved again" (
@@ -97,7 +96,7 @@ test "any saved hours can be opened and saved again" (
   end: calendar.ClockTime,
 ) {
   var before = person("Zoë", "Europe/London")
-  (before.hours.start, before.hours.end) = (start, end)
+  before.hours.shift = DailyRange { start, end }
   expect PersonForm.of(before).read() == before
 }
 

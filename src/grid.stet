@@ -86,7 +86,7 @@ fn draw_header(edit frame: Frame, state: App, columns: Columns) {
     put_padded(edit frame, left, 0, columns.width - 1, person.name, name_style)
     offsets = offsets_text(person, state.selected_monday())
     put_padded(edit frame, left, 1, columns.width - 1, offsets, look.muted)
-    frame.put(left, 2, person.hours.times_text(), look.muted)
+    frame.put(left, 2, person.hours.shift.text(), look.muted)
   }
 
   look.put_rule(edit frame, header_height - 1)

@@ -55,7 +55,11 @@ pub fn zone_of(place: Str) -> Zone {
 
 // Someone who works from nine to five, Monday to Friday.
 pub fn person(name: Str, place: Str) -> Person {
-  hours = Hours { start: 9 * 60, end: 17 * 60, days: copy calendar.Weekday.all[..5] }
+  hours = Hours {
+    shift: DailyRange { start: 9 * 60, end: 17 * 60 },
+    days: copy calendar.Weekday.all[..5],
+  }
+
   Person { name, hours, zone: zone_of(place) }
 }
 

@@ -43,7 +43,7 @@ test "a week whose time was decided can be pushed out, but isn't compared with" 
     (180, 52, meetings.Answer.later, "▄  "),
   )
 
-  hours = people.Hours { start: 0, end: work_ends, days: [:sunday] }
+  hours = people.Hours { shift: people.DailyRange { start: 0, end: work_ends }, days: [:sunday] }
   plan = plan_of([Person { ..person("Ana", "America/New_York"), hours }])
   var meeting = Meeting { ..weekly("Release", "2027-03-14 02:30"), length: 30, every_weeks }
   meeting.decide(plan.occurrence(meeting, 0).doubt() else panic("it's skipped"), answer)
@@ -109,7 +109,11 @@ test "between any two places, at any hour, a few lucky weeks push nobody out and
 
 test "one lucky week after the first pushes nobody out, however seldom the meeting comes round" {
   // Ben's day ends at 17:00. In one week of the year, his clock is an hour back.
-  hours = people.Hours { start: 9 * 60, end: 17 * 60, days: [:tuesday] }
+  hours = people.Hours {
+    shift: people.DailyRange { start: 9 * 60, end: 17 * 60 },
+    days: [:tuesday],
+  }
+
   for every_weeks in 1..=52 {
     for lucky in every_weeks..weeks_shown by every_weeks {
       var clock = Zone.new(0)

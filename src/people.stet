@@ -5,12 +5,26 @@ import ./zones { Zone }
 // How long a meeting lasts, in minutes.
 pub type Length = Int where 1 <= it <= minutes_per_day
 
-// A shift begins at `start` on each of `days`. If `end` isn't after `start`, it's on the next day.
-pub data Hours { start: ClockTime, end: ClockTime, days: List<Weekday> }
-
-// The same times on every day. If `end` isn't after `start`, it's on the next day.
+// From one clock time to another. If `end` isn't after `start`, it's on the next day.
 pub data DailyRange { start: ClockTime, end: ClockTime }
 
+// A shift begins on each of `days`.
+pub data Hours { shift: DailyRange, days: List<Weekday> }
+
+// A saved plan has the shift's two times beside the days.
+pub data SavedHours { start: ClockTime, end: ClockTime, days: List<Weekday> }
+
+pub Hours is StandIn {
+  fn stand_in(self) -> SavedHours {
+    SavedHours { start: @shift.start, end: @shift.end, days: @days }
+  }
+
+  fn from_stand_in(take saved: SavedHours) -> Hours? {
+    Hours { shift: DailyRange { start: saved.start, end: saved.end }, days: saved.days }
+  }
+}
+
+// `never_hours` apply on every day.
 pub data Person { name: Text, hours: Hours, never_hours: DailyRange? = none, zone: Zone }
 
 // Whether the minute that begins at `local` is in the range.
@@ -19,7 +33,7 @@ pub spec fn DailyRange.includes(self, local: Int) -> Bool {
   if @start < @end { @start <= time < @end } else { time >= @start or time < @end }
 }
 
-fn DailyRange.length(self) -> Length { (@end - @start - 1).floor_mod(minutes_per_day) + 1 }
+pub fn DailyRange.length(self) -> Length { (@end - @start - 1).floor_mod(minutes_per_day) + 1 }
 
 // Whether any of the `length` minutes from `time` is in the range.
 fn DailyRange.meets(self, time: ClockTime, length: Length) -> Bool {
@@ -39,9 +53,9 @@ pub fn DailyRange.overlaps(self, other: DailyRange) -> Bool {
 
 // Whether `local` is in the shift that begins on `day`. Day 4 was a Monday.
 pub spec fn Hours.is_in_shift(self, day: Int, local: Int) -> Bool {
-  last_day = if @start < @end { day } else { day + 1 }
+  last_day = if @shift.start < @shift.end { day } else { day + 1 }
   @days.any(weekday => Int(weekday) == (day - 4).floor_mod(7))
-    and day * minutes_per_day + @start <= local < last_day * minutes_per_day + @end
+    and day * minutes_per_day + @shift.start <= local < last_day * minutes_per_day + @shift.end
 }
 
 // Whether the minute that begins at `local` is a working one.
@@ -51,12 +65,12 @@ pub fn Hours.includes(self, local: LocalTime) -> Bool {
   (day, time) = (calendar.day_of(local), calendar.clock_time_of(local))
   prove (@is_in_shift(day, local) or @is_in_shift(day - 1, local))
     == any other: Int { @is_in_shift(other, local) }
-  if @start < @end {
-    return @start <= time < @end and @days.has(calendar.weekday_of(day))
+  if @shift.start < @shift.end {
+    return @shift.start <= time < @shift.end and @days.has(calendar.weekday_of(day))
   }
 
-  if time >= @start { return @days.has(calendar.weekday_of(day)) }
-  time < @end and @days.has(calendar.weekday_of(day - 1))
+  if time >= @shift.start { return @days.has(calendar.weekday_of(day)) }
+  time < @shift.end and @days.has(calendar.weekday_of(day - 1))
 }
 
 pub fn Person.is_working(self, instant: Instant) -> Bool {
@@ -69,8 +83,8 @@ pub fn Person.is_working(self, instant: Instant) -> Bool {
 // The minutes from `local` to the next start of work, end of work or midnight.
 fn Hours.steady_minutes(self, local: LocalTime) -> Size {
   time = calendar.clock_time_of(local)
-  to_start = if time < @start { @start } else { minutes_per_day }
-  to_end = if time < @end { @end } else { minutes_per_day }
+  to_start = if time < @shift.start { @shift.start } else { minutes_per_day }
+  to_end = if time < @shift.end { @shift.end } else { minutes_per_day }
   min(to_start, to_end) - time
 }
 
@@ -150,5 +164,3 @@ pub fn Person.is_in_never_hours(self, start: Instant, length: Length) -> Bool {
 
 // As in "09:00-17:00".
 pub fn DailyRange.text(self) -> Text { "{calendar.clock_text(@start)}-{calendar.clock_text(@end)}" }
-
-pub fn Hours.times_text(self) -> Text { DailyRange { start: @start, end: @end }.text() }

@@ -16,14 +16,14 @@ test "Friday afternoon in Los Angeles is the weekend in Sydney" {
 }
 
 test "a night shift belongs to the day on which it begins" {
-  hours = Hours { start: 22 * 60, end: 6 * 60, days: [:friday] }
+  hours = Hours { shift: DailyRange { start: 22 * 60, end: 6 * 60 }, days: [:friday] }
   expect hours.includes(at("2027-01-15 22:00")) and hours.includes(at("2027-01-16 05:59"))
   expect not hours.includes(at(each("2027-01-15 05:00", "2027-01-16 06:00", "2027-01-16 22:00")))
 }
 
 test "a clock change in the middle of a meeting counts" {
   var eve = person("Eve", "America/New_York")
-  eve.hours = Hours { start: 3 * 60, end: 11 * 60, days: [:sunday] }
+  eve.hours = Hours { shift: DailyRange { start: 3 * 60, end: 11 * 60 }, days: [:sunday] }
 
   // It begins at 01:30, and half an hour later it's 03:00.
   expect eve.minutes_outside(at("2027-03-14 06:30"), 60) == 30
@@ -32,9 +32,10 @@ test "a clock change in the middle of a meeting counts" {
 test "the working minutes are those of the shifts" (hours: Hours, minute_of_week: u16) {
   monday = at("2027-01-04 00:00")
   local = monday + minute_of_week % (7 * 1440)
-  shift_length = hours.end - hours.start + if hours.end > hours.start { 0 } else { 1440 }
+  (start, end) = (hours.shift.start, hours.shift.end)
+  shift_length = end - start + if end > start { 0 } else { 1440 }
   expect hours.includes(local) == hours.days.any(day => [-7, 0].any(days_back => {
-    begins = monday + (Int(day) + days_back) * 1440 + hours.start
+    begins = monday + (Int(day) + days_back) * 1440 + start
     begins <= local < begins + shift_length
   }))
 }

@@ -46,7 +46,7 @@ test "a skipped time isn't proposed, though its undecided week would count for n
 test "a skipped time isn't proposed, even if that week is called off" {
   // Ana works from 02:30 to 03:30 on Sundays, and nothing else keeps her in hours.
   var plan = team_with([]), ana = plan.people[0]
-  ana.hours = people.Hours { start: 150, end: 210, days: [:sunday] }
+  ana.hours = people.Hours { shift: people.DailyRange { start: 150, end: 210 }, days: [:sunday] }
   plan.put_person(0, ana)
   meeting = Meeting { ..weekly("Release", "2027-01-10 12:00"), absent: [1, 2, 3], called_off: [9] }
   offers = for_row(plan.with_meeting(0, meeting), 0, this_monday)

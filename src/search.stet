@@ -95,9 +95,8 @@ fn cost_at(start: Instant, length: people.Length, attendees: [Person]) -> Cost? 
 
 // How many minutes `instant` is from the middle of the person's working day, either way round.
 fn distance_from_midshift(person: Person, instant: Instant) -> Int {
-  shift_length = (person.hours.end - person.hours.start - 1).floor_mod(minutes_per_day) + 1
-  since =
-    calendar.clock_time_of(person.zone.local_at(instant) - person.hours.start - shift_length / 2)
+  shift = person.hours.shift
+  since = calendar.clock_time_of(person.zone.local_at(instant) - shift.start - shift.length() / 2)
   min(since, minutes_per_day - since)
 }
 

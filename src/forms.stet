@@ -67,7 +67,7 @@ pub fn PersonForm.read(self) -> Person {
   name = unicode.trim(@name)
   if name.is_empty() { fail mistake(:person_name, "Type a name.") }
 
-  shift = read_range(:hours, @hours)
+  shift = hours_field.read(@hours)
   days = entry.weekdays(@days) else fail mistake(:days, "Type days such as Mon-Fri, or Mon, Wed.")
   never_hours = read_never_hours(@never_hours, shift)
   first_offset = entry.offset(@offset)
@@ -83,7 +83,7 @@ pub fn PersonForm.read(self) -> Person {
 
 fn read_never_hours(text: Str, shift: DailyRange) -> DailyRange? {
   if unicode.trim(text).is_empty() { return none }
-  range = read_range(:never_hours, text)
+  range = never_field.read(text)
   if range.overlaps(shift) {
     fail mistake(:never_hours, "Never can't overlap Hours, which are {shift.text()}.")
   }
@@ -91,24 +91,30 @@ fn read_never_hours(text: Str, shift: DailyRange) -> DailyRange? {
   range
 }
 
-fn read_range(field: Field, text: Str) -> DailyRange {
-  is_never = field is :never_hours
-  example = if is_never { "23:00-06:00" } else { "09:00-17:30" }
+// A field that takes a range of clock times, and the words in which it's refused.
+data RangeField { field: Field, example: Text, if_ambiguous: Text }
+
+const hours_field = RangeField {
+  field: :hours,
+  example: "09:00-17:30",
+  if_ambiguous: "Type 09:00-17:00 or 9am-5pm, or two digits for a shift that ends the next morning.",
+}
+
+const never_field = RangeField {
+  field: :never_hours,
+  example: "23:00-06:00",
+  if_ambiguous: "Type 23:00-06:00 or 11pm-6am, since that end could be am or pm.",
+}
+
+fn RangeField.read(self, text: Str) -> DailyRange {
   (from, rest) = text.cut('-')
   to = rest else ""
   (some(start), some(end)) = (entry.clock_time(from), entry.time_or_day_end(to))
-    else fail mistake(field, "Type hours such as {example}.")
+    else fail mistake(@field, "Type hours such as {@example}.")
 
   // "9-5" may end that afternoon or the next morning, so it isn't guessed.
   if start < 13 * 60 and end <= start and entry.has_bare_hour(to) {
-    fail mistake(
-      field,
-      if is_never {
-        "Type 23:00-06:00 or 11pm-6am, since that end could be am or pm."
-      } else {
-        "Type 09:00-17:00 or 9am-5pm, or two digits for a shift that ends the next morning."
-      },
-    )
+    fail mistake(@field, @if_ambiguous)
   }
 
   DailyRange { start, end: calendar.clock_time_of(end) }

@@ -122,6 +122,11 @@ test "Never hours are refused as Hours are, even if they'd leave the working one
   expect form.read() fails Mistake { field: :never_hours, .. }
 }
 
+test "a range that can't be read is refused with an example for its own field" {
+  expect with_hours("x").read() fails Mistake { message: "Type hours such as 09:00-17:30.", .. }
+  expect with_never("x").read() fails Mistake { message: "Type hours such as 23:00-06:00.", .. }
+}
+
 test "Never hours are refused exactly if they share a clock minute with the working ones" {
   ranges = List.filled_by(64, index => DailyRange { start: index / 8 * 180, end: index % 8 * 180 })
   for shift in ranges {

@@ -48,7 +48,7 @@ test "a crash or a failing disk leaves the old plan or the new one" {
 
 const example: [u8] = embed "../examples/team.json"
 
-test "the example that README.md starts with can be read" {
+test "the ready-made plan that README.md names can be read" {
   expect decode(example)?.people.size == 4
 }
 

@@ -89,10 +89,6 @@ pub proof fn only_home_times_matter(
 
   if listed[week] is some(occurrence) {
     spec time = before.turns[occurrence.number % before.turns.size]
-    prove every peer in 0..weeks_shown {
-      is_at(time, after, relisted[peer]) == is_at(time, before, listed[peer])
-    }
-
     same_peers(time, before, after, listed, relisted, weeks_shown)
   }
 }

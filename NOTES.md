@@ -49,7 +49,7 @@ These are the ones that neither SPEC.md nor README.md gives.
 - Saving a meeting's form brings back all that `o` canceled if the first occurrence is then on another date at home, or the interval is another. There's a warning only if there were any, and those in the past count.
 
 ### Who's pushed out
-- An attendee's week is compared with the coming year's others at the same home time, leaving out those in which that's skipped or repeated. A time that comes twice among the alternating ones is one home time, and the same clock time on another weekday is a different one.
+- An attendee's week is compared with all the coming year's weeks at its home time, leaving out those in which that's skipped or repeated. A time that comes twice among the alternating ones is one home time, and the same clock time on another weekday is a different one.
 - They're pushed out if the week has more minutes outside hours than the first of those, or than two or more that make up at least a quarter of them. With nothing to compare with, they aren't.
 - A week that `o` canceled is compared at the minutes that it would have had, and can be the first, but is never pushed out itself.
 - A week that has minutes outside and isn't pushed out is shown as outside hours, or as `=` if it's in that person's repeated hour.

@@ -267,6 +267,7 @@ pub fn Meeting.toggle_called_off(edit self, number: Size) {
 
 pub fn Meeting.occurrence(self, number: Size, home_zone: Zone) -> Occurrence {
   claim result.number == number
+  claim result.is_called_off == @called_off.has(number)
   claim if @called_off.has(number) { result.start() is :canceled }
   claim (result.doubt() is none) == (home_zone.read(@home_time(number)) is :clear(_))
 

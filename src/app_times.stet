@@ -89,7 +89,14 @@ pub fn App.enter_time(edit self, text: Str) {
     :clear(instant) => @move_to(instant)
     // The other weeks get the time as it was typed, and the answer is only for this one.
     :doubtful(doubt) if @home_zone().read(local) == :doubtful(doubt) => {
-      @retime(retiming.with_home_time(@selected_meeting(), @selected_number(), local))
+      changed = retiming.with_home_time(@selected_meeting(), @selected_number(), local)
+
+      // Typing it forgot any answer, so the question is asked. Saying so keeps the proof quick.
+      prove if changed is some(meeting) {
+        @plan.occurrence(meeting, @selected_number()).start() == :undecided(doubt)
+      }
+
+      @retime(changed)
     }
     :doubtful(doubt) => @mode = :choosing(doubt)
   }
